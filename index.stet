@@ -1,0 +1,85 @@
+// The levels of the tree above its leaves, which find the leaf that covers a key.
+//
+// Each leaf is listed under its ceiling. The last leaf has no ceiling, so it isn't listed.
+
+// The fanout is the most children that a branch may have.
+pub type Fanout = Size where it >= 4
+
+pub type Index<K: Key + Ordered + Copy + Owned, Id: Plain> { fanout: Fanout, root: Branch<K, Id> }
+
+// Each child has the highest ceiling that's listed under it. All leaves are equally deep, and every
+// branch but the root is at least half full.
+type Branch<K: Key + Ordered + Copy + Owned, Id: Plain> {
+  ceilings: List<K> = [],
+  children: List<Child<K, Id>> = [],
+}
+  claim @ceilings.size == @children.size
+
+type Child<K: Key + Ordered + Copy + Owned, Id: Plain> = leaf(Id) | branch(Branch<K, Id>)
+
+pub fn Index.new(fanout: Fanout) -> Index<K, Id> { Index { fanout, root: Branch {} } }
+
+// Returns the leaf with the lowest ceiling that's at least the key, or none if all are lower.
+pub fn Index.find(self, key: K) -> Id? { @root.find(key) }
+
+// Lists a leaf under a ceiling that no other leaf has.
+pub fn Index.add(edit self, ceiling: K, leaf: Id) {
+  @root.add(ceiling, leaf, @fanout)
+  if @root.size() > @fanout {
+    overfull = replace(edit @root, Branch {})
+    @root.adopt_halves(0, overfull)
+  }
+}
+
+fn Branch.size(self) -> Size { @children.size }
+
+fn Branch.highest(self) -> read K { @ceilings[@ceilings.size - 1] }
+
+fn Branch.slot_for(self, key: K) -> Size { @ceilings.partition_point(ceiling => ceiling < key) }
+
+fn Branch.find(self, key: K) -> Id? {
+  match try @children.get(@slot_for(key)) {
+    :leaf(id) => id
+    :branch(below) => below.find(key)
+  }
+}
+
+// This may leave the branch with one child too many, for its parent to split.
+fn Branch.add(edit self, ceiling: K, leaf: Id, fanout: Fanout) {
+  slot = @slot_for(ceiling)
+
+  // A ceiling that's higher than all the others goes under the last child.
+  nearest = min(slot, @size() - 1)
+  if edit @children.get(nearest) is some(:branch(below)) {
+    below.add(ceiling, leaf, fanout)
+    @ceilings[nearest] = below.highest()
+    if below.size() > fanout { @adopt_halves(nearest, @detach(nearest)) }
+  } else {
+    @ceilings.insert(slot, ceiling)
+    @children.insert(slot, :leaf(leaf))
+  }
+}
+
+fn Branch.adopt(edit self, slot: Size, take child: Branch<K, Id>) {
+  @ceilings.insert(slot, child.highest())
+  @children.insert(slot, :branch(child))
+}
+
+fn Branch.adopt_halves(edit self, slot: Size, take child: Branch<K, Id>) {
+  var lower = child
+  upper = lower.split_off(lower.size() / 2)
+  @adopt(slot, lower)
+  @adopt(slot + 1, upper)
+}
+
+fn Branch.split_off(edit self, slot: Size) -> Branch<K, Id> {
+  Branch { ceilings: @ceilings.split_off(slot), children: @children.split_off(slot) }
+}
+
+fn Branch.detach(edit self, slot: Size) -> Branch<K, Id> {
+  @ceilings.remove(slot)
+  match @children.remove(slot) {
+    :branch(child) => child
+    :leaf(_) => panic("a branch's siblings are branches too")
+  }
+}
