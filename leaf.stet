@@ -72,6 +72,12 @@ pub fn Leaf.insert(edit self, slot: Size, take entry: Entry<K, V>) {
   @entries.insert(slot, entry)
 }
 
+pub fn Leaf.replace_value(edit self, slot: Size, take value: V) -> V {
+  require slot < @entries.size
+
+  replace(edit @entries[slot].value, value)
+}
+
 // Moves the first few entries to a new leaf, which covers the keys up to the last of them.
 pub fn Leaf.split_lower(edit self, count: Size) -> Leaf<K, V> {
   require 1 <= count <= @entries.size

@@ -1,0 +1,58 @@
+// A B+ tree: a chain of leaves in order of key, and an index over them. It keeps the two in step,
+// and leaves it to its caller to say when and where a leaf splits.
+import ./index { Fanout, Index }
+import ./leaf { Leaf }
+
+pub type LeafId = index of Tree.links
+
+pub type Tree<K: Key + Ordered + Copy + Owned, V: Owned> {
+  links: List<Link<K, V>>,
+  index: Index<K, LeafId>,
+  pub readonly first: LeafId,
+
+  // This never changes, since a leaf that splits keeps its id for its upper part.
+  pub readonly last: LeafId,
+}
+
+type Link<K: Key + Ordered + Copy + Owned, V: Owned> {
+  leaf: Leaf<K, V>,
+  previous: LeafId? = none,
+  next: LeafId? = none,
+}
+
+// Returns a tree with one empty leaf.
+pub fn Tree.new(fanout: Fanout) -> Tree<K, V> {
+  only = LeafId(0)
+  Tree { links: [Link { leaf: Leaf.new() }], index: Index.new(fanout), first: only, last: only }
+}
+
+// The caller may change the leaf's entries, but only the tree may change the keys that it covers.
+pub fn Tree.leaf(self, id: LeafId) -> edit Leaf<K, V> { @links[id].leaf }
+
+pub fn Tree.previous(self, id: LeafId) -> LeafId? { @links[id].previous }
+
+pub fn Tree.next(self, id: LeafId) -> LeafId? { @links[id].next }
+
+// Searches from the top for the leaf that covers a key.
+pub fn Tree.find(self, key: K) -> LeafId { @index.find(key) else @last }
+
+// Moves a leaf's first few entries to a new leaf before it, and returns that.
+pub fn Tree.split(edit self, id: LeafId, count: Size) -> LeafId {
+  leaf = @leaf(id).split_lower(count)
+  previous = @previous(id)
+  lower = LeafId(@links.size)
+  @links.push(Link { leaf })
+  @connect(previous, lower)
+  @connect(lower, id)
+  @index.add(@ceiling_of(lower), lower)
+  lower
+}
+
+fn Tree.connect(edit self, before: LeafId?, after: LeafId) {
+  @links[after].previous = before
+  if before is some(id) { @links[id].next = after } else { @first = after }
+}
+
+fn Tree.ceiling_of(self, id: LeafId) -> K {
+  @leaf(id).ceiling else panic("only the last leaf has no ceiling")
+}
