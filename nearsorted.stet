@@ -3,10 +3,14 @@
 pub module
 
 import ./leaf
+import ./scan
 import ./tree { LeafId, Tree }
 
 // A key and its value.
 pub type Entry<K, V> = leaf.Entry<K, V>
+
+// An iterator over a range of a map's entries.
+pub type Scan<K, V> = scan.Scan<K, V>
 
 pub type Capacity = Size where it >= 4
 
@@ -46,6 +50,16 @@ pub fn NearSortedMap.put(edit self, take key: K, take value: V) -> ignorable V? 
   if landing.size() > @options.capacity { _ = @tree.split(id, landing.size() / 2) }
   none
 }
+
+// Returns a scan of all the entries, in ascending order of key. Narrow it with `at_least`,
+// `greater_than`, `less_than` and `at_most`, and reverse it with `descending`.
+pub fn NearSortedMap.iter(self) -> Scan<K, V> { scan.whole(@tree) }
+
+// Returns the entry with the least key, or none if the map is empty.
+pub fn NearSortedMap.first(self) -> read Entry<K, V>? { @tree.leaf(@tree.first).entries.first() }
+
+// Returns the entry with the greatest key, or none if the map is empty.
+pub fn NearSortedMap.last(self) -> read Entry<K, V>? { @tree.leaf(@tree.last).entries.last() }
 
 // Returns the number of entries in each leaf, in order of key. An empty map has one empty leaf.
 pub fn NearSortedMap.leaf_sizes(self) -> List<Size> {

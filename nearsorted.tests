@@ -46,6 +46,11 @@ fn Pair.check(self) {
   for key, value in @model {
     expect @map.get(key) == value and @map.get(key + 1) == @model.get(key + 1)
   }
+
+  entries = @model.map((key, value) => (key, value)).sorted()
+  expect @map.iter().map(entry => (entry.key, entry.value)) == entries
+  expect @map.iter().descending().map(entry => (entry.key, entry.value)) == entries.reversed()
+  expect @map.first()?.key == entries.first()?.0 and @map.last()?.key == entries.last()?.0
 }
 
 type Count = Int where 1 <= it <= 30
@@ -82,4 +87,42 @@ test "it agrees with a plain Map over a long run" {
     for i in 0..rng.below(12) { pair.put(start + i * stride) }
     if round % 250 == 0 { pair.check() }
   }
+}
+
+fn keys_of(entries: Scan<Int, Int>) -> List<Int> { entries.map(entry => entry.key) }
+
+fn map_of(keys: [Int], options: Options) -> NearSortedMap<Int, Int> {
+  var map = NearSortedMap<Int, Int>.new(options)
+  for key in keys { map.put(key, -key) }
+  map
+}
+
+test "contents and order are the same for every order of arrival" (seed: u32, small: SmallOptions) {
+  sorted = List.filled_by(150, i => 3 * i)
+  var keys = copy sorted, rng = random.new(seed)
+  rng.shuffle(edit keys[rng.below(keys.size)..])
+  map = map_of(keys, small.options())
+  expect keys_of(map.iter()) == sorted and map.iter().all(entry => entry.value == -entry.key)
+}
+
+test "a scan gives exactly the keys in its range, for every pair of limits" {
+  keys = List.filled_by(each(0, 1, 14), i => 2 * i)
+  map = map_of(keys, Options { capacity: 4 })
+  for low in -1..=28 {
+    for high in -1..=28 {
+      closed = keys.filter(key => low <= key <= high)
+      open = keys.filter(key => low < key < high)
+      expect keys_of(map.iter().at_least(low).at_most(high)) == closed
+      expect keys_of(map.iter().less_than(high).greater_than(low)) == open
+      expect keys_of(map.iter().descending().at_most(high).at_least(low)) == closed.reversed()
+      expect keys_of(map.iter().greater_than(low).less_than(high).descending()) == open.reversed()
+    }
+  }
+}
+
+test "a looser limit doesn't widen a scan, or bring back what it has read" {
+  map = map_of(List.filled_by(20, i => i), Options { capacity: 4 })
+  var entries = map.iter().at_least(5).less_than(9)
+  expect entries.next()?.key == 5
+  expect keys_of(entries.at_least(0).at_most(19)) == [6, 7, 8]
 }
