@@ -5,6 +5,7 @@ pub module
 import ./leaf
 import ./scan
 import ./tree { LeafId, Tree }
+import ./trend { Trend }
 
 // A key and its value.
 pub type Entry<K, V> = leaf.Entry<K, V>
@@ -12,11 +13,19 @@ pub type Entry<K, V> = leaf.Entry<K, V>
 // An iterator over a range of a map's entries.
 pub type Scan<K, V> = scan.Scan<K, V>
 
+// How well a map has predicted where its new keys would land.
+pub type Predictions = trend.Predictions
+
 pub type Capacity = Size where it >= 4
+pub type Patience = trend.Patience
 
 pub data Options {
   // The most entries in a leaf, and the most children of a branch.
   capacity: Capacity = 128,
+
+  // How many misses in a row have to land together before the remembered leaf moves to them. A miss
+  // is together with the one before it if it lands in the same leaf, or in the next on either side.
+  patience: Patience = 4,
 }
 
 // A map that keeps its keys in the order of their type's `<`.
@@ -24,30 +33,45 @@ pub type NearSortedMap<K: Key + Ordered + Copy + Owned, V: Owned> {
   pub readonly options: Options,
   pub readonly size: Size = 0,  // The number of entries.
   tree: Tree<K, V>,
+  trend: Trend,
 }
 
 // Returns an empty map.
 pub fn NearSortedMap.new(options: Options = Options {}) -> NearSortedMap<K, V> {
-  NearSortedMap { options, tree: Tree.new(options.capacity) }
+  empty = Tree<K, V>.new(options.capacity)
+  NearSortedMap { options, trend: Trend.new(empty.first, options.patience), tree: empty }
 }
 
 pub fn NearSortedMap.is_empty(self) -> Bool { @size == 0 }
 
 // Returns the value of a key, to read or to edit in place, or none if the key isn't in the map.
-pub fn NearSortedMap.get(self, key: K) -> edit V? { @tree.leaf(@tree.find(key)).get(key) }
+pub fn NearSortedMap.get(self, key: K) -> edit V? { @tree.leaf(@leaf_for(key)).get(key) }
 
 pub fn NearSortedMap.has(self, key: K) -> Bool { @get(key) is not none }
 
-// Sets the value of a key. Returns the value that it replaces, or none if the key is new.
+// Sets the value of a key. Returns the value that it replaces, or none if the key is new. Only a
+// new key counts as an arrival, so replacing a value changes nothing else.
 pub fn NearSortedMap.put(edit self, take key: K, take value: V) -> ignorable V? {
-  id = @tree.find(key)
-  edit landing = @tree.leaf(id)
-  slot = landing.slot_for(key)
-  if landing.holds_at(slot, key) { return landing.replace_value(slot, value) }
+  var id = @trend.leaf, slot = @trend.next_slot
+  if not @tree.leaf(id).fits_at(slot, key) {
+    id = @leaf_for(key)
+    edit found = @tree.leaf(id)
+    slot = found.slot_for(key)
+    if found.holds_at(slot, key) { return found.replace_value(slot, value) }
+  }
 
-  landing.insert(slot, Entry { key, value })
+  @tree.leaf(id).insert(slot, Entry { key, value })
   @size += 1
-  if landing.size() > @options.capacity { _ = @tree.split(id, landing.size() / 2) }
+  if id == @trend.leaf {
+    @trend.hit(slot)
+  } else {
+    @trend.miss(id, slot, @tree.are_near(id, @trend.last_miss))
+  }
+
+  if @tree.leaf(id).size() > @options.capacity {
+    if id == @trend.leaf { @split_remembered() } else { @split_missed(id, slot) }
+  }
+
   none
 }
 
@@ -61,6 +85,12 @@ pub fn NearSortedMap.first(self) -> read Entry<K, V>? { @tree.leaf(@tree.first).
 // Returns the entry with the greatest key, or none if the map is empty.
 pub fn NearSortedMap.last(self) -> read Entry<K, V>? { @tree.leaf(@tree.last).entries.last() }
 
+// Whether a key belongs in the remembered leaf, so that it takes no search from the top.
+pub fn NearSortedMap.expects(self, key: K) -> Bool { @tree.leaf(@trend.leaf).covers(key) }
+
+// Returns the counts of hits and misses since the map was made.
+pub fn NearSortedMap.predictions(self) -> Predictions { @trend.predictions }
+
 // Returns the number of entries in each leaf, in order of key. An empty map has one empty leaf.
 pub fn NearSortedMap.leaf_sizes(self) -> List<Size> {
   var sizes = List<Size>(), at: LeafId? = @tree.first
@@ -70,4 +100,21 @@ pub fn NearSortedMap.leaf_sizes(self) -> List<Size> {
   }
 
   sizes
+}
+
+fn NearSortedMap.leaf_for(self, key: K) -> LeafId {
+  if @expects(key) { @trend.leaf } else { @tree.find(key) }
+}
+
+fn NearSortedMap.split_remembered(edit self) {
+  half = @tree.leaf(@trend.leaf).size() / 2
+  lower = @tree.split(@trend.leaf, half)
+  if @trend.next_slot < half { @trend.keep_lower(lower) } else { @trend.shed(half) }
+}
+
+// There's no trend here to say where to split, so both halves get the same room.
+fn NearSortedMap.split_missed(edit self, id: LeafId, missed_slot: Size) {
+  half = @tree.leaf(id).size() / 2
+  lower = @tree.split(id, half)
+  if missed_slot < half { @trend.relocate_last_miss(lower) }
 }

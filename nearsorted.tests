@@ -65,9 +65,11 @@ fn Pair.take_step(edit self, step: Step) {
 }
 
 // Small leaves give a deep tree from a few keys.
-data SmallOptions { capacity: Int } where 4 <= capacity <= 12
+type SmallCapacity = Int where 4 <= it <= 12
+type SmallPatience = Int where 2 <= it <= 5
+data SmallOptions { capacity: SmallCapacity, patience: SmallPatience }
 
-fn SmallOptions.options(self) -> Options { Options { capacity: @capacity } }
+fn SmallOptions.options(self) -> Options { Options { capacity: @capacity, patience: @patience } }
 
 test "it agrees with a plain Map" (small: SmallOptions, steps: List<Step>) {
   var pair = Pair { map: NearSortedMap.new(small.options()) }

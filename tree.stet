@@ -33,6 +33,11 @@ pub fn Tree.previous(self, id: LeafId) -> LeafId? { @links[id].previous }
 
 pub fn Tree.next(self, id: LeafId) -> LeafId? { @links[id].next }
 
+// Whether two leaves are the same one, or are next to each other.
+pub fn Tree.are_near(self, a: LeafId, b: LeafId) -> Bool {
+  a == b or @previous(a) == b or @next(a) == b
+}
+
 // Searches from the top for the leaf that covers a key.
 pub fn Tree.find(self, key: K) -> LeafId { @index.find(key) else @last }
 
