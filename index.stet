@@ -31,6 +31,9 @@ pub fn Index.add(edit self, ceiling: K, leaf: Id) {
   }
 }
 
+// Changes a listed ceiling to a higher one, which must still be lower than the next.
+pub fn Index.raise(edit self, ceiling: K, higher: K) { @root.raise(ceiling, higher) }
+
 fn Branch.size(self) -> Size { @children.size }
 
 fn Branch.highest(self) -> read K { @ceilings[@ceilings.size - 1] }
@@ -58,6 +61,12 @@ fn Branch.add(edit self, ceiling: K, leaf: Id, fanout: Fanout) {
     @ceilings.insert(slot, ceiling)
     @children.insert(slot, :leaf(leaf))
   }
+}
+
+fn Branch.raise(edit self, ceiling: K, higher: K) {
+  slot = @slot_for(ceiling)
+  if @ceilings[slot] == ceiling { @ceilings[slot] = higher }
+  if edit @children[slot] is :branch(below) { below.raise(ceiling, higher) }
 }
 
 fn Branch.adopt(edit self, slot: Size, take child: Branch<K, Id>) {

@@ -50,3 +50,14 @@ test "an index stays balanced as it grows, and finds the lowest ceiling that cov
 
   expect checked_height(index.root, index.fanout) >= 2
 }
+
+test "a raised ceiling gives its leaf more keys, at every level" {
+  ceilings = ceilings_in(:shuffled)
+  var index = Index<Int, Int>.new(4)
+  for ceiling in ceilings { index.add(ceiling, -ceiling) }
+  for ceiling in ceilings {
+    index.raise(ceiling, ceiling + 1)
+    _ = checked_height(index.root, index.fanout)
+    expect index.find(ceiling + 1) == -ceiling and index.find(ceiling + 2) != -ceiling
+  }
+}

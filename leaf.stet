@@ -15,6 +15,7 @@ pub type Leaf<K: Key + Ordered + Copy + Owned, V: Owned> {
   }
 
   claim every entry in @entries { is_between(@floor, entry.key, @ceiling) }
+  claim if @floor is some(low) and @ceiling is some(high) { low <= high }
 
 fn is_between<K: Ordered>(floor: K?, key: K, ceiling: K?) -> Bool {
   not (floor is some(low) and key <= low) and not (ceiling is some(high) and high < key)
@@ -96,4 +97,15 @@ pub fn Leaf.split_lower(edit self, count: Size) -> Leaf<K, V> {
     floor: replace(edit @floor, boundary),
     ceiling: boundary,
   }
+}
+
+// Takes over the entries and the range of the leaf that comes just after this one.
+pub fn Leaf.append(edit self, take next: Leaf<K, V>) {
+  require @ceiling is some(boundary) and next.floor == boundary
+
+  claim identical(@entries, old @entries + (old next).entries)
+  claim @floor == old @floor and @ceiling == (old next).ceiling
+
+  @entries.append(take next.entries)
+  @ceiling = take next.ceiling
 }

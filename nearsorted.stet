@@ -17,6 +17,7 @@ pub type Scan<K, V> = scan.Scan<K, V>
 pub type Predictions = trend.Predictions
 
 pub type Capacity = Size where it >= 4
+pub type Percent = Int where 1 <= it <= 100
 pub type Patience = trend.Patience
 
 pub data Options {
@@ -26,6 +27,18 @@ pub data Options {
   // How many misses in a row have to land together before the remembered leaf moves to them. A miss
   // is together with the one before it if it lands in the same leaf, or in the next on either side.
   patience: Patience = 4,
+
+  // How full the trend packs the leaves that it passes. The rest is room for stragglers, and at 100
+  // each straggler may split a leaf.
+  fill_percent: Percent = 90,
+}
+
+// Returns the number of entries in a packed leaf, which is its share of the capacity rounded up.
+pub fn Options.level(self) -> Size {
+  claim 1 <= result <= @capacity
+  claim 100 * (result - 1) < @capacity * @fill_percent <= 100 * result
+
+  (@capacity * @fill_percent).ceil_div(100)
 }
 
 // A map that keeps its keys in the order of their type's `<`.
@@ -52,7 +65,7 @@ pub fn NearSortedMap.has(self, key: K) -> Bool { @get(key) is not none }
 // Sets the value of a key. Returns the value that it replaces, or none if the key is new. Only a
 // new key counts as an arrival, so replacing a value changes nothing else.
 pub fn NearSortedMap.put(edit self, take key: K, take value: V) -> ignorable V? {
-  var id = @trend.leaf, slot = @trend.next_slot
+  var id = @trend.leaf, slot = @trend.landings.newest
   if not @tree.leaf(id).fits_at(slot, key) {
     id = @leaf_for(key)
     edit found = @tree.leaf(id)
@@ -107,9 +120,19 @@ fn NearSortedMap.leaf_for(self, key: K) -> LeafId {
 }
 
 fn NearSortedMap.split_remembered(edit self) {
-  half = @tree.leaf(@trend.leaf).size() / 2
-  lower = @tree.split(@trend.leaf, half)
-  if @trend.next_slot < half { @trend.keep_lower(lower) } else { @trend.shed(half) }
+  id = @trend.leaf
+  previous_size = @tree.previous(id).map(previous => @tree.leaf(previous).size())
+  match @trend.landings.plan(@tree.leaf(id).size(), @options.level(), previous_size) {
+    :top_up(count) => {
+      @tree.pass_back(id, count)
+      @trend.shed(count)
+    }
+    :pack(count) => {
+      _ = @tree.split(id, count)
+      @trend.shed(count)
+    }
+    :keep_lower(count) => @trend.keep_lower(@tree.split(id, count), count)
+  }
 }
 
 // There's no trend here to say where to split, so both halves get the same room.

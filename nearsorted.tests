@@ -67,9 +67,11 @@ fn Pair.take_step(edit self, step: Step) {
 // Small leaves give a deep tree from a few keys.
 type SmallCapacity = Int where 4 <= it <= 12
 type SmallPatience = Int where 2 <= it <= 5
-data SmallOptions { capacity: SmallCapacity, patience: SmallPatience }
+data SmallOptions { capacity: SmallCapacity, patience: SmallPatience, fill_percent: Percent }
 
-fn SmallOptions.options(self) -> Options { Options { capacity: @capacity, patience: @patience } }
+fn SmallOptions.options(self) -> Options {
+  Options { capacity: @capacity, patience: @patience, fill_percent: @fill_percent }
+}
 
 test "it agrees with a plain Map" (small: SmallOptions, steps: List<Step>) {
   var pair = Pair { map: NearSortedMap.new(small.options()) }

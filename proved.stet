@@ -1,4 +1,5 @@
 // Laws about several calls. This file is only here for its proofs, and users can't import it.
+import ./landings { Landings, Split }
 import ./tree { LeafId }
 import ./trend { Trend }
 
@@ -38,4 +39,46 @@ pub fn miss_together(edit trend: Trend, slot: Size, misses: [Miss]) {
 
     trend.miss(miss.leaf, miss.slot, miss.is_near_last)
   }
+}
+
+// Two keys land in order in the remembered leaf, and then a stray lands anywhere in it and makes it
+// split. The place just after the second key, where the trend continues, stays remembered.
+pub fn plan_after_a_stray(
+  edit landings: Landings,
+  slots: [Size; 3],
+  size: Size,
+  level: Size,
+  previous: Size?,
+) -> Split {
+  require slots[0] < slots[1] and 1 <= level < size
+
+  spec front = slots[1] + if slots[2] <= slots[1] { 2 } else { 1 }
+
+  claim match result {
+    :top_up(count) | :pack(count) => count <= front
+    :keep_lower(count) => front < count
+  }
+
+  landings.record(slots[0])
+  landings.record(slots[1])
+  landings.record(slots[2])
+  landings.plan(size, level, previous)
+}
+
+// If the last two keys each landed at the end of the leaf, and the leaf before it needs no more,
+// then the split makes a leaf that's exactly at the level.
+pub fn plan_for_increasing_keys(
+  edit landings: Landings,
+  size: Size,
+  level: Size,
+  previous: Size?,
+) -> Split {
+  require 1 <= level < size
+  require (previous else level) >= level
+
+  claim result == :pack(level)
+
+  landings.record(size - 2)
+  landings.record(size - 1)
+  landings.plan(size, level, previous)
 }

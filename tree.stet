@@ -53,6 +53,15 @@ pub fn Tree.split(edit self, id: LeafId, count: Size) -> LeafId {
   lower
 }
 
+// Moves a leaf's first few entries to the end of the leaf before it.
+pub fn Tree.pass_back(edit self, id: LeafId, count: Size) {
+  previous = @previous(id) else panic("the first leaf has nowhere to pass entries")
+  old_ceiling = @ceiling_of(previous)
+  moved = @leaf(id).split_lower(count)
+  @leaf(previous).append(moved)
+  @index.raise(old_ceiling, @ceiling_of(previous))
+}
+
 fn Tree.connect(edit self, before: LeafId?, after: LeafId) {
   @links[after].previous = before
   if before is some(id) { @links[id].next = after } else { @first = after }

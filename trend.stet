@@ -1,6 +1,7 @@
 // Remembers the leaf where new keys are landing, and tells a stray from a new trend.
 //
 // It sees only where keys land, and never the keys, so it works for any type that has an order.
+import ./landings { Landings }
 import ./tree { LeafId }
 
 // A patience of 1 would follow every stray.
@@ -16,9 +17,9 @@ pub data Predictions {
 pub type Trend {
   pub readonly patience: Patience,
   pub readonly leaf: LeafId,
-  pub readonly next_slot: Size = 0,  // Where in that leaf the next key is expected.
-  pub readonly streak: Size = 0,     // How many misses in a row have landed together.
-  pub readonly last_miss: LeafId,    // Where the latest of those landed, if there are any.
+  pub readonly landings: Landings = Landings.new(0),
+  pub readonly streak: Size = 0,   // How many misses in a row have landed together.
+  pub readonly last_miss: LeafId,  // Where the latest of those landed, if there are any.
   pub readonly predictions: Predictions = Predictions {},
 }
   claim @streak < @patience
@@ -35,7 +36,7 @@ pub fn Trend.hit(edit self, slot: Size) {
 
   @predictions.hits += 1
   @streak = 0
-  @next_slot = slot + 1
+  @landings.record(slot)
 }
 
 // Records that a new key landed in another leaf, which may be near to that of the last miss.
@@ -46,7 +47,7 @@ pub fn Trend.miss(edit self, leaf: LeafId, slot: Size, is_near_last_miss: Bool) 
   claim if together == @patience {
     @leaf == leaf and @streak == 0
   } else {
-    @leaf == old @leaf and @next_slot == old @next_slot and @streak == together
+    @leaf == old @leaf and @landings == old @landings and @streak == together
   }
 
   @predictions.misses += 1
@@ -56,7 +57,7 @@ pub fn Trend.miss(edit self, leaf: LeafId, slot: Size, is_near_last_miss: Bool) 
     @predictions.moves += 1
     @streak = 0
     @leaf = leaf
-    @next_slot = slot + 1
+    @landings = Landings.new(slot + 1)
   }
 }
 
@@ -64,11 +65,14 @@ pub fn Trend.miss(edit self, leaf: LeafId, slot: Size, is_near_last_miss: Bool) 
 pub fn Trend.shed(edit self, count: Size) {
   claim @leaf == old @leaf
 
-  @next_slot = max(@next_slot - count, 0)
+  @landings.shed(count)
 }
 
 // Records that the remembered leaf split, and that the trend continues in its lower part.
-pub fn Trend.keep_lower(edit self, lower: LeafId) { @leaf = lower }
+pub fn Trend.keep_lower(edit self, lower: LeafId, count: Size) {
+  @leaf = lower
+  @landings.keep(count)
+}
 
 // Records that the last miss is now in another leaf, since its own has split.
 pub fn Trend.relocate_last_miss(edit self, leaf: LeafId) { @last_miss = leaf }

@@ -1,5 +1,6 @@
 // The rules about the remembered leaf, as a user of the package sees them.
 import nearsorted { NearSortedMap, Options, Predictions }
+import random
 
 // Returns a map whose keys arrived in order, and were the multiples of 100 below 20,000.
 fn hundreds(options: Options) -> NearSortedMap<Int, ()> {
@@ -65,4 +66,60 @@ test "replacing a value isn't a hit or a miss" {
   var map = hundreds(Options { capacity: 8, patience: 2 })
   for key in [0, 100, 200, 19_900] { map.put(key, ()) }
   expect map.predictions() == Predictions { hits: 200 }
+}
+
+// The trend is 10, 20, 30 and so on. The strays are late, early and wild, so some of them land in
+// the remembered leaf, and some of those make it split.
+test "after any one stray, at any moment, the trend's next key is still expected" {
+  options = Options { capacity: each(4, 5, 8, 11), fill_percent: each(1, 50, 80, 100), patience: 2 }
+  var before = NearSortedMap<Int, ()>.new(options)
+  for i in 0..each(0, 1, 3, 20) { before.put(1_000_000 + 10 * i, ()) }
+  for key in -100..=0 by 10 { before.put(key, ()) }
+  moves = before.predictions().moves
+
+  for key in 10..=300 by 10 {
+    before.put(key, ())
+    for stray in List.filled_by(20, i => key + 25 - 10 * i) + [-999, 1_000_005, 2_000_000] {
+      var map = copy before
+      map.put(stray, ())
+      for next in key + 10..=key + 30 by 10 {
+        // A stray that's only just early can become the limit of a leaf, like any other key.
+        if key < stray < next { break }
+        expect map.expects(next)
+        map.put(next, ())
+      }
+
+      expect map.predictions().moves == moves
+    }
+  }
+}
+
+fn check_trend_among_strays(seed: u32) {
+  var rng = random.new(seed)
+  options = Options {
+    capacity: rng.between(8, 40),
+    fill_percent: rng.between(50, 100),
+    patience: 2,
+  }
+
+  var map = NearSortedMap<Int, ()>.new(options)
+  share = rng.float()
+  for key in 0..3000 by 10 {
+    expect map.expects(key)
+    map.put(key, ())
+    if rng.chance(share) {
+      map.put(if rng.chance(0.5) { key - rng.below(500) } else { 10_000 + rng.below(10_000) }, ())
+    }
+  }
+
+  expect map.predictions().moves == 0
+}
+
+test "a trend never misses, even if a late or wild key follows each of its own" (seed: u32) {
+  check_trend_among_strays(seed)
+}
+
+// In these runs, several stragglers in turn land at the very start of a full leaf.
+test "stragglers that alternate with the trend aren't taken for it" {
+  check_trend_among_strays(each(443, 499, 3012, 11_416, 12_726, 15_036))
 }

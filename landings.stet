@@ -1,0 +1,69 @@
+// Where keys have been landing in the remembered leaf, and where that says it should split.
+
+// Each field is a slot in that leaf, and follows its place as entries come and go. A place that has
+// left the leaf is kept at the nearer end.
+pub type Landings {
+  pub readonly newest: Size,  // Just after the last key to land, where the next one is expected.
+  pub readonly second: Size,  // Just after the key before that.
+
+  // How far the trend has come. It moves only as far as two keys in a row agree, so no single stray
+  // can drag it along.
+  pub readonly passed: Size,
+}
+
+// How to make room in the remembered leaf.
+pub type Split =
+  | top_up(Size)      // Move this many entries to the leaf before it.
+  | pack(Size)        // Move this many entries to a new leaf before it.
+  | keep_lower(Size)  // Keep this many entries, and leave the rest in a leaf ahead of the trend.
+
+// Starts with a trend that's expected to continue at this slot.
+pub fn Landings.new(slot: Size) -> Landings {
+  Landings { newest: slot, second: slot, passed: slot }
+}
+
+// Records that a key was inserted at a slot.
+pub fn Landings.record(edit self, slot: Size) {
+  @second = @newest + Int(@newest > slot)
+  @newest = slot + 1
+  @passed = median(@passed + Int(@passed > slot), @second, @newest)
+}
+
+// Records that the leaf lost its first few entries.
+pub fn Landings.shed(edit self, count: Size) { @adjust(slot => max(slot - count, 0)) }
+
+// Records that the leaf lost all but its first few entries.
+pub fn Landings.keep(edit self, count: Size) { @adjust(slot => min(slot, count)) }
+
+// Decides how to make room in a leaf that has one entry too many. The level is the size that packed
+// leaves should have, and previous is the size of the leaf before this one, if there is one.
+pub fn Landings.plan(self, size: Size, level: Size, previous: Size?) -> Split {
+  require 1 <= level < size
+
+  // No leaf is left empty, or is packed past the level.
+  claim match result {
+    :top_up(count) => count >= 1 and previous is some(held) and held + count <= level
+    :pack(count) => 1 <= count <= level
+    :keep_lower(count) => 1 <= count < size
+  }
+
+  // This rounds up so that even the smallest leaf keeps three entries. After a straggler, the trend
+  // can be two entries in while `passed` is still 0.
+  half = size.ceil_div(2)
+
+  // The leaf is mostly keys that came early, which would otherwise be carried along forever.
+  if @passed == 0 or max(@newest, @second) < half { return :keep_lower(half) }
+
+  // Only entries that the trend has passed may leave, so a leaf may take several turns to fill.
+  if previous is some(held) and held < level {
+    :top_up(min(@passed, level - held))
+  } else {
+    :pack(min(@passed, level))
+  }
+}
+
+fn Landings.adjust(edit self, moved: fn(Size) -> Size) {
+  self = Landings { newest: moved(@newest), second: moved(@second), passed: moved(@passed) }
+}
+
+fn median(a: Size, b: Size, c: Size) -> Size { max(min(a, b), min(max(a, b), c)) }

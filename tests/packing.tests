@@ -1,0 +1,51 @@
+// How full the leaves end up, as a user of the package sees it.
+import nearsorted { NearSortedMap, Options }
+import random
+
+test "increasing keys leave every leaf but the last at the level, at every moment" {
+  capacity = each(4, 5, 6, 7, 10, 16)
+  for fill_percent in 1..=100 {
+    level = (capacity * fill_percent + 99) / 100
+    var map = NearSortedMap<Int, ()>.new(Options { capacity, fill_percent })
+    for i in 0..4 * capacity {
+      map.put(i * i - 50, ())
+      sizes = map.leaf_sizes()
+      expect sizes[..sizes.size - 1].all(size => size == level)
+    }
+  }
+}
+
+test "by default, a packed leaf has 116 of its 128 entries" {
+  var map = NearSortedMap<Int, ()>.new()
+  for key in 0..500 { map.put(key, ()) }
+  expect map.leaf_sizes() == [116, 116, 116, 116, 36]
+}
+
+test "leaves are packed just as tightly with wild values ahead of the trend" {
+  var map = NearSortedMap<Int, ()>.new(Options { capacity: 20, fill_percent: 90 })
+  var rng = random.new(1)
+  spacing = each(1, 2, 7, 50)
+  for key in 0..1800 {
+    map.put(key, ())
+    if key % spacing == 0 { map.put(1_000_000 + rng.below(1_000_000), ()) }
+  }
+
+  // The trend's keys would fill 100 leaves. The last two of those may still be filling.
+  expect map.leaf_sizes()[..98].all(size => size == 18)
+  expect map.predictions().moves == 0
+}
+
+test "the room above the level takes stragglers without a split" {
+  var map = NearSortedMap<Int, ()>.new(Options { capacity: 10, fill_percent: 80 })
+  for i in 0..20 { map.put(10 * i, ()) }
+  for key in [5, 85, 15] { map.put(key, ()) }
+  expect map.leaf_sizes() == [10, 9, 4]
+}
+
+test "a new trend among old keys is packed too" {
+  var map = NearSortedMap<Int, ()>.new(Options { capacity: 10, fill_percent: 80 })
+  for i in 0..100 { map.put(10_000 * i, ()) }
+  for key in 425_000..425_800 { map.put(key, ()) }
+  expect map.predictions().misses == 4 and map.predictions().moves == 1
+  expect map.leaf_sizes().count(size => size != 8) <= 3
+}
