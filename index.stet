@@ -34,6 +34,12 @@ pub fn Index.add(edit self, ceiling: K, leaf: Id) {
 // Changes a listed ceiling to a higher one, which must still be lower than the next.
 pub fn Index.raise(edit self, ceiling: K, higher: K) { @root.raise(ceiling, higher) }
 
+// Drops the leaf that's listed under a ceiling.
+pub fn Index.remove(edit self, ceiling: K) {
+  @root.remove(ceiling, @fanout)
+  if @root.children is [:branch(_)] { @root = @root.detach(0) }
+}
+
 fn Branch.size(self) -> Size { @children.size }
 
 fn Branch.highest(self) -> read K { @ceilings[@ceilings.size - 1] }
@@ -69,6 +75,26 @@ fn Branch.raise(edit self, ceiling: K, higher: K) {
   if edit @children[slot] is :branch(below) { below.raise(ceiling, higher) }
 }
 
+// This may leave the branch less than half full, for its parent to mend.
+fn Branch.remove(edit self, ceiling: K, fanout: Fanout) {
+  slot = @slot_for(ceiling)
+  if edit @children[slot] is :branch(below) {
+    below.remove(ceiling, fanout)
+    @ceilings[slot] = below.highest()
+    if below.size() < fanout / 2 { @rebalance_pair(max(slot - 1, 0), fanout) }
+  } else {
+    @ceilings.remove(slot)
+    @children.remove(slot)
+  }
+}
+
+// Joins a child with the next, and divides them evenly again if that makes too many.
+fn Branch.rebalance_pair(edit self, slot: Size, fanout: Fanout) {
+  var joined = @detach(slot)
+  joined.append(@detach(slot))
+  if joined.size() > fanout { @adopt_halves(slot, joined) } else { @adopt(slot, joined) }
+}
+
 fn Branch.adopt(edit self, slot: Size, take child: Branch<K, Id>) {
   @ceilings.insert(slot, child.highest())
   @children.insert(slot, :branch(child))
@@ -83,6 +109,12 @@ fn Branch.adopt_halves(edit self, slot: Size, take child: Branch<K, Id>) {
 
 fn Branch.split_off(edit self, slot: Size) -> Branch<K, Id> {
   Branch { ceilings: @ceilings.split_off(slot), children: @children.split_off(slot) }
+}
+
+fn Branch.append(edit self, take next: Branch<K, Id>) {
+  Branch { ceilings, children } = take next
+  @ceilings.append(ceilings)
+  @children.append(children)
 }
 
 fn Branch.detach(edit self, slot: Size) -> Branch<K, Id> {

@@ -61,3 +61,13 @@ test "a raised ceiling gives its leaf more keys, at every level" {
     expect index.find(ceiling + 1) == -ceiling and index.find(ceiling + 2) != -ceiling
   }
 }
+
+test "an index stays balanced as it shrinks to nothing" {
+  var index = Index<Int, Int>.new(each(4, 5, 16))
+  for ceiling in ceilings_in(each(Order.all)) { index.add(ceiling, -ceiling) }
+  ceilings = ceilings_in(each(Order.all))
+  for at, ceiling in ceilings {
+    index.remove(ceiling)
+    check_index(index, ceilings[at + 1..])
+  }
+}

@@ -35,6 +35,12 @@ pub fn Landings.shed(edit self, count: Size) { @adjust(slot => max(slot - count,
 // Records that the leaf lost all but its first few entries.
 pub fn Landings.keep(edit self, count: Size) { @adjust(slot => min(slot, count)) }
 
+// Records that the entry at a slot was removed.
+pub fn Landings.forget(edit self, removed: Size) { @adjust(slot => slot - Int(slot > removed)) }
+
+// Records that the leaf gained entries at its start.
+pub fn Landings.gain(edit self, count: Size) { @adjust(slot => slot + count) }
+
 // Decides how to make room in a leaf that has one entry too many. The level is the size that packed
 // leaves should have, and previous is the size of the leaf before this one, if there is one.
 pub fn Landings.plan(self, size: Size, level: Size, previous: Size?) -> Split {

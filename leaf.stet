@@ -79,6 +79,16 @@ pub fn Leaf.replace_value(edit self, slot: Size, take value: V) -> V {
   replace(edit @entries[slot].value, value)
 }
 
+pub fn Leaf.remove(edit self, slot: Size) -> Entry<K, V> {
+  require slot < @entries.size
+
+  claim identical(result, (old @entries)[slot])
+  claim identical(@entries, (old @entries)[..slot] + (old @entries)[slot + 1..])
+  claim @floor == old @floor and @ceiling == old @ceiling
+
+  @entries.remove(slot)
+}
+
 // Moves the first few entries to a new leaf, which covers the keys up to the last of them.
 pub fn Leaf.split_lower(edit self, count: Size) -> Leaf<K, V> {
   require 1 <= count <= @entries.size

@@ -88,6 +88,19 @@ pub fn NearSortedMap.put(edit self, take key: K, take value: V) -> ignorable V? 
   none
 }
 
+// Removes a key and returns its value, or returns none if the key isn't in the map.
+pub fn NearSortedMap.remove(edit self, key: K) -> ignorable V? {
+  id = @leaf_for(key)
+  slot = @tree.leaf(id).slot_for(key)
+  if not @tree.leaf(id).holds_at(slot, key) { return none }
+  @remove_at(id, slot).value
+}
+
+// Removes and returns the entry with the least key, or returns none if the map is empty.
+pub fn NearSortedMap.pop_first(edit self) -> ignorable Entry<K, V>? {
+  if @is_empty() { none } else { @remove_at(@tree.first, 0) }
+}
+
 // Returns a scan of all the entries, in ascending order of key. Narrow it with `at_least`,
 // `greater_than`, `less_than` and `at_most`, and reverse it with `descending`.
 pub fn NearSortedMap.iter(self) -> Scan<K, V> { scan.whole(@tree) }
@@ -140,4 +153,29 @@ fn NearSortedMap.split_missed(edit self, id: LeafId, missed_slot: Size) {
   half = @tree.leaf(id).size() / 2
   lower = @tree.split(id, half)
   if missed_slot < half { @trend.relocate_last_miss(lower) }
+}
+
+fn NearSortedMap.remove_at(edit self, id: LeafId, slot: Size) -> Entry<K, V> {
+  entry = @tree.leaf(id).remove(slot)
+  @size -= 1
+  @trend.removed(id, slot)
+  if @tree.next(id) is some(next) and @should_merge(id, next) {
+    @merge(id, next)
+  } else if @tree.previous(id) is some(previous) and @should_merge(previous, id) {
+    @merge(previous, id)
+  }
+
+  entry
+}
+
+// Scans rely on there being no empty leaves. Other leaves merge only if the result has plenty of
+// room, so that a few more puts don't split it again.
+fn NearSortedMap.should_merge(self, lower: LeafId, upper: LeafId) -> Bool {
+  (a, b) = (@tree.leaf(lower).size(), @tree.leaf(upper).size())
+  a == 0 or b == 0 or a + b <= @options.capacity / 2
+}
+
+fn NearSortedMap.merge(edit self, lower: LeafId, upper: LeafId) {
+  @trend.merged(lower, @tree.leaf(lower).size(), upper)
+  @tree.merge_into_next(lower)
 }

@@ -1,4 +1,5 @@
 import random
+import ./landings { Landings }
 
 test "put returns the value that it replaces, and get lends the value itself" {
   var map = NearSortedMap<Text, Int>.new()
@@ -18,7 +19,9 @@ test "the least and greatest keys are ordinary keys" {
 // Checks that the leaves cover every key once, and that the links and the index agree with them.
 fn check_structure(map: NearSortedMap<Int, Int>) {
   var previous: LeafId? = none, floor: Int? = none, at: LeafId? = map.tree.first
+  var ids = Set<LeafId>()
   while at is some(id) {
+    ids.add(id)
     here = map.tree.leaf(id)
     expect map.tree.previous(id) == previous and here.floor == floor
     expect here.size() <= map.options.capacity and (here.size() > 0 or map.is_empty())
@@ -29,6 +32,9 @@ fn check_structure(map: NearSortedMap<Int, Int>) {
   }
 
   expect previous == map.tree.last and map.leaf_sizes().sum() == map.size
+  expect ids.has(map.trend.leaf) and ids.has(map.trend.last_miss)
+  Landings { newest, second, passed } = map.trend.landings
+  expect max(newest, max(second, passed)) <= map.tree.leaf(map.trend.leaf).size()
 }
 
 // The model is a plain Map, which knows nothing of order or of leaves.
@@ -38,6 +44,14 @@ fn Pair.put(edit self, key: Int) {
   @puts += 1
   expect @map.put(key, @puts) == @model.get(key)
   @model[key] = @puts
+}
+
+fn Pair.remove(edit self, key: Int) { expect @map.remove(key) == @model.swap_remove(key) }
+
+fn Pair.pop_first(edit self) {
+  popped = @map.pop_first()
+  expect popped?.key == @model.keys().min()
+  if popped is some(entry) { expect entry.value == @model.swap_remove(entry.key) }
 }
 
 fn Pair.check(self) {
@@ -55,12 +69,14 @@ fn Pair.check(self) {
 
 type Count = Int where 1 <= it <= 30
 type Stride = Int where -3 <= it <= 3
-type Step = put(u8) | put_run(u8, Stride, Count)
+type Step = put(u8) | put_run(u8, Stride, Count) | remove_run(u8, Stride, Count) | pop_first(Count)
 
 fn Pair.take_step(edit self, step: Step) {
   match step {
     :put(key) => @put(key)
     :put_run(start, stride, count) => for i in 0..count { @put(start + i * stride) }
+    :remove_run(start, stride, count) => for i in 0..count { @remove(start + i * stride) }
+    :pop_first(count) => for _ in 0..count { @pop_first() }
   }
 }
 
@@ -85,10 +101,17 @@ test "it agrees with a plain Map" (small: SmallOptions, steps: List<Step>) {
 test "it agrees with a plain Map over a long run" {
   var pair = Pair { map: NearSortedMap.new(Options { capacity: each(4, 7, 128) }) }
   var rng = random.new(each(0..3))
-  for round in 1..=2000 {
+  for round in 1..=4000 {
     start = rng.below(8000)
     stride = rng.between(-3, 3)
-    for i in 0..rng.below(12) { pair.put(start + i * stride) }
+
+    // The map grows for the first half of the run, and then shrinks.
+    if rng.chance(if round <= 2000 { 0.9 } else { 0.2 }) {
+      for i in 0..rng.below(12) { pair.put(start + i * stride) }
+    } else {
+      for i in 0..rng.below(40) { pair.remove(start + i * stride) }
+    }
+
     if round % 250 == 0 { pair.check() }
   }
 }

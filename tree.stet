@@ -7,10 +7,11 @@ pub type LeafId = index of Tree.links
 
 pub type Tree<K: Key + Ordered + Copy + Owned, V: Owned> {
   links: List<Link<K, V>>,
+  vacant: List<LeafId> = [],  // Links that a merge has freed, for a split to reuse.
   index: Index<K, LeafId>,
   pub readonly first: LeafId,
 
-  // This never changes, since a leaf that splits keeps its id for its upper part.
+  // This never changes, since the upper part keeps its id in both a split and a merge.
   pub readonly last: LeafId,
 }
 
@@ -45,8 +46,7 @@ pub fn Tree.find(self, key: K) -> LeafId { @index.find(key) else @last }
 pub fn Tree.split(edit self, id: LeafId, count: Size) -> LeafId {
   leaf = @leaf(id).split_lower(count)
   previous = @previous(id)
-  lower = LeafId(@links.size)
-  @links.push(Link { leaf })
+  lower = @store(leaf)
   @connect(previous, lower)
   @connect(lower, id)
   @index.add(@ceiling_of(lower), lower)
@@ -60,6 +60,27 @@ pub fn Tree.pass_back(edit self, id: LeafId, count: Size) {
   moved = @leaf(id).split_lower(count)
   @leaf(previous).append(moved)
   @index.raise(old_ceiling, @ceiling_of(previous))
+}
+
+// Moves all of a leaf's entries to the leaf after it, and frees its id.
+pub fn Tree.merge_into_next(edit self, id: LeafId) {
+  next = @next(id) else panic("the last leaf has nothing to merge into")
+  @index.remove(@ceiling_of(id))
+  var merged = replace(edit @leaf(id), Leaf.new())
+  merged.append(replace(edit @leaf(next), Leaf.new()))
+  @leaf(next) = merged
+  @connect(@previous(id), next)
+  @vacant.push(id)
+}
+
+fn Tree.store(edit self, take leaf: Leaf<K, V>) -> LeafId {
+  if @vacant.pop() is some(id) {
+    @links[id] = Link { leaf }
+    return id
+  }
+
+  @links.push(Link { leaf })
+  LeafId(@links.size - 1)
 }
 
 fn Tree.connect(edit self, before: LeafId?, after: LeafId) {

@@ -76,3 +76,19 @@ pub fn Trend.keep_lower(edit self, lower: LeafId, count: Size) {
 
 // Records that the last miss is now in another leaf, since its own has split.
 pub fn Trend.relocate_last_miss(edit self, leaf: LeafId) { @last_miss = leaf }
+
+// Records that an entry was removed from some leaf.
+pub fn Trend.removed(edit self, leaf: LeafId, slot: Size) {
+  claim @leaf == old @leaf
+
+  if leaf == @leaf { @landings.forget(slot) }
+}
+
+// Records that a leaf, which had this many entries, was merged into the one after it.
+pub fn Trend.merged(edit self, lower: LeafId, count: Size, upper: LeafId) {
+  claim @leaf == if old @leaf == lower { upper } else { old @leaf }
+
+  if @leaf == upper { @landings.gain(count) }
+  if @leaf == lower { @leaf = upper }
+  if @last_miss == lower { @last_miss = upper }
+}

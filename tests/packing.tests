@@ -49,3 +49,15 @@ test "a new trend among old keys is packed too" {
   expect map.predictions().misses == 4 and map.predictions().moves == 1
   expect map.leaf_sizes().count(size => size != 8) <= 3
 }
+
+test "leaves merge as their entries are removed" {
+  var map = NearSortedMap<Int, ()>.new(Options { capacity: 20, fill_percent: 100 })
+  for key in 0..2000 { map.put(key, ()) }
+  for key in 0..2000 {
+    if key % 20 != 0 { map.remove(key) }
+  }
+
+  expect map.size == 100 and map.leaf_sizes().size <= 20
+  while map.pop_first() is not none {}
+  expect map.leaf_sizes() == [0]
+}

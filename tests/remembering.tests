@@ -123,3 +123,14 @@ test "a trend never misses, even if a late or wild key follows each of its own" 
 test "stragglers that alternate with the trend aren't taken for it" {
   check_trend_among_strays(each(443, 499, 3012, 11_416, 12_726, 15_036))
 }
+
+test "expiring the oldest keys doesn't disturb the trend" {
+  var map = NearSortedMap<Int, ()>.new(Options { capacity: 8 })
+  window = each(0, 1, 7, 30)
+  for key in 0..200 {
+    map.put(key, ())
+    if map.size > window { expect map.pop_first()?.key == key - window }
+  }
+
+  expect map.predictions() == Predictions { hits: 200 }
+}
