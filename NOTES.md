@@ -17,4 +17,5 @@ SPEC.md is a brief, so these are decisions that the owner may want to change.
 3. If my keys only increase, every leaf but the last is filled to the level that I chose.
 4. A single stray never moves the remembered leaf, so my next key in order still needs no search.
 5. When the number of misses that I chose land together in a row, the remembered leaf moves to them.
-6. The measure of disorder depends only on the order of my keys, and is zero only if they increased.
+6. The measure of disorder depends only on the order of my keys, and is zero exactly when no new
+   key was less than the one before it.

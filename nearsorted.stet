@@ -2,6 +2,7 @@
 
 pub module
 
+import ./disorder { Gauge }
 import ./leaf
 import ./scan
 import ./tree { LeafId, Tree }
@@ -15,6 +16,9 @@ pub type Scan<K, V> = scan.Scan<K, V>
 
 // How well a map has predicted where its new keys would land.
 pub type Predictions = trend.Predictions
+
+// How far from sorted the order was in which a map's keys arrived.
+pub type Disorder = disorder.Disorder
 
 pub type Capacity = Size where it >= 4
 pub type Percent = Int where 1 <= it <= 100
@@ -47,6 +51,7 @@ pub type NearSortedMap<K: Key + Ordered + Copy + Owned, V: Owned> {
   pub readonly size: Size = 0,  // The number of entries.
   tree: Tree<K, V>,
   trend: Trend,
+  gauge: Gauge<K> = Gauge.new(),
 }
 
 // Returns an empty map.
@@ -73,6 +78,7 @@ pub fn NearSortedMap.put(edit self, take key: K, take value: V) -> ignorable V? 
     if found.holds_at(slot, key) { return found.replace_value(slot, value) }
   }
 
+  @gauge.record(key)
   @tree.leaf(id).insert(slot, Entry { key, value })
   @size += 1
   if id == @trend.leaf {
@@ -116,6 +122,10 @@ pub fn NearSortedMap.expects(self, key: K) -> Bool { @tree.leaf(@trend.leaf).cov
 
 // Returns the counts of hits and misses since the map was made.
 pub fn NearSortedMap.predictions(self) -> Predictions { @trend.predictions }
+
+// Returns how disordered the new keys have been since the map was made. The options don't affect
+// it.
+pub fn NearSortedMap.disorder(self) -> Disorder { @gauge.disorder }
 
 // Returns the number of entries in each leaf, in order of key. An empty map has one empty leaf.
 pub fn NearSortedMap.leaf_sizes(self) -> List<Size> {

@@ -38,11 +38,17 @@ fn check_structure(map: NearSortedMap<Int, Int>) {
 }
 
 // The model is a plain Map, which knows nothing of order or of leaves.
-type Pair { map: NearSortedMap<Int, Int>, model: Map<Int, Int> = Map(), puts: Int = 0 }
+type Pair {
+  map: NearSortedMap<Int, Int>,
+  model: Map<Int, Int> = Map(),
+  puts: Int = 0,
+  arrivals: List<Int> = [],
+}
 
 fn Pair.put(edit self, key: Int) {
   @puts += 1
   expect @map.put(key, @puts) == @model.get(key)
+  if not @model.has(key) { @arrivals.push(key) }
   @model[key] = @puts
 }
 
@@ -65,6 +71,14 @@ fn Pair.check(self) {
   expect @map.iter().map(entry => (entry.key, entry.value)) == entries
   expect @map.iter().descending().map(entry => (entry.key, entry.value)) == entries.reversed()
   expect @map.first()?.key == entries.first()?.0 and @map.last()?.key == entries.last()?.0
+
+  var descents = 0
+  for i in 1..@arrivals.size {
+    if @arrivals[i - 1] > @arrivals[i] { descents += 1 }
+  }
+
+  expect @map.disorder() == Disorder { arrivals: @arrivals.size, descents }
+  expect @map.predictions().hits + @map.predictions().misses == @arrivals.size
 }
 
 type Count = Int where 1 <= it <= 30
@@ -152,4 +166,19 @@ test "a looser limit doesn't widen a scan, or bring back what it has read" {
   var entries = map.iter().at_least(5).less_than(9)
   expect entries.next()?.key == 5
   expect keys_of(entries.at_least(0).at_most(19)) == [6, 7, 8]
+}
+
+fn ratio_of(keys: [Int]) -> F64 { map_of(keys, Options {}).disorder().ratio() }
+
+test "disorder runs from 0 for sorted keys to 1 for reversed ones" {
+  var keys = List.filled_by(2000, i => i), rng = random.new(1)
+  expect ratio_of([]) == 0.0 and ratio_of([7]) == 0.0
+  expect ratio_of(keys) == 0.0 and ratio_of(keys.reversed()) == 1.0
+  rng.shuffle(edit keys)
+  expect 0.45 < ratio_of(keys) < 0.55
+}
+
+test "a stray makes one descent, and a repeated key makes none" {
+  expect ratio_of([1, 2, each(-999, 999), 3, 4]) == 0.25
+  expect ratio_of([1, 2, 1, 3]) == 0.0
 }

@@ -1,4 +1,5 @@
 // Laws about several calls. This file is only here for its proofs, and users can't import it.
+import ./disorder { Disorder, Gauge }
 import ./landings { Landings, Split }
 import ./tree { LeafId }
 import ./trend { Trend }
@@ -81,4 +82,21 @@ pub fn plan_for_increasing_keys(
   landings.record(size - 2)
   landings.record(size - 1)
   landings.plan(size, level, previous)
+}
+
+// The gauge counts every key, and finds no descent exactly when the keys are sorted.
+pub fn disorder_of(keys: [Int]) -> Disorder {
+  claim result.arrivals == keys.size and result.descents <= max(keys.size - 1, 0)
+  claim (result.descents == 0) == every i in 1..keys.size { keys[i - 1] <= keys[i] }
+
+  var gauge = Gauge<Int>.new()
+  for at, key in keys {
+    invariant gauge.latest == keys[..at].last()
+    invariant gauge.disorder.arrivals == at and gauge.disorder.descents <= max(at - 1, 0)
+    invariant (gauge.disorder.descents == 0) == every i in 1..at { keys[i - 1] <= keys[i] }
+
+    gauge.record(key)
+  }
+
+  gauge.disorder
 }

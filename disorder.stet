@@ -1,0 +1,27 @@
+// Measures how disordered a sequence of keys is, in constant memory.
+
+// How far from sorted the order was in which a map's keys arrived. A stray among increasing keys
+// makes one descent, however far out of place it is.
+pub data Disorder {
+  arrivals: Size = 0,  // The keys that were new when they were put, even if they've been removed.
+  descents: Size = 0,  // Those that were less than the one that arrived just before.
+}
+
+// Returns the share of neighboring arrivals that were out of order. It's 0 for sorted keys, about
+// 0.5 for shuffled ones and 1 for reversed ones. With fewer than two keys, it's 0.
+pub fn Disorder.ratio(self) -> F64 {
+  if @arrivals < 2 { 0.0 } else { F64(@descents) / F64(@arrivals - 1) }
+}
+
+pub type Gauge<K: Ordered + Copy + Owned> {
+  pub readonly latest: K? = none,
+  pub readonly disorder: Disorder = Disorder {},
+}
+
+pub fn Gauge.new() -> Gauge<K> { Gauge {} }
+
+pub fn Gauge.record(edit self, key: K) {
+  @disorder.arrivals += 1
+  @disorder.descents += Int(@latest is some(latest) and key < latest)
+  @latest = key
+}
