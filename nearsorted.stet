@@ -138,6 +138,11 @@ pub fn NearSortedMap.leaf_sizes(self) -> List<Size> {
   sizes
 }
 
+// Returns the share of the leaves' capacity that's in use, from 0 to 1. It visits every leaf.
+pub fn NearSortedMap.occupancy(self) -> F64 {
+  F64(@size) / (F64(@leaf_sizes().size) * F64(@options.capacity))
+}
+
 fn NearSortedMap.leaf_for(self, key: K) -> LeafId {
   if @expects(key) { @trend.leaf } else { @tree.find(key) }
 }

@@ -18,7 +18,7 @@ test "increasing keys leave every leaf but the last at the level, at every momen
 test "by default, a packed leaf has 116 of its 128 entries" {
   var map = NearSortedMap<Int, ()>.new()
   for key in 0..500 { map.put(key, ()) }
-  expect map.leaf_sizes() == [116, 116, 116, 116, 36]
+  expect map.leaf_sizes() == [116, 116, 116, 116, 36] and map.occupancy() == 500.0 / 640.0
 }
 
 test "leaves are packed just as tightly with wild values ahead of the trend" {
