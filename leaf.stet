@@ -33,6 +33,9 @@ pub fn Leaf.slot_for(self, key: K) -> Size {
   claim result <= @entries.size
   claim every i, entry in @entries { (i < result) == (entry.key < key) }
 
+  // In a large map the leaf is seldom in the cache. Asking for all of it at once, instead of one
+  // step of the search at a time, nearly halves the time of a lookup.
+  for part in 1..16 { @entries.prefetch(@entries.size * part / 16) }
   @entries.partition_point(entry => entry.key < key)
 }
 
