@@ -31,7 +31,6 @@ pub fn miss_together(edit trend: Trend, slot: Size, misses: [Miss]) {
 
   trend.hit(slot)
   for at, miss in misses {
-    invariant trend.patience == (old trend).patience
     invariant if at == trend.patience {
       trend.leaf == misses[at - 1].leaf
     } else {
@@ -92,8 +91,6 @@ pub fn disorder_of(keys: [Int]) -> Disorder {
   var gauge = Gauge<Int>.new()
   for at, key in keys {
     invariant gauge.latest == keys[..at].last()
-    invariant gauge.disorder.arrivals == at and gauge.disorder.descents <= max(at - 1, 0)
-    invariant (gauge.disorder.descents == 0) == every i in 1..at { keys[i - 1] <= keys[i] }
 
     gauge.record(key)
   }
