@@ -7,6 +7,9 @@ SPEC.md is a brief, so these are decisions that the owner may want to change.
   a leaf next to that one. Otherwise a new trend that straddled two leaves would go unnoticed.
 - **What if a stray lands in the remembered leaf, and that leaf is full?** It has to split. We take
   "never moves" to mean that the part where the trend continues is the one that stays remembered.
+- **What if two rising streams take strict turns in one leaf?** The map only compares keys, so it
+  can't tell which is the stray. If it has to choose, it follows the lower, since wild values tend
+  to be ahead of the trend.
 - **Which measure of disorder?** The share of new keys that were smaller than the new key just
   before them. It takes constant memory, and one wild value doesn't make all later keys look late.
 
@@ -19,3 +22,15 @@ SPEC.md is a brief, so these are decisions that the owner may want to change.
 5. When the number of misses that I chose land together in a row, the remembered leaf moves to them.
 6. The measure of disorder depends only on the order of my keys, and is zero exactly when no new
    key was less than the one before it.
+
+## Other rules
+- Only a new key is an arrival. Replacing a value isn't a hit or a miss, doesn't break a run of
+  misses, and doesn't count toward disorder. A key that's removed and put again is new.
+- Lookups and scans never move the remembered leaf. A removal only does by merging it with a
+  neighbor, and then the merged leaf is remembered.
+- The last leaf fills to its capacity before it splits, so it may hold more than the level.
+- A full leaf that isn't the remembered one splits in half. So does the remembered one when it's
+  mostly keys ahead of the trend, which is why decreasing keys leave their leaves half full.
+- When the trend runs past the end of its leaf into the next, those keys are misses like any others.
+- After a removal, a leaf merges with a neighbor if it's empty, or if the two fit in half a leaf.
+- Narrowing a scan never widens it. Limits that cross give an empty scan.
