@@ -30,7 +30,7 @@ fn timestamp(place: Int, position: Int) -> Int {
 }
 
 // The key that arrives at a position. Working it out again saves keeping the feed in memory.
-fn Feed.key(self, position: Int) -> Int {
+pub fn Feed.key(self, position: Int) -> Int {
   match self {
     :increasing => timestamp(position, position)
     :strays => match noise(position, 1, 1000) {

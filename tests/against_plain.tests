@@ -1,0 +1,104 @@
+// The map gives the same answer to every call as the plain version, down to its leaves' sizes.
+import nearsorted { NearSortedMap, Options, Scan }
+import random
+import ../bench/event_log { Feed }
+import ../bench/streams { Stream }
+import ./plain { PlainMap }
+
+type Pair { fast: NearSortedMap<Int, Int>, slow: PlainMap, puts: Int = 0 }
+
+fn Pair.new(options: Options) -> Pair {
+  Pair { fast: NearSortedMap.new(options), slow: PlainMap.new(options) }
+}
+
+fn Pair.put(edit self, key: Int) {
+  @puts += 1
+  expect @fast.expects(key) == @slow.expects(key)
+  expect @fast.put(key, @puts) == @slow.put(key, @puts)
+  expect @fast.predictions() == @slow.predictions and @fast.disorder() == @slow.disorder
+}
+
+fn Pair.get(self, key: Int) { expect @fast.get(key) == @slow.get(key) }
+
+fn Pair.remove(edit self, key: Int) { expect @fast.remove(key) == @slow.remove(key) }
+
+fn Pair.pop_first(edit self) {
+  expect @fast.pop_first().map(entry => (entry.key, entry.value)) == @slow.pop_first()
+}
+
+fn pairs_of(entries: Scan<Int, Int>) -> List<(Int, Int)> {
+  entries.map(entry => (entry.key, entry.value))
+}
+
+fn Pair.check(self, low: Int, high: Int) {
+  expect @fast.leaf_sizes() == @slow.leaves.map(leaf => leaf.entries.size)
+  entries = @slow.entries()
+  expect @fast.size == entries.size and pairs_of(@fast.iter()) == entries
+  expect @fast.first()?.key == entries.first()?.0 and @fast.last()?.key == entries.last()?.0
+
+  inside = entries.filter(entry => low <= entry.0 < high)
+  expect pairs_of(@fast.iter().at_least(low).less_than(high)) == inside
+  expect pairs_of(@fast.iter().at_least(low).less_than(high).descending()) == inside.reversed()
+}
+
+// Puts the keys, with lookups, edits and expiry among them.
+fn check_log(options: Options, keys: [Int], limit: Size) {
+  var pair = Pair.new(options), rng = random.new(1)
+  for at, key in keys {
+    pair.put(key)
+    if pair.fast.size > limit { pair.pop_first() }
+    earlier = keys[at - rng.below(min(at + 1, if at % 3 == 0 { limit } else { 200 }))]
+    match rng.below(40) {
+      0 => pair.put(earlier)
+      1 => pair.remove(earlier)
+      2..=9 => pair.get(earlier + rng.below(2))
+      else => {}
+    }
+
+    if at % 500 == 499 { pair.check(earlier, key) }
+  }
+}
+
+test "it matches the plain version on the event log's feeds" {
+  feed = each(Feed.all)
+  check_log(Options { capacity: each(16, 128) }, List.filled_by(12_000, i => feed.key(i)), 6000)
+}
+
+test "it matches the plain version on each kind of stream" {
+  check_log(Options { capacity: each(5, 48) }, each(Stream.all).keys(2000), 1000)
+}
+
+// Bursts of one kind of call, near a key that wanders, reach states that single calls seldom do.
+fn check_bursts(seed: Int) {
+  var rng = random.new(seed), now = 0
+  capacity = if rng.chance(0.8) { rng.between(4, 10) } else { rng.between(11, 80) }
+  var pair =
+    Pair.new(Options { capacity, patience: rng.between(2, 5), fill_percent: rng.between(1, 100) })
+  for _ in 0..60 {
+    least = pair.fast.first()?.key else now
+    var key = match rng.below(4) {
+      0 => least + rng.between(-20, 40)
+      1 => rng.between(min(least, now), now + 100)
+      else => now
+    }
+
+    (kind, stride, spread) = (rng.below(10), rng.between(-2, 6), 1 << rng.below(8))
+    for _ in 0..rng.below(4 * capacity) {
+      key += stride
+      near = key - rng.below(spread)
+      if kind < 7 { pair.put(near) }
+      if kind == 7 or kind == 8 { pair.remove(near) }
+      if kind == 9 or rng.below(8) < kind - 3 { pair.pop_first() }
+      pair.get(least + rng.below(30))
+    }
+
+    now = max(now, key)
+    pair.check(least + rng.between(-5, 30), rng.between(min(least, now), now))
+  }
+}
+
+test "it matches the plain version over generated bursts of calls" (seed: u32) {
+  check_bursts(seed)
+}
+
+test "it matches the plain version over a fixed set of bursts" { check_bursts(each(0..40)) }
