@@ -24,10 +24,10 @@ test "a key fits only at its own slot, and only if it's new" {
   expect not leaf.fits_at(slot, 20)
 }
 
-test "a split gives the keys between its two parts to the upper one" {
+test "a split moves the first entries, and an append puts them together again" {
   var upper = leaf_of([10, 20, 30])
-  lower = upper.split_lower(2)
+  var lower = upper.split_lower(2)
   expect keys_of(lower) == [10, 20] and keys_of(upper) == [30]
-  expect lower.covers(20) and not upper.covers(20)
-  expect upper.fits_at(0, 21) and not lower.fits_at(2, 21)
+  lower.append(upper)
+  expect keys_of(lower) == [10, 20, 30]
 }

@@ -5,7 +5,7 @@ pub module
 import ./disorder { Gauge }
 import ./leaf
 import ./scan
-import ./tree { LeafId, Tree }
+import ./tree { Place, Tree }
 import ./trend { Trend }
 
 // A key and its value.
@@ -56,55 +56,47 @@ pub type NearSortedMap<K: Key + Ordered + Copy + Owned, V: Owned> {
 
 // Returns an empty map.
 pub fn NearSortedMap.new(options: Options = Options {}) -> NearSortedMap<K, V> {
-  empty = Tree<K, V>.new(options.capacity)
-  NearSortedMap { options, trend: Trend.new(empty.first, options.patience), tree: empty }
+  NearSortedMap { options, tree: Tree.new(options.capacity), trend: Trend.new(options.patience) }
 }
 
 pub fn NearSortedMap.is_empty(self) -> Bool { @size == 0 }
 
 // Returns the value of a key, to read or to edit in place, or none if the key isn't in the map.
-pub fn NearSortedMap.get(self, key: K) -> edit V? { @tree.leaf(@leaf_for(key)).get(key) }
+pub fn NearSortedMap.get(self, key: K) -> edit V? { @tree.leaf(@tree.find(key)).get(key) }
 
 pub fn NearSortedMap.has(self, key: K) -> Bool { @get(key) is not none }
 
 // Sets the value of a key. Returns the value that it replaces, or none if the key is new. Only a
 // new key counts as an arrival, so replacing a value changes nothing else.
 pub fn NearSortedMap.put(edit self, take key: K, take value: V) -> ignorable V? {
-  var id = @trend.leaf, slot = @trend.landings.newest
-  if not @tree.leaf(id).fits_at(slot, key) {
-    id = @leaf_for(key)
-    edit found = @tree.leaf(id)
+  if not @expects(key) { return @put_missed(key, value) }
+  edit found = @tree.remembered_leaf
+  var slot = @trend.landings.newest
+  if not found.fits_at(slot, key) {
     slot = found.slot_for(key)
     if found.holds_at(slot, key) { return found.replace_value(slot, value) }
   }
 
   @gauge.record(key)
-  @tree.leaf(id).insert(slot, Entry { key, value })
+  found.insert(slot, Entry { key, value })
   @size += 1
-  if id == @trend.leaf {
-    @trend.hit(slot)
-  } else {
-    @trend.miss(id, slot, @tree.are_near(id, @trend.last_miss))
-  }
-
-  if @tree.leaf(id).size() > @options.capacity {
-    if id == @trend.leaf { @split_remembered() } else { @split_missed(id, slot) }
-  }
-
+  @trend.hit(slot)
+  if found.size() > @options.capacity { @split_remembered() }
   none
 }
 
 // Removes a key and returns its value, or returns none if the key isn't in the map.
 pub fn NearSortedMap.remove(edit self, key: K) -> ignorable V? {
-  id = @leaf_for(key)
-  slot = @tree.leaf(id).slot_for(key)
-  if not @tree.leaf(id).holds_at(slot, key) { return none }
-  @remove_at(id, slot).value
+  place = @tree.find(key)
+  @tree.leaf(place).prefetch()
+  slot = @tree.leaf(place).slot_for(key)
+  if not @tree.leaf(place).holds_at(slot, key) { return none }
+  @remove_at(place, slot).value
 }
 
 // Removes and returns the entry with the least key, or returns none if the map is empty.
 pub fn NearSortedMap.pop_first(edit self) -> ignorable Entry<K, V>? {
-  if @is_empty() { none } else { @remove_at(@tree.first, 0) }
+  if @is_empty() { none } else { @remove_at(@tree.first(), 0) }
 }
 
 // Returns a scan of all the entries, in ascending order of key. Narrow it with `at_least`,
@@ -112,13 +104,13 @@ pub fn NearSortedMap.pop_first(edit self) -> ignorable Entry<K, V>? {
 pub fn NearSortedMap.iter(self) -> Scan<K, V> { scan.whole(@tree) }
 
 // Returns the entry with the least key, or none if the map is empty.
-pub fn NearSortedMap.first(self) -> read Entry<K, V>? { @tree.leaf(@tree.first).entries.first() }
+pub fn NearSortedMap.first(self) -> read Entry<K, V>? { @tree.leaf(@tree.first()).entries.first() }
 
 // Returns the entry with the greatest key, or none if the map is empty.
-pub fn NearSortedMap.last(self) -> read Entry<K, V>? { @tree.leaf(@tree.last).entries.last() }
+pub fn NearSortedMap.last(self) -> read Entry<K, V>? { @tree.leaf(@tree.last()).entries.last() }
 
 // Whether a key belongs in the remembered leaf, so that it takes no search from the top.
-pub fn NearSortedMap.expects(self, key: K) -> Bool { @tree.leaf(@trend.leaf).covers(key) }
+pub fn NearSortedMap.expects(self, key: K) -> Bool { @tree.remembered_span.covers(key) }
 
 // Returns the counts of hits and misses since the map was made.
 pub fn NearSortedMap.predictions(self) -> Predictions { @trend.predictions }
@@ -129,10 +121,10 @@ pub fn NearSortedMap.disorder(self) -> Disorder { @gauge.disorder }
 
 // Returns the number of entries in each leaf, in order of key. An empty map has one empty leaf.
 pub fn NearSortedMap.leaf_sizes(self) -> List<Size> {
-  var sizes = List<Size>(), at: LeafId? = @tree.first
-  while at is some(id) {
-    sizes.push(@tree.leaf(id).size())
-    at = @tree.next(id)
+  var sizes = List<Size>(), next: Place? = @tree.first()
+  while next is some(place) {
+    sizes.push(@tree.leaf(place).size())
+    next = @tree.next(place)
   }
 
   sizes
@@ -143,41 +135,61 @@ pub fn NearSortedMap.occupancy(self) -> F64 {
   F64(@size) / (F64(@leaf_sizes().size) * F64(@options.capacity))
 }
 
-fn NearSortedMap.leaf_for(self, key: K) -> LeafId {
-  if @expects(key) { @trend.leaf } else { @tree.find(key) }
+fn NearSortedMap.put_missed(edit self, take key: K, take value: V) -> V? {
+  place = @tree.find(key)
+
+  // During a run of misses, the latest arrival is the last of them.
+  is_near_last_miss =
+    @trend.streak > 0 and @gauge.latest is some(latest) and @tree.is_near(place, latest)
+
+  edit found = @tree.leaf(place)
+  found.prefetch()
+  slot = found.slot_for(key)
+  if found.holds_at(slot, key) { return found.replace_value(slot, value) }
+
+  @gauge.record(key)
+  found.insert(slot, Entry { key, value })
+  size = found.size()
+  @size += 1
+  if @trend.miss(slot, is_near_last_miss) {
+    @tree.remember(place)
+    if size > @options.capacity { @split_remembered() }
+  } else if size > @options.capacity {
+    // There's no trend here to say where to split, so both halves get the same room.
+    @tree.split(place, size / 2)
+  }
+
+  none
 }
 
 fn NearSortedMap.split_remembered(edit self) {
-  id = @trend.leaf
-  previous_size = @tree.previous(id).map(previous => @tree.leaf(previous).size())
-  match @trend.landings.plan(@tree.leaf(id).size(), @options.level(), previous_size) {
+  place = @tree.remembered
+  previous_size = @tree.previous(place).map(previous => @tree.leaf(previous).size())
+  match @trend.landings.plan(@tree.remembered_leaf.size(), @options.level(), previous_size) {
     :top_up(count) => {
-      @tree.pass_back(id, count)
-      @trend.shed(count)
+      @tree.pass_back(place, count)
+      @trend.landings.shed(count)
     }
     :pack(count) => {
-      _ = @tree.split(id, count)
-      @trend.shed(count)
+      @tree.split(place, count)
+      @trend.landings.shed(count)
     }
-    :keep_lower(count) => @trend.keep_lower(@tree.split(id, count), count)
+    :keep_lower(count) => {
+      @tree.split(place, count)
+      @tree.remember(@tree.previous(@tree.remembered) else panic("a split makes a lower part"))
+      @trend.landings.keep(count)
+    }
   }
 }
 
-// There's no trend here to say where to split, so both halves get the same room.
-fn NearSortedMap.split_missed(edit self, id: LeafId, missed_slot: Size) {
-  half = @tree.leaf(id).size() / 2
-  lower = @tree.split(id, half)
-  if missed_slot < half { @trend.relocate_last_miss(lower) }
-}
-
-fn NearSortedMap.remove_at(edit self, id: LeafId, slot: Size) -> Entry<K, V> {
-  entry = @tree.leaf(id).remove(slot)
+fn NearSortedMap.remove_at(edit self, place: Place, slot: Size) -> Entry<K, V> {
+  entry = @tree.leaf(place).remove(slot)
   @size -= 1
-  @trend.removed(id, slot)
-  if @tree.next(id) is some(next) and @should_merge(id, next) {
-    @merge(id, next)
-  } else if @tree.previous(id) is some(previous) and @should_merge(previous, id) {
-    @merge(previous, id)
+  if place == @tree.remembered { @trend.landings.forget(slot) }
+  if @tree.next(place) is some(next) and @should_merge(place, next) {
+    @merge(place, next)
+  } else if @tree.previous(place) is some(previous) and @should_merge(previous, place) {
+    @merge(previous, place)
   }
 
   entry
@@ -185,12 +197,12 @@ fn NearSortedMap.remove_at(edit self, id: LeafId, slot: Size) -> Entry<K, V> {
 
 // Scans rely on there being no empty leaves. Other leaves merge only if the result has plenty of
 // room, so that a few more puts don't split it again.
-fn NearSortedMap.should_merge(self, lower: LeafId, upper: LeafId) -> Bool {
+fn NearSortedMap.should_merge(self, lower: Place, upper: Place) -> Bool {
   (a, b) = (@tree.leaf(lower).size(), @tree.leaf(upper).size())
   a == 0 or b == 0 or a + b <= @options.capacity / 2
 }
 
-fn NearSortedMap.merge(edit self, lower: LeafId, upper: LeafId) {
-  @trend.merged(lower, @tree.leaf(lower).size(), upper)
+fn NearSortedMap.merge(edit self, lower: Place, upper: Place) {
+  if upper == @tree.remembered { @trend.landings.gain(@tree.leaf(lower).size()) }
   @tree.merge_into_next(lower)
 }

@@ -1,5 +1,6 @@
 import random
 import ./landings { Landings }
+import ./span { Span }
 
 test "put returns the value that it replaces, and get lends the value itself" {
   var map = NearSortedMap<Text, Int>.new()
@@ -18,23 +19,30 @@ test "the least and greatest keys are ordinary keys" {
 
 // Checks that the leaves cover every key once, and that the links and the index agree with them.
 fn check_structure(map: NearSortedMap<Int, Int>) {
-  var previous: LeafId? = none, floor: Int? = none, at: LeafId? = map.tree.first
-  var ids = Set<LeafId>()
-  while at is some(id) {
-    ids.add(id)
-    here = map.tree.leaf(id)
-    expect map.tree.previous(id) == previous and here.floor == floor
+  tree = map.tree
+  var previous: Place? = none, floor: Int? = none, next: Place? = tree.first()
+  var has_remembered = false
+  while next is some(place) {
+    here = tree.leaf(place)
+    span = Span<Int> { floor, ceiling: tree.ceiling_of(place) }
+    expect tree.previous(place) == previous and tree.floor_of(place) == floor
     expect here.size() <= map.options.capacity and (here.size() > 0 or map.is_empty())
-    expect (here.ceiling is none) == (id == map.tree.last)
-    if here.floor is some(low) { expect map.tree.find(low + 1) == id }
-    if here.ceiling is some(high) { expect map.tree.find(high) == id }
-    (previous, floor, at) = (id, here.ceiling, map.tree.next(id))
+    expect place.at < map.options.capacity
+    expect here.entries.all(entry => span.covers(entry.key))
+    expect (span.ceiling is none) == (place == tree.last())
+    if span.floor is some(low) { expect tree.find(low + 1) == place }
+    if span.ceiling is some(high) { expect tree.find(high) == place }
+    if place == tree.remembered {
+      expect tree.remembered_span == span
+      has_remembered = true
+    }
+
+    (previous, floor, next) = (place, span.ceiling, tree.next(place))
   }
 
-  expect previous == map.tree.last and map.leaf_sizes().sum() == map.size
-  expect ids.has(map.trend.leaf) and ids.has(map.trend.last_miss)
+  expect previous == tree.last() and has_remembered and map.leaf_sizes().sum() == map.size
   Landings { newest, second, passed } = map.trend.landings
-  expect max(newest, max(second, passed)) <= map.tree.leaf(map.trend.leaf).size()
+  expect max(newest, max(second, passed)) <= tree.remembered_leaf.size()
 }
 
 // The model is a plain Map, which knows nothing of order or of leaves.

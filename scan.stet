@@ -1,6 +1,6 @@
 // Reads a range of a tree's entries in order, by following its chain of leaves.
 import ./leaf { Entry }
-import ./tree { LeafId, Tree }
+import ./tree { Place, Tree }
 
 // An iterator over a range of a map's entries. It borrows the map, so the map can't change while
 // it's in use. Each call that narrows it keeps the limits that it already has.
@@ -13,13 +13,13 @@ pub type Scan<K: Key + Ordered + Copy + Owned, V: Owned> {
 
 // The place of an entry, or the end of the last leaf. The end of any other leaf is written as the
 // start of the next, so that positions can be compared with `==`.
-data Position { leaf: LeafId, slot: Size }
+data Position { leaf: Place, slot: Size }
 
 pub fn whole<K: Key + Ordered + Copy + Owned, V: Owned>(tree: Tree<K, V>) -> Scan<K, V> {
   Scan {
     tree,
-    start: Position { leaf: tree.first, slot: 0 },
-    end: Position { leaf: tree.last, slot: tree.leaf(tree.last).size() },
+    start: Position { leaf: tree.first(), slot: 0 },
+    end: Position { leaf: tree.last(), slot: tree.leaf(tree.last()).size() },
   }
 }
 
@@ -72,7 +72,7 @@ fn Scan.entry_at(self, at: Position) -> read Entry<K, V>? {
   @tree.leaf(at.leaf).entries.get(at.slot)
 }
 
-fn Scan.position(self, leaf: LeafId, slot: Size) -> Position {
+fn Scan.position(self, leaf: Place, slot: Size) -> Position {
   if slot == @tree.leaf(leaf).size() and @tree.next(leaf) is some(next) {
     Position { leaf: next, slot: 0 }
   } else {
@@ -87,14 +87,16 @@ fn Scan.before(self, at: Position) -> Position {
 }
 
 fn Scan.just_before(self, key: K) -> Position {
-  id = @tree.find(key)
-  @position(id, @tree.leaf(id).slot_for(key))
+  place = @tree.find(key)
+  @tree.leaf(place).prefetch()
+  @position(place, @tree.leaf(place).slot_for(key))
 }
 
 fn Scan.just_after(self, key: K) -> Position {
-  id = @tree.find(key)
-  slot = @tree.leaf(id).slot_for(key)
-  @position(id, if @tree.leaf(id).holds_at(slot, key) { slot + 1 } else { slot })
+  place = @tree.find(key)
+  @tree.leaf(place).prefetch()
+  slot = @tree.leaf(place).slot_for(key)
+  @position(place, if @tree.leaf(place).holds_at(slot, key) { slot + 1 } else { slot })
 }
 
 fn Scan.clamped(self, at: Position) -> Position {

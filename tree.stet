@@ -1,93 +1,197 @@
-// A B+ tree: a chain of leaves in order of key, and an index over them. It keeps the two in step,
-// and leaves it to its caller to say when and where a leaf splits.
+// A B+ tree: a chain of twigs that hold the leaves in order of key, and an index over the twigs. It
+// keeps them in step, and leaves it to its caller to say when and where a leaf splits, and which
+// leaf is remembered.
 import ./index { Fanout, Index }
 import ./leaf { Leaf }
+import ./span { Span }
+import ./twig { Twig }
 
-pub type LeafId = index of Tree.links
+pub type TwigId = index of Tree.links
+
+// Where a leaf is. It's only good until the next split or merge.
+pub data Place { twig: TwigId, at: Size }
 
 pub type Tree<K: Key + Ordered + Copy + Owned, V: Owned> {
-  links: List<Link<K, V>>,
-  vacant: List<LeafId> = [],  // Links that a merge has freed, for a split to reuse.
-  index: Index<K, LeafId>,
-  pub readonly first: LeafId,
+  // The remembered leaf is kept here, where a put reaches it directly. Its twig holds an empty one.
+  pub remembered_leaf: Leaf<K, V> = Leaf.new(),
+  pub readonly remembered_span: Span<K> = Span {},
+  pub readonly remembered: Place,
 
-  // This never changes, since the upper part keeps its id in both a split and a merge.
-  pub readonly last: LeafId,
+  fanout: Fanout,
+  links: List<Link<K, V>>,
+  vacant: List<TwigId> = [],  // Links that a merge has freed, for a split to reuse.
+  index: Index<K, TwigId>,
+  first_twig: TwigId,
+  // This never changes, since the upper part keeps its id in a split or a merge.
+  last_twig: TwigId,
 }
 
 type Link<K: Key + Ordered + Copy + Owned, V: Owned> {
-  leaf: Leaf<K, V>,
-  previous: LeafId? = none,
-  next: LeafId? = none,
+  twig: Twig<K, V>,
+  previous: TwigId? = none,
+  next: TwigId? = none,
 }
 
-// Returns a tree with one empty leaf.
+// Returns a tree with one empty leaf, which is remembered.
 pub fn Tree.new(fanout: Fanout) -> Tree<K, V> {
-  only = LeafId(0)
-  Tree { links: [Link { leaf: Leaf.new() }], index: Index.new(fanout), first: only, last: only }
+  only = TwigId(0)
+  Tree {
+    remembered: Place { twig: only, at: 0 },
+    fanout,
+    links: [Link { twig: Twig.new() }],
+    index: Index.new(fanout),
+    first_twig: only,
+    last_twig: only,
+  }
 }
 
 // The caller may change the leaf's entries, but only the tree may change the keys that it covers.
-pub fn Tree.leaf(self, id: LeafId) -> edit Leaf<K, V> { @links[id].leaf }
-
-pub fn Tree.previous(self, id: LeafId) -> LeafId? { @links[id].previous }
-
-pub fn Tree.next(self, id: LeafId) -> LeafId? { @links[id].next }
-
-// Whether two leaves are the same one, or are next to each other.
-pub fn Tree.are_near(self, a: LeafId, b: LeafId) -> Bool {
-  a == b or @previous(a) == b or @next(a) == b
+pub inline fn Tree.leaf(self, place: Place) -> edit Leaf<K, V> {
+  if place == @remembered { @remembered_leaf } else { @twig(place.twig).leaf(place.at) }
 }
 
-// Searches from the top for the leaf that covers a key.
-pub fn Tree.find(self, key: K) -> LeafId { @index.find(key) else @last }
+pub fn Tree.first(self) -> Place { Place { twig: @first_twig, at: 0 } }
 
-// Moves a leaf's first few entries to a new leaf before it, and returns that.
-pub fn Tree.split(edit self, id: LeafId, count: Size) -> LeafId {
-  leaf = @leaf(id).split_lower(count)
-  previous = @previous(id)
-  lower = @store(leaf)
-  @connect(previous, lower)
-  @connect(lower, id)
-  @index.add(@ceiling_of(lower), lower)
-  lower
+pub fn Tree.last(self) -> Place { @last_in(@last_twig) }
+
+pub inline fn Tree.previous(self, place: Place) -> Place? {
+  if place.at > 0 { return Place { ..place, at: place.at - 1 } }
+  @last_in(try @links[place.twig].previous)
+}
+
+pub inline fn Tree.next(self, place: Place) -> Place? {
+  if place.at + 1 < @twig(place.twig).size() { return Place { ..place, at: place.at + 1 } }
+  Place { twig: try @links[place.twig].next, at: 0 }
+}
+
+pub fn Tree.floor_of(self, place: Place) -> read K? { @twig(place.twig).floor_of(place.at) }
+
+pub fn Tree.ceiling_of(self, place: Place) -> read K? { @twig(place.twig).ceiling_of(place.at) }
+
+// Whether a key belongs in this leaf, or in the next on either side.
+pub fn Tree.is_near(self, place: Place, key: K) -> Bool {
+  not (@floor_of(@previous(place) else place) is some(low) and key <= low)
+    and not (@ceiling_of(@next(place) else place) is some(high) and high < key)
+}
+
+// Returns the leaf that covers a key. Recent keys are in the remembered leaf's twig, so they skip
+// the index.
+pub inline fn Tree.find(self, key: K) -> Place {
+  var id = @remembered.twig
+  if not @twig(id).span.covers(key) {
+    id = @index.find(key) else @last_twig
+    @twig(id).prefetch()
+  }
+
+  Place { twig: id, at: @twig(id).find(key) }
+}
+
+pub fn Tree.remember(edit self, place: Place) {
+  swap(edit @remembered_leaf, edit @links[@remembered.twig].twig.leaf(@remembered.at))
+  swap(edit @remembered_leaf, edit @links[place.twig].twig.leaf(place.at))
+  @remembered = place
+  @refresh_span()
+}
+
+// Moves a leaf's first few entries to a new leaf before it.
+pub fn Tree.split(edit self, place: Place, count: Size) {
+  lower = @leaf(place).split_lower(count)
+  ceiling = copy lower.entries[count - 1].key
+  @twig(place.twig).insert(place.at, lower, ceiling)
+  if @remembered.twig == place.twig and @remembered.at >= place.at { @remembered.at += 1 }
+  @split_if_overfull(place.twig)
+  @refresh_span()
 }
 
 // Moves a leaf's first few entries to the end of the leaf before it.
-pub fn Tree.pass_back(edit self, id: LeafId, count: Size) {
-  previous = @previous(id) else panic("the first leaf has nowhere to pass entries")
-  old_ceiling = @ceiling_of(previous)
-  moved = @leaf(id).split_lower(count)
+pub fn Tree.pass_back(edit self, place: Place, count: Size) {
+  previous = @previous(place) else panic("the first leaf has nowhere to pass entries")
+  moved = @leaf(place).split_lower(count)
+  ceiling = copy moved.entries[count - 1].key
   @leaf(previous).append(moved)
-  @index.raise(old_ceiling, @ceiling_of(previous))
+  if previous.twig != place.twig {
+    @index.raise(@twig_ceiling(previous.twig), ceiling)
+    @twig(place.twig).set_floor(ceiling)
+  }
+
+  @twig(previous.twig).set_ceiling_of(previous.at, ceiling)
+  @refresh_span()
 }
 
-// Moves all of a leaf's entries to the leaf after it, and frees its id.
-pub fn Tree.merge_into_next(edit self, id: LeafId) {
-  next = @next(id) else panic("the last leaf has nothing to merge into")
-  @index.remove(@ceiling_of(id))
-  var merged = replace(edit @leaf(id), Leaf.new())
-  merged.append(replace(edit @leaf(next), Leaf.new()))
-  @leaf(next) = merged
-  @connect(@previous(id), next)
+// Merges a leaf with the one after it. If either was remembered, the result is.
+pub fn Tree.merge_into_next(edit self, place: Place) {
+  var id = place.twig
+  if place.at == @twig(id).size() - 1 { id = @join_next_twig(id) }
+  (lower, upper) = (Place { twig: id, at: place.at }, Place { twig: id, at: place.at + 1 })
+  if @remembered == lower { @remember(upper) }
+
+  var merged = @twig(id).remove(lower.at)
+  if @remembered.twig == id and @remembered.at > lower.at { @remembered.at -= 1 }
+  merged.append(replace(edit @leaf(lower), Leaf.new()))
+  @leaf(lower) = merged
+
+  if @links[id].next is some(next) and @should_join(id, next) {
+    _ = @join_next_twig(id)
+  } else if @links[id].previous is some(previous) and @should_join(previous, id) {
+    _ = @join_next_twig(previous)
+  } else {
+    @split_if_overfull(id)
+  }
+
+  @refresh_span()
+}
+
+fn Tree.twig(self, id: TwigId) -> edit Twig<K, V> { @links[id].twig }
+
+fn Tree.last_in(self, id: TwigId) -> Place { Place { twig: id, at: @twig(id).size() - 1 } }
+
+fn Tree.twig_ceiling(self, id: TwigId) -> K {
+  @twig(id).span.ceiling else panic("only the last twig has no ceiling")
+}
+
+fn Tree.refresh_span(edit self) {
+  @remembered_span = Span { floor: @floor_of(@remembered), ceiling: @ceiling_of(@remembered) }
+}
+
+fn Tree.split_if_overfull(edit self, id: TwigId) {
+  if @twig(id).size() <= @fanout { return }
+  half = @twig(id).size() / 2
+  lower = @store(@twig(id).split_lower(half))
+  @connect(@links[id].previous, lower)
+  @connect(lower, id)
+  @index.add(@twig_ceiling(lower), lower)
+  if @remembered.twig == id {
+    if @remembered.at < half { @remembered.twig = lower } else { @remembered.at -= half }
+  }
+}
+
+fn Tree.should_join(self, lower: TwigId, upper: TwigId) -> Bool {
+  @twig(lower).size() + @twig(upper).size() <= @fanout / 2
+}
+
+// Moves all of a twig's leaves to the twig after it, and returns that.
+fn Tree.join_next_twig(edit self, id: TwigId) -> TwigId {
+  next = @links[id].next else panic("the last twig has nothing to join")
+  if @remembered.twig == next { @remembered.at += @twig(id).size() }
+  if @remembered.twig == id { @remembered.twig = next }
+  @index.remove(@twig_ceiling(id))
+  @links.edit_two(Int(id), Int(next), (lower, upper) => upper.twig.absorb(edit lower.twig))
+  @connect(@links[id].previous, next)
   @vacant.push(id)
+  next
 }
 
-fn Tree.store(edit self, take leaf: Leaf<K, V>) -> LeafId {
+fn Tree.store(edit self, take twig: Twig<K, V>) -> TwigId {
   if @vacant.pop() is some(id) {
-    @links[id] = Link { leaf }
+    @links[id] = Link { twig }
     return id
   }
 
-  @links.push(Link { leaf })
-  LeafId(@links.size - 1)
+  @links.push(Link { twig })
+  TwigId(@links.size - 1)
 }
 
-fn Tree.connect(edit self, before: LeafId?, after: LeafId) {
+fn Tree.connect(edit self, before: TwigId?, after: TwigId) {
   @links[after].previous = before
-  if before is some(id) { @links[id].next = after } else { @first = after }
-}
-
-fn Tree.ceiling_of(self, id: LeafId) -> K {
-  @leaf(id).ceiling else panic("only the last leaf has no ceiling")
+  if before is some(id) { @links[id].next = after } else { @first_twig = after }
 }

@@ -1,12 +1,25 @@
 import ./leaf { Entry }
 
+fn push(edit tree: Tree<Int, ()>, key: Int) {
+  edit last = tree.leaf(tree.last())
+  last.insert(last.size(), Entry { key, value: () })
+}
+
+test "a split gives the keys between its two parts to the upper one" {
+  var tree = Tree<Int, ()>.new(4)
+  for key in [10, 20, 30] { push(edit tree, key) }
+  tree.split(tree.last(), 2)
+  expect tree.find(20) == tree.first() and tree.find(21) == tree.last()
+  expect tree.remembered_span.covers(21) and not tree.remembered_span.covers(20)
+}
+
 test "a steady turnover of leaves needs no more links" {
   var tree = Tree<Int, ()>.new(4)
   for key in 0..100 {
-    edit last = tree.leaf(tree.last)
-    last.insert(last.size(), Entry { key, value: () })
-    tree.merge_into_next(tree.split(tree.last, 1))
+    push(edit tree, key)
+    tree.split(tree.last(), 1)
+    if key >= 5 { tree.merge_into_next(tree.first()) }
   }
 
-  expect tree.links.size == 2 and tree.first == tree.last and tree.leaf(tree.last).size() == 100
+  expect tree.links.size <= 3 and tree.leaf(tree.first()).size() == 96
 }

@@ -1,0 +1,83 @@
+// A twig is a branch at the lowest level of the tree. It holds its leaves' lists directly, so that
+// a lookup waits for memory only twice, once for the twig and once for the entries.
+import ./leaf { Leaf }
+import ./span { Span }
+
+pub type Twig<K: Key + Ordered + Copy + Owned, V: Owned> {
+  pub readonly leaves: List<Leaf<K, V>>,
+  boundaries: List<K> = [],  // The ceiling of each leaf but the last.
+  pub readonly span: Span<K> = Span {},
+}
+
+// Returns a twig with one empty leaf, which covers every key.
+pub fn Twig.new() -> Twig<K, V> { Twig { leaves: [Leaf.new()] } }
+
+pub fn Twig.size(self) -> Size { @leaves.size }
+
+pub fn Twig.leaf(self, at: Size) -> edit Leaf<K, V> { @leaves[at] }
+
+// Starts loading all that a search of this twig may read.
+pub inline fn Twig.prefetch(self) {
+  for at in 0..min(@leaves.size, 256) by 16 {
+    for line in 0..2 { @boundaries.prefetch(at + 8 * line) }
+    for line in 0..6 { @leaves.prefetch(at + 8 * line / 3) }
+  }
+}
+
+// Returns the position of the leaf that covers a key, which this twig has to cover.
+pub inline fn Twig.find(self, key: K) -> Size {
+  @boundaries.partition_point(boundary => boundary < key)
+}
+
+pub fn Twig.floor_of(self, at: Size) -> read K? {
+  if at > 0 { @boundaries[at - 1] } else { @span.floor }
+}
+
+pub fn Twig.ceiling_of(self, at: Size) -> read K? {
+  if at < @boundaries.size { @boundaries[at] } else { @span.ceiling }
+}
+
+pub fn Twig.set_floor(edit self, floor: K) { @span.floor = floor }
+
+pub fn Twig.set_ceiling_of(edit self, at: Size, ceiling: K) {
+  if at < @boundaries.size { @boundaries[at] = ceiling } else { @span.ceiling = ceiling }
+}
+
+// Adds a leaf before the one at this position, and gives it that one's keys up to a ceiling.
+pub fn Twig.insert(edit self, at: Size, take leaf: Leaf<K, V>, take ceiling: K) {
+  @leaves.insert(at, leaf)
+  @boundaries.insert(at, ceiling)
+}
+
+// Takes out a leaf that isn't the last, and leaves its keys to the next.
+pub fn Twig.remove(edit self, at: Size) -> Leaf<K, V> {
+  @boundaries.remove(at)
+  @leaves.remove(at)
+}
+
+// Moves the first few leaves to a new twig.
+pub fn Twig.split_lower(edit self, count: Size) -> Twig<K, V> {
+  var boundaries = take_first(edit @boundaries, count)
+  ceiling = boundaries.pop()
+  Twig {
+    leaves: take_first(edit @leaves, count),
+    boundaries,
+    span: Span { floor: replace(edit @span.floor, ceiling), ceiling },
+  }
+}
+
+// Takes over the leaves of the twig that comes just before this one, and leaves it with none.
+pub fn Twig.absorb(edit self, edit lower: Twig<K, V>) {
+  lower.boundaries.push(lower.span.ceiling.take() else panic("only the last twig has no ceiling"))
+  @boundaries.replace_range(0, 0, lower.boundaries.take())
+  @leaves.replace_range(0, 0, lower.leaves.take())
+  @span.floor = lower.span.floor.take()
+}
+
+// The result has no spare room, since a twig that the trend has passed seldom grows.
+fn take_first<T>(edit items: List<T>, count: Size) -> List<T> {
+  rest = items.split_off(count)
+  var first = replace(edit items, rest)
+  first.shrink_to_fit()
+  first
+}
