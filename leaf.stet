@@ -12,6 +12,16 @@ pub type Leaf<K: Key + Ordered + Copy + Owned, V: Owned> {
 
 pub fn Leaf.new() -> Leaf<K, V> { Leaf {} }
 
+pub fn Leaf.of(take entries: List<Entry<K, V>>) -> Leaf<K, V> {
+  proved require every i in 0..entries.size {
+    every j in 0..i { entries[j].key < entries[i].key }
+  }
+
+  Leaf { entries }
+}
+
+pub fn Leaf.into_entries(take self) -> List<Entry<K, V>> { take @entries }
+
 pub fn Leaf.size(self) -> Size { @entries.size }
 
 // Starts loading the whole leaf into the cache, which takes little longer than loading one entry.

@@ -2,6 +2,7 @@
 
 pub module
 
+import hint
 import ./disorder { Gauge }
 import ./leaf
 import ./scan
@@ -45,6 +46,8 @@ pub fn Options.level(self) -> Size {
   (@capacity * @fill_percent).ceil_div(100)
 }
 
+const unknown_reserve = 1 << 56
+
 // A map that keeps its keys in the order of their type's `<`.
 pub type NearSortedMap<K: Key + Ordered + Copy + Owned, V: Owned> {
   pub readonly options: Options,
@@ -52,6 +55,10 @@ pub type NearSortedMap<K: Key + Ordered + Copy + Owned, V: Owned> {
   tree: Tree<K, V>,
   trend: Trend,
   gauge: Gauge<K> = Gauge.new(),
+
+  // While the tree's front has more entries than this, a pop can't call for a merge. It's unknown
+  // again whenever a leaf shrinks, since that may be the second one.
+  front_reserve: Size = unknown_reserve,
 }
 
 // Returns an empty map.
@@ -62,7 +69,7 @@ pub fn NearSortedMap.new(options: Options = Options {}) -> NearSortedMap<K, V> {
 pub fn NearSortedMap.is_empty(self) -> Bool { @size == 0 }
 
 // Returns the value of a key, to read or to edit in place, or none if the key isn't in the map.
-pub fn NearSortedMap.get(self, key: K) -> edit V? { @tree.leaf(@tree.find(key)).get(key) }
+pub fn NearSortedMap.get(self, key: K) -> edit V? { @tree.get(key) }
 
 pub fn NearSortedMap.has(self, key: K) -> Bool { @get(key) is not none }
 
@@ -88,15 +95,16 @@ pub fn NearSortedMap.put(edit self, take key: K, take value: V) -> ignorable V? 
 // Removes a key and returns its value, or returns none if the key isn't in the map.
 pub fn NearSortedMap.remove(edit self, key: K) -> ignorable V? {
   place = @tree.find(key)
-  @tree.leaf(place).prefetch()
-  slot = @tree.leaf(place).slot_for(key)
-  if not @tree.leaf(place).holds_at(slot, key) { return none }
+  slot = @tree.slot_for(place, key)
+  if not (@tree.entry(place, slot) is some(entry) and entry.key == key) { return none }
   @remove_at(place, slot).value
 }
 
 // Removes and returns the entry with the least key, or returns none if the map is empty.
-pub fn NearSortedMap.pop_first(edit self) -> ignorable Entry<K, V>? {
-  if @is_empty() { none } else { @remove_at(@tree.first(), 0) }
+pub inline fn NearSortedMap.pop_first(edit self) -> ignorable Entry<K, V>? {
+  if @tree.front_size() <= @front_reserve { return @pop_first_and_merge() }
+  @size -= 1
+  @tree.pop_front()
 }
 
 // Returns a scan of all the entries, in ascending order of key. Narrow it with `at_least`,
@@ -104,10 +112,10 @@ pub fn NearSortedMap.pop_first(edit self) -> ignorable Entry<K, V>? {
 pub fn NearSortedMap.iter(self) -> Scan<K, V> { scan.whole(@tree) }
 
 // Returns the entry with the least key, or none if the map is empty.
-pub fn NearSortedMap.first(self) -> read Entry<K, V>? { @tree.leaf(@tree.first()).entries.first() }
+pub fn NearSortedMap.first(self) -> read Entry<K, V>? { @tree.entry(@tree.first(), 0) }
 
 // Returns the entry with the greatest key, or none if the map is empty.
-pub fn NearSortedMap.last(self) -> read Entry<K, V>? { @tree.leaf(@tree.last()).entries.last() }
+pub fn NearSortedMap.last(self) -> read Entry<K, V>? { @tree.stored(@tree.last()).last() }
 
 // Whether a key belongs in the remembered leaf, so that it takes no search from the top.
 pub fn NearSortedMap.expects(self, key: K) -> Bool { @tree.remembered_span.covers(key) }
@@ -123,7 +131,7 @@ pub fn NearSortedMap.disorder(self) -> Disorder { @gauge.disorder }
 pub fn NearSortedMap.leaf_sizes(self) -> List<Size> {
   var sizes = List<Size>(), next: Place? = @tree.first()
   while next is some(place) {
-    sizes.push(@tree.leaf(place).size())
+    sizes.push(@tree.size_of(place))
     next = @tree.next(place)
   }
 
@@ -142,7 +150,7 @@ fn NearSortedMap.put_missed(edit self, take key: K, take value: V) -> V? {
   is_near_last_miss =
     @trend.streak > 0 and @gauge.latest is some(latest) and @tree.is_near(place, latest)
 
-  edit found = @tree.leaf(place)
+  edit found = @tree.open(place)
   found.prefetch()
   slot = found.slot_for(key)
   if found.holds_at(slot, key) { return found.replace_value(slot, value) }
@@ -157,14 +165,16 @@ fn NearSortedMap.put_missed(edit self, take key: K, take value: V) -> V? {
   } else if size > @options.capacity {
     // There's no trend here to say where to split, so both halves get the same room.
     @tree.split(place, size / 2)
+    @front_reserve = unknown_reserve
   }
 
   none
 }
 
 fn NearSortedMap.split_remembered(edit self) {
+  @front_reserve = unknown_reserve
   place = @tree.remembered
-  previous_size = @tree.previous(place).map(previous => @tree.leaf(previous).size())
+  previous_size = @tree.previous(place).map(previous => @tree.size_of(previous))
   match @trend.landings.plan(@tree.remembered_leaf.size(), @options.level(), previous_size) {
     :top_up(count) => {
       @tree.pass_back(place, count)
@@ -182,8 +192,25 @@ fn NearSortedMap.split_remembered(edit self) {
   }
 }
 
+fn NearSortedMap.pop_first_and_merge(edit self) -> Entry<K, V>? {
+  hint.no_inline()
+  if @is_empty() { return none }
+  first = @tree.first()
+  if first != @tree.remembered and @tree.next(first) is some(second) {
+    @front_reserve = max(@options.capacity / 2 - @tree.size_of(second), 0) + 1
+    if @tree.size_of(first) > @front_reserve {
+      @tree.open_front()
+      @size -= 1
+      return @tree.pop_front()
+    }
+  }
+
+  @remove_at(first, 0)
+}
+
 fn NearSortedMap.remove_at(edit self, place: Place, slot: Size) -> Entry<K, V> {
-  entry = @tree.leaf(place).remove(slot)
+  entry = @tree.open(place).remove(slot)
+  @front_reserve = unknown_reserve
   @size -= 1
   if place == @tree.remembered { @trend.landings.forget(slot) }
   if @tree.next(place) is some(next) and @should_merge(place, next) {
@@ -198,11 +225,11 @@ fn NearSortedMap.remove_at(edit self, place: Place, slot: Size) -> Entry<K, V> {
 // Scans rely on there being no empty leaves. Other leaves merge only if the result has plenty of
 // room, so that a few more puts don't split it again.
 fn NearSortedMap.should_merge(self, lower: Place, upper: Place) -> Bool {
-  (a, b) = (@tree.leaf(lower).size(), @tree.leaf(upper).size())
+  (a, b) = (@tree.size_of(lower), @tree.size_of(upper))
   a == 0 or b == 0 or a + b <= @options.capacity / 2
 }
 
 fn NearSortedMap.merge(edit self, lower: Place, upper: Place) {
-  if upper == @tree.remembered { @trend.landings.gain(@tree.leaf(lower).size()) }
+  if upper == @tree.remembered { @trend.landings.gain(@tree.size_of(lower)) }
   @tree.merge_into_next(lower)
 }

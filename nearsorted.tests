@@ -23,12 +23,12 @@ fn check_structure(map: NearSortedMap<Int, Int>) {
   var previous: Place? = none, floor: Int? = none, next: Place? = tree.first()
   var has_remembered = false
   while next is some(place) {
-    here = tree.leaf(place)
+    here = tree.stored(place)
     span = Span<Int> { floor, ceiling: tree.ceiling_of(place) }
     expect tree.previous(place) == previous and tree.floor_of(place) == floor
-    expect here.size() <= map.options.capacity and (here.size() > 0 or map.is_empty())
+    expect here.size <= map.options.capacity and (here.size > 0 or map.is_empty())
     expect place.at < map.options.capacity
-    expect here.entries.all(entry => span.covers(entry.key))
+    expect here.all(entry => span.covers(entry.key))
     expect (span.ceiling is none) == (place == tree.last())
     if span.floor is some(low) { expect tree.find(low + 1) == place }
     if span.ceiling is some(high) { expect tree.find(high) == place }
@@ -189,4 +189,26 @@ test "disorder runs from 0 for sorted keys to 1 for reversed ones" {
 test "a stray makes one descent, and a repeated key makes none" {
   expect ratio_of([1, 2, each(-999, 999), 3, 4]) == 0.25
   expect ratio_of([1, 2, 1, 3]) == 0.0
+}
+
+test "a leaf that's being popped can be read and changed like any other" {
+  var pair = Pair { map: NearSortedMap.new(Options { capacity: 10, fill_percent: 100 }) }
+  for key in 0..70 by 2 { pair.put(key) }
+  for _ in 0..each(1..=10) { pair.pop_first() }
+  pair.check()
+
+  key = each(-1..=22)
+  rest = keys_of(pair.map.iter())
+  expect keys_of(pair.map.iter().greater_than(key)) == rest.filter(it => it > key)
+  expect keys_of(pair.map.iter().less_than(key).descending())
+    == rest.filter(it => it < key).reversed()
+  match each(0, 1, 2) {
+    0 => pair.put(key)
+    1 => pair.remove(key)
+    else => if edit pair.map.get(key) is some(value) { (value, pair.model[key]) = (-1, -1) }
+  }
+
+  pair.check()
+  pair.pop_first()
+  pair.check()
 }

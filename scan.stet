@@ -19,7 +19,7 @@ pub fn whole<K: Key + Ordered + Copy + Owned, V: Owned>(tree: Tree<K, V>) -> Sca
   Scan {
     tree,
     start: Position { leaf: tree.first(), slot: 0 },
-    end: Position { leaf: tree.last(), slot: tree.leaf(tree.last()).size() },
+    end: Position { leaf: tree.last(), slot: tree.size_of(tree.last()) },
   }
 }
 
@@ -68,12 +68,10 @@ pub fn Scan.at_most(self, key: K) -> Scan<K, V> {
 // Returns a scan of the same entries, from the greatest key to the least.
 pub fn Scan.descending(self) -> Scan<K, V> { Scan { ..self, is_descending: true } }
 
-fn Scan.entry_at(self, at: Position) -> read Entry<K, V>? {
-  @tree.leaf(at.leaf).entries.get(at.slot)
-}
+fn Scan.entry_at(self, at: Position) -> read Entry<K, V>? { @tree.entry(at.leaf, at.slot) }
 
 fn Scan.position(self, leaf: Place, slot: Size) -> Position {
-  if slot == @tree.leaf(leaf).size() and @tree.next(leaf) is some(next) {
+  if slot == @tree.size_of(leaf) and @tree.next(leaf) is some(next) {
     Position { leaf: next, slot: 0 }
   } else {
     Position { leaf, slot }
@@ -83,20 +81,21 @@ fn Scan.position(self, leaf: Place, slot: Size) -> Position {
 fn Scan.before(self, at: Position) -> Position {
   if at.slot > 0 { return Position { ..at, slot: at.slot - 1 } }
   leaf = @tree.previous(at.leaf) else panic("a scan stops at its start")
-  Position { leaf, slot: @tree.leaf(leaf).size() - 1 }
+  Position { leaf, slot: @tree.size_of(leaf) - 1 }
 }
 
 fn Scan.just_before(self, key: K) -> Position {
   place = @tree.find(key)
-  @tree.leaf(place).prefetch()
-  @position(place, @tree.leaf(place).slot_for(key))
+  @position(place, @tree.slot_for(place, key))
 }
 
 fn Scan.just_after(self, key: K) -> Position {
   place = @tree.find(key)
-  @tree.leaf(place).prefetch()
-  slot = @tree.leaf(place).slot_for(key)
-  @position(place, if @tree.leaf(place).holds_at(slot, key) { slot + 1 } else { slot })
+  slot = @tree.slot_for(place, key)
+  @position(
+    place,
+    if @tree.entry(place, slot) is some(entry) and entry.key == key { slot + 1 } else { slot },
+  )
 }
 
 fn Scan.clamped(self, at: Position) -> Position {

@@ -1,8 +1,10 @@
 // A B+ tree: a chain of twigs that hold the leaves in order of key, and an index over the twigs. It
 // keeps them in step, and leaves it to its caller to say when and where a leaf splits, and which
 // leaf is remembered.
+import hint
+import ./front { Front }
 import ./index { Fanout, Index }
-import ./leaf { Leaf }
+import ./leaf { Entry, Leaf }
 import ./span { Span }
 import ./twig { Twig }
 
@@ -16,6 +18,9 @@ pub type Tree<K: Key + Ordered + Copy + Owned, V: Owned> {
   pub remembered_leaf: Leaf<K, V> = Leaf.new(),
   pub readonly remembered_span: Span<K> = Span {},
   pub readonly remembered: Place,
+
+  // If this isn't empty, it has all of the first leaf's entries. That's never the remembered leaf.
+  front: Front<K, V> = Front.new(),
 
   fanout: Fanout,
   links: List<Link<K, V>>,
@@ -46,9 +51,54 @@ pub fn Tree.new(fanout: Fanout) -> Tree<K, V> {
 }
 
 // The caller may change the leaf's entries, but only the tree may change the keys that it covers.
-pub inline fn Tree.leaf(self, place: Place) -> edit Leaf<K, V> {
-  if place == @remembered { @remembered_leaf } else { @twig(place.twig).leaf(place.at) }
+pub inline fn Tree.open(edit self, place: Place) -> edit Leaf<K, V> {
+  @restore_front_if_at(place)
+  @leaf(place)
 }
+
+// Returns the value of a key, to read or to edit in place.
+pub inline fn Tree.get(self, key: K) -> edit V? {
+  if @front.reaches(key) { @front.get(key) } else { @leaf(@find(key)).get(key) }
+}
+
+// Whether a leaf's entries are stored from the greatest key to the least.
+pub inline fn Tree.is_reversed(self, place: Place) -> Bool {
+  place.at == 0 and place.twig == @first_twig and @front.size() > 0
+}
+
+// Returns a leaf's entries in the order that they're stored.
+pub inline fn Tree.stored(self, place: Place) -> [Entry<K, V>] {
+  if @is_reversed(place) { @front.entries } else { @leaf(place).entries }
+}
+
+pub inline fn Tree.size_of(self, place: Place) -> Size { @stored(place).size }
+
+// Returns the entry that has this many lesser ones in its leaf.
+pub fn Tree.entry(self, place: Place, slot: Int) -> read Entry<K, V>? {
+  @stored(place).get(if @is_reversed(place) { @front.size() - 1 - slot } else { slot })
+}
+
+// Returns the number of a leaf's keys that are less than this one.
+pub fn Tree.slot_for(self, place: Place, key: K) -> Size {
+  if @is_reversed(place) { return @front.slot_for(key) }
+  @prefetch(place)
+  @leaf(place).slot_for(key)
+}
+
+pub inline fn Tree.prefetch(self, place: Place) { @leaf(place).prefetch() }
+
+// Turns the first leaf around for popping, if it isn't already. Any other change turns it back.
+pub fn Tree.open_front(edit self) {
+  require @first() != @remembered
+
+  if @front.size() > 0 { return }
+  @front = Front.of(replace(edit @leaf(@first()), Leaf.new()))
+  if @next(@first()) is some(second) { @prefetch(second) }
+}
+
+pub inline fn Tree.front_size(self) -> Size { @front.size() }
+
+pub inline fn Tree.pop_front(edit self) -> Entry<K, V>? { @front.pop() }
 
 pub fn Tree.first(self) -> Place { Place { twig: @first_twig, at: 0 } }
 
@@ -87,6 +137,7 @@ pub inline fn Tree.find(self, key: K) -> Place {
 }
 
 pub fn Tree.remember(edit self, place: Place) {
+  @restore_front_if_at(place)
   swap(edit @remembered_leaf, edit @links[@remembered.twig].twig.leaf(@remembered.at))
   swap(edit @remembered_leaf, edit @links[place.twig].twig.leaf(place.at))
   @remembered = place
@@ -95,7 +146,7 @@ pub fn Tree.remember(edit self, place: Place) {
 
 // Moves a leaf's first few entries to a new leaf before it.
 pub fn Tree.split(edit self, place: Place, count: Size) {
-  lower = @leaf(place).split_lower(count)
+  lower = @open(place).split_lower(count)
   ceiling = copy lower.entries[count - 1].key
   @twig(place.twig).insert(place.at, lower, ceiling)
   if @remembered.twig == place.twig and @remembered.at >= place.at { @remembered.at += 1 }
@@ -106,9 +157,9 @@ pub fn Tree.split(edit self, place: Place, count: Size) {
 // Moves a leaf's first few entries to the end of the leaf before it.
 pub fn Tree.pass_back(edit self, place: Place, count: Size) {
   previous = @previous(place) else panic("the first leaf has nowhere to pass entries")
-  moved = @leaf(place).split_lower(count)
+  moved = @open(place).split_lower(count)
   ceiling = copy moved.entries[count - 1].key
-  @leaf(previous).append(moved)
+  @open(previous).append(moved)
   if previous.twig != place.twig {
     @index.raise(@twig_ceiling(previous.twig), ceiling)
     @twig(place.twig).set_floor(ceiling)
@@ -120,6 +171,7 @@ pub fn Tree.pass_back(edit self, place: Place, count: Size) {
 
 // Merges a leaf with the one after it. If either was remembered, the result is.
 pub fn Tree.merge_into_next(edit self, place: Place) {
+  @restore_front_if_at(place)
   var id = place.twig
   if place.at == @twig(id).size() - 1 { id = @join_next_twig(id) }
   (lower, upper) = (Place { twig: id, at: place.at }, Place { twig: id, at: place.at + 1 })
@@ -139,6 +191,19 @@ pub fn Tree.merge_into_next(edit self, place: Place) {
   }
 
   @refresh_span()
+}
+
+inline fn Tree.leaf(self, place: Place) -> edit Leaf<K, V> {
+  if place == @remembered { @remembered_leaf } else { @twig(place.twig).leaf(place.at) }
+}
+
+inline fn Tree.restore_front_if_at(edit self, place: Place) {
+  if @is_reversed(place) { @restore_front() }
+}
+
+fn Tree.restore_front(edit self) {
+  hint.no_inline()
+  @twig(@first_twig).leaf(0) = replace(edit @front, Front.new()).into_leaf()
 }
 
 fn Tree.twig(self, id: TwigId) -> edit Twig<K, V> { @links[id].twig }

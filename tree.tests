@@ -1,7 +1,7 @@
 import ./leaf { Entry }
 
 fn push(edit tree: Tree<Int, ()>, key: Int) {
-  edit last = tree.leaf(tree.last())
+  edit last = tree.open(tree.last())
   last.insert(last.size(), Entry { key, value: () })
 }
 
@@ -21,5 +21,5 @@ test "a steady turnover of leaves needs no more links" {
     if key >= 5 { tree.merge_into_next(tree.first()) }
   }
 
-  expect tree.links.size <= 3 and tree.leaf(tree.first()).size() == 96
+  expect tree.links.size <= 3 and tree.size_of(tree.first()) == 96
 }
