@@ -212,3 +212,21 @@ test "a leaf that's being popped can be read and changed like any other" {
   pair.pop_first()
   pair.check()
 }
+
+test "a scan that's partly read can be narrowed or reversed" {
+  var map = map_of(List.filled_by(15, i => i), Options { capacity: 4 })
+  for _ in 0..each(0, 1) { map.pop_first() }
+  is_descending = each(false, true)
+  var entries = if is_descending { map.iter().descending() } else { map.iter() }
+  var rest = keys_of(entries)
+  for _ in 0..each(0..=16) {
+    expect entries.next()?.key == rest.first()
+    if not rest.is_empty() { rest.remove(0) }
+  }
+
+  expect keys_of(entries.descending()) == rest.sorted().reversed()
+  for limit in -1..=15 {
+    expect keys_of(entries.at_least(limit)) == rest.filter(key => key >= limit)
+    expect keys_of(entries.at_most(limit)) == rest.filter(key => key <= limit)
+  }
+}

@@ -9,7 +9,17 @@ pub type Scan<K: Key + Ordered + Copy + Owned, V: Owned> {
   start: Position,
   end: Position,  // Just past the last entry that's left.
   is_descending: Bool = false,
+
+  // A leaf's worth of entries is taken off the range at a time. Those that haven't been read yet
+  // are at the indexes from `at` up to `stop`, by steps of 1 or -1.
+  run: [Entry<K, V>] = [],
+  at: Int = 0,
+  stop: Int = 0,
+  step: Int = 0,  // This is 0 until the first run is taken.
 }
+
+// Reading a leaf takes less time than fetching one, so a scan asks for this many in advance.
+const lookahead = 4
 
 // The place of an entry, or the end of the last leaf. The end of any other leaf is written as the
 // start of the next, so that positions can be compared with `==`.
@@ -24,16 +34,15 @@ pub fn whole<K: Key + Ordered + Copy + Owned, V: Owned>(tree: Tree<K, V>) -> Sca
 }
 
 pub Scan<K, V> is Iterator {
-  fn next(edit self) -> read Entry<K, V>? {
-    if @start == @end { return none }
-    if @is_descending {
-      @end = @before(@end)
-      return @entry_at(@end)
+  inline fn next(edit self) -> read Entry<K, V>? {
+    if @at == @stop {
+      self = @with_next_run()
+      if @at == @stop { return none }
     }
 
-    current = @start
-    @start = @position(current.leaf, current.slot + 1)
-    @entry_at(current)
+    current = @at
+    @at += @step
+    @run[current]
   }
 }
 
@@ -41,32 +50,85 @@ pub Scan<K, V> is Iterator {
 pub fn Scan.at_least(self, key: K) -> Scan<K, V> {
   from self
 
-  Scan { ..self, start: @clamped(@just_before(key)) }
+  @unread().starting_at(@just_before(key))
 }
 
 // Narrows the scan to the keys that are greater than this one.
 pub fn Scan.greater_than(self, key: K) -> Scan<K, V> {
   from self
 
-  Scan { ..self, start: @clamped(@just_after(key)) }
+  @unread().starting_at(@just_after(key))
 }
 
 // Narrows the scan to the keys that are less than this one.
 pub fn Scan.less_than(self, key: K) -> Scan<K, V> {
   from self
 
-  Scan { ..self, end: @clamped(@just_before(key)) }
+  @unread().ending_at(@just_before(key))
 }
 
 // Narrows the scan to the keys that are at most this one.
 pub fn Scan.at_most(self, key: K) -> Scan<K, V> {
   from self
 
-  Scan { ..self, end: @clamped(@just_after(key)) }
+  @unread().ending_at(@just_after(key))
 }
 
 // Returns a scan of the same entries, from the greatest key to the least.
-pub fn Scan.descending(self) -> Scan<K, V> { Scan { ..self, is_descending: true } }
+pub fn Scan.descending(self) -> Scan<K, V> { Scan { ..@unread(), is_descending: true } }
+
+fn Scan.starting_at(self, at: Position) -> Scan<K, V> { Scan { ..self, start: @clamped(at) } }
+
+fn Scan.ending_at(self, at: Position) -> Scan<K, V> { Scan { ..self, end: @clamped(at) } }
+
+// Returns the same scan, with the rest of its run given back to its range.
+fn Scan.unread(self) -> Scan<K, V> {
+  left = (@stop - @at).abs()
+  Scan {
+    tree: @tree,
+    start: @position(@start.leaf, if @is_descending { @start.slot } else { @start.slot - left }),
+    end: @position(@end.leaf, if @is_descending { @end.slot + left } else { @end.slot }),
+    is_descending: @is_descending,
+  }
+}
+
+// Returns the same scan with a new run, which is empty if nothing is left.
+fn Scan.with_next_run(self) -> Scan<K, V> {
+  var next = @unread()
+  (start, end) = (next.start, next.end)
+  if start == end { return next }
+
+  leaf = if @is_descending { @before(end).leaf } else { start.leaf }
+  run = @tree.stored(leaf)
+  low = if leaf == start.leaf { start.slot } else { 0 }
+  high = if leaf == end.leaf { end.slot } else { run.size }
+  next.prefetch_beyond(leaf, is_first: @step == 0)
+
+  // Until `unread` mends it, the start may be left at the end of a leaf.
+  if @is_descending {
+    next.end = Position { leaf, slot: low }
+  } else {
+    next.start = Position { leaf, slot: high }
+  }
+
+  is_reversed = @tree.is_reversed(leaf)
+  (from, to) = if is_reversed { (run.size - high, run.size - low) } else { (low, high) }
+  if is_reversed == @is_descending {
+    Scan { ..next, run, at: from, stop: to, step: 1 }
+  } else {
+    Scan { ..next, run, at: to - 1, stop: from - 1, step: -1 }
+  }
+}
+
+// After the first run, the nearer leaves have been asked for already.
+fn Scan.prefetch_beyond(self, leaf: Place, is_first: Bool) {
+  var ahead = leaf
+  for distance in 1..=lookahead {
+    if ahead == (if @is_descending { @start.leaf } else { @end.leaf }) { return }
+    ahead = (if @is_descending { @tree.previous(ahead) } else { @tree.next(ahead) }) else return
+    if is_first or distance == lookahead { @tree.prefetch(ahead) }
+  }
+}
 
 fn Scan.entry_at(self, at: Position) -> read Entry<K, V>? { @tree.entry(at.leaf, at.slot) }
 
