@@ -20,8 +20,18 @@ pub type Gauge<K: Ordered + Copy + Owned> {
 
 pub fn Gauge.new() -> Gauge<K> { Gauge {} }
 
-pub fn Gauge.record(edit self, key: K) {
-  @disorder.arrivals += 1
-  @disorder.descents += Int(@latest is some(latest) and key < latest)
-  @latest = key
+pub inline fn Gauge.record(edit self, key: K) { @record_rising(key, key, 1) }
+
+// Records several keys that arrived in increasing order, given the first and the last.
+pub inline fn Gauge.record_rising(edit self, first: K, last: K, count: Size) {
+  @disorder = @disorder_after_rising(first, count)
+  @latest = last
+}
+
+// Returns what the disorder would be after `record_rising`.
+pub inline fn Gauge.disorder_after_rising(self, first: K, count: Size) -> Disorder {
+  Disorder {
+    arrivals: @disorder.arrivals + count,
+    descents: @disorder.descents + Int(@latest is some(latest) and first < latest),
+  }
 }

@@ -29,6 +29,20 @@ pub fn Landings.record(edit self, slot: Size) {
   @passed = median(@passed + Int(@passed > slot), @second, @newest)
 }
 
+// Records that several keys were inserted one after another, starting at a slot.
+pub inline fn Landings.record_run(edit self, start: Size, count: Size) {
+  // Three keys in order leave no trace of what came before them.
+  if count >= 3 {
+    end = start + count
+    self = Landings { newest: end, second: end - 1, passed: end - 1 }
+  } else {
+    for slot in start..start + count { @record(slot) }
+  }
+}
+
+// Whether a key at this slot would be the third in a row to land just after the one before.
+pub fn Landings.continues_at(self, slot: Size) -> Bool { (slot == @newest) & (slot == @second + 1) }
+
 // Records that the leaf lost its first few entries.
 pub fn Landings.shed(edit self, count: Size) { @adjust(slot => max(slot - count, 0)) }
 

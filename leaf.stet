@@ -3,6 +3,9 @@
 // A key and its value.
 pub data Entry<K, V> { key: K, value: V }
 
+// Stepping back over fewer entries than this is quicker than a binary search.
+const short_walk = 20
+
 pub type Leaf<K: Key + Ordered + Copy + Owned, V: Owned> {
   pub readonly entries: List<Entry<K, V>> = [],
 }
@@ -40,6 +43,22 @@ pub inline fn Leaf.slot_for(self, key: K) -> Size {
   @entries.partition_point(entry => entry.key < key)
 }
 
+// Does the same as `slot_for`, but is quicker for a key that's near the end or at the expected
+// slot.
+pub inline fn Leaf.slot_near_end(self, key: K, expected: Size) -> Size {
+  require expected <= @entries.size
+
+  tested claim result == @slot_for(key)
+
+  var slot = @entries.size
+  if slot > short_walk and key <= @entries[slot - short_walk].key {
+    return if @fits_at(expected, key) { expected } else { @slot_for(key) }
+  }
+
+  while slot > 0 and key <= @entries[slot - 1].key { slot -= 1 }
+  slot
+}
+
 pub fn Leaf.holds_at(self, slot: Size, key: K) -> Bool {
   slot < @entries.size and @entries[slot].key == key
 }
@@ -69,6 +88,24 @@ pub inline fn Leaf.insert(edit self, slot: Size, take entry: Entry<K, V>) {
   tested claim identical(@entries, (old @entries)[..slot] + [old entry] + (old @entries)[slot..])
 
   @entries.insert(slot, entry)
+}
+
+// Adds an entry whose key is greater than all the others.
+pub inline fn Leaf.push(edit self, take entry: Entry<K, V>) {
+  require @entries.size == 0 or @entries[@entries.size - 1].key < entry.key
+
+  tested claim identical(@entries, old @entries + [old entry])
+
+  @entries.push(entry)
+}
+
+// Moves the entries from a slot on to a leaf of their own, and keeps their room.
+pub fn Leaf.split_upper(edit self, slot: Size) -> Leaf<K, V> {
+  require slot <= @entries.size
+
+  tested claim @entries.size == slot and identical(@entries + result.entries, old @entries)
+
+  Leaf { entries: @entries.split_off(slot) }
 }
 
 pub fn Leaf.replace_value(edit self, slot: Size, take value: V) -> V {

@@ -46,6 +46,13 @@ pub fn Options.level(self) -> Size {
   (@capacity * @fill_percent).ceil_div(100)
 }
 
+// While keys are arriving in order, a put only adds its entry at the remembered leaf's gap. The
+// trend and the gauge are told about all of those at once, before anything else changes.
+data Run {
+  start: Size = 0,  // The slot of the first entry that they haven't been told about.
+  limit: Size = 0,  // The slot where the leaf would overflow, or 0 if there's no run.
+}
+
 const unknown_reserve = 1 << 56
 
 // A map that keeps its keys in the order of their type's `<`.
@@ -55,6 +62,7 @@ pub type NearSortedMap<K: Key + Ordered + Copy + Owned, V: Owned> {
   tree: Tree<K, V>,
   trend: Trend,
   gauge: Gauge<K> = Gauge.new(),
+  run: Run = Run {},
 
   // While the tree's front has more entries than this, a pop can't call for a merge. It's unknown
   // again whenever a leaf shrinks, since that may be the second one.
@@ -75,21 +83,14 @@ pub fn NearSortedMap.has(self, key: K) -> Bool { @get(key) is not none }
 
 // Sets the value of a key. Returns the value that it replaces, or none if the key is new. Only a
 // new key counts as an arrival, so replacing a value changes nothing else.
-pub fn NearSortedMap.put(edit self, take key: K, take value: V) -> ignorable V? {
-  if not @expects(key) { return @put_missed(key, value) }
-  edit found = @tree.remembered_leaf
-  var slot = @trend.landings.newest
-  if not found.fits_at(slot, key) {
-    slot = found.slot_for(key)
-    if found.holds_at(slot, key) { return found.replace_value(slot, value) }
+pub inline fn NearSortedMap.put(edit self, take key: K, take value: V) -> ignorable V? {
+  if @tree.before_gap().size < @run.limit and @tree.fits_gap(key) {
+    @tree.push_at_gap(Entry { key, value })
+    @size += 1
+    return none
   }
 
-  @gauge.record(key)
-  found.insert(slot, Entry { key, value })
-  @size += 1
-  @trend.hit(slot)
-  if found.size() > @options.capacity { @split_remembered() }
-  none
+  if @expects(key) { @put_expected(key, value) } else { @put_missed(key, value) }
 }
 
 // Removes a key and returns its value, or returns none if the key isn't in the map.
@@ -115,17 +116,25 @@ pub fn NearSortedMap.iter(self) -> Scan<K, V> { scan.whole(@tree) }
 pub fn NearSortedMap.first(self) -> read Entry<K, V>? { @tree.entry(@tree.first(), 0) }
 
 // Returns the entry with the greatest key, or none if the map is empty.
-pub fn NearSortedMap.last(self) -> read Entry<K, V>? { @tree.stored(@tree.last()).last() }
+pub fn NearSortedMap.last(self) -> read Entry<K, V>? {
+  @tree.entry(@tree.last(), @tree.size_of(@tree.last()) - 1)
+}
 
 // Whether a key belongs in the remembered leaf, so that it takes no search from the top.
 pub fn NearSortedMap.expects(self, key: K) -> Bool { @tree.remembered_span.covers(key) }
 
 // Returns the counts of hits and misses since the map was made.
-pub fn NearSortedMap.predictions(self) -> Predictions { @trend.predictions }
+pub fn NearSortedMap.predictions(self) -> Predictions {
+  Predictions { ..@trend.predictions, hits: @trend.predictions.hits + @untold().size }
+}
 
 // Returns how disordered the new keys have been since the map was made. The options don't affect
 // it.
-pub fn NearSortedMap.disorder(self) -> Disorder { @gauge.disorder }
+pub fn NearSortedMap.disorder(self) -> Disorder {
+  untold = @untold()
+  if untold.is_empty() { return @gauge.disorder }
+  @gauge.disorder_after_rising(untold[0].key, untold.size)
+}
 
 // Returns the number of entries in each leaf, in order of key. An empty map has one empty leaf.
 pub fn NearSortedMap.leaf_sizes(self) -> List<Size> {
@@ -143,7 +152,53 @@ pub fn NearSortedMap.occupancy(self) -> F64 {
   F64(@size) / (F64(@leaf_sizes().size) * F64(@options.capacity))
 }
 
+// Returns the entries of the run that the trend and the gauge haven't been told about.
+inline fn NearSortedMap.untold(self) -> [Entry<K, V>] {
+  if @run.limit == 0 { [] } else { @tree.before_gap()[@run.start..] }
+}
+
+inline fn NearSortedMap.tell_run(edit self) {
+  if @run.limit == 0 { return }
+  untold = @tree.before_gap()[@run.start..]
+  if untold.is_empty() { return }
+  @gauge.record_rising(untold[0].key, untold[untold.size - 1].key, untold.size)
+  @trend.hit_run(@run.start, untold.size)
+  @run.start += untold.size
+}
+
+fn NearSortedMap.start_run(edit self, slot: Size) {
+  hint.no_inline()
+  @tree.open_gap(slot)
+  @run = Run { start: slot, limit: slot + @options.capacity - @tree.size_of(@tree.remembered) }
+}
+
+// This has to come before any other change to the remembered leaf.
+fn NearSortedMap.end_run(edit self) {
+  hint.no_inline()
+  @tell_run()
+  @run.limit = 0
+}
+
+fn NearSortedMap.put_expected(edit self, take key: K, take value: V) -> V? {
+  hint.no_inline()
+  if @run.limit > 0 { @end_run() }
+  edit found = @tree.open_remembered()
+  slot = found.slot_near_end(key, @trend.landings.newest)
+  if found.holds_at(slot, key) { return found.replace_value(slot, value) }
+
+  is_in_order = @trend.landings.continues_at(slot)
+  @gauge.record(key)
+  @size += 1
+  @trend.hit(slot)
+  found.insert(slot, Entry { key, value })
+  if found.size() > @options.capacity { @split_remembered() }
+  if is_in_order and @trend.landings.newest > 0 { @start_run(@trend.landings.newest) }
+  none
+}
+
 fn NearSortedMap.put_missed(edit self, take key: K, take value: V) -> V? {
+  hint.no_inline()
+  @tell_run()
   place = @tree.find(key)
 
   // During a run of misses, the latest arrival is the last of them.
@@ -160,6 +215,7 @@ fn NearSortedMap.put_missed(edit self, take key: K, take value: V) -> V? {
   size = found.size()
   @size += 1
   if @trend.miss(slot, is_near_last_miss) {
+    @end_run()
     @tree.remember(place)
     if size > @options.capacity { @split_remembered() }
   } else if size > @options.capacity {
@@ -175,7 +231,7 @@ fn NearSortedMap.split_remembered(edit self) {
   @front_reserve = unknown_reserve
   place = @tree.remembered
   previous_size = @tree.previous(place).map(previous => @tree.size_of(previous))
-  match @trend.landings.plan(@tree.remembered_leaf.size(), @options.level(), previous_size) {
+  match @trend.landings.plan(@tree.size_of(place), @options.level(), previous_size) {
     :top_up(count) => {
       @tree.pass_back(place, count)
       @trend.landings.shed(count)
@@ -209,6 +265,7 @@ fn NearSortedMap.pop_first_and_merge(edit self) -> Entry<K, V>? {
 }
 
 fn NearSortedMap.remove_at(edit self, place: Place, slot: Size) -> Entry<K, V> {
+  if place == @tree.remembered { @end_run() }
   entry = @tree.open(place).remove(slot)
   @front_reserve = unknown_reserve
   @size -= 1
@@ -230,6 +287,7 @@ fn NearSortedMap.should_merge(self, lower: Place, upper: Place) -> Bool {
 }
 
 fn NearSortedMap.merge(edit self, lower: Place, upper: Place) {
+  if lower == @tree.remembered or upper == @tree.remembered { @end_run() }
   if upper == @tree.remembered { @trend.landings.gain(@tree.size_of(lower)) }
   @tree.merge_into_next(lower)
 }

@@ -23,12 +23,12 @@ fn check_structure(map: NearSortedMap<Int, Int>) {
   var previous: Place? = none, floor: Int? = none, next: Place? = tree.first()
   var has_remembered = false
   while next is some(place) {
-    here = tree.stored(place)
+    here = List.filled_by(tree.size_of(place), slot => tree.entry(place, slot)?.key)
     span = Span<Int> { floor, ceiling: tree.ceiling_of(place) }
     expect tree.previous(place) == previous and tree.floor_of(place) == floor
     expect here.size <= map.options.capacity and (here.size > 0 or map.is_empty())
     expect place.at < map.options.capacity
-    expect here.all(entry => span.covers(entry.key))
+    expect here.all(key => key is some(it) and span.covers(it))
     expect (span.ceiling is none) == (place == tree.last())
     if span.floor is some(low) { expect tree.find(low + 1) == place }
     if span.ceiling is some(high) { expect tree.find(high) == place }
@@ -42,7 +42,7 @@ fn check_structure(map: NearSortedMap<Int, Int>) {
 
   expect previous == tree.last() and has_remembered and map.leaf_sizes().sum() == map.size
   Landings { newest, second, passed } = map.trend.landings
-  expect max(newest, max(second, passed)) <= tree.remembered_leaf.size()
+  expect max(newest, max(second, passed)) <= tree.size_of(tree.remembered)
 }
 
 // The model is a plain Map, which knows nothing of order or of leaves.

@@ -98,22 +98,23 @@ fn Scan.with_next_run(self) -> Scan<K, V> {
   (start, end) = (next.start, next.end)
   if start == end { return next }
 
-  leaf = if @is_descending { @before(end).leaf } else { start.leaf }
-  run = @tree.stored(leaf)
-  low = if leaf == start.leaf { start.slot } else { 0 }
-  high = if leaf == end.leaf { end.slot } else { run.size }
+  next_entry = if @is_descending { @before(end) } else { start }
+  leaf = next_entry.leaf
+  part = @tree.part_at(leaf, next_entry.slot)
+  run = part.entries
+  low = if leaf == start.leaf { max(start.slot - part.start, 0) } else { 0 }
+  high = if leaf == end.leaf { min(end.slot - part.start, run.size) } else { run.size }
   next.prefetch_beyond(leaf, is_first: @step == 0)
 
   // Until `unread` mends it, the start may be left at the end of a leaf.
   if @is_descending {
-    next.end = Position { leaf, slot: low }
+    next.end = Position { leaf, slot: part.start + low }
   } else {
-    next.start = Position { leaf, slot: high }
+    next.start = Position { leaf, slot: part.start + high }
   }
 
-  is_reversed = @tree.is_reversed(leaf)
-  (from, to) = if is_reversed { (run.size - high, run.size - low) } else { (low, high) }
-  if is_reversed == @is_descending {
+  (from, to) = if part.is_reversed { (run.size - high, run.size - low) } else { (low, high) }
+  if part.is_reversed == @is_descending {
     Scan { ..next, run, at: from, stop: to, step: 1 }
   } else {
     Scan { ..next, run, at: to - 1, stop: from - 1, step: -1 }

@@ -2,9 +2,9 @@
 // keeps them in step, and leaves it to its caller to say when and where a leaf splits, and which
 // leaf is remembered.
 import hint
-import ./front { Front }
 import ./index { Fanout, Index }
 import ./leaf { Entry, Leaf }
+import ./reversed { Reversed }
 import ./span { Span }
 import ./twig { Twig }
 
@@ -13,14 +13,19 @@ pub type TwigId = index of Tree.links
 // Where a leaf is. It's only good until the next split or merge.
 pub data Place { twig: TwigId, at: Size }
 
+// Some of a leaf's entries that are stored together, starting at a slot.
+pub data Part<K, V> { entries: [Entry<K, V>], start: Size, is_reversed: Bool }
+
 pub type Tree<K: Key + Ordered + Copy + Owned, V: Owned> {
   // The remembered leaf is kept here, where a put reaches it directly. Its twig holds an empty one.
-  pub remembered_leaf: Leaf<K, V> = Leaf.new(),
+  // During a run it's parted at a gap, and the entries after the gap are in `ahead`.
+  behind: Leaf<K, V> = Leaf.new(),
+  ahead: Reversed<K, V> = Reversed.new(),
   pub readonly remembered_span: Span<K> = Span {},
   pub readonly remembered: Place,
 
   // If this isn't empty, it has all of the first leaf's entries. That's never the remembered leaf.
-  front: Front<K, V> = Front.new(),
+  front: Reversed<K, V> = Reversed.new(),
 
   fanout: Fanout,
   links: List<Link<K, V>>,
@@ -52,37 +57,76 @@ pub fn Tree.new(fanout: Fanout) -> Tree<K, V> {
 
 // The caller may change the leaf's entries, but only the tree may change the keys that it covers.
 pub inline fn Tree.open(edit self, place: Place) -> edit Leaf<K, V> {
-  @restore_front_if_at(place)
+  @straighten(place)
   @leaf(place)
 }
 
+pub inline fn Tree.open_remembered(edit self) -> edit Leaf<K, V> {
+  @close_gap()
+  @behind
+}
+
+// Parts the remembered leaf at a slot, so that keys can be added there without moving others. Any
+// other change to the leaf closes the gap.
+pub fn Tree.open_gap(edit self, slot: Size) {
+  @close_gap()
+  if slot < @behind.size() { @ahead = Reversed.of(@behind.split_upper(slot)) }
+}
+
+// Returns the remembered leaf's entries up to the gap.
+pub inline fn Tree.before_gap(self) -> [Entry<K, V>] { @behind.entries }
+
+// Whether a key is new and belongs in the gap, which has to have an entry before it.
+pub inline fn Tree.fits_gap(self, key: K) -> Bool {
+  @behind.entries[@behind.size() - 1].key < key
+    and if @ahead.entries.last() is some(next) {
+      key < next.key
+    } else {
+      not (@remembered_span.ceiling is some(high) and high < key)
+    }
+}
+
+pub inline fn Tree.push_at_gap(edit self, take entry: Entry<K, V>) { @behind.push(entry) }
+
 // Returns the value of a key, to read or to edit in place.
 pub inline fn Tree.get(self, key: K) -> edit V? {
-  if @front.reaches(key) { @front.get(key) } else { @leaf(@find(key)).get(key) }
+  if @front.spans(key) {
+    @front.get(key)
+  } else if @ahead.spans(key) {
+    @ahead.get(key)
+  } else if @remembered_span.covers(key) {
+    @behind.get(key)
+  } else {
+    place = @find(key)
+    @twig(place.twig).leaf(place.at).get(key)
+  }
 }
 
-// Whether a leaf's entries are stored from the greatest key to the least.
-pub inline fn Tree.is_reversed(self, place: Place) -> Bool {
-  place.at == 0 and place.twig == @first_twig and @front.size() > 0
+pub inline fn Tree.size_of(self, place: Place) -> Size {
+  @leaf(place).size() + @reversed_part(place).size
 }
 
-// Returns a leaf's entries in the order that they're stored.
-pub inline fn Tree.stored(self, place: Place) -> [Entry<K, V>] {
-  if @is_reversed(place) { @front.entries } else { @leaf(place).entries }
-}
+// Returns the part of a leaf that has a slot.
+pub inline fn Tree.part_at(self, place: Place, slot: Int) -> Part<K, V> {
+  rising = @leaf(place).entries
+  if slot < rising.size {
+    return Part { entries: rising, start: 0, is_reversed: false }
+  }
 
-pub inline fn Tree.size_of(self, place: Place) -> Size { @stored(place).size }
+  Part { entries: @reversed_part(place), start: rising.size, is_reversed: true }
+}
 
 // Returns the entry that has this many lesser ones in its leaf.
 pub fn Tree.entry(self, place: Place, slot: Int) -> read Entry<K, V>? {
-  @stored(place).get(if @is_reversed(place) { @front.size() - 1 - slot } else { slot })
+  part = @part_at(place, slot)
+  part.entries.get(if part.is_reversed { part.start + part.entries.size - 1 - slot } else { slot })
 }
 
 // Returns the number of a leaf's keys that are less than this one.
 pub fn Tree.slot_for(self, place: Place, key: K) -> Size {
-  if @is_reversed(place) { return @front.slot_for(key) }
   @prefetch(place)
-  @leaf(place).slot_for(key)
+  reversed = @reversed_part(place)
+  @leaf(place).slot_for(key) + reversed.size - reversed.partition_point(entry => key <= entry.key)
 }
 
 pub inline fn Tree.prefetch(self, place: Place) { @leaf(place).prefetch() }
@@ -92,7 +136,7 @@ pub fn Tree.open_front(edit self) {
   require @first() != @remembered
 
   if @front.size() > 0 { return }
-  @front = Front.of(replace(edit @leaf(@first()), Leaf.new()))
+  @front = Reversed.of(replace(edit @leaf(@first()), Leaf.new()))
   if @next(@first()) is some(second) { @prefetch(second) }
 }
 
@@ -137,9 +181,10 @@ pub inline fn Tree.find(self, key: K) -> Place {
 }
 
 pub fn Tree.remember(edit self, place: Place) {
-  @restore_front_if_at(place)
-  swap(edit @remembered_leaf, edit @links[@remembered.twig].twig.leaf(@remembered.at))
-  swap(edit @remembered_leaf, edit @links[place.twig].twig.leaf(place.at))
+  @close_gap()
+  @straighten(place)
+  swap(edit @behind, edit @links[@remembered.twig].twig.leaf(@remembered.at))
+  swap(edit @behind, edit @links[place.twig].twig.leaf(place.at))
   @remembered = place
   @refresh_span()
 }
@@ -171,12 +216,13 @@ pub fn Tree.pass_back(edit self, place: Place, count: Size) {
 
 // Merges a leaf with the one after it. If either was remembered, the result is.
 pub fn Tree.merge_into_next(edit self, place: Place) {
-  @restore_front_if_at(place)
+  @straighten(place)
   var id = place.twig
   if place.at == @twig(id).size() - 1 { id = @join_next_twig(id) }
   (lower, upper) = (Place { twig: id, at: place.at }, Place { twig: id, at: place.at + 1 })
   if @remembered == lower { @remember(upper) }
 
+  @straighten(upper)
   var merged = @twig(id).remove(lower.at)
   if @remembered.twig == id and @remembered.at > lower.at { @remembered.at -= 1 }
   merged.append(replace(edit @leaf(lower), Leaf.new()))
@@ -193,17 +239,34 @@ pub fn Tree.merge_into_next(edit self, place: Place) {
   @refresh_span()
 }
 
-inline fn Tree.leaf(self, place: Place) -> edit Leaf<K, V> {
-  if place == @remembered { @remembered_leaf } else { @twig(place.twig).leaf(place.at) }
+// A leaf's entries are those of `leaf`, followed by these.
+inline fn Tree.reversed_part(self, place: Place) -> [Entry<K, V>] {
+  if place == @remembered { return @ahead.entries }
+  if place == @first() { @front.entries } else { [] }
 }
 
-inline fn Tree.restore_front_if_at(edit self, place: Place) {
-  if @is_reversed(place) { @restore_front() }
+inline fn Tree.leaf(self, place: Place) -> edit Leaf<K, V> {
+  if place == @remembered { @behind } else { @twig(place.twig).leaf(place.at) }
+}
+
+// Puts all of a leaf's entries back in one list, in rising order.
+inline fn Tree.straighten(edit self, place: Place) {
+  if place == @remembered { @close_gap() }
+  if place == @first() and @front.size() > 0 { @restore_front() }
+}
+
+inline fn Tree.close_gap(edit self) {
+  if @ahead.size() > 0 { @restore_ahead() }
+}
+
+fn Tree.restore_ahead(edit self) {
+  hint.no_inline()
+  @behind.append(replace(edit @ahead, Reversed.new()).into_leaf())
 }
 
 fn Tree.restore_front(edit self) {
   hint.no_inline()
-  @twig(@first_twig).leaf(0) = replace(edit @front, Front.new()).into_leaf()
+  @twig(@first_twig).leaf(0) = replace(edit @front, Reversed.new()).into_leaf()
 }
 
 fn Tree.twig(self, id: TwigId) -> edit Twig<K, V> { @links[id].twig }

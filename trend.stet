@@ -36,6 +36,17 @@ pub inline fn Trend.hit(edit self, slot: Size) {
   @landings.record(slot)
 }
 
+// Records that some new keys landed in the remembered leaf one after another, starting at a slot.
+pub inline fn Trend.hit_run(edit self, start: Size, count: Size) {
+  require count >= 1
+
+  tested claim @streak == 0 and @patience == old @patience
+
+  @predictions.hits += count
+  @streak = 0
+  @landings.record_run(start, count)
+}
+
 // Records that a new key landed in another leaf, which may be near to that of the last miss.
 // Returns whether the remembered leaf should move there.
 pub fn Trend.miss(edit self, slot: Size, is_near_last_miss: Bool) -> Bool {

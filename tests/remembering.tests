@@ -134,3 +134,19 @@ test "expiring the oldest keys doesn't disturb the trend" {
 
   expect map.predictions() == Predictions { hits: 200 }
 }
+
+test "the counts are right at every moment of a run, and after whatever ends it" {
+  var map = NearSortedMap<Int, ()>.new()
+  for key in [1000, 2000] { map.put(key, ()) }
+  count = each(1..=8)
+  for key in 1..=count {
+    map.put(10 * key, ())
+    expect map.predictions().hits == 2 + key and map.disorder().descents == 1
+    expect map.has(1000) and map.has(2000) and not map.has(1500) and map.last()?.key == 2000
+  }
+
+  map.remove(each(10, 10 * count, 1000))
+  expect map.predictions().hits == 2 + count and map.disorder().arrivals == 2 + count
+  map.put(5, ())
+  expect map.predictions().hits == 3 + count and map.disorder().descents == 2
+}

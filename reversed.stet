@@ -1,0 +1,40 @@
+// Entries that are kept from the greatest key to the least, so that the least can come and go
+// without moving the others.
+import ./leaf { Entry, Leaf }
+
+pub type Reversed<K: Key + Ordered + Copy + Owned, V: Owned> {
+  pub readonly entries: List<Entry<K, V>> = [],
+}
+  tested claim every i in 0..@entries.size {
+    every j in 0..i { @entries[i].key < @entries[j].key }
+  }
+
+pub fn Reversed.new() -> Reversed<K, V> { Reversed {} }
+
+pub fn Reversed.of(take leaf: Leaf<K, V>) -> Reversed<K, V> {
+  var entries = leaf.into_entries()
+  entries.reverse()
+  Reversed { entries }
+}
+
+pub fn Reversed.into_leaf(take self) -> Leaf<K, V> {
+  var entries = take @entries
+  entries.reverse()
+  Leaf.of(entries)
+}
+
+pub fn Reversed.size(self) -> Size { @entries.size }
+
+// Returns the value of a key, to read or to edit in place.
+pub fn Reversed.get(self, key: K) -> edit V? {
+  at = @entries.partition_point(entry => key < entry.key)
+  if at < @entries.size and @entries[at].key == key { @entries[at].value } else { none }
+}
+
+// Whether a key lies between the least and the greatest.
+pub inline fn Reversed.spans(self, key: K) -> Bool {
+  @entries.size > 0 and key <= @entries[0].key and @entries[@entries.size - 1].key <= key
+}
+
+// Takes out the entry with the least key.
+pub inline fn Reversed.pop(edit self) -> Entry<K, V>? { @entries.pop() }
