@@ -15,7 +15,8 @@ pub fn Disorder.ratio(self) -> F64 {
 
 pub type Gauge<K: Ordered + Copy + Owned> {
   pub readonly latest: K? = none,
-  pub readonly disorder: Disorder = Disorder {},
+  arrivals: Int = 0,
+  descents: Int = 0,
 }
 
 pub fn Gauge.new() -> Gauge<K> { Gauge {} }
@@ -24,14 +25,16 @@ pub inline fn Gauge.record(edit self, key: K) { @record_rising(key, key, 1) }
 
 // Records several keys that arrived in increasing order, given the first and the last.
 pub inline fn Gauge.record_rising(edit self, first: K, last: K, count: Size) {
-  @disorder = @disorder_after_rising(first, count)
+  @arrivals += count
+  @descents += Int(@is_descent(first))
   @latest = last
 }
 
 // Returns what the disorder would be after `record_rising`.
 pub inline fn Gauge.disorder_after_rising(self, first: K, count: Size) -> Disorder {
-  Disorder {
-    arrivals: @disorder.arrivals + count,
-    descents: @disorder.descents + Int(@latest is some(latest) and first < latest),
-  }
+  Disorder { arrivals: @arrivals + count, descents: @descents + Int(@is_descent(first)) }
 }
+
+pub fn Gauge.disorder(self) -> Disorder { Disorder { arrivals: @arrivals, descents: @descents } }
+
+inline fn Gauge.is_descent(self, key: K) -> Bool { @latest is some(latest) and key < latest }

@@ -3,12 +3,12 @@
 // Each field is a slot in that leaf, and follows its place as entries come and go. A place that has
 // left the leaf is kept at the nearer end.
 pub type Landings {
-  pub readonly newest: Size,  // Just after the last key to land, where the next one is expected.
-  pub readonly second: Size,  // Just after the key before that.
+  pub readonly newest: Int,  // Just after the last key to land, where the next one is expected.
+  pub readonly second: Int,  // Just after the key before that.
 
   // How far the trend has come. It moves only as far as two keys in a row agree, so no single stray
   // can drag it along.
-  pub readonly passed: Size,
+  pub readonly passed: Int,
 }
 
 // How to make room in the remembered leaf.
@@ -82,8 +82,8 @@ pub fn Landings.plan(self, size: Size, level: Size, previous: Size?) -> Split {
   }
 }
 
-fn Landings.adjust(edit self, moved: fn(Size) -> Size) {
+fn Landings.adjust(edit self, moved: fn(Int) -> Int) {
   self = Landings { newest: moved(@newest), second: moved(@second), passed: moved(@passed) }
 }
 
-fn median(a: Size, b: Size, c: Size) -> Size { max(min(a, b), min(max(a, b), c)) }
+fn median(a: Int, b: Int, c: Int) -> Int { max(min(a, b), min(max(a, b), c)) }

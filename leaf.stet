@@ -43,19 +43,19 @@ pub inline fn Leaf.slot_for(self, key: K) -> Size {
   @entries.partition_point(entry => entry.key < key)
 }
 
-// Does the same as `slot_for`, but is quicker for a key that's near the end or at the expected
-// slot.
-pub inline fn Leaf.slot_near_end(self, key: K, expected: Size) -> Size {
-  require expected <= @entries.size
-
-  tested claim result == @slot_for(key)
+// Returns the number of keys that are at most this one. It's quickest for a key that's near the
+// end, or that's new and belongs at the expected slot.
+pub inline fn Leaf.slot_after(self, key: K, expected: Int) -> Size {
+  tested claim result <= @entries.size
+  tested claim every i, entry in @entries { (i < result) == (entry.key <= key) }
 
   var slot = @entries.size
-  if slot > short_walk and key <= @entries[slot - short_walk].key {
-    return if @fits_at(expected, key) { expected } else { @slot_for(key) }
+  if slot > short_walk and key < @entries[slot - short_walk].key {
+    if @fits_at(expected, key) { return expected }
+    return @entries.partition_point(entry => entry.key <= key)
   }
 
-  while slot > 0 and key <= @entries[slot - 1].key { slot -= 1 }
+  while slot > 0 and key < @entries[slot - 1].key { slot -= 1 }
   slot
 }
 

@@ -125,14 +125,18 @@ pub fn NearSortedMap.expects(self, key: K) -> Bool { @tree.remembered_span.cover
 
 // Returns the counts of hits and misses since the map was made.
 pub fn NearSortedMap.predictions(self) -> Predictions {
-  Predictions { ..@trend.predictions, hits: @trend.predictions.hits + @untold().size }
+  Predictions {
+    hits: @disorder().arrivals - @trend.misses,
+    misses: @trend.misses,
+    moves: @trend.moves,
+  }
 }
 
 // Returns how disordered the new keys have been since the map was made. The options don't affect
 // it.
 pub fn NearSortedMap.disorder(self) -> Disorder {
   untold = @untold()
-  if untold.is_empty() { return @gauge.disorder }
+  if untold.is_empty() { return @gauge.disorder() }
   @gauge.disorder_after_rising(untold[0].key, untold.size)
 }
 
@@ -179,12 +183,11 @@ fn NearSortedMap.end_run(edit self) {
   @run.limit = 0
 }
 
-fn NearSortedMap.put_expected(edit self, take key: K, take value: V) -> V? {
-  hint.no_inline()
+inline fn NearSortedMap.put_expected(edit self, take key: K, take value: V) -> V? {
   if @run.limit > 0 { @end_run() }
   edit found = @tree.open_remembered()
-  slot = found.slot_near_end(key, @trend.landings.newest)
-  if found.holds_at(slot, key) { return found.replace_value(slot, value) }
+  slot = found.slot_after(key, @trend.landings.newest)
+  if slot > 0 and found.holds_at(slot - 1, key) { return found.replace_value(slot - 1, value) }
 
   is_in_order = @trend.landings.continues_at(slot)
   @gauge.record(key)
@@ -228,6 +231,7 @@ fn NearSortedMap.put_missed(edit self, take key: K, take value: V) -> V? {
 }
 
 fn NearSortedMap.split_remembered(edit self) {
+  hint.no_inline()
   @front_reserve = unknown_reserve
   place = @tree.remembered
   previous_size = @tree.previous(place).map(previous => @tree.size_of(previous))

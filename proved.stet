@@ -91,5 +91,5 @@ pub fn disorder_of(keys: [Int]) -> Disorder {
     gauge.record(key)
   }
 
-  gauge.disorder
+  gauge.disorder()
 }

@@ -17,7 +17,8 @@ pub type Trend {
   pub readonly patience: Patience,
   pub landings: Landings = Landings.new(0),
   pub readonly streak: Size = 0,  // How many misses in a row have landed together.
-  pub readonly predictions: Predictions = Predictions {},
+  pub readonly misses: Size = 0,
+  pub readonly moves: Size = 0,
 }
   tested claim @streak < @patience
 
@@ -31,7 +32,6 @@ pub fn Trend.new(patience: Patience) -> Trend {
 pub inline fn Trend.hit(edit self, slot: Size) {
   tested claim @streak == 0 and @patience == old @patience
 
-  @predictions.hits += 1
   @streak = 0
   @landings.record(slot)
 }
@@ -42,7 +42,6 @@ pub inline fn Trend.hit_run(edit self, start: Size, count: Size) {
 
   tested claim @streak == 0 and @patience == old @patience
 
-  @predictions.hits += count
   @streak = 0
   @landings.record_run(start, count)
 }
@@ -59,10 +58,10 @@ pub fn Trend.miss(edit self, slot: Size, is_near_last_miss: Bool) -> Bool {
     @landings == old @landings and @streak == together
   }
 
-  @predictions.misses += 1
+  @misses += 1
   @streak = if is_near_last_miss { @streak + 1 } else { 1 }
   if @streak < @patience { return false }
-  @predictions.moves += 1
+  @moves += 1
   @streak = 0
   @landings = Landings.new(slot + 1)
   true
