@@ -1,6 +1,7 @@
 // The levels of the tree above its leaves, which find the leaf that covers a key.
 //
 // Each leaf is listed under its ceiling. The last leaf has no ceiling, so it isn't listed.
+import ./search { count_leading }
 
 // The fanout is the most children that a branch may have.
 pub type Fanout = Size where it >= 4
@@ -15,7 +16,7 @@ type Branch<K: Key + Ordered + Copy + Owned, Id: Plain> {
 }
   claim @ceilings.size == @children.size
 
-type Child<K: Key + Ordered + Copy + Owned, Id: Plain> = leaf(Id) | branch(Branch<K, Id>)
+type Child<K: Key + Ordered + Copy + Owned, Id: Plain> = leaf(Id) | branch(Box<Branch<K, Id>>)
 
 pub fn Index.new(fanout: Fanout) -> Index<K, Id> { Index { fanout, root: Branch {} } }
 
@@ -44,7 +45,7 @@ fn Branch.size(self) -> Size { @children.size }
 
 fn Branch.highest(self) -> read K { @ceilings[@ceilings.size - 1] }
 
-fn Branch.slot_for(self, key: K) -> Size { @ceilings.partition_point(ceiling => ceiling < key) }
+fn Branch.slot_for(self, key: K) -> Size { count_leading(@ceilings, ceiling => ceiling < key) }
 
 fn Branch.find(self, key: K) -> Id? {
   match try @children.get(@slot_for(key)) {
@@ -97,7 +98,7 @@ fn Branch.rebalance_pair(edit self, slot: Size, fanout: Fanout) {
 
 fn Branch.adopt(edit self, slot: Size, take child: Branch<K, Id>) {
   @ceilings.insert(slot, child.highest())
-  @children.insert(slot, :branch(child))
+  @children.insert(slot, :branch(Box.of(child)))
 }
 
 fn Branch.adopt_halves(edit self, slot: Size, take child: Branch<K, Id>) {
@@ -120,7 +121,7 @@ fn Branch.append(edit self, take next: Branch<K, Id>) {
 fn Branch.detach(edit self, slot: Size) -> Branch<K, Id> {
   @ceilings.remove(slot)
   match @children.remove(slot) {
-    :branch(child) => child
+    :branch(child) => take child.value
     :leaf(_) => panic("a branch's siblings are branches too")
   }
 }

@@ -1,5 +1,7 @@
 // A leaf of the tree: a short run of entries in order of key.
 
+import ./search { count_leading }
+
 // A key and its value.
 pub data Entry<K, V> { key: K, value: V }
 
@@ -40,7 +42,7 @@ pub inline fn Leaf.slot_for(self, key: K) -> Size {
   tested claim result <= @entries.size
   tested claim every i, entry in @entries { (i < result) == (entry.key < key) }
 
-  @entries.partition_point(entry => entry.key < key)
+  count_leading(@entries, entry => entry.key < key)
 }
 
 // Returns the number of keys that are at most this one. It's quickest for a key that's near the
@@ -65,7 +67,6 @@ pub fn Leaf.holds_at(self, slot: Size, key: K) -> Bool {
 
 // Returns the value of a key, to read or to edit in place.
 pub inline fn Leaf.get(self, key: K) -> edit V? {
-  @prefetch()
   slot = @slot_for(key)
   if @holds_at(slot, key) { @entries[slot].value } else { none }
 }

@@ -96,9 +96,10 @@ pub inline fn Tree.get(self, key: K) -> edit V? {
     @ahead.get(key)
   } else if @remembered_span.covers(key) {
     @behind.get(key)
+  } else if @twig(@remembered.twig).span.covers(key) {
+    @twig(@remembered.twig).leaf_for(key).get(key)
   } else {
-    place = @find(key)
-    @twig(place.twig).leaf(place.at).get(key)
+    @get_old(key)
   }
 }
 
@@ -267,6 +268,16 @@ fn Tree.restore_ahead(edit self) {
 fn Tree.restore_front(edit self) {
   hint.no_inline()
   @twig(@first_twig).leaf(0) = replace(edit @front, Reversed.new()).into_leaf()
+}
+
+// An old key's twig and leaf are seldom in the cache. A recent one's are, so prefetching would only
+// slow it down.
+inline fn Tree.get_old(self, key: K) -> edit V? {
+  id = @index.find(key) else @last_twig
+  @twig(id).prefetch()
+  at = @twig(id).find(key)
+  @twig(id).leaf(at).prefetch()
+  @twig(id).leaf(at).get(key)
 }
 
 fn Tree.twig(self, id: TwigId) -> edit Twig<K, V> { @links[id].twig }

@@ -1,6 +1,7 @@
 // A twig is a branch at the lowest level of the tree. It holds its leaves' lists directly, so that
 // a lookup waits for memory only twice, once for the twig and once for the entries.
 import ./leaf { Leaf }
+import ./search { count_leading }
 import ./span { Span }
 
 pub type Twig<K: Key + Ordered + Copy + Owned, V: Owned> {
@@ -16,6 +17,8 @@ pub fn Twig.size(self) -> Size { @leaves.size }
 
 pub fn Twig.leaf(self, at: Size) -> edit Leaf<K, V> { @leaves[at] }
 
+pub inline fn Twig.leaf_for(self, key: K) -> edit Leaf<K, V> { @leaves[@find(key)] }
+
 // Starts loading all that a search of this twig may read.
 pub inline fn Twig.prefetch(self) {
   for at in 0..min(@leaves.size, 256) by 16 {
@@ -26,7 +29,7 @@ pub inline fn Twig.prefetch(self) {
 
 // Returns the position of the leaf that covers a key, which this twig has to cover.
 pub inline fn Twig.find(self, key: K) -> Size {
-  @boundaries.partition_point(boundary => boundary < key)
+  count_leading(@boundaries, boundary => boundary < key)
 }
 
 pub fn Twig.floor_of(self, at: Size) -> read K? {
