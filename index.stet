@@ -45,7 +45,9 @@ fn Branch.size(self) -> Size { @children.size }
 
 fn Branch.highest(self) -> read K { @ceilings[@ceilings.size - 1] }
 
-fn Branch.slot_for(self, key: K) -> Size { count_leading(@ceilings, ceiling => ceiling < key) }
+inline fn Branch.slot_for(self, key: K) -> Size {
+  count_leading(@ceilings, ceiling => ceiling < key)
+}
 
 fn Branch.find(self, key: K) -> Id? {
   match try @children.get(@slot_for(key)) {

@@ -109,6 +109,9 @@ pub fn Leaf.split_upper(edit self, slot: Size) -> Leaf<K, V> {
   Leaf { entries: @entries.split_off(slot) }
 }
 
+// Makes room for this many entries in all, so that a trimmed leaf doesn't grow by doubling.
+pub inline fn Leaf.make_room(edit self, size: Int) { @entries.reserve_exact(size - @entries.size) }
+
 pub fn Leaf.replace_value(edit self, slot: Size, take value: V) -> V {
   require slot < @entries.size
 
@@ -124,17 +127,17 @@ pub fn Leaf.remove(edit self, slot: Size) -> Entry<K, V> {
   @entries.remove(slot)
 }
 
-// Moves the first few entries to a new leaf.
+// Moves the first few entries to a new leaf, which has no spare room. This one keeps its memory, so
+// the trend always writes to the same few cache lines.
 pub fn Leaf.split_lower(edit self, count: Size) -> Leaf<K, V> {
   require 1 <= count <= @entries.size
 
   tested claim result.entries.size == count and identical(result.entries + @entries, old @entries)
 
-  // Both parts get room for as many entries as caused this split, so neither grows by doubling.
-  var upper = List<Entry<K, V>>()
-  upper.reserve_exact(@entries.size)
-  upper.append(@entries.split_off(count))
-  Leaf { entries: replace(edit @entries, upper) }
+  upper = @entries.split_off(count)
+  lower = @entries.split_off(0)
+  @entries.append(upper)
+  Leaf { entries: lower }
 }
 
 // Takes over the entries of a leaf whose keys are all greater.
@@ -146,6 +149,7 @@ pub fn Leaf.append(edit self, take next: Leaf<K, V>) {
   if @entries.is_empty() {
     @entries = take next.entries
   } else {
+    @entries.reserve_exact(next.size())
     @entries.append(take next.entries)
   }
 }

@@ -214,6 +214,7 @@ fn NearSortedMap.put_missed(edit self, take key: K, take value: V) -> V? {
   if found.holds_at(slot, key) { return found.replace_value(slot, value) }
 
   @gauge.record(key)
+  found.make_room(max(@options.capacity, found.size() + 1))
   found.insert(slot, Entry { key, value })
   size = found.size()
   @size += 1

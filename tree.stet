@@ -187,6 +187,7 @@ pub fn Tree.remember(edit self, place: Place) {
   swap(edit @behind, edit @links[@remembered.twig].twig.leaf(@remembered.at))
   swap(edit @behind, edit @links[place.twig].twig.leaf(place.at))
   @remembered = place
+  @behind.make_room(@fanout + 1)
   @refresh_span()
 }
 
@@ -196,7 +197,7 @@ pub fn Tree.split(edit self, place: Place, count: Size) {
   ceiling = copy lower.entries[count - 1].key
   @twig(place.twig).insert(place.at, lower, ceiling)
   if @remembered.twig == place.twig and @remembered.at >= place.at { @remembered.at += 1 }
-  @split_if_overfull(place.twig)
+  if @twig(place.twig).size() > @fanout { @split_grown_twig(place.twig) }
   @refresh_span()
 }
 
@@ -233,8 +234,8 @@ pub fn Tree.merge_into_next(edit self, place: Place) {
     _ = @join_next_twig(id)
   } else if @links[id].previous is some(previous) and @should_join(previous, id) {
     _ = @join_next_twig(previous)
-  } else {
-    @split_if_overfull(id)
+  } else if @twig(id).size() > @fanout {
+    @split_twig(id, @twig(id).size() / 2)
   }
 
   @refresh_span()
@@ -292,15 +293,22 @@ fn Tree.refresh_span(edit self) {
   @remembered_span = Span { floor: @floor_of(@remembered), ceiling: @ceiling_of(@remembered) }
 }
 
-fn Tree.split_if_overfull(edit self, id: TwigId) {
-  if @twig(id).size() <= @fanout { return }
-  half = @twig(id).size() / 2
-  lower = @store(@twig(id).split_lower(half))
+// The trend's twig should be mostly the leaves just behind it, where recent keys are. So if it has
+// many leaves ahead of the trend, it sheds those.
+fn Tree.split_grown_twig(edit self, id: TwigId) {
+  size = @twig(id).size()
+  has_many_ahead = id == @remembered.twig and size - 1 - @remembered.at > @fanout / 8
+  @split_twig(id, if has_many_ahead { @remembered.at + 1 } else { size / 2 })
+}
+
+// Moves a twig's first few leaves to a new twig before it.
+fn Tree.split_twig(edit self, id: TwigId, count: Size) {
+  lower = @store(@twig(id).split_lower(count))
   @connect(@links[id].previous, lower)
   @connect(lower, id)
   @index.add(@twig_ceiling(lower), lower)
   if @remembered.twig == id {
-    if @remembered.at < half { @remembered.twig = lower } else { @remembered.at -= half }
+    if @remembered.at < count { @remembered.twig = lower } else { @remembered.at -= count }
   }
 }
 
