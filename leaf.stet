@@ -5,6 +5,19 @@ import ./search { count_leading }
 // A key and its value.
 pub data Entry<K, V> { key: K, value: V }
 
+// Returns the number of keys that are less than this one, among entries that are in order.
+pub inline fn count_less<K: Ordered, V>(entries: [Entry<K, V>], key: K) -> Size {
+  count_leading(entries, entry => entry.key < key)
+}
+
+// Starts loading a whole leaf into the cache, which takes little longer than loading one entry. A
+// search would otherwise wait for memory at each step. Four small entries fill a cache line.
+pub inline fn prefetch_all<K, V>(entries: [Entry<K, V>]) {
+  for at in 0..min(entries.size, 256) by 32 {
+    for line in 0..8 { entries.prefetch(at + 4 * line) }
+  }
+}
+
 // Stepping back over fewer entries than this is quicker than a binary search.
 const short_walk = 20
 
@@ -29,20 +42,12 @@ pub fn Leaf.into_entries(take self) -> List<Entry<K, V>> { take @entries }
 
 pub fn Leaf.size(self) -> Size { @entries.size }
 
-// Starts loading the whole leaf into the cache, which takes little longer than loading one entry.
-// A search would otherwise wait for memory at each step. Four small entries fill a cache line.
-pub inline fn Leaf.prefetch(self) {
-  for at in 0..min(@entries.size, 256) by 32 {
-    for line in 0..8 { @entries.prefetch(at + 4 * line) }
-  }
-}
-
 // Returns the slot where a key is or would go, which is the number of keys that are less than it.
 pub inline fn Leaf.slot_for(self, key: K) -> Size {
   tested claim result <= @entries.size
   tested claim every i, entry in @entries { (i < result) == (entry.key < key) }
 
-  count_leading(@entries, entry => entry.key < key)
+  count_less(@entries, key)
 }
 
 // Returns the number of keys that are at most this one. It's quickest for a key that's near the
@@ -66,9 +71,12 @@ pub fn Leaf.holds_at(self, slot: Size, key: K) -> Bool {
 }
 
 // Returns the value of a key, to read or to edit in place.
-pub inline fn Leaf.get(self, key: K) -> edit V? {
-  slot = @slot_for(key)
-  if @holds_at(slot, key) { @entries[slot].value } else { none }
+pub inline fn Leaf.get(self, key: K) -> edit V? { @get_between(0, @entries.size, key) }
+
+// Does the same as `get`, but looks only in a range of slots.
+pub inline fn Leaf.get_between(self, start: Size, end: Size, key: K) -> edit V? {
+  slot = start + count_less(@entries[start..end], key)
+  if slot < end and @entries[slot].key == key { @entries[slot].value } else { none }
 }
 
 // Whether a key is new and belongs at exactly this slot. It takes two comparisons.

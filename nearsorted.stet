@@ -26,7 +26,7 @@ pub type Percent = Int where 1 <= it <= 100
 pub type Patience = trend.Patience
 
 pub data Options {
-  // The most entries in a leaf, and the most children of a branch.
+  // The most entries in a leaf.
   capacity: Capacity = 128,
 
   // How many misses in a row have to land together before the remembered leaf moves to them. A miss
@@ -209,7 +209,7 @@ fn NearSortedMap.put_missed(edit self, take key: K, take value: V) -> V? {
     @trend.streak > 0 and @gauge.latest is some(latest) and @tree.is_near(place, latest)
 
   edit found = @tree.open(place)
-  found.prefetch()
+  leaf.prefetch_all(found.entries)
   slot = found.slot_for(key)
   if found.holds_at(slot, key) { return found.replace_value(slot, value) }
 

@@ -3,10 +3,13 @@
 // leaf is remembered.
 import hint
 import ./index { Fanout, Index }
-import ./leaf { Entry, Leaf }
+import ./leaf { Entry, Leaf, count_less, prefetch_all }
 import ./reversed { Reversed }
 import ./span { Span }
 import ./twig { Twig }
+
+// A wider twig would take too long to prefetch, and to seal or unseal.
+const max_fanout = 128
 
 pub type TwigId = index of Tree.links
 
@@ -27,7 +30,8 @@ pub type Tree<K: Key + Ordered + Copy + Owned, V: Owned> {
   // If this isn't empty, it has all of the first leaf's entries. That's never the remembered leaf.
   front: Reversed<K, V> = Reversed.new(),
 
-  fanout: Fanout,
+  capacity: Size,  // The most entries in a leaf.
+  fanout: Fanout,  // The most leaves in a twig.
   links: List<Link<K, V>>,
   vacant: List<TwigId> = [],  // Links that a merge has freed, for a split to reuse.
   index: Index<K, TwigId>,
@@ -43,10 +47,12 @@ type Link<K: Key + Ordered + Copy + Owned, V: Owned> {
 }
 
 // Returns a tree with one empty leaf, which is remembered.
-pub fn Tree.new(fanout: Fanout) -> Tree<K, V> {
+pub fn Tree.new(capacity: Fanout) -> Tree<K, V> {
+  fanout = min(capacity, max_fanout)
   only = TwigId(0)
   Tree {
     remembered: Place { twig: only, at: 0 },
+    capacity,
     fanout,
     links: [Link { twig: Twig.new() }],
     index: Index.new(fanout),
@@ -97,19 +103,19 @@ pub inline fn Tree.get(self, key: K) -> edit V? {
   } else if @remembered_span.covers(key) {
     @behind.get(key)
   } else if @twig(@remembered.twig).span.covers(key) {
-    @twig(@remembered.twig).leaf_for(key).get(key)
+    @twig(@remembered.twig).get_recent(key)
   } else {
-    @get_old(key)
+    @twig(@index.find(key) else @last_twig).get_old(key)
   }
 }
 
 pub inline fn Tree.size_of(self, place: Place) -> Size {
-  @leaf(place).size() + @reversed_part(place).size
+  @rising_part(place).size + @reversed_part(place).size
 }
 
 // Returns the part of a leaf that has a slot.
 pub inline fn Tree.part_at(self, place: Place, slot: Int) -> Part<K, V> {
-  rising = @leaf(place).entries
+  rising = @rising_part(place)
   if slot < rising.size {
     return Part { entries: rising, start: 0, is_reversed: false }
   }
@@ -127,16 +133,19 @@ pub fn Tree.entry(self, place: Place, slot: Int) -> read Entry<K, V>? {
 pub fn Tree.slot_for(self, place: Place, key: K) -> Size {
   @prefetch(place)
   reversed = @reversed_part(place)
-  @leaf(place).slot_for(key) + reversed.size - reversed.partition_point(entry => key <= entry.key)
+  count_less(@rising_part(place), key)
+    + reversed.size
+    - reversed.partition_point(entry => key <= entry.key)
 }
 
-pub inline fn Tree.prefetch(self, place: Place) { @leaf(place).prefetch() }
+pub inline fn Tree.prefetch(self, place: Place) { prefetch_all(@rising_part(place)) }
 
 // Turns the first leaf around for popping, if it isn't already. Any other change turns it back.
 pub fn Tree.open_front(edit self) {
   require @first() != @remembered
 
   if @front.size() > 0 { return }
+  @twig(@first_twig).unseal()
   @front = Reversed.of(replace(edit @leaf(@first()), Leaf.new()))
   if @next(@first()) is some(second) { @prefetch(second) }
 }
@@ -187,7 +196,7 @@ pub fn Tree.remember(edit self, place: Place) {
   swap(edit @behind, edit @links[@remembered.twig].twig.leaf(@remembered.at))
   swap(edit @behind, edit @links[place.twig].twig.leaf(place.at))
   @remembered = place
-  @behind.make_room(@fanout + 1)
+  @behind.make_room(@capacity + 1)
   @refresh_span()
 }
 
@@ -235,13 +244,17 @@ pub fn Tree.merge_into_next(edit self, place: Place) {
   } else if @links[id].previous is some(previous) and @should_join(previous, id) {
     _ = @join_next_twig(previous)
   } else if @twig(id).size() > @fanout {
-    @split_twig(id, @twig(id).size() / 2)
+    _ = @split_twig(id, @twig(id).size() / 2)
   }
 
   @refresh_span()
 }
 
-// A leaf's entries are those of `leaf`, followed by these.
+// A leaf's entries are its rising part, followed by its reversed part.
+inline fn Tree.rising_part(self, place: Place) -> [Entry<K, V>] {
+  if place == @remembered { @behind.entries } else { @twig(place.twig).entries(place.at) }
+}
+
 inline fn Tree.reversed_part(self, place: Place) -> [Entry<K, V>] {
   if place == @remembered { return @ahead.entries }
   if place == @first() { @front.entries } else { [] }
@@ -254,6 +267,7 @@ inline fn Tree.leaf(self, place: Place) -> edit Leaf<K, V> {
 // Puts all of a leaf's entries back in one list, in rising order.
 inline fn Tree.straighten(edit self, place: Place) {
   if place == @remembered { @close_gap() }
+  @twig(place.twig).unseal()
   if place == @first() and @front.size() > 0 { @restore_front() }
 }
 
@@ -271,16 +285,6 @@ fn Tree.restore_front(edit self) {
   @twig(@first_twig).leaf(0) = replace(edit @front, Reversed.new()).into_leaf()
 }
 
-// An old key's twig and leaf are seldom in the cache. A recent one's are, so prefetching would only
-// slow it down.
-inline fn Tree.get_old(self, key: K) -> edit V? {
-  id = @index.find(key) else @last_twig
-  @twig(id).prefetch()
-  at = @twig(id).find(key)
-  @twig(id).leaf(at).prefetch()
-  @twig(id).leaf(at).get(key)
-}
-
 fn Tree.twig(self, id: TwigId) -> edit Twig<K, V> { @links[id].twig }
 
 fn Tree.last_in(self, id: TwigId) -> Place { Place { twig: id, at: @twig(id).size() - 1 } }
@@ -294,15 +298,22 @@ fn Tree.refresh_span(edit self) {
 }
 
 // The trend's twig should be mostly the leaves just behind it, where recent keys are. So if it has
-// many leaves ahead of the trend, it sheds those.
+// many leaves ahead of the trend, it sheds those, and otherwise its older half. Stragglers may
+// still reach that, but seldom the twig before it, which is sealed.
 fn Tree.split_grown_twig(edit self, id: TwigId) {
   size = @twig(id).size()
-  has_many_ahead = id == @remembered.twig and size - 1 - @remembered.at > @fanout / 8
-  @split_twig(id, if has_many_ahead { @remembered.at + 1 } else { size / 2 })
+  if id != @remembered.twig {
+    _ = @split_twig(id, size / 2)
+  } else if size - 1 - @remembered.at > @fanout / 8 {
+    _ = @split_twig(id, @remembered.at + 1)
+  } else {
+    older = @split_twig(id, size / 2)
+    if @links[older].previous is some(oldest) { @twig(oldest).seal() }
+  }
 }
 
-// Moves a twig's first few leaves to a new twig before it.
-fn Tree.split_twig(edit self, id: TwigId, count: Size) {
+// Moves a twig's first few leaves to a new twig before it, and returns that.
+fn Tree.split_twig(edit self, id: TwigId, count: Size) -> TwigId {
   lower = @store(@twig(id).split_lower(count))
   @connect(@links[id].previous, lower)
   @connect(lower, id)
@@ -310,6 +321,8 @@ fn Tree.split_twig(edit self, id: TwigId, count: Size) {
   if @remembered.twig == id {
     if @remembered.at < count { @remembered.twig = lower } else { @remembered.at -= count }
   }
+
+  lower
 }
 
 fn Tree.should_join(self, lower: TwigId, upper: TwigId) -> Bool {

@@ -23,3 +23,18 @@ test "a steady turnover of leaves needs no more links" {
 
   expect tree.links.size <= 3 and tree.size_of(tree.first()) == 96
 }
+
+test "twigs well behind the trend are sealed, and a change unseals only its own" {
+  var tree = Tree<Int, ()>.new(4)
+  for key in 0..40 {
+    push(edit tree, key)
+    tree.split(tree.last(), 1)
+  }
+
+  sealed = tree.links.count(link => link.twig.is_sealed())
+  expect sealed == tree.links.size - 2
+  for key in 0..40 { expect tree.get(key) is not none }
+  expect tree.open(tree.find(10)).remove(0).key == 10
+  expect tree.links.count(link => link.twig.is_sealed()) == sealed - 1
+  for key in 0..40 { expect (tree.get(key) is none) == (key == 10) }
+}

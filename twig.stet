@@ -1,30 +1,88 @@
 // A twig is a branch at the lowest level of the tree. It holds its leaves' lists directly, so that
 // a lookup waits for memory only twice, once for the twig and once for the entries.
-import ./leaf { Leaf }
+import hint
+import ./leaf { Entry, Leaf, prefetch_all }
 import ./search { count_leading }
 import ./span { Span }
 
 pub type Twig<K: Key + Ordered + Copy + Owned, V: Owned> {
-  pub readonly leaves: List<Leaf<K, V>>,
+  leaves: List<Leaf<K, V>>,  // This is empty while the twig is sealed.
   boundaries: List<K> = [],  // The ceiling of each leaf but the last.
   pub readonly span: Span<K> = Span {},
+
+  // A sealed twig has all of its entries in one list, with no room between the leaves. Any change
+  // but to a value has to unseal it first.
+  sealed: Leaf<K, V> = Leaf.new(),
+  starts: List<Size> = [],  // The slot there of each leaf, and then the end of the last.
 }
 
 // Returns a twig with one empty leaf, which covers every key.
 pub fn Twig.new() -> Twig<K, V> { Twig { leaves: [Leaf.new()] } }
 
-pub fn Twig.size(self) -> Size { @leaves.size }
+pub fn Twig.size(self) -> Size { @boundaries.size + 1 }
 
+pub fn Twig.is_sealed(self) -> Bool { @leaves.is_empty() }
+
+// The twig mustn't be sealed.
 pub fn Twig.leaf(self, at: Size) -> edit Leaf<K, V> { @leaves[at] }
 
-pub inline fn Twig.leaf_for(self, key: K) -> edit Leaf<K, V> { @leaves[@find(key)] }
+pub inline fn Twig.entries(self, at: Size) -> [Entry<K, V>] {
+  if @is_sealed() { @sealed.entries[@starts[at]..@starts[at + 1]] } else { @leaves[at].entries }
+}
+
+// Returns the value of a key, in a twig that isn't sealed. It doesn't prefetch, since that only
+// slows a search of what's in the cache already.
+pub inline fn Twig.get_recent(self, key: K) -> edit V? { @leaves[@find(key)].get(key) }
+
+// Returns the value of a key, in a twig that's unlikely to be in the cache.
+pub inline fn Twig.get_old(self, key: K) -> edit V? {
+  @prefetch()
+  at = @find(key)
+  prefetch_all(@entries(at))
+  if @is_sealed() {
+    @sealed.get_between(@starts[at], @starts[at + 1], key)
+  } else {
+    @leaves[at].get(key)
+  }
+}
 
 // Starts loading all that a search of this twig may read.
 pub inline fn Twig.prefetch(self) {
-  for at in 0..min(@leaves.size, 256) by 16 {
-    for line in 0..2 { @boundaries.prefetch(at + 8 * line) }
-    for line in 0..6 { @leaves.prefetch(at + 8 * line / 3) }
+  for at in 0..min(@boundaries.size, 256) by 32 {
+    for line in 0..4 { @boundaries.prefetch(at + 8 * line) }
+    if @is_sealed() {
+      for line in 0..4 { @starts.prefetch(at + 8 * line) }
+    } else {
+      for line in 0..12 { @leaves.prefetch(at + 8 * line / 3) }
+    }
   }
+}
+
+// An allocator rounds up the size of each small list, which adds a tenth to a packed leaf.
+pub fn Twig.seal(edit self) {
+  if @is_sealed() { return }
+  total = @leaves.sum(leaf => leaf.size())
+  @starts.reserve_exact(@leaves.size + 1)
+  for leaf in take @leaves.take() {
+    @starts.push(@sealed.size())
+    @sealed.append(leaf)
+    @sealed.make_room(total)
+  }
+
+  @starts.push(total)
+}
+
+pub inline fn Twig.unseal(edit self) {
+  if @is_sealed() { @separate_leaves() }
+}
+
+fn Twig.separate_leaves(edit self) {
+  hint.no_inline()
+  var sealed = replace(edit @sealed, Leaf.new())
+  starts = @starts.take()
+  @leaves =
+    List.filled_by(@size(), from_end => sealed.split_upper(starts[starts.size - 2 - from_end]))
+  @leaves.reverse()
 }
 
 // Returns the position of the leaf that covers a key, which this twig has to cover.
@@ -71,6 +129,8 @@ pub fn Twig.split_lower(edit self, count: Size) -> Twig<K, V> {
 
 // Takes over the leaves of the twig that comes just before this one, and leaves it with none.
 pub fn Twig.absorb(edit self, edit lower: Twig<K, V>) {
+  @unseal()
+  lower.unseal()
   lower.boundaries.push(lower.span.ceiling.take() else panic("only the last twig has no ceiling"))
   @boundaries.replace_range(0, 0, lower.boundaries.take())
   @leaves.replace_range(0, 0, lower.leaves.take())
