@@ -24,7 +24,7 @@ const short_walk = 20
 pub type Leaf<K: Key + Ordered + Copy + Owned, V: Owned> {
   pub readonly entries: List<Entry<K, V>> = [],
 }
-  tested claim every i in 0..@entries.size {
+  claim every i in 0..@entries.size {
     every j in 0..i { @entries[j].key < @entries[i].key }
   }
 
@@ -44,8 +44,8 @@ pub fn Leaf.size(self) -> Size { @entries.size }
 
 // Returns the slot where a key is or would go, which is the number of keys that are less than it.
 pub inline fn Leaf.slot_for(self, key: K) -> Size {
-  tested claim result <= @entries.size
-  tested claim every i, entry in @entries { (i < result) == (entry.key < key) }
+  claim result <= @entries.size
+  claim every i, entry in @entries { (i < result) == (entry.key < key) }
 
   count_less(@entries, key)
 }
@@ -53,8 +53,8 @@ pub inline fn Leaf.slot_for(self, key: K) -> Size {
 // Returns the number of keys that are at most this one. It's quickest for a key that's near the
 // end, or that's new and belongs at the expected slot.
 pub inline fn Leaf.slot_after(self, key: K, expected: Int) -> Size {
-  tested claim result <= @entries.size
-  tested claim every i, entry in @entries { (i < result) == (entry.key <= key) }
+  claim result <= @entries.size
+  claim every i, entry in @entries { (i < result) == (entry.key <= key) }
 
   var slot = @entries.size
   if slot > short_walk and key < @entries[slot - short_walk].key {
@@ -83,7 +83,7 @@ pub inline fn Leaf.get_between(self, start: Size, end: Size, key: K) -> edit V? 
 pub fn Leaf.fits_at(self, slot: Size, key: K) -> Bool {
   require slot <= @entries.size
 
-  tested claim result == every i, entry in @entries {
+  claim result == every i, entry in @entries {
     if i < slot { entry.key < key } else { key < entry.key }
   }
 
@@ -94,7 +94,7 @@ pub fn Leaf.fits_at(self, slot: Size, key: K) -> Bool {
 pub inline fn Leaf.insert(edit self, slot: Size, take entry: Entry<K, V>) {
   require slot <= @entries.size and @fits_at(slot, entry.key)
 
-  tested claim identical(@entries, (old @entries)[..slot] + [old entry] + (old @entries)[slot..])
+  claim identical(@entries, (old @entries)[..slot] + [old entry] + (old @entries)[slot..])
 
   @entries.insert(slot, entry)
 }
@@ -103,7 +103,7 @@ pub inline fn Leaf.insert(edit self, slot: Size, take entry: Entry<K, V>) {
 pub inline fn Leaf.push(edit self, take entry: Entry<K, V>) {
   require @entries.size == 0 or @entries[@entries.size - 1].key < entry.key
 
-  tested claim identical(@entries, old @entries + [old entry])
+  claim identical(@entries, old @entries + [old entry])
 
   @entries.push(entry)
 }
@@ -112,12 +112,12 @@ pub inline fn Leaf.push(edit self, take entry: Entry<K, V>) {
 pub fn Leaf.split_upper(edit self, slot: Size) -> Leaf<K, V> {
   require slot <= @entries.size
 
-  tested claim @entries.size == slot and identical(@entries + result.entries, old @entries)
+  claim @entries.size == slot and identical(@entries + result.entries, old @entries)
 
   Leaf { entries: @entries.split_off(slot) }
 }
 
-// Makes room for this many entries in all, so that a trimmed leaf doesn't grow by doubling.
+// Makes room for this many entries in all, so that the leaf doesn't grow by doubling.
 pub inline fn Leaf.make_room(edit self, size: Int) { @entries.reserve_exact(size - @entries.size) }
 
 pub fn Leaf.replace_value(edit self, slot: Size, take value: V) -> V {
@@ -129,8 +129,8 @@ pub fn Leaf.replace_value(edit self, slot: Size, take value: V) -> V {
 pub fn Leaf.remove(edit self, slot: Size) -> Entry<K, V> {
   require slot < @entries.size
 
-  tested claim identical(result, (old @entries)[slot])
-  tested claim identical(@entries, (old @entries)[..slot] + (old @entries)[slot + 1..])
+  claim identical(result, (old @entries)[slot])
+  claim identical(@entries, (old @entries)[..slot] + (old @entries)[slot + 1..])
 
   @entries.remove(slot)
 }
@@ -140,7 +140,7 @@ pub fn Leaf.remove(edit self, slot: Size) -> Entry<K, V> {
 pub fn Leaf.split_lower(edit self, count: Size) -> Leaf<K, V> {
   require 1 <= count <= @entries.size
 
-  tested claim result.entries.size == count and identical(result.entries + @entries, old @entries)
+  claim result.entries.size == count and identical(result.entries + @entries, old @entries)
 
   upper = @entries.split_off(count)
   lower = @entries.split_off(0)
@@ -152,7 +152,7 @@ pub fn Leaf.split_lower(edit self, count: Size) -> Leaf<K, V> {
 pub fn Leaf.append(edit self, take next: Leaf<K, V>) {
   require @size() == 0 or next.size() == 0 or @entries[@size() - 1].key < next.entries[0].key
 
-  tested claim identical(@entries, old @entries + (old next).entries)
+  claim identical(@entries, old @entries + (old next).entries)
 
   if @entries.is_empty() {
     @entries = take next.entries

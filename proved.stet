@@ -8,7 +8,7 @@ pub data Miss { slot: Size, is_near_last: Bool }
 // However many strays there are, and wherever they land, they never move the remembered leaf if
 // each one follows a hit. Returns whether any did.
 pub fn alternate_hits_and_strays(edit trend: Trend, arrivals: [(Size, Miss)]) -> Bool {
-  tested claim not result
+  claim not result
 
   for (slot, stray) in arrivals {
     trend.hit(slot)
@@ -23,7 +23,7 @@ pub fn alternate_hits_and_strays(edit trend: Trend, arrivals: [(Size, Miss)]) ->
 pub fn miss_together(edit trend: Trend, slot: Size, misses: [Miss]) -> Size? {
   require every at in 1..misses.size { misses[at].is_near_last }
 
-  tested claim if misses.size < (old trend).patience {
+  claim if misses.size < (old trend).patience {
     result is none
   } else {
     result == (old trend).patience
@@ -92,4 +92,24 @@ pub fn disorder_of(keys: [Int]) -> Disorder {
   }
 
   gauge.disorder()
+}
+
+// Recording a run of keys at once leaves the landings as recording each of them would. Returns
+// whether the two agree. A shorter run has no shortcut.
+pub fn record_both_ways(before: Landings, start: Size, count: Size) -> Bool {
+  require count >= 3
+
+  claim result
+
+  var at_once = before, singly = before
+  at_once.record_run(start, count)
+  for slot in start..start + count {
+    invariant slot < start + 1 or singly.newest == slot
+    invariant slot < start + 2 or (singly.second == slot - 1 and slot - 1 <= singly.passed <= slot)
+    invariant slot < start + 3 or singly.passed == slot - 1
+
+    singly.record(slot)
+  }
+
+  singly == at_once
 }

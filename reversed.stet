@@ -5,7 +5,7 @@ import ./leaf { Entry, Leaf }
 pub type Reversed<K: Key + Ordered + Copy + Owned, V: Owned> {
   pub readonly entries: List<Entry<K, V>> = [],
 }
-  tested claim every i in 0..@entries.size {
+  claim every i in 0..@entries.size {
     every j in 0..i { @entries[i].key < @entries[j].key }
   }
 

@@ -4,9 +4,9 @@
 // three tests at a time, which the processor overlaps, so it takes half the steps of a binary
 // search.
 pub inline fn count_leading<T>(items: [T], passes: fn(T) -> Bool) -> Size {
-  tested claim result <= items.size
-  tested claim every i in 0..items.size {
-    (i != result - 1 or passes(items[i])) and (i != result or not passes(items[i]))
+  claim result <= items.size
+  claim if is_in_order(items, passes) {
+    every i, item in items { (i < result) == passes(item) }
   }
 
   if items.size < window { return items.partition_point(passes) }
@@ -15,6 +15,10 @@ pub inline fn count_leading<T>(items: [T], passes: fn(T) -> Bool) -> Size {
   var low: Size = 0, size = items.size
   while size > window {
     invariant low + size <= items.size
+    invariant if is_in_order(items, passes) {
+      (low == 0 or passes(items[low - 1]))
+        and (low + size == items.size or not passes(items[low + size]))
+    }
 
     quarter = size >> 2
     low = skip_quarters(items, low, quarter, passes)
@@ -27,6 +31,12 @@ pub inline fn count_leading<T>(items: [T], passes: fn(T) -> Bool) -> Size {
 }
 
 const window = 15
+
+spec fn is_in_order<T>(items: [T], passes: fn(T) -> Bool) -> Bool {
+  every i in 0..items.size {
+    every j in 0..i { passes(items[j]) or not passes(items[i]) }
+  }
+}
 
 // Skips up to three groups of items, as long as the last item of each passes.
 inline fn skip_quarters<T>(items: [T], low: Size, quarter: Size, passes: fn(T) -> Bool) -> Size {

@@ -20,17 +20,17 @@ pub type Trend {
   pub readonly misses: Size = 0,
   pub readonly moves: Size = 0,
 }
-  tested claim @streak < @patience
+  claim @streak < @patience
 
 pub fn Trend.new(patience: Patience) -> Trend {
-  tested claim result.patience == patience and result.streak == 0
+  claim result.patience == patience and result.streak == 0
 
   Trend { patience }
 }
 
 // Records that a new key landed in the remembered leaf.
 pub inline fn Trend.hit(edit self, slot: Size) {
-  tested claim @streak == 0 and @patience == old @patience
+  claim @streak == 0 and @patience == old @patience
 
   @streak = 0
   @landings.record(slot)
@@ -40,7 +40,7 @@ pub inline fn Trend.hit(edit self, slot: Size) {
 pub inline fn Trend.hit_run(edit self, start: Size, count: Size) {
   require count >= 1
 
-  tested claim @streak == 0 and @patience == old @patience
+  claim @streak == 0 and @patience == old @patience
 
   @streak = 0
   @landings.record_run(start, count)
@@ -51,12 +51,8 @@ pub inline fn Trend.hit_run(edit self, start: Size, count: Size) {
 pub fn Trend.miss(edit self, slot: Size, is_near_last_miss: Bool) -> Bool {
   spec together = if is_near_last_miss { old @streak + 1 } else { 1 }
 
-  tested claim result == (together == @patience) and @patience == old @patience
-  tested claim if result {
-    @streak == 0
-  } else {
-    @landings == old @landings and @streak == together
-  }
+  claim result == (together == @patience) and @patience == old @patience
+  claim if result { @streak == 0 } else { @landings == old @landings and @streak == together }
 
   @misses += 1
   @streak = if is_near_last_miss { @streak + 1 } else { 1 }
