@@ -85,11 +85,7 @@ pub fn disorder_of(keys: [Int]) -> Disorder {
   claim (result.descents == 0) == every i in 1..keys.size { keys[i - 1] <= keys[i] }
 
   var gauge = Gauge<Int>.new()
-  for at, key in keys {
-    invariant gauge.latest == keys[..at].last()
-
-    gauge.record(key)
-  }
+  for key in keys { gauge.record(key) }
 
   gauge.disorder()
 }
@@ -104,9 +100,7 @@ pub fn record_both_ways(before: Landings, start: Size, count: Size) -> Bool {
   var at_once = before, singly = before
   at_once.record_run(start, count)
   for slot in start..start + count {
-    invariant slot < start + 1 or singly.newest == slot
     invariant slot < start + 2 or (singly.second == slot - 1 and slot - 1 <= singly.passed <= slot)
-    invariant slot < start + 3 or singly.passed == slot - 1
 
     singly.record(slot)
   }

@@ -14,7 +14,7 @@ pub inline fn count_leading<T>(items: [T], passes: fn(T) -> Bool) -> Size {
   // The answer is from low to low + size.
   var low: Size = 0, size = items.size
   while size > window {
-    invariant low + size <= items.size
+    invariant low + size <= items.size  // This keeps every test within the list.
     invariant if is_in_order(items, passes) {
       (low == 0 or passes(items[low - 1]))
         and (low + size == items.size or not passes(items[low + size]))
