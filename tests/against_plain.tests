@@ -102,3 +102,14 @@ test "it matches the plain version over generated bursts of calls" (seed: u32) {
 }
 
 test "it matches the plain version over a fixed set of bursts" { check_bursts(each(0..40)) }
+
+test "it matches the plain version when a neighbor merges with a leaf that's in a run" {
+  var pair = Pair.new(Options { capacity: 20, fill_percent: 20, patience: 2 })
+  for key in 0..6000 by 100 { pair.put(key) }
+  for key in 1201..=1208 { pair.put(key) }
+  for key in each([1600, 1700, 1800, 1900], [800, 900, 1000, 1100]) { pair.remove(key) }
+  for key in 1209..1240 {
+    pair.put(key)
+    pair.check(0, 2000)
+  }
+}
