@@ -107,7 +107,14 @@ test "it matches the plain version when a neighbor merges with a leaf that's in 
   var pair = Pair.new(Options { capacity: 20, fill_percent: 20, patience: 2 })
   for key in 0..6000 by 100 { pair.put(key) }
   for key in 1201..=1208 { pair.put(key) }
-  for key in each([1600, 1700, 1800, 1900], [800, 900, 1000, 1100]) { pair.remove(key) }
+
+  // The last leaf merges with the one before it, and any other with the one after it.
+  if each(false, true) {
+    for hundreds in reverse 16..60 { pair.remove(100 * hundreds) }
+  } else {
+    for hundreds in 0..12 { pair.remove(100 * hundreds) }
+  }
+
   for key in 1209..1240 {
     pair.put(key)
     pair.check(0, 2000)
