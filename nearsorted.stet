@@ -2,7 +2,6 @@
 
 pub module
 
-import hint
 import ./disorder { Gauge }
 import ./leaf
 import ./scan
@@ -171,14 +170,12 @@ inline fn NearSortedMap.tell_run(edit self) {
 }
 
 fn NearSortedMap.start_run(edit self, slot: Size) {
-  hint.no_inline()
   @tree.open_gap(slot)
   @run = Run { start: slot, limit: slot + @options.capacity - @tree.size_of(@tree.remembered) }
 }
 
 // This has to come before any other change to the remembered leaf.
 fn NearSortedMap.end_run(edit self) {
-  hint.no_inline()
   @tell_run()
   @run.limit = 0
 }
@@ -200,7 +197,6 @@ inline fn NearSortedMap.put_expected(edit self, take key: K, take value: V) -> V
 }
 
 fn NearSortedMap.put_missed(edit self, take key: K, take value: V) -> V? {
-  hint.no_inline()
   @tell_run()
   place = @tree.find(key)
 
@@ -232,7 +228,6 @@ fn NearSortedMap.put_missed(edit self, take key: K, take value: V) -> V? {
 }
 
 fn NearSortedMap.split_remembered(edit self) {
-  hint.no_inline()
   @front_reserve = unknown_reserve
   place = @tree.remembered
   previous_size = @tree.previous(place).map(previous => @tree.size_of(previous))
@@ -254,7 +249,6 @@ fn NearSortedMap.split_remembered(edit self) {
 }
 
 fn NearSortedMap.pop_first_and_merge(edit self) -> Entry<K, V>? {
-  hint.no_inline()
   if @is_empty() { return none }
   first = @tree.first()
   if first != @tree.remembered and @tree.next(first) is some(second) {

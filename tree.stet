@@ -1,7 +1,6 @@
 // A B+ tree: a chain of twigs that hold the leaves in order of key, and an index over the twigs. It
 // keeps them in step, and leaves it to its caller to say when and where a leaf splits, and which
 // leaf is remembered.
-import hint
 import ./index { Fanout, Index }
 import ./leaf { Entry, Leaf, count_less, prefetch_all }
 import ./reversed { Reversed }
@@ -276,12 +275,10 @@ inline fn Tree.close_gap(edit self) {
 }
 
 fn Tree.restore_ahead(edit self) {
-  hint.no_inline()
   @behind.append(replace(edit @ahead, Reversed.new()).into_leaf())
 }
 
 fn Tree.restore_front(edit self) {
-  hint.no_inline()
   @twig(@first_twig).leaf(0) = replace(edit @front, Reversed.new()).into_leaf()
 }
 

@@ -1,6 +1,5 @@
 // A twig is a branch at the lowest level of the tree. It holds its leaves' lists directly, so that
 // a lookup waits for memory only twice, once for the twig and once for the entries.
-import hint
 import ./leaf { Entry, Leaf, prefetch_all }
 import ./search { count_leading }
 import ./span { Span }
@@ -77,7 +76,6 @@ pub inline fn Twig.unseal(edit self) {
 }
 
 fn Twig.separate_leaves(edit self) {
-  hint.no_inline()
   var sealed = replace(edit @sealed, Leaf.new())
   starts = @starts.take()
   @leaves =
