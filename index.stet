@@ -1,6 +1,6 @@
-// The levels of the tree above its leaves, which find the leaf that covers a key.
+// The levels of the tree above its twigs, which find the twig that covers a key.
 //
-// Each leaf is listed under its ceiling. The last leaf has no ceiling, so it isn't listed.
+// Each twig is listed under its ceiling. The last twig has no ceiling, so it isn't listed.
 import ./search { count_leading }
 
 // The fanout is the most children that a branch may have.
@@ -8,7 +8,7 @@ pub type Fanout = Size where it >= 4
 
 pub type Index<K: Key + Ordered + Copy + Owned, Id: Plain> { fanout: Fanout, root: Branch<K, Id> }
 
-// Each child has the highest ceiling that's listed under it. All leaves are equally deep, and every
+// Each child has the highest ceiling that's listed under it. All twigs are equally deep, and every
 // branch but the root is at least half full.
 type Branch<K: Key + Ordered + Copy + Owned, Id: Plain> {
   ceilings: List<K> = [],
@@ -16,16 +16,16 @@ type Branch<K: Key + Ordered + Copy + Owned, Id: Plain> {
 }
   claim @ceilings.size == @children.size
 
-type Child<K: Key + Ordered + Copy + Owned, Id: Plain> = leaf(Id) | branch(Box<Branch<K, Id>>)
+type Child<K: Key + Ordered + Copy + Owned, Id: Plain> = twig(Id) | branch(Box<Branch<K, Id>>)
 
 pub fn Index.new(fanout: Fanout) -> Index<K, Id> { Index { fanout, root: Branch {} } }
 
-// Returns the leaf with the lowest ceiling that's at least the key, or none if all are lower.
+// Returns the twig with the lowest ceiling that's at least the key, or none if all are lower.
 pub fn Index.find(self, key: K) -> Id? { @root.find(key) }
 
-// Lists a leaf under a ceiling that no other leaf has.
-pub fn Index.add(edit self, ceiling: K, leaf: Id) {
-  @root.add(ceiling, leaf, @fanout)
+// Lists a twig under a ceiling that no other twig has.
+pub fn Index.add(edit self, ceiling: K, twig: Id) {
+  @root.add(ceiling, twig, @fanout)
   if @root.size() > @fanout {
     overfull = replace(edit @root, Branch {})
     @root.adopt_halves(0, overfull)
@@ -35,7 +35,7 @@ pub fn Index.add(edit self, ceiling: K, leaf: Id) {
 // Changes a listed ceiling to a higher one, which must still be lower than the next.
 pub fn Index.raise(edit self, ceiling: K, higher: K) { @root.raise(ceiling, higher) }
 
-// Drops the leaf that's listed under a ceiling.
+// Drops the twig that's listed under a ceiling.
 pub fn Index.remove(edit self, ceiling: K) {
   @root.remove(ceiling, @fanout)
   if @root.children is [:branch(_)] { @root = @root.detach(0) }
@@ -51,24 +51,24 @@ inline fn Branch.slot_for(self, key: K) -> Size {
 
 fn Branch.find(self, key: K) -> Id? {
   match try @children.get(@slot_for(key)) {
-    :leaf(id) => id
+    :twig(id) => id
     :branch(below) => below.find(key)
   }
 }
 
 // This may leave the branch with one child too many, for its parent to split.
-fn Branch.add(edit self, ceiling: K, leaf: Id, fanout: Fanout) {
+fn Branch.add(edit self, ceiling: K, twig: Id, fanout: Fanout) {
   slot = @slot_for(ceiling)
 
   // A ceiling that's higher than all the others goes under the last child.
   nearest = min(slot, @size() - 1)
   if edit @children.get(nearest) is some(:branch(below)) {
-    below.add(ceiling, leaf, fanout)
+    below.add(ceiling, twig, fanout)
     @ceilings[nearest] = below.highest()
     if below.size() > fanout { @adopt_halves(nearest, @detach(nearest)) }
   } else {
     @ceilings.insert(slot, ceiling)
-    @children.insert(slot, :leaf(leaf))
+    @children.insert(slot, :twig(twig))
   }
 }
 
@@ -124,6 +124,6 @@ fn Branch.detach(edit self, slot: Size) -> Branch<K, Id> {
   @ceilings.remove(slot)
   match @children.remove(slot) {
     :branch(child) => take child.value
-    :leaf(_) => panic("a branch's siblings are branches too")
+    :twig(_) => panic("a branch's siblings are branches too")
   }
 }

@@ -6,7 +6,7 @@ fn checked_height(branch: Branch<Int, Int>, fanout: Int) -> Int {
   var heights = Set<Int>()
   for slot, child in branch.children {
     match child {
-      :leaf(_) => heights.add(1)
+      :twig(_) => heights.add(1)
       :branch(below) => {
         expect below.size() >= fanout / 2 and branch.ceilings[slot] == below.ceilings.last()
         heights.add(checked_height(below, fanout) + 1)
@@ -18,7 +18,7 @@ fn checked_height(branch: Branch<Int, Int>, fanout: Int) -> Int {
   heights.keys().first() else 0
 }
 
-// In these tests, a leaf's id is its ceiling negated.
+// In these tests, a twig's id is its ceiling negated.
 fn check_index(index: Index<Int, Int>, ceilings: [Int]) {
   _ = checked_height(index.root, index.fanout)
   for key in -1..=200 {
@@ -51,7 +51,7 @@ test "an index stays balanced as it grows, and finds the lowest ceiling that cov
   expect checked_height(index.root, index.fanout) >= 2
 }
 
-test "a raised ceiling gives its leaf more keys, at every level" {
+test "a raised ceiling gives its twig more keys, at every level" {
   ceilings = ceilings_in(:shuffled)
   var index = Index<Int, Int>.new(4)
   for ceiling in ceilings { index.add(ceiling, -ceiling) }
