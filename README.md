@@ -51,20 +51,35 @@ keep events that share a timestamp, use `(time, id)`.
 | `patience` | 4 | How many misses in a row must land together to move the remembered leaf. At least 2. |
 
 ## Speed
-This is from bench/main.stet (`stet build bench/main.stet -o tmp/bench`), with five million Int keys
-and the default options. Times are in nanoseconds, for this map and then the standard `SortedMap`,
-on a machine where they vary by a third between runs.
+bench/load.stet (`stet build bench/load.stet -o tmp/load`) keeps an event log of up to 10 million
+Int keys and values, with the default options. Each feed has 20 million puts, 10 million pops, 2
+million lookups and 20,000 scans. It peaks at 163 MB, of which the entries themselves are 156 MB.
+These times are from a machine where they vary by a third between runs.
+
+| Feed | Time |
+|-|-:|
+| increasing | 0.4 s |
+| 5% late, 0.1% wild | 0.5 s |
+| all up to 20 late, with held-back runs | 0.8 s |
+
+This is from bench/main.stet (`stet build bench/main.stet -o tmp/bench`), with five million Int
+keys. Times are in nanoseconds, for this map and then the standard `SortedMap`.
 
 | Keys | Hits | Leaves filled | Put | Get, at random |
 |-|-:|-:|-:|-:|
-| sorted | 100% | 91% | 19 / 14 | 460 / 750 |
-| 5% late | 95% | 94% | 38 / 32 | 550 / 780 |
-| 5% early | 95% | 90% | 50 / 145 | 580 / 740 |
-| 1% wild | 99% | 90% | 31 / 154 | 480 / 750 |
-| sorted batches of 10,000 | 100% | 90% | 41 / 206 | 440 / 830 |
-| 25% late or early | 75% | 58% | 87 / 163 | 670 / 740 |
-| reversed | 100% | 50% | 108 / 46 | 630 / 690 |
-| shuffled | 0% | 70% | 502 / 752 | 520 / 740 |
+| sorted | 100% | 91% | 4 / 5 | 250 / 700 |
+| 5% late | 95% | 94% | 9 / 25 | 250 / 750 |
+| 5% early | 95% | 90% | 16 / 78 | 260 / 790 |
+| 1% wild | 99% | 90% | 6 / 67 | 260 / 780 |
+| sorted batches of 10,000 | 100% | 90% | 8 / 88 | 280 / 790 |
+| 25% late or early | 75% | 58% | 39 / 94 | 240 / 730 |
+| reversed | 100% | 50% | 52 / 29 | 250 / 710 |
+| shuffled | 0% | 70% | 320 / 750 | 270 / 780 |
+
+Searches are tuned for keys that are quick to compare, and make more comparisons than a binary
+search would. Leaves that the trend has left far behind are stored together, with no spare room. The
+first `put` or `remove` among them separates about 64 of those leaves again, so to change an old
+value, edit it through `get`.
 
 If more than a tenth of your keys are late, lower `fill_percent`, or they'll split the packed leaves.
 
@@ -72,23 +87,30 @@ If more than a tenth of your keys are late, lower `fill_percent`, or they'll spl
 The proofs are about the map's parts, and those about keys are checked for Int.
 - A leaf's keys are always in order, with none twice. Inserting, removing, splitting and joining
   lose no other entry.
-- The predictor never leaves its leaf for a miss that follows a hit. It moves on exactly the set
-  number of misses together. Deciding which misses are together is only tested.
+- The search within a leaf finds exactly the number of keys that are less than the one it's given.
+- The predictor never calls for a move on a miss that follows a hit. It calls for one on exactly the
+  set number of misses together. Deciding which misses are together, and making the move, are only
+  tested.
+- Recording three or more keys in order at once predicts the same split as recording each of them.
 - If two keys land in order and then a stray fills the remembered leaf, the split that's chosen
   leaves the place after those two in the remembered part.
 - If the last two keys each landed at the end of a full leaf, and the leaf before it is already
   packed, the split that's chosen makes a leaf exactly at the level.
-- The disorder gauge counts every key that it's given, and finds no descent exactly when they never
-  decrease.
+- Given keys one at a time, the disorder gauge counts them all, and finds no descent exactly when
+  they never decrease. Counting a run of keys at once is only tested.
 
 ## What's only tested
-How those parts are put together is only tested, and so are the index, the scans and the merging of
-leaves. So the promises about a whole map rest on these tests:
+How those parts are put together is only tested, and so are the index, the scans, the merging of
+leaves, the range of keys that each leaf covers, and storing leaves reversed or together. So the
+promises about a whole map rest on these tests:
+- Every answer, down to the leaves' sizes and the counts of hits, matches that of a plain version of
+  the map (tests/plain.tests), on the benchmarks' streams and on generated bursts of calls.
 - Its contents, order and disorder match a plain Map's over generated puts and removals, and the
   tree's shape is checked as they go. Scans are tried with every pair of limits on a small map.
 - Increasing keys leave every leaf but the last at the level, for every `fill_percent`.
 - After a single stray of any kind, at any point in a leaf's filling, the trend's next key still
   hits. Runs of misses move the remembered leaf at the set number, even across two leaves.
 - A million keys of each of the benchmark's streams go in and come out again (test/streams.stet).
+  The full event log gives the answers that it did before the map was tuned (test/event_log.stet).
 
 The options' ranges, and the indexes that aren't proved, are checked at run time.
