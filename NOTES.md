@@ -31,6 +31,7 @@ SPEC.md is a brief, so these are decisions that the owner may want to change.
 - The last leaf fills to its capacity before it splits, so it may hold more than the level.
 - A full leaf that isn't the remembered one splits in half. So does the remembered one when it's
   mostly keys ahead of the trend, which is why decreasing keys leave their leaves half full.
+  It keeps one more entry if it would otherwise end at the very next key, which may be a stray.
 - When the trend runs past the end of its leaf into the next, those keys are misses like any others.
 - After a removal, a leaf merges with a neighbor if it's empty, or if the two fit in half a leaf.
 - Narrowing a scan never widens it. Limits that cross give an empty scan.

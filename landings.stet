@@ -58,7 +58,7 @@ pub fn Landings.gain(edit self, count: Size) { @adjust(slot => slot + count) }
 // Decides how to make room in a leaf that has one entry too many. The level is the size that packed
 // leaves should have, and previous is the size of the leaf before this one, if there is one.
 pub fn Landings.plan(self, size: Size, level: Size, previous: Size?) -> Split {
-  require 1 <= level < size
+  require 1 <= level < size and size >= 4
 
   // No leaf is left empty, or is packed past the level.
   claim match result {
@@ -72,7 +72,11 @@ pub fn Landings.plan(self, size: Size, level: Size, previous: Size?) -> Split {
   half = size.ceil_div(2)
 
   // The leaf is mostly keys that came early, which would otherwise be carried along forever.
-  if @passed == 0 or max(@newest, @second) < half { return :keep_lower(half) }
+  if @passed == 0 or max(@newest, @second) < half {
+    // The last entry that's kept becomes the leaf's ceiling. If that were the very next one, a
+    // single stray that came just early would cut the trend off.
+    return :keep_lower(if @newest == half - 1 { half + 1 } else { half })
+  }
 
   // Only entries that the trend has passed may leave, so a leaf may take several turns to fill.
   if previous is some(held) and held < level {

@@ -46,7 +46,7 @@ pub fn plan_after_a_stray(
   level: Size,
   previous: Size?,
 ) -> Split {
-  require slots[0] < slots[1] and 1 <= level < size
+  require slots[0] < slots[1] and 1 <= level < size and size >= 4
 
   spec front = slots[1] + if slots[2] <= slots[1] { 2 } else { 1 }
 
@@ -55,9 +55,30 @@ pub fn plan_after_a_stray(
     :keep_lower(count) => front < count
   }
 
+  // If the stray took that place, the next key may be on either side of it.
+  claim if result is :keep_lower(count) and slots[2] == front { front + 1 < count }
+
   landings.record(slots[0])
   landings.record(slots[1])
   landings.record(slots[2])
+  landings.plan(size, level, previous)
+}
+
+// Two keys land in order, and the second makes the leaf split. The entry just ahead of them, which
+// may be a stray, doesn't become the ceiling of the remembered leaf.
+pub fn plan_before_a_stray(
+  edit landings: Landings,
+  slots: [Size; 2],
+  size: Size,
+  level: Size,
+  previous: Size?,
+) -> Split {
+  require slots[0] < slots[1] and 1 <= level < size and size >= 4
+
+  claim if result is :keep_lower(count) { slots[1] + 2 < count }
+
+  landings.record(slots[0])
+  landings.record(slots[1])
   landings.plan(size, level, previous)
 }
 
@@ -69,7 +90,7 @@ pub fn plan_for_increasing_keys(
   level: Size,
   previous: Size?,
 ) -> Split {
-  require 1 <= level < size
+  require 1 <= level < size and size >= 4
   require (previous else level) >= level
 
   claim result == :pack(level)

@@ -115,9 +115,10 @@ fn PlainMap.split_remembered(edit self) {
   half = (@size_of(at) + 1) / 2
   level = (@options.capacity * @options.fill_percent + 99) / 100
   if @passed == 0 or max(@newest, @second) < half {
-    @split(at, half)
+    kept = if @newest < half { max(half, @newest + 2) } else { half }
+    @split(at, kept)
     @remembered = at
-    @move_slots(it => min(it, half))
+    @move_slots(it => min(it, kept))
     return
   }
 

@@ -83,14 +83,26 @@ test "after any one stray, at any moment, the trend's next key is still expected
       var map = copy before
       map.put(stray, ())
       for next in key + 10..=key + 30 by 10 {
-        // A stray that's only just early can become the limit of a leaf, like any other key.
-        if key < stray < next { break }
         expect map.expects(next)
         map.put(next, ())
       }
 
       expect map.predictions().moves == moves
     }
+  }
+}
+
+// The leaf splits because it's mostly keys that are far ahead, just before the trend reaches the
+// stray. If the stray became its ceiling, the rest of the trend would miss.
+test "a stray that's only just early doesn't cut the trend off" {
+  capacity = each(4, 5, 8, 11, 128)
+  for far_count in 0..capacity {
+    var map = NearSortedMap<Int, ()>.new(Options { capacity, patience: 2 })
+    for i in 0..far_count { map.put(1_000_000 + i, ()) }
+    last_before_split = 10 * (capacity - far_count)
+    map.put(last_before_split + 5, ())
+    for key in 10..=last_before_split + 50 by 10 { map.put(key, ()) }
+    expect map.predictions() == Predictions { hits: map.size }
   }
 }
 
