@@ -36,7 +36,8 @@ pub inline fn Landings.record_run(edit self, start: Size, count: Size) {
     end = start + count
     self = Landings { newest: end, second: end - 1, passed: end - 1 }
   } else {
-    for slot in start..start + count { @record(slot) }
+    if count >= 1 { @record(start) }
+    if count == 2 { @record(start + 1) }
   }
 }
 

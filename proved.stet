@@ -111,19 +111,40 @@ pub fn disorder_of(keys: [Int]) -> Disorder {
   gauge.disorder()
 }
 
-// Recording a run of keys at once leaves the landings as recording each of them would. Returns
-// whether the two agree. A shorter run has no shortcut.
-pub fn record_both_ways(before: Landings, start: Size, count: Size) -> Bool {
-  require count >= 3
+// Telling the gauge about a rising run at once leaves it as recording each key would, and asking it
+// in advance gives the same disorder. Returns whether they all agree.
+pub fn gauge_both_ways(before: Gauge<Int>, keys: [Int]) -> Bool {
+  require keys.size >= 1
+  require every i in 1..keys.size { keys[i - 1] < keys[i] }
+
+  claim result
+
+  foreseen = before.disorder_after_rising(keys[0], keys.size)
+  var at_once = before, singly = before
+  at_once.record_rising(keys[0], keys[keys.size - 1], keys.size)
+  for key in keys { singly.record(key) }
+
+  singly.disorder() == foreseen
+    and at_once.disorder() == foreseen
+    and singly.latest == at_once.latest
+}
+
+// Telling the predictor about a run of hits at once leaves it as telling it of each would, however
+// long the run is. Returns whether the two agree.
+pub fn hit_both_ways(before: Trend, start: Size, count: Size) -> Bool {
+  require count >= 1
 
   claim result
 
   var at_once = before, singly = before
-  at_once.record_run(start, count)
-  for slot in start..start + count {
-    invariant slot < start + 2 or (singly.second == slot - 1 and slot - 1 <= singly.passed <= slot)
+  at_once.hit_run(start, count)
+  singly.hit(start)
+  if count >= 2 { singly.hit(start + 1) }
+  for slot in start + 2..start + count {
+    invariant count == 1
+      or (singly.landings.second == slot - 1 and slot - 1 <= singly.landings.passed <= slot)
 
-    singly.record(slot)
+    singly.hit(slot)
   }
 
   singly == at_once
