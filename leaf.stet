@@ -1,5 +1,6 @@
 // A leaf of the tree: a short run of entries in order of key.
 
+import ./model { is_rising, value_in }
 import ./search { count_leading }
 
 // A key and its value.
@@ -7,6 +8,11 @@ pub data Entry<K, V> { key: K, value: V }
 
 // Returns the number of keys that are less than this one, among entries that are in order.
 pub inline fn count_less<K: Ordered, V>(entries: [Entry<K, V>], key: K) -> Size {
+  claim result <= entries.size
+  claim if is_rising(entries) {
+    every i, entry in entries { (i < result) == (entry.key < key) }
+  }
+
   count_leading(entries, entry => entry.key < key)
 }
 
@@ -123,6 +129,11 @@ pub inline fn Leaf.make_room(edit self, size: Int) { @entries.reserve_exact(size
 pub fn Leaf.replace_value(edit self, slot: Size, take value: V) -> V {
   require slot < @entries.size
 
+  spec entry = (old @entries)[slot]
+
+  claim identical(result, entry.value)
+  claim identical(@entries, (old @entries).with_item_at(slot, Entry { ..entry, value }))
+
   replace(edit @entries[slot].value, value)
 }
 
@@ -160,4 +171,10 @@ pub fn Leaf.append(edit self, take next: Leaf<K, V>) {
     @entries.reserve_exact(next.size())
     @entries.append(take next.entries)
   }
+}
+
+pub proof fn Leaf.get_finds(self, start: Size, end: Size, key: K) {
+  require start <= end <= @entries.size
+
+  claim identical(@get_between(start, end, key), value_in(@entries[start..end], key))
 }

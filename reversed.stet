@@ -1,6 +1,7 @@
 // Entries that are kept from the greatest key to the least, so that the least can come and go
 // without moving the others.
 import ./leaf { Entry, Leaf }
+import ./model { value_in }
 
 pub type Reversed<K: Key + Ordered + Copy + Owned, V: Owned> {
   pub readonly entries: List<Entry<K, V>> = [],
@@ -12,12 +13,16 @@ pub type Reversed<K: Key + Ordered + Copy + Owned, V: Owned> {
 pub fn Reversed.new() -> Reversed<K, V> { Reversed {} }
 
 pub fn Reversed.of(take leaf: Leaf<K, V>) -> Reversed<K, V> {
+  claim identical(result.rising(), leaf.entries)
+
   var entries = leaf.into_entries()
   entries.reverse()
   Reversed { entries }
 }
 
 pub fn Reversed.into_leaf(take self) -> Leaf<K, V> {
+  claim identical(result.entries, @rising())
+
   var entries = take @entries
   entries.reverse()
   Leaf.of(entries)
@@ -37,4 +42,17 @@ pub inline fn Reversed.spans(self, key: K) -> Bool {
 }
 
 // Takes out the entry with the least key.
-pub inline fn Reversed.pop(edit self) -> Entry<K, V>? { @entries.pop() }
+pub inline fn Reversed.pop(edit self) -> Entry<K, V>? {
+  spec before = (old self).rising()
+
+  claim identical(result, before.first()) and identical(@rising(), before[min(1, before.size)..])
+
+  @entries.pop()
+}
+
+// Returns the entries from the least key to the greatest.
+pub spec fn Reversed.rising(self) -> [Entry<K, V>] { @entries.reversed() }
+
+pub proof fn Reversed.get_finds(self, key: K) {
+  claim identical(@get(key), value_in(@rising(), key))
+}

@@ -1,0 +1,33 @@
+// The words that the claims use for a leaf and its entries. None of this is compiled.
+import ./leaf { Entry }
+import ./span { Span }
+
+// A leaf as the claims see it, however and wherever its entries are stored.
+pub spec data View<K: Ordered, V> { span: Span<K>, entries: [Entry<K, V>] }
+
+// The leaf's keys are in order, above its floor and at most its ceiling.
+pub spec fn View.is_sound(self) -> Bool {
+  is_rising(@entries) and every entry in @entries { @span.covers(entry.key) }
+}
+
+pub spec fn is_rising<K: Ordered, V>(entries: [Entry<K, V>]) -> Bool {
+  every i in 0..entries.size {
+    every j in 0..i { entries[j].key < entries[i].key }
+  }
+}
+
+// Returns the first slot that has a key, or the number of entries if none does.
+pub spec fn slot_of<K: Ordered, V>(entries: [Entry<K, V>], key: K) -> Int {
+  opaque
+
+  claim 0 <= result <= entries.size
+  claim result == entries.size or entries[result].key == key
+  claim every i in 0..result { entries[i].key != key }
+
+  entries.find_where(entry => entry.key == key) else entries.size
+}
+
+pub spec fn value_in<K: Ordered, V>(entries: [Entry<K, V>], key: K) -> V? {
+  slot = slot_of(entries, key)
+  if slot < entries.size { entries[slot].value } else { none }
+}
