@@ -7,3 +7,17 @@ pub data Span<K: Ordered> { floor: K? = none, ceiling: K? = none }
 pub inline fn Span.covers(self, key: K) -> Bool {
   not (@floor is some(low) and key <= low) and not (@ceiling is some(high) and high < key)
 }
+
+// A point is a key, or none for one that's beyond every key. Each span reaches its own ceiling.
+pub spec fn Span.reaches(self, point: K?) -> Bool {
+  if point is some(key) { @covers(key) } else { @ceiling is none }
+}
+
+// Whether a key can part this span in two, as the ceiling of the lower part.
+pub spec fn Span.parts_at(self, key: K) -> Bool { @covers(key) and @ceiling != key }
+
+pub spec fn Span.is_proper(self) -> Bool { @reaches(@ceiling) }
+
+pub spec fn Span.is_before(self, later: Span<K>) -> Bool {
+  @ceiling is some(high) and later.floor is some(low) and high <= low
+}

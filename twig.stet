@@ -1,6 +1,7 @@
 // A twig is a branch at the lowest level of the tree. It holds its leaves' lists directly, so that
 // a lookup waits for memory only twice, once for the twig and once for the entries.
 import ./leaf { Entry, Leaf, prefetch_all }
+import ./model { View, value_in }
 import ./search { count_leading }
 import ./span { Span }
 
@@ -16,7 +17,12 @@ pub type Twig<K: Key + Ordered + Copy + Owned, V: Owned> {
 }
 
 // Returns a twig with one empty leaf, which covers every key.
-pub fn Twig.new() -> Twig<K, V> { Twig { leaves: [Leaf.new()] } }
+pub fn Twig.new() -> Twig<K, V> {
+  claim result.is_valid() and not result.is_sealed() and result.count() == 1
+  claim result.span == Span {} and result.held(0).size == 0
+
+  Twig { leaves: [Leaf.new()] }
+}
 
 pub fn Twig.size(self) -> Size { @boundaries.size + 1 }
 
@@ -26,6 +32,8 @@ pub fn Twig.is_sealed(self) -> Bool { @leaves.is_empty() }
 pub fn Twig.leaf(self, at: Size) -> edit Leaf<K, V> { @leaves[at] }
 
 pub inline fn Twig.entries(self, at: Size) -> [Entry<K, V>] {
+  claim if @is_valid() { at < @count() and identical(result, @held(at)) }
+
   if @is_sealed() { @sealed.entries[@starts[at]..@starts[at + 1]] } else { @leaves[at].entries }
 }
 
@@ -59,10 +67,23 @@ pub inline fn Twig.prefetch(self) {
 
 // An allocator rounds up the size of each small list, which adds a tenth to a packed leaf.
 pub fn Twig.seal(edit self) {
+  claim if (old self).is_valid() { @has_leaves_of(old self) }
+
   if @is_sealed() { return }
   total = @leaves.sum(leaf => leaf.size())
   @starts.reserve_exact(@leaves.size + 1)
-  for leaf in take @leaves.take() {
+  for at, leaf in take @leaves.take() {
+    invariant if (old self).is_valid() {
+      @starts.size == at
+        and @sealed.entries.size == (old @leaves)[..at].sum(it => it.size())
+        and (if at == 0 { @sealed.entries.size == 0 } else { @starts[0] == 0 })
+        and every i in 0..at {
+          end = if i + 1 < at { @starts[i + 1] } else { @sealed.entries.size }
+          @starts[i] <= end <= @sealed.entries.size
+            and identical(@sealed.entries[@starts[i]..end], (old self).held(i))
+        }
+    }
+
     @starts.push(@sealed.size())
     @sealed.append(leaf)
     @sealed.make_room(total)
@@ -72,19 +93,39 @@ pub fn Twig.seal(edit self) {
 }
 
 pub inline fn Twig.unseal(edit self) {
+  claim if (old self).is_valid() { @has_leaves_of(old self) and not @is_sealed() }
+  claim (old self).is_sealed() or identical(self, old self)
+
   if @is_sealed() { @separate_leaves() }
 }
 
 fn Twig.separate_leaves(edit self) {
+  claim if (old self).is_valid() and (old self).is_sealed() {
+    @has_leaves_of(old self) and not @is_sealed()
+  }
+
   var sealed = replace(edit @sealed, Leaf.new())
   starts = @starts.take()
-  @leaves =
-    List.filled_by(@size(), from_end => sealed.split_upper(starts[starts.size - 2 - from_end]))
+  @leaves.reserve_exact(@size())
+  for at in reverse 0..@size() {
+    invariant if (old self).is_valid() and (old self).is_sealed() {
+      @leaves.size == @count() - at
+        and starts[at] <= (old @sealed).entries.size
+        and identical(sealed.entries, (old @sealed).entries[..starts[at]])
+        and every i, leaf in @leaves { identical(leaf.entries, (old self).held(@count() - 1 - i)) }
+    }
+
+    @leaves.push(sealed.split_upper(starts[at]))
+  }
+
   @leaves.reverse()
 }
 
 // Returns the position of the leaf that covers a key, which this twig has to cover.
 pub inline fn Twig.find(self, key: K) -> Size {
+  claim result < @count()
+  claim if @is_valid() and @span.covers(key) { @span_at(result).covers(key) }
+
   count_leading(@boundaries, boundary => boundary < key)
 }
 
@@ -96,7 +137,21 @@ pub fn Twig.ceiling_of(self, at: Size) -> read K? {
   if at < @boundaries.size { @boundaries[at] } else { @span.ceiling }
 }
 
-pub fn Twig.set_floor(edit self, floor: K) { @span.floor = floor }
+pub fn Twig.set_floor(edit self, floor: K) {
+  claim if (old self).is_valid() and (old self).span_at(0).parts_at(floor) {
+    @is_valid()
+      and @count() == (old self).count()
+      and @is_sealed() == (old self).is_sealed()
+      and @span == Span { ..old @span, floor }
+      and every i in 0..@count() {
+        was = (old self).span_at(i)
+        identical(@held(i), (old self).held(i))
+          and @span_at(i) == if i == 0 { Span { ..was, floor } } else { was }
+      }
+  }
+
+  @span.floor = floor
+}
 
 pub fn Twig.set_ceiling_of(edit self, at: Size, ceiling: K) {
   if at < @boundaries.size { @boundaries[at] = ceiling } else { @span.ceiling = ceiling }
@@ -104,18 +159,62 @@ pub fn Twig.set_ceiling_of(edit self, at: Size, ceiling: K) {
 
 // Adds a leaf before the one at this position, and gives it that one's keys up to a ceiling.
 pub fn Twig.insert(edit self, at: Size, take leaf: Leaf<K, V>, take ceiling: K) {
+  spec was = old self
+  spec parted = was.span_at(at)
+
+  claim if was.is_open() and at < was.count() and parted.parts_at(ceiling) {
+    @is_open()
+      and @count() == was.count() + 1
+      and @span == was.span
+      and identical(@held(at), leaf.entries)
+      and @span_at(at) == Span { ..parted, ceiling }
+      and identical(@held(at + 1), was.held(at))
+      and @span_at(at + 1) == Span { ..parted, floor: ceiling }
+      and (every i in 0..at { identical(@view(i), was.view(i)) })
+      and every i in at + 2..@count() { identical(@view(i), was.view(i - 1)) }
+  }
+
   @leaves.insert(at, leaf)
   @boundaries.insert(at, ceiling)
 }
 
 // Takes out a leaf that isn't the last, and leaves its keys to the next.
 pub fn Twig.remove(edit self, at: Size) -> Leaf<K, V> {
+  spec was = old self
+
+  claim if was.is_open() {
+    @is_open()
+      and @count() == was.count() - 1
+      and @span == was.span
+      and at < @count()
+      and identical(result.entries, was.held(at))
+      and identical(@held(at), was.held(at + 1))
+      and @span_at(at) == Span { ..was.span_at(at + 1), floor: was.span_at(at).floor }
+      and (every i in 0..at { identical(@view(i), was.view(i)) })
+      and every i in at + 1..@count() { identical(@view(i), was.view(i + 1)) }
+  }
+
   @boundaries.remove(at)
   @leaves.remove(at)
 }
 
 // Moves the first few leaves to a new twig.
 pub fn Twig.split_lower(edit self, count: Size) -> Twig<K, V> {
+  spec was = old self
+
+  claim if was.is_open() and count >= 1 {
+    @is_open()
+      and result.is_open()
+      and result.count() == count
+      and @count() == was.count() - count
+      and result.span.floor == was.span.floor
+      and @span.ceiling == was.span.ceiling
+      and result.span.ceiling == @span.floor
+      and @span.floor is not none
+      and (every i in 0..count { identical(result.view(i), was.view(i)) })
+      and every i in 0..@count() { identical(@view(i), was.view(count + i)) }
+  }
+
   var boundaries = take_first(edit @boundaries, count)
   ceiling = boundaries.pop()
   Twig {
@@ -127,6 +226,18 @@ pub fn Twig.split_lower(edit self, count: Size) -> Twig<K, V> {
 
 // Takes over the leaves of the twig that comes just before this one, and leaves it with none.
 pub fn Twig.absorb(edit self, edit lower: Twig<K, V>) {
+  spec first = old lower
+  spec second = old self
+
+  claim if first.is_valid() and second.is_valid() and first.span.ceiling == second.span.floor {
+    @is_open()
+      and lower.is_spent()
+      and @count() == first.count() + second.count()
+      and @span == Span { ..second.span, floor: first.span.floor }
+      and (every i in 0..first.count() { identical(@view(i), first.view(i)) })
+      and every i in first.count()..@count() { identical(@view(i), second.view(i - first.count())) }
+  }
+
   @unseal()
   lower.unseal()
   lower.boundaries.push(lower.span.ceiling.take() else panic("only the last twig has no ceiling"))
@@ -137,8 +248,83 @@ pub fn Twig.absorb(edit self, edit lower: Twig<K, V>) {
 
 // The result has no spare room, since a twig that the trend has passed seldom grows.
 fn take_first<T>(edit items: List<T>, count: Size) -> List<T> {
+  claim result.size == count and identical(result + items, old items)
+
   rest = items.split_off(count)
   var first = replace(edit items, rest)
   first.shrink_to_fit()
   first
+}
+
+// The claims are written in these terms, which are never compiled.
+
+// It has a leaf for each part that its boundaries cut its span into, sealed or not.
+pub spec fn Twig.is_valid(self) -> Bool {
+  opaque
+
+  @has_rising_boundaries()
+    and if @is_sealed() {
+      @starts.size == @count() + 1
+        and @starts[0] == 0
+        and @starts[@count()] == @sealed.entries.size
+        and every i in 0..@count() { @starts[i] <= @starts[i + 1] <= @sealed.entries.size }
+    } else {
+      @leaves.size == @count() and @starts.size == 0 and @sealed.entries.size == 0
+    }
+}
+
+spec fn Twig.has_rising_boundaries(self) -> Bool {
+  @span.is_proper() and every i, boundary in @boundaries {
+    @span.parts_at(boundary) and every j in 0..i { @boundaries[j] < boundary }
+  }
+}
+
+pub spec fn Twig.is_open(self) -> Bool { @is_valid() and not @is_sealed() }
+
+// Another twig has absorbed this one.
+pub spec fn Twig.is_spent(self) -> Bool { @leaves.size == 0 and @starts.size == 0 }
+
+pub spec fn Twig.count(self) -> Int { @boundaries.size + 1 }
+
+pub spec fn Twig.view(self, at: Int) -> View<K, V> {
+  View { span: @span_at(at), entries: @held(at) }
+}
+
+pub spec fn Twig.span_at(self, at: Int) -> Span<K> {
+  Span {
+    floor: if 0 < at <= @boundaries.size { @boundaries[at - 1] } else { @span.floor },
+    ceiling: if 0 <= at < @boundaries.size { @boundaries[at] } else { @span.ceiling },
+  }
+}
+
+pub spec fn Twig.held(self, at: Int) -> [Entry<K, V>] {
+  if 0 <= at < @leaves.size { return @leaves[at].entries }
+  if not (0 <= at < @starts.size - 1 and @starts[at] <= @starts[at + 1] <= @sealed.entries.size) {
+    return []
+  }
+
+  @sealed.entries[@starts[at]..@starts[at + 1]]
+}
+
+// It's valid, and differs from another twig only in how its entries are stored.
+pub spec fn Twig.has_leaves_of(self, other: Twig<K, V>) -> Bool {
+  @is_valid()
+    and @span == other.span
+    and @boundaries == other.boundaries
+    and every at in 0..@count() { identical(@held(at), other.held(at)) }
+}
+
+pub proof fn Twig.get_finds(self, at: Size, key: K) {
+  require @is_valid() and at < @count() and @span_at(at).covers(key)
+
+  claim identical(@get_old(key), value_in(@held(at), key))
+  claim if not @is_sealed() { identical(@get_recent(key), value_in(@held(at), key)) }
+
+  prove @find(key) == at
+
+  if @is_sealed() {
+    @sealed.get_finds(@starts[at], @starts[at + 1], key)
+  } else {
+    @leaves[at].get_finds(0, @leaves[at].entries.size, key)
+  }
 }
