@@ -10,6 +10,10 @@ pub spec fn View.is_sound(self) -> Bool {
   is_rising(@entries) and every entry in @entries { @span.covers(entry.key) }
 }
 
+pub spec fn View.with_entries(self, entries: [Entry<K, V>]) -> View<K, V> {
+  View { span: @span, entries }
+}
+
 pub spec fn is_rising<K: Ordered, V>(entries: [Entry<K, V>]) -> Bool {
   every i in 0..entries.size {
     every j in 0..i { entries[j].key < entries[i].key }
@@ -30,4 +34,11 @@ pub spec fn slot_of<K: Ordered, V>(entries: [Entry<K, V>], key: K) -> Int {
 pub spec fn value_in<K: Ordered, V>(entries: [Entry<K, V>], key: K) -> V? {
   slot = slot_of(entries, key)
   if slot < entries.size { entries[slot].value } else { none }
+}
+
+pub proof fn value_in_both<K: Ordered, V>(first: [Entry<K, V>], second: [Entry<K, V>], key: K) {
+  claim identical(
+    value_in(first + second, key),
+    if slot_of(first, key) < first.size { value_in(first, key) } else { value_in(second, key) },
+  )
 }

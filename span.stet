@@ -21,3 +21,7 @@ pub spec fn Span.is_proper(self) -> Bool { @reaches(@ceiling) }
 pub spec fn Span.is_before(self, later: Span<K>) -> Bool {
   @ceiling is some(high) and later.floor is some(low) and high <= low
 }
+
+pub spec fn Span.meets(self, next: Span<K>) -> Bool {
+  @ceiling is not none and @ceiling == next.floor
+}

@@ -1,8 +1,11 @@
 // A B+ tree: a chain of twigs that hold the leaves in order of key, and an index over the twigs. It
 // keeps them in step, and leaves it to its caller to say when and where a leaf splits, and which
 // leaf is remembered.
+part proofs/tree
+
 import ./index { Fanout, Index }
 import ./leaf { Entry, Leaf, count_less, prefetch_all }
+import ./model { View, is_rising, value_in, value_in_both }
 import ./reversed { Reversed }
 import ./span { Span }
 import ./twig { Twig }
@@ -47,6 +50,12 @@ type Link<K: Key + Ordered + Copy + Owned, V: Owned> {
 
 // Returns a tree with one empty leaf, which is remembered.
 pub fn Tree.new(capacity: Fanout) -> Tree<K, V> {
+  claim result.is_valid() and result.remembered_span == Span {}
+  claim result.before_gap().size == 0 and result.front_size() == 0
+  claim every point: K? {
+    identical(result.leaf_for(point), View<K, V> { span: Span {}, entries: [] })
+  }
+
   fanout = min(capacity, max_fanout)
   only = TwigId(0)
   Tree {
@@ -109,11 +118,23 @@ pub inline fn Tree.get(self, key: K) -> edit V? {
 }
 
 pub inline fn Tree.size_of(self, place: Place) -> Size {
+  claim if @is_valid() and @has(place) { result == @leaf_at(place).entries.size }
+
   @rising_part(place).size + @reversed_part(place).size
 }
 
 // Returns the part of a leaf that has a slot.
 pub inline fn Tree.part_at(self, place: Place, slot: Int) -> Part<K, V> {
+  spec entries = @leaf_at(place).entries
+
+  claim if @is_valid() and @has(place) and 0 <= slot < entries.size {
+    result.start <= slot < result.start + result.entries.size <= entries.size
+      and identical(
+        if result.is_reversed { result.entries.reversed() } else { result.entries },
+        entries[result.start..result.start + result.entries.size],
+      )
+  }
+
   rising = @rising_part(place)
   if slot < rising.size {
     return Part { entries: rising, start: 0, is_reversed: false }
@@ -124,12 +145,20 @@ pub inline fn Tree.part_at(self, place: Place, slot: Int) -> Part<K, V> {
 
 // Returns the entry that has this many lesser ones in its leaf.
 pub fn Tree.entry(self, place: Place, slot: Int) -> read Entry<K, V>? {
+  claim if @is_valid() and @has(place) { identical(result, @leaf_at(place).entries.get(slot)) }
+
   part = @part_at(place, slot)
   part.entries.get(if part.is_reversed { part.start + part.entries.size - 1 - slot } else { slot })
 }
 
 // Returns the number of a leaf's keys that are less than this one.
 pub fn Tree.slot_for(self, place: Place, key: K) -> Size {
+  spec entries = @leaf_at(place).entries
+
+  claim if @is_valid() and @has(place) and is_rising(entries) {
+    result <= entries.size and every i, entry in entries { (i < result) == (entry.key < key) }
+  }
+
   @prefetch(place)
   reversed = @reversed_part(place)
   count_less(@rising_part(place), key)
@@ -153,16 +182,44 @@ pub inline fn Tree.front_size(self) -> Size { @front.size() }
 
 pub inline fn Tree.pop_front(edit self) -> Entry<K, V>? { @front.pop() }
 
-pub fn Tree.first(self) -> Place { Place { twig: @first_twig, at: 0 } }
+pub fn Tree.first(self) -> Place {
+  claim if @is_valid() { @has(result) and @leaf_at(result).span.floor is none }
 
-pub fn Tree.last(self) -> Place { @last_in(@last_twig) }
+  proof if @is_valid() { @is_linked(@first_twig) }
+  Place { twig: @first_twig, at: 0 }
+}
+
+pub fn Tree.last(self) -> Place {
+  claim if @is_valid() { @has(result) and @leaf_at(result).span.ceiling is none }
+
+  proof if @is_valid() { @is_linked(@last_twig) }
+  @last_in(@last_twig)
+}
 
 pub inline fn Tree.previous(self, place: Place) -> Place? {
+  claim if @is_valid() and @has(place) {
+    if result is some(previous) {
+      @are_neighbors(previous, place)
+    } else {
+      @leaf_at(place).span.floor is none
+    }
+  }
+
+  proof if @is_valid() and @has(place) { @is_linked(place.twig) }
   if place.at > 0 { return Place { ..place, at: place.at - 1 } }
   @last_in(try @links[place.twig].previous)
 }
 
 pub inline fn Tree.next(self, place: Place) -> Place? {
+  claim if @is_valid() and @has(place) {
+    if result is some(next) {
+      @are_neighbors(place, next)
+    } else {
+      @leaf_at(place).span.ceiling is none
+    }
+  }
+
+  proof if @is_valid() and @has(place) { @is_linked(place.twig) }
   if place.at + 1 < @twig(place.twig).size() { return Place { ..place, at: place.at + 1 } }
   Place { twig: try @links[place.twig].next, at: 0 }
 }
@@ -180,13 +237,21 @@ pub fn Tree.is_near(self, place: Place, key: K) -> Bool {
 // Returns the leaf that covers a key. Recent keys are in the remembered leaf's twig, so they skip
 // the index.
 pub inline fn Tree.find(self, key: K) -> Place {
+  claim if @is_valid() { result == @place_for(key) }
+
   var id = @remembered.twig
   if not @twig(id).span.covers(key) {
     id = @index.find(key) else @last_twig
     @twig(id).prefetch()
   }
 
-  Place { twig: id, at: @twig(id).find(key) }
+  place = Place { twig: id, at: @twig(id).find(key) }
+  proof if @is_valid() {
+    @finds_twig(key)
+    @is_only_leaf(place)
+  }
+
+  place
 }
 
 pub fn Tree.remember(edit self, place: Place) {
@@ -251,6 +316,8 @@ pub fn Tree.merge_into_next(edit self, place: Place) {
 
 // A leaf's entries are its rising part, followed by its reversed part.
 inline fn Tree.rising_part(self, place: Place) -> [Entry<K, V>] {
+  claim if @is_laid_out() and @has(place) { identical(result, @rising_at(place)) }
+
   if place == @remembered { @behind.entries } else { @twig(place.twig).entries(place.at) }
 }
 
@@ -351,4 +418,46 @@ fn Tree.store(edit self, take twig: Twig<K, V>) -> TwigId {
 fn Tree.connect(edit self, before: TwigId?, after: TwigId) {
   @links[after].previous = before
   if before is some(id) { @links[id].next = after } else { @first_twig = after }
+}
+
+// The claims are written in these terms, which are never compiled. They see a tree as the leaf that
+// each key belongs in, since a leaf's place changes as others come and go.
+
+// The leaves' spans cover every key once, and the links and the index agree with them.
+pub spec fn Tree.is_valid(self) -> Bool {
+  @is_laid_out() and @remembered_span == @leaf_at(@remembered).span
+}
+
+// Each leaf's keys are in order, and lie within its floor and ceiling.
+pub spec fn Tree.is_sound(self) -> Bool {
+  @is_valid() and every point: K? { @leaf_for(point).is_sound() }
+}
+
+pub spec fn Tree.value_of(self, key: K) -> V? { value_in(@leaf_for(key).entries, key) }
+
+pub spec fn Tree.has(self, place: Place) -> Bool {
+  @is_live(place.twig) and place.at < @links[place.twig].twig.count()
+}
+
+pub spec fn Tree.leaf_at(self, place: Place) -> View<K, V> {
+  opaque
+
+  if Int(place.twig) >= @links.size { return View { span: Span {}, entries: [] } }
+  View {
+    span: @links[place.twig].twig.span_at(place.at),
+    entries: @rising_at(place) + @reversed_at(place).reversed(),
+  }
+}
+
+pub spec fn Tree.place_for(self, point: K?) -> Place {
+  opaque
+
+  id = @twig_for(point)
+  Place { twig: id, at: if Int(id) < @links.size { @links[id].twig.at_for(point) } else { 0 } }
+}
+
+pub spec fn Tree.leaf_for(self, point: K?) -> View<K, V> { @leaf_at(@place_for(point)) }
+
+pub spec fn Tree.are_neighbors(self, lower: Place, upper: Place) -> Bool {
+  @has(lower) and @has(upper) and @leaf_at(lower).span.meets(@leaf_at(upper).span)
 }

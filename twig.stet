@@ -42,10 +42,20 @@ pub inline fn Twig.entries(self, at: Size) -> [Entry<K, V>] {
 pub inline fn Twig.get_recent(self, key: K) -> edit V? { @leaves[@find(key)].get(key) }
 
 // Returns the value of a key, in a twig that's unlikely to be in the cache.
-pub inline fn Twig.get_old(self, key: K) -> edit V? {
+pub inline fn Twig.get_old(self, key: K) -> edit V? { @get_at(@find_and_prefetch(key), key) }
+
+inline fn Twig.find_and_prefetch(self, key: K) -> Size {
+  claim result < @count()
+  claim if @is_valid() and @span.covers(key) { @span_at(result).covers(key) }
+
   @prefetch()
   at = @find(key)
   prefetch_all(@entries(at))
+  at
+}
+
+// Returns the value of a key, if it's in the leaf at this position.
+inline fn Twig.get_at(self, at: Size, key: K) -> edit V? {
   if @is_sealed() {
     @sealed.get_between(@starts[at], @starts[at + 1], key)
   } else {
@@ -309,9 +319,48 @@ pub spec fn Twig.held(self, at: Int) -> [Entry<K, V>] {
 // It's valid, and differs from another twig only in how its entries are stored.
 pub spec fn Twig.has_leaves_of(self, other: Twig<K, V>) -> Bool {
   @is_valid()
-    and @span == other.span
-    and @boundaries == other.boundaries
+    and @has_spans_of(other)
     and every at in 0..@count() { identical(@held(at), other.held(at)) }
+}
+
+pub spec fn Twig.has_spans_of(self, other: Twig<K, V>) -> Bool {
+  @span == other.span and @boundaries == other.boundaries
+}
+
+// Returns the position of the leaf that reaches a point.
+pub spec fn Twig.at_for(self, point: K?) -> Size {
+  @boundaries.find_where(boundary => point is some(key) and key <= boundary) else @boundaries.size
+}
+
+pub proof fn Twig.finds_leaf(self, point: K?) {
+  require @is_valid() and @span.reaches(point)
+
+  claim @at_for(point) < @count() and @span_at(@at_for(point)).reaches(point)
+}
+
+pub proof fn Twig.spans_within(self, at: Int) {
+  require @is_valid() and 0 <= at < @count()
+
+  spec span = @span_at(at)
+
+  claim span.is_proper() and not @is_spent()
+  claim if at == 0 {
+    span.floor == @span.floor
+  } else {
+    span.floor is some(low) and @span.parts_at(low)
+  }
+
+  claim if at == @count() - 1 {
+    span.ceiling == @span.ceiling
+  } else {
+    span.ceiling is some(high) and @span.parts_at(high)
+  }
+}
+
+pub proof fn Twig.spans_rise(self, lower: Int, upper: Int) {
+  require @is_valid() and 0 <= lower < upper < @count()
+
+  claim @span_at(lower).is_before(@span_at(upper))
 }
 
 pub proof fn Twig.get_finds(self, at: Size, key: K) {
@@ -320,7 +369,7 @@ pub proof fn Twig.get_finds(self, at: Size, key: K) {
   claim identical(@get_old(key), value_in(@held(at), key))
   claim if not @is_sealed() { identical(@get_recent(key), value_in(@held(at), key)) }
 
-  prove @find(key) == at
+  prove @find(key) == at and @find_and_prefetch(key) == at
 
   if @is_sealed() {
     @sealed.get_finds(@starts[at], @starts[at + 1], key)

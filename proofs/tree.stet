@@ -1,0 +1,210 @@
+// What holds a tree together, and the lemmas about that.
+part of tree
+
+// A tree is valid if it's laid out properly and knows its remembered leaf's span.
+spec fn Tree.is_laid_out(self) -> Bool {
+  @is_chained()
+    and @has_valid_twigs()
+    and @has(@remembered)
+    and not @links[@remembered.twig].twig.is_sealed()
+    and (@front.entries.size == 0
+      or (@first_place() != @remembered and @links[@first_twig].twig.held(0).size == 0))
+}
+
+spec fn Tree.has_valid_twigs(self) -> Bool {
+  every link in @links { link.twig.is_spent() or link.twig.is_valid() }
+}
+
+// The twigs' spans follow one another without a gap or an overlap, and the links and the index
+// agree with them.
+spec fn Tree.is_chained(self) -> Bool {
+  opaque
+
+  claim if result { @is_live(@first_twig) and @is_live(@last_twig) }
+
+  @is_live(@first_twig)
+    and @links[@first_twig].previous is none
+    and @is_live(@last_twig)
+    and @links[@last_twig].next is none
+    and @index.is_valid()
+    and (every id: TwigId {
+      if @is_live(id) { @leads_on(id) and @leads_back(id) }
+    })
+    and (every a: TwigId {
+      every b: TwigId {
+        if a != b and @is_live(a) and @is_live(b) {
+          @span_of(a).is_before(@span_of(b)) or @span_of(b).is_before(@span_of(a))
+        }
+      }
+    })
+    and (every ceiling: K {
+      if @index.listed(ceiling) is some(id) { @is_live(id) and @span_of(id).ceiling == ceiling }
+    })
+    and every i, id in @vacant {
+      Int(id) < @links.size and not @is_live(id) and every j in 0..i { @vacant[j] != id }
+    }
+}
+
+spec fn Tree.leads_on(self, id: TwigId) -> Bool {
+  require @is_live(id)
+
+  span = @span_of(id)
+  span.is_proper()
+    and if @links[id].next is some(next) {
+      @is_live(next)
+        and @links[next].previous == id
+        and @span_of(next).floor == span.ceiling
+        and span.ceiling is some(ceiling)
+        and @index.listed(ceiling) == id
+    } else {
+      id == @last_twig and span.ceiling is none
+    }
+}
+
+spec fn Tree.leads_back(self, id: TwigId) -> Bool {
+  require @is_live(id)
+
+  if @links[id].previous is some(previous) {
+    @is_live(previous) and @links[previous].next == id
+  } else {
+    id == @first_twig and @span_of(id).floor is none
+  }
+}
+
+spec fn Tree.is_live(self, id: TwigId) -> Bool {
+  Int(id) < @links.size and not @links[id].twig.is_spent()
+}
+
+spec fn Tree.span_of(self, id: TwigId) -> Span<K> {
+  if Int(id) < @links.size { @links[id].twig.span } else { Span {} }
+}
+
+spec fn Tree.first_place(self) -> Place { Place { twig: @first_twig, at: 0 } }
+
+spec fn Tree.rising_at(self, place: Place) -> [Entry<K, V>] {
+  require Int(place.twig) < @links.size
+
+  if place == @remembered { @behind.entries } else { @links[place.twig].twig.held(place.at) }
+}
+
+spec fn Tree.reversed_at(self, place: Place) -> [Entry<K, V>] {
+  if place == @remembered { return @ahead.entries }
+  if place == @first_place() { @front.entries } else { [] }
+}
+
+spec fn Tree.twig_for(self, point: K?) -> TwigId {
+  if point is some(key) { @index.twig_for(key) else @last_twig } else { @last_twig }
+}
+
+proof fn Tree.is_linked(self, id: TwigId) {
+  require @is_chained() and @is_live(id)
+
+  claim @leads_on(id) and @leads_back(id)
+  claim @links[id].previous is some(previous) and @leads_on(previous) or @links[id].previous is none
+  claim (@span_of(id).floor is none) == (id == @first_twig)
+  claim (@span_of(id).ceiling is none) == (id == @last_twig)
+}
+
+proof fn Tree.twigs_are_apart(self, a: TwigId, b: TwigId) {
+  require @is_chained() and @is_live(a) and @is_live(b)
+
+  claim a == b or @span_of(a).is_before(@span_of(b)) or @span_of(b).is_before(@span_of(a))
+}
+
+proof fn Tree.finds_twig(self, point: K?) {
+  require @is_chained()
+
+  claim @is_live(@twig_for(point)) and @span_of(@twig_for(point)).reaches(point)
+
+  if point is some(key) { @index.twig_for_is_least(key) }
+  prove @is_live(@twig_for(point))
+  @is_linked(@twig_for(point))
+}
+
+// Every key belongs in some leaf.
+pub proof fn Tree.finds_leaf(self, point: K?) {
+  about @place_for(point)
+
+  require @is_chained() and @has_valid_twigs()
+
+  claim @has(@place_for(point)) and @leaf_for(point).span.reaches(point)
+
+  @finds_twig(point)
+  @links[@twig_for(point)].twig.finds_leaf(point)
+}
+
+// No two leaves' spans overlap.
+pub proof fn Tree.leaves_are_apart(self, a: Place, b: Place) {
+  require @is_chained() and @has_valid_twigs() and @has(a) and @has(b)
+
+  claim a == b
+    or @leaf_at(a).span.is_before(@leaf_at(b).span)
+    or @leaf_at(b).span.is_before(@leaf_at(a).span)
+
+  @twigs_are_apart(a.twig, b.twig)
+  @links[a.twig].twig.spans_within(a.at)
+  @links[b.twig].twig.spans_within(b.at)
+  if a.twig == b.twig and a.at != b.at {
+    @links[a.twig].twig.spans_rise(min(a.at, b.at), max(a.at, b.at))
+  }
+}
+
+// So a key belongs in only one leaf, and a leaf can be found by its ceiling.
+pub proof fn Tree.is_only_leaf(self, place: Place) {
+  require @is_chained() and @has_valid_twigs() and @has(place)
+
+  spec span = @leaf_at(place).span
+
+  claim every point: K? { (@place_for(point) == place) == span.reaches(point) } by {
+    @leaves_are_apart(place, @place_for(point))
+  }
+
+  claim span.is_proper() and @place_for(span.ceiling) == place
+  claim (span.floor is none) == (place == @first_place())
+
+  @links[place.twig].twig.spans_within(place.at)
+  @is_linked(place.twig)
+}
+
+// A lookup finds the value that the key's leaf has for it, wherever that's stored.
+pub proof fn Tree.get_finds(self, key: K) {
+  require @is_sound()
+
+  claim identical(@get(key), @value_of(key))
+
+  place = @place_for(key)
+  @is_only_leaf(@remembered)
+  @is_only_leaf(@first_place())
+  @is_only_leaf(place)
+  prove @leaf_at(@remembered).is_sound()
+    and @leaf_at(@first_place()).is_sound()
+    and @leaf_at(place).is_sound()
+  value_in_both(@rising_at(place), @reversed_at(place).reversed(), key)
+  if @front.spans(key) {
+    prove @leaf_at(@first_place()).entries[0].key
+      <= key
+      <= @leaf_at(@first_place()).entries[@front.entries.size - 1].key
+    prove place == @first_place()
+    @front.get_finds(key)
+  } else if @ahead.spans(key) {
+    prove @leaf_at(@remembered).entries[@behind.entries.size].key
+      <= key
+      <= @leaf_at(@remembered).entries[@behind.entries.size + @ahead.entries.size - 1].key
+    prove place == @remembered
+    prove value_in(@behind.entries, key) is none
+    @ahead.get_finds(key)
+  } else if place == @remembered {
+    prove value_in(@ahead.rising(), key) is none
+    @behind.get_finds(0, @behind.entries.size, key)
+  } else {
+    prove value_in(@reversed_at(place).reversed(), key) is none
+    @finds_twig(key)
+    @twigs_are_apart(place.twig, @remembered.twig)
+    prove identical(@value_of(key), value_in(@links[place.twig].twig.held(place.at), key))
+    prove not @remembered_span.covers(key)
+    prove @span_of(@remembered.twig).covers(key) == (place.twig == @remembered.twig)
+    prove place.twig == (@index.twig_for(key) else @last_twig)
+    @links[place.twig].twig.get_finds(place.at, key)
+    prove @links[place.twig].twig.find(key) == place.at
+  }
+}
