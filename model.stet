@@ -20,6 +20,13 @@ pub spec fn is_rising<K: Ordered, V>(entries: [Entry<K, V>]) -> Bool {
   }
 }
 
+// A key is new, and belongs at this slot.
+pub spec fn fits<K: Ordered, V>(entries: [Entry<K, V>], slot: Int, key: K) -> Bool {
+  0 <= slot <= entries.size and every i, entry in entries {
+    if i < slot { entry.key < key } else { key < entry.key }
+  }
+}
+
 // Returns the first slot that has a key, or the number of entries if none does.
 pub spec fn slot_of<K: Ordered, V>(entries: [Entry<K, V>], key: K) -> Int {
   opaque

@@ -5,7 +5,7 @@ part proofs/tree
 
 import ./index { Fanout, Index }
 import ./leaf { Entry, Leaf, count_less, prefetch_all }
-import ./model { View, is_rising, value_in, value_in_both }
+import ./model { View, fits, is_rising, value_in, value_in_both }
 import ./reversed { Reversed }
 import ./span { Span }
 import ./twig { Twig }
@@ -83,8 +83,15 @@ pub inline fn Tree.open_remembered(edit self) -> edit Leaf<K, V> {
 // Parts the remembered leaf at a slot, so that keys can be added there without moving others. Any
 // other change to the leaf closes the gap.
 pub fn Tree.open_gap(edit self, slot: Size) {
+  claim if (old self).is_valid() {
+    @is_restowed(old self)
+      and @before_gap().size == min(slot, @leaf_at(@remembered).entries.size)
+      and @front_size() == (old self).front_size()
+  }
+
   @close_gap()
   if slot < @behind.size() { @ahead = Reversed.of(@behind.split_upper(slot)) }
+  proof if (old self).is_valid() { @restows(old self) }
 }
 
 // Returns the remembered leaf's entries up to the gap.
@@ -92,6 +99,13 @@ pub inline fn Tree.before_gap(self) -> [Entry<K, V>] { @behind.entries }
 
 // Whether a key is new and belongs in the gap, which has to have an entry before it.
 pub inline fn Tree.fits_gap(self, key: K) -> Bool {
+  spec entries = @leaf_at(@remembered).entries
+  spec slot = @before_gap().size
+
+  claim if result and @is_valid() and @leaf_at(@remembered).is_sound() {
+    slot >= 1 and @remembered_span.covers(key) and fits(entries, slot, key)
+  }
+
   @behind.entries[@behind.size() - 1].key < key
     and if @ahead.entries.last() is some(next) {
       key < next.key
@@ -100,7 +114,20 @@ pub inline fn Tree.fits_gap(self, key: K) -> Bool {
     }
 }
 
-pub inline fn Tree.push_at_gap(edit self, take entry: Entry<K, V>) { @behind.push(entry) }
+pub inline fn Tree.push_at_gap(edit self, take entry: Entry<K, V>) {
+  spec was = old self
+  spec leaf = was.leaf_at(was.remembered)
+  spec slot = was.before_gap().size
+
+  claim identical(@before_gap(), was.before_gap() + [entry])
+  claim if was.is_valid() {
+    slot <= leaf.entries.size
+      and @has_entries(was, was.remembered, leaf.entries[..slot] + [entry] + leaf.entries[slot..])
+  }
+
+  @behind.push(entry)
+  proof if (old self).is_valid() { @changes_entries(old self, @remembered) }
+}
 
 // Returns the value of a key, to read or to edit in place.
 pub inline fn Tree.get(self, key: K) -> edit V? {
@@ -172,15 +199,45 @@ pub inline fn Tree.prefetch(self, place: Place) { prefetch_all(@rising_part(plac
 pub fn Tree.open_front(edit self) {
   require @first() != @remembered
 
+  claim if (old self).is_valid() {
+    @is_restowed(old self)
+      and @has_gap_of(old self)
+      and @front_size() == @leaf_at(@first()).entries.size
+  }
+
   if @front.size() > 0 { return }
   @twig(@first_twig).unseal()
+  spec unsealed = @links[@first_twig].twig
   @front = Reversed.of(replace(edit @leaf(@first()), Leaf.new()))
+  proof if (old self).is_valid() {
+    @links[@first_twig].twig.edits_leaf(unsealed, 0)
+    @restows(old self)
+  }
+
   if @next(@first()) is some(second) { @prefetch(second) }
 }
 
 pub inline fn Tree.front_size(self) -> Size { @front.size() }
 
-pub inline fn Tree.pop_front(edit self) -> Entry<K, V>? { @front.pop() }
+pub inline fn Tree.pop_front(edit self) -> Entry<K, V>? {
+  spec was = old self
+  spec entries = was.leaf_at(was.first()).entries
+
+  claim if was.is_valid() and was.front_size() > 0 {
+    was.first() != was.remembered
+      and entries.size == was.front_size()
+      and identical(result, entries.first())
+      and @has_entries(was, was.first(), entries[1..])
+      and @has_gap_of(was)
+  }
+
+  popped = @front.pop()
+  proof if (old self).is_valid() and (old self).front_size() > 0 {
+    @changes_entries(old self, @first())
+  }
+
+  popped
+}
 
 pub fn Tree.first(self) -> Place {
   claim if @is_valid() { @has(result) and @leaf_at(result).span.floor is none }
@@ -255,13 +312,27 @@ pub inline fn Tree.find(self, key: K) -> Place {
 }
 
 pub fn Tree.remember(edit self, place: Place) {
+  claim if (old self).is_valid() and (old self).has(place) {
+    @has_places_of(old self) and @remembered == place and @is_straight(place)
+  }
+
+  claim @front.entries.size == 0 or identical(@front, old @front)
+
   @close_gap()
   @straighten(place)
+  spec straight = self
   swap(edit @behind, edit @links[@remembered.twig].twig.leaf(@remembered.at))
+  spec between = self
   swap(edit @behind, edit @links[place.twig].twig.leaf(place.at))
   @remembered = place
   @behind.make_room(@capacity + 1)
   @refresh_span()
+  proof if (old self).is_valid() and (old self).has(place) {
+    id = straight.remembered.twig
+    between.links[id].twig.edits_leaf(straight.links[id].twig, straight.remembered.at)
+    @links[place.twig].twig.edits_leaf(between.links[place.twig].twig, place.at)
+    @restows(straight)
+  }
 }
 
 // Moves a leaf's first few entries to a new leaf before it.
@@ -332,13 +403,28 @@ inline fn Tree.leaf(self, place: Place) -> edit Leaf<K, V> {
 
 // Puts all of a leaf's entries back in one list, in rising order.
 inline fn Tree.straighten(edit self, place: Place) {
+  claim if (old self).is_valid() and (old self).has(place) {
+    @is_restowed(old self)
+      and @is_straight(place)
+      and (place == @remembered or @has_gap_of(old self))
+  }
+
+  claim @front.entries.size == 0 or identical(@front, old @front)
+
   if place == @remembered { @close_gap() }
+  spec closed = self
   @twig(place.twig).unseal()
+  proof if (old self).is_valid() and (old self).has(place) { @restows(closed) }
   if place == @first() and @front.size() > 0 { @restore_front() }
 }
 
 inline fn Tree.close_gap(edit self) {
+  claim @ahead.entries.size == 0
+    and identical(self, Tree { ..old self, behind: @behind, ahead: @ahead })
+  claim if (old self).is_valid() { @is_restowed(old self) }
+
   if @ahead.size() > 0 { @restore_ahead() }
+  proof if (old self).is_valid() { @restows(old self) }
 }
 
 fn Tree.restore_ahead(edit self) {
@@ -346,7 +432,20 @@ fn Tree.restore_ahead(edit self) {
 }
 
 fn Tree.restore_front(edit self) {
+  claim @front.entries.size == 0 and @has_gap_of(old self)
+  claim if (old self).is_valid()
+      and old @front.entries.size > 0
+      and not (old self).links[@first_twig].twig.is_sealed() {
+    @is_restowed(old self) and not @links[@first_twig].twig.is_sealed()
+  }
+
   @twig(@first_twig).leaf(0) = replace(edit @front, Reversed.new()).into_leaf()
+  proof if (old self).is_valid()
+      and old @front.entries.size > 0
+      and not (old self).links[@first_twig].twig.is_sealed() {
+    @links[@first_twig].twig.edits_leaf((old self).links[@first_twig].twig, 0)
+    @restows(old self)
+  }
 }
 
 fn Tree.twig(self, id: TwigId) -> edit Twig<K, V> { @links[id].twig }
@@ -358,6 +457,11 @@ fn Tree.twig_ceiling(self, id: TwigId) -> K {
 }
 
 fn Tree.refresh_span(edit self) {
+  claim identical(self, Tree { ..old self, remembered_span: @remembered_span })
+  claim if @has(@remembered) {
+    @remembered_span == @links[@remembered.twig].twig.span_at(@remembered.at)
+  }
+
   @remembered_span = Span { floor: @floor_of(@remembered), ceiling: @ceiling_of(@remembered) }
 }
 
@@ -460,4 +564,54 @@ pub spec fn Tree.leaf_for(self, point: K?) -> View<K, V> { @leaf_at(@place_for(p
 
 pub spec fn Tree.are_neighbors(self, lower: Place, upper: Place) -> Bool {
   @has(lower) and @has(upper) and @leaf_at(lower).span.meets(@leaf_at(upper).span)
+}
+
+// It's valid, and has the same leaves in the same places as another tree.
+pub spec fn Tree.has_places_of(self, was: Tree<K, V>) -> Bool {
+  @is_valid()
+    and (every point: K? { @place_for(point) == was.place_for(point) })
+    and every place: Place {
+      @has(place) == was.has(place)
+        and if @has(place) { identical(@leaf_at(place), was.leaf_at(place)) }
+    }
+}
+
+// It remembers the same one too, so the two differ only in how their entries are stored.
+pub spec fn Tree.is_restowed(self, was: Tree<K, V>) -> Bool {
+  @has_places_of(was) and @remembered == was.remembered
+}
+
+// It differs from another tree only in that the leaf at a place has these entries.
+pub spec fn Tree.has_entries(
+  self,
+  was: Tree<K, V>,
+  changed: Place,
+  entries: [Entry<K, V>],
+) -> Bool {
+  @is_valid()
+    and @remembered == was.remembered
+    and @remembered_span == was.remembered_span
+    and (every point: K? { @place_for(point) == was.place_for(point) })
+    and every place: Place {
+      @has(place) == was.has(place)
+        and if @has(place) {
+          identical(
+            @leaf_at(place),
+            if place == changed {
+              was.leaf_at(place).with_entries(entries)
+            } else {
+              was.leaf_at(place)
+            },
+          )
+        }
+    }
+}
+
+pub spec fn Tree.has_gap_of(self, was: Tree<K, V>) -> Bool {
+  identical(@behind, was.behind) and identical(@ahead, was.ahead)
+}
+
+// All of a leaf's entries are in one list, which `open` lends.
+pub spec fn Tree.is_straight(self, place: Place) -> Bool {
+  @has(place) and not @links[place.twig].twig.is_sealed() and @reversed_at(place).size == 0
 }

@@ -327,6 +327,20 @@ pub spec fn Twig.has_spans_of(self, other: Twig<K, V>) -> Bool {
   @span == other.span and @boundaries == other.boundaries
 }
 
+// It differs from another twig only in the leaf at this position.
+pub spec fn Twig.is_edit_of(self, was: Twig<K, V>, at: Int) -> Bool {
+  identical(self, Twig { ..was, leaves: @leaves })
+    and @leaves.size == was.leaves.size
+    and every i, leaf in @leaves { i == at or identical(leaf, was.leaves[i]) }
+}
+
+pub proof fn Twig.edits_leaf(self, was: Twig<K, V>, at: Int) {
+  require was.is_open() and @is_edit_of(was, at)
+
+  claim @is_open() and @has_spans_of(was) and not @is_spent()
+  claim every i in 0..@count() { i == at or identical(@held(i), was.held(i)) }
+}
+
 // Returns the position of the leaf that reaches a point.
 pub spec fn Twig.at_for(self, point: K?) -> Size {
   @boundaries.find_where(boundary => point is some(key) and key <= boundary) else @boundaries.size

@@ -96,6 +96,92 @@ spec fn Tree.twig_for(self, point: K?) -> TwigId {
   if point is some(key) { @index.twig_for(key) else @last_twig } else { @last_twig }
 }
 
+// It differs from another tree only inside its twigs, and in what it remembers or has reversed.
+spec fn Tree.has_chain_of(self, was: Tree<K, V>) -> Bool {
+  @links.size == was.links.size
+    and identical(@index, was.index)
+    and @vacant == was.vacant
+    and @first_twig == was.first_twig
+    and @last_twig == was.last_twig
+    and every i, link in @links {
+      other = was.links[i]
+      link.previous == other.previous
+        and link.next == other.next
+        and link.twig.span == other.twig.span
+        and link.twig.is_spent() == other.twig.is_spent()
+    }
+}
+
+// Its twigs have the same boundaries too.
+spec fn Tree.has_spans_of(self, was: Tree<K, V>) -> Bool {
+  @has_chain_of(was) and every i, link in @links { link.twig.has_spans_of(was.links[i].twig) }
+}
+
+proof fn Tree.keeps_chain(self, was: Tree<K, V>) {
+  require was.is_chained() and @has_chain_of(was)
+
+  claim @is_chained()
+
+  prove every id: TwigId {
+    @is_live(id) == was.is_live(id) and @span_of(id) == was.span_of(id)
+  }
+}
+
+proof fn Tree.keeps_spans(self, was: Tree<K, V>) {
+  require was.is_chained() and @has_spans_of(was)
+
+  claim @is_chained()
+  claim every point: K? { @place_for(point) == was.place_for(point) }
+  claim every place: Place {
+    @has(place) == was.has(place) and @leaf_at(place).span == was.leaf_at(place).span
+  }
+
+  @keeps_chain(was)
+}
+
+// Its twigs are valid and have the same spans as another tree's, and it stores its remembered leaf
+// and its front properly.
+spec fn Tree.has_layout_of(self, was: Tree<K, V>) -> Bool {
+  was.is_valid()
+    and @has_spans_of(was)
+    and @has_valid_twigs()
+    and was.has(@remembered)
+    and not @links[@remembered.twig].twig.is_sealed()
+    and @remembered_span == @links[@remembered.twig].twig.span_at(@remembered.at)
+    and (@front.entries.size == 0
+      or (@first_place() != @remembered and @links[@first_twig].twig.held(0).size == 0))
+}
+
+spec fn Tree.entries_at(self, place: Place) -> [Entry<K, V>] {
+  if Int(place.twig) < @links.size {
+    @rising_at(place) + @reversed_at(place).reversed()
+  } else {
+    []
+  }
+}
+
+proof fn Tree.restows(self, was: Tree<K, V>) {
+  require @has_layout_of(was)
+  require every place: Place {
+    if was.has(place) { identical(@entries_at(place), was.entries_at(place)) }
+  }
+
+  claim @has_places_of(was)
+
+  @keeps_spans(was)
+}
+
+proof fn Tree.changes_entries(self, was: Tree<K, V>, changed: Place) {
+  require @has_layout_of(was) and @remembered == was.remembered
+  require every place: Place {
+    if was.has(place) and place != changed { identical(@entries_at(place), was.entries_at(place)) }
+  }
+
+  claim @has_entries(was, changed, @entries_at(changed))
+
+  @keeps_spans(was)
+}
+
 proof fn Tree.is_linked(self, id: TwigId) {
   require @is_chained() and @is_live(id)
 
