@@ -14,6 +14,21 @@ pub spec fn View.with_entries(self, entries: [Entry<K, V>]) -> View<K, V> {
   View { span: @span, entries }
 }
 
+// Returns the two leaves that this one makes, if it's cut after its first few entries.
+pub spec fn View.lower(self, count: Int) -> View<K, V> {
+  if not 1 <= count <= @entries.size { return self }
+  View { span: Span { ..@span, ceiling: @entries[count - 1].key }, entries: @entries[..count] }
+}
+
+pub spec fn View.upper(self, count: Int) -> View<K, V> {
+  if not 1 <= count <= @entries.size { return self }
+  View { span: Span { ..@span, floor: @entries[count - 1].key }, entries: @entries[count..] }
+}
+
+pub spec fn View.joined(self, next: View<K, V>) -> View<K, V> {
+  View { span: Span { ..@span, ceiling: next.span.ceiling }, entries: @entries + next.entries }
+}
+
 pub spec fn is_rising<K: Ordered, V>(entries: [Entry<K, V>]) -> Bool {
   every i in 0..entries.size {
     every j in 0..i { entries[j].key < entries[i].key }
@@ -48,4 +63,25 @@ pub proof fn value_in_both<K: Ordered, V>(first: [Entry<K, V>], second: [Entry<K
     value_in(first + second, key),
     if slot_of(first, key) < first.size { value_in(first, key) } else { value_in(second, key) },
   )
+}
+
+// Cutting a sound leaf makes two that are sound, and each key's value is in the one that covers it.
+pub proof fn View.cuts(self, count: Int) {
+  require @is_sound() and 1 <= count < @entries.size
+
+  spec lower = @lower(count)
+  spec upper = @upper(count)
+
+  claim @span.parts_at(@entries[count - 1].key) and lower.is_sound() and upper.is_sound()
+  claim every key: K {
+    identical(
+      value_in(@entries, key),
+      value_in(if key <= @entries[count - 1].key { lower.entries } else { upper.entries }, key),
+    )
+  } by {
+    value_in_both(lower.entries, upper.entries, key)
+  }
+
+  prove @span.covers(@entries[count].key)
+  prove identical(@entries, lower.entries + upper.entries)
 }

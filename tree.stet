@@ -337,12 +337,29 @@ pub fn Tree.remember(edit self, place: Place) {
 
 // Moves a leaf's first few entries to a new leaf before it.
 pub fn Tree.split(edit self, place: Place, count: Size) {
-  lower = @open(place).split_lower(count)
+  spec was = old self
+  spec leaf = was.leaf_at(place)
+
+  claim if was.is_valid() and was.has(place) and leaf.is_sound() and count < leaf.entries.size {
+    count >= 1
+      and @has_new_leaves(was, leaf.lower(count), leaf.upper(count))
+      and if place == was.remembered {
+        @remembered_span == leaf.upper(count).span
+      } else {
+        @remembered_span == was.remembered_span and @has_gap_of(was)
+      }
+  }
+
+  lower = @take_lower(place, count)
   ceiling = copy lower.entries[count - 1].key
-  @twig(place.twig).insert(place.at, lower, ceiling)
-  if @remembered.twig == place.twig and @remembered.at >= place.at { @remembered.at += 1 }
+  @insert_leaf(place, lower, ceiling)
+  proof if was.is_valid() and was.has(place) and leaf.is_sound() and count < leaf.entries.size {
+    leaf.cuts(count)
+    was.is_only_leaf(place)
+    prove @has_new_leaves(was, leaf.lower(count), leaf.upper(count))
+  }
+
   if @twig(place.twig).size() > @fanout { @split_grown_twig(place.twig) }
-  @refresh_span()
 }
 
 // Moves a leaf's first few entries to the end of the leaf before it.
@@ -465,10 +482,78 @@ fn Tree.refresh_span(edit self) {
   @remembered_span = Span { floor: @floor_of(@remembered), ceiling: @ceiling_of(@remembered) }
 }
 
+// Takes out a leaf's first few entries, and leaves its span as it is.
+fn Tree.take_lower(edit self, place: Place, count: Size) -> Leaf<K, V> {
+  spec was = old self
+  spec entries = was.leaf_at(place).entries
+
+  claim if was.is_valid() and was.has(place) {
+    1 <= count <= entries.size
+      and identical(result.entries, entries[..count])
+      and @has_entries(was, place, entries[count..])
+      and @is_straight(place)
+      and (place == @remembered or @has_gap_of(was))
+  }
+
+  @straighten(place)
+  spec straight = self
+  lower = @leaf(place).split_lower(count)
+  proof if was.is_valid() and was.has(place) { @edits_leaf(straight, place) }
+  lower
+}
+
+// Adds a leaf before a straightened one, and gives it that one's keys up to a ceiling.
+fn Tree.insert_leaf(edit self, place: Place, take lower: Leaf<K, V>, take ceiling: K) {
+  spec was = old self
+  spec leaf = was.leaf_at(place)
+  spec first = View<K, V> {
+    span: Span { ..leaf.span, ceiling: old ceiling },
+    entries: (old lower).entries,
+  }
+
+  spec second = View<K, V> { span: Span { ..leaf.span, floor: old ceiling }, entries: leaf.entries }
+
+  claim if was.is_valid() and was.is_straight(place) and leaf.span.parts_at(ceiling) {
+    @has_new_leaves(was, first, second)
+      and @has_gap_of(was)
+      and @is_open(place.twig)
+      and @remembered_span
+        == if place == was.remembered { second.span } else { was.remembered_span }
+  }
+
+  @twig(place.twig).insert(place.at, lower, ceiling)
+  if @remembered.twig == place.twig and @remembered.at >= place.at { @remembered.at += 1 }
+  @refresh_span()
+  proof if was.is_valid() and was.is_straight(place) and leaf.span.parts_at(old ceiling) {
+    @links[place.twig].twig.spans_within(0)
+    @keeps_chain(was)
+    prove @is_valid()
+    next = Place { ..place, at: place.at + 1 }
+    prove identical(@leaf_at(place), first) and identical(@leaf_at(next), second)
+    prove every it: Place {
+      if was.has(it) and it != place {
+        @has(shifted(it, place, 1)) and identical(@leaf_at(shifted(it, place, 1)), was.leaf_at(it))
+      }
+    }
+
+    @is_only_leaf(place)
+    @is_only_leaf(next)
+    prove every point: K? {
+      leaf.span.reaches(point) or identical(@leaf_for(point), was.leaf_for(point))
+    } by {
+      @is_only_leaf(shifted(was.place_for(point), place, 1))
+    }
+
+    prove place == was.remembered or @remembered == shifted(was.remembered, place, 1)
+  }
+}
+
 // The trend's twig should be mostly the leaves just behind it, where recent keys are. So if it has
 // many leaves ahead of the trend, it sheds those, and otherwise its older half. Stragglers may
 // still reach that, but seldom the twig before it, which is sealed.
 fn Tree.split_grown_twig(edit self, id: TwigId) {
+  claim if (old self).is_valid() and (old self).is_open(id) { @is_regrouped(old self) }
+
   size = @twig(id).size()
   if id != @remembered.twig {
     _ = @split_twig(id, size / 2)
@@ -476,18 +561,70 @@ fn Tree.split_grown_twig(edit self, id: TwigId) {
     _ = @split_twig(id, @remembered.at + 1)
   } else {
     older = @split_twig(id, size / 2)
-    if @links[older].previous is some(oldest) { @twig(oldest).seal() }
+    proof if (old self).is_valid() and (old self).is_open(id) { @is_linked(older) }
+    @seal_before(older)
+  }
+}
+
+fn Tree.seal_before(edit self, id: TwigId) {
+  spec was = old self
+  spec is_behind =
+    was.is_valid() and was.is_live(id) and was.links[id].previous != was.remembered.twig
+
+  claim if is_behind { @is_regrouped(was) }
+
+  if @links[id].previous is some(previous) { @twig(previous).seal() }
+  proof if is_behind {
+    was.is_linked(id)
+    @restows(was)
   }
 }
 
 // Moves a twig's first few leaves to a new twig before it, and returns that.
 fn Tree.split_twig(edit self, id: TwigId, count: Size) -> TwigId {
+  spec was = old self
+  spec is_ready = was.is_valid() and was.is_open(id) and count >= 1
+
+  claim if is_ready {
+    @is_regrouped(was)
+      and @is_live(result)
+      and @links[result].next == id
+      and (was.remembered.twig != id or @remembered.twig == id or @remembered.twig == result)
+  }
+
   lower = @store(@twig(id).split_lower(count))
   @connect(@links[id].previous, lower)
   @connect(lower, id)
+  proof if is_ready and @span_of(lower).ceiling is some(ceiling) {
+    was.is_linked(id)
+    prove not was.is_live(lower)
+    was.is_unlisted(id, ceiling)
+  }
+
   @index.add(@twig_ceiling(lower), lower)
   if @remembered.twig == id {
     if @remembered.at < count { @remembered.twig = lower } else { @remembered.at -= count }
+  }
+
+  proof if is_ready {
+    was.is_linked(id)
+    prove not was.is_live(lower) and @has_sound_vacancies()
+    prove @links[lower].twig.is_open() and @links[id].twig.is_open()
+    @links[lower].twig.spans_within(0)
+    @links[id].twig.spans_within(0)
+    @splits_chain(was, id, lower)
+    prove @is_laid_out()
+    prove every it: Place {
+      if was.has(it) {
+        @has(after_split(it, id, lower, count))
+          and identical(@leaf_at(after_split(it, id, lower, count)), was.leaf_at(it))
+      }
+    }
+
+    prove @remembered == after_split(was.remembered, id, lower, count)
+    prove every point: K? { identical(@leaf_for(point), was.leaf_for(point)) } by {
+      @is_only_leaf(after_split(was.place_for(point), id, lower, count))
+    }
   }
 
   lower
@@ -510,6 +647,20 @@ fn Tree.join_next_twig(edit self, id: TwigId) -> TwigId {
 }
 
 fn Tree.store(edit self, take twig: Twig<K, V>) -> TwigId {
+  spec was = old self
+
+  claim identical(self, Tree { ..was, links: @links, vacant: @vacant })
+  claim Int(result) < @links.size and identical(@links[result], Link { twig })
+  claim every i, link in was.links {
+    i < @links.size and (i == Int(result) or identical(@links[i], link))
+  }
+
+  claim if was.vacant.size == 0 {
+    Int(result) == was.links.size and @links.size == was.links.size + 1 and @vacant.size == 0
+  } else {
+    @links.size == was.links.size and was.vacant == @vacant + [result]
+  }
+
   if @vacant.pop() is some(id) {
     @links[id] = Link { twig }
     return id
@@ -614,4 +765,43 @@ pub spec fn Tree.has_gap_of(self, was: Tree<K, V>) -> Bool {
 // All of a leaf's entries are in one list, which `open` lends.
 pub spec fn Tree.is_straight(self, place: Place) -> Bool {
   @has(place) and not @links[place.twig].twig.is_sealed() and @reversed_at(place).size == 0
+}
+
+// It differs from another tree only in that it has these leaves, in place of any that had their
+// keys.
+pub spec fn Tree.has_new_leaves(
+  self,
+  was: Tree<K, V>,
+  lower: View<K, V>,
+  upper: View<K, V>,
+) -> Bool {
+  @is_valid() and every point: K? {
+    identical(
+      @leaf_for(point),
+      if lower.span.reaches(point) {
+        lower
+      } else if upper.span.reaches(point) {
+        upper
+      } else {
+        was.leaf_for(point)
+      },
+    )
+  }
+}
+
+// It differs from another tree only in the leaf that `open` lends.
+pub spec fn Tree.is_edit_of(self, was: Tree<K, V>, place: Place) -> Bool {
+  if place == was.remembered { return identical(self, Tree { ..was, behind: @behind }) }
+  identical(self, Tree { ..was, links: @links })
+    and @links.size == was.links.size
+    and every i, link in @links {
+      other = was.links[i]
+      link.previous == other.previous
+        and link.next == other.next
+        and if i == Int(place.twig) {
+          link.twig.is_edit_of(other.twig, place.at)
+        } else {
+          identical(link.twig, other.twig)
+        }
+    }
 }

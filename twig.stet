@@ -221,6 +221,8 @@ pub fn Twig.split_lower(edit self, count: Size) -> Twig<K, V> {
       and @span.ceiling == was.span.ceiling
       and result.span.ceiling == @span.floor
       and @span.floor is not none
+      and @span.is_proper()
+      and result.span.is_proper()
       and (every i in 0..count { identical(result.view(i), was.view(i)) })
       and every i in 0..@count() { identical(@view(i), was.view(count + i)) }
   }

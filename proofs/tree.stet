@@ -40,9 +40,13 @@ spec fn Tree.is_chained(self) -> Bool {
     and (every ceiling: K {
       if @index.listed(ceiling) is some(id) { @is_live(id) and @span_of(id).ceiling == ceiling }
     })
-    and every i, id in @vacant {
-      Int(id) < @links.size and not @is_live(id) and every j in 0..i { @vacant[j] != id }
-    }
+    and @has_sound_vacancies()
+}
+
+spec fn Tree.has_sound_vacancies(self) -> Bool {
+  every i, id in @vacant {
+    Int(id) < @links.size and not @is_live(id) and every j in 0..i { @vacant[j] != id }
+  }
 }
 
 spec fn Tree.leads_on(self, id: TwigId) -> Bool {
@@ -182,6 +186,19 @@ proof fn Tree.changes_entries(self, was: Tree<K, V>, changed: Place) {
   @keeps_spans(was)
 }
 
+pub proof fn Tree.edits_leaf(self, was: Tree<K, V>, place: Place) {
+  require was.is_valid() and was.is_straight(place) and @is_edit_of(was, place)
+
+  claim @has_entries(was, place, @leaf_at(place).entries) and @is_straight(place)
+  claim place == @remembered or @has_gap_of(was)
+
+  if place != @remembered {
+    @links[place.twig].twig.edits_leaf(was.links[place.twig].twig, place.at)
+  }
+
+  @changes_entries(was, place)
+}
+
 proof fn Tree.is_linked(self, id: TwigId) {
   require @is_chained() and @is_live(id)
 
@@ -292,5 +309,95 @@ pub proof fn Tree.get_finds(self, key: K) {
     prove place.twig == (@index.twig_for(key) else @last_twig)
     @links[place.twig].twig.get_finds(place.at, key)
     prove @links[place.twig].twig.find(key) == place.at
+  }
+}
+
+spec fn Tree.is_open(self, id: TwigId) -> Bool { @is_live(id) and not @links[id].twig.is_sealed() }
+
+// It differs from another tree only in which twigs hold its leaves.
+spec fn Tree.is_regrouped(self, was: Tree<K, V>) -> Bool {
+  @is_valid()
+    and @remembered_span == was.remembered_span
+    and @has_gap_of(was)
+    and identical(@front, was.front)
+    and every point: K? { identical(@leaf_for(point), was.leaf_for(point)) }
+}
+
+// Returns where a leaf is, once those after another in its twig have moved along.
+spec fn shifted(place: Place, after: Place, by: Int) -> Place {
+  if place.twig == after.twig and place.at > after.at and Size.of(place.at + by) is some(at) {
+    Place { ..place, at }
+  } else {
+    place
+  }
+}
+
+// Returns where a leaf is, once the first few of a twig's have moved to a lower one.
+spec fn after_split(place: Place, id: TwigId, lower: TwigId, count: Size) -> Place {
+  if place.twig != id { return place }
+  if place.at < count {
+    Place { ..place, twig: lower }
+  } else {
+    Place { ..place, at: place.at - count }
+  }
+}
+
+proof fn Tree.splits_chain(self, was: Tree<K, V>, id: TwigId, lower: TwigId) {
+  require was.is_chained()
+    and was.is_live(id)
+    and not was.is_live(lower)
+    and @is_live(id)
+    and @is_live(lower)
+  require @span_of(lower).floor == was.span_of(id).floor
+    and @span_of(id).ceiling == was.span_of(id).ceiling
+  require @span_of(lower).meets(@span_of(id))
+    and @span_of(lower).is_proper()
+    and @span_of(id).is_proper()
+  require @links[lower].previous == was.links[id].previous and @links[lower].next == id
+  require @links[id].previous == lower and @links[id].next == was.links[id].next
+  require @first_twig == (if id == was.first_twig { lower } else { was.first_twig })
+    and @last_twig == was.last_twig
+  require every other: TwigId {
+    if other != id and other != lower {
+      @is_live(other) == was.is_live(other)
+        and if @is_live(other) {
+          @span_of(other) == was.span_of(other)
+            and @links[other].previous == was.links[other].previous
+            and @links[other].next
+              == if was.links[id].previous == other { some(lower) } else { was.links[other].next }
+        }
+    }
+  }
+
+  require @span_of(lower).ceiling is some(ceiling) and @index.is_changed(was.index, ceiling, lower)
+  require @has_sound_vacancies()
+
+  claim @is_chained()
+
+  was.is_linked(id)
+  prove every other: TwigId {
+    if @is_live(other) { @leads_on(other) and @leads_back(other) }
+  } by {
+    if other != lower {
+      was.is_linked(other)
+      was.twigs_are_apart(id, other)
+    }
+  }
+
+  prove every other: TwigId {
+    if was.is_live(other) and other != id {
+      was.span_of(id).is_before(was.span_of(other)) or was.span_of(other).is_before(was.span_of(id))
+    }
+  }
+}
+
+proof fn Tree.is_unlisted(self, id: TwigId, key: K) {
+  require @is_chained() and @is_live(id) and @span_of(id).parts_at(key)
+
+  claim @index.is_valid() and @index.listed(key) is none
+
+  if @index.listed(key) is some(other) {
+    @is_linked(other)
+    @twigs_are_apart(id, other)
   }
 }
