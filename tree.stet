@@ -256,7 +256,7 @@ pub fn Tree.last(self) -> Place {
 pub inline fn Tree.previous(self, place: Place) -> Place? {
   claim if @is_valid() and @has(place) {
     if result is some(previous) {
-      @are_neighbors(previous, place)
+      @are_neighbors(previous, place) and previous == @before(place) and @after(previous) == place
     } else {
       @leaf_at(place).span.floor is none
     }
@@ -270,7 +270,7 @@ pub inline fn Tree.previous(self, place: Place) -> Place? {
 pub inline fn Tree.next(self, place: Place) -> Place? {
   claim if @is_valid() and @has(place) {
     if result is some(next) {
-      @are_neighbors(place, next)
+      @are_neighbors(place, next) and next == @after(place) and @before(next) == place
     } else {
       @leaf_at(place).span.ceiling is none
     }
@@ -364,17 +364,33 @@ pub fn Tree.split(edit self, place: Place, count: Size) {
 
 // Moves a leaf's first few entries to the end of the leaf before it.
 pub fn Tree.pass_back(edit self, place: Place, count: Size) {
-  previous = @previous(place) else panic("the first leaf has nowhere to pass entries")
-  moved = @open(place).split_lower(count)
-  ceiling = copy moved.entries[count - 1].key
-  @open(previous).append(moved)
-  if previous.twig != place.twig {
-    @index.raise(@twig_ceiling(previous.twig), ceiling)
-    @twig(place.twig).set_floor(ceiling)
+  spec was = old self
+  spec leaf = was.leaf_at(place)
+  spec is_ready =
+    was.is_valid() and place == was.remembered and leaf.is_sound() and count < leaf.entries.size
+
+  claim if is_ready {
+    count >= 1
+      and was.are_neighbors(was.before(place), place)
+      and @remembered_span == leaf.upper(count).span
+      and @has_new_leaves(
+        was,
+        was.leaf_at(was.before(place)).joined(leaf.lower(count)),
+        leaf.upper(count),
+      )
   }
 
-  @twig(previous.twig).set_ceiling_of(previous.at, ceiling)
-  @refresh_span()
+  previous = @previous(place) else panic("the first leaf has nowhere to pass entries")
+  moved = @take_lower(place, count)
+  ceiling = copy moved.entries[count - 1].key
+  @extend(previous, moved)
+  proof if is_ready {
+    leaf.cuts(count)
+    was.is_only_leaf(place)
+    was.is_only_leaf(previous)
+  }
+
+  @move_boundary(previous, place, ceiling)
 }
 
 // Merges a leaf with the one after it. If either was remembered, the result is.
@@ -500,6 +516,83 @@ fn Tree.take_lower(edit self, place: Place, count: Size) -> Leaf<K, V> {
   lower = @leaf(place).split_lower(count)
   proof if was.is_valid() and was.has(place) { @edits_leaf(straight, place) }
   lower
+}
+
+// Adds entries to the end of a leaf, and leaves its span as it is.
+fn Tree.extend(edit self, place: Place, take more: Leaf<K, V>) {
+  spec was = old self
+
+  claim if was.is_valid() and was.has(place) {
+    @has_entries(was, place, was.leaf_at(place).entries + more.entries)
+  }
+
+  @straighten(place)
+  spec straight = self
+  @leaf(place).append(more)
+  proof if was.is_valid() and was.has(place) { @edits_leaf(straight, place) }
+}
+
+// Gives a leaf the keys of the next one up to a ceiling.
+fn Tree.move_boundary(edit self, lower: Place, upper: Place, ceiling: K) {
+  spec was = old self
+  spec first = View<K, V> {
+    ..was.leaf_at(lower),
+    span: Span { ..was.leaf_at(lower).span, ceiling },
+  }
+
+  spec second = View<K, V> {
+    ..was.leaf_at(upper),
+    span: Span { ..was.leaf_at(upper).span, floor: ceiling },
+  }
+
+  spec is_ready = was.is_valid()
+    and was.are_neighbors(lower, upper)
+    and upper == was.remembered
+    and lower == was.before(upper)
+    and was.leaf_at(upper).span.parts_at(ceiling)
+
+  claim if is_ready {
+    @has_new_leaves(was, first, second) and @remembered_span == second.span
+  }
+
+  if lower.twig != upper.twig {
+    proof if is_ready { was.can_raise(lower.twig, upper.twig, ceiling) }
+    @index.raise(@twig_ceiling(lower.twig), ceiling)
+    @twig(upper.twig).set_floor(ceiling)
+  }
+
+  @twig(lower.twig).set_ceiling_of(lower.at, ceiling)
+  @refresh_span()
+  proof if is_ready {
+    was.is_linked(upper.twig)
+    prove @links[lower.twig].twig.is_valid() and @links[upper.twig].twig.is_valid()
+    @links[lower.twig].twig.spans_within(0)
+    @links[upper.twig].twig.spans_within(0)
+    if lower.twig == upper.twig {
+      @keeps_chain(was)
+    } else {
+      @raises_chain(was, lower.twig, upper.twig, ceiling)
+    }
+
+    prove @is_valid()
+    prove identical(@leaf_at(lower), first) and identical(@leaf_at(upper), second)
+    prove every it: Place {
+      if was.has(it) and it != lower and it != upper {
+        @has(it) and identical(@leaf_at(it), was.leaf_at(it))
+      }
+    }
+
+    @is_only_leaf(lower)
+    @is_only_leaf(upper)
+    was.is_only_leaf(lower)
+    prove every point: K? {
+      first.span.reaches(point)
+        or second.span.reaches(point)
+        or identical(@leaf_for(point), was.leaf_for(point))
+    } by {
+      @is_only_leaf(was.place_for(point))
+    }
+  }
 }
 
 // Adds a leaf before a straightened one, and gives it that one's keys up to a ceiling.
@@ -712,6 +805,20 @@ pub spec fn Tree.place_for(self, point: K?) -> Place {
 }
 
 pub spec fn Tree.leaf_for(self, point: K?) -> View<K, V> { @leaf_at(@place_for(point)) }
+
+// These return the place of a leaf's neighbor, or its own if it has none on that side.
+pub spec fn Tree.before(self, place: Place) -> Place {
+  if place.at > 0 { return Place { ..place, at: place.at - 1 } }
+  id = @links.get(Int(place.twig))?.previous else return place
+  Place { twig: id, at: Size.of((@links.get(Int(id))?.twig.count() else 1) - 1) else 0 }
+}
+
+pub spec fn Tree.after(self, place: Place) -> Place {
+  if Int(place.twig) >= @links.size { return place }
+  if place.at + 1 < @links[place.twig].twig.count() { return Place { ..place, at: place.at + 1 } }
+  id = @links[place.twig].next else return place
+  Place { twig: id, at: 0 }
+}
 
 pub spec fn Tree.are_neighbors(self, lower: Place, upper: Place) -> Bool {
   @has(lower) and @has(upper) and @leaf_at(lower).span.meets(@leaf_at(upper).span)

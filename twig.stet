@@ -164,6 +164,34 @@ pub fn Twig.set_floor(edit self, floor: K) {
 }
 
 pub fn Twig.set_ceiling_of(edit self, at: Size, ceiling: K) {
+  spec was = old self
+  spec is_last = at == was.count() - 1
+
+  claim if was.is_valid()
+      and at < was.count()
+      and if is_last {
+        was.span.ceiling is some(high) and high < ceiling
+      } else {
+        was.span_at(at + 1).parts_at(ceiling)
+      } {
+    @is_valid()
+      and @count() == was.count()
+      and @is_sealed() == was.is_sealed()
+      and @span == (if is_last { Span { ..was.span, ceiling } } else { was.span })
+      and every i in 0..@count() {
+        span = was.span_at(i)
+        identical(@held(i), was.held(i))
+          and @span_at(i)
+            == if i == at {
+              Span { ..span, ceiling }
+            } else if i == at + 1 {
+              Span { ..span, floor: ceiling }
+            } else {
+              span
+            }
+      }
+  }
+
   if at < @boundaries.size { @boundaries[at] = ceiling } else { @span.ceiling = ceiling }
 }
 

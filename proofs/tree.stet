@@ -401,3 +401,65 @@ proof fn Tree.is_unlisted(self, id: TwigId, key: K) {
     @twigs_are_apart(id, other)
   }
 }
+
+proof fn Tree.can_raise(self, lower: TwigId, upper: TwigId, higher: K) {
+  require @is_chained() and @is_live(upper) and @links[upper].previous == lower
+  require @span_of(upper).parts_at(higher)
+
+  claim @span_of(lower).ceiling is some(ceiling) and @index.can_raise(ceiling, higher)
+
+  @is_linked(upper)
+  prove every key: K {
+    if @span_of(upper).parts_at(key) { @index.listed(key) is none }
+  } by {
+    @is_unlisted(upper, key)
+  }
+}
+
+proof fn Tree.raises_chain(self, was: Tree<K, V>, lower: TwigId, upper: TwigId, higher: K) {
+  require was.is_chained() and was.is_live(upper) and was.links[upper].previous == lower
+  require was.span_of(upper).parts_at(higher)
+  require was.span_of(lower).ceiling is some(ceiling)
+    and @index.is_raised(was.index, ceiling, higher)
+  require @links.size == was.links.size
+    and @vacant == was.vacant
+    and @first_twig == was.first_twig
+    and @last_twig == was.last_twig
+  require every id: TwigId {
+    span = was.span_of(id)
+    @is_live(id) == was.is_live(id)
+      and if @is_live(id) {
+        @links[id].previous == was.links[id].previous
+          and @links[id].next == was.links[id].next
+          and @span_of(id)
+            == if id == lower {
+              Span { ..span, ceiling: higher }
+            } else if id == upper {
+              Span { ..span, floor: higher }
+            } else {
+              span
+            }
+      }
+  }
+
+  claim @is_chained()
+
+  was.is_linked(upper)
+  was.is_linked(lower)
+  was.is_unlisted(upper, higher)
+  prove every id: TwigId {
+    if was.is_live(id) and id != lower and id != upper {
+      was.span_of(id).is_before(was.span_of(lower)) or was.span_of(upper).is_before(was.span_of(id))
+    }
+  } by {
+    was.is_linked(id)
+    was.twigs_are_apart(id, lower)
+    was.twigs_are_apart(id, upper)
+  }
+
+  prove every id: TwigId {
+    if @is_live(id) { @leads_on(id) and @leads_back(id) }
+  } by {
+    was.is_linked(id)
+  }
+}
