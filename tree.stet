@@ -395,27 +395,28 @@ pub fn Tree.pass_back(edit self, place: Place, count: Size) {
 
 // Merges a leaf with the one after it. If either was remembered, the result is.
 pub fn Tree.merge_into_next(edit self, place: Place) {
+  spec was = old self
+  spec next = was.after(place)
+  spec is_ready = was.is_valid() and was.are_neighbors(place, next)
+
+  claim if is_ready { @has_merged(was, place, next) }
+
   @straighten(place)
-  var id = place.twig
-  if place.at == @twig(id).size() - 1 { id = @join_next_twig(id) }
-  (lower, upper) = (Place { twig: id, at: place.at }, Place { twig: id, at: place.at + 1 })
-  if @remembered == lower { @remember(upper) }
-
-  @straighten(upper)
-  var merged = @twig(id).remove(lower.at)
-  if @remembered.twig == id and @remembered.at > lower.at { @remembered.at -= 1 }
-  merged.append(replace(edit @leaf(lower), Leaf.new()))
-  @leaf(lower) = merged
-
-  if @links[id].next is some(next) and @should_join(id, next) {
-    _ = @join_next_twig(id)
-  } else if @links[id].previous is some(previous) and @should_join(previous, id) {
-    _ = @join_next_twig(previous)
-  } else if @twig(id).size() > @fanout {
-    _ = @split_twig(id, @twig(id).size() / 2)
+  proof if is_ready { was.has_one_next(place, next, self) }
+  lower = @gather_with_next(place)
+  proof if is_ready {
+    was.is_only_leaf(place)
+    was.is_only_leaf(next)
+    was.is_only_leaf(was.remembered)
+    @is_only_leaf(lower)
+    @is_only_leaf(@after(lower))
+    @is_only_leaf(@remembered)
+    prove (@remembered == lower) == (was.remembered == place)
+    prove (@remembered == @after(lower)) == (was.remembered == next)
   }
 
-  @refresh_span()
+  @merge_in_twig(lower)
+  @regroup(lower.twig)
 }
 
 // A leaf's entries are its rising part, followed by its reversed part.
@@ -641,6 +642,112 @@ fn Tree.insert_leaf(edit self, place: Place, take lower: Leaf<K, V>, take ceilin
   }
 }
 
+// Puts a straightened leaf in the same twig as the one after it, and returns its place there.
+fn Tree.gather_with_next(edit self, place: Place) -> Place {
+  spec was = old self
+  spec is_ready =
+    was.is_valid() and was.is_straight(place) and was.are_neighbors(place, was.after(place))
+
+  claim if is_ready {
+    @is_regrouped(was)
+      and @is_straight(result)
+      and result.at + 1 < @links[result.twig].twig.count()
+      and identical(@leaf_at(result), was.leaf_at(place))
+      and identical(@leaf_at(@after(result)), was.leaf_at(was.after(place)))
+  }
+
+  if place.at < @twig(place.twig).size() - 1 { return place }
+  joined = Place { ..place, twig: @join_next_twig(place.twig) }
+  proof if is_ready {
+    was.is_linked(place.twig)
+    prove joined == was.after_join(place, place.twig)
+    next = was.after_join(was.after(place), place.twig)
+    prove @has(next) and next.twig == joined.twig and next.at == joined.at + 1
+    was.is_only_leaf(place)
+    was.is_only_leaf(was.remembered)
+    @is_only_leaf(joined)
+  }
+
+  joined
+}
+
+// Merges a straightened leaf with the one after it, which is in the same twig.
+fn Tree.merge_in_twig(edit self, lower: Place) {
+  spec was = old self
+  spec next = was.after(lower)
+  spec is_ready =
+    was.is_valid() and was.is_straight(lower) and lower.at + 1 < was.links[lower.twig].twig.count()
+
+  claim if is_ready { @has_merged(was, lower, next) and @is_open(lower.twig) }
+
+  upper = Place { ..lower, at: lower.at + 1 }
+  if @remembered == lower { @remember(upper) }
+  @straighten(upper)
+  prove if is_ready {
+    @has_places_of(was) and @is_straight(lower) and @is_straight(upper) and @remembered != lower
+  }
+
+  @absorb_leaf(lower)
+}
+
+fn Tree.absorb_leaf(edit self, lower: Place) {
+  spec was = old self
+  spec upper = was.after(lower)
+  spec joined = was.leaf_at(lower).joined(was.leaf_at(upper))
+  spec is_ready = was.is_valid()
+    and was.is_straight(lower)
+    and was.is_straight(upper)
+    and upper.twig == lower.twig
+    and upper.at == lower.at + 1
+    and was.remembered != lower
+
+  claim if is_ready { @has_merged(was, lower, upper) and @is_open(lower.twig) }
+
+  var merged = @twig(lower.twig).remove(lower.at)
+  spec shorter = @links[lower.twig].twig
+  if @remembered.twig == lower.twig and @remembered.at > lower.at { @remembered.at -= 1 }
+  merged.append(replace(edit @leaf(lower), Leaf.new()))
+  @leaf(lower) = merged
+  @refresh_span()
+  proof if is_ready {
+    @links[lower.twig].twig.edits_leaf(shorter, lower.at)
+    @keeps_chain(was)
+    prove @is_valid()
+    prove identical(@leaf_at(lower), joined)
+    prove every it: Place {
+      if was.has(it) and it != lower and it != upper {
+        @has(shifted(it, lower, -1))
+          and identical(@leaf_at(shifted(it, lower, -1)), was.leaf_at(it))
+      }
+    }
+
+    @is_only_leaf(lower)
+    was.is_only_leaf(lower)
+    was.is_only_leaf(upper)
+    prove every point: K? {
+      joined.span.reaches(point) or identical(@leaf_for(point), was.leaf_for(point))
+    } by {
+      @is_only_leaf(shifted(was.place_for(point), lower, -1))
+    }
+
+    prove @remembered == shifted(was.remembered, lower, -1)
+  }
+}
+
+// After a merge, joins a twig with a neighbor if both are small, or splits it if it's too large.
+fn Tree.regroup(edit self, id: TwigId) {
+  claim if (old self).is_valid() and (old self).is_open(id) { @is_regrouped(old self) }
+
+  proof if @is_valid() and @is_open(id) { @is_linked(id) }
+  if @links[id].next is some(next) and @should_join(id, next) {
+    _ = @join_next_twig(id)
+  } else if @links[id].previous is some(previous) and @should_join(previous, id) {
+    _ = @join_next_twig(previous)
+  } else if @twig(id).size() > @fanout {
+    _ = @split_twig(id, @twig(id).size() / 2)
+  }
+}
+
 // The trend's twig should be mostly the leaves just behind it, where recent keys are. So if it has
 // many leaves ahead of the trend, it sheds those, and otherwise its older half. Stragglers may
 // still reach that, but seldom the twig before it, which is sealed.
@@ -729,13 +836,49 @@ fn Tree.should_join(self, lower: TwigId, upper: TwigId) -> Bool {
 
 // Moves all of a twig's leaves to the twig after it, and returns that.
 fn Tree.join_next_twig(edit self, id: TwigId) -> TwigId {
+  spec was = old self
+  spec is_ready = was.is_valid() and was.is_live(id)
+
+  claim if is_ready {
+    was.links[id].next == result and @is_regrouped(was) and @is_open(result) and every it: Place {
+      if was.has(it) {
+        @has(was.after_join(it, id))
+          and identical(@leaf_at(was.after_join(it, id)), was.leaf_at(it))
+      }
+    }
+  }
+
   next = @links[id].next else panic("the last twig has nothing to join")
+  proof if is_ready {
+    was.is_linked(id)
+    was.is_linked(next)
+  }
+
   if @remembered.twig == next { @remembered.at += @twig(id).size() }
   if @remembered.twig == id { @remembered.twig = next }
   @index.remove(@twig_ceiling(id))
   @links.edit_two(Int(id), Int(next), (lower, upper) => upper.twig.absorb(edit lower.twig))
   @connect(@links[id].previous, next)
   @vacant.push(id)
+  proof if is_ready {
+    prove @links[next].twig.is_open() and @links[id].twig.is_spent()
+    @links[next].twig.spans_within(0)
+    prove @has_sound_vacancies()
+    @joins_chain(was, id, next)
+    prove @is_laid_out()
+    prove every it: Place {
+      if was.has(it) {
+        @has(was.after_join(it, id))
+          and identical(@leaf_at(was.after_join(it, id)), was.leaf_at(it))
+      }
+    }
+
+    prove @remembered == was.after_join(was.remembered, id)
+    prove every point: K? { identical(@leaf_for(point), was.leaf_for(point)) } by {
+      @is_only_leaf(was.after_join(was.place_for(point), id))
+    }
+  }
+
   next
 }
 
@@ -894,6 +1037,18 @@ pub spec fn Tree.has_new_leaves(
       },
     )
   }
+}
+
+// It differs from another tree only in that two neighbors are one leaf, which is remembered if
+// either was.
+pub spec fn Tree.has_merged(self, was: Tree<K, V>, lower: Place, upper: Place) -> Bool {
+  joined = was.leaf_at(lower).joined(was.leaf_at(upper))
+  @has_new_leaves(was, joined, joined)
+    and if was.remembered == lower or was.remembered == upper {
+      @remembered_span == joined.span
+    } else {
+      @remembered_span == was.remembered_span and @has_gap_of(was)
+    }
 }
 
 // It differs from another tree only in the leaf that `open` lends.

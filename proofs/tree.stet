@@ -463,3 +463,72 @@ proof fn Tree.raises_chain(self, was: Tree<K, V>, lower: TwigId, upper: TwigId, 
     was.is_linked(id)
   }
 }
+
+// Returns where a leaf is, once a twig's leaves have moved to the start of the next.
+spec fn Tree.after_join(self, place: Place, id: TwigId) -> Place {
+  link = @links.get(Int(id)) else return place
+  next = link.next else return place
+  if place.twig == id { return Place { ..place, twig: next } }
+  if place.twig == next and Size.of(place.at + link.twig.count()) is some(at) {
+    Place { ..place, at }
+  } else {
+    place
+  }
+}
+
+proof fn Tree.has_one_next(self, place: Place, next: Place, restowed: Tree<K, V>) {
+  require @is_valid() and restowed.has_places_of(self) and @are_neighbors(place, next)
+
+  claim restowed.after(place) == next
+
+  restowed.is_linked(place.twig)
+  prove restowed.are_neighbors(place, restowed.after(place))
+  restowed.leaves_are_apart(next, restowed.after(place))
+  restowed.is_only_leaf(next)
+  restowed.is_only_leaf(restowed.after(place))
+}
+
+proof fn Tree.joins_chain(self, was: Tree<K, V>, id: TwigId, next: TwigId) {
+  require was.is_chained() and was.is_live(id) and was.links[id].next == next
+  require not @is_live(id) and @is_live(next) and was.is_live(next)
+  require @span_of(next) == Span { ..was.span_of(next), floor: was.span_of(id).floor }
+  require @links[next].previous == was.links[id].previous
+    and @links[next].next == was.links[next].next
+  require @first_twig == (if id == was.first_twig { next } else { was.first_twig })
+    and @last_twig == was.last_twig
+  require every other: TwigId {
+    if other != id and other != next {
+      @is_live(other) == was.is_live(other)
+        and if @is_live(other) {
+          @span_of(other) == was.span_of(other)
+            and @links[other].previous == was.links[other].previous
+            and @links[other].next
+              == if was.links[id].previous == other { some(next) } else { was.links[other].next }
+        }
+    }
+  }
+
+  require was.span_of(id).ceiling is some(ceiling) and @index.is_changed(was.index, ceiling, none)
+  require @has_sound_vacancies()
+
+  claim @is_chained()
+
+  was.is_linked(id)
+  was.is_linked(next)
+  prove every other: TwigId {
+    if was.is_live(other) and other != id and other != next {
+      was.span_of(other).is_before(was.span_of(id))
+        or was.span_of(next).is_before(was.span_of(other))
+    }
+  } by {
+    was.is_linked(other)
+    was.twigs_are_apart(other, id)
+    was.twigs_are_apart(other, next)
+  }
+
+  prove every other: TwigId {
+    if @is_live(other) { @leads_on(other) and @leads_back(other) }
+  } by {
+    was.is_linked(other)
+  }
+}
