@@ -29,6 +29,26 @@ pub spec fn View.joined(self, next: View<K, V>) -> View<K, V> {
   View { span: Span { ..@span, ceiling: next.span.ceiling }, entries: @entries + next.entries }
 }
 
+pub spec fn View.with_entry(self, slot: Int, entry: Entry<K, V>) -> View<K, V> {
+  if not 0 <= slot <= @entries.size { return self }
+  @with_entries(@entries[..slot] + [entry] + @entries[slot..])
+}
+
+// It isn't overfull, and isn't empty unless it's the only leaf.
+pub spec fn View.is_tidy(self, capacity: Int) -> Bool {
+  @entries.size <= capacity and (@entries.size > 0 or @span == Span {})
+}
+
+// It's sound, and differs from another leaf in the value of just this key.
+pub spec fn View.has_stored(self, was: View<K, V>, key: K, value: V?) -> Bool {
+  @is_sound() and @span == was.span and every other: K {
+    identical(
+      value_in(@entries, other),
+      if other == key { value } else { value_in(was.entries, other) },
+    )
+  }
+}
+
 pub spec fn is_rising<K: Ordered, V>(entries: [Entry<K, V>]) -> Bool {
   every i in 0..entries.size {
     every j in 0..i { entries[j].key < entries[i].key }
@@ -84,4 +104,75 @@ pub proof fn View.cuts(self, count: Int) {
 
   prove @span.covers(@entries[count].key)
   prove identical(@entries, lower.entries + upper.entries)
+}
+
+pub proof fn View.joins(self, next: View<K, V>) {
+  require @is_sound()
+    and next.is_sound()
+    and @span.meets(next.span)
+    and @span.is_proper()
+    and next.span.is_proper()
+
+  claim @joined(next).is_sound()
+  claim every key: K {
+    if @joined(next).span.covers(key) {
+      identical(
+        value_in(@joined(next).entries, key),
+        value_in(if @span.covers(key) { @entries } else { next.entries }, key),
+      )
+    }
+  } by {
+    value_in_both(@entries, next.entries, key)
+  }
+}
+
+pub proof fn finds_each<K: Ordered, V>(entries: [Entry<K, V>], slot: Int) {
+  require is_rising(entries) and 0 <= slot < entries.size
+
+  claim slot_of(entries, entries[slot].key) == slot
+}
+
+pub proof fn View.inserts(self, slot: Int, entry: Entry<K, V>) {
+  require @is_sound() and @span.covers(entry.key) and fits(@entries, slot, entry.key)
+
+  claim value_in(@entries, entry.key) is none
+  claim @with_entry(slot, entry).has_stored(self, entry.key, entry.value)
+
+  (before, after) = (@entries[..slot], @entries[slot..])
+  prove identical(@entries, before + after)
+  prove every key: K {
+    identical(
+      value_in(before + [entry] + after, key),
+      if key == entry.key { some(entry.value) } else { value_in(@entries, key) },
+    )
+  } by {
+    value_in_both(before, after, key)
+    value_in_both(before, [entry], key)
+    value_in_both(before + [entry], after, key)
+  }
+}
+
+pub proof fn View.removes(self, slot: Int) {
+  require @is_sound() and 0 <= slot < @entries.size
+
+  spec entry = @entries[slot]
+  spec rest = @with_entries(@entries[..slot] + @entries[slot + 1..])
+
+  claim identical(value_in(@entries, entry.key), some(entry.value))
+    and rest.has_stored(self, entry.key, none)
+
+  rest.inserts(slot, entry)
+  prove identical(rest.with_entry(slot, entry).entries, @entries)
+}
+
+pub proof fn View.replaces(self, slot: Int, value: V) {
+  require @is_sound() and 0 <= slot < @entries.size
+
+  spec entry = @entries[slot]
+  spec changed = @with_entries(@entries.with_item_at(slot, Entry { ..entry, value }))
+
+  claim identical(value_in(@entries, entry.key), some(entry.value))
+    and changed.has_stored(self, entry.key, value)
+
+  prove every key: K { slot_of(changed.entries, key) == slot_of(@entries, key) }
 }

@@ -2,9 +2,13 @@
 
 pub module
 
+part proofs/nearsorted
+
 import ./disorder { Gauge }
 import ./leaf
+import ./model { View, fits, value_in }
 import ./scan
+import ./span { Span }
 import ./tree { Place, Tree }
 import ./trend { Trend }
 
@@ -66,10 +70,16 @@ pub type NearSortedMap<K: Key + Ordered + Copy + Owned, V: Owned> {
   // While the tree's front has more entries than this, a pop can't call for a merge. It's unknown
   // again whenever a leaf shrinks, since that may be the second one.
   front_reserve: Size = unknown_reserve,
+
+  // The keys that `size` counts. Only the proofs have this.
+  keys: ProofOnly<SpecSet<K>> = proof_only(SpecSet<K>()),
 }
 
 // Returns an empty map.
 pub fn NearSortedMap.new(options: Options = Options {}) -> NearSortedMap<K, V> {
+  claim result.is_valid() and result.options == options and result.size == 0
+  claim every key: K { result.value_of(key) is none }
+
   NearSortedMap { options, tree: Tree.new(options.capacity), trend: Trend.new(options.patience) }
 }
 
@@ -83,9 +93,16 @@ pub fn NearSortedMap.has(self, key: K) -> Bool { @get(key) is not none }
 // Sets the value of a key. Returns the value that it replaces, or none if the key is new. Only a
 // new key counts as an arrival, so replacing a value changes nothing else.
 pub inline fn NearSortedMap.put(edit self, take key: K, take value: V) -> ignorable V? {
+  spec was = old self
+
+  claim if was.is_valid() {
+    identical(result, was.value_of(key)) and @is_changed(was, key, value)
+  }
+
+  proof if was.is_valid() { @tree.is_only_leaf(@tree.remembered) }
+  @keys = proof_only(@keys.with_key(key))
   if @tree.before_gap().size < @run.limit and @tree.fits_gap(key) {
-    @tree.push_at_gap(Entry { key, value })
-    @size += 1
+    @put_in_run(key, value)
     return none
   }
 
@@ -161,6 +178,18 @@ inline fn NearSortedMap.untold(self) -> [Entry<K, V>] {
 }
 
 inline fn NearSortedMap.tell_run(edit self) {
+  spec was = old self
+
+  claim identical(self, NearSortedMap {
+    ..was,
+    gauge: @gauge,
+    trend: @trend,
+    run: Run { ..was.run, start: @run.start },
+  })
+
+  claim @trend.patience == was.trend.patience
+    and (@run.limit == 0 or @run.start == @tree.before_gap().size)
+
   if @run.limit == 0 { return }
   untold = @tree.before_gap()[@run.start..]
   if untold.is_empty() { return }
@@ -170,8 +199,14 @@ inline fn NearSortedMap.tell_run(edit self) {
 }
 
 fn NearSortedMap.start_run(edit self, slot: Size) {
+  spec was = old self
+  spec is_ready = was.is_settled() and was.run.limit == 0 and slot <= was.remembered().entries.size
+
+  claim if is_ready { @is_settled() and @has_values_of(was) }
+
   @tree.open_gap(slot)
   @run = Run { start: slot, limit: slot + @options.capacity - @tree.size_of(@tree.remembered) }
+  proof if is_ready { @tree.restowing_keeps_values(was.tree) }
 }
 
 // This has to come before any other change to the remembered leaf.
@@ -180,23 +215,72 @@ fn NearSortedMap.end_run(edit self) {
   @run.limit = 0
 }
 
+inline fn NearSortedMap.put_in_run(edit self, take key: K, take value: V) {
+  spec was = old self
+  spec slot = was.tree.before_gap().size
+  spec entry = Entry { key: old key, value: old value }
+  spec is_ready = was.is_settled()
+    and slot < was.run.limit
+    and was.expects(old key)
+    and fits(was.remembered().entries, slot, old key)
+
+  claim if is_ready {
+    was.value_of(key) is none and @is_settled() and @has_stored(was, key, value)
+  }
+
+  @tree.push_at_gap(Entry { key, value })
+  @size += 1
+  proof if is_ready { @inserts(was, @tree.remembered, slot, entry) }
+}
+
 inline fn NearSortedMap.put_expected(edit self, take key: K, take value: V) -> V? {
+  spec was = old self
+  spec entry = Entry { key: old key, value: old value }
+  spec is_ready = was.is_settled() and was.expects(old key)
+
+  claim if is_ready {
+    identical(result, was.value_of(key)) and @is_settled() and @has_stored(was, key, value)
+  }
+
   if @run.limit > 0 { @end_run() }
   edit found = @tree.open_remembered()
+  spec opened = @tree
   slot = found.slot_after(key, @trend.landings.newest)
-  if slot > 0 and found.holds_at(slot - 1, key) { return found.replace_value(slot - 1, value) }
+  if slot > 0 and found.holds_at(slot - 1, key) {
+    replaced = found.replace_value(slot - 1, value)
+    proof if is_ready {
+      @tree.edits_leaf(opened, @tree.remembered)
+      @replaces(was, @tree.remembered, slot - 1, entry.value)
+    }
+
+    return replaced
+  }
 
   is_in_order = @trend.landings.continues_at(slot)
   @gauge.record(key)
   @size += 1
   @trend.hit(slot)
   found.insert(slot, Entry { key, value })
-  if found.size() > @options.capacity { @split_remembered() }
+  size = found.size()
+  proof if is_ready {
+    @tree.edits_leaf(opened, @tree.remembered)
+    @inserts(was, @tree.remembered, slot, entry)
+  }
+
+  if size > @options.capacity { @split_remembered() }
   if is_in_order and @trend.landings.newest > 0 { @start_run(@trend.landings.newest) }
   none
 }
 
 fn NearSortedMap.put_missed(edit self, take key: K, take value: V) -> V? {
+  spec was = old self
+  spec entry = Entry { key: old key, value: old value }
+  spec is_ready = was.is_settled() and not was.expects(old key)
+
+  claim if is_ready {
+    identical(result, was.value_of(key)) and @is_settled() and @has_stored(was, key, value)
+  }
+
   @tell_run()
   place = @tree.find(key)
 
@@ -205,44 +289,131 @@ fn NearSortedMap.put_missed(edit self, take key: K, take value: V) -> V? {
     @trend.streak > 0 and @gauge.latest is some(latest) and @tree.is_near(place, latest)
 
   edit found = @tree.open(place)
+  spec opened = @tree
   leaf.prefetch_all(found.entries)
   slot = found.slot_for(key)
-  if found.holds_at(slot, key) { return found.replace_value(slot, value) }
+  if found.holds_at(slot, key) {
+    replaced = found.replace_value(slot, value)
+    proof if is_ready {
+      @tree.edits_leaf(opened, place)
+      @replaces(was, place, slot, entry.value)
+    }
+
+    return replaced
+  }
 
   @gauge.record(key)
   found.make_room(max(@options.capacity, found.size() + 1))
   found.insert(slot, Entry { key, value })
   size = found.size()
   @size += 1
+  proof if is_ready {
+    @tree.edits_leaf(opened, place)
+    @inserts(was, place, slot, entry)
+  }
+
   if @trend.miss(slot, is_near_last_miss) {
-    @end_run()
-    @tree.remember(place)
+    @move_to(place)
     if size > @options.capacity { @split_remembered() }
   } else if size > @options.capacity {
-    // There's no trend here to say where to split, so both halves get the same room.
-    @tree.split(place, size / 2)
-    @front_reserve = unknown_reserve
+    @split_in_half(place, size)
   }
 
   none
 }
 
+fn NearSortedMap.move_to(edit self, place: Place) {
+  spec was = old self
+  spec is_ready = was.is_consistent() and was.tree.has(place)
+
+  claim if is_ready {
+    @is_consistent()
+      and @has_values_of(was)
+      and @tree.has_places_of(was.tree)
+      and @tree.remembered == place
+      and @run.limit == 0
+  }
+
+  @end_run()
+  @tree.remember(place)
+  proof if is_ready { @tree.restowing_keeps_values(was.tree) }
+}
+
+// There's no trend here to say where to split, so both halves get the same room.
+fn NearSortedMap.split_in_half(edit self, place: Place, size: Size) {
+  spec was = old self
+  spec is_ready =
+    was.is_overfull_at(place) and place != was.tree.remembered and size == was.options.capacity + 1
+
+  claim if is_ready { @is_settled() and @has_values_of(was) }
+
+  proof if is_ready { @tree.is_only_leaf(place) }
+  @tree.split(place, size / 2)
+  @front_reserve = unknown_reserve
+  proof if is_ready {
+    @tree.splitting_keeps_values(was.tree, place, size / 2)
+    was.tree.leaf_at(place).cuts(size / 2)
+    was.tree.is_only_leaf(was.tree.remembered)
+    @keeps_remembered(
+      was,
+      was.tree.leaf_at(place).lower(size / 2),
+      was.tree.leaf_at(place).upper(size / 2),
+    )
+  }
+}
+
 fn NearSortedMap.split_remembered(edit self) {
+  spec was = old self
+  spec leaf = was.remembered()
+  spec is_ready = was.is_overfull_at(was.tree.remembered) and was.run.limit == 0
+
+  claim if is_ready {
+    @is_settled()
+      and @has_values_of(was)
+      and @run.limit == 0
+      and (was.trend.landings.newest > leaf.entries.size
+        or @trend.landings.newest <= @remembered().entries.size)
+  }
+
   @front_reserve = unknown_reserve
   place = @tree.remembered
+  proof if is_ready { @tree.is_only_leaf(place) }
   previous_size = @tree.previous(place).map(previous => @tree.size_of(previous))
   match @trend.landings.plan(@tree.size_of(place), @options.level(), previous_size) {
     :top_up(count) => {
       @tree.pass_back(place, count)
+      proof if is_ready {
+        leaf.cuts(count)
+        @tree.passing_keeps_values(was.tree, was.tree.before(place), place, count)
+        @tree.is_only_leaf(@tree.remembered)
+        prove identical(@remembered(), leaf.upper(count))
+      }
+
       @trend.landings.shed(count)
     }
     :pack(count) => {
       @tree.split(place, count)
+      proof if is_ready {
+        leaf.cuts(count)
+        @tree.splitting_keeps_values(was.tree, place, count)
+        @tree.is_only_leaf(@tree.remembered)
+        prove identical(@remembered(), leaf.upper(count))
+      }
+
       @trend.landings.shed(count)
     }
     :keep_lower(count) => {
       @tree.split(place, count)
+      spec parted = @tree
       @tree.remember(@tree.previous(@tree.remembered) else panic("a split makes a lower part"))
+      proof if is_ready {
+        leaf.cuts(count)
+        parted.splitting_keeps_values(was.tree, place, count)
+        @tree.restowing_keeps_values(parted)
+        @tree.is_only_leaf(@tree.remembered)
+        prove identical(@remembered(), leaf.lower(count))
+      }
+
       @trend.landings.keep(count)
     }
   }
@@ -289,4 +460,34 @@ fn NearSortedMap.merge(edit self, lower: Place, upper: Place) {
   if lower == @tree.remembered or upper == @tree.remembered { @end_run() }
   if upper == @tree.remembered { @trend.landings.gain(@tree.size_of(lower)) }
   @tree.merge_into_next(lower)
+}
+
+// The claims are written in these terms, which are never compiled.
+
+// The map is in working order. A new one is, and every change keeps it so.
+pub spec fn NearSortedMap.is_valid(self) -> Bool {
+  @is_settled()
+    and @size == @keys.size()
+    and every key: K { @keys.has(key) == (@value_of(key) is not none) }
+}
+
+// Returns the value of a key. It's what `get` finds in a valid map.
+pub spec fn NearSortedMap.value_of(self, key: K) -> V? { @tree.value_of(key) }
+
+// It's valid, and differs from another map in the value of just this key, which may have none.
+pub spec fn NearSortedMap.is_changed(self, was: NearSortedMap<K, V>, key: K, value: V?) -> Bool {
+  @is_valid()
+    and @options == was.options
+    and @size == was.size + Int(value is not none) - Int(was.value_of(key) is not none)
+    and every other: K {
+      identical(@value_of(other), if other == key { value } else { was.value_of(other) })
+    }
+}
+
+pub proof fn NearSortedMap.get_finds(self, key: K) {
+  require @is_valid()
+
+  claim identical(@get(key), @value_of(key))
+
+  @tree.get_finds(key)
 }

@@ -532,3 +532,72 @@ proof fn Tree.joins_chain(self, was: Tree<K, V>, id: TwigId, next: TwigId) {
     was.is_linked(other)
   }
 }
+
+// A sound tree stays sound if one leaf changes the value of a key that it covers.
+pub proof fn Tree.stores(self, was: Tree<K, V>, place: Place, key: K, value: V?) {
+  require was.is_sound() and was.has(place) and was.leaf_at(place).span.covers(key)
+  require @has_entries(was, place, @leaf_at(place).entries)
+    and @leaf_at(place).has_stored(was.leaf_at(place), key, value)
+
+  claim @is_sound() and @has_new_leaves(was, @leaf_at(place), @leaf_at(place))
+  claim identical(was.leaf_for(key), was.leaf_at(place))
+  claim every other: K {
+    identical(@value_of(other), if other == key { value } else { was.value_of(other) })
+  }
+
+  was.is_only_leaf(place)
+}
+
+pub spec fn Tree.has_values_of(self, was: Tree<K, V>) -> Bool {
+  @is_sound() and every key: K { identical(@value_of(key), was.value_of(key)) }
+}
+
+pub proof fn Tree.restowing_keeps_values(self, was: Tree<K, V>) {
+  require was.is_sound() and @has_places_of(was)
+
+  claim @has_values_of(was) and every point: K? { identical(@leaf_for(point), was.leaf_for(point)) }
+}
+
+pub proof fn Tree.splitting_keeps_values(self, was: Tree<K, V>, place: Place, count: Int) {
+  require was.is_sound() and was.has(place) and 1 <= count < was.leaf_at(place).entries.size
+  require @has_new_leaves(was, was.leaf_at(place).lower(count), was.leaf_at(place).upper(count))
+
+  claim @has_values_of(was)
+
+  was.is_only_leaf(place)
+  was.leaf_at(place).cuts(count)
+}
+
+pub proof fn Tree.passing_keeps_values(
+  self,
+  was: Tree<K, V>,
+  previous: Place,
+  place: Place,
+  count: Int,
+) {
+  require was.is_sound()
+    and was.are_neighbors(previous, place)
+    and 1 <= count < was.leaf_at(place).entries.size
+  require @has_new_leaves(
+    was,
+    was.leaf_at(previous).joined(was.leaf_at(place).lower(count)),
+    was.leaf_at(place).upper(count),
+  )
+
+  claim @has_values_of(was)
+
+  was.is_only_leaf(place)
+  was.is_only_leaf(previous)
+  was.leaf_at(place).cuts(count)
+  was.leaf_at(previous).joins(was.leaf_at(place).lower(count))
+}
+
+pub proof fn Tree.merging_keeps_values(self, was: Tree<K, V>, lower: Place, upper: Place) {
+  require was.is_sound() and was.are_neighbors(lower, upper) and @has_merged(was, lower, upper)
+
+  claim @has_values_of(was)
+
+  was.is_only_leaf(lower)
+  was.is_only_leaf(upper)
+  was.leaf_at(lower).joins(was.leaf_at(upper))
+}

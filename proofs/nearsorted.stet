@@ -1,0 +1,127 @@
+// What holds a map together, and the lemmas about that.
+part of nearsorted
+
+// This holds between the steps of a change too, when a leaf may be empty or have an entry too many.
+spec fn NearSortedMap.is_consistent(self) -> Bool {
+  @tree.is_sound()
+    and @trend.patience == @options.patience
+    and @front_reserve >= 1
+    and @has_sound_run()
+}
+
+spec fn NearSortedMap.has_sound_run(self) -> Bool {
+  gap = @tree.before_gap().size
+  @run.limit == 0
+    or (@run.start <= gap and @run.limit - gap <= @options.capacity - @remembered().entries.size)
+}
+
+spec fn NearSortedMap.is_settled(self) -> Bool {
+  @is_consistent() and every point: K? { @tree.leaf_for(point).is_tidy(@options.capacity) }
+}
+
+// Only the leaf with this span may be empty or have an entry too many.
+spec fn NearSortedMap.is_settled_outside(self, span: Span<K>) -> Bool {
+  @is_consistent() and every point: K? {
+    span.reaches(point) or @tree.leaf_for(point).is_tidy(@options.capacity)
+  }
+}
+
+spec fn NearSortedMap.remembered(self) -> View<K, V> { @tree.leaf_at(@tree.remembered) }
+
+spec fn NearSortedMap.has_values_of(self, was: NearSortedMap<K, V>) -> Bool {
+  @size == was.size
+    and @options == was.options
+    and identical(@keys, was.keys)
+    and every key: K { identical(@value_of(key), was.value_of(key)) }
+}
+
+// It differs from another map in the value of just this key.
+spec fn NearSortedMap.has_stored(self, was: NearSortedMap<K, V>, key: K, value: V?) -> Bool {
+  @options == was.options
+    and identical(@keys, was.keys)
+    and @size == was.size + Int(value is not none) - Int(was.value_of(key) is not none)
+    and every other: K {
+      identical(@value_of(other), if other == key { value } else { was.value_of(other) })
+    }
+}
+
+spec fn NearSortedMap.is_overfull_at(self, place: Place) -> Bool {
+  @tree.has(place)
+    and @is_settled_outside(@tree.leaf_at(place).span)
+    and @tree.leaf_at(place).entries.size == @options.capacity + 1
+}
+
+// It differs from a settled map in that one leaf has these entries. Its run is still sound.
+spec fn NearSortedMap.has_entries(
+  self,
+  was: NearSortedMap<K, V>,
+  place: Place,
+  entries: [Entry<K, V>],
+) -> Bool {
+  was.is_settled()
+    and was.tree.has(place)
+    and @tree.has_entries(was.tree, place, entries)
+    and @options == was.options
+    and identical(@keys, was.keys)
+    and @trend.patience == @options.patience
+    and @front_reserve >= 1
+    and @has_sound_run()
+}
+
+proof fn NearSortedMap.inserts(
+  self,
+  was: NearSortedMap<K, V>,
+  place: Place,
+  slot: Int,
+  entry: Entry<K, V>,
+) {
+  spec leaf = was.tree.leaf_at(place)
+
+  require leaf.span.covers(entry.key) and fits(leaf.entries, slot, entry.key)
+  require @has_entries(was, place, leaf.with_entry(slot, entry).entries) and @size == was.size + 1
+
+  claim was.value_of(entry.key) is none and @has_stored(was, entry.key, entry.value)
+  claim if leaf.entries.size < @options.capacity { @is_settled() } else { @is_overfull_at(place) }
+
+  was.tree.is_only_leaf(place)
+  leaf.inserts(slot, entry)
+  @tree.stores(was.tree, place, entry.key, entry.value)
+}
+
+proof fn NearSortedMap.replaces(self, was: NearSortedMap<K, V>, place: Place, slot: Int, value: V) {
+  spec leaf = was.tree.leaf_at(place)
+
+  require 0 <= slot < leaf.entries.size and @size == was.size
+  require @has_entries(was, place, leaf.entries.with_item_at(slot, Entry {
+    ..leaf.entries[slot],
+    value,
+  }))
+
+  claim identical(was.value_of(leaf.entries[slot].key), some(leaf.entries[slot].value))
+  claim @is_settled() and @has_stored(was, leaf.entries[slot].key, value)
+
+  was.tree.is_only_leaf(place)
+  leaf.replaces(slot, value)
+  @tree.stores(was.tree, place, leaf.entries[slot].key, value)
+}
+
+// New leaves that don't overlap the remembered one leave it as it was.
+proof fn NearSortedMap.keeps_remembered(
+  self,
+  was: NearSortedMap<K, V>,
+  lower: View<K, V>,
+  upper: View<K, V>,
+) {
+  spec span = was.tree.remembered_span
+
+  require was.tree.is_valid()
+    and @tree.has_new_leaves(was.tree, lower, upper)
+    and @tree.remembered_span == span
+
+  claim lower.span.reaches(span.ceiling)
+    or upper.span.reaches(span.ceiling)
+    or identical(@remembered(), was.remembered())
+
+  was.tree.is_only_leaf(was.tree.remembered)
+  @tree.is_only_leaf(@tree.remembered)
+}
