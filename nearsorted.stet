@@ -6,7 +6,7 @@ part proofs/nearsorted
 
 import ./disorder { Gauge }
 import ./leaf
-import ./model { View, fits, value_in }
+import ./model { View, finds_each, fits, value_in }
 import ./scan
 import ./span { Span }
 import ./tree { Place, Tree }
@@ -83,12 +83,24 @@ pub fn NearSortedMap.new(options: Options = Options {}) -> NearSortedMap<K, V> {
   NearSortedMap { options, tree: Tree.new(options.capacity), trend: Trend.new(options.patience) }
 }
 
-pub fn NearSortedMap.is_empty(self) -> Bool { @size == 0 }
+pub fn NearSortedMap.is_empty(self) -> Bool {
+  claim if @is_valid() {
+    result == every key: K { @value_of(key) is none }
+  }
+
+  proof if @is_valid() and @size > 0 { prove @keys.has(@keys.keys()[0]) }
+  @size == 0
+}
 
 // Returns the value of a key, to read or to edit in place, or none if the key isn't in the map.
 pub fn NearSortedMap.get(self, key: K) -> edit V? { @tree.get(key) }
 
-pub fn NearSortedMap.has(self, key: K) -> Bool { @get(key) is not none }
+pub fn NearSortedMap.has(self, key: K) -> Bool {
+  claim if @is_valid() { result == (@value_of(key) is not none) }
+
+  proof if @is_valid() { @get_finds(key) }
+  @get(key) is not none
+}
 
 // Sets the value of a key. Returns the value that it replaces, or none if the key is new. Only a
 // new key counts as an arrival, so replacing a value changes nothing else.
@@ -111,17 +123,25 @@ pub inline fn NearSortedMap.put(edit self, take key: K, take value: V) -> ignora
 
 // Removes a key and returns its value, or returns none if the key isn't in the map.
 pub fn NearSortedMap.remove(edit self, key: K) -> ignorable V? {
+  spec was = old self
+
+  claim if was.is_valid() {
+    identical(result, was.value_of(key)) and @is_changed(was, key, none)
+  }
+
   place = @tree.find(key)
   slot = @tree.slot_for(place, key)
+  proof if was.is_valid() { @tree.is_only_leaf(place) }
   if not (@tree.entry(place, slot) is some(entry) and entry.key == key) { return none }
   @remove_at(place, slot).value
 }
 
 // Removes and returns the entry with the least key, or returns none if the map is empty.
 pub inline fn NearSortedMap.pop_first(edit self) -> ignorable Entry<K, V>? {
+  claim if (old self).is_valid() { @has_popped(old self, result) }
+
   if @tree.front_size() <= @front_reserve { return @pop_first_and_merge() }
-  @size -= 1
-  @tree.pop_front()
+  @pop_front()
 }
 
 // Returns a scan of all the entries, in ascending order of key. Narrow it with `at_least`,
@@ -129,10 +149,18 @@ pub inline fn NearSortedMap.pop_first(edit self) -> ignorable Entry<K, V>? {
 pub fn NearSortedMap.iter(self) -> Scan<K, V> { scan.whole(@tree) }
 
 // Returns the entry with the least key, or none if the map is empty.
-pub fn NearSortedMap.first(self) -> read Entry<K, V>? { @tree.entry(@tree.first(), 0) }
+pub fn NearSortedMap.first(self) -> read Entry<K, V>? {
+  claim if @is_valid() { @is_least(result) }
+
+  proof if @is_valid() { @starts_with_least(@tree.first()) }
+  @tree.entry(@tree.first(), 0)
+}
 
 // Returns the entry with the greatest key, or none if the map is empty.
 pub fn NearSortedMap.last(self) -> read Entry<K, V>? {
+  claim if @is_valid() { @is_greatest(result) }
+
+  proof if @is_valid() { @ends_with_greatest(@tree.last()) }
   @tree.entry(@tree.last(), @tree.size_of(@tree.last()) - 1)
 }
 
@@ -419,15 +447,39 @@ fn NearSortedMap.split_remembered(edit self) {
   }
 }
 
+inline fn NearSortedMap.pop_front(edit self) -> Entry<K, V>? {
+  spec was = old self
+  spec is_ready = was.is_valid() and was.tree.front_size() > 1
+
+  claim if is_ready { @has_popped(was, result) }
+
+  @size -= 1
+  popped = @tree.pop_front()
+  @keys = proof_only(if popped is some(entry) { @keys.without(entry.key) } else { @keys })
+  proof if is_ready {
+    was.starts_with_least(was.tree.first())
+    was.tree.is_only_leaf(was.tree.first())
+    @removes(was, was.tree.first(), 0)
+  }
+
+  popped
+}
+
 fn NearSortedMap.pop_first_and_merge(edit self) -> Entry<K, V>? {
+  spec was = old self
+
+  claim if was.is_valid() { @has_popped(was, result) }
+
   if @is_empty() { return none }
   first = @tree.first()
+  proof if was.is_valid() { was.starts_with_least(first) }
   if first != @tree.remembered and @tree.next(first) is some(second) {
     @front_reserve = max(@options.capacity / 2 - @tree.size_of(second), 0) + 1
     if @tree.size_of(first) > @front_reserve {
       @tree.open_front()
-      @size -= 1
-      return @tree.pop_front()
+      proof if was.is_valid() { @tree.restowing_keeps_values(was.tree) }
+      prove if was.is_valid() { @is_valid() }
+      return @pop_front()
     }
   }
 
@@ -435,18 +487,52 @@ fn NearSortedMap.pop_first_and_merge(edit self) -> Entry<K, V>? {
 }
 
 fn NearSortedMap.remove_at(edit self, place: Place, slot: Size) -> Entry<K, V> {
+  spec was = old self
+  spec is_ready = was.is_valid() and was.tree.has(place)
+
+  claim if is_ready {
+    identical(some(result), was.tree.leaf_at(place).entries.get(slot))
+      and identical(some(result.value), was.value_of(result.key))
+      and @is_changed(was, result.key, none)
+  }
+
   if place == @tree.remembered { @end_run() }
-  entry = @tree.open(place).remove(slot)
+  edit found = @tree.open(place)
+  spec opened = @tree
+  entry = found.remove(slot)
   @front_reserve = unknown_reserve
   @size -= 1
+  @keys = proof_only(@keys.without(entry.key))
   if place == @tree.remembered { @trend.landings.forget(slot) }
+  proof if is_ready {
+    @tree.edits_leaf(opened, place)
+    @removes(was, place, slot)
+  }
+
+  @merge_if_sparse(place)
+  entry
+}
+
+fn NearSortedMap.merge_if_sparse(edit self, place: Place) {
+  spec was = old self
+  spec leaf = was.tree.leaf_at(place)
+  spec is_ready = was.tree.has(place)
+    and was.is_settled_outside(leaf.span)
+    and leaf.entries.size <= was.options.capacity
+
+  claim if is_ready { @is_settled() and @has_values_of(was) }
+
+  proof if is_ready {
+    @tree.is_only_leaf(place)
+    if @tree.has(@tree.after(place)) { @tree.is_only_leaf(@tree.after(place)) }
+    if @tree.has(@tree.before(place)) { @tree.is_only_leaf(@tree.before(place)) }
+  }
+
   if @tree.next(place) is some(next) and @should_merge(place, next) {
     @merge(place, next)
   } else if @tree.previous(place) is some(previous) and @should_merge(previous, place) {
     @merge(previous, place)
   }
-
-  entry
 }
 
 // Scans rely on there being no empty leaves. Other leaves merge only if the result has plenty of
@@ -457,19 +543,33 @@ fn NearSortedMap.should_merge(self, lower: Place, upper: Place) -> Bool {
 }
 
 fn NearSortedMap.merge(edit self, lower: Place, upper: Place) {
+  spec was = old self
+  spec joined = was.tree.leaf_at(lower).joined(was.tree.leaf_at(upper))
+  spec is_ready = was.tree.are_neighbors(lower, upper)
+    and upper == was.tree.after(lower)
+    and was.is_settled_outside(joined.span)
+    and joined.is_tidy(was.options.capacity)
+
+  claim if is_ready { @is_settled() and @has_values_of(was) }
+
   if lower == @tree.remembered or upper == @tree.remembered { @end_run() }
   if upper == @tree.remembered { @trend.landings.gain(@tree.size_of(lower)) }
   @tree.merge_into_next(lower)
+  proof if is_ready {
+    @tree.merging_keeps_values(was.tree, lower, upper)
+    was.tree.is_only_leaf(lower)
+    was.tree.is_only_leaf(upper)
+    was.tree.is_only_leaf(was.tree.remembered)
+    if lower != was.tree.remembered and upper != was.tree.remembered {
+      @keeps_remembered(was, joined, joined)
+    }
+  }
 }
 
 // The claims are written in these terms, which are never compiled.
 
 // The map is in working order. A new one is, and every change keeps it so.
-pub spec fn NearSortedMap.is_valid(self) -> Bool {
-  @is_settled()
-    and @size == @keys.size()
-    and every key: K { @keys.has(key) == (@value_of(key) is not none) }
-}
+pub spec fn NearSortedMap.is_valid(self) -> Bool { @is_settled() and @counts_its_keys() }
 
 // Returns the value of a key. It's what `get` finds in a valid map.
 pub spec fn NearSortedMap.value_of(self, key: K) -> V? { @tree.value_of(key) }
@@ -482,6 +582,27 @@ pub spec fn NearSortedMap.is_changed(self, was: NearSortedMap<K, V>, key: K, val
     and every other: K {
       identical(@value_of(other), if other == key { value } else { was.value_of(other) })
     }
+}
+
+// It's the map's entry with the least key, or it's none and the map has no entries.
+pub spec fn NearSortedMap.is_least(self, entry: Entry<K, V>?) -> Bool {
+  (entry is none or (entry is some(it) and identical(@value_of(it.key), some(it.value))))
+    and every key: K {
+      @value_of(key) is none or (entry is some(it) and it.key <= key)
+    }
+}
+
+pub spec fn NearSortedMap.is_greatest(self, entry: Entry<K, V>?) -> Bool {
+  (entry is none or (entry is some(it) and identical(@value_of(it.key), some(it.value))))
+    and every key: K {
+      @value_of(key) is none or (entry is some(it) and key <= it.key)
+    }
+}
+
+// It's another map without its least entry, which is this one.
+pub spec fn NearSortedMap.has_popped(self, was: NearSortedMap<K, V>, entry: Entry<K, V>?) -> Bool {
+  was.is_least(entry)
+    and if entry is some(it) { @is_changed(was, it.key, none) } else { identical(self, was) }
 }
 
 pub proof fn NearSortedMap.get_finds(self, key: K) {

@@ -62,7 +62,6 @@ spec fn NearSortedMap.has_entries(
     and was.tree.has(place)
     and @tree.has_entries(was.tree, place, entries)
     and @options == was.options
-    and identical(@keys, was.keys)
     and @trend.patience == @options.patience
     and @front_reserve >= 1
     and @has_sound_run()
@@ -79,6 +78,7 @@ proof fn NearSortedMap.inserts(
 
   require leaf.span.covers(entry.key) and fits(leaf.entries, slot, entry.key)
   require @has_entries(was, place, leaf.with_entry(slot, entry).entries) and @size == was.size + 1
+  require identical(@keys, was.keys)
 
   claim was.value_of(entry.key) is none and @has_stored(was, entry.key, entry.value)
   claim if leaf.entries.size < @options.capacity { @is_settled() } else { @is_overfull_at(place) }
@@ -91,7 +91,7 @@ proof fn NearSortedMap.inserts(
 proof fn NearSortedMap.replaces(self, was: NearSortedMap<K, V>, place: Place, slot: Int, value: V) {
   spec leaf = was.tree.leaf_at(place)
 
-  require 0 <= slot < leaf.entries.size and @size == was.size
+  require 0 <= slot < leaf.entries.size and @size == was.size and identical(@keys, was.keys)
   require @has_entries(was, place, leaf.entries.with_item_at(slot, Entry {
     ..leaf.entries[slot],
     value,
@@ -124,4 +124,54 @@ proof fn NearSortedMap.keeps_remembered(
 
   was.tree.is_only_leaf(was.tree.remembered)
   @tree.is_only_leaf(@tree.remembered)
+}
+
+proof fn NearSortedMap.removes(self, was: NearSortedMap<K, V>, place: Place, slot: Int) {
+  spec leaf = was.tree.leaf_at(place)
+
+  require was.is_valid() and 0 <= slot < leaf.entries.size and @size == was.size - 1
+  require @has_entries(was, place, leaf.entries[..slot] + leaf.entries[slot + 1..])
+  require identical(@keys, was.keys.without(leaf.entries[slot].key))
+
+  claim identical(was.value_of(leaf.entries[slot].key), some(leaf.entries[slot].value))
+  claim every key: K {
+    identical(@value_of(key), if key == leaf.entries[slot].key { none } else { was.value_of(key) })
+  }
+
+  claim @counts_its_keys()
+    and @is_settled_outside(leaf.span)
+    and @tree.leaf_at(place).entries.size < @options.capacity
+  claim leaf.entries.size == 1 or @is_settled()
+
+  was.tree.is_only_leaf(place)
+  leaf.removes(slot)
+  @tree.stores(was.tree, place, leaf.entries[slot].key, none)
+}
+
+spec fn NearSortedMap.counts_its_keys(self) -> Bool {
+  @size == @keys.size() and every key: K { @keys.has(key) == (@value_of(key) is not none) }
+}
+
+proof fn NearSortedMap.starts_with_least(self, first: Place) {
+  spec leaf = @tree.leaf_at(first)
+
+  require @is_settled() and @tree.has(first) and leaf.span.floor is none
+
+  claim @is_least(leaf.entries.first())
+
+  @tree.is_only_leaf(first)
+  prove leaf.is_sound() and leaf.is_tidy(@options.capacity)
+  if leaf.entries.size > 0 { finds_each(leaf.entries, 0) }
+}
+
+proof fn NearSortedMap.ends_with_greatest(self, last: Place) {
+  spec leaf = @tree.leaf_at(last)
+
+  require @is_settled() and @tree.has(last) and leaf.span.ceiling is none
+
+  claim @is_greatest(leaf.entries.last())
+
+  @tree.is_only_leaf(last)
+  prove leaf.is_sound() and leaf.is_tidy(@options.capacity)
+  if leaf.entries.size > 0 { finds_each(leaf.entries, leaf.entries.size - 1) }
 }
