@@ -38,3 +38,16 @@ pub inline fn Gauge.disorder_after_rising(self, first: K, count: Size) -> Disord
 pub fn Gauge.disorder(self) -> Disorder { Disorder { arrivals: @arrivals, descents: @descents } }
 
 inline fn Gauge.is_descent(self, key: K) -> Bool { @latest is some(latest) and key < latest }
+
+// What the claims see of a gauge. Its counts have no limit.
+pub spec data Tally<K: Ordered> { latest: K? = none, arrivals: Int = 0, descents: Int = 0 }
+
+pub spec fn Gauge.tally(self) -> Tally<K> {
+  Tally { latest: @latest, arrivals: @arrivals, descents: @descents }
+}
+
+// Returns the tally after one more new key.
+pub spec fn Tally.after(self, key: K) -> Tally<K> {
+  is_descent = @latest is some(latest) and key < latest
+  Tally { latest: key, arrivals: @arrivals + 1, descents: @descents + Int(is_descent) }
+}

@@ -4,7 +4,7 @@ pub module
 
 part proofs/nearsorted
 
-import ./disorder { Gauge }
+import ./disorder { Gauge, Tally }
 import ./leaf
 import ./model { View, finds_each, fits, value_in }
 import ./scan
@@ -79,6 +79,7 @@ pub type NearSortedMap<K: Key + Ordered + Copy + Owned, V: Owned> {
 pub fn NearSortedMap.new(options: Options = Options {}) -> NearSortedMap<K, V> {
   claim result.is_valid() and result.options == options and result.size == 0
   claim every key: K { result.value_of(key) is none }
+  claim result.tally() == Tally {}
 
   NearSortedMap { options, tree: Tree.new(options.capacity), trend: Trend.new(options.patience) }
 }
@@ -111,6 +112,8 @@ pub inline fn NearSortedMap.put(edit self, take key: K, take value: V) -> ignora
     identical(result, was.value_of(key)) and @is_changed(was, key, value)
   }
 
+  claim if was.is_valid() { @has_counted(was, key) }
+
   proof if was.is_valid() { @tree.is_only_leaf(@tree.remembered) }
   @keys = proof_only(@keys.with_key(key))
   if @tree.before_gap().size < @run.limit and @tree.fits_gap(key) {
@@ -129,6 +132,8 @@ pub fn NearSortedMap.remove(edit self, key: K) -> ignorable V? {
     identical(result, was.value_of(key)) and @is_changed(was, key, none)
   }
 
+  claim if was.is_valid() { @tally() == was.tally() }
+
   place = @tree.find(key)
   slot = @tree.slot_for(place, key)
   proof if was.is_valid() { @tree.is_only_leaf(place) }
@@ -139,6 +144,7 @@ pub fn NearSortedMap.remove(edit self, key: K) -> ignorable V? {
 // Removes and returns the entry with the least key, or returns none if the map is empty.
 pub inline fn NearSortedMap.pop_first(edit self) -> ignorable Entry<K, V>? {
   claim if (old self).is_valid() { @has_popped(old self, result) }
+  claim if (old self).is_valid() { @tally() == (old self).tally() }
 
   if @tree.front_size() <= @front_reserve { return @pop_first_and_merge() }
   @pop_front()
@@ -179,6 +185,8 @@ pub fn NearSortedMap.predictions(self) -> Predictions {
 // Returns how disordered the new keys have been since the map was made. The options don't affect
 // it.
 pub fn NearSortedMap.disorder(self) -> Disorder {
+  claim result.arrivals == @tally().arrivals and result.descents == @tally().descents
+
   untold = @untold()
   if untold.is_empty() { return @gauge.disorder() }
   @gauge.disorder_after_rising(untold[0].key, untold.size)
@@ -216,7 +224,7 @@ inline fn NearSortedMap.tell_run(edit self) {
   })
 
   claim @trend.patience == was.trend.patience
-    and (@run.limit == 0 or @run.start == @tree.before_gap().size)
+  claim @tally() == was.tally() and (@run.limit == 0 or @run.start == @tree.before_gap().size)
 
   if @run.limit == 0 { return }
   untold = @tree.before_gap()[@run.start..]
@@ -231,6 +239,7 @@ fn NearSortedMap.start_run(edit self, slot: Size) {
   spec is_ready = was.is_settled() and was.run.limit == 0 and slot <= was.remembered().entries.size
 
   claim if is_ready { @is_settled() and @has_values_of(was) }
+  claim if is_ready { @tally() == was.tally() }
 
   @tree.open_gap(slot)
   @run = Run { start: slot, limit: slot + @options.capacity - @tree.size_of(@tree.remembered) }
@@ -256,6 +265,8 @@ inline fn NearSortedMap.put_in_run(edit self, take key: K, take value: V) {
     was.value_of(key) is none and @is_settled() and @has_stored(was, key, value)
   }
 
+  claim if is_ready { @has_counted(was, key) }
+
   @tree.push_at_gap(Entry { key, value })
   @size += 1
   proof if is_ready { @inserts(was, @tree.remembered, slot, entry) }
@@ -269,6 +280,8 @@ inline fn NearSortedMap.put_expected(edit self, take key: K, take value: V) -> V
   claim if is_ready {
     identical(result, was.value_of(key)) and @is_settled() and @has_stored(was, key, value)
   }
+
+  claim if is_ready { @has_counted(was, key) }
 
   if @run.limit > 0 { @end_run() }
   edit found = @tree.open_remembered()
@@ -308,6 +321,8 @@ fn NearSortedMap.put_missed(edit self, take key: K, take value: V) -> V? {
   claim if is_ready {
     identical(result, was.value_of(key)) and @is_settled() and @has_stored(was, key, value)
   }
+
+  claim if is_ready { @has_counted(was, key) }
 
   @tell_run()
   place = @tree.find(key)
@@ -362,6 +377,8 @@ fn NearSortedMap.move_to(edit self, place: Place) {
       and @run.limit == 0
   }
 
+  claim if is_ready { @tally() == was.tally() }
+
   @end_run()
   @tree.remember(place)
   proof if is_ready { @tree.restowing_keeps_values(was.tree) }
@@ -374,6 +391,7 @@ fn NearSortedMap.split_in_half(edit self, place: Place, size: Size) {
     was.is_overfull_at(place) and place != was.tree.remembered and size == was.options.capacity + 1
 
   claim if is_ready { @is_settled() and @has_values_of(was) }
+  claim if is_ready { @tally() == was.tally() }
 
   proof if is_ready { @tree.is_only_leaf(place) }
   @tree.split(place, size / 2)
@@ -402,6 +420,8 @@ fn NearSortedMap.split_remembered(edit self) {
       and (was.trend.landings.newest > leaf.entries.size
         or @trend.landings.newest <= @remembered().entries.size)
   }
+
+  claim if is_ready { @tally() == was.tally() }
 
   @front_reserve = unknown_reserve
   place = @tree.remembered
@@ -452,6 +472,7 @@ inline fn NearSortedMap.pop_front(edit self) -> Entry<K, V>? {
   spec is_ready = was.is_valid() and was.tree.front_size() > 1
 
   claim if is_ready { @has_popped(was, result) }
+  claim if is_ready { @tally() == was.tally() }
 
   @size -= 1
   popped = @tree.pop_front()
@@ -469,6 +490,7 @@ fn NearSortedMap.pop_first_and_merge(edit self) -> Entry<K, V>? {
   spec was = old self
 
   claim if was.is_valid() { @has_popped(was, result) }
+  claim if was.is_valid() { @tally() == was.tally() }
 
   if @is_empty() { return none }
   first = @tree.first()
@@ -496,6 +518,8 @@ fn NearSortedMap.remove_at(edit self, place: Place, slot: Size) -> Entry<K, V> {
       and @is_changed(was, result.key, none)
   }
 
+  claim if is_ready { @tally() == was.tally() }
+
   if place == @tree.remembered { @end_run() }
   edit found = @tree.open(place)
   spec opened = @tree
@@ -521,6 +545,7 @@ fn NearSortedMap.merge_if_sparse(edit self, place: Place) {
     and leaf.entries.size <= was.options.capacity
 
   claim if is_ready { @is_settled() and @has_values_of(was) }
+  claim if is_ready { @tally() == was.tally() }
 
   proof if is_ready {
     @tree.is_only_leaf(place)
@@ -551,6 +576,7 @@ fn NearSortedMap.merge(edit self, lower: Place, upper: Place) {
     and joined.is_tidy(was.options.capacity)
 
   claim if is_ready { @is_settled() and @has_values_of(was) }
+  claim if is_ready { @tally() == was.tally() }
 
   if lower == @tree.remembered or upper == @tree.remembered { @end_run() }
   if upper == @tree.remembered { @trend.landings.gain(@tree.size_of(lower)) }
@@ -603,6 +629,19 @@ pub spec fn NearSortedMap.is_greatest(self, entry: Entry<K, V>?) -> Bool {
 pub spec fn NearSortedMap.has_popped(self, was: NearSortedMap<K, V>, entry: Entry<K, V>?) -> Bool {
   was.is_least(entry)
     and if entry is some(it) { @is_changed(was, it.key, none) } else { identical(self, was) }
+}
+
+// Returns what the gauge would hold if it had been told about the run.
+internal spec fn NearSortedMap.tally(self) -> Tally<K> {
+  untold = @untold_entries()
+  if untold.size == 0 { return @gauge.tally() }
+  first = @gauge.tally().after(untold[0].key)
+  Tally { ..first, latest: untold[untold.size - 1].key, arrivals: first.arrivals + untold.size - 1 }
+}
+
+// Its disorder is another map's with this key counted, if the key was new to that one.
+pub spec fn NearSortedMap.has_counted(self, was: NearSortedMap<K, V>, key: K) -> Bool {
+  @tally() == if was.value_of(key) is none { was.tally().after(key) } else { was.tally() }
 }
 
 pub proof fn NearSortedMap.get_finds(self, key: K) {

@@ -1,6 +1,7 @@
 // Laws about several calls. This file is only here for its proofs, and users can't import it.
 import ./disorder { Disorder, Gauge }
 import ./landings { Landings, Split }
+import ./nearsorted { NearSortedMap, Options }
 import ./trend { Trend }
 
 pub data Miss { slot: Size, is_near_last: Bool }
@@ -148,4 +149,28 @@ pub fn hit_both_ways(before: Trend, start: Size, count: Size) -> Bool {
   }
 
   singly == at_once
+}
+
+// Whatever the options, a map counts each new key, and each that's less than the one before it. So
+// it finds no descent exactly when the keys are sorted.
+pub fn disorder_of_map(options: Options, keys: [Int]) -> Disorder {
+  require every i in 0..keys.size {
+    every j in 0..i { keys[j] != keys[i] }
+  }
+
+  claim result.arrivals == keys.size
+  claim result.descents == range_list(1, keys.size).count(i => keys[i] < keys[i - 1])
+  claim (result.descents == 0) == every i in 1..keys.size { keys[i - 1] < keys[i] }
+
+  var map = NearSortedMap<Int, Int>.new(options)
+  for at, key in keys {
+    invariant map.is_valid() and every i in at..keys.size { map.value_of(keys[i]) is none }
+    invariant map.tally().arrivals == at and map.tally().latest == keys.get(at - 1)
+    invariant map.tally().descents == range_list(1, at).count(i => keys[i] < keys[i - 1])
+    invariant (map.tally().descents == 0) == every i in 1..at { keys[i - 1] < keys[i] }
+
+    map.put(key, at)
+  }
+
+  map.disorder()
 }

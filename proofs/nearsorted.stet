@@ -28,6 +28,11 @@ spec fn NearSortedMap.is_settled_outside(self, span: Span<K>) -> Bool {
 
 spec fn NearSortedMap.remembered(self) -> View<K, V> { @tree.leaf_at(@tree.remembered) }
 
+spec fn NearSortedMap.untold_entries(self) -> [Entry<K, V>] {
+  gap = @tree.before_gap()
+  if @run.limit == 0 or @run.start > gap.size { [] } else { gap[@run.start..] }
+}
+
 spec fn NearSortedMap.has_values_of(self, was: NearSortedMap<K, V>) -> Bool {
   @size == was.size
     and @options == was.options
