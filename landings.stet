@@ -1,4 +1,5 @@
 // Where keys have been landing in the remembered leaf, and where that says it should split.
+import ./focus { Marks }
 
 // Each field is a slot in that leaf, and follows its place as entries come and go. A place that has
 // left the leaf is kept at the nearer end.
@@ -92,3 +93,7 @@ fn Landings.adjust(edit self, moved: fn(Int) -> Int) {
 }
 
 fn median(a: Int, b: Int, c: Int) -> Int { max(min(a, b), min(max(a, b), c)) }
+
+pub spec fn Landings.marks(self) -> Marks {
+  Marks { newest: @newest, second: @second, passed: @passed }
+}

@@ -34,6 +34,17 @@ pub spec fn View.with_entry(self, slot: Int, entry: Entry<K, V>) -> View<K, V> {
   @with_entries(@entries[..slot] + [entry] + @entries[slot..])
 }
 
+// Returns the slot where a key is or would go.
+pub spec fn View.rank(self, key: K) -> Int {
+  opaque
+
+  claim 0 <= result <= @entries.size
+  claim result == @entries.size or key <= @entries[result].key
+  claim every i in 0..result { @entries[i].key < key }
+
+  @entries.find_where(entry => key <= entry.key) else @entries.size
+}
+
 // It isn't overfull, and isn't empty unless it's the only leaf.
 pub spec fn View.is_tidy(self, capacity: Int) -> Bool {
   @entries.size <= capacity and (@entries.size > 0 or @span == Span {})

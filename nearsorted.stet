@@ -5,6 +5,7 @@ pub module
 part proofs/nearsorted
 
 import ./disorder { Gauge, Tally }
+import ./focus { Focus, Marks }
 import ./leaf
 import ./model { View, finds_each, fits, value_in }
 import ./scan
@@ -80,6 +81,9 @@ pub fn NearSortedMap.new(options: Options = Options {}) -> NearSortedMap<K, V> {
   claim result.is_valid() and result.options == options and result.size == 0
   claim every key: K { result.value_of(key) is none }
   claim result.tally() == Tally {}
+    and result.streak() == 0
+    and result.misses() == 0
+    and result.moves() == 0
 
   NearSortedMap { options, tree: Tree.new(options.capacity), trend: Trend.new(options.patience) }
 }
@@ -113,6 +117,7 @@ pub inline fn NearSortedMap.put(edit self, take key: K, take value: V) -> ignora
   }
 
   claim if was.is_valid() { @has_counted(was, key) }
+  claim if was.is_valid() { @has_predicted(was, Entry { key, value }) }
 
   proof if was.is_valid() { @tree.is_only_leaf(@tree.remembered) }
   @keys = proof_only(@keys.with_key(key))
@@ -132,7 +137,8 @@ pub fn NearSortedMap.remove(edit self, key: K) -> ignorable V? {
     identical(result, was.value_of(key)) and @is_changed(was, key, none)
   }
 
-  claim if was.is_valid() { @tally() == was.tally() }
+  claim if was.is_valid() { @has_counts_of(was) }
+  claim if was.is_valid() { @has_passed_on(was, key) }
 
   place = @tree.find(key)
   slot = @tree.slot_for(place, key)
@@ -144,7 +150,8 @@ pub fn NearSortedMap.remove(edit self, key: K) -> ignorable V? {
 // Removes and returns the entry with the least key, or returns none if the map is empty.
 pub inline fn NearSortedMap.pop_first(edit self) -> ignorable Entry<K, V>? {
   claim if (old self).is_valid() { @has_popped(old self, result) }
-  claim if (old self).is_valid() { @tally() == (old self).tally() }
+  claim if (old self).is_valid() { @has_counts_of(old self) }
+  claim if (old self).is_valid() and result is some(entry) { @has_passed_on(old self, entry.key) }
 
   if @tree.front_size() <= @front_reserve { return @pop_first_and_merge() }
   @pop_front()
@@ -171,10 +178,20 @@ pub fn NearSortedMap.last(self) -> read Entry<K, V>? {
 }
 
 // Whether a key belongs in the remembered leaf, so that it takes no search from the top.
-pub fn NearSortedMap.expects(self, key: K) -> Bool { @tree.remembered_span.covers(key) }
+pub fn NearSortedMap.expects(self, key: K) -> Bool {
+  claim if @is_valid() { result == (@span_for(key) == @remembered_span()) }
+  claim result == @remembered_span().covers(key)
+
+  proof if @is_valid() { @tree.is_only_leaf(@tree.remembered) }
+  @tree.remembered_span.covers(key)
+}
 
 // Returns the counts of hits and misses since the map was made.
 pub fn NearSortedMap.predictions(self) -> Predictions {
+  claim result.misses == @misses()
+    and result.moves == @moves()
+    and result.hits + result.misses == @tally().arrivals
+
   Predictions {
     hits: @disorder().arrivals - @trend.misses,
     misses: @trend.misses,
@@ -224,7 +241,8 @@ inline fn NearSortedMap.tell_run(edit self) {
   })
 
   claim @trend.patience == was.trend.patience
-  claim @tally() == was.tally() and (@run.limit == 0 or @run.start == @tree.before_gap().size)
+  claim @has_counts_of(was) and (@run.limit == 0 or @run.start == @tree.before_gap().size)
+  claim @marks() == was.marks()
 
   if @run.limit == 0 { return }
   untold = @tree.before_gap()[@run.start..]
@@ -239,7 +257,8 @@ fn NearSortedMap.start_run(edit self, slot: Size) {
   spec is_ready = was.is_settled() and was.run.limit == 0 and slot <= was.remembered().entries.size
 
   claim if is_ready { @is_settled() and @has_values_of(was) }
-  claim if is_ready { @tally() == was.tally() }
+  claim if is_ready { @has_counts_of(was) }
+  claim if is_ready { identical(@focus(), was.focus()) }
 
   @tree.open_gap(slot)
   @run = Run { start: slot, limit: slot + @options.capacity - @tree.size_of(@tree.remembered) }
@@ -258,7 +277,7 @@ inline fn NearSortedMap.put_in_run(edit self, take key: K, take value: V) {
   spec entry = Entry { key: old key, value: old value }
   spec is_ready = was.is_settled()
     and slot < was.run.limit
-    and was.expects(old key)
+    and was.remembered_span().covers(old key)
     and fits(was.remembered().entries, slot, old key)
 
   claim if is_ready {
@@ -266,6 +285,7 @@ inline fn NearSortedMap.put_in_run(edit self, take key: K, take value: V) {
   }
 
   claim if is_ready { @has_counted(was, key) }
+  claim if is_ready { @has_predicted(was, entry) }
 
   @tree.push_at_gap(Entry { key, value })
   @size += 1
@@ -275,13 +295,14 @@ inline fn NearSortedMap.put_in_run(edit self, take key: K, take value: V) {
 inline fn NearSortedMap.put_expected(edit self, take key: K, take value: V) -> V? {
   spec was = old self
   spec entry = Entry { key: old key, value: old value }
-  spec is_ready = was.is_settled() and was.expects(old key)
+  spec is_ready = was.is_settled() and was.remembered_span().covers(old key)
 
   claim if is_ready {
     identical(result, was.value_of(key)) and @is_settled() and @has_stored(was, key, value)
   }
 
   claim if is_ready { @has_counted(was, key) }
+  claim if is_ready { @has_predicted(was, entry) }
 
   if @run.limit > 0 { @end_run() }
   edit found = @tree.open_remembered()
@@ -316,13 +337,14 @@ inline fn NearSortedMap.put_expected(edit self, take key: K, take value: V) -> V
 fn NearSortedMap.put_missed(edit self, take key: K, take value: V) -> V? {
   spec was = old self
   spec entry = Entry { key: old key, value: old value }
-  spec is_ready = was.is_settled() and not was.expects(old key)
+  spec is_ready = was.is_settled() and not was.remembered_span().covers(old key)
 
   claim if is_ready {
     identical(result, was.value_of(key)) and @is_settled() and @has_stored(was, key, value)
   }
 
   claim if is_ready { @has_counted(was, key) }
+  claim if is_ready { @has_predicted(was, entry) }
 
   @tell_run()
   place = @tree.find(key)
@@ -330,6 +352,15 @@ fn NearSortedMap.put_missed(edit self, take key: K, take value: V) -> V? {
   // During a run of misses, the latest arrival is the last of them.
   is_near_last_miss =
     @trend.streak > 0 and @gauge.latest is some(latest) and @tree.is_near(place, latest)
+
+  proof if is_ready {
+    @tree.is_only_leaf(place)
+    @tree.is_only_leaf(@tree.remembered)
+    prove place != @tree.remembered and @tree.leaf_at(place).is_sound()
+    prove @untold_entries().size == 0
+      and @gauge.tally() == was.tally()
+      and @trend.streak == was.streak()
+  }
 
   edit found = @tree.open(place)
   spec opened = @tree
@@ -340,6 +371,8 @@ fn NearSortedMap.put_missed(edit self, take key: K, take value: V) -> V? {
     proof if is_ready {
       @tree.edits_leaf(opened, place)
       @replaces(was, place, slot, entry.value)
+      prove was.tree.leaf_at(place).entries[slot].key == entry.key
+      prove identical(replaced, was.tree.leaf_at(place).entries[slot].value)
     }
 
     return replaced
@@ -353,6 +386,38 @@ fn NearSortedMap.put_missed(edit self, take key: K, take value: V) -> V? {
   proof if is_ready {
     @tree.edits_leaf(opened, place)
     @inserts(was, place, slot, entry)
+    prove slot == was.tree.leaf_at(place).rank(entry.key)
+    prove identical(@focus(), was.focus()) and @untold_entries().size == 0
+  }
+
+  @record_miss(place, slot, size, is_near_last_miss)
+  none
+}
+
+// Moves the remembered leaf if the miss calls for that, and splits the leaf that it landed in if
+// that's overfull.
+inline fn NearSortedMap.record_miss(
+  edit self,
+  place: Place,
+  slot: Size,
+  size: Size,
+  is_near_last_miss: Bool,
+) {
+  spec was = old self
+  spec grown = was.tree.leaf_at(place)
+  spec together = if is_near_last_miss { was.streak() + 1 } else { 1 }
+  spec is_ready = was.tree.has(place)
+    and place != was.tree.remembered
+    and size == grown.entries.size
+    and was.untold_entries().size == 0
+    and if size <= was.options.capacity { was.is_settled() } else { was.is_overfull_at(place) }
+
+  claim if is_ready {
+    @is_settled() and @has_values_of(was) and @tally() == was.tally()
+  }
+
+  claim if is_ready {
+    @has_missed(was, together, Focus { leaf: grown, marks: Marks.at(slot + 1) })
   }
 
   if @trend.miss(slot, is_near_last_miss) {
@@ -361,8 +426,6 @@ fn NearSortedMap.put_missed(edit self, take key: K, take value: V) -> V? {
   } else if size > @options.capacity {
     @split_in_half(place, size)
   }
-
-  none
 }
 
 fn NearSortedMap.move_to(edit self, place: Place) {
@@ -377,7 +440,8 @@ fn NearSortedMap.move_to(edit self, place: Place) {
       and @run.limit == 0
   }
 
-  claim if is_ready { @tally() == was.tally() }
+  claim if is_ready { @has_counts_of(was) }
+  claim if is_ready { @marks() == was.marks() }
 
   @end_run()
   @tree.remember(place)
@@ -391,7 +455,8 @@ fn NearSortedMap.split_in_half(edit self, place: Place, size: Size) {
     was.is_overfull_at(place) and place != was.tree.remembered and size == was.options.capacity + 1
 
   claim if is_ready { @is_settled() and @has_values_of(was) }
-  claim if is_ready { @tally() == was.tally() }
+  claim if is_ready { @has_counts_of(was) }
+  claim if is_ready { identical(@focus(), was.focus()) }
 
   proof if is_ready { @tree.is_only_leaf(place) }
   @tree.split(place, size / 2)
@@ -421,7 +486,8 @@ fn NearSortedMap.split_remembered(edit self) {
         or @trend.landings.newest <= @remembered().entries.size)
   }
 
-  claim if is_ready { @tally() == was.tally() }
+  claim if is_ready { @has_counts_of(was) }
+  claim if is_ready { @focus().is_left_of(was.focus(), @options.capacity) }
 
   @front_reserve = unknown_reserve
   place = @tree.remembered
@@ -472,7 +538,8 @@ inline fn NearSortedMap.pop_front(edit self) -> Entry<K, V>? {
   spec is_ready = was.is_valid() and was.tree.front_size() > 1
 
   claim if is_ready { @has_popped(was, result) }
-  claim if is_ready { @tally() == was.tally() }
+  claim if is_ready { @has_counts_of(was) }
+  claim if is_ready { @remembered_span() == was.remembered_span() }
 
   @size -= 1
   popped = @tree.pop_front()
@@ -490,7 +557,8 @@ fn NearSortedMap.pop_first_and_merge(edit self) -> Entry<K, V>? {
   spec was = old self
 
   claim if was.is_valid() { @has_popped(was, result) }
-  claim if was.is_valid() { @tally() == was.tally() }
+  claim if was.is_valid() { @has_counts_of(was) }
+  claim if was.is_valid() and result is some(entry) { @has_passed_on(was, entry.key) }
 
   if @is_empty() { return none }
   first = @tree.first()
@@ -518,7 +586,8 @@ fn NearSortedMap.remove_at(edit self, place: Place, slot: Size) -> Entry<K, V> {
       and @is_changed(was, result.key, none)
   }
 
-  claim if is_ready { @tally() == was.tally() }
+  claim if is_ready { @has_counts_of(was) }
+  claim if is_ready { @has_passed_on(was, result.key) }
 
   if place == @tree.remembered { @end_run() }
   edit found = @tree.open(place)
@@ -545,7 +614,8 @@ fn NearSortedMap.merge_if_sparse(edit self, place: Place) {
     and leaf.entries.size <= was.options.capacity
 
   claim if is_ready { @is_settled() and @has_values_of(was) }
-  claim if is_ready { @tally() == was.tally() }
+  claim if is_ready { @has_counts_of(was) }
+  claim if is_ready { @has_passed_on_at(was, leaf.span) }
 
   proof if is_ready {
     @tree.is_only_leaf(place)
@@ -576,7 +646,15 @@ fn NearSortedMap.merge(edit self, lower: Place, upper: Place) {
     and joined.is_tidy(was.options.capacity)
 
   claim if is_ready { @is_settled() and @has_values_of(was) }
-  claim if is_ready { @tally() == was.tally() }
+  claim if is_ready { @has_counts_of(was) }
+  claim if is_ready {
+    @remembered_span()
+      == if lower == was.tree.remembered or upper == was.tree.remembered {
+        joined.span
+      } else {
+        was.remembered_span()
+      }
+  }
 
   if lower == @tree.remembered or upper == @tree.remembered { @end_run() }
   if upper == @tree.remembered { @trend.landings.gain(@tree.size_of(lower)) }
@@ -642,6 +720,74 @@ internal spec fn NearSortedMap.tally(self) -> Tally<K> {
 // Its disorder is another map's with this key counted, if the key was new to that one.
 pub spec fn NearSortedMap.has_counted(self, was: NearSortedMap<K, V>, key: K) -> Bool {
   @tally() == if was.value_of(key) is none { was.tally().after(key) } else { was.tally() }
+}
+
+internal spec fn NearSortedMap.misses(self) -> Int { @trend.misses }
+
+internal spec fn NearSortedMap.moves(self) -> Int { @trend.moves }
+
+internal spec fn NearSortedMap.remembered_span(self) -> Span<K> { @tree.remembered_span }
+
+internal spec fn NearSortedMap.span_for(self, point: K?) -> Span<K> { @tree.leaf_for(point).span }
+
+// It has counted the same arrivals, misses and moves as another map, and has the same run of
+// misses.
+pub spec fn NearSortedMap.has_counts_of(self, was: NearSortedMap<K, V>) -> Bool {
+  @tally() == was.tally()
+    and @streak() == was.streak()
+    and @misses() == was.misses()
+    and @moves() == was.moves()
+}
+
+// It remembers the leaf that it should, now that this entry has been put in another map.
+pub spec fn NearSortedMap.has_predicted(
+  self,
+  was: NearSortedMap<K, V>,
+  entry: Entry<K, V>,
+) -> Bool {
+  if was.value_of(entry.key) is not none {
+    return @has_counts_of(was) and @remembered_span() == was.remembered_span()
+  }
+
+  landed = was.tree.leaf_for(entry.key)
+  slot = landed.rank(entry.key)
+  grown = landed.with_entry(slot, entry)
+
+  // A hit ends any run of misses.
+  if was.remembered_span().covers(entry.key) {
+    return @streak() == 0
+      and @misses() == was.misses()
+      and @moves() == was.moves()
+      and @focus()
+        .is_left_of(Focus { leaf: grown, marks: was.marks().after(slot) }, @options.capacity)
+  }
+
+  is_together = was.tally().latest is some(latest) and landed.span.is_near(was.span_for(latest))
+  together = if is_together { was.streak() + 1 } else { 1 }
+  @has_missed(was, together, Focus { leaf: grown, marks: Marks.at(slot + 1) })
+}
+
+// A miss leaves the remembered leaf alone, unless it's the last of enough that landed together.
+spec fn NearSortedMap.has_missed(
+  self,
+  was: NearSortedMap<K, V>,
+  together: Int,
+  landed: Focus<K, V>,
+) -> Bool {
+  @misses() == was.misses() + 1
+    and if together < @options.patience {
+      @streak() == together and @moves() == was.moves() and identical(@focus(), was.focus())
+    } else {
+      @streak() == 0
+        and @moves() == was.moves() + 1
+        and @focus().is_left_of(landed, @options.capacity)
+    }
+}
+
+// It remembers the leaf that another map did before this key was removed from it. That may have
+// merged with a neighbor, if one of the two had the key.
+pub spec fn NearSortedMap.has_passed_on(self, was: NearSortedMap<K, V>, key: K) -> Bool {
+  @has_passed_on_at(was, was.span_for(key))
 }
 
 pub proof fn NearSortedMap.get_finds(self, key: K) {

@@ -25,3 +25,12 @@ pub spec fn Span.is_before(self, later: Span<K>) -> Bool {
 pub spec fn Span.meets(self, next: Span<K>) -> Bool {
   @ceiling is not none and @ceiling == next.floor
 }
+
+// The two are the same span, or are next to each other.
+pub spec fn Span.is_near(self, other: Span<K>) -> Bool {
+  self == other or @meets(other) or other.meets(self)
+}
+
+pub spec fn Span.joins(self, lower: Span<K>, upper: Span<K>) -> Bool {
+  lower.meets(upper) and @floor == lower.floor and @ceiling == upper.ceiling
+}

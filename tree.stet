@@ -287,6 +287,20 @@ pub fn Tree.ceiling_of(self, place: Place) -> read K? { @twig(place.twig).ceilin
 
 // Whether a key belongs in this leaf, or in the next on either side.
 pub fn Tree.is_near(self, place: Place, key: K) -> Bool {
+  claim if @is_valid() and @has(place) {
+    result == @leaf_at(place).span.is_near(@leaf_for(key).span)
+  }
+
+  proof if @is_valid() and @has(place) {
+    @is_only_leaf(place)
+    @is_only_leaf(@place_for(key))
+    if @previous(place) is some(previous) { @is_only_leaf(previous) }
+    if @next(place) is some(next) { @is_only_leaf(next) }
+    @leaves_are_apart(place, @place_for(key))
+    if @previous(place) is some(previous) { @leaves_are_apart(previous, @place_for(key)) }
+    if @next(place) is some(next) { @leaves_are_apart(next, @place_for(key)) }
+  }
+
   not (@floor_of(@previous(place) else place) is some(low) and key <= low)
     and not (@ceiling_of(@next(place) else place) is some(high) and high < key)
 }

@@ -33,6 +33,17 @@ spec fn NearSortedMap.untold_entries(self) -> [Entry<K, V>] {
   if @run.limit == 0 or @run.start > gap.size { [] } else { gap[@run.start..] }
 }
 
+// These are what the predictor would hold if it had been told about the run.
+internal spec fn NearSortedMap.streak(self) -> Int {
+  if @untold_entries().size > 0 { 0 } else { @trend.streak }
+}
+
+spec fn NearSortedMap.marks(self) -> Marks {
+  @trend.landings.marks().after_run(@run.start, @untold_entries().size)
+}
+
+spec fn NearSortedMap.focus(self) -> Focus<K, V> { Focus { leaf: @remembered(), marks: @marks() } }
+
 spec fn NearSortedMap.has_values_of(self, was: NearSortedMap<K, V>) -> Bool {
   @size == was.size
     and @options == was.options
@@ -48,6 +59,15 @@ spec fn NearSortedMap.has_stored(self, was: NearSortedMap<K, V>, key: K, value: 
     and every other: K {
       identical(@value_of(other), if other == key { value } else { was.value_of(other) })
     }
+}
+
+spec fn NearSortedMap.has_passed_on_at(self, was: NearSortedMap<K, V>, shrunk: Span<K>) -> Bool {
+  (before, after) = (was.remembered_span(), @remembered_span())
+  neighbor =
+    was.span_for(if after.ceiling == before.ceiling { before.floor } else { after.ceiling })
+  after == before
+    or ((shrunk == before or shrunk == neighbor)
+      and (after.joins(before, neighbor) or after.joins(neighbor, before)))
 }
 
 spec fn NearSortedMap.is_overfull_at(self, place: Place) -> Bool {
