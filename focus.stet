@@ -1,5 +1,6 @@
 // The words that the claims use for the remembered leaf. None of this is compiled.
-import ./model { View }
+import ./leaf { Entry }
+import ./model { View, fits }
 
 // What the claims see of a `Landings`. Its slots have no limit.
 pub spec data Marks { newest: Int, second: Int, passed: Int }
@@ -58,4 +59,77 @@ spec fn Focus.is_lower_part_of(self, whole: Focus<K, V>) -> Bool {
       second: min(second, count),
       passed: min(passed, count),
     }
+}
+
+// The trend's last key is this one, and it hasn't been taken to have passed any greater.
+pub spec fn Focus.is_at(self, key: K) -> Bool {
+  @marks.passed <= @marks.newest
+    and @is_behind(key)
+    and not (@leaf.span.floor is some(low) and key < low)
+    and every i in @marks.newest..@leaf.entries.size { key < @leaf.entries[i].key }
+}
+
+// The last key to land was no greater than this one.
+pub spec fn Focus.is_behind(self, key: K) -> Bool {
+  0 <= @marks.newest <= @leaf.entries.size
+    and every i in 0..@marks.newest { @leaf.entries[i].key <= key }
+}
+
+// Returns the leaf with a new entry, before any split.
+pub spec fn Focus.after_hit(self, entry: Entry<K, V>) -> Focus<K, V> {
+  slot = @leaf.rank(entry.key)
+  Focus { leaf: @leaf.with_entry(slot, entry), marks: @marks.after(slot) }
+}
+
+pub spec fn Focus.takes(self, key: K) -> Bool {
+  @leaf.is_sound() and @leaf.span.covers(key) and fits(@leaf.entries, @leaf.rank(key), key)
+}
+
+pub proof fn Focus.follows_hit(self, was: Focus<K, V>, entry: Entry<K, V>, capacity: Int) {
+  require was.takes(entry.key) and @is_left_of(was.after_hit(entry), capacity)
+
+  claim @is_behind(entry.key)
+}
+
+// After two hits in order, the trend is at the second, unless that has left the leaf.
+pub proof fn Focus.follows_trend(
+  self,
+  was: Focus<K, V>,
+  previous: K,
+  entry: Entry<K, V>,
+  capacity: Int,
+) {
+  require was.is_behind(previous) and previous < entry.key
+  require was.takes(entry.key) and @is_left_of(was.after_hit(entry), capacity)
+
+  claim @is_at(entry.key) or (@leaf.span.ceiling is some(high) and high <= entry.key)
+
+  was.leaf.inserts(was.leaf.rank(entry.key), entry)
+  prove was.after_hit(entry).is_at(entry.key)
+}
+
+// A stray in the remembered leaf doesn't cut off any key between the trend and the entry after it.
+pub proof fn Focus.survives_stray(
+  self,
+  was: Focus<K, V>,
+  last: K,
+  stray: Entry<K, V>,
+  next: K,
+  capacity: Int,
+) {
+  require was.is_at(last) and last < next and was.leaf.span.covers(next)
+  require every entry in was.leaf.entries { entry.key <= last or next <= entry.key }
+  require was.takes(stray.key) and @is_left_of(was.after_hit(stray), capacity)
+
+  claim @leaf.span.covers(next)
+
+  was.leaf.inserts(was.leaf.rank(stray.key), stray)
+}
+
+// A leaf that has just been moved to still has the key that moved it, or the keys just after that.
+pub proof fn Focus.follows_move(self, grown: View<K, V>, slot: Int, capacity: Int) {
+  require grown.is_sound() and 0 <= slot < grown.entries.size
+  require @is_left_of(Focus { leaf: grown, marks: Marks.at(slot + 1) }, capacity)
+
+  claim @leaf.span.covers(grown.entries[slot].key) or @leaf.span.floor == grown.entries[slot].key
 }

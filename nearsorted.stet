@@ -79,7 +79,7 @@ pub type NearSortedMap<K: Key + Ordered + Copy + Owned, V: Owned> {
 // Returns an empty map.
 pub fn NearSortedMap.new(options: Options = Options {}) -> NearSortedMap<K, V> {
   claim result.is_valid() and result.options == options and result.size == 0
-  claim every key: K { result.value_of(key) is none }
+  claim result.is_packed() and every key: K { result.value_of(key) is none }
   claim result.tally() == Tally {}
     and result.streak() == 0
     and result.misses() == 0
@@ -118,8 +118,10 @@ pub inline fn NearSortedMap.put(edit self, take key: K, take value: V) -> ignora
 
   claim if was.is_valid() { @has_counted(was, key) }
   claim if was.is_valid() { @has_predicted(was, Entry { key, value }) }
+  claim if was.is_valid() and was.is_packed() and was.is_below(key) { @is_packed() }
 
   proof if was.is_valid() { @tree.is_only_leaf(@tree.remembered) }
+  proof if was.is_valid() and was.is_packed() and was.is_below(key) { @appends(key) }
   @keys = proof_only(@keys.with_key(key))
   if @tree.before_gap().size < @run.limit and @tree.fits_gap(key) {
     @put_in_run(key, value)
@@ -211,8 +213,35 @@ pub fn NearSortedMap.disorder(self) -> Disorder {
 
 // Returns the number of entries in each leaf, in order of key. An empty map has one empty leaf.
 pub fn NearSortedMap.leaf_sizes(self) -> List<Size> {
+  claim if @is_valid() {
+    result.size >= 1
+      and every size in result { size <= @options.capacity and (size > 0 or @size == 0) }
+  }
+
+  claim if @is_valid() and @is_packed() {
+    every i in 0..result.size - 1 { result[i] == @options.level() }
+  }
+
   var sizes = List<Size>(), next: Place? = @tree.first()
   while next is some(place) {
+    invariant if @is_valid() {
+      if next is some(it) { @tree.has(it) } else { sizes.size >= 1 }
+    }
+
+    invariant if @is_valid() {
+      every size in sizes { size <= @options.capacity and (size > 0 or @size == 0) }
+    }
+
+    invariant if @is_valid() and @is_packed() {
+      every i in 0..sizes.size - Int(next is none) { sizes[i] == @options.level() }
+    }
+
+    proof if @is_valid() {
+      @tree.is_only_leaf(place)
+      @tree.is_only_leaf(@tree.remembered)
+      if @size > 0 { prove @keys.has(@keys.keys()[0]) }
+    }
+
     sizes.push(@tree.size_of(place))
     next = @tree.next(place)
   }
@@ -259,6 +288,7 @@ fn NearSortedMap.start_run(edit self, slot: Size) {
   claim if is_ready { @is_settled() and @has_values_of(was) }
   claim if is_ready { @has_counts_of(was) }
   claim if is_ready { identical(@focus(), was.focus()) }
+  claim if is_ready and was.is_packed() { @is_packed() }
 
   @tree.open_gap(slot)
   @run = Run { start: slot, limit: slot + @options.capacity - @tree.size_of(@tree.remembered) }
@@ -286,6 +316,7 @@ inline fn NearSortedMap.put_in_run(edit self, take key: K, take value: V) {
 
   claim if is_ready { @has_counted(was, key) }
   claim if is_ready { @has_predicted(was, entry) }
+  claim if is_ready and was.is_packed_below(key) { @is_packed() }
 
   @tree.push_at_gap(Entry { key, value })
   @size += 1
@@ -303,6 +334,7 @@ inline fn NearSortedMap.put_expected(edit self, take key: K, take value: V) -> V
 
   claim if is_ready { @has_counted(was, key) }
   claim if is_ready { @has_predicted(was, entry) }
+  claim if is_ready and was.is_packed_below(key) { @is_packed() }
 
   if @run.limit > 0 { @end_run() }
   edit found = @tree.open_remembered()
@@ -488,10 +520,12 @@ fn NearSortedMap.split_remembered(edit self) {
 
   claim if is_ready { @has_counts_of(was) }
   claim if is_ready { @focus().is_left_of(was.focus(), @options.capacity) }
+  claim if is_ready and was.is_packed() and was.marks().passed >= @options.capacity { @is_packed() }
 
   @front_reserve = unknown_reserve
   place = @tree.remembered
   proof if is_ready { @tree.is_only_leaf(place) }
+  proof if is_ready and @tree.previous(place) is some(previous) { @tree.is_only_leaf(previous) }
   previous_size = @tree.previous(place).map(previous => @tree.size_of(previous))
   match @trend.landings.plan(@tree.size_of(place), @options.level(), previous_size) {
     :top_up(count) => {
@@ -788,6 +822,26 @@ spec fn NearSortedMap.has_missed(
 // merged with a neighbor, if one of the two had the key.
 pub spec fn NearSortedMap.has_passed_on(self, was: NearSortedMap<K, V>, key: K) -> Bool {
   @has_passed_on_at(was, was.span_for(key))
+}
+
+// The trend is at the end of the last leaf, and every other leaf is filled to the level.
+pub spec fn NearSortedMap.is_packed(self) -> Bool {
+  @remembered_span().ceiling is none
+    and @marks().newest == @remembered().entries.size
+    and every point: K? {
+      @remembered_span().reaches(point) or @tree.leaf_for(point).entries.size == @options.level()
+    }
+}
+
+// All of its keys are less than this one.
+pub spec fn NearSortedMap.is_below(self, key: K) -> Bool {
+  every other: K { @value_of(other) is none or other < key }
+}
+
+pub spec fn NearSortedMap.has_none_between(self, low: K, high: K) -> Bool {
+  every key: K {
+    if low < key < high { @value_of(key) is none }
+  }
 }
 
 pub proof fn NearSortedMap.get_finds(self, key: K) {

@@ -1,7 +1,7 @@
 // Laws about several calls. This file is only here for its proofs, and users can't import it.
 import ./disorder { Disorder, Gauge }
 import ./landings { Landings, Split }
-import ./nearsorted { NearSortedMap, Options }
+import ./nearsorted { Entry, NearSortedMap, Options }
 import ./trend { Trend }
 
 pub data Miss { slot: Size, is_near_last: Bool }
@@ -173,4 +173,134 @@ pub fn disorder_of_map(options: Options, keys: [Int]) -> Disorder {
   }
 
   map.disorder()
+}
+
+// Increasing keys never miss, and leave every leaf but the last at the level. Returns the map's
+// misses and its leaves' sizes.
+pub fn put_increasing(options: Options, keys: [Int]) -> (Size, List<Size>) {
+  require every i in 1..keys.size { keys[i - 1] < keys[i] }
+
+  claim result.0 == 0 and every i in 0..result.1.size - 1 { result.1[i] == options.level() }
+
+  var map = NearSortedMap<Int, Int>.new(options)
+  for at, key in keys {
+    invariant map.is_valid() and map.is_packed() and map.options == options and map.misses() == 0
+    invariant at == keys.size or map.is_below(keys[at])
+
+    proof map.appends(key)
+    map.put(key, at)
+  }
+
+  (map.predictions().misses, map.leaf_sizes())
+}
+
+// Whatever key is put after a hit, it doesn't count as a move, and if it misses then the map
+// expects just the keys that it did. Returns whether that held, for one such key.
+pub fn stray_after_a_hit(
+  edit map: NearSortedMap<Int, Int>,
+  hit: Int,
+  stray: Int,
+  other: Int,
+) -> Bool {
+  require not map.has(hit) and map.expects(hit)
+
+  claim if (old map).is_valid() { result }
+
+  moves = map.predictions().moves
+  map.put(hit, 0)
+  (is_miss, was_expected) = (not map.expects(stray), map.expects(other))
+  map.put(stray, 0)
+  map.predictions().moves == moves and (not is_miss or map.expects(other) == was_expected)
+}
+
+// Two keys hit in order, and then any stray arrives, even one that splits the remembered leaf. If
+// the trend's next key was expected before the stray, and passes no older key, then it still is.
+// Returns whether that held.
+pub fn next_after_a_stray(edit map: NearSortedMap<Int, Int>, trend: [Int; 3], stray: Int) -> Bool {
+  require trend[0] < trend[1] < trend[2]
+
+  claim if (old map).is_valid() and (old map).has_none_between(trend[1], trend[2]) { result }
+
+  spec start = map
+  if map.has(trend[0]) or not map.expects(trend[0]) { return true }
+  map.put(trend[0], 0)
+  spec first = map
+  if map.has(trend[1]) or not map.expects(trend[1]) { return true }
+  map.put(trend[1], 0)
+  spec second = map
+  if not map.expects(trend[2]) { return true }
+  map.put(stray, 0)
+  proof if start.is_valid() and start.has_none_between(trend[1], trend[2]) {
+    capacity = map.options.capacity
+    first.shows_hit(start, Entry { key: trend[0], value: 0 })
+    first.focus().follows_hit(start.focus(), Entry { key: trend[0], value: 0 }, capacity)
+    second.shows_hit(first, Entry { key: trend[1], value: 0 })
+    second.focus()
+      .follows_trend(first.focus(), trend[0], Entry { key: trend[1], value: 0 }, capacity)
+    second.shows_focus()
+    map.shows_focus()
+    if second.value_of(stray) is none and second.remembered_span().covers(stray) {
+      map.shows_hit(second, Entry { key: stray, value: 0 })
+      map.focus().survives_stray(
+        second.focus(),
+        trend[1],
+        Entry { key: stray, value: 0 },
+        trend[2],
+        capacity,
+      )
+    }
+  }
+
+  map.expects(trend[2])
+}
+
+// A new trend starts in a gap between a map's keys, outside the remembered leaf, after a hit. That
+// leaf moves at exactly the set number of misses, to the leaf that has the last of them or starts
+// just after it. Returns how many keys it took.
+pub fn follow_new_trend(edit map: NearSortedMap<Int, Int>, keys: [Int]) -> Size? {
+  require keys.size >= map.options.patience
+  require every i in 0..keys.size {
+    every j in 0..i { keys[j] < keys[i] }
+  }
+
+  spec was = old map
+  spec last = keys[was.options.patience - 1]
+  spec is_new_trend = was.is_valid()
+    and was.streak() == 0
+    and was.has_none_between(keys[0], last)
+    and every key in keys {
+      was.value_of(key) is none and not was.remembered_span().covers(key)
+    }
+
+  claim if is_new_trend { result == was.options.patience }
+  claim if is_new_trend {
+    map.remembered_span().covers(last) or map.remembered_span().floor == last
+  }
+
+  moves = map.predictions().moves
+  for at, key in keys {
+    invariant if is_new_trend {
+      map.is_valid()
+        and map.options == was.options
+        and at < was.options.patience
+        and map.streak() == at
+        and map.moves() == moves
+        and map.remembered_span() == was.remembered_span()
+        and (at == 0 or map.tally().latest == keys[at - 1])
+        and every other: Int {
+          (at > 0 and other <= keys[at - 1]) or identical(map.value_of(other), was.value_of(other))
+        }
+    }
+
+    spec before = map
+    proof if is_new_trend and at > 0 { map.lands_near(keys[at - 1], key) }
+    map.put(key, at)
+    proof if is_new_trend and map.moves() != moves {
+      map.shows_move(before, Entry { key, value: at })
+    }
+
+    if map.predictions().moves != moves { return at + 1 }
+  }
+
+  none
 }

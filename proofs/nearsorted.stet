@@ -42,7 +42,9 @@ spec fn NearSortedMap.marks(self) -> Marks {
   @trend.landings.marks().after_run(@run.start, @untold_entries().size)
 }
 
-spec fn NearSortedMap.focus(self) -> Focus<K, V> { Focus { leaf: @remembered(), marks: @marks() } }
+internal spec fn NearSortedMap.focus(self) -> Focus<K, V> {
+  Focus { leaf: @remembered(), marks: @marks() }
+}
 
 spec fn NearSortedMap.has_values_of(self, was: NearSortedMap<K, V>) -> Bool {
   @size == was.size
@@ -199,4 +201,73 @@ proof fn NearSortedMap.ends_with_greatest(self, last: Place) {
   @tree.is_only_leaf(last)
   prove leaf.is_sound() and leaf.is_tidy(@options.capacity)
   if leaf.entries.size > 0 { finds_each(leaf.entries, leaf.entries.size - 1) }
+}
+
+// The key would go at the very end of a packed map.
+spec fn NearSortedMap.is_packed_below(self, key: K) -> Bool {
+  @is_packed()
+    and @remembered_span().covers(key)
+    and every entry in @remembered().entries { entry.key < key }
+}
+
+internal proof fn NearSortedMap.appends(self, key: K) {
+  require @is_valid() and @is_packed() and @is_below(key)
+
+  claim @is_packed_below(key)
+
+  @tree.is_only_leaf(@tree.remembered)
+  @ends_with_greatest(@tree.remembered)
+  prove @remembered().is_sound() and @remembered().is_tidy(@options.capacity)
+}
+
+// A valid map's remembered leaf has just those of its keys that the leaf covers.
+internal proof fn NearSortedMap.shows_focus(self) {
+  require @is_valid()
+
+  claim @focus().leaf.span == @remembered_span()
+  claim every entry in @focus().leaf.entries { @value_of(entry.key) is not none }
+
+  @tree.is_only_leaf(@tree.remembered)
+  prove @remembered().is_sound()
+}
+
+internal proof fn NearSortedMap.shows_hit(self, was: NearSortedMap<K, V>, entry: Entry<K, V>) {
+  require was.is_valid() and @has_predicted(was, entry)
+  require was.value_of(entry.key) is none and was.remembered_span().covers(entry.key)
+
+  claim was.focus().takes(entry.key)
+    and @focus().is_left_of(was.focus().after_hit(entry), @options.capacity)
+
+  was.tree.is_only_leaf(was.tree.remembered)
+  prove was.remembered().is_sound()
+}
+
+internal proof fn NearSortedMap.shows_move(self, was: NearSortedMap<K, V>, entry: Entry<K, V>) {
+  require was.is_valid() and @is_valid() and @has_predicted(was, entry) and @moves() != was.moves()
+
+  claim @remembered_span().covers(entry.key) or @remembered_span().floor == entry.key
+
+  landed = was.tree.leaf_for(entry.key)
+  slot = landed.rank(entry.key)
+  landed.inserts(slot, entry)
+  @focus().follows_move(landed.with_entry(slot, entry), slot, @options.capacity)
+}
+
+// A key is in the same leaf as the greatest one below it, or in the next, since no leaf is empty.
+internal proof fn NearSortedMap.lands_near(self, lower: K, upper: K) {
+  require @is_valid() and lower < upper and @has_none_between(lower, upper)
+
+  claim @span_for(upper).is_near(@span_for(lower))
+
+  @tree.is_only_leaf(@tree.place_for(lower))
+  @tree.is_only_leaf(@tree.place_for(upper))
+  @tree.leaves_are_apart(@tree.place_for(lower), @tree.place_for(upper))
+  if @span_for(upper).floor is some(low) and @span_for(lower).ceiling is some(high) and high < low {
+    between = @tree.leaf_for(low)
+    @tree.is_only_leaf(@tree.place_for(low))
+    @tree.leaves_are_apart(@tree.place_for(lower), @tree.place_for(low))
+    @tree.leaves_are_apart(@tree.place_for(upper), @tree.place_for(low))
+    prove between.is_sound() and between.entries.size > 0
+    prove @value_of(between.entries[0].key) is not none
+  }
 }
