@@ -161,7 +161,15 @@ pub inline fn NearSortedMap.pop_first(edit self) -> ignorable Entry<K, V>? {
 
 // Returns a scan of all the entries, in ascending order of key. Narrow it with `at_least`,
 // `greater_than`, `less_than` and `at_most`, and reverse it with `descending`.
-pub fn NearSortedMap.iter(self) -> Scan<K, V> { scan.whole(@tree) }
+pub fn NearSortedMap.iter(self) -> Scan<K, V> {
+  claim if @is_valid() {
+    result.is_valid()
+      and not result.descends()
+      and every key: K { identical(result.value_of(key), @value_of(key)) }
+  }
+
+  scan.whole(@tree)
+}
 
 // Returns the entry with the least key, or none if the map is empty.
 pub fn NearSortedMap.first(self) -> read Entry<K, V>? {

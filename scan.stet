@@ -1,5 +1,9 @@
 // Reads a range of a tree's entries in order, by following its chain of leaves.
+part proofs/scan
+
 import ./leaf { Entry }
+import ./model { finds_each, value_in }
+import ./span { Span }
 import ./tree { Place, Tree }
 
 // An iterator over a range of a map's entries. It borrows the map, so the map can't change while
@@ -26,6 +30,17 @@ const lookahead = 4
 data Position { leaf: Place, slot: Size }
 
 pub fn whole<K: Key + Ordered + Copy + Owned, V: Owned>(tree: Tree<K, V>) -> Scan<K, V> {
+  claim if tree.is_dense() {
+    result.is_valid()
+      and not result.descends()
+      and every key: K { identical(result.value_of(key), tree.value_of(key)) }
+  }
+
+  proof if tree.is_dense() {
+    reads_leaf(tree, tree.first())
+    reads_leaf(tree, tree.last())
+  }
+
   Scan {
     tree,
     start: Position { leaf: tree.first(), slot: 0 },
@@ -35,9 +50,21 @@ pub fn whole<K: Key + Ordered + Copy + Owned, V: Owned>(tree: Tree<K, V>) -> Sca
 
 pub Scan<K, V> is Iterator {
   inline fn next(edit self) -> read Entry<K, V>? {
+    spec was = old self
+
+    claim if was.is_valid() { was.starts_with(result) and @is_rest_of(was, result) }
+
     if @at == @stop {
       self = @with_next_run()
       if @at == @stop { return none }
+    }
+
+    proof if was.is_valid() {
+      passes_entry(
+        @tree,
+        if @is_descending { Cut { ..@high(), slot: @high().slot - 1 } } else { @low() },
+      )
+      reads_leaf(@tree, if @is_descending { @end.leaf } else { @start.leaf })
     }
 
     current = @at
@@ -50,12 +77,24 @@ pub Scan<K, V> is Iterator {
 pub fn Scan.at_least(self, key: K) -> Scan<K, V> {
   from self
 
+  claim if @is_valid() {
+    result.is_like(self) and every other: K {
+      identical(result.value_of(other), if key <= other { @value_of(other) } else { none })
+    }
+  }
+
   @unread().starting_at(@just_before(key))
 }
 
 // Narrows the scan to the keys that are greater than this one.
 pub fn Scan.greater_than(self, key: K) -> Scan<K, V> {
   from self
+
+  claim if @is_valid() {
+    result.is_like(self) and every other: K {
+      identical(result.value_of(other), if key < other { @value_of(other) } else { none })
+    }
+  }
 
   @unread().starting_at(@just_after(key))
 }
@@ -64,6 +103,12 @@ pub fn Scan.greater_than(self, key: K) -> Scan<K, V> {
 pub fn Scan.less_than(self, key: K) -> Scan<K, V> {
   from self
 
+  claim if @is_valid() {
+    result.is_like(self) and every other: K {
+      identical(result.value_of(other), if other < key { @value_of(other) } else { none })
+    }
+  }
+
   @unread().ending_at(@just_before(key))
 }
 
@@ -71,18 +116,62 @@ pub fn Scan.less_than(self, key: K) -> Scan<K, V> {
 pub fn Scan.at_most(self, key: K) -> Scan<K, V> {
   from self
 
+  claim if @is_valid() {
+    result.is_like(self) and every other: K {
+      identical(result.value_of(other), if other <= key { @value_of(other) } else { none })
+    }
+  }
+
   @unread().ending_at(@just_after(key))
 }
 
 // Returns a scan of the same entries, from the greatest key to the least.
-pub fn Scan.descending(self) -> Scan<K, V> { Scan { ..@unread(), is_descending: true } }
+pub fn Scan.descending(self) -> Scan<K, V> {
+  claim if @is_valid() {
+    result.is_valid() and result.descends() and result.has_entries_of(self)
+  }
 
-fn Scan.starting_at(self, at: Position) -> Scan<K, V> { Scan { ..self, start: @clamped(at) } }
+  Scan { ..@unread(), is_descending: true }
+}
 
-fn Scan.ending_at(self, at: Position) -> Scan<K, V> { Scan { ..self, end: @clamped(at) } }
+fn Scan.starting_at(self, at: Position) -> Scan<K, V> {
+  claim if @is_plain() and is_usual(@tree, at.cut()) {
+    result.is_like(self) and every key: K {
+      identical(
+        result.value_of(key),
+        if is_from(@tree, at.cut(), key) { @value_of(key) } else { none },
+      )
+    }
+  }
+
+  Scan { ..self, start: @clamped(at) }
+}
+
+fn Scan.ending_at(self, at: Position) -> Scan<K, V> {
+  claim if @is_plain() and is_usual(@tree, at.cut()) {
+    result.is_like(self) and every key: K {
+      identical(
+        result.value_of(key),
+        if is_from(@tree, at.cut(), key) { none } else { @value_of(key) },
+      )
+    }
+  }
+
+  Scan { ..self, end: @clamped(at) }
+}
 
 // Returns the same scan, with the rest of its run given back to its range.
 fn Scan.unread(self) -> Scan<K, V> {
+  claim identical(result.tree, @tree)
+  claim if @is_valid() {
+    result.is_plain() and result.is_like(self) and result.has_entries_of(self)
+  }
+
+  proof if @is_valid() {
+    orders_cuts(@tree, @low(), @start.cut())
+    orders_cuts(@tree, @end.cut(), @high())
+  }
+
   left = (@stop - @at).abs()
   Scan {
     tree: @tree,
@@ -94,25 +183,56 @@ fn Scan.unread(self) -> Scan<K, V> {
 
 // Returns the same scan with a new run, which is empty if nothing is left.
 fn Scan.with_next_run(self) -> Scan<K, V> {
-  var next = @unread()
-  (start, end) = (next.start, next.end)
-  if start == end { return next }
+  claim if @is_valid() {
+    result.is_like(self)
+      and result.has_entries_of(self)
+      and (result.at != result.stop or every key: K { @value_of(key) is none })
+  }
 
-  next_entry = if @is_descending { @before(end) } else { start }
+  next = @unread()
+  if next.start == next.end { next } else { next.with_run(is_first: @step == 0) }
+}
+
+// Takes a run off the range of a scan that has none, and has something left.
+inline fn Scan.with_run(self, is_first: Bool) -> Scan<K, V> {
+  spec is_ready = @is_plain() and @start != @end
+
+  claim if is_ready {
+    result.is_like(self) and result.has_entries_of(self) and result.at != result.stop
+  }
+
+  next_entry = if @is_descending { @before(@end) } else { @start }
   leaf = next_entry.leaf
+  proof if is_ready {
+    orders_cuts(@tree, @start.cut(), @end.cut())
+    reads_leaf(@tree, @start.leaf)
+    reads_leaf(@tree, @end.leaf)
+    reads_leaf(@tree, leaf)
+    @tree.leaves_are_apart(@start.leaf, leaf)
+    prove next_entry.slot < @tree.leaf_at(leaf).entries.size
+    prove leaf == @start.leaf and @start.slot <= next_entry.slot
+      or @tree.leaf_at(@start.leaf).span.is_before(@tree.leaf_at(leaf).span)
+  }
+
   part = @tree.part_at(leaf, next_entry.slot)
   run = part.entries
-  low = if leaf == start.leaf { max(start.slot - part.start, 0) } else { 0 }
-  high = if leaf == end.leaf { min(end.slot - part.start, run.size) } else { run.size }
-  next.prefetch_beyond(leaf, is_first: @step == 0)
+  low = if leaf == @start.leaf { max(@start.slot - part.start, 0) } else { 0 }
+  high = if leaf == @end.leaf { min(@end.slot - part.start, run.size) } else { run.size }
+  @prefetch_beyond(leaf, is_first)
+  prove if is_ready {
+    0 <= low < high <= run.size
+      and next_entry.slot == part.start + if @is_descending { high - 1 } else { low }
+  }
 
   // Until `unread` mends it, the start may be left at the end of a leaf.
+  var next = self
   if @is_descending {
     next.end = Position { leaf, slot: part.start + low }
   } else {
     next.start = Position { leaf, slot: part.start + high }
   }
 
+  proof if is_ready { orders_cuts(@tree, next.start.cut(), next.end.cut()) }
   (from, to) = if part.is_reversed { (run.size - high, run.size - low) } else { (low, high) }
   if part.is_reversed == @is_descending {
     Scan { ..next, run, at: from, stop: to, step: 1 }
@@ -134,7 +254,14 @@ fn Scan.prefetch_beyond(self, leaf: Place, is_first: Bool) {
 fn Scan.entry_at(self, at: Position) -> read Entry<K, V>? { @tree.entry(at.leaf, at.slot) }
 
 fn Scan.position(self, leaf: Place, slot: Size) -> Position {
+  spec cut = Cut { leaf, slot }
+
+  claim if @tree.is_dense() and is_inside(@tree, cut) {
+    is_usual(@tree, result.cut()) and is_same_cut(@tree, result.cut(), cut)
+  }
+
   if slot == @tree.size_of(leaf) and @tree.next(leaf) is some(next) {
+    proof if @tree.is_dense() and is_inside(@tree, cut) { crosses_leaves(@tree, leaf, next) }
     Position { leaf: next, slot: 0 }
   } else {
     Position { leaf, slot }
@@ -142,18 +269,42 @@ fn Scan.position(self, leaf: Place, slot: Size) -> Position {
 }
 
 fn Scan.before(self, at: Position) -> Position {
+  spec is_ready = @tree.is_dense() and is_inside(@tree, at.cut())
+
+  claim if is_ready and at.slot > 0 { result.leaf == at.leaf and result.slot == at.slot - 1 }
+  claim if is_ready and at.slot == 0 {
+    @tree.are_neighbors(result.leaf, at.leaf)
+      and result.slot == @tree.leaf_at(result.leaf).entries.size - 1
+      and is_same_cut(@tree, Cut { leaf: result.leaf, slot: result.slot + 1 }, at.cut())
+  }
+
   if at.slot > 0 { return Position { ..at, slot: at.slot - 1 } }
   leaf = @tree.previous(at.leaf) else panic("a scan stops at its start")
+  proof if is_ready { crosses_leaves(@tree, leaf, at.leaf) }
   Position { leaf, slot: @tree.size_of(leaf) - 1 }
 }
 
 fn Scan.just_before(self, key: K) -> Position {
+  claim if @tree.is_dense() {
+    is_usual(@tree, result.cut()) and every other: K {
+      is_from(@tree, result.cut(), other) == (@tree.value_of(other) is not none and key <= other)
+    }
+  }
+
   place = @tree.find(key)
+  proof if @tree.is_dense() { reads_leaf(@tree, place) }
   @position(place, @tree.slot_for(place, key))
 }
 
 fn Scan.just_after(self, key: K) -> Position {
+  claim if @tree.is_dense() {
+    is_usual(@tree, result.cut()) and every other: K {
+      is_from(@tree, result.cut(), other) == (@tree.value_of(other) is not none and key < other)
+    }
+  }
+
   place = @tree.find(key)
+  proof if @tree.is_dense() { reads_leaf(@tree, place) }
   slot = @tree.slot_for(place, key)
   @position(
     place,
@@ -162,11 +313,72 @@ fn Scan.just_after(self, key: K) -> Position {
 }
 
 fn Scan.clamped(self, at: Position) -> Position {
+  claim if @is_plain() and is_usual(@tree, at.cut()) {
+    is_usual(@tree, result.cut()) and every key: K {
+      is_from(@tree, result.cut(), key)
+        == (is_from(@tree, @end.cut(), key)
+          or (is_from(@tree, @start.cut(), key) and is_from(@tree, at.cut(), key)))
+    }
+  }
+
   if @is_before(at, @start) { @start } else if @is_before(@end, at) { @end } else { at }
 }
 
 fn Scan.is_before(self, a: Position, b: Position) -> Bool {
+  claim if @tree.is_dense() and is_usual(@tree, a.cut()) and is_usual(@tree, b.cut()) {
+    if result { is_up_to(@tree, a.cut(), b.cut()) } else { is_up_to(@tree, b.cut(), a.cut()) }
+  }
+
   earlier = @entry_at(a) else return false
   later = @entry_at(b) else return true
   earlier.key < later.key
+}
+
+// The claims are written in these terms, which are never compiled.
+
+// The scan is in working order. That of a valid map is, and every call keeps it so.
+pub spec fn Scan.is_valid(self) -> Bool {
+  @tree.is_dense()
+    and is_inside(@tree, @start.cut())
+    and is_inside(@tree, @end.cut())
+    and is_inside(@tree, @low())
+    and is_inside(@tree, @high())
+    and is_up_to(@tree, @start.cut(), @end.cut())
+    and @has_sound_run()
+}
+
+// Returns the value of a key, if that's one that the scan has yet to give.
+pub spec fn Scan.value_of(self, key: K) -> V? {
+  if is_from(@tree, @low(), key) and not is_from(@tree, @high(), key) {
+    @tree.value_of(key)
+  } else {
+    none
+  }
+}
+
+pub spec fn Scan.descends(self) -> Bool { @is_descending }
+
+// It's valid, and goes the same way as another scan.
+pub spec fn Scan.is_like(self, other: Scan<K, V>) -> Bool {
+  @is_valid() and @descends() == other.descends()
+}
+
+pub spec fn Scan.has_entries_of(self, other: Scan<K, V>) -> Bool {
+  every key: K { identical(@value_of(key), other.value_of(key)) }
+}
+
+// This entry is the first of those that are left, in the scan's direction, or none are left.
+pub spec fn Scan.starts_with(self, entry: Entry<K, V>?) -> Bool {
+  (entry is none or (entry is some(it) and identical(@value_of(it.key), some(it.value))))
+    and every key: K {
+      @value_of(key) is none
+        or (entry is some(it) and if @descends() { key <= it.key } else { it.key <= key })
+    }
+}
+
+// It has all that another scan has left, but for this entry.
+pub spec fn Scan.is_rest_of(self, was: Scan<K, V>, entry: Entry<K, V>?) -> Bool {
+  @is_like(was) and every key: K {
+    identical(@value_of(key), if entry?.key == key { none } else { was.value_of(key) })
+  }
 }

@@ -938,6 +938,13 @@ pub spec fn Tree.is_sound(self) -> Bool {
   @is_valid() and every point: K? { @leaf_for(point).is_sound() }
 }
 
+// It's sound, and no leaf is empty unless it's the only one.
+pub spec fn Tree.is_dense(self) -> Bool {
+  @is_sound() and every point: K? {
+    @leaf_for(point).entries.size > 0 or @leaf_for(point).span == Span {}
+  }
+}
+
 pub spec fn Tree.value_of(self, key: K) -> V? { value_in(@leaf_for(key).entries, key) }
 
 pub spec fn Tree.has(self, place: Place) -> Bool {
