@@ -89,6 +89,13 @@ pub spec fn value_in<K: Ordered, V>(entries: [Entry<K, V>], key: K) -> V? {
   if slot < entries.size { entries[slot].value } else { none }
 }
 
+// Two lists differ in nothing but the value of this key.
+pub spec fn is_revalued<K: Ordered, V>(entries: [Entry<K, V>], was: [Entry<K, V>], key: K) -> Bool {
+  entries.size == was.size and every i, entry in entries {
+    entry.key == was[i].key and (entry.key == key or identical(entry, was[i]))
+  }
+}
+
 pub proof fn value_in_both<K: Ordered, V>(first: [Entry<K, V>], second: [Entry<K, V>], key: K) {
   claim identical(
     value_in(first + second, key),
@@ -186,4 +193,14 @@ pub proof fn View.replaces(self, slot: Int, value: V) {
     and changed.has_stored(self, entry.key, value)
 
   prove every key: K { slot_of(changed.entries, key) == slot_of(@entries, key) }
+}
+
+pub proof fn View.revalues(self, was: View<K, V>, key: K) {
+  require was.is_sound() and @span == was.span and is_revalued(@entries, was.entries, key)
+
+  claim @is_sound()
+  claim every other: K { slot_of(@entries, other) == slot_of(was.entries, other) }
+  claim every other: K {
+    other == key or identical(value_in(@entries, other), value_in(was.entries, other))
+  }
 }

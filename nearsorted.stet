@@ -75,6 +75,11 @@ pub type NearSortedMap<K: Key + Ordered + Copy + Owned, V: Owned> {
   // The keys that `size` counts. Only the proofs have this.
   keys: ProofOnly<SpecSet<K>> = proof_only(SpecSet<K>()),
 }
+  // The other claims are about a valid map, so no method may be added that could spoil one.
+  // proved.stet shows that an edit through `get` doesn't either.
+  claim every pub method except [get] {
+    if (old self).is_valid() { @is_valid() }
+  }
 
 // Returns an empty map.
 pub fn NearSortedMap.new(options: Options = Options {}) -> NearSortedMap<K, V> {

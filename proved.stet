@@ -304,3 +304,79 @@ pub fn follow_new_trend(edit map: NearSortedMap<Int, Int>, keys: [Int]) -> Size?
 
   none
 }
+
+// Reading a range to its end gives every entry in it once, in order, and nothing else.
+pub fn read_range(
+  map: NearSortedMap<Int, Int>,
+  low: Int,
+  high: Int,
+  is_descending: Bool,
+) -> List<Entry<Int, Int>> {
+  claim if map.is_valid() {
+    every i, entry in result {
+      low <= entry.key < high and map.value_of(entry.key) == entry.value and every j in 0..i {
+        if is_descending { entry.key < result[j].key } else { result[j].key < entry.key }
+      }
+    }
+  }
+
+  claim if map.is_valid() {
+    every key in low..high {
+      map.value_of(key) is none or result.any(entry => entry.key == key)
+    }
+  }
+
+  var rest = map.iter().at_least(low).less_than(high)
+  if is_descending { rest = rest.descending() }
+  var entries = List<Entry<Int, Int>>()
+  while rest.next() is some(entry) {
+    invariant if map.is_valid() {
+      rest.is_valid()
+        and rest.descends() == is_descending
+        and (every i, it in entries {
+          low <= it.key < high and map.value_of(it.key) == it.value and every j in 0..i {
+            if is_descending { it.key < entries[j].key } else { entries[j].key < it.key }
+          }
+        })
+        and every key: Int {
+          is_read = entries.last() is some(it)
+            and if is_descending { it.key <= key } else { key <= it.key }
+          rest.value_of(key)
+              == (if low <= key < high and not is_read { map.value_of(key) } else { none })
+            and (not (is_read and low <= key < high)
+              or map.value_of(key) is none
+              or entries.any(it => it.key == key))
+        }
+    }
+
+    entries.push(entry)
+  }
+
+  entries
+}
+
+// Changing a value in place leaves the map valid, and the other keys as they were.
+pub fn edit_in_place(edit map: NearSortedMap<Int, Int>, key: Int, value: Int) {
+  spec was = old map
+
+  claim if was.is_valid() {
+    map.is_valid()
+      and map.size == was.size
+      and every other: Int { other == key or map.value_of(other) == was.value_of(other) }
+  }
+
+  if edit map.get(key) is some(found) { found = value }
+  proof if was.is_valid() { map.revalues(was, key) }
+}
+
+// A key that's been removed or popped is gone, and putting it back restores the contents.
+pub fn take_out_and_put_back(edit map: NearSortedMap<Int, Int>, key: Int) {
+  spec was = old map
+
+  claim if was.is_valid() {
+    map.size == was.size and every other: Int { map.value_of(other) == was.value_of(other) }
+  }
+
+  if map.remove(key) is some(value) { map.put(key, value) }
+  if map.pop_first() is some(entry) { map.put(entry.key, entry.value) }
+}

@@ -5,7 +5,7 @@ part proofs/tree
 
 import ./index { Fanout, Index }
 import ./leaf { Entry, Leaf, count_less, prefetch_all }
-import ./model { View, fits, is_rising, value_in, value_in_both }
+import ./model { View, fits, is_revalued, is_rising, slot_of, value_in, value_in_both }
 import ./reversed { Reversed }
 import ./span { Span }
 import ./twig { Twig }

@@ -1,7 +1,7 @@
 // A twig is a branch at the lowest level of the tree. It holds its leaves' lists directly, so that
 // a lookup waits for memory only twice, once for the twig and once for the entries.
 import ./leaf { Entry, Leaf, prefetch_all }
-import ./model { View, value_in }
+import ./model { View, is_revalued, value_in }
 import ./search { count_leading }
 import ./span { Span }
 
@@ -420,4 +420,22 @@ pub proof fn Twig.get_finds(self, at: Size, key: K) {
   } else {
     @leaves[at].get_finds(0, @leaves[at].entries.size, key)
   }
+}
+
+// It differs from another twig in nothing but the value of this key.
+pub spec fn Twig.is_revalued(self, was: Twig<K, V>, key: K) -> Bool {
+  identical(self, Twig { ..was, leaves: @leaves, sealed: @sealed })
+    and is_revalued(@sealed.entries, was.sealed.entries, key)
+    and @leaves.size == was.leaves.size
+    and every i, leaf in @leaves { is_revalued(leaf.entries, was.leaves[i].entries, key) }
+}
+
+pub proof fn Twig.revalues(self, was: Twig<K, V>, key: K) {
+  require @is_revalued(was, key)
+
+  claim @is_valid() == was.is_valid()
+    and @is_spent() == was.is_spent()
+    and @is_sealed() == was.is_sealed()
+    and @has_spans_of(was)
+  claim every at in 0..@count() { is_revalued(@held(at), was.held(at), key) }
 }

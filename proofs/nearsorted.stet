@@ -271,3 +271,17 @@ internal proof fn NearSortedMap.lands_near(self, lower: K, upper: K) {
     prove @value_of(between.entries[0].key) is not none
   }
 }
+
+internal spec fn NearSortedMap.is_revalued(self, was: NearSortedMap<K, V>, key: K) -> Bool {
+  identical(self, NearSortedMap { ..was, tree: @tree }) and @tree.is_revalued(was.tree, key)
+}
+
+internal proof fn NearSortedMap.revalues(self, was: NearSortedMap<K, V>, key: K) {
+  require was.is_valid() and @is_revalued(was, key)
+
+  claim @is_valid() and @size == was.size and every other: K {
+    other == key or identical(@value_of(other), was.value_of(other))
+  }
+
+  @tree.revalues(was.tree, key)
+}

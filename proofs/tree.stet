@@ -601,3 +601,66 @@ pub proof fn Tree.merging_keeps_values(self, was: Tree<K, V>, lower: Place, uppe
   was.is_only_leaf(upper)
   was.leaf_at(lower).joins(was.leaf_at(upper))
 }
+
+// It differs from another tree in nothing but the value of this key, as after an edit through
+// `get`.
+pub spec fn Tree.is_revalued(self, was: Tree<K, V>, key: K) -> Bool {
+  identical(self, Tree { ..was, behind: @behind, ahead: @ahead, front: @front, links: @links })
+    and is_revalued(@behind.entries, was.behind.entries, key)
+    and is_revalued(@ahead.entries, was.ahead.entries, key)
+    and is_revalued(@front.entries, was.front.entries, key)
+    and @links.size == was.links.size
+    and every i, link in @links {
+      other = was.links[i]
+      link.previous == other.previous
+        and link.next == other.next
+        and link.twig.is_revalued(other.twig, key)
+    }
+}
+
+pub proof fn Tree.revalues(self, was: Tree<K, V>, key: K) {
+  require was.is_sound() and @is_revalued(was, key)
+
+  claim @is_sound()
+    and @before_gap().size == was.before_gap().size
+    and @leaf_at(@remembered).entries.size == was.leaf_at(@remembered).entries.size
+  claim every point: K? {
+    @leaf_for(point).span == was.leaf_for(point).span
+      and @leaf_for(point).entries.size == was.leaf_for(point).entries.size
+  }
+
+  claim every other: K {
+    (@value_of(other) is none) == (was.value_of(other) is none)
+      and (other == key or identical(@value_of(other), was.value_of(other)))
+  }
+
+  prove every i, link in @links {
+    other = was.links[i].twig
+    link.twig.is_valid() == other.is_valid()
+      and link.twig.has_spans_of(other)
+      and link.twig.is_spent() == other.is_spent()
+  } by {
+    link.twig.revalues(was.links[i].twig, key)
+  }
+
+  @links[@first_twig].twig.revalues(was.links[@first_twig].twig, key)
+  @keeps_spans(was)
+  prove @is_valid()
+  prove every place: Place {
+    if @has(place) {
+      is_revalued(@leaf_at(place).entries, was.leaf_at(place).entries, key)
+    }
+  } by {
+    @links[place.twig].twig.revalues(was.links[place.twig].twig, key)
+  }
+
+  prove every point: K? { @leaf_for(point).is_sound() } by {
+    @leaf_for(point).revalues(was.leaf_for(point), key)
+  }
+
+  prove every other: K {
+    slot_of(@leaf_for(other).entries, other) == slot_of(was.leaf_for(other).entries, other)
+  } by {
+    @leaf_for(other).revalues(was.leaf_for(other), key)
+  }
+}
