@@ -227,6 +227,11 @@ pub fn NearSortedMap.disorder(self) -> Disorder {
 // Returns the number of entries in each leaf, in order of key. An empty map has one empty leaf.
 pub fn NearSortedMap.leaf_sizes(self) -> List<Size> {
   claim if @is_valid() {
+    @tree.nth_leaf(result.size - 1).span.ceiling is none
+      and every i, size in result { size == @tree.nth_leaf(i).entries.size }
+  }
+
+  claim if @is_valid() {
     result.size >= 1
       and every size in result { size <= @options.capacity and (size > 0 or @size == 0) }
   }
@@ -237,6 +242,14 @@ pub fn NearSortedMap.leaf_sizes(self) -> List<Size> {
 
   var sizes = List<Size>(), next: Place? = @tree.first()
   while next is some(place) {
+    invariant if @is_valid() {
+      (if next is some(it) {
+        it == @tree.nth_place(sizes.size)
+      } else {
+        @tree.nth_leaf(sizes.size - 1).span.ceiling is none
+      }) and every i, size in sizes { size == @tree.nth_leaf(i).entries.size }
+    }
+
     invariant if @is_valid() {
       if next is some(it) { @tree.has(it) } else { sizes.size >= 1 }
     }

@@ -984,6 +984,13 @@ pub spec fn Tree.after(self, place: Place) -> Place {
   Place { twig: id, at: 0 }
 }
 
+// Returns the place of the leaf that has this many before it.
+pub spec fn Tree.nth_place(self, n: Int) -> Place {
+  if n <= 0 { @first_place() } else { @after(@nth_place(n - 1)) }
+}
+
+pub spec fn Tree.nth_leaf(self, n: Int) -> View<K, V> { @leaf_at(@nth_place(n)) }
+
 pub spec fn Tree.are_neighbors(self, lower: Place, upper: Place) -> Bool {
   @has(lower) and @has(upper) and @leaf_at(lower).span.meets(@leaf_at(upper).span)
 }
