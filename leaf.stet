@@ -1,5 +1,7 @@
 // A leaf of the tree: a short run of entries in order of key.
 
+part reversed
+
 import ./model { is_rising, value_in }
 import ./search { count_leading }
 
@@ -35,16 +37,6 @@ pub type Leaf<K: Key + Ordered + Copy + Owned, V: Owned> {
   }
 
 pub fn Leaf.new() -> Leaf<K, V> { Leaf {} }
-
-pub fn Leaf.of(take entries: List<Entry<K, V>>) -> Leaf<K, V> {
-  proved require every i in 0..entries.size {
-    every j in 0..i { entries[j].key < entries[i].key }
-  }
-
-  Leaf { entries }
-}
-
-pub fn Leaf.into_entries(take self) -> List<Entry<K, V>> { take @entries }
 
 pub fn Leaf.size(self) -> Size { @entries.size }
 

@@ -1,7 +1,9 @@
 // Entries that are kept from the greatest key to the least, so that the least can come and go
 // without moving the others.
-import ./leaf { Entry, Leaf }
-import ./model { value_in }
+//
+// This is a part of the leaf's module so that it can build a Leaf itself. A constructor with a
+// `proved require` would have every importer prove the whole map again, which takes minutes.
+part of leaf
 
 pub type Reversed<K: Key + Ordered + Copy + Owned, V: Owned> {
   pub readonly entries: List<Entry<K, V>> = [],
@@ -15,7 +17,7 @@ pub fn Reversed.new() -> Reversed<K, V> { Reversed {} }
 pub fn Reversed.of(take leaf: Leaf<K, V>) -> Reversed<K, V> {
   claim identical(result.rising(), leaf.entries)
 
-  var entries = leaf.into_entries()
+  var entries = take leaf.entries
   entries.reverse()
   Reversed { entries }
 }
@@ -25,7 +27,7 @@ pub fn Reversed.into_leaf(take self) -> Leaf<K, V> {
 
   var entries = take @entries
   entries.reverse()
-  Leaf.of(entries)
+  Leaf { entries }
 }
 
 pub fn Reversed.size(self) -> Size { @entries.size }

@@ -4,9 +4,8 @@
 part proofs/tree
 
 import ./index { Fanout, Index }
-import ./leaf { Entry, Leaf, count_less, prefetch_all }
+import ./leaf { Entry, Leaf, Reversed, count_less, prefetch_all }
 import ./model { View, fits, is_revalued, is_rising, slot_of, value_in, value_in_both }
-import ./reversed { Reversed }
 import ./span { Span }
 import ./twig { Twig }
 
