@@ -230,3 +230,22 @@ test "a scan that's partly read can be narrowed or reversed" {
     expect keys_of(entries.at_most(limit)) == rest.filter(key => key <= limit)
   }
 }
+
+// No answer would change without these, so only the times would show that they'd been lost.
+test "keys in order are added as a run, and the first leaf is turned around to be popped" {
+  var map = NearSortedMap<Int, Int>.new(Options { capacity: 20 })
+  for i in 0..each(0, 3) { map.put(1000 + i, 0) }
+  for key in 0..50 { map.put(key, 0) }
+  expect map.untold().size > 0 and map.untold().last()?.key == 49
+  map.pop_first()
+  expect map.tree.front_size() == 17
+}
+
+test "the trend keeps its place when a removal merges its leaf with the one before" {
+  var map = map_of(List.filled_by(22, i => i), Options { capacity: 20, fill_percent: 90 })
+  expect map.leaf_sizes() == [18, 4]
+  for key in 0..12 { map.remove(key) }
+  expect map.leaf_sizes() == [10]
+  Landings { newest, second, passed } = map.trend.landings
+  expect (newest, second, passed) == (10, 9, 9)
+}

@@ -38,3 +38,21 @@ test "twigs well behind the trend are sealed, and a change unseals only its own"
   expect tree.links.count(link => link.twig.is_sealed()) == sealed - 1
   for key in 0..40 { expect (tree.get(key) is none) == (key == 10) }
 }
+
+test "twigs join as their leaves merge, from either side" {
+  var tree = Tree<Int, ()>.new(16)
+  for key in 0..80 {
+    push(edit tree, key)
+    tree.split(tree.last(), 1)
+  }
+
+  // Each twig but the last has 8 leaves, which become one. No merge is across two twigs.
+  var groups = List.filled_by(8, i => 8 * i)
+  expect tree.links.size == 10 and groups.all(key => tree.find(key).at == 0)
+  if each(false, true) { groups.reverse() }
+  for key in groups {
+    for _ in 0..7 { tree.merge_into_next(tree.find(key)) }
+  }
+
+  expect tree.find(0).twig == tree.find(63).twig and tree.find(63).at == 7
+}
