@@ -103,9 +103,6 @@ pub proof fn Focus.follows_trend(
   require was.takes(entry.key) and @is_left_of(was.after_hit(entry), capacity)
 
   claim @is_at(entry.key) or (@leaf.span.ceiling is some(high) and high <= entry.key)
-
-  was.leaf.inserts(was.leaf.rank(entry.key), entry)
-  prove was.after_hit(entry).is_at(entry.key)
 }
 
 // A stray in the remembered leaf doesn't cut off any key between the trend and the entry after it.
@@ -122,8 +119,6 @@ pub proof fn Focus.survives_stray(
   require was.takes(stray.key) and @is_left_of(was.after_hit(stray), capacity)
 
   claim @leaf.span.covers(next)
-
-  was.leaf.inserts(was.leaf.rank(stray.key), stray)
 }
 
 // A leaf that has just been moved to still has the key that moved it, or the keys just after that.

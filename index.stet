@@ -98,9 +98,7 @@ fn Branch.add(edit self, ceiling: K, twig: Id, fanout: Fanout) {
     proof if (old self).is_valid() and (old self).listed(ceiling) is none {
       (old self).defers_to_child(nearest)
       prove @below(nearest).is_changed((old self).below(nearest), ceiling, twig)
-      prove @below(nearest).listed(@ceilings[nearest]) is not none
       @swaps_child(old self, nearest)
-      prove @is_changed(old self, ceiling, twig)
     }
 
     if below.size() > fanout { @adopt_halves(nearest, @detach(nearest)) }
@@ -125,8 +123,6 @@ fn Branch.raise(edit self, ceiling: K, higher: K) {
     below.raise(ceiling, higher)
     proof if (old self).can_raise(ceiling, higher) {
       (old self).defers_to_child(slot)
-      prove (old self).below(slot).can_raise(ceiling, higher)
-      prove @below(slot).ceilings.last() == @ceilings[slot]
       @swaps_child(old self, slot)
     }
   }
@@ -145,9 +141,7 @@ fn Branch.remove(edit self, ceiling: K, fanout: Fanout) {
     proof if (old self).is_valid() and (old self).listed(ceiling) is not none {
       (old self).defers_to_child(slot)
       prove @below(slot).is_changed((old self).below(slot), ceiling, none)
-      prove @below(slot).listed(@ceilings[slot]) is not none
       @swaps_child(old self, slot)
-      prove @is_changed(old self, ceiling, none)
     }
 
     if below.size() < fanout / 2 { @rebalance_pair(max(slot - 1, 0), fanout) }
@@ -236,9 +230,6 @@ pub proof fn Index.twig_for_is_least(self, key: K) {
   claim @twig_for(key) is not none or @lists_none_between(key, none)
 
   @root.finds_least(key)
-  if @root.least_from(key) is some(least) {
-    prove identical(@listed(least), @twig_for(key)) and @lists_none_between(key, least)
-  }
 }
 
 pub spec fn Index.lists_none_between(self, low: K, high: K?) -> Bool {

@@ -116,12 +116,7 @@ pub proof fn View.cuts(self, count: Int) {
       value_in(@entries, key),
       value_in(if key <= @entries[count - 1].key { lower.entries } else { upper.entries }, key),
     )
-  } by {
-    value_in_both(lower.entries, upper.entries, key)
   }
-
-  prove @span.covers(@entries[count].key)
-  prove identical(@entries, lower.entries + upper.entries)
 }
 
 pub proof fn View.joins(self, next: View<K, V>) {
@@ -139,15 +134,7 @@ pub proof fn View.joins(self, next: View<K, V>) {
         value_in(if @span.covers(key) { @entries } else { next.entries }, key),
       )
     }
-  } by {
-    value_in_both(@entries, next.entries, key)
   }
-}
-
-pub proof fn finds_each<K: Ordered, V>(entries: [Entry<K, V>], slot: Int) {
-  require is_rising(entries) and 0 <= slot < entries.size
-
-  claim slot_of(entries, entries[slot].key) == slot
 }
 
 pub proof fn View.inserts(self, slot: Int, entry: Entry<K, V>) {
@@ -155,19 +142,6 @@ pub proof fn View.inserts(self, slot: Int, entry: Entry<K, V>) {
 
   claim value_in(@entries, entry.key) is none
   claim @with_entry(slot, entry).has_stored(self, entry.key, entry.value)
-
-  (before, after) = (@entries[..slot], @entries[slot..])
-  prove identical(@entries, before + after)
-  prove every key: K {
-    identical(
-      value_in(before + [entry] + after, key),
-      if key == entry.key { some(entry.value) } else { value_in(@entries, key) },
-    )
-  } by {
-    value_in_both(before, after, key)
-    value_in_both(before, [entry], key)
-    value_in_both(before + [entry], after, key)
-  }
 }
 
 pub proof fn View.removes(self, slot: Int) {
@@ -178,9 +152,6 @@ pub proof fn View.removes(self, slot: Int) {
 
   claim identical(value_in(@entries, entry.key), some(entry.value))
     and rest.has_stored(self, entry.key, none)
-
-  rest.inserts(slot, entry)
-  prove identical(rest.with_entry(slot, entry).entries, @entries)
 }
 
 pub proof fn View.replaces(self, slot: Int, value: V) {
@@ -191,8 +162,6 @@ pub proof fn View.replaces(self, slot: Int, value: V) {
 
   claim identical(value_in(@entries, entry.key), some(entry.value))
     and changed.has_stored(self, entry.key, value)
-
-  prove every key: K { slot_of(changed.entries, key) == slot_of(@entries, key) }
 }
 
 pub proof fn View.revalues(self, was: View<K, V>, key: K) {

@@ -7,7 +7,7 @@ part proofs/nearsorted
 import ./disorder { Gauge, Tally }
 import ./focus { Focus, Marks }
 import ./leaf
-import ./model { View, finds_each, fits, value_in }
+import ./model { View, fits, value_in }
 import ./scan
 import ./span { Span }
 import ./tree { Place, Tree }
@@ -149,7 +149,6 @@ pub fn NearSortedMap.remove(edit self, key: K) -> ignorable V? {
 
   place = @tree.find(key)
   slot = @tree.slot_for(place, key)
-  proof if was.is_valid() { @tree.is_only_leaf(place) }
   if not (@tree.entry(place, slot) is some(entry) and entry.key == key) { return none }
   @remove_at(place, slot).value
 }
@@ -318,7 +317,6 @@ fn NearSortedMap.start_run(edit self, slot: Size) {
 
   @tree.open_gap(slot)
   @run = Run { start: slot, limit: slot + @options.capacity - @tree.size_of(@tree.remembered) }
-  proof if is_ready { @tree.restowing_keeps_values(was.tree) }
 }
 
 // This has to come before any other change to the remembered leaf.
@@ -521,7 +519,6 @@ fn NearSortedMap.split_in_half(edit self, place: Place, size: Size) {
   @front_reserve = unknown_reserve
   proof if is_ready {
     @tree.splitting_keeps_values(was.tree, place, size / 2)
-    was.tree.leaf_at(place).cuts(size / 2)
     was.tree.is_only_leaf(was.tree.remembered)
     @keeps_remembered(
       was,
@@ -557,7 +554,6 @@ fn NearSortedMap.split_remembered(edit self) {
     :top_up(count) => {
       @tree.pass_back(place, count)
       proof if is_ready {
-        leaf.cuts(count)
         @tree.passing_keeps_values(was.tree, was.tree.before(place), place, count)
         @tree.is_only_leaf(@tree.remembered)
         prove identical(@remembered(), leaf.upper(count))
@@ -569,7 +565,6 @@ fn NearSortedMap.split_remembered(edit self) {
       @tree.split(place, count)
       proof if is_ready {
         leaf.cuts(count)
-        @tree.splitting_keeps_values(was.tree, place, count)
         @tree.is_only_leaf(@tree.remembered)
         prove identical(@remembered(), leaf.upper(count))
       }
@@ -578,12 +573,9 @@ fn NearSortedMap.split_remembered(edit self) {
     }
     :keep_lower(count) => {
       @tree.split(place, count)
-      spec parted = @tree
       @tree.remember(@tree.previous(@tree.remembered) else panic("a split makes a lower part"))
       proof if is_ready {
         leaf.cuts(count)
-        parted.splitting_keeps_values(was.tree, place, count)
-        @tree.restowing_keeps_values(parted)
         @tree.is_only_leaf(@tree.remembered)
         prove identical(@remembered(), leaf.lower(count))
       }
@@ -606,7 +598,6 @@ inline fn NearSortedMap.pop_front(edit self) -> Entry<K, V>? {
   @keys = proof_only(if popped is some(entry) { @keys.without(entry.key) } else { @keys })
   proof if is_ready {
     was.starts_with_least(was.tree.first())
-    was.tree.is_only_leaf(was.tree.first())
     @removes(was, was.tree.first(), 0)
   }
 
@@ -721,7 +712,6 @@ fn NearSortedMap.merge(edit self, lower: Place, upper: Place) {
   @tree.merge_into_next(lower)
   proof if is_ready {
     @tree.merging_keeps_values(was.tree, lower, upper)
-    was.tree.is_only_leaf(lower)
     was.tree.is_only_leaf(upper)
     was.tree.is_only_leaf(was.tree.remembered)
     if lower != was.tree.remembered and upper != was.tree.remembered {

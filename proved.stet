@@ -185,7 +185,6 @@ pub fn put_increasing(options: Options, keys: [Int]) -> (Size, List<Size>) {
   var map = NearSortedMap<Int, Int>.new(options)
   for at, key in keys {
     invariant map.is_valid() and map.is_packed() and map.options == options and map.misses() == 0
-    invariant at == keys.size or map.is_below(keys[at])
 
     proof map.appends(key)
     map.put(key, at)
@@ -233,6 +232,8 @@ pub fn next_after_a_stray(edit map: NearSortedMap<Int, Int>, trend: [Int; 3], st
   proof if start.is_valid() and start.has_none_between(trend[1], trend[2]) {
     capacity = map.options.capacity
     first.shows_hit(start, Entry { key: trend[0], value: 0 })
+
+    // The first hit leaves the trend behind the second key, and the second puts it just after that.
     first.focus().follows_hit(start.focus(), Entry { key: trend[0], value: 0 }, capacity)
     second.shows_hit(first, Entry { key: trend[1], value: 0 })
     second.focus()
@@ -369,7 +370,7 @@ pub fn edit_in_place(edit map: NearSortedMap<Int, Int>, key: Int, value: Int) {
   proof if was.is_valid() { map.revalues(was, key) }
 }
 
-// A key that's been removed or popped is gone, and putting it back restores the contents.
+// Putting back what was removed or popped restores the contents.
 pub fn take_out_and_put_back(edit map: NearSortedMap<Int, Int>, key: Int) {
   spec was = old map
 

@@ -2,7 +2,7 @@
 part proofs/scan
 
 import ./leaf { Entry }
-import ./model { finds_each, value_in }
+import ./model { value_in }
 import ./span { Span }
 import ./tree { Place, Tree }
 
@@ -36,10 +36,7 @@ pub fn whole<K: Key + Ordered + Copy + Owned, V: Owned>(tree: Tree<K, V>) -> Sca
       and every key: K { identical(result.value_of(key), tree.value_of(key)) }
   }
 
-  proof if tree.is_dense() {
-    reads_leaf(tree, tree.first())
-    reads_leaf(tree, tree.last())
-  }
+  proof if tree.is_dense() { reads_leaf(tree, tree.first()) }
 
   Scan {
     tree,
@@ -207,7 +204,6 @@ inline fn Scan.with_run(self, is_first: Bool) -> Scan<K, V> {
     orders_cuts(@tree, @start.cut(), @end.cut())
     reads_leaf(@tree, @start.leaf)
     reads_leaf(@tree, @end.leaf)
-    reads_leaf(@tree, leaf)
     @tree.leaves_are_apart(@start.leaf, leaf)
     prove next_entry.slot < @tree.leaf_at(leaf).entries.size
     prove leaf == @start.leaf and @start.slot <= next_entry.slot

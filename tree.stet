@@ -125,7 +125,6 @@ pub inline fn Tree.push_at_gap(edit self, take entry: Entry<K, V>) {
   }
 
   @behind.push(entry)
-  proof if (old self).is_valid() { @changes_entries(old self, @remembered) }
 }
 
 // Returns the value of a key, to read or to edit in place.
@@ -241,14 +240,12 @@ pub inline fn Tree.pop_front(edit self) -> Entry<K, V>? {
 pub fn Tree.first(self) -> Place {
   claim if @is_valid() { @has(result) and @leaf_at(result).span.floor is none }
 
-  proof if @is_valid() { @is_linked(@first_twig) }
   Place { twig: @first_twig, at: 0 }
 }
 
 pub fn Tree.last(self) -> Place {
   claim if @is_valid() { @has(result) and @leaf_at(result).span.ceiling is none }
 
-  proof if @is_valid() { @is_linked(@last_twig) }
   @last_in(@last_twig)
 }
 
@@ -316,10 +313,7 @@ pub inline fn Tree.find(self, key: K) -> Place {
   }
 
   place = Place { twig: id, at: @twig(id).find(key) }
-  proof if @is_valid() {
-    @finds_twig(key)
-    @is_only_leaf(place)
-  }
+  proof if @is_valid() { @finds_twig(key) }
 
   place
 }
@@ -368,7 +362,6 @@ pub fn Tree.split(edit self, place: Place, count: Size) {
   @insert_leaf(place, lower, ceiling)
   proof if was.is_valid() and was.has(place) and leaf.is_sound() and count < leaf.entries.size {
     leaf.cuts(count)
-    was.is_only_leaf(place)
     prove @has_new_leaves(was, leaf.lower(count), leaf.upper(count))
   }
 
@@ -490,7 +483,6 @@ fn Tree.restore_front(edit self) {
   proof if (old self).is_valid()
       and old @front.entries.size > 0
       and not (old self).links[@first_twig].twig.is_sealed() {
-    @links[@first_twig].twig.edits_leaf((old self).links[@first_twig].twig, 0)
     @restows(old self)
   }
 }
@@ -673,9 +665,6 @@ fn Tree.gather_with_next(edit self, place: Place) -> Place {
   joined = Place { ..place, twig: @join_next_twig(place.twig) }
   proof if is_ready {
     was.is_linked(place.twig)
-    prove joined == was.after_join(place, place.twig)
-    next = was.after_join(was.after(place), place.twig)
-    prove @has(next) and next.twig == joined.twig and next.at == joined.at + 1
     was.is_only_leaf(place)
     was.is_only_leaf(was.remembered)
     @is_only_leaf(joined)
@@ -696,10 +685,6 @@ fn Tree.merge_in_twig(edit self, lower: Place) {
   upper = Place { ..lower, at: lower.at + 1 }
   if @remembered == lower { @remember(upper) }
   @straighten(upper)
-  prove if is_ready {
-    @has_places_of(was) and @is_straight(lower) and @is_straight(upper) and @remembered != lower
-  }
-
   @absorb_leaf(lower)
 }
 
@@ -751,7 +736,6 @@ fn Tree.absorb_leaf(edit self, lower: Place) {
 fn Tree.regroup(edit self, id: TwigId) {
   claim if (old self).is_valid() and (old self).is_open(id) { @is_regrouped(old self) }
 
-  proof if @is_valid() and @is_open(id) { @is_linked(id) }
   if @links[id].next is some(next) and @should_join(id, next) {
     _ = @join_next_twig(id)
   } else if @links[id].previous is some(previous) and @should_join(previous, id) {
@@ -774,7 +758,6 @@ fn Tree.split_grown_twig(edit self, id: TwigId) {
     _ = @split_twig(id, @remembered.at + 1)
   } else {
     older = @split_twig(id, size / 2)
-    proof if (old self).is_valid() and (old self).is_open(id) { @is_linked(older) }
     @seal_before(older)
   }
 }
@@ -787,10 +770,7 @@ fn Tree.seal_before(edit self, id: TwigId) {
   claim if is_behind { @is_regrouped(was) }
 
   if @links[id].previous is some(previous) { @twig(previous).seal() }
-  proof if is_behind {
-    was.is_linked(id)
-    @restows(was)
-  }
+  proof if is_behind { @restows(was) }
 }
 
 // Moves a twig's first few leaves to a new twig before it, and returns that.

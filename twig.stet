@@ -401,12 +401,6 @@ pub proof fn Twig.spans_within(self, at: Int) {
   }
 }
 
-pub proof fn Twig.spans_rise(self, lower: Int, upper: Int) {
-  require @is_valid() and 0 <= lower < upper < @count()
-
-  claim @span_at(lower).is_before(@span_at(upper))
-}
-
 pub proof fn Twig.get_finds(self, at: Size, key: K) {
   require @is_valid() and at < @count() and @span_at(at).covers(key)
 

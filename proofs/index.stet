@@ -113,7 +113,6 @@ proof fn Branch.lists_its_ceiling(self, slot: Int) {
 
   claim @listed(@ceilings[slot]) is not none
 
-  prove rank(@ceilings, @ceilings[slot]) == slot
   if @children[slot] is :branch(below) { below.lists_its_ceiling(below.ceilings.size - 1) }
 }
 
@@ -194,8 +193,5 @@ proof fn Branch.finds_least(self, key: K) {
   }
 
   slot = rank(@ceilings, key)
-  if slot < @children.size and @children[slot] is :branch(below) {
-    below.finds_least(key)
-    @defers_to_child(slot)
-  }
+  if slot < @children.size and @children[slot] is :branch(below) { below.finds_least(key) }
 }

@@ -187,8 +187,6 @@ proof fn NearSortedMap.starts_with_least(self, first: Place) {
   claim @is_least(leaf.entries.first())
 
   @tree.is_only_leaf(first)
-  prove leaf.is_sound() and leaf.is_tidy(@options.capacity)
-  if leaf.entries.size > 0 { finds_each(leaf.entries, 0) }
 }
 
 proof fn NearSortedMap.ends_with_greatest(self, last: Place) {
@@ -199,8 +197,6 @@ proof fn NearSortedMap.ends_with_greatest(self, last: Place) {
   claim @is_greatest(leaf.entries.last())
 
   @tree.is_only_leaf(last)
-  prove leaf.is_sound() and leaf.is_tidy(@options.capacity)
-  if leaf.entries.size > 0 { finds_each(leaf.entries, leaf.entries.size - 1) }
 }
 
 // The key would go at the very end of a packed map.
@@ -217,7 +213,6 @@ internal proof fn NearSortedMap.appends(self, key: K) {
 
   @tree.is_only_leaf(@tree.remembered)
   @ends_with_greatest(@tree.remembered)
-  prove @remembered().is_sound() and @remembered().is_tidy(@options.capacity)
 }
 
 // A valid map's remembered leaf has just those of its keys that the leaf covers.
@@ -228,7 +223,6 @@ internal proof fn NearSortedMap.shows_focus(self) {
   claim every entry in @focus().leaf.entries { @value_of(entry.key) is not none }
 
   @tree.is_only_leaf(@tree.remembered)
-  prove @remembered().is_sound()
 }
 
 internal proof fn NearSortedMap.shows_hit(self, was: NearSortedMap<K, V>, entry: Entry<K, V>) {
@@ -250,6 +244,8 @@ internal proof fn NearSortedMap.shows_move(self, was: NearSortedMap<K, V>, entry
   landed = was.tree.leaf_for(entry.key)
   slot = landed.rank(entry.key)
   landed.inserts(slot, entry)
+
+  // Any split that follows the move is at or before that entry, or well after it.
   @focus().follows_move(landed.with_entry(slot, entry), slot, @options.capacity)
 }
 
@@ -259,8 +255,6 @@ internal proof fn NearSortedMap.lands_near(self, lower: K, upper: K) {
 
   claim @span_for(upper).is_near(@span_for(lower))
 
-  @tree.is_only_leaf(@tree.place_for(lower))
-  @tree.is_only_leaf(@tree.place_for(upper))
   @tree.leaves_are_apart(@tree.place_for(lower), @tree.place_for(upper))
   if @span_for(upper).floor is some(low) and @span_for(lower).ceiling is some(high) and high < low {
     between = @tree.leaf_for(low)

@@ -107,7 +107,6 @@ proof fn passes_entry<K: Key + Ordered + Copy + Owned, V: Owned>(tree: Tree<K, V
   }
 
   reads_leaf(tree, cut.leaf)
-  finds_each(entries, cut.slot)
 }
 
 // The end of a leaf is the start of the next.
@@ -145,8 +144,5 @@ proof fn orders_cuts<K: Key + Ordered + Copy + Owned, V: Owned>(tree: Tree<K, V>
   reads_leaf(tree, a.leaf)
   reads_leaf(tree, b.leaf)
   tree.leaves_are_apart(a.leaf, b.leaf)
-  if b.slot < tree.leaf_at(b.leaf).entries.size {
-    passes_entry(tree, b)
-    prove is_from(tree, b, tree.leaf_at(b.leaf).entries[b.slot].key)
-  }
+  if b.slot < tree.leaf_at(b.leaf).entries.size { passes_entry(tree, b) }
 }

@@ -220,8 +220,6 @@ proof fn Tree.finds_twig(self, point: K?) {
   claim @is_live(@twig_for(point)) and @span_of(@twig_for(point)).reaches(point)
 
   if point is some(key) { @index.twig_for_is_least(key) }
-  prove @is_live(@twig_for(point))
-  @is_linked(@twig_for(point))
 }
 
 // Every key belongs in some leaf.
@@ -244,12 +242,8 @@ pub proof fn Tree.leaves_are_apart(self, a: Place, b: Place) {
     or @leaf_at(a).span.is_before(@leaf_at(b).span)
     or @leaf_at(b).span.is_before(@leaf_at(a).span)
 
-  @twigs_are_apart(a.twig, b.twig)
   @links[a.twig].twig.spans_within(a.at)
   @links[b.twig].twig.spans_within(b.at)
-  if a.twig == b.twig and a.at != b.at {
-    @links[a.twig].twig.spans_rise(min(a.at, b.at), max(a.at, b.at))
-  }
 }
 
 // So a key belongs in only one leaf, and a leaf can be found by its ceiling.
@@ -378,10 +372,7 @@ proof fn Tree.splits_chain(self, was: Tree<K, V>, id: TwigId, lower: TwigId) {
   prove every other: TwigId {
     if @is_live(other) { @leads_on(other) and @leads_back(other) }
   } by {
-    if other != lower {
-      was.is_linked(other)
-      was.twigs_are_apart(id, other)
-    }
+    if other != lower { was.twigs_are_apart(id, other) }
   }
 
   prove every other: TwigId {
@@ -396,10 +387,7 @@ proof fn Tree.is_unlisted(self, id: TwigId, key: K) {
 
   claim @index.is_valid() and @index.listed(key) is none
 
-  if @index.listed(key) is some(other) {
-    @is_linked(other)
-    @twigs_are_apart(id, other)
-  }
+  if @index.listed(key) is some(other) { @twigs_are_apart(id, other) }
 }
 
 proof fn Tree.can_raise(self, lower: TwigId, upper: TwigId, higher: K) {
@@ -408,11 +396,8 @@ proof fn Tree.can_raise(self, lower: TwigId, upper: TwigId, higher: K) {
 
   claim @span_of(lower).ceiling is some(ceiling) and @index.can_raise(ceiling, higher)
 
-  @is_linked(upper)
   prove every key: K {
     if @span_of(upper).parts_at(key) { @index.listed(key) is none }
-  } by {
-    @is_unlisted(upper, key)
   }
 }
 
@@ -483,7 +468,6 @@ proof fn Tree.has_one_next(self, place: Place, next: Place, restowed: Tree<K, V>
 
   restowed.is_linked(place.twig)
   prove restowed.are_neighbors(place, restowed.after(place))
-  restowed.leaves_are_apart(next, restowed.after(place))
   restowed.is_only_leaf(next)
   restowed.is_only_leaf(restowed.after(place))
 }
@@ -522,8 +506,6 @@ proof fn Tree.joins_chain(self, was: Tree<K, V>, id: TwigId, next: TwigId) {
     }
   } by {
     was.is_linked(other)
-    was.twigs_are_apart(other, id)
-    was.twigs_are_apart(other, next)
   }
 
   prove every other: TwigId {
@@ -599,6 +581,8 @@ pub proof fn Tree.merging_keeps_values(self, was: Tree<K, V>, lower: Place, uppe
 
   was.is_only_leaf(lower)
   was.is_only_leaf(upper)
+
+  // Each key's value comes from whichever of the two leaves covered it.
   was.leaf_at(lower).joins(was.leaf_at(upper))
 }
 
