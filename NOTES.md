@@ -7,6 +7,9 @@ SPEC.md is a brief, so these are decisions that the owner may want to change.
   a leaf next to that one. Otherwise a new trend that straddled two leaves would go unnoticed.
 - **What if a stray lands in the remembered leaf, and that leaf is full?** It has to split. We take
   "never moves" to mean that the part where the trend continues is the one that stays remembered.
+- **How far ahead is a trend safe from a stray?** Only as far as the next older key. A split that a
+  stray causes has to end the remembered leaf somewhere, so a trend that's passing among older keys
+  may reach that end, and miss, sooner than it would have.
 - **What if two rising streams take strict turns in one leaf?** The map only compares keys, so it
   can't tell which is the stray. If it has to choose, it follows the lower, since wild values tend
   to be ahead of the trend.

@@ -84,33 +84,53 @@ value, edit it through `get`.
 If more than a tenth of your keys are late, lower `fill_percent`, or they'll split the packed leaves.
 
 ## What's proved
-The proofs are about the map's parts, and those about keys are checked for Int.
-- A leaf's keys are always in order, with none twice. Inserting, removing, splitting and joining
-  lose no other entry.
-- The search within a leaf finds exactly the number of keys that are less than the one it's given.
-- The predictor never calls for a move on a miss that follows a hit. It calls for one on exactly the
-  set number of misses together. Deciding which misses are together, and making the move, are only
-  tested.
-- Recording three or more keys in order at once predicts the same split as recording each of them.
-- If two keys land in order and then a stray fills the remembered leaf, the split that's chosen
-  leaves the place after those two in the remembered part.
-- If the last two keys each landed at the end of a full leaf, and the leaf before it is already
-  packed, the split that's chosen makes a leaf exactly at the level.
-- Given keys one at a time, the disorder gauge counts them all, and finds no descent exactly when
-  they never decrease. Counting a run of keys at once is only tested.
+These hold for a whole map with Int keys and values, with any options, after any calls. They're
+about calls that return: that none panics or runs forever is only tested.
+- **Contents.** `put`, `remove` and `pop_first` change just the one key, return what it had, and
+  keep `size` right. `get` and `has` find exactly what's there. `first` and `pop_first` give the
+  least key, and `last` the greatest. An edit through `get` leaves the other keys alone, and the map
+  sound.
+- **Scans.** A scan gives every entry in its range once, in order, and nothing else. That still
+  holds if it's narrowed or reversed when it's partly read.
+- **Leaves.** Every key belongs in exactly one leaf, and each leaf's keys are in order between its
+  floor and ceiling. No leaf is over capacity, or is empty unless the map is. `leaf_sizes` lists
+  them.
+- **Packing.** If a new map is only given increasing keys, none of them misses, and every leaf but
+  the last is exactly at the level.
+- **Strays.** A miss that follows a hit leaves the remembered leaf as it was. A hit may split that
+  leaf, and then one of its parts is remembered. If two keys hit in order and any stray follows, the
+  trend's next key is still expected, provided that it was before and that no older key lies between
+  it and the last. That the keys after that one hit too is only tested.
+- **New trends.** The remembered leaf moves on exactly the set number of misses in a row that land
+  together, and on no other put. It then has the last of them, or starts just after it. Increasing
+  keys with no older key between them always land together.
+- **Replacing and removing.** These count as no hit, miss or move, and don't break a run of misses.
+  They leave the same leaf remembered, except that a removal from it or from a neighbor may merge
+  the two, and then the merged leaf is remembered.
+- **Disorder.** `disorder()` counts exactly the new keys, and those that were less than the new key
+  before them, whatever the options.
+
+The proofs cover the tuned code: runs of keys at a gap, the reversed first leaf, sealed twigs and
+the index. The claims are on the methods in nearsorted.stet and scan.stet, and those about several
+calls are in proved.stet. The lemmas are mostly in proofs/, and `stet doc tree.stet --code` prints a
+file without its proofs. If a claim of your own relies on these, `stet prove` proves them again for
+your types, which takes a few minutes the first time. Otherwise they cost you nothing.
 
 ## What's only tested
-How those parts are put together is only tested, and so are the index, the scans, the merging of
-leaves, the range of keys that each leaf covers, and storing leaves reversed or together. So the
-promises about a whole map rest on these tests:
-- Every answer, down to the leaves' sizes and the counts of hits, matches that of a plain version of
-  the map (tests/plain.tests), on the benchmarks' streams and on generated bursts of calls.
-- Its contents, order and disorder match a plain Map's over generated puts and removals, and the
-  tree's shape is checked as they go. Scans are tried with every pair of limits on a small map.
-- Increasing keys leave every leaf but the last at the level, for every `fill_percent`.
-- After a single stray of any kind, at any point in a leaf's filling, the trend's next key still
-  hits. Runs of misses move the remembered leaf at the set number, even across two leaves.
-- A million keys of each of the benchmark's streams go in and come out again (test/streams.stet).
-  The full event log gives the answers that it did before the map was tuned (test/event_log.stet).
+- **Other types.** Text, tuples and records as keys, with values that can't be copied, are compared
+  with a plain Map over thousands of calls (tests/types.tests).
+- **Where leaves split, unless keys only increase, and when sparse ones merge.** Every answer, down
+  to the leaves' sizes and the counts of hits, matches that of a plain version of the map
+  (tests/plain.tests), on the benchmarks' streams and on generated bursts of calls.
+- **Longer trends among strays.** After a single stray of any kind, at any point in a leaf's
+  filling, the trend's next three keys hit. So does a whole trend with a late or wild key after each
+  of its own, and one whose oldest keys are being popped.
+- **What only affects speed:** that the index stays balanced, that twigs split, join and are sealed,
+  and that runs and the reversed leaf are used.
+- **`ratio()` and `occupancy()`,** and that an edit through `get` stores the new value.
+- **Real sizes.** A million keys of each of the benchmark's streams go in and come out again
+  (test/streams.stet). The full event log gives the answers that it did before the map was tuned
+  (test/event_log.stet).
 
-The options' ranges, and the indexes that aren't proved, are checked at run time.
+The options' ranges, the helpers' `require` lines, and the indexes and sums that aren't proved to
+fit are checked at run time.
