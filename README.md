@@ -88,8 +88,8 @@ These hold for a whole map with Int keys and values, with any options, after any
 about calls that return: that none panics or runs forever is only tested.
 - **Contents.** `put`, `remove` and `pop_first` change just the one key, return what it had, and
   keep `size` right. `get` and `has` find exactly what's there. `first` and `pop_first` give the
-  least key, and `last` the greatest. An edit through `get` leaves the other keys alone, and the map
-  sound.
+  least key, and `last` the greatest. An edit through `get` changes no other key and no count, and
+  leaves the same leaf remembered.
 - **Scans.** A scan gives every entry in its range once, in order, and nothing else. That still
   holds if it's narrowed or reversed when it's partly read.
 - **Leaves.** Every key belongs in exactly one leaf, and each leaf's keys are in order between its

@@ -356,7 +356,8 @@ pub fn read_range(
   entries
 }
 
-// Changing a value in place leaves the map valid, and the other keys as they were.
+// Changing a value in place leaves the map valid, and the other keys, the counts and the remembered
+// leaf as they were.
 pub fn edit_in_place(edit map: NearSortedMap<Int, Int>, key: Int, value: Int) {
   spec was = old map
 
@@ -364,6 +365,10 @@ pub fn edit_in_place(edit map: NearSortedMap<Int, Int>, key: Int, value: Int) {
     map.is_valid()
       and map.size == was.size
       and every other: Int { other == key or map.value_of(other) == was.value_of(other) }
+  }
+
+  claim if was.is_valid() {
+    map.has_counts_of(was) and map.remembered_span() == was.remembered_span()
   }
 
   if edit map.get(key) is some(found) { found = value }

@@ -277,5 +277,7 @@ internal proof fn NearSortedMap.revalues(self, was: NearSortedMap<K, V>, key: K)
     other == key or identical(@value_of(other), was.value_of(other))
   }
 
+  claim @has_counts_of(was) and @remembered_span() == was.remembered_span()
+
   @tree.revalues(was.tree, key)
 }
