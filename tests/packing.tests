@@ -50,6 +50,14 @@ test "a new trend among old keys is packed too" {
   expect map.leaf_sizes().count(size => size != 8) <= 3
 }
 
+test "decreasing keys leave their leaves half full, however many older keys are below them" {
+  var map = NearSortedMap<Int, ()>.new()
+  for key in 0..each(115, 0, 64, 90, 116, 128) { map.put(key, ()) }
+  for key in reverse 1000..6000 { map.put(key, ()) }
+  expect map.occupancy() > 0.49
+  expect map.predictions().moves <= 1
+}
+
 test "leaves merge as their entries are removed" {
   var map = NearSortedMap<Int, ()>.new(Options { capacity: 20, fill_percent: 100 })
   for key in 0..2000 { map.put(key, ()) }
