@@ -531,6 +531,7 @@ fn NearSortedMap.split_in_half(edit self, place: Place, size: Size) {
 fn NearSortedMap.split_remembered(edit self) {
   spec was = old self
   spec leaf = was.remembered()
+  spec next_leaf = was.tree.leaf_at(was.tree.after(was.tree.remembered))
   spec is_ready = was.is_overfull_at(was.tree.remembered) and was.run.limit == 0
 
   claim if is_ready {
@@ -544,6 +545,11 @@ fn NearSortedMap.split_remembered(edit self) {
   claim if is_ready { @has_counts_of(was) }
   claim if is_ready { @focus().is_left_of(was.focus(), @options.capacity) }
   claim if is_ready and was.is_packed() and was.marks().passed >= @options.capacity { @is_packed() }
+
+  // Sparse leaves don't pile up. If the next one is less than half full, then this one won't be.
+  claim if is_ready and leaf.span.ceiling is not none {
+    2 * max(@remembered().entries.size, next_leaf.entries.size) >= @options.capacity
+  }
 
   @front_reserve = unknown_reserve
   place = @tree.remembered

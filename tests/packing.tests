@@ -58,6 +58,33 @@ test "decreasing keys leave their leaves half full, however many older keys are 
   expect map.predictions().moves <= 1
 }
 
+// Each batch is a series of pages, and either the pages or the keys in them may rise or fall.
+fn check_leaves_after_batches(seed: u32) {
+  var rng = random.new(seed)
+  options = Options {
+    capacity: rng.between(4, 40),
+    fill_percent: rng.between(1, 100),
+    patience: rng.between(2, 5),
+  }
+
+  // A split in half may be off by one entry.
+  enough = min(options.level(), (options.capacity - 1) / 2)
+  var map = NearSortedMap<Int, ()>.new(options)
+  for _ in 0..8 {
+    (start, page_size) = (rng.below(1_000_000), rng.between(1, options.capacity))
+    (page_stride, key_stride) = (rng.between(-1000, 1000), rng.between(-5, 10))
+    for page in 0..rng.below(12) {
+      for i in 0..page_size { map.put(start + page * page_stride + i * key_stride, ()) }
+      sizes = map.leaf_sizes()
+      for at in 1..sizes.size { expect max(sizes[at - 1], sizes[at]) >= enough }
+    }
+  }
+}
+
+test "puts never leave two neighbors that are both below half and below the level" (seed: u32) {
+  check_leaves_after_batches(seed)
+}
+
 test "leaves merge as their entries are removed" {
   var map = NearSortedMap<Int, ()>.new(Options { capacity: 20, fill_percent: 100 })
   for key in 0..2000 { map.put(key, ()) }
