@@ -35,6 +35,9 @@ SPEC.md is a brief, so these are decisions that the owner may want to change.
 - A full leaf that isn't the remembered one splits in half. So does the remembered one when it's
   mostly keys ahead of the trend, which is why decreasing keys leave their leaves half full.
   It keeps one more entry if it would otherwise end at the very next key, which may be a stray.
+- If the leaf after the remembered one is less than half full, a split takes at most half of the
+  remembered one. So puts never leave two neighbors that are both below the level and below half,
+  give or take an entry.
 - When the trend runs past the end of its leaf into the next, those keys are misses like any others.
 - After a removal, a leaf merges with a neighbor if it's empty, or if the two fit in half a leaf.
 - Narrowing a scan never widens it. Limits that cross give an empty scan.

@@ -58,8 +58,8 @@ pub fn Landings.forget(edit self, removed: Size) { @adjust(slot => slot - Int(sl
 pub fn Landings.gain(edit self, count: Size) { @adjust(slot => slot + count) }
 
 // Decides how to make room in a leaf that has one entry too many. The level is the size that packed
-// leaves should have, and previous is the size of the leaf before this one, if there is one.
-pub fn Landings.plan(self, size: Size, level: Size, previous: Size?) -> Split {
+// leaves should have. Previous and next are the sizes of its neighbors, where it has them.
+pub fn Landings.plan(self, size: Size, level: Size, previous: Size?, next: Size?) -> Split {
   require 1 <= level < size and size >= 4
 
   // No leaf is left empty, or is packed past the level.
@@ -81,10 +81,15 @@ pub fn Landings.plan(self, size: Size, level: Size, previous: Size?) -> Split {
   }
 
   // Only entries that the trend has passed may leave, so a leaf may take several turns to fill.
+  var movable = @passed
+
+  // The trend may stop before it refills this leaf, so two sparse ones mustn't end up side by side.
+  if next is some(held) and held < size / 2 { movable = min(movable, size / 2) }
+
   if previous is some(held) and held < level {
-    :top_up(min(@passed, level - held))
+    :top_up(min(movable, level - held))
   } else {
-    :pack(min(@passed, level))
+    :pack(min(movable, level))
   }
 }
 

@@ -556,7 +556,8 @@ fn NearSortedMap.split_remembered(edit self) {
   proof if is_ready { @tree.is_only_leaf(place) }
   proof if is_ready and @tree.previous(place) is some(previous) { @tree.is_only_leaf(previous) }
   previous_size = @tree.previous(place).map(previous => @tree.size_of(previous))
-  match @trend.landings.plan(@tree.size_of(place), @options.level(), previous_size) {
+  next_size = @tree.next(place).map(next => @tree.size_of(next))
+  match @trend.landings.plan(@tree.size_of(place), @options.level(), previous_size, next_size) {
     :top_up(count) => {
       @tree.pass_back(place, count)
       proof if is_ready {

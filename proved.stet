@@ -46,6 +46,7 @@ pub fn plan_after_a_stray(
   size: Size,
   level: Size,
   previous: Size?,
+  next: Size?,
 ) -> Split {
   require slots[0] < slots[1] and 1 <= level < size and size >= 4
 
@@ -62,7 +63,7 @@ pub fn plan_after_a_stray(
   landings.record(slots[0])
   landings.record(slots[1])
   landings.record(slots[2])
-  landings.plan(size, level, previous)
+  landings.plan(size, level, previous, next)
 }
 
 // Two keys land in order, and the second makes the leaf split. The entry just ahead of them, which
@@ -73,6 +74,7 @@ pub fn plan_before_a_stray(
   size: Size,
   level: Size,
   previous: Size?,
+  next: Size?,
 ) -> Split {
   require slots[0] < slots[1] and 1 <= level < size and size >= 4
 
@@ -80,11 +82,11 @@ pub fn plan_before_a_stray(
 
   landings.record(slots[0])
   landings.record(slots[1])
-  landings.plan(size, level, previous)
+  landings.plan(size, level, previous, next)
 }
 
-// If the last two keys each landed at the end of the leaf, and the leaf before it needs no more,
-// then the split makes a leaf that's exactly at the level.
+// If the last two keys each landed at the end of the last leaf, and the leaf before it needs no
+// more, then the split makes a leaf that's exactly at the level.
 pub fn plan_for_increasing_keys(
   edit landings: Landings,
   size: Size,
@@ -98,7 +100,7 @@ pub fn plan_for_increasing_keys(
 
   landings.record(size - 2)
   landings.record(size - 1)
-  landings.plan(size, level, previous)
+  landings.plan(size, level, previous, none)
 }
 
 // The gauge counts every key, and finds no descent exactly when the keys are sorted.

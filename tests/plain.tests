@@ -123,7 +123,11 @@ fn PlainMap.split_remembered(edit self) {
   }
 
   tops_up = at > 0 and @size_of(at - 1) < level
-  count = min(@passed, if tops_up { level - @size_of(at - 1) } else { level })
+  var count = min(@passed, if tops_up { level - @size_of(at - 1) } else { level })
+  if at + 1 < @leaves.size and 2 * @size_of(at + 1) < @options.capacity {
+    count = min(count, @size_of(at) - half)
+  }
+
   @split(at, count)
   @move_slots(it => max(it - count, 0))
   if tops_up { @merge(at - 1) }
