@@ -106,6 +106,20 @@ test "a stray that's only just early doesn't cut the trend off" {
   }
 }
 
+// The leaf splits at the trend's own key, or at the stray after it.
+test "a trend that has resumed after two wild values isn't cut off" {
+  var map = NearSortedMap<Int, ()>.new()
+  resumed = each(105, 106)
+  for key in 0..resumed {
+    map.put(key, ())
+    if key < 20 { map.put(1_000_000 + key, ()) }
+  }
+
+  for key in [2_000_000, 3_000_000, resumed, 4_000_000] { map.put(key, ()) }
+  for key in resumed + 1..500 { map.put(key, ()) }
+  expect map.predictions().misses == 0 and map.predictions().moves == 0
+}
+
 fn check_trend_among_strays(seed: u32) {
   var rng = random.new(seed)
   options = Options {
