@@ -35,11 +35,13 @@ pub spec fn Focus.is_left_of(self, grown: Focus<K, V>, capacity: Int) -> Bool {
   }
 }
 
+// It has the places just after the last two keys, unless the earlier key had already left the leaf.
 spec fn Focus.is_upper_part_of(self, whole: Focus<K, V>) -> Bool {
   Marks { newest, second, passed } = whole.marks
   count = whole.leaf.entries.size - @leaf.entries.size
   1 <= count <= passed
     and count < whole.leaf.entries.size
+    and (second <= 0 or count <= min(newest, second))
     and identical(@leaf, whole.leaf.upper(count))
     and @marks == Marks {
       newest: max(newest - count, 0),

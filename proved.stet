@@ -257,6 +257,25 @@ pub fn next_after_a_stray(edit map: NearSortedMap<Int, Int>, trend: [Int; 3], st
   map.expects(trend[2])
 }
 
+// One hit is enough for that, whatever came before it, as long as it's still in the remembered leaf
+// when the stray arrives. Returns whether that held.
+pub fn next_after_one_hit_and_a_stray(
+  edit map: NearSortedMap<Int, Int>,
+  hit: Int,
+  stray: Int,
+  next: Int,
+) -> Bool {
+  require hit < next
+
+  claim if (old map).is_valid() and (old map).has_none_between(hit, next) { result }
+
+  if map.has(hit) or not map.expects(hit) { return true }
+  map.put(hit, 0)
+  if not (map.expects(hit) and map.expects(next)) { return true }
+  map.put(stray, 0)
+  map.expects(next)
+}
+
 // A new trend starts in a gap between a map's keys, outside the remembered leaf, after a hit. That
 // leaf moves at exactly the set number of misses, to the leaf that has the last of them or starts
 // just after it. Returns how many keys it took.
