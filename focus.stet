@@ -36,12 +36,14 @@ pub spec fn Focus.is_left_of(self, grown: Focus<K, V>, capacity: Int) -> Bool {
 }
 
 // It has the places just after the last two keys, unless the earlier key had already left the leaf.
+// It has the last key itself, unless that was the first entry.
 spec fn Focus.is_upper_part_of(self, whole: Focus<K, V>) -> Bool {
   Marks { newest, second, passed } = whole.marks
   count = whole.leaf.entries.size - @leaf.entries.size
   1 <= count <= passed
     and count < whole.leaf.entries.size
-    and (second <= 0 or count <= min(newest, second))
+    and (second <= 0 or count <= second)
+    and (count == 1 or count < newest)
     and identical(@leaf, whole.leaf.upper(count))
     and @marks == Marks {
       newest: max(newest - count, 0),
@@ -77,6 +79,13 @@ pub spec fn Focus.is_behind(self, key: K) -> Bool {
     and every i in 0..@marks.newest { @leaf.entries[i].key <= key }
 }
 
+// The last key to land was this one, and it's still in the leaf.
+pub spec fn Focus.is_just_after(self, key: K) -> Bool {
+  @leaf.is_sound()
+    and 1 <= @marks.newest <= @leaf.entries.size
+    and @leaf.entries[@marks.newest - 1].key == key
+}
+
 // Returns the leaf with a new entry, before any split.
 pub spec fn Focus.after_hit(self, entry: Entry<K, V>) -> Focus<K, V> {
   slot = @leaf.rank(entry.key)
@@ -91,6 +100,7 @@ pub proof fn Focus.follows_hit(self, was: Focus<K, V>, entry: Entry<K, V>, capac
   require was.takes(entry.key) and @is_left_of(was.after_hit(entry), capacity)
 
   claim @is_behind(entry.key)
+  claim if @leaf.span.covers(entry.key) { @is_just_after(entry.key) }
 }
 
 // After two hits in order, the trend is at the second, unless that has left the leaf.
@@ -116,7 +126,8 @@ pub proof fn Focus.survives_stray(
   next: K,
   capacity: Int,
 ) {
-  require was.is_at(last) and last < next and was.leaf.span.covers(next)
+  require was.is_at(last) or was.is_just_after(last)
+  require last < next and was.leaf.span.covers(next)
   require every entry in was.leaf.entries { entry.key <= last or next <= entry.key }
   require was.takes(stray.key) and @is_left_of(was.after_hit(stray), capacity)
 

@@ -83,6 +83,13 @@ pub fn Landings.plan(self, size: Size, level: Size, previous: Size?, next: Size?
   // Only entries that the trend has passed may leave, so a leaf may take several turns to fill.
   var movable = @passed
 
+  // Two strays in a row can drag `passed` ahead of the trend, so the places after the last two keys
+  // stay too. If the earlier key has left the leaf, keeping its place would make no room.
+  if @second > 0 { movable = min(movable, @second) }
+
+  // The newest key stays itself, unless it's the first, since falling keys go on just before it.
+  movable = min(movable, max(@newest - 1, 1))
+
   // The trend may stop before it refills this leaf, so two sparse ones mustn't end up side by side.
   if next is some(held) and held < size / 2 { movable = min(movable, size / 2) }
 

@@ -544,7 +544,11 @@ fn NearSortedMap.split_remembered(edit self) {
 
   claim if is_ready { @has_counts_of(was) }
   claim if is_ready { @focus().is_left_of(was.focus(), @options.capacity) }
-  claim if is_ready and was.is_packed() and was.marks().passed >= @options.capacity { @is_packed() }
+  claim if is_ready
+      and was.is_packed()
+      and min(was.marks().passed, was.marks().second) >= @options.capacity {
+    @is_packed()
+  }
 
   // Sparse leaves don't pile up. If the next one is less than half full, then this one won't be.
   claim if is_ready and leaf.span.ceiling is not none {

@@ -269,10 +269,25 @@ pub fn next_after_one_hit_and_a_stray(
 
   claim if (old map).is_valid() and (old map).has_none_between(hit, next) { result }
 
+  spec start = map
   if map.has(hit) or not map.expects(hit) { return true }
   map.put(hit, 0)
+  spec landed = map
   if not (map.expects(hit) and map.expects(next)) { return true }
   map.put(stray, 0)
+  proof if start.is_valid() and start.has_none_between(hit, next) {
+    capacity = map.options.capacity
+    landed.shows_hit(start, Entry { key: hit, value: 0 })
+    landed.focus().follows_hit(start.focus(), Entry { key: hit, value: 0 }, capacity)
+    landed.shows_focus()
+    map.shows_focus()
+    if landed.value_of(stray) is none and landed.remembered_span().covers(stray) {
+      map.shows_hit(landed, Entry { key: stray, value: 0 })
+      map.focus()
+        .survives_stray(landed.focus(), hit, Entry { key: stray, value: 0 }, next, capacity)
+    }
+  }
+
   map.expects(next)
 }
 

@@ -5,7 +5,7 @@ import ../bench/event_log { Feed }
 // The checksum of every answer, and then the disorder and the occupancy at the end.
 table expected(feed: Feed) -> (Int, Str, Str) {
   :increasing => (-6_223_445_267_246_512_144, "0.000000", "0.901824")
-  :strays     => (6_530_401_594_914_738_348, "0.049640", "0.941072")
+  :strays     => (6_530_401_594_914_738_348, "0.049640", "0.941152")
   :jitter     => (-1_588_271_946_253_029_453, "0.449161", "0.901761")
 }
 

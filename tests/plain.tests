@@ -124,6 +124,7 @@ fn PlainMap.split_remembered(edit self) {
 
   tops_up = at > 0 and @size_of(at - 1) < level
   var count = min(@passed, if tops_up { level - @size_of(at - 1) } else { level })
+  while count > 1 and (count >= @newest or count > @second > 0) { count -= 1 }
   if at + 1 < @leaves.size and 2 * @size_of(at + 1) < @options.capacity {
     count = min(count, @size_of(at) - half)
   }
