@@ -567,7 +567,6 @@ fn NearSortedMap.split_remembered(edit self) {
       proof if is_ready {
         @tree.passing_keeps_values(was.tree, was.tree.before(place), place, count)
         @tree.is_only_leaf(@tree.remembered)
-        prove identical(@remembered(), leaf.upper(count))
       }
 
       @trend.landings.shed(count)
@@ -577,7 +576,6 @@ fn NearSortedMap.split_remembered(edit self) {
       proof if is_ready {
         leaf.cuts(count)
         @tree.is_only_leaf(@tree.remembered)
-        prove identical(@remembered(), leaf.upper(count))
       }
 
       @trend.landings.shed(count)

@@ -259,8 +259,6 @@ internal proof fn NearSortedMap.lands_near(self, lower: K, upper: K) {
   if @span_for(upper).floor is some(low) and @span_for(lower).ceiling is some(high) and high < low {
     between = @tree.leaf_for(low)
     @tree.is_only_leaf(@tree.place_for(low))
-    @tree.leaves_are_apart(@tree.place_for(lower), @tree.place_for(low))
-    @tree.leaves_are_apart(@tree.place_for(upper), @tree.place_for(low))
     prove between.is_sound() and between.entries.size > 0
     prove @value_of(between.entries[0].key) is not none
   }
