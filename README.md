@@ -37,7 +37,7 @@ keep events that share a timestamp, use `(time, id)`.
 | `get(key)`, `has(key)` | Finds a value, which you can change in place. |
 | `remove(key)`, `pop_first()` | Takes out a key's value, or the entry with the least key. |
 | `size`, `is_empty()`, `first()`, `last()` | Give the count of entries, and those at the ends. |
-| `iter()` | Scans in order. Narrow it with `at_least`, `greater_than`, `less_than` and `at_most`, and reverse it with `descending()`. |
+| `iter()` | Scans in order. Narrow it with `at_least`, `greater_than`, `less_than` and `at_most`, and start from the greatest key with `descending()`. |
 | `disorder()` | Counts the new keys, and those that were less than the one just before. Its `ratio()` is 0 for sorted input, about 0.5 for shuffled and 1 for reversed. |
 | `predictions()`, `expects(key)` | Count the hits, misses and moves so far, and say whether a key belongs in the remembered leaf. |
 | `leaf_sizes()`, `occupancy()` | Show how full the leaves are. |
@@ -91,19 +91,21 @@ about calls that return: that none panics or runs forever is only tested.
   least key, and `last` the greatest. An edit through `get` changes no other key and no count, and
   leaves the same leaf remembered.
 - **Scans.** A scan gives every entry in its range once, in order, and nothing else. That still
-  holds if it's narrowed or reversed when it's partly read.
+  holds if it's narrowed or made descending when it's partly read.
 - **Leaves.** Every key belongs in exactly one leaf, and each leaf's keys are in order between its
   floor and ceiling. No leaf is over capacity, or is empty unless the map is. `leaf_sizes` lists
   them.
 - **Packing.** If a new map is only given increasing keys, none of them misses, and every leaf but
-  the last is exactly at the level.
+  the last is exactly at the level. For keys in any order, a split leaves the remembered leaf at
+  least half full if the leaf after it isn't.
 - **Strays.** A miss that follows a hit leaves the remembered leaf as it was. A hit may split that
-  leaf, and then one of its parts is remembered. If two keys hit in order and any stray follows, the
-  trend's next key is still expected, provided that it was before and that no older key lies between
-  it and the last. That the keys after that one hit too is only tested.
-- **New trends.** The remembered leaf moves on exactly the set number of misses in a row that land
-  together, and on no other put. It then has the last of them, or starts just after it. Increasing
-  keys with no older key between them always land together.
+  leaf, and then one of its parts is remembered. If the trend's next key is expected, it still is
+  after any one stray, on two conditions. No older key lies between it and the trend's last key. And
+  that last key hit, and either is still in the leaf or followed another hit in order.
+- **New trends.** The map moves to another leaf on exactly the set number of misses in a row that
+  land together, and on no other put. That leaf has the last of them, or starts just after it.
+  Increasing keys with no older key between them always land together. A split isn't a move, though
+  one after two strays in a row can leave the trend outside the remembered leaf (see NOTES.md).
 - **Replacing and removing.** These count as no hit, miss or move, and don't break a run of misses.
   They leave the same leaf remembered, except that a removal from it or from a neighbor may merge
   the two, and then the merged leaf is remembered.
@@ -121,10 +123,11 @@ your types, which takes a few minutes the first time. Otherwise they cost you no
   with a plain Map over thousands of calls (tests/types.tests).
 - **Where leaves split, unless keys only increase, and when sparse ones merge.** Every answer, down
   to the leaves' sizes and the counts of hits, matches that of a plain version of the map
-  (tests/plain.tests), on the benchmarks' streams and on generated bursts of calls.
+  (tests/plain.tests), on the benchmarks' streams and on generated bursts of calls. Rising and
+  falling batches of keys never leave two sparse leaves side by side (tests/packing.tests).
 - **Longer trends among strays.** After a single stray of any kind, at any point in a leaf's
-  filling, the trend's next three keys hit. So does a whole trend with a late or wild key after each
-  of its own, and one whose oldest keys are being popped.
+  filling, the trend's next three keys hit. So does a whole trend with a randomly late or wild key
+  after each of its own, if the capacity is at least 8, and one whose oldest keys are being popped.
 - **What only affects speed:** that the index stays balanced, that twigs split, join and are sealed,
   and that runs and the reversed leaf are used.
 - **`ratio()` and `occupancy()`,** and that an edit through `get` stores the new value.

@@ -1,5 +1,5 @@
-// Times the event log of TICKET.md. The answers go to standard output, so that two builds can be
-// compared, and the times go to the log. To run only some feeds, give their names.
+// Times the event log. The answers go to standard output, so that two builds can be compared,
+// and the times go to the log. To run only some feeds, give their names.
 import ./event_log { Feed }
 
 const key_count = 20_000_000
