@@ -6,6 +6,9 @@ import ./landings { Landings }
 // A patience of 1 would follow every stray.
 pub type Patience = Size where it >= 2
 
+// The most leaves that a map remembers at once.
+pub type Trends = Int where 1 <= it <= 64
+
 // How well a map has predicted where its new keys would land.
 pub data Predictions {
   hits: Size = 0,    // New keys that landed in the remembered leaf.
