@@ -21,6 +21,9 @@ pub type Gauge<K: Ordered + Copy + Owned> {
 
 pub fn Gauge.new() -> Gauge<K> { Gauge {} }
 
+// Returns the number of keys so far, which is how a map tells the time.
+pub inline fn Gauge.now(self) -> Size { @arrivals }
+
 pub inline fn Gauge.record(edit self, key: K) { @record_rising(key, key, 1) }
 
 // Records several keys that arrived in increasing order, given the first and the last.

@@ -4,12 +4,15 @@ pub module
 
 part proofs/nearsorted
 
+import ./bookmarks { Bookmark, Bookmarks }
 import ./disorder { Gauge, Tally }
 import ./focus { Focus, Marks }
+import ./landings { Landings }
 import ./leaf
 import ./model { View, fits, value_in }
 import ./scan
 import ./span { Span }
+import ./streaks { Streaks }
 import ./tree { Place, Tree }
 import ./trend { Trend }
 
@@ -28,6 +31,7 @@ pub type Disorder = disorder.Disorder
 pub type Capacity = Size where it >= 4
 pub type Percent = Int where 1 <= it <= 100
 pub type Patience = trend.Patience
+pub type Trends = trend.Trends
 
 pub data Options {
   // The most entries in a leaf.
@@ -40,6 +44,10 @@ pub data Options {
   // How full the trend packs the leaves that it passes. The rest is room for stragglers, and at 100
   // each straggler may split a leaf.
   fill_percent: Percent = 90,
+
+  // The most leaves to remember at once, which should be the number of places where keys are
+  // rising. Above 1, the misses that the patience counts don't have to be in a row.
+  trends: Trends = 1,
 }
 
 // Returns the number of entries in a packed leaf, which is its share of the capacity rounded up.
@@ -68,6 +76,12 @@ pub type NearSortedMap<K: Key + Ordered + Copy + Owned, V: Owned> {
   gauge: Gauge<K> = Gauge.new(),
   run: Run = Run {},
 
+  // The tree, the trend and the run know of one remembered leaf, the current one. With several
+  // trends, that's whichever was last split or moved to, and the others have bookmarks.
+  last_hit: Size = 0,  // How many new keys had arrived when the current leaf was last hit.
+  others: Bookmarks<K> = Bookmarks.new(),
+  streaks: Streaks<K>,
+
   // While the tree's front has more entries than this, a pop can't call for a merge. It's unknown
   // again whenever a leaf shrinks, since that may be the second one.
   front_reserve: Size = unknown_reserve,
@@ -90,7 +104,12 @@ pub fn NearSortedMap.new(options: Options = Options {}) -> NearSortedMap<K, V> {
     and result.misses() == 0
     and result.moves() == 0
 
-  NearSortedMap { options, tree: Tree.new(options.capacity), trend: Trend.new(options.patience) }
+  NearSortedMap {
+    options,
+    tree: Tree.new(options.capacity),
+    trend: Trend.new(options.patience),
+    streaks: Streaks.new(options.patience, options.trends),
+  }
 }
 
 pub fn NearSortedMap.is_empty(self) -> Bool {
@@ -133,7 +152,9 @@ pub inline fn NearSortedMap.put(edit self, take key: K, take value: V) -> ignora
     return none
   }
 
-  if @expects(key) { @put_expected(key, value) } else { @put_missed(key, value) }
+  if @tree.remembered_span.covers(key) { return @put_expected(key, value) }
+  if @others.find(key) is some(at) { return @put_in_other(at, key, value) }
+  @put_missed(key, value)
 }
 
 // Removes a key and returns its value, or returns none if the key isn't in the map.
@@ -191,14 +212,17 @@ pub fn NearSortedMap.last(self) -> read Entry<K, V>? {
   @tree.entry(@tree.last(), @tree.size_of(@tree.last()) - 1)
 }
 
-// Whether a key belongs in the remembered leaf, so that it takes no search from the top.
+// Whether a key belongs in a remembered leaf, so that it takes no search from the top.
 pub fn NearSortedMap.expects(self, key: K) -> Bool {
   claim if @is_valid() { result == (@span_for(key) == @remembered_span()) }
   claim result == @remembered_span().covers(key)
 
   proof if @is_valid() { @tree.is_only_leaf(@tree.remembered) }
-  @tree.remembered_span.covers(key)
+  @tree.remembered_span.covers(key) or @others.find(key) is not none
 }
+
+// Returns the number of leaves that are remembered now.
+pub fn NearSortedMap.remembered_count(self) -> Size { @others.list.size + 1 }
 
 // Returns the counts of hits and misses since the map was made.
 pub fn NearSortedMap.predictions(self) -> Predictions {
@@ -304,6 +328,7 @@ inline fn NearSortedMap.tell_run(edit self) {
   @gauge.record_rising(untold[0].key, untold[untold.size - 1].key, untold.size)
   @trend.hit_run(@run.start, untold.size)
   @run.start += untold.size
+  @last_hit = @gauge.now()
 }
 
 fn NearSortedMap.start_run(edit self, slot: Size) {
@@ -378,6 +403,7 @@ inline fn NearSortedMap.put_expected(edit self, take key: K, take value: V) -> V
   @gauge.record(key)
   @size += 1
   @trend.hit(slot)
+  @last_hit = @gauge.now()
   found.insert(slot, Entry { key, value })
   size = found.size()
   proof if is_ready {
@@ -387,6 +413,25 @@ inline fn NearSortedMap.put_expected(edit self, take key: K, take value: V) -> V
 
   if size > @options.capacity { @split_remembered() }
   if is_in_order and @trend.landings.newest > 0 { @start_run(@trend.landings.newest) }
+  none
+}
+
+// Sources take turns, so a leaf only becomes the current one when it has to split.
+fn NearSortedMap.put_in_other(edit self, at: Size, take key: K, take value: V) -> V? {
+  @tell_run()
+  edit found = @tree.open(@others.list[at].place)
+  slot = found.slot_after(key, @others.list[at].landings.newest)
+  if slot > 0 and found.holds_at(slot - 1, key) { return found.replace_value(slot - 1, value) }
+
+  @gauge.record(key)
+  @size += 1
+  @others.hit(at, slot, @gauge.now())
+  found.insert(slot, Entry { key, value })
+  if found.size() > @options.capacity {
+    @turn_to(@others.remove(at))
+    @split_remembered()
+  }
+
   none
 }
 
@@ -446,7 +491,12 @@ fn NearSortedMap.put_missed(edit self, take key: K, take value: V) -> V? {
     prove identical(@focus(), was.focus()) and @untold_entries().size == 0
   }
 
-  @record_miss(place, slot, size, is_near_last_miss)
+  if @options.trends == 1 {
+    @record_miss(place, slot, size, is_near_last_miss)
+  } else {
+    @record_miss_in_streak(place, slot, size)
+  }
+
   none
 }
 
@@ -484,6 +534,57 @@ inline fn NearSortedMap.record_miss(
   }
 }
 
+// Does the same as `record_miss`, in a map that follows several trends.
+fn NearSortedMap.record_miss_in_streak(edit self, place: Place, slot: Size, size: Size) {
+  key = @gauge.latest else panic("the miss has arrived")
+  start = @streaks.record(key, @gauge.now(), @tree.span_around(place), (from, to) => {
+    from < @last_hit < to or @others.list.any(it => from < it.last_hit < to)
+  })
+
+  is_move = start is some(time) and @has_place_since(time)
+  @trend.count_miss(is_move)
+  if is_move {
+    @streaks.end_latest()
+    @follow(place, slot)
+    if size > @options.capacity { @split_remembered() }
+  } else if size > @options.capacity {
+    @split_in_half(place, size)
+  }
+}
+
+// Whether a place is free, or is held by a leaf that has had no hit since a time.
+fn NearSortedMap.has_place_since(self, time: Size) -> Bool {
+  @remembered_count() < @options.trends
+    or @last_hit < time
+    or @others.list.any(it => it.last_hit < time)
+}
+
+// Remembers the leaf of the last miss, in place of the stalest if there would be too many.
+fn NearSortedMap.follow(edit self, place: Place, slot: Size) {
+  @turn_to(Bookmark {
+    span: @tree.span_at(place),
+    place,
+    landings: Landings.new(slot + 1),
+    last_hit: @gauge.now(),
+  })
+
+  if @remembered_count() > @options.trends and @others.stalest() is some(at) { @others.remove(at) }
+}
+
+// Makes a leaf the current one, and leaves a bookmark in the one that was.
+fn NearSortedMap.turn_to(edit self, bookmark: Bookmark<K>) {
+  @end_run()
+  @others.add(Bookmark {
+    span: @tree.remembered_span,
+    place: @tree.remembered,
+    landings: @trend.landings,
+    last_hit: @last_hit,
+  })
+
+  @move_to(bookmark.place)
+  (@trend.landings, @last_hit) = (bookmark.landings, bookmark.last_hit)
+}
+
 fn NearSortedMap.move_to(edit self, place: Place) {
   spec was = old self
   spec is_ready = was.is_consistent() and was.tree.has(place)
@@ -516,6 +617,7 @@ fn NearSortedMap.split_in_half(edit self, place: Place, size: Size) {
 
   proof if is_ready { @tree.is_only_leaf(place) }
   @tree.split(place, size / 2)
+  @others.refresh(@tree)
   @front_reserve = unknown_reserve
   proof if is_ready {
     @tree.splitting_keeps_values(was.tree, place, size / 2)
@@ -592,6 +694,8 @@ fn NearSortedMap.split_remembered(edit self) {
       @trend.landings.keep(count)
     }
   }
+
+  @others.refresh(@tree)
 }
 
 inline fn NearSortedMap.pop_front(edit self) -> Entry<K, V>? {
@@ -603,6 +707,7 @@ inline fn NearSortedMap.pop_front(edit self) -> Entry<K, V>? {
   claim if is_ready { @remembered_span() == was.remembered_span() }
 
   @size -= 1
+  @others.forget_first()
   popped = @tree.pop_front()
   @keys = proof_only(if popped is some(entry) { @keys.without(entry.key) } else { @keys })
   proof if is_ready {
@@ -656,7 +761,7 @@ fn NearSortedMap.remove_at(edit self, place: Place, slot: Size) -> Entry<K, V> {
   @front_reserve = unknown_reserve
   @size -= 1
   @keys = proof_only(@keys.without(entry.key))
-  if place == @tree.remembered { @trend.landings.forget(slot) }
+  if place == @tree.remembered { @trend.landings.forget(slot) } else { @others.forget(place, slot) }
   proof if is_ready {
     @tree.edits_leaf(opened, place)
     @removes(was, place, slot)
@@ -716,9 +821,12 @@ fn NearSortedMap.merge(edit self, lower: Place, upper: Place) {
       }
   }
 
+  @keep_later_of(lower, upper)
   if lower == @tree.remembered or upper == @tree.remembered { @end_run() }
   if upper == @tree.remembered { @trend.landings.gain(@tree.size_of(lower)) }
+  @others.gain(upper, @tree.size_of(lower))
   @tree.merge_into_next(lower)
+  @others.refresh(@tree)
   proof if is_ready {
     @tree.merging_keeps_values(was.tree, lower, upper)
     was.tree.is_only_leaf(upper)
@@ -727,6 +835,28 @@ fn NearSortedMap.merge(edit self, lower: Place, upper: Place) {
       @keeps_remembered(was, joined, joined)
     }
   }
+}
+
+// If both of two leaves are remembered, forgets the one whose last hit was earlier.
+fn NearSortedMap.keep_later_of(edit self, lower: Place, upper: Place) {
+  if @others.list.is_empty() { return }
+  @tell_run()
+  lower_hit = @last_hit_of(lower) else return
+  upper_hit = @last_hit_of(upper) else return
+  (earlier, later) = if lower_hit < upper_hit { (lower, upper) } else { (upper, lower) }
+
+  // Only a bookmark can be dropped, so the current leaf has to give way first.
+  if earlier == @tree.remembered and @others.position_of(later) is some(at) {
+    @turn_to(@others.remove(at))
+  }
+
+  if @others.position_of(earlier) is some(at) { @others.remove(at) }
+}
+
+// Returns when a leaf was last hit, or none if it isn't remembered. The run has to have been told.
+fn NearSortedMap.last_hit_of(self, place: Place) -> Size? {
+  if place == @tree.remembered { return @last_hit }
+  @others.list[try @others.position_of(place)].last_hit
 }
 
 // The claims are written in these terms, which are never compiled.

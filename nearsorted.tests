@@ -21,7 +21,7 @@ test "the least and greatest keys are ordinary keys" {
 fn check_structure(map: NearSortedMap<Int, Int>) {
   tree = map.tree
   var previous: Place? = none, floor: Int? = none, next: Place? = tree.first()
-  var has_remembered = false
+  var has_remembered = false, bookmarks = 0
   while next is some(place) {
     here = List.filled_by(tree.size_of(place), slot => tree.entry(place, slot)?.key)
     span = Span<Int> { floor, ceiling: tree.ceiling_of(place) }
@@ -35,14 +35,21 @@ fn check_structure(map: NearSortedMap<Int, Int>) {
     if place == tree.remembered {
       expect tree.remembered_span == span
       has_remembered = true
+    } else if map.others.list.get(bookmarks) is some(it) and it.place == place {
+      expect it.span == span and is_within(it.landings, here.size)
+      bookmarks += 1
     }
 
     (previous, floor, next) = (place, span.ceiling, tree.next(place))
   }
 
   expect previous == tree.last() and has_remembered and map.leaf_sizes().sum() == map.size
-  Landings { newest, second, passed } = map.trend.landings
-  expect max(newest, max(second, passed)) <= tree.size_of(tree.remembered)
+  expect is_within(map.trend.landings, tree.size_of(tree.remembered))
+  expect map.remembered_count() == bookmarks + 1 and bookmarks < map.options.trends
+}
+
+fn is_within(landings: Landings, size: Size) -> Bool {
+  max(landings.newest, max(landings.second, landings.passed)) <= size
 }
 
 // The model is a plain Map, which knows nothing of order or of leaves.
@@ -107,12 +114,12 @@ type SmallCapacity = Int where 4 <= it <= 12
 type SmallPatience = Int where 2 <= it <= 5
 data SmallOptions { capacity: SmallCapacity, patience: SmallPatience, fill_percent: Percent }
 
-fn SmallOptions.options(self) -> Options {
-  Options { capacity: @capacity, patience: @patience, fill_percent: @fill_percent }
+fn SmallOptions.options(self, trends: Trends) -> Options {
+  Options { capacity: @capacity, patience: @patience, fill_percent: @fill_percent, trends }
 }
 
 test "it agrees with a plain Map" (small: SmallOptions, steps: List<Step>) {
-  var pair = Pair { map: NearSortedMap.new(small.options()) }
+  var pair = Pair { map: NearSortedMap.new(small.options(each(1, 3))) }
   for step in steps {
     pair.take_step(step)
     pair.check()
@@ -121,8 +128,9 @@ test "it agrees with a plain Map" (small: SmallOptions, steps: List<Step>) {
 
 // Generated lists of steps are short, and don't reach a deep tree or fill a default leaf.
 test "it agrees with a plain Map over a long run" {
-  var pair = Pair { map: NearSortedMap.new(Options { capacity: each(4, 7, 128) }) }
-  var rng = random.new(each(0..3))
+  (seed, trends) = each((0, 1), (1, 1), (2, 1), (3, 2), (4, 64))
+  var pair = Pair { map: NearSortedMap.new(Options { capacity: each(4, 7, 128), trends }) }
+  var rng = random.new(seed)
   for round in 1..=4000 {
     start = rng.below(8000)
     stride = rng.between(-3, 3)
@@ -150,7 +158,7 @@ test "contents and order are the same for every order of arrival" (seed: u32, sm
   sorted = List.filled_by(150, i => 3 * i)
   var keys = copy sorted, rng = random.new(seed)
   rng.shuffle(edit keys[rng.below(keys.size)..])
-  map = map_of(keys, small.options())
+  map = map_of(keys, small.options(each(1, 3)))
   expect keys_of(map.iter()) == sorted and map.iter().all(entry => entry.value == -entry.key)
 }
 

@@ -18,7 +18,7 @@ pub spec fn Span.parts_at(self, key: K) -> Bool { @covers(key) and @ceiling != k
 
 pub spec fn Span.is_proper(self) -> Bool { @reaches(@ceiling) }
 
-pub spec fn Span.is_before(self, later: Span<K>) -> Bool {
+pub fn Span.is_before(self, later: Span<K>) -> Bool {
   @ceiling is some(high) and later.floor is some(low) and high <= low
 }
 

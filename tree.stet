@@ -281,6 +281,27 @@ pub fn Tree.floor_of(self, place: Place) -> read K? { @twig(place.twig).floor_of
 
 pub fn Tree.ceiling_of(self, place: Place) -> read K? { @twig(place.twig).ceiling_of(place.at) }
 
+pub fn Tree.span_at(self, place: Place) -> Span<K> {
+  Span { floor: @floor_of(place), ceiling: @ceiling_of(place) }
+}
+
+// Whether the leaf with this span is still at a place that's from before a split or a merge.
+pub inline fn Tree.has_leaf(self, place: Place, span: Span<K>) -> Bool {
+  twig = @twig(place.twig)
+  not twig.is_spent()
+    and place.at < twig.size()
+    and @floor_of(place) == span.floor
+    and @ceiling_of(place) == span.ceiling
+}
+
+// Returns the keys that belong in this leaf, or in the next on either side.
+pub fn Tree.span_around(self, place: Place) -> Span<K> {
+  Span {
+    floor: @floor_of(@previous(place) else place),
+    ceiling: @ceiling_of(@next(place) else place),
+  }
+}
+
 // Whether a key belongs in this leaf, or in the next on either side.
 pub fn Tree.is_near(self, place: Place, key: K) -> Bool {
   claim if @is_valid() and @has(place) {
@@ -501,7 +522,7 @@ fn Tree.refresh_span(edit self) {
     @remembered_span == @links[@remembered.twig].twig.span_at(@remembered.at)
   }
 
-  @remembered_span = Span { floor: @floor_of(@remembered), ceiling: @ceiling_of(@remembered) }
+  @remembered_span = @span_at(@remembered)
 }
 
 // Takes out a leaf's first few entries, and leaves its span as it is.

@@ -11,7 +11,7 @@ pub type Trends = Int where 1 <= it <= 64
 
 // How well a map has predicted where its new keys would land.
 pub data Predictions {
-  hits: Size = 0,    // New keys that landed in the remembered leaf.
+  hits: Size = 0,    // New keys that landed in a remembered leaf.
   misses: Size = 0,  // New keys that took a search from the top of the tree.
   moves: Size = 0,   // Times that a run of misses was taken for a new trend.
 }
@@ -64,4 +64,10 @@ pub fn Trend.miss(edit self, slot: Size, is_near_last_miss: Bool) -> Bool {
   @streak = 0
   @landings = Landings.new(slot + 1)
   true
+}
+
+// Counts a miss in a map that follows several trends, which keeps its runs of misses elsewhere.
+pub fn Trend.count_miss(edit self, is_move: Bool) {
+  @misses += 1
+  @moves += Int(is_move)
 }

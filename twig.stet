@@ -28,6 +28,9 @@ pub fn Twig.size(self) -> Size { @boundaries.size + 1 }
 
 pub fn Twig.is_sealed(self) -> Bool { @leaves.is_empty() }
 
+// Whether another twig has absorbed this one.
+pub fn Twig.is_spent(self) -> Bool { @leaves.size == 0 and @starts.size == 0 }
+
 // The twig mustn't be sealed.
 pub fn Twig.leaf(self, at: Size) -> edit Leaf<K, V> { @leaves[at] }
 
@@ -320,9 +323,6 @@ spec fn Twig.has_rising_boundaries(self) -> Bool {
 }
 
 pub spec fn Twig.is_open(self) -> Bool { @is_valid() and not @is_sealed() }
-
-// Another twig has absorbed this one.
-pub spec fn Twig.is_spent(self) -> Bool { @leaves.size == 0 and @starts.size == 0 }
 
 pub spec fn Twig.count(self) -> Int { @boundaries.size + 1 }
 

@@ -16,6 +16,7 @@ fn Pair.put(edit self, key: Int) {
   expect @fast.expects(key) == @slow.expects(key)
   expect @fast.put(key, @puts) == @slow.put(key, @puts)
   expect @fast.predictions() == @slow.predictions and @fast.disorder() == @slow.disorder
+  expect @fast.remembered_count() == @slow.remembered_count()
 }
 
 fn Pair.get(self, key: Int) { expect @fast.get(key) == @slow.get(key) }
@@ -32,6 +33,7 @@ fn pairs_of(entries: Scan<Int, Int>) -> List<(Int, Int)> {
 
 fn Pair.check(self, low: Int, high: Int) {
   expect @fast.leaf_sizes() == @slow.leaves.map(leaf => leaf.entries.size)
+  expect @fast.remembered_count() == @slow.remembered_count()
   entries = @slow.entries()
   expect @fast.size == entries.size and pairs_of(@fast.iter()) == entries
   expect @fast.first()?.key == entries.first()?.0 and @fast.last()?.key == entries.last()?.0
@@ -68,12 +70,16 @@ test "it matches the plain version on each kind of stream" {
   check_log(Options { capacity: each(5, 48) }, each(Stream.all).keys(2000), 1000)
 }
 
+test "it matches the plain version on each kind of stream, with several trends" {
+  check_log(Options { capacity: each(5, 48), trends: 3 }, each(Stream.all).keys(1500), 800)
+}
+
 // Bursts of one kind of call, near a key that wanders, reach states that single calls seldom do.
-fn check_bursts(seed: Int) {
+fn check_bursts(seed: Int, trends: Int = 1) {
   var rng = random.new(seed), now = 0
   capacity = if rng.chance(0.8) { rng.between(4, 10) } else { rng.between(11, 80) }
-  var pair =
-    Pair.new(Options { capacity, patience: rng.between(2, 5), fill_percent: rng.between(1, 100) })
+  (patience, fill_percent) = (rng.between(2, 5), rng.between(1, 100))
+  var pair = Pair.new(Options { capacity, patience, fill_percent, trends })
   for _ in 0..60 {
     least = pair.fast.first()?.key else now
     var key = match rng.below(4) {
@@ -102,6 +108,51 @@ test "it matches the plain version over generated bursts of calls" (seed: u32) {
 }
 
 test "it matches the plain version over a fixed set of bursts" { check_bursts(each(0..40)) }
+
+test "it matches the plain version over bursts of calls, with several trends" (seed: u32) {
+  check_bursts(seed, 2 + seed % 4)
+}
+
+// Sources take turns at different rates, pause, jump, overtake one another and have their latest
+// keys removed. A patience of more than twice the trends makes a run of misses drop some times.
+fn check_sources(seed: Int) {
+  var rng = random.new(seed)
+  options = Options {
+    capacity: rng.between(4, 16),
+    patience: rng.between(2, if rng.chance(0.7) { 4 } else { 16 }),
+    fill_percent: rng.between(1, 100),
+    trends: if rng.chance(0.9) { rng.between(2, 5) } else { 64 },
+  }
+
+  var pair = Pair.new(options), fronts = List.filled_by(rng.between(2, 7), _ => rng.below(3000))
+  for _ in 0..20 {
+    rates = fronts.map(_ => rng.below(4) * rng.below(3))
+    pops = rng.below(3) * rng.below(3)
+    for _ in 0..rng.below(8) {
+      for at, rate in rates {
+        for _ in 0..rng.below(rate + 1) {
+          fronts[at] += rng.between(0, 6)
+          pair.put(if rng.chance(0.9) { fronts[at] } else { fronts[at] + rng.between(-200, 50) })
+        }
+      }
+
+      for _ in 0..pops { pair.pop_first() }
+    }
+
+    at = rng.below(fronts.size)
+    if rng.chance(0.4) {
+      doomed = pair.fast.iter().at_most(fronts[at] + 20).descending().map(entry => entry.key)
+      for key in doomed.first_items(rng.below(40)) { pair.remove(key) }
+    }
+
+    if rng.chance(0.2) { fronts[at] = rng.below(3000) }
+    pair.check(fronts[at] - 50, fronts[at] + 50)
+  }
+}
+
+test "it matches the plain version with generated sources" (seed: u32) { check_sources(seed) }
+
+test "it matches the plain version with a fixed set of sources" { check_sources(each(0..100)) }
 
 test "it matches the plain version when a neighbor merges with a leaf that's in a run" {
   var pair = Pair.new(Options { capacity: 20, fill_percent: 20, patience: 2 })

@@ -2,31 +2,47 @@
 // which it searches from the start, and it shares no code with the real one.
 import nearsorted { Disorder, Options, Predictions }
 
-pub data Leaf { entries: List<(Int, Int)> = [], ceiling: Int? = none }
+pub data Leaf {
+  entries: List<(Int, Int)> = [],
+  ceiling: Int? = none,
+  last_hit: Int? = none,  // This is none unless the leaf is remembered.
+
+  // These three are slots, which only matter while the leaf is remembered.
+  newest: Int = 0,
+  second: Int = 0,
+  passed: Int = 0,
+}
+
+fn Leaf.move_slots(edit self, moved: fn(Int) -> Int) {
+  (@newest, @second, @passed) = (moved(@newest), moved(@second), moved(@passed))
+}
+
+// A time is the number of new keys so far.
+data Run { last_key: Int, times: List<Int> }
+
+fn Run.last_time(self) -> Int { @times[@times.size - 1] }
 
 pub type PlainMap {
   options: Options,
-  pub readonly leaves: List<Leaf> = [Leaf {}],
+  pub readonly leaves: List<Leaf> = [Leaf { last_hit: 0 }],
   pub readonly predictions: Predictions = Predictions {},
   pub readonly disorder: Disorder = Disorder {},
   latest: Int? = none,
 
-  // These two are positions in the list of leaves.
-  remembered: Int = 0,
-  last_miss: Int = 0,
+  // With one trend, there's one run of misses.
+  last_miss: Int = 0,  // A position in the list of leaves.
   streak: Int = 0,
 
-  // These three are slots in the remembered leaf.
-  newest: Int = 0,
-  second: Int = 0,
-  passed: Int = 0,
+  runs: List<Run> = [],  // These are for several trends.
 }
 
 pub fn PlainMap.new(options: Options) -> PlainMap { PlainMap { options } }
 
 pub fn PlainMap.entries(self) -> List<(Int, Int)> { @leaves.flat_map(leaf => leaf.entries) }
 
-pub fn PlainMap.expects(self, key: Int) -> Bool { @leaf_for(key) == @remembered }
+pub fn PlainMap.expects(self, key: Int) -> Bool { @is_remembered(@leaf_for(key)) }
+
+pub fn PlainMap.remembered_count(self) -> Int { @leaves.count(leaf => leaf.last_hit is not none) }
 
 pub fn PlainMap.get(self, key: Int) -> Int? {
   @leaves[@leaf_for(key)].entries.first_where(entry => entry.0 == key)?.1
@@ -43,11 +59,16 @@ pub fn PlainMap.put(edit self, key: Int, value: Int) -> Int? {
   @disorder.arrivals += 1
   if @latest is some(latest) and key < latest { @disorder.descents += 1 }
   @latest = key
-  if at == @remembered { @hit(slot) } else { @miss(at, slot) }
+  if @is_remembered(at) {
+    @hit(at, slot)
+  } else {
+    @predictions.misses += 1
+    if @options.trends == 1 { @miss(at, slot) } else { @miss_among_trends(at, slot, key) }
+  }
 
   if @size_of(at) > @options.capacity {
-    if at == @remembered {
-      @split_remembered()
+    if @is_remembered(at) {
+      @split_remembered(at)
     } else {
       half = @size_of(at) / 2
       @split(at, half)
@@ -62,10 +83,7 @@ pub fn PlainMap.remove(edit self, key: Int) -> Int? {
   at = @leaf_for(key)
   slot = try @leaves[at].entries.find_where(entry => entry.0 == key)
   (_, value) = @leaves[at].entries.remove(slot)
-  if at == @remembered {
-    @move_slots(it => if it > slot { it - 1 } else { it })
-  }
-
+  @leaves[at].move_slots(it => if it > slot { it - 1 } else { it })
   if at + 1 < @leaves.size and @should_merge(at) {
     @merge(at)
   } else if at > 0 and @should_merge(at - 1) {
@@ -86,59 +104,90 @@ fn PlainMap.leaf_for(self, key: Int) -> Int {
 
 fn PlainMap.size_of(self, at: Int) -> Int { @leaves[at].entries.size }
 
-fn PlainMap.move_slots(edit self, moved: fn(Int) -> Int) {
-  (@newest, @second, @passed) = (moved(@newest), moved(@second), moved(@passed))
-}
+fn PlainMap.is_remembered(self, at: Int) -> Bool { @leaves[at].last_hit is not none }
 
-fn PlainMap.hit(edit self, slot: Int) {
+fn PlainMap.hit(edit self, at: Int, slot: Int) {
   @predictions.hits += 1
   @streak = 0
-  @move_slots(it => if it > slot { it + 1 } else { it })
-  (@second, @newest) = (@newest, slot + 1)
-  @passed = [@passed, @second, @newest].sorted()[1]
+  edit leaf = @leaves[at]
+  leaf.last_hit = @disorder.arrivals
+  leaf.move_slots(it => if it > slot { it + 1 } else { it })
+  (leaf.second, leaf.newest) = (leaf.newest, slot + 1)
+  leaf.passed = [leaf.passed, leaf.second, leaf.newest].sorted()[1]
 }
 
 fn PlainMap.miss(edit self, at: Int, slot: Int) {
-  @predictions.misses += 1
   @streak = if (at - @last_miss).abs() <= 1 { @streak + 1 } else { 1 }
   @last_miss = at
   if @streak == @options.patience {
-    @predictions.moves += 1
     @streak = 0
-    @remembered = at
-    @move_slots(_ => slot + 1)
+    for edit leaf in @leaves { leaf.last_hit = none }
+    @move_to(at, slot)
   }
 }
 
-fn PlainMap.split_remembered(edit self) {
-  at = @remembered
+fn PlainMap.miss_among_trends(edit self, at: Int, slot: Int, key: Int) {
+  (now, trends, patience) = (@disorder.arrivals, @options.trends, @options.patience)
+  @runs.retain(run => now - run.last_time() <= 16 * trends)
+  together =
+    List.filled_by(@runs.size, i => i).filter(i => (@leaf_for(@runs[i].last_key) - at).abs() <= 1)
+  continued = together.max_by(i => @runs[i].last_time()) else {
+    @runs.push(Run { last_key: key, times: [now] })
+    return
+  }
+
+  @runs[continued].last_key = key
+  @runs[continued].times.push(now)
+  latest = @runs[continued].times.last_items(patience)
+  if latest.size < patience { return }
+  if @remembered_count() == trends {
+    oldest = @leaves.filter_map(leaf => leaf.last_hit).min() else panic("a leaf is remembered")
+    if oldest >= latest[0] { return }
+    for edit leaf in @leaves {
+      if leaf.last_hit == oldest { leaf.last_hit = none }
+    }
+  }
+
+  @runs.remove(continued)
+  @move_to(at, slot)
+}
+
+fn PlainMap.move_to(edit self, at: Int, slot: Int) {
+  @predictions.moves += 1
+  @leaves[at].last_hit = @disorder.arrivals
+  @leaves[at].move_slots(_ => slot + 1)
+}
+
+fn PlainMap.split_remembered(edit self, at: Int) {
+  Leaf { newest, second, passed, .. } = @leaves[at]
   half = (@size_of(at) + 1) / 2
   level = (@options.capacity * @options.fill_percent + 99) / 100
-  if @passed == 0 or max(@newest, @second) < half {
-    kept = if @newest < half { max(half, @newest + 2) } else { half }
+  if passed == 0 or max(newest, second) < half {
+    kept = if newest < half { max(half, newest + 2) } else { half }
     @split(at, kept)
-    @remembered = at
-    @move_slots(it => min(it, kept))
+    last_hit = @leaves[at + 1].last_hit.take()
+    @leaves[at] = Leaf { ..@leaves[at], last_hit, newest, second, passed }
+    @leaves[at].move_slots(it => min(it, kept))
     return
   }
 
   tops_up = at > 0 and @size_of(at - 1) < level
-  var count = min(@passed, if tops_up { level - @size_of(at - 1) } else { level })
-  while count > 1 and (count >= @newest or count > @second > 0) { count -= 1 }
+  var count = min(passed, if tops_up { level - @size_of(at - 1) } else { level })
+  while count > 1 and (count >= newest or count > second > 0) { count -= 1 }
   if at + 1 < @leaves.size and 2 * @size_of(at + 1) < @options.capacity {
     count = min(count, @size_of(at) - half)
   }
 
   @split(at, count)
-  @move_slots(it => max(it - count, 0))
+  @leaves[at + 1].move_slots(it => max(it - count, 0))
   if tops_up { @merge(at - 1) }
 }
 
+// The lower part is a new leaf, which isn't remembered.
 fn PlainMap.split(edit self, at: Int, count: Int) {
   entries = copy @leaves[at].entries[..count]
   @leaves[at].entries.remove_range(0, count)
   @leaves.insert(at, Leaf { ceiling: entries[count - 1].0, entries })
-  if @remembered >= at { @remembered += 1 }
   if @last_miss >= at { @last_miss += 1 }
 }
 
@@ -147,10 +196,14 @@ fn PlainMap.should_merge(self, lower: Int) -> Bool {
   a == 0 or b == 0 or a + b <= @options.capacity / 2
 }
 
-fn PlainMap.merge(edit self, lower: Int) {
-  entries = @leaves.remove(lower).entries
-  @leaves[lower].entries = entries + @leaves[lower].entries
-  if @remembered == lower + 1 { @move_slots(it => it + entries.size) }
-  if @remembered > lower { @remembered -= 1 }
-  if @last_miss > lower { @last_miss -= 1 }
+fn PlainMap.merge(edit self, at: Int) {
+  lower = @leaves.remove(at)
+  edit merged = @leaves[at]
+  merged.entries = lower.entries + merged.entries
+  merged.move_slots(it => it + lower.entries.size)
+  if (lower.last_hit else -1) > (merged.last_hit else -1) {
+    merged = Leaf { ..lower, entries: merged.entries, ceiling: merged.ceiling }
+  }
+
+  if @last_miss > at { @last_miss -= 1 }
 }
