@@ -3,10 +3,10 @@ import nearsorted { NearSortedMap, Options }
 import random
 
 test "increasing keys leave every leaf but the last at the level, at every moment" {
-  capacity = each(4, 5, 6, 7, 10, 16)
+  (capacity, trends) = (each(4, 5, 6, 7, 10, 16), each(1, 2))
   for fill_percent in 1..=100 {
     level = (capacity * fill_percent + 99) / 100
-    var map = NearSortedMap<Int, ()>.new(Options { capacity, fill_percent })
+    var map = NearSortedMap<Int, ()>.new(Options { capacity, fill_percent, trends })
     for i in 0..4 * capacity {
       map.put(i * i - 50, ())
       sizes = map.leaf_sizes()
@@ -65,6 +65,7 @@ fn check_leaves_after_batches(seed: u32) {
     capacity: rng.between(4, 40),
     fill_percent: rng.between(1, 100),
     patience: rng.between(2, 5),
+    trends: each(1, 3),
   }
 
   // A split in half may be off by one entry.

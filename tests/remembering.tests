@@ -71,7 +71,13 @@ test "replacing a value isn't a hit or a miss" {
 // The trend is 10, 20, 30 and so on. The strays are late, early and wild, so some of them land in
 // the remembered leaf, and some of those make it split.
 test "after any one stray, at any moment, the trend's next key is still expected" {
-  options = Options { capacity: each(4, 5, 8, 11), fill_percent: each(1, 50, 80, 100), patience: 2 }
+  options = Options {
+    capacity: each(4, 5, 8, 11),
+    fill_percent: each(1, 50, 80, 100),
+    patience: 2,
+    trends: each(1, 2),
+  }
+
   var before = NearSortedMap<Int, ()>.new(options)
   for i in 0..each(0, 1, 3, 20) { before.put(1_000_000 + 10 * i, ()) }
   for key in -100..=0 by 10 { before.put(key, ()) }

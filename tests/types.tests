@@ -28,7 +28,7 @@ test "values don't have to be copyable" {
 }
 
 test "the largest options allocate nothing in advance" {
-  options = Options { capacity: 1 << 56, fill_percent: 100, patience: 1 << 56 }
+  options = Options { capacity: 1 << 56, fill_percent: 100, patience: 1 << 56, trends: each(1, 64) }
   var map = NearSortedMap<Int, Int>.new(options)
   for key in [2, 3, 1] { map.put(key, key) }
   expect map.leaf_sizes() == [3] and options.level() == 1 << 56
@@ -93,7 +93,7 @@ fn check_against_model<K: Key + Ordered + Copy + Owned>(
   seed: Int,
   key_for: fn(Int) -> K,
 ) {
-  var pair = Pair<K> { map: NearSortedMap.new(Options { capacity }) }
+  var pair = Pair<K> { map: NearSortedMap.new(Options { capacity, trends: each(1, 3) }) }
   var rng = random.new(seed), now = 0
   for _ in 0..20 {
     for _ in 0..rng.below(150) {
