@@ -6,11 +6,10 @@ import ./trend { Patience, Trends }
 // A streak waits for this many new keys, for each trend, before it's over.
 const wait_per_trend = 16
 
-// Each new key adds at most one streak, so there are never more than the wait allows.
 pub type Streaks<K: Ordered + Copy + Owned> {
   pub readonly patience: Patience,
   pub readonly trends: Trends,
-  under_way: Deque<Streak<K>> = Deque(),  // In the order of their last misses.
+  list: List<Streak<K>> = [],  // In the order of their last misses. The first may be over.
 }
 
 type Streak<K: Ordered + Copy + Owned> {
@@ -39,29 +38,36 @@ pub fn Streaks.record(
   nearby: Span<K>,
   was_hit_between: fn(Size, Size) -> Bool,
 ) -> Size? {
-  while @under_way.first() is some(it) and now - it.last_time > wait_per_trend * @trends {
-    @under_way.pop_front()
-  }
+  // Each new key adds at most one streak, so this drops at least half of them.
+  wait = wait_per_trend * @trends
+  if @list.size >= 2 * wait { @list.retain(streak => streak.last_time >= now - wait) }
 
-  at = @latest_in(nearby) else {
-    @under_way.push_back(Streak { last_key: key, last_time: now, start: now })
+  at = @latest_in(nearby, now - wait) else {
+    @list.push(Streak { last_key: key, last_time: now, start: now })
     return none
   }
 
-  var streak = @under_way.remove(at)
+  var streak = @list.remove(at)
   streak.add(key, now, @patience)
   if streak.later.size > 2 * @trends { streak.thin(was_hit_between) }
   start = if streak.length >= @patience { some(streak.start) } else { none }
-  @under_way.push_back(streak)
+  @list.push(streak)
   start
 }
 
 // Ends the streak that has the last miss.
-pub fn Streaks.end_latest(edit self) { @under_way.pop_back() }
+pub fn Streaks.end_latest(edit self) { @list.pop() }
 
-fn Streaks.latest_in(self, span: Span<K>) -> Size? {
-  for at in reverse 0..@under_way.size {
-    if span.covers(@under_way[at].last_key) { return at }
+// Returns the position of the latest streak whose last miss was in a span, and no earlier than a
+// time.
+fn Streaks.latest_in(self, span: Span<K>, earliest: Int) -> Size? {
+  for at, streak in reverse @list {
+    if streak.last_time < earliest { break }
+
+    // For scattered keys, each half of this test is a toss-up, so they share one branch.
+    is_below = span.floor is some(low) and streak.last_key <= low
+    is_above = span.ceiling is some(high) and high < streak.last_key
+    if not (is_below | is_above) { return at }
   }
 
   none

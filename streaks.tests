@@ -37,8 +37,10 @@ test "a miss between two streaks continues the later, and ending that leaves the
 
 test "old streaks are dropped" {
   var streaks = Streaks<Int>.new(2, 3)
-  for now in 1..1000 { _ = miss(edit streaks, 100 * now, now) }
-  expect streaks.under_way.size == 16 * 3 + 1
+  for now in 1..1000 {
+    _ = miss(edit streaks, 100 * now, now)
+    expect streaks.list.size <= 2 * 16 * 3
+  }
 }
 
 // Some leaves are hit far more often than others, and the model keeps the time of every miss.
@@ -60,6 +62,6 @@ test "a long streak keeps few times, and still tells which leaves were hit durin
       expect (start is some(it) and hit < it) == (times.count(time => time > hit) >= patience)
     }
 
-    expect streaks.under_way.size == 1 and streaks.under_way[0].later.size <= 2 * trends
+    expect streaks.list.size == 1 and streaks.list[0].later.size <= 2 * trends
   }
 }
