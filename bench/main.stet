@@ -1,6 +1,6 @@
 // Times the map beside the standard SortedMap, on each kind of stream. Its one optional argument is
 // the number of keys.
-import nearsorted { NearSortedMap }
+import nearsorted { NearSortedMap, Options, Trends }
 import random
 import sorted { SortedMap }
 import unicode
@@ -30,9 +30,17 @@ fn nanoseconds_each(count: Size, work: fn()) -> Text {
 
 fn percent(share: F64) -> Text { "{(100.0 * share).to_fixed(1)}%" }
 
-fn measure(stream: Stream, count: Size) -> List<Text> {
+// One trend, and then the right number, too few or too many.
+table trends_to_try(stream: Stream) -> List<Trends> {
+  :devices                            => [1, 4, 8, 64]
+  :lagging                            => [1, 2, 64]
+  :sorted or :stragglers or :shuffled => [1, 8, 64]
+  else                                => [1]
+}
+
+fn measure(stream: Stream, trends: Trends, count: Size) -> List<Text> {
   keys = stream.keys(count)
-  var ours = NearSortedMap<Int, Int>.new(), theirs = SortedMap<Int, Int>.new()
+  var ours = NearSortedMap<Int, Int>.new(Options { trends }), theirs = SortedMap<Int, Int>.new()
   our_put = nanoseconds_each(count, () => for at, key in keys { ours.put(key, at) })
   their_put = nanoseconds_each(count, () => for at, key in keys { _ = theirs.put(key, at) })
 
@@ -58,6 +66,7 @@ fn measure(stream: Stream, count: Size) -> List<Text> {
 
   [
     stream.title,
+    "{trends}",
     percent(ours.disorder().ratio()),
     percent(F64(ours.predictions().hits) / F64(ours.size)),
     percent(ours.occupancy()),
@@ -70,7 +79,21 @@ fn measure(stream: Stream, count: Size) -> List<Text> {
 fn main() {
   count = key_count()
   Console.print("{count.with_commas()} keys. Times are in ns, for NearSortedMap / SortedMap.")
-  var rows: List<List<Text>> = [["stream", "disorder", "hits", "full", "put", "get", "scan"]]
-  for stream in Stream.all { rows.push(measure(stream, count)) }
-  Console.print(unicode.format_table(rows, [:left, :right, :right, :right, :right, :right, :right]))
+  var rows: List<List<Text>> = [
+    ["stream", "trends", "disorder", "hits", "full", "put", "get", "scan"],
+  ]
+  for stream in Stream.all {
+    for trends in trends_to_try(stream) { rows.push(measure(stream, trends, count)) }
+  }
+
+  Console.print(unicode.format_table(rows, [
+    :left,
+    :right,
+    :right,
+    :right,
+    :right,
+    :right,
+    :right,
+    :right,
+  ]))
 }

@@ -12,6 +12,8 @@ pub table Stream | title: Str {
   batches        | "sorted batches of 10,000"
   reversed       | "reversed"
   shuffled       | "shuffled"
+  devices        | "eight sources"
+  lagging        | "two sources, one lagging"
 }
 
 // In-order keys are this far apart, which leaves room for strays between them.
@@ -34,6 +36,8 @@ pub fn Stream.keys(self, count: Size) -> List<Int> {
       :batches => batch_start + i % 10_000
       :reversed => -now
       :shuffled => anywhere
+      :devices => i % 8 * (1 << 50) + now
+      :lagging => if i % 2 == 0 { now + 5000 * step } else { now }
     }
   })
 }
