@@ -1,4 +1,7 @@
 // The leaves that a map remembers besides the current one, which is the one that its tree holds.
+part proofs/bookmarks
+
+import ./focus { Trail }
 import ./landings { Landings }
 import ./span { Span }
 import ./tree { Place, Tree }
@@ -9,10 +12,21 @@ pub type Bookmarks<K: Key + Ordered + Copy + Owned> {
   pub readonly list: List<Bookmark<K>> = [],  // In order of key.
 }
 
-pub fn Bookmarks.new() -> Bookmarks<K> { Bookmarks {} }
+pub fn Bookmarks.new() -> Bookmarks<K> {
+  claim result.is_valid()
+    and result.list.size == 0
+    and every point: K? { result.get(point) is none }
+
+  Bookmarks {}
+}
 
 // Returns the position of the bookmark whose leaf covers a key.
 pub inline fn Bookmarks.find(self, key: K) -> Size? {
+  claim if result is some(at) { at < @list.size and @list[at].span.covers(key) }
+  claim if @is_valid() {
+    if result is some(at) { @get(key) == @list[at] } else { @get(key) is none }
+  }
+
   at = @list.partition_point(it => it.span.ceiling is some(high) and high < key)
   if at < @list.size and @list[at].span.covers(key) { at } else { none }
 }
@@ -23,17 +37,51 @@ pub fn Bookmarks.position_of(self, place: Place) -> Size? {
 }
 
 // Returns the position of the bookmark that has gone longest without a hit.
-pub fn Bookmarks.stalest(self) -> Size? { @list.find_min_by(it => it.last_hit) }
+pub fn Bookmarks.stalest(self) -> Size? {
+  claim if result is some(at) {
+    at < @list.size and every point: K? {
+      if @get(point) is some(it) { @list[at].last_hit <= it.last_hit }
+    }
+  } else {
+    @list.size == 0
+  }
+
+  @list.find_min_by(it => it.last_hit)
+}
 
 pub fn Bookmarks.add(edit self, take bookmark: Bookmark<K>) {
+  spec was = old self
+  spec span = (old bookmark).span
+  spec is_ready = was.is_valid() and span.is_proper() and every point: K? {
+    if span.reaches(point) { was.get(point) is none }
+  }
+
+  claim @list.size == was.list.size + 1
+  claim if is_ready { @is_changed(was, span, bookmark) }
+
+  proof if is_ready { @has_room(span) }
   at = @list.partition_point(it => it.span.is_before(bookmark.span))
   @list.insert(at, bookmark)
 }
 
-pub fn Bookmarks.remove(edit self, at: Size) -> ignorable Bookmark<K> { @list.remove(at) }
+pub fn Bookmarks.remove(edit self, at: Size) -> ignorable Bookmark<K> {
+  spec was = old self
+
+  claim @list.size == was.list.size - 1 and result == was.list[at]
+  claim if was.is_valid() { @is_changed(was, result.span, none) and was.holds(result) }
+
+  @list.remove(at)
+}
 
 // Records that a new key landed at a slot of a bookmark's leaf.
 pub inline fn Bookmarks.hit(edit self, at: Size, slot: Size, now: Size) {
+  spec was = old self
+
+  claim @list.size == was.list.size
+    and @list[at] == Bookmark { ..was.list[at], landings: @list[at].landings, last_hit: now }
+    and @list[at].landings.marks() == was.list[at].landings.marks().after(slot)
+  claim if was.is_valid() { @is_changed(was, @list[at].span, @list[at]) }
+
   edit bookmark = @list[at]
   bookmark.landings.record(slot)
   bookmark.last_hit = now
@@ -41,25 +89,108 @@ pub inline fn Bookmarks.hit(edit self, at: Size, slot: Size, now: Size) {
 
 // Records that a leaf, which may have no bookmark, lost the entry at a slot.
 pub fn Bookmarks.forget(edit self, place: Place, slot: Size) {
+  claim if (old self).is_valid() { @has_leaves_of(old self) }
+
   if @position_of(place) is some(at) { @list[at].landings.forget(slot) }
 }
 
 // Does the same for the first entry of the first leaf.
 pub inline fn Bookmarks.forget_first(edit self) {
+  claim if (old self).is_valid() { @has_leaves_of(old self) }
+
   if @list.size > 0 and @list[0].span.floor is none { @list[0].landings.forget(0) }
 }
 
 // Records that a leaf, which may have no bookmark, gained entries at its start.
 pub fn Bookmarks.gain(edit self, place: Place, count: Size) {
+  claim if (old self).is_valid() { @has_leaves_of(old self) }
+
   if @position_of(place) is some(at) { @list[at].landings.gain(count) }
 }
 
 // Finds the leaves again after a split or a merge, which may have shifted or widened them. Doing
 // that now spares the hits a search.
 pub fn Bookmarks.refresh<K: Key + Ordered + Copy + Owned, V: Owned>(edit self, tree: Tree<K, V>) {
+  claim @list.size == (old @list).size
+  claim if tree.is_valid() { @is_refreshed(old self, tree) }
+
   for edit bookmark in @list {
     if tree.has_leaf(bookmark.place, bookmark.span) { continue }
     bookmark.place = if bookmark.span.ceiling is some(high) { tree.find(high) } else { tree.last() }
     bookmark.span = tree.span_at(bookmark.place)
   }
+}
+
+// The claims are written in these terms, which are never compiled.
+
+// The bookmarks are in order, and no two overlap.
+pub spec fn Bookmarks.is_valid(self) -> Bool {
+  opaque
+
+  every i, it in @list {
+    it.span.is_proper() and every j in 0..i { @list[j].span.is_before(it.span) }
+  }
+}
+
+// Returns the bookmark that reaches a point.
+pub spec fn Bookmarks.get(self, point: K?) -> Bookmark<K>? {
+  opaque
+
+  claim if result is some(it) { it.span.reaches(point) and @list.size > 0 }
+
+  @list.get(@position_for(point))
+}
+
+pub spec fn Bookmarks.trail_for(self, point: K?) -> Trail? {
+  it = try @get(point)
+  Trail { marks: it.landings.marks(), last_hit: it.last_hit }
+}
+
+pub spec fn Bookmarks.holds(self, bookmark: Bookmark<K>) -> Bool {
+  bookmark.span.is_proper() and @get(bookmark.span.ceiling) == bookmark and every point: K? {
+    if bookmark.span.reaches(point) { @get(point) == bookmark }
+  }
+}
+
+// Each bookmark has the place and the span of one of a tree's leaves.
+pub spec fn Bookmarks.fits<K: Key + Ordered + Copy + Owned, V: Owned>(
+  self,
+  tree: Tree<K, V>,
+) -> Bool {
+  @is_valid() and every point: K? {
+    if @get(point) is some(it) {
+      it.place == tree.place_for(point) and it.span == tree.leaf_for(point).span
+    }
+  }
+}
+
+// It's valid, and differs from other bookmarks only in having this one, or none, for a span.
+pub spec fn Bookmarks.is_changed(
+  self,
+  was: Bookmarks<K>,
+  span: Span<K>,
+  bookmark: Bookmark<K>?,
+) -> Bool {
+  @is_valid() and every point: K? {
+    @get(point) == if span.reaches(point) { bookmark } else { was.get(point) }
+  }
+}
+
+// It's valid, and differs from other bookmarks only in their landings.
+pub spec fn Bookmarks.has_leaves_of(self, was: Bookmarks<K>) -> Bool {
+  @is_valid() and @list.size == was.list.size and every point: K? {
+    (now, before) = (@get(point), was.get(point))
+    now?.span == before?.span and now?.place == before?.place and now?.last_hit == before?.last_hit
+  }
+}
+
+// Each bookmark has gone to the leaf that has its old ceiling.
+pub spec fn Bookmarks.is_refreshed<K: Key + Ordered + Copy + Owned, V: Owned>(
+  self,
+  was: Bookmarks<K>,
+  tree: Tree<K, V>,
+) -> Bool {
+  opaque
+
+  @list.size == was.list.size and every i, it in was.list { @list[i] == it.found_in(tree) }
 }

@@ -22,7 +22,10 @@ pub spec fn Marks.after_run(self, start: Int, count: Int) -> Marks {
   Marks { ..Marks.at(start + count - 1), newest: start + count }
 }
 
-// The remembered leaf, and where keys have been landing in it.
+// What a map keeps about a remembered leaf. A time is the count of new keys that had arrived.
+pub spec data Trail { marks: Marks, last_hit: Int }
+
+// A remembered leaf, and where keys have been landing in it.
 pub spec data Focus<K: Ordered, V> { leaf: View<K, V>, marks: Marks }
 
 // It's what stays remembered of a leaf that has just been given a key. If that was one too many,

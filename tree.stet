@@ -282,11 +282,15 @@ pub fn Tree.floor_of(self, place: Place) -> read K? { @twig(place.twig).floor_of
 pub fn Tree.ceiling_of(self, place: Place) -> read K? { @twig(place.twig).ceiling_of(place.at) }
 
 pub fn Tree.span_at(self, place: Place) -> Span<K> {
+  claim if @has(place) { result == @leaf_at(place).span }
+
   Span { floor: @floor_of(place), ceiling: @ceiling_of(place) }
 }
 
 // Whether the leaf with this span is still at a place that's from before a split or a merge.
 pub inline fn Tree.has_leaf(self, place: Place, span: Span<K>) -> Bool {
+  claim result == (@has(place) and @leaf_at(place).span == span)
+
   twig = @twig(place.twig)
   not twig.is_spent()
     and place.at < twig.size()
@@ -296,6 +300,14 @@ pub inline fn Tree.has_leaf(self, place: Place, span: Span<K>) -> Bool {
 
 // Returns the keys that belong in this leaf, or in the next on either side.
 pub fn Tree.span_around(self, place: Place) -> Span<K> {
+  claim every key: K {
+    if @is_valid() and @has(place) {
+      result.covers(key) == @leaf_at(place).span.is_near(@leaf_for(key).span)
+    }
+  } by {
+    if @is_valid() and @has(place) { @finds_neighbors(place, key) }
+  }
+
   Span {
     floor: @floor_of(@previous(place) else place),
     ceiling: @ceiling_of(@next(place) else place),

@@ -263,6 +263,27 @@ pub proof fn Tree.is_only_leaf(self, place: Place) {
   @is_linked(place.twig)
 }
 
+// A key's leaf is near another exactly when the key is within that one's neighbors' limits.
+proof fn Tree.finds_neighbors(self, place: Place, key: K) {
+  require @is_valid() and @has(place)
+
+  spec floor = @leaf_at(@before(place)).span.floor
+  spec ceiling = @leaf_at(@after(place)).span.ceiling
+
+  claim Span<K> { floor, ceiling }.covers(key) == @leaf_at(place).span.is_near(@leaf_for(key).span)
+
+  @is_linked(place.twig)
+  prove @before(place) == place or @are_neighbors(@before(place), place)
+  prove @after(place) == place or @are_neighbors(place, @after(place))
+  @is_only_leaf(place)
+  @is_only_leaf(@place_for(key))
+  @is_only_leaf(@before(place))
+  @is_only_leaf(@after(place))
+  @leaves_are_apart(place, @place_for(key))
+  @leaves_are_apart(@before(place), @place_for(key))
+  @leaves_are_apart(@after(place), @place_for(key))
+}
+
 // A lookup finds the value that the key's leaf has for it, wherever that's stored.
 pub proof fn Tree.get_finds(self, key: K) {
   require @is_sound()
