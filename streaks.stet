@@ -20,11 +20,15 @@ type Streak<K: Ordered + Copy + Owned> {
   // The time of the first of its latest misses, as many as the patience, and then the others.
   start: Size,
   later: Deque<Miss> = Deque(),
+
+  times: ProofOnly<List<Size>>,  // When each of its misses came. Only the proofs have this.
 }
 
 data Miss { number: Size, time: Size }  // A streak's first miss is number 1.
 
 pub fn Streaks.new(patience: Patience, trends: Trends) -> Streaks<K> {
+  claim result.patience == patience and result.trends == trends and result.is_valid_at(0)
+
   Streaks { patience, trends }
 }
 
@@ -38,12 +42,34 @@ pub fn Streaks.record(
   nearby: Span<K>,
   was_hit_between: fn(Size, Size) -> Bool,
 ) -> Size? {
-  // Each new key adds at most one streak, so this drops at least half of them.
-  wait = wait_per_trend * @trends
-  if @list.size >= 2 * wait { @list.retain(streak => streak.last_time >= now - wait) }
+  spec was = old self
+  spec earlier = was.times_before(now, nearby)
+  spec is_ready = was.is_valid_at(now)
 
+  claim @patience == was.patience and @trends == was.trends
+  claim if is_ready { @is_valid_at(now) }
+
+  // The next miss that lands with this one continues its streak, if it comes in time.
+  claim if is_ready {
+    @list.last() is some(it)
+      and it.last_key == key
+      and it.last_time == now
+      and it.times == earlier + [now]
+  }
+
+  claim if is_ready {
+    if result is some(start) {
+      earlier.size + 1 >= @patience and start <= earlier[earlier.size + 1 - @patience]
+    } else {
+      earlier.size + 1 < @patience
+    }
+  }
+
+  wait = wait_per_trend * @trends
   at = @latest_in(nearby, now - wait) else {
-    @list.push(Streak { last_key: key, last_time: now, start: now })
+    // Each new key adds at most one streak, so this drops at least half of them.
+    if @list.size >= 2 * wait { @list.retain(streak => streak.last_time >= now - wait) }
+    @list.push(Streak { last_key: key, last_time: now, start: now, times: proof_only([now]) })
     return none
   }
 
@@ -56,11 +82,21 @@ pub fn Streaks.record(
 }
 
 // Ends the streak that has the last miss.
-pub fn Streaks.end_latest(edit self) { @list.pop() }
+pub fn Streaks.end_latest(edit self) {
+  claim @patience == old @patience and @trends == old @trends
+  claim if (old self).is_valid() { @is_valid() }
+  claim identical(@list, (old @list)[..max((old @list).size - 1, 0)])
+
+  @list.pop()
+}
 
 // Returns the position of the latest streak whose last miss was in a span, and no earlier than a
 // time.
 fn Streaks.latest_in(self, span: Span<K>, earliest: Int) -> Size? {
+  claim if @is_valid() {
+    result == @list.find_last_where(it => it.last_time >= earliest and span.covers(it.last_key))
+  }
+
   for at, streak in reverse @list {
     if streak.last_time < earliest { break }
 
@@ -74,6 +110,10 @@ fn Streaks.latest_in(self, span: Span<K>, earliest: Int) -> Size? {
 }
 
 fn Streak.add(edit self, key: K, now: Size, patience: Patience) {
+  claim @last_key == key and @last_time == now and @times == old @times + [now]
+  claim if (old self).is_valid(patience) and old @last_time <= now { @is_valid(patience) }
+
+  @times = proof_only(@times + [now])
   (@last_key, @last_time) = (key, now)
   @length += 1
   @later.push_back(Miss { number: @length, time: now })
@@ -83,6 +123,51 @@ fn Streak.add(edit self, key: K, now: Size, patience: Patience) {
 // Keeps only the first miss after each remembered leaf's last hit, so that a great patience takes
 // no more memory. `start` may then be too early, but never so early that such a hit comes between.
 fn Streak.thin(edit self, was_hit_between: fn(Size, Size) -> Bool) {
+  claim identical(self, Streak { ..old self, later: @later })
+  claim every miss in @later { (old @later).has(miss) }
+
   var previous = @start
   @later.retain(miss => was_hit_between(replace(edit previous, miss.time), miss.time))
+}
+
+// The claims are written in these terms, which are never compiled.
+
+// Returns the times of the misses in the streak that a miss would continue, if there's one.
+pub spec fn Streaks.times_before(self, now: Int, nearby: Span<K>) -> [Size] {
+  opaque
+
+  claim if @is_valid() {
+    every time in result { @list.any(it => time <= it.last_time) }
+  }
+
+  at = @list.find_last_where(
+    it => now - it.last_time <= 16 * @trends and nearby.covers(it.last_key)
+  ) else return []
+  @list[at].times
+}
+
+pub spec fn Streaks.is_valid_at(self, now: Int) -> Bool {
+  @is_valid() and every streak in @list { streak.last_time <= now }
+}
+
+spec fn Streaks.is_valid(self) -> Bool {
+  opaque
+
+  every i, streak in @list {
+    streak.is_valid(@patience) and every j in 0..i { @list[j].last_time <= streak.last_time }
+  }
+}
+
+// None of the times that it has kept is later than the misses that it stands for.
+spec fn Streak.is_valid(self, patience: Int) -> Bool {
+  @times.size == @length
+    and @length >= 1
+    and @start <= @last_time
+    and (every i, time in @times {
+      time <= @last_time and (i < @length - patience or @start <= time)
+    })
+    and every miss in @later {
+      miss.time <= @last_time
+        and every i, time in @times { i < miss.number - 1 or miss.time <= time }
+    }
 }
