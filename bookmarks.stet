@@ -146,6 +146,20 @@ pub spec fn Bookmarks.trail_for(self, point: K?) -> Trail? {
   Trail { marks: it.landings.marks(), last_hit: it.last_hit }
 }
 
+// Returns the earliest of the bookmarks' last hits and one other time.
+pub spec fn Bookmarks.oldest_hit(self, other: Int) -> Int {
+  opaque
+
+  claim result <= other and every it in @list { result <= it.last_hit }
+  claim result == other or any it in @list { result == it.last_hit }
+
+  if @list.find_min_by(it => it.last_hit) is some(at) {
+    min(@list[at].last_hit, other)
+  } else {
+    other
+  }
+}
+
 pub spec fn Bookmarks.holds(self, bookmark: Bookmark<K>) -> Bool {
   bookmark.span.is_proper() and @get(bookmark.span.ceiling) == bookmark and every point: K? {
     if bookmark.span.reaches(point) { @get(point) == bookmark }

@@ -15,7 +15,7 @@ pub fn Disorder.ratio(self) -> F64 {
 
 pub type Gauge<K: Ordered + Copy + Owned> {
   pub readonly latest: K? = none,
-  arrivals: Int = 0,
+  arrivals: Size = 0,
   descents: Int = 0,
 }
 

@@ -99,6 +99,23 @@ pub spec fn Focus.takes(self, key: K) -> Bool {
   @leaf.is_sound() and @leaf.span.covers(key) and fits(@leaf.entries, @leaf.rank(key), key)
 }
 
+// What's left of an overfull leaf has lost either its end, or keys that are no greater than the
+// newest.
+pub proof fn Focus.is_cut_from(self, grown: Focus<K, V>, capacity: Int) {
+  require grown.leaf.is_sound() and @is_left_of(grown, capacity)
+  require grown.leaf.entries.size > capacity and 1 <= grown.marks.newest <= grown.leaf.entries.size
+
+  spec newest = grown.leaf.entries[grown.marks.newest - 1].key
+
+  claim every key: K {
+    if @leaf.span.covers(key) { grown.leaf.span.covers(key) }
+  }
+
+  claim if @leaf.span.ceiling == grown.leaf.span.ceiling {
+    @leaf.span.floor is some(low) and (low < newest or (low == newest and grown.marks.newest == 1))
+  }
+}
+
 pub proof fn Focus.follows_hit(self, was: Focus<K, V>, entry: Entry<K, V>, capacity: Int) {
   require was.takes(entry.key) and @is_left_of(was.after_hit(entry), capacity)
 

@@ -2,11 +2,11 @@
 
 pub module
 
-part proofs/nearsorted
+part proofs/nearsorted, proofs/trends
 
 import ./bookmarks { Bookmark, Bookmarks }
 import ./disorder { Gauge, Tally }
-import ./focus { Focus, Marks }
+import ./focus { Focus, Marks, Trail }
 import ./landings { Landings }
 import ./leaf
 import ./model { View, fits, value_in }
@@ -99,6 +99,7 @@ pub type NearSortedMap<K: Key + Ordered + Copy + Owned, V: Owned> {
 pub fn NearSortedMap.new(options: Options = Options {}) -> NearSortedMap<K, V> {
   claim result.is_valid() and result.options == options and result.size == 0
   claim result.is_packed() and every key: K { result.value_of(key) is none }
+  claim result.remembered_count() == 1 and every point: K? { result.is_remembered(point) }
   claim result.tally() == Tally {}
     and result.streak() == 0
     and result.misses() == 0
@@ -141,7 +142,8 @@ pub inline fn NearSortedMap.put(edit self, take key: K, take value: V) -> ignora
   }
 
   claim if was.is_valid() { @has_counted(was, key) }
-  claim if was.is_valid() { @has_predicted(was, Entry { key, value }) }
+  claim if was.is_valid() { @has_followed(was, Entry { key, value }) }
+  claim if was.is_valid() and @options.trends == 1 { @has_predicted(was, Entry { key, value }) }
   claim if was.is_valid() and was.is_packed() and was.is_below(key) { @is_packed() }
 
   proof if was.is_valid() { @tree.is_only_leaf(@tree.remembered) }
@@ -166,7 +168,7 @@ pub fn NearSortedMap.remove(edit self, key: K) -> ignorable V? {
   }
 
   claim if was.is_valid() { @has_counts_of(was) }
-  claim if was.is_valid() { @has_passed_on(was, key) }
+  claim if was.is_valid() { @has_passed_on(was, key) and @has_kept_hits(was) }
 
   place = @tree.find(key)
   slot = @tree.slot_for(place, key)
@@ -177,7 +179,7 @@ pub fn NearSortedMap.remove(edit self, key: K) -> ignorable V? {
 // Removes and returns the entry with the least key, or returns none if the map is empty.
 pub inline fn NearSortedMap.pop_first(edit self) -> ignorable Entry<K, V>? {
   claim if (old self).is_valid() { @has_popped(old self, result) }
-  claim if (old self).is_valid() { @has_counts_of(old self) }
+  claim if (old self).is_valid() { @has_counts_of(old self) and @has_kept_hits(old self) }
   claim if (old self).is_valid() and result is some(entry) { @has_passed_on(old self, entry.key) }
 
   if @tree.front_size() <= @front_reserve { return @pop_first_and_merge() }
@@ -214,15 +216,27 @@ pub fn NearSortedMap.last(self) -> read Entry<K, V>? {
 
 // Whether a key belongs in a remembered leaf, so that it takes no search from the top.
 pub fn NearSortedMap.expects(self, key: K) -> Bool {
-  claim if @is_valid() { result == (@span_for(key) == @remembered_span()) }
-  claim result == @remembered_span().covers(key)
+  claim if @is_valid() { result == @is_remembered(key) }
 
-  proof if @is_valid() { @tree.is_only_leaf(@tree.remembered) }
+  // Leaves are remembered whole, and with one trend there's only the current one.
+  claim if @is_valid() { result == @is_remembered(@span_for(key).ceiling) }
+  claim if @is_valid() and @options.trends == 1 { result == (@span_for(key) == @remembered_span()) }
+  claim if @others.list.size == 0 { result == @remembered_span().covers(key) }
+
+  proof if @is_valid() {
+    @tree.is_only_leaf(@tree.remembered)
+    @remembers_whole(@tree.place_for(key))
+  }
+
   @tree.remembered_span.covers(key) or @others.find(key) is not none
 }
 
 // Returns the number of leaves that are remembered now.
-pub fn NearSortedMap.remembered_count(self) -> Size { @others.list.size + 1 }
+pub fn NearSortedMap.remembered_count(self) -> Size {
+  claim if @is_valid() { 1 <= result <= @options.trends }
+
+  @others.list.size + 1
+}
 
 // Returns the counts of hits and misses since the map was made.
 pub fn NearSortedMap.predictions(self) -> Predictions {
@@ -315,12 +329,13 @@ inline fn NearSortedMap.tell_run(edit self) {
     ..was,
     gauge: @gauge,
     trend: @trend,
+    last_hit: @last_hit,
     run: Run { ..was.run, start: @run.start },
   })
 
   claim @trend.patience == was.trend.patience
   claim @has_counts_of(was) and (@run.limit == 0 or @run.start == @tree.before_gap().size)
-  claim @marks() == was.marks()
+  claim @trail() == was.trail()
 
   if @run.limit == 0 { return }
   untold = @tree.before_gap()[@run.start..]
@@ -339,6 +354,7 @@ fn NearSortedMap.start_run(edit self, slot: Size) {
   claim if is_ready { @has_counts_of(was) }
   claim if is_ready { identical(@focus(), was.focus()) }
   claim if is_ready and was.is_packed() { @is_packed() }
+  claim if is_ready { @trail() == was.trail() and @tree.is_restowed(was.tree) }
 
   @tree.open_gap(slot)
   @run = Run { start: slot, limit: slot + @options.capacity - @tree.size_of(@tree.remembered) }
@@ -366,10 +382,14 @@ inline fn NearSortedMap.put_in_run(edit self, take key: K, take value: V) {
   claim if is_ready { @has_counted(was, key) }
   claim if is_ready { @has_predicted(was, entry) }
   claim if is_ready and was.is_packed_below(key) { @is_packed() }
+  claim if is_ready and was.is_following() { @is_following() and @has_followed(was, entry) }
 
   @tree.push_at_gap(Entry { key, value })
   @size += 1
-  proof if is_ready { @inserts(was, @tree.remembered, slot, entry) }
+  proof if is_ready {
+    @inserts(was, @tree.remembered, slot, entry)
+    was.tree.is_only_leaf(@tree.remembered)
+  }
 }
 
 inline fn NearSortedMap.put_expected(edit self, take key: K, take value: V) -> V? {
@@ -384,7 +404,9 @@ inline fn NearSortedMap.put_expected(edit self, take key: K, take value: V) -> V
   claim if is_ready { @has_counted(was, key) }
   claim if is_ready { @has_predicted(was, entry) }
   claim if is_ready and was.is_packed_below(key) { @is_packed() }
+  claim if is_ready and was.is_following() { @is_following() and @has_followed(was, entry) }
 
+  proof if is_ready { @tree.is_only_leaf(@tree.remembered) }
   if @run.limit > 0 { @end_run() }
   edit found = @tree.open_remembered()
   spec opened = @tree
@@ -418,17 +440,60 @@ inline fn NearSortedMap.put_expected(edit self, take key: K, take value: V) -> V
 
 // Sources take turns, so a leaf only becomes the current one when it has to split.
 fn NearSortedMap.put_in_other(edit self, at: Size, take key: K, take value: V) -> V? {
+  spec was = old self
+  spec entry = Entry { key: old key, value: old value }
+  spec is_ready = was.is_settled()
+    and was.is_following()
+    and at < was.others.list.size
+    and was.others.get(old key) == was.others.list[at]
+
+  claim if is_ready {
+    identical(result, was.value_of(key)) and @is_settled() and @has_stored(was, key, value)
+  }
+
+  claim if is_ready { @has_counted(was, key) }
+  claim if is_ready { @is_following() and @has_followed(was, entry) }
+
   @tell_run()
-  edit found = @tree.open(@others.list[at].place)
+  place = @others.list[at].place
+  proof if is_ready {
+    @others.holds_at(at)
+    @tree.is_only_leaf(place)
+    @tree.is_only_leaf(@tree.remembered)
+    prove place != @tree.remembered and @tree.leaf_at(place).is_sound()
+    prove @untold_entries().size == 0 and @gauge.tally() == was.tally()
+  }
+
+  edit found = @tree.open(place)
+  spec opened = @tree
   slot = found.slot_after(key, @others.list[at].landings.newest)
-  if slot > 0 and found.holds_at(slot - 1, key) { return found.replace_value(slot - 1, value) }
+  if slot > 0 and found.holds_at(slot - 1, key) {
+    replaced = found.replace_value(slot - 1, value)
+    proof if is_ready {
+      @tree.edits_leaf(opened, place)
+      @replaces(was, place, slot - 1, entry.value)
+      prove was.tree.leaf_at(place).entries[slot - 1].key == entry.key
+      prove identical(replaced, was.tree.leaf_at(place).entries[slot - 1].value)
+    }
+
+    return replaced
+  }
 
   @gauge.record(key)
   @size += 1
   @others.hit(at, slot, @gauge.now())
   found.insert(slot, Entry { key, value })
-  if found.size() > @options.capacity {
-    @turn_to(@others.remove(at))
+  size = found.size()
+  proof if is_ready {
+    @tree.edits_leaf(opened, place)
+    @inserts(was, place, slot, entry)
+    prove slot == was.tree.leaf_at(place).rank(entry.key)
+    prove @trail() == was.trail() and @is_marked()
+    prove @has_trails_outside(was, was.span_for(entry.key))
+  }
+
+  if size > @options.capacity {
+    @turn_to_other(at)
     @split_remembered()
   }
 
@@ -438,14 +503,15 @@ fn NearSortedMap.put_in_other(edit self, at: Size, take key: K, take value: V) -
 fn NearSortedMap.put_missed(edit self, take key: K, take value: V) -> V? {
   spec was = old self
   spec entry = Entry { key: old key, value: old value }
-  spec is_ready = was.is_settled() and not was.remembered_span().covers(old key)
+  spec is_ready = was.is_settled() and was.is_following() and not was.is_remembered(old key)
 
   claim if is_ready {
     identical(result, was.value_of(key)) and @is_settled() and @has_stored(was, key, value)
   }
 
   claim if is_ready { @has_counted(was, key) }
-  claim if is_ready { @has_predicted(was, entry) }
+  claim if is_ready and @options.trends == 1 { @has_predicted(was, entry) }
+  claim if is_ready { @is_following() and @has_followed(was, entry) }
 
   @tell_run()
   place = @tree.find(key)
@@ -489,6 +555,9 @@ fn NearSortedMap.put_missed(edit self, take key: K, take value: V) -> V? {
     @inserts(was, place, slot, entry)
     prove slot == was.tree.leaf_at(place).rank(entry.key)
     prove identical(@focus(), was.focus()) and @untold_entries().size == 0
+    @tree.keeps_neighbors(was.tree, place, @tree.leaf_at(place).entries)
+    was.remembers_whole(place)
+    prove @trail() == was.trail() and @is_following() and @has_trails_of(was)
   }
 
   if @options.trends == 1 {
@@ -526,6 +595,10 @@ inline fn NearSortedMap.record_miss(
     @has_missed(was, together, Focus { leaf: grown, marks: Marks.at(slot + 1) })
   }
 
+  claim if is_ready and was.others.list.size == 0 and was.is_marked() {
+    @is_marked() and @others.list.size == 0 and identical(@streaks, was.streaks)
+  }
+
   if @trend.miss(slot, is_near_last_miss) {
     @move_to(place)
     if size > @options.capacity { @split_remembered() }
@@ -536,6 +609,30 @@ inline fn NearSortedMap.record_miss(
 
 // Does the same as `record_miss`, in a map that follows several trends.
 fn NearSortedMap.record_miss_in_streak(edit self, place: Place, slot: Size, size: Size) {
+  spec was = old self
+  spec grown = was.tree.leaf_at(place)
+  spec earlier = was.streaks.times_before(was.tally().arrivals, was.tree.around(place))
+  spec is_ready = was.tree.has(place)
+    and was.is_following()
+    and was.is_unmarked(grown.span)
+    and size == grown.entries.size
+    and was.untold_entries().size == 0
+    and if size <= was.options.capacity { was.is_settled() } else { was.is_overfull_at(place) }
+
+  claim if is_ready {
+    @is_settled() and @has_values_of(was) and @tally() == was.tally()
+  }
+
+  claim if is_ready {
+    @is_following()
+      and @has_weighed_miss(was, earlier, Focus { leaf: grown, marks: Marks.at(slot + 1) })
+  }
+
+  proof if is_ready {
+    @tree.is_only_leaf(place)
+    @tree.is_only_leaf(@tree.remembered)
+  }
+
   key = @gauge.latest else panic("the miss has arrived")
   start = @streaks.record(key, @gauge.now(), @tree.span_around(place), (from, to) => {
     from < @last_hit < to or @others.list.any(it => from < it.last_hit < to)
@@ -554,6 +651,8 @@ fn NearSortedMap.record_miss_in_streak(edit self, place: Place, slot: Size, size
 
 // Whether a place is free, or is held by a leaf that has had no hit since a time.
 fn NearSortedMap.has_place_since(self, time: Size) -> Bool {
+  claim result == (@remembered_count() < @options.trends or @others.oldest_hit(@last_hit) < time)
+
   @remembered_count() < @options.trends
     or @last_hit < time
     or @others.list.any(it => it.last_hit < time)
@@ -561,6 +660,23 @@ fn NearSortedMap.has_place_since(self, time: Size) -> Bool {
 
 // Remembers the leaf of the last miss, in place of the stalest if there would be too many.
 fn NearSortedMap.follow(edit self, place: Place, slot: Size) {
+  spec was = old self
+  spec span = was.tree.leaf_at(place).span
+  spec is_ready = was.is_consistent()
+    and was.is_marked()
+    and was.tree.has(place)
+    and was.is_unmarked(span)
+    and was.untold_entries().size == 0
+    and was.others.list.size < was.options.trends
+
+  claim if is_ready { @has_turned(was, place) }
+  claim if is_ready { @has_counts_of(was) }
+  claim if is_ready {
+    @trail() == Trail { marks: Marks.at(slot + 1), last_hit: was.tally().arrivals }
+      and @has_made_way(was, span)
+  }
+
+  proof if is_ready { @others.finds_oldest(@last_hit) }
   @turn_to(Bookmark {
     span: @tree.span_at(place),
     place,
@@ -568,11 +684,44 @@ fn NearSortedMap.follow(edit self, place: Place, slot: Size) {
     last_hit: @gauge.now(),
   })
 
+  proof if is_ready {
+    prove @others.get(was.remembered_span().ceiling)?.last_hit == was.last_hit
+  }
+
   if @remembered_count() > @options.trends and @others.stalest() is some(at) { @others.remove(at) }
+}
+
+// Makes a bookmark's leaf the current one.
+fn NearSortedMap.turn_to_other(edit self, at: Size) {
+  spec was = old self
+  spec is_ready = was.is_consistent() and was.is_marked()
+
+  claim at < was.others.list.size
+  claim if is_ready { @has_turned(was, was.others.list[at].place) }
+  claim if is_ready { @has_counts_of(was) and @has_trails_of(was) }
+
+  proof if is_ready and at < @others.list.size { @others.holds_at(at) }
+  @turn_to(@others.remove(at))
 }
 
 // Makes a leaf the current one, and leaves a bookmark in the one that was.
 fn NearSortedMap.turn_to(edit self, bookmark: Bookmark<K>) {
+  spec was = old self
+  spec is_ready = was.is_consistent()
+    and was.is_marked()
+    and was.tree.has(bookmark.place)
+    and was.tree.leaf_at(bookmark.place).span == bookmark.span
+    and was.is_unmarked(bookmark.span)
+
+  claim if is_ready { @has_turned(was, bookmark.place) }
+  claim if is_ready { @has_counts_of(was) }
+  claim if is_ready {
+    @trail() == Trail { marks: bookmark.landings.marks(), last_hit: bookmark.last_hit }
+      and @others.list.size == was.others.list.size + 1
+      and @has_trails_outside(was, bookmark.span)
+  }
+
+  proof if is_ready { @tree.is_only_leaf(@tree.remembered) }
   @end_run()
   @others.add(Bookmark {
     span: @tree.remembered_span,
@@ -598,7 +747,7 @@ fn NearSortedMap.move_to(edit self, place: Place) {
   }
 
   claim if is_ready { @has_counts_of(was) }
-  claim if is_ready { @marks() == was.marks() }
+  claim if is_ready { @trail() == was.trail() }
 
   @end_run()
   @tree.remember(place)
@@ -614,6 +763,9 @@ fn NearSortedMap.split_in_half(edit self, place: Place, size: Size) {
   claim if is_ready { @is_settled() and @has_values_of(was) }
   claim if is_ready { @has_counts_of(was) }
   claim if is_ready { identical(@focus(), was.focus()) }
+  claim if is_ready and was.is_marked() and was.is_unmarked(was.tree.leaf_at(place).span) {
+    @is_marked() and @has_trails_of(was)
+  }
 
   proof if is_ready { @tree.is_only_leaf(place) }
   @tree.split(place, size / 2)
@@ -627,6 +779,11 @@ fn NearSortedMap.split_in_half(edit self, place: Place, size: Size) {
       was.tree.leaf_at(place).lower(size / 2),
       was.tree.leaf_at(place).upper(size / 2),
     )
+
+    if was.is_marked() and was.is_unmarked(was.tree.leaf_at(place).span) {
+      was.tree.leaf_at(place).cuts(size / 2)
+      @others.refreshes(was.others, @tree, was.tree.leaf_at(place).span.ceiling)
+    }
   }
 }
 
@@ -652,6 +809,13 @@ fn NearSortedMap.split_remembered(edit self) {
     @is_packed()
   }
 
+  claim if is_ready and was.is_marked() {
+    @is_marked()
+      and @others.list.size == was.others.list.size
+      and @has_trails_outside(was, leaf.span)
+      and @has_shed(leaf.span)
+  }
+
   // Sparse leaves don't pile up. If the next one is less than half full, then this one won't be.
   claim if is_ready and leaf.span.ceiling is not none {
     2 * max(@remembered().entries.size, next_leaf.entries.size) >= @options.capacity
@@ -672,6 +836,7 @@ fn NearSortedMap.split_remembered(edit self) {
       }
 
       @trend.landings.shed(count)
+      proof if is_ready and was.is_marked() { @tops_up(was, count) }
     }
     :pack(count) => {
       @tree.split(place, count)
@@ -681,6 +846,7 @@ fn NearSortedMap.split_remembered(edit self) {
       }
 
       @trend.landings.shed(count)
+      proof if is_ready and was.is_marked() { @parts(was, count) }
     }
     :keep_lower(count) => {
       @tree.split(place, count)
@@ -692,10 +858,13 @@ fn NearSortedMap.split_remembered(edit self) {
       }
 
       @trend.landings.keep(count)
+      proof if is_ready and was.is_marked() { @parts(was, count) }
     }
   }
 
+  spec stale = self
   @others.refresh(@tree)
+  proof if is_ready and was.is_marked() { @sheds(was, stale) }
 }
 
 inline fn NearSortedMap.pop_front(edit self) -> Entry<K, V>? {
@@ -704,7 +873,9 @@ inline fn NearSortedMap.pop_front(edit self) -> Entry<K, V>? {
 
   claim if is_ready { @has_popped(was, result) }
   claim if is_ready { @has_counts_of(was) }
-  claim if is_ready { @remembered_span() == was.remembered_span() }
+  claim if is_ready {
+    @remembered_span() == was.remembered_span() and @has_hits_of(was)
+  }
 
   @size -= 1
   @others.forget_first()
@@ -722,7 +893,7 @@ fn NearSortedMap.pop_first_and_merge(edit self) -> Entry<K, V>? {
   spec was = old self
 
   claim if was.is_valid() { @has_popped(was, result) }
-  claim if was.is_valid() { @has_counts_of(was) }
+  claim if was.is_valid() { @has_counts_of(was) and @has_kept_hits(was) }
   claim if was.is_valid() and result is some(entry) { @has_passed_on(was, entry.key) }
 
   if @is_empty() { return none }
@@ -753,21 +924,86 @@ fn NearSortedMap.remove_at(edit self, place: Place, slot: Size) -> Entry<K, V> {
 
   claim if is_ready { @has_counts_of(was) }
   claim if is_ready { @has_passed_on(was, result.key) }
+  claim if is_ready { @has_kept_hits(was) }
+
+  entry = @take_out(place, slot)
+  spec shrunk = self
+  prove if is_ready { @is_following() and @has_hits_of(was) }
+  prove if is_ready {
+    every point: K? { @span_for(point) == was.span_for(point) }
+  }
+
+  @merge_if_sparse(place)
+  proof if is_ready {
+    was.tree.is_only_leaf(place)
+    prove shrunk.tree.leaf_at(place).span == was.span_for(entry.key)
+    prove @is_settled() and @has_values_of(shrunk) and @has_counts_of(shrunk)
+    prove @counts_its_keys()
+    prove @is_following()
+  }
+
+  entry
+}
+
+// This may leave the leaf empty.
+inline fn NearSortedMap.take_out(edit self, place: Place, slot: Size) -> Entry<K, V> {
+  spec was = old self
+  spec leaf = was.tree.leaf_at(place)
+  spec is_ready = was.is_settled() and was.counts_its_keys() and was.tree.has(place)
+
+  claim if is_ready {
+    identical(some(result), leaf.entries.get(slot))
+      and identical(some(result.value), was.value_of(result.key))
+      and leaf.span.covers(result.key)
+      and @size == was.size - 1
+      and every key: K {
+        identical(@value_of(key), if key == result.key { none } else { was.value_of(key) })
+      }
+  }
+
+  claim if is_ready {
+    @counts_its_keys()
+      and @is_settled_outside(leaf.span)
+      and @tree.has_entries(was.tree, place, @tree.leaf_at(place).entries)
+      and @tree.leaf_at(place).entries.size < @options.capacity
+  }
+
+  claim if is_ready {
+    @has_counts_of(was) and @trail().last_hit == was.trail().last_hit
+  }
+
+  claim if was.others.is_valid() { @others.has_leaves_of(was.others) }
 
   if place == @tree.remembered { @end_run() }
+  prove if is_ready {
+    @has_counts_of(was) and @trail() == was.trail() and identical(@tree, was.tree)
+  }
+
+  spec told = self
   edit found = @tree.open(place)
   spec opened = @tree
+  prove if is_ready {
+    opened.is_restowed(was.tree) and identical(found.entries, leaf.entries)
+  }
+
   entry = found.remove(slot)
+  prove if is_ready {
+    slot < leaf.entries.size and identical(entry, leaf.entries[slot])
+  }
+
   @front_reserve = unknown_reserve
   @size -= 1
   @keys = proof_only(@keys.without(entry.key))
   if place == @tree.remembered { @trend.landings.forget(slot) } else { @others.forget(place, slot) }
   proof if is_ready {
     @tree.edits_leaf(opened, place)
+    prove identical(@untold_entries(), told.untold_entries())
+    prove @tally() == told.tally()
     @removes(was, place, slot)
+    was.tree.is_only_leaf(place)
+    prove leaf.is_sound()
   }
 
-  @merge_if_sparse(place)
   entry
 }
 
@@ -776,11 +1012,13 @@ fn NearSortedMap.merge_if_sparse(edit self, place: Place) {
   spec leaf = was.tree.leaf_at(place)
   spec is_ready = was.tree.has(place)
     and was.is_settled_outside(leaf.span)
+    and was.is_marked()
     and leaf.entries.size <= was.options.capacity
 
   claim if is_ready { @is_settled() and @has_values_of(was) }
   claim if is_ready { @has_counts_of(was) }
   claim if is_ready { @has_passed_on_at(was, leaf.span) }
+  claim if is_ready { @is_marked() and @has_kept_hits(was) }
 
   proof if is_ready {
     @tree.is_only_leaf(place)
@@ -809,10 +1047,29 @@ fn NearSortedMap.merge(edit self, lower: Place, upper: Place) {
     and upper == was.tree.after(lower)
     and was.is_settled_outside(joined.span)
     and joined.is_tidy(was.options.capacity)
+    and was.is_marked()
+  spec low = was.tree.leaf_at(lower).span
+  spec lower_hit = was.last_hit_for(low.ceiling)
+  spec upper_hit = was.last_hit_for(joined.span.ceiling)
 
   claim if is_ready { @is_settled() and @has_values_of(was) }
   claim if is_ready { @has_counts_of(was) }
+  claim if is_ready { @is_marked() and @has_kept_hits(was) }
+
+  // If both were remembered, the result counts once, with the later of their last hits.
   claim if is_ready {
+    @remembered_count() == was.remembered_count() - Int(min(lower_hit, upper_hit) >= 0)
+      and every point: K? {
+        @last_hit_for(point)
+          == if joined.span.reaches(point) {
+            max(lower_hit, upper_hit)
+          } else {
+            was.last_hit_for(point)
+          }
+      }
+  }
+
+  claim if is_ready and was.others.list.size == 0 {
     @remembered_span()
       == if lower == was.tree.remembered or upper == was.tree.remembered {
         joined.span
@@ -822,23 +1079,77 @@ fn NearSortedMap.merge(edit self, lower: Place, upper: Place) {
   }
 
   @keep_later_of(lower, upper)
+  spec kept = self
   if lower == @tree.remembered or upper == @tree.remembered { @end_run() }
   if upper == @tree.remembered { @trend.landings.gain(@tree.size_of(lower)) }
   @others.gain(upper, @tree.size_of(lower))
+  spec stale = self
   @tree.merge_into_next(lower)
   @others.refresh(@tree)
   proof if is_ready {
-    @tree.merging_keeps_values(was.tree, lower, upper)
+    @tree.merging_keeps_values(kept.tree, lower, upper)
+    kept.tree.is_only_leaf(lower)
+    kept.tree.is_only_leaf(upper)
+    kept.tree.is_only_leaf(kept.tree.remembered)
+    if lower != kept.tree.remembered and upper != kept.tree.remembered {
+      @keeps_remembered(kept, joined, joined)
+    }
+
+    prove stale.is_marked() and stale.has_hits_of(kept)
+    @merges_trails(stale, lower, upper)
+    was.tree.is_only_leaf(lower)
     was.tree.is_only_leaf(upper)
-    was.tree.is_only_leaf(was.tree.remembered)
-    if lower != was.tree.remembered and upper != was.tree.remembered {
-      @keeps_remembered(was, joined, joined)
+    was.remembers_whole(lower)
+    was.remembers_whole(upper)
+    prove max(stale.last_hit_for(low.ceiling), stale.last_hit_for(joined.span.ceiling))
+      == max(lower_hit, upper_hit)
+    prove every point: K? {
+      @last_hit_for(point)
+        == if joined.span.reaches(point) {
+          max(lower_hit, upper_hit)
+        } else {
+          was.last_hit_for(point)
+        }
     }
   }
 }
 
 // If both of two leaves are remembered, forgets the one whose last hit was earlier.
 fn NearSortedMap.keep_later_of(edit self, lower: Place, upper: Place) {
+  spec was = old self
+  spec low = was.tree.leaf_at(lower).span
+  spec high = was.tree.leaf_at(upper).span
+  spec are_both = was.is_remembered(low.ceiling) and was.is_remembered(high.ceiling)
+  spec dropped = if was.last_hit_for(low.ceiling) < was.last_hit_for(high.ceiling) {
+    low
+  } else {
+    high
+  }
+
+  spec is_ready = was.is_consistent() and was.is_marked() and was.tree.are_neighbors(lower, upper)
+
+  claim if is_ready {
+    @is_consistent() and @is_marked() and @has_values_of(was) and @tree.has_places_of(was.tree)
+  }
+
+  claim if is_ready { @has_counts_of(was) }
+  claim if is_ready {
+    @others.list.size == was.others.list.size - Int(are_both) and every point: K? {
+      @last_hit_for(point)
+        == if are_both and dropped.reaches(point) { -1 } else { was.last_hit_for(point) }
+    }
+  }
+
+  claim if was.others.list.size == 0 { identical(self, was) }
+
+  proof if is_ready {
+    @tree.is_only_leaf(lower)
+    @tree.is_only_leaf(upper)
+    @tree.is_only_leaf(@tree.remembered)
+    @others.finds_place(@tree, lower)
+    @others.finds_place(@tree, upper)
+  }
+
   if @others.list.is_empty() { return }
   @tell_run()
   lower_hit = @last_hit_of(lower) else return
@@ -846,15 +1157,24 @@ fn NearSortedMap.keep_later_of(edit self, lower: Place, upper: Place) {
   (earlier, later) = if lower_hit < upper_hit { (lower, upper) } else { (upper, lower) }
 
   // Only a bookmark can be dropped, so the current leaf has to give way first.
-  if earlier == @tree.remembered and @others.position_of(later) is some(at) {
-    @turn_to(@others.remove(at))
-  }
+  if earlier == @tree.remembered and @others.position_of(later) is some(at) { @turn_to_other(at) }
 
+  proof if is_ready { @others.finds_place(@tree, earlier) }
   if @others.position_of(earlier) is some(at) { @others.remove(at) }
 }
 
 // Returns when a leaf was last hit, or none if it isn't remembered. The run has to have been told.
 fn NearSortedMap.last_hit_of(self, place: Place) -> Size? {
+  claim if @tree.is_valid() and @is_marked() and @tree.has(place) and @untold_entries().size == 0 {
+    (result else -1) == @last_hit_for(@tree.leaf_at(place).span.ceiling)
+  }
+
+  proof if @tree.is_valid() and @is_marked() and @tree.has(place) {
+    @tree.is_only_leaf(place)
+    @tree.is_only_leaf(@tree.remembered)
+    @others.finds_place(@tree, place)
+  }
+
   if place == @tree.remembered { return @last_hit }
   @others.list[try @others.position_of(place)].last_hit
 }
@@ -862,7 +1182,9 @@ fn NearSortedMap.last_hit_of(self, place: Place) -> Size? {
 // The claims are written in these terms, which are never compiled.
 
 // The map is in working order. A new one is, and every change keeps it so.
-pub spec fn NearSortedMap.is_valid(self) -> Bool { @is_settled() and @counts_its_keys() }
+pub spec fn NearSortedMap.is_valid(self) -> Bool {
+  @is_settled() and @counts_its_keys() and @is_following()
+}
 
 // Returns the value of a key. It's what `get` finds in a valid map.
 pub spec fn NearSortedMap.value_of(self, key: K) -> V? { @tree.value_of(key) }
@@ -919,16 +1241,111 @@ internal spec fn NearSortedMap.remembered_span(self) -> Span<K> { @tree.remember
 
 internal spec fn NearSortedMap.span_for(self, point: K?) -> Span<K> { @tree.leaf_for(point).span }
 
-// It has counted the same arrivals, misses and moves as another map, and has the same run of
+// It has counted the same arrivals, misses and moves as another map, and has the same runs of
 // misses.
 pub spec fn NearSortedMap.has_counts_of(self, was: NearSortedMap<K, V>) -> Bool {
   @tally() == was.tally()
     and @streak() == was.streak()
+    and identical(@streaks, was.streaks)
     and @misses() == was.misses()
     and @moves() == was.moves()
 }
 
-// It remembers the leaf that it should, now that this entry has been put in another map.
+// Returns what it keeps about the leaf that reaches a point, or none if that isn't remembered.
+internal spec fn NearSortedMap.trail_for(self, point: K?) -> Trail? {
+  if @remembered_span().reaches(point) { @trail() } else { @others.trail_for(point) }
+}
+
+pub spec fn NearSortedMap.is_remembered(self, point: K?) -> Bool { @trail_for(point) is not none }
+
+// This is -1 for a leaf that isn't remembered.
+internal spec fn NearSortedMap.last_hit_for(self, point: K?) -> Int {
+  @trail_for(point)?.last_hit else -1
+}
+
+// It remembers the same leaves as another map, with the same trends and last hits.
+pub spec fn NearSortedMap.has_trails_of(self, was: NearSortedMap<K, V>) -> Bool {
+  @others.list.size == was.others.list.size
+    and every point: K? { @trail_for(point) == was.trail_for(point) }
+}
+
+// It remembers the leaves that it should, now that this entry has been put in another map. For a
+// miss with one trend, `has_predicted` says which.
+pub spec fn NearSortedMap.has_followed(self, was: NearSortedMap<K, V>, entry: Entry<K, V>) -> Bool {
+  if was.value_of(entry.key) is not none { return @has_counts_of(was) and @has_trails_of(was) }
+  place = was.tree.place_for(entry.key)
+  landed = was.tree.leaf_for(entry.key)
+  slot = landed.rank(entry.key)
+  grown = landed.with_entry(slot, entry)
+
+  // A hit changes no other leaf's trail, and no run of misses.
+  if was.trail_for(entry.key) is some(trail) {
+    return @misses() == was.misses()
+      and @moves() == was.moves()
+      and identical(@streaks, was.streaks)
+      and @others.list.size == was.others.list.size
+      and @has_trails_outside(was, landed.span)
+      and @has_landed(Focus { leaf: grown, marks: trail.marks.after(slot) })
+  }
+
+  earlier = was.streaks.times_before(@tally().arrivals, was.tree.around(place))
+  @options.trends == 1
+    or @has_weighed_miss(was, earlier, Focus { leaf: grown, marks: Marks.at(slot + 1) })
+}
+
+// With several trends, a miss only moves a leaf if its run is long enough, given the times of the
+// run's earlier misses. Then it takes a free place, or one that had no hit during the latest
+// misses.
+spec fn NearSortedMap.has_weighed_miss(
+  self,
+  was: NearSortedMap<K, V>,
+  earlier: [Size],
+  landed: Focus<K, V>,
+) -> Bool {
+  first = earlier.size + 1 - @options.patience
+  is_full = was.others.list.size + 1 == @options.trends
+  @misses() == was.misses() + 1
+    and if @moves() == was.moves() {
+      (first < 0 or is_full)
+        and @has_trails_of(was)
+        and @streaks.latest_times() == earlier + [@gauge.now()]
+    } else {
+      @moves() == was.moves() + 1
+        and 0 <= first < earlier.size
+        and (not is_full or was.oldest_hit() < earlier[first])
+        and @has_made_way(was, landed.leaf.span)
+        and @has_landed(landed)
+    }
+}
+
+// Outside a span, it has forgotten nothing but the stalest leaf, and that only for want of a place.
+spec fn NearSortedMap.has_made_way(self, was: NearSortedMap<K, V>, span: Span<K>) -> Bool {
+  is_full = was.others.list.size + 1 == @options.trends
+  @others.list.size == was.others.list.size + Int(not is_full) and every point: K? {
+    span.reaches(point)
+      or @trail_for(point) == was.trail_for(point)
+      or (is_full and @trail_for(point) is none and was.last_hit_for(point) == was.oldest_hit())
+  }
+}
+
+// The last key landed in this leaf, which is remembered as just hit, or one part of it is.
+internal spec fn NearSortedMap.has_landed(self, grown: Focus<K, V>) -> Bool {
+  span = grown.leaf.span
+  if grown.leaf.entries.size > @options.capacity {
+    return @focus().is_left_of(grown, @options.capacity)
+      and @trail().last_hit == @tally().arrivals
+      and @has_shed(span)
+  }
+
+  identical(@tree.leaf_for(span.ceiling), grown.leaf) and every point: K? {
+    if span.reaches(point) {
+      @trail_for(point) == Trail { marks: grown.marks, last_hit: @tally().arrivals }
+    }
+  }
+}
+
+// With one trend, it remembers the leaf that it should, now that this entry has been put in another
+// map.
 pub spec fn NearSortedMap.has_predicted(
   self,
   was: NearSortedMap<K, V>,
@@ -973,8 +1390,18 @@ spec fn NearSortedMap.has_missed(
     }
 }
 
-// It remembers the leaf that another map did before this key was removed from it. That may have
-// merged with a neighbor, if one of the two had the key.
+// After a removal, it remembers all that another map did. Only a leaf that has merged can have a
+// different last hit, and that's no earlier.
+pub spec fn NearSortedMap.has_kept_hits(self, was: NearSortedMap<K, V>) -> Bool {
+  @others.list.size <= was.others.list.size and every point: K? {
+    @last_hit_for(point) == was.last_hit_for(point)
+      or (@span_for(point) != was.span_for(point)
+        and @last_hit_for(point) > was.last_hit_for(point))
+  }
+}
+
+// If another map remembered one leaf before this key was removed from it, this remembers the same.
+// That may have merged with a neighbor, if one of the two had the key.
 pub spec fn NearSortedMap.has_passed_on(self, was: NearSortedMap<K, V>, key: K) -> Bool {
   @has_passed_on_at(was, was.span_for(key))
 }
@@ -997,6 +1424,16 @@ pub spec fn NearSortedMap.has_none_between(self, low: K, high: K) -> Bool {
   every key: K {
     if low < key < high { @value_of(key) is none }
   }
+}
+
+// With several trends, two keys can both be expected and yet belong in different leaves.
+internal spec fn NearSortedMap.is_one_trend(self, low: K, high: K) -> Bool {
+  @options.trends == 1 or @span_for(low).covers(high)
+}
+
+// With several trends, a leaf's least key can still be expected after a split has passed it back.
+internal spec fn NearSortedMap.is_within_leaf(self, key: K) -> Bool {
+  @options.trends == 1 or @tree.leaf_for(key).rank(key) > 0
 }
 
 pub proof fn NearSortedMap.get_finds(self, key: K) {

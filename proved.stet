@@ -195,8 +195,8 @@ pub fn put_increasing(options: Options, keys: [Int]) -> (Size, List<Size>) {
   (map.predictions().misses, map.leaf_sizes())
 }
 
-// Whatever key is put after a hit, it doesn't count as a move, and if it misses then the map
-// expects just the keys that it did. Returns whether that held, for one such key.
+// With one trend, whatever key is put after a hit, it doesn't count as a move, and if it misses
+// then the map expects just the keys that it did. Returns whether that held, for one such key.
 pub fn stray_after_a_hit(
   edit map: NearSortedMap<Int, Int>,
   hit: Int,
@@ -205,7 +205,7 @@ pub fn stray_after_a_hit(
 ) -> Bool {
   require not map.has(hit) and map.expects(hit)
 
-  claim if (old map).is_valid() { result }
+  claim if (old map).is_valid() and map.options.trends == 1 { result }
 
   moves = map.predictions().moves
   map.put(hit, 0)
@@ -214,15 +214,39 @@ pub fn stray_after_a_hit(
   map.predictions().moves == moves and (not is_miss or map.expects(other) == was_expected)
 }
 
-// Two keys hit in order, and then any stray arrives, even one that splits the remembered leaf. If
-// the trend's next key was expected before the stray, and passes no older key, then it still is.
+// With any number of trends, a key that hit and is still in its leaf is expected after any miss.
+// Returns whether that held.
+pub fn miss_after_a_hit(edit map: NearSortedMap<Int, Int>, hit: Int, stray: Int) -> Bool {
+  require not map.has(hit) and map.expects(hit)
+
+  claim if (old map).is_valid() and (old map).is_within_leaf(hit) { result }
+
+  spec start = map
+  map.put(hit, 0)
+  spec landed = map
+  if not map.expects(hit) or map.expects(stray) { return true }
+  map.put(stray, 0)
+  proof if start.is_valid() and start.is_within_leaf(hit) {
+    landed.shows_hit(start, Entry { key: hit, value: 0 }, hit)
+    map.keeps_busy_leaf(landed, Entry { key: stray, value: 0 }, hit)
+  }
+
+  map.expects(hit)
+}
+
+// Two keys hit in order, and then any stray arrives, even one that splits their leaf. If the
+// trend's next key was expected there before the stray, and passes no older key, then it still is.
 // Returns whether that held.
 pub fn next_after_a_stray(edit map: NearSortedMap<Int, Int>, trend: [Int; 3], stray: Int) -> Bool {
   require trend[0] < trend[1] < trend[2]
 
-  claim if (old map).is_valid() and (old map).has_none_between(trend[1], trend[2]) { result }
+  spec start = old map
+  spec is_clear = start.is_valid()
+    and start.has_none_between(trend[1], trend[2])
+    and start.is_one_trend(trend[0], trend[2])
 
-  spec start = map
+  claim if is_clear { result }
+
   if map.has(trend[0]) or not map.expects(trend[0]) { return true }
   map.put(trend[0], 0)
   spec first = map
@@ -231,34 +255,26 @@ pub fn next_after_a_stray(edit map: NearSortedMap<Int, Int>, trend: [Int; 3], st
   spec second = map
   if not map.expects(trend[2]) { return true }
   map.put(stray, 0)
-  proof if start.is_valid() and start.has_none_between(trend[1], trend[2]) {
+  proof if is_clear {
     capacity = map.options.capacity
-    first.shows_hit(start, Entry { key: trend[0], value: 0 })
+    (earlier, later) = (Entry { key: trend[0], value: 0 }, Entry { key: trend[1], value: 0 })
+    first.shows_hit(start, earlier, trend[1])
+    first.shows_hit(start, earlier, trend[2])
+    second.shows_hit(first, later, trend[2])
+    first.shows_focus(trend[1])
 
     // The first hit leaves the trend behind the second key, and the second puts it just after that.
-    first.focus().follows_hit(start.focus(), Entry { key: trend[0], value: 0 }, capacity)
-    second.shows_hit(first, Entry { key: trend[1], value: 0 })
-    second.focus()
-      .follows_trend(first.focus(), trend[0], Entry { key: trend[1], value: 0 }, capacity)
-    second.shows_focus()
-    map.shows_focus()
-    if second.value_of(stray) is none and second.remembered_span().covers(stray) {
-      map.shows_hit(second, Entry { key: stray, value: 0 })
-      map.focus().survives_stray(
-        second.focus(),
-        trend[1],
-        Entry { key: stray, value: 0 },
-        trend[2],
-        capacity,
-      )
-    }
+    first.focus_after(start, trend[0]).follows_hit(start.focus_for(trend[0]), earlier, capacity)
+    second.focus_after(first, trend[1])
+      .follows_trend(first.focus_for(trend[1]), trend[0], later, capacity)
+    map.survives_stray(second, trend[1], Entry { key: stray, value: 0 }, trend[2])
   }
 
   map.expects(trend[2])
 }
 
-// One hit is enough for that, whatever came before it, as long as it's still in the remembered leaf
-// when the stray arrives. Returns whether that held.
+// One hit is enough for that, whatever came before it, as long as it's still in its leaf when the
+// stray arrives. Returns whether that held.
 pub fn next_after_one_hit_and_a_stray(
   edit map: NearSortedMap<Int, Int>,
   hit: Int,
@@ -267,33 +283,33 @@ pub fn next_after_one_hit_and_a_stray(
 ) -> Bool {
   require hit < next
 
-  claim if (old map).is_valid() and (old map).has_none_between(hit, next) { result }
+  spec start = old map
+  spec is_clear = start.is_valid()
+    and start.has_none_between(hit, next)
+    and start.is_one_trend(hit, next)
+    and start.is_within_leaf(hit)
 
-  spec start = map
+  claim if is_clear { result }
+
   if map.has(hit) or not map.expects(hit) { return true }
   map.put(hit, 0)
   spec landed = map
   if not (map.expects(hit) and map.expects(next)) { return true }
   map.put(stray, 0)
-  proof if start.is_valid() and start.has_none_between(hit, next) {
-    capacity = map.options.capacity
-    landed.shows_hit(start, Entry { key: hit, value: 0 })
-    landed.focus().follows_hit(start.focus(), Entry { key: hit, value: 0 }, capacity)
-    landed.shows_focus()
-    map.shows_focus()
-    if landed.value_of(stray) is none and landed.remembered_span().covers(stray) {
-      map.shows_hit(landed, Entry { key: stray, value: 0 })
-      map.focus()
-        .survives_stray(landed.focus(), hit, Entry { key: stray, value: 0 }, next, capacity)
-    }
+  proof if is_clear {
+    entry = Entry { key: hit, value: 0 }
+    landed.shows_hit(start, entry, hit)
+    landed.shows_hit(start, entry, next)
+    landed.focus_after(start, hit).follows_hit(start.focus_for(hit), entry, map.options.capacity)
+    map.survives_stray(landed, hit, Entry { key: stray, value: 0 }, next)
   }
 
   map.expects(next)
 }
 
-// A new trend starts in a gap between a map's keys, outside the remembered leaf, after a hit. That
-// leaf moves at exactly the set number of misses, to the leaf that has the last of them or starts
-// just after it. Returns how many keys it took.
+// A map follows one trend, and a new one starts in a gap between its keys, outside the remembered
+// leaf, after a hit. That leaf moves at exactly the set number of misses, to the leaf that has the
+// last of them or starts just after it. Returns how many keys it took.
 pub fn follow_new_trend(edit map: NearSortedMap<Int, Int>, keys: [Int]) -> Size? {
   require keys.size >= map.options.patience
   require every i in 0..keys.size {
@@ -303,6 +319,7 @@ pub fn follow_new_trend(edit map: NearSortedMap<Int, Int>, keys: [Int]) -> Size?
   spec was = old map
   spec last = keys[was.options.patience - 1]
   spec is_new_trend = was.is_valid()
+    and was.options.trends == 1
     and was.streak() == 0
     and was.has_none_between(keys[0], last)
     and every key in keys {
@@ -393,7 +410,7 @@ pub fn read_range(
 }
 
 // Changing a value in place leaves the map valid, and the other keys, the counts and the remembered
-// leaf as they were.
+// leaves as they were.
 pub fn edit_in_place(edit map: NearSortedMap<Int, Int>, key: Int, value: Int) {
   spec was = old map
 
@@ -404,7 +421,9 @@ pub fn edit_in_place(edit map: NearSortedMap<Int, Int>, key: Int, value: Int) {
   }
 
   claim if was.is_valid() {
-    map.has_counts_of(was) and map.remembered_span() == was.remembered_span()
+    map.has_counts_of(was)
+      and map.remembered_span() == was.remembered_span()
+      and map.has_trails_of(was)
   }
 
   if edit map.get(key) is some(found) { found = value }

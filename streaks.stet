@@ -146,6 +146,11 @@ pub spec fn Streaks.times_before(self, now: Int, nearby: Span<K>) -> [Size] {
   @list[at].times
 }
 
+// Returns the times of the misses in the streak that was last added to.
+pub spec fn Streaks.latest_times(self) -> [Size] {
+  if @list.size == 0 { [] } else { @list[@list.size - 1].times }
+}
+
 pub spec fn Streaks.is_valid_at(self, now: Int) -> Bool {
   @is_valid() and every streak in @list { streak.last_time <= now }
 }

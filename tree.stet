@@ -300,6 +300,7 @@ pub inline fn Tree.has_leaf(self, place: Place, span: Span<K>) -> Bool {
 
 // Returns the keys that belong in this leaf, or in the next on either side.
 pub fn Tree.span_around(self, place: Place) -> Span<K> {
+  claim if @is_valid() and @has(place) { result == @around(place) }
   claim every key: K {
     if @is_valid() and @has(place) {
       result.covers(key) == @leaf_at(place).span.is_near(@leaf_for(key).span)
@@ -994,6 +995,13 @@ pub spec fn Tree.after(self, place: Place) -> Place {
   if place.at + 1 < @links[place.twig].twig.count() { return Place { ..place, at: place.at + 1 } }
   id = @links[place.twig].next else return place
   Place { twig: id, at: 0 }
+}
+
+// Returns the span of a leaf and its neighbors together.
+pub spec fn Tree.around(self, place: Place) -> Span<K> {
+  opaque
+
+  Span { floor: @leaf_at(@before(place)).span.floor, ceiling: @leaf_at(@after(place)).span.ceiling }
 }
 
 // Returns the place of the leaf that has this many before it.

@@ -32,6 +32,18 @@ pub proof fn Bookmarks.holds_for(self, point: K?) {
   if @get(point) is not none { @holds_at(@position_for(point)) }
 }
 
+pub proof fn Bookmarks.finds_oldest(self, other: Int) {
+  require @is_valid()
+
+  claim every point: K? {
+    if @get(point) is some(it) { @oldest_hit(other) <= it.last_hit }
+  }
+
+  claim @oldest_hit(other) == other or any point: K? { @get(point)?.last_hit == @oldest_hit(other) }
+
+  if @list.find_min_by(it => it.last_hit) is some(at) { @holds_at(at) }
+}
+
 proof fn Bookmarks.has_room(self, span: Span<K>) {
   require @is_valid() and span.is_proper()
   require every point: K? {

@@ -42,6 +42,14 @@ spec fn NearSortedMap.marks(self) -> Marks {
   @trend.landings.marks().after_run(@run.start, @untold_entries().size)
 }
 
+// Returns what it keeps about the current leaf.
+spec fn NearSortedMap.trail(self) -> Trail {
+  Trail {
+    marks: @marks(),
+    last_hit: if @untold_entries().size > 0 { @tally().arrivals } else { @last_hit },
+  }
+}
+
 internal spec fn NearSortedMap.focus(self) -> Focus<K, V> {
   Focus { leaf: @remembered(), marks: @marks() }
 }
@@ -67,7 +75,8 @@ spec fn NearSortedMap.has_passed_on_at(self, was: NearSortedMap<K, V>, shrunk: S
   (before, after) = (was.remembered_span(), @remembered_span())
   neighbor =
     was.span_for(if after.ceiling == before.ceiling { before.floor } else { after.ceiling })
-  after == before
+  was.others.list.size > 0
+    or after == before
     or ((shrunk == before or shrunk == neighbor)
       and (after.joins(before, neighbor) or after.joins(neighbor, before)))
 }
@@ -156,7 +165,7 @@ proof fn NearSortedMap.keeps_remembered(
 proof fn NearSortedMap.removes(self, was: NearSortedMap<K, V>, place: Place, slot: Int) {
   spec leaf = was.tree.leaf_at(place)
 
-  require was.is_valid() and 0 <= slot < leaf.entries.size and @size == was.size - 1
+  require was.counts_its_keys() and 0 <= slot < leaf.entries.size and @size == was.size - 1
   require @has_entries(was, place, leaf.entries[..slot] + leaf.entries[slot + 1..])
   require identical(@keys, was.keys.without(leaf.entries[slot].key))
 
@@ -215,27 +224,6 @@ internal proof fn NearSortedMap.appends(self, key: K) {
   @ends_with_greatest(@tree.remembered)
 }
 
-// A valid map's remembered leaf has just those of its keys that the leaf covers.
-internal proof fn NearSortedMap.shows_focus(self) {
-  require @is_valid()
-
-  claim @focus().leaf.span == @remembered_span()
-  claim every entry in @focus().leaf.entries { @value_of(entry.key) is not none }
-
-  @tree.is_only_leaf(@tree.remembered)
-}
-
-internal proof fn NearSortedMap.shows_hit(self, was: NearSortedMap<K, V>, entry: Entry<K, V>) {
-  require was.is_valid() and @has_predicted(was, entry)
-  require was.value_of(entry.key) is none and was.remembered_span().covers(entry.key)
-
-  claim was.focus().takes(entry.key)
-    and @focus().is_left_of(was.focus().after_hit(entry), @options.capacity)
-
-  was.tree.is_only_leaf(was.tree.remembered)
-  prove was.remembered().is_sound()
-}
-
 internal proof fn NearSortedMap.shows_move(self, was: NearSortedMap<K, V>, entry: Entry<K, V>) {
   require was.is_valid() and @is_valid() and @has_predicted(was, entry) and @moves() != was.moves()
 
@@ -275,7 +263,7 @@ internal proof fn NearSortedMap.revalues(self, was: NearSortedMap<K, V>, key: K)
     other == key or identical(@value_of(other), was.value_of(other))
   }
 
-  claim @has_counts_of(was) and @remembered_span() == was.remembered_span()
+  claim @has_counts_of(was) and @remembered_span() == was.remembered_span() and @has_trails_of(was)
 
   @tree.revalues(was.tree, key)
 }

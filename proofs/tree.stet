@@ -267,10 +267,7 @@ pub proof fn Tree.is_only_leaf(self, place: Place) {
 proof fn Tree.finds_neighbors(self, place: Place, key: K) {
   require @is_valid() and @has(place)
 
-  spec floor = @leaf_at(@before(place)).span.floor
-  spec ceiling = @leaf_at(@after(place)).span.ceiling
-
-  claim Span<K> { floor, ceiling }.covers(key) == @leaf_at(place).span.is_near(@leaf_for(key).span)
+  claim @around(place).covers(key) == @leaf_at(place).span.is_near(@leaf_for(key).span)
 
   @is_linked(place.twig)
   prove @before(place) == place or @are_neighbors(@before(place), place)
@@ -282,6 +279,26 @@ proof fn Tree.finds_neighbors(self, place: Place, key: K) {
   @leaves_are_apart(place, @place_for(key))
   @leaves_are_apart(@before(place), @place_for(key))
   @leaves_are_apart(@after(place), @place_for(key))
+}
+
+pub proof fn Tree.keeps_neighbors(self, was: Tree<K, V>, place: Place, entries: [Entry<K, V>]) {
+  require was.is_valid() and was.has(place) and @has_entries(was, place, entries)
+
+  claim @around(place) == was.around(place)
+
+  @is_linked(place.twig)
+  was.is_linked(place.twig)
+  prove @before(place) == place or @are_neighbors(@before(place), place)
+  prove @after(place) == place or @are_neighbors(place, @after(place))
+  prove was.before(place) == place or was.are_neighbors(was.before(place), place)
+  prove was.after(place) == place or was.are_neighbors(place, was.after(place))
+  @is_only_leaf(place)
+  was.is_only_leaf(place)
+  @is_only_leaf(@before(place))
+  @is_only_leaf(was.before(place))
+  @is_only_leaf(@after(place))
+  @is_only_leaf(was.after(place))
+  @leaves_are_apart(@after(place), was.after(place))
 }
 
 // A lookup finds the value that the key's leaf has for it, wherever that's stored.
@@ -630,7 +647,8 @@ pub proof fn Tree.revalues(self, was: Tree<K, V>, key: K) {
     and @before_gap().size == was.before_gap().size
     and @leaf_at(@remembered).entries.size == was.leaf_at(@remembered).entries.size
   claim every point: K? {
-    @leaf_for(point).span == was.leaf_for(point).span
+    @place_for(point) == was.place_for(point)
+      and @leaf_for(point).span == was.leaf_for(point).span
       and @leaf_for(point).entries.size == was.leaf_for(point).entries.size
   }
 

@@ -1,0 +1,321 @@
+// What keeps several remembered leaves in step with the tree, and the lemmas about that.
+part of nearsorted
+
+// It remembers no more leaves than it may, and its runs of misses are sound.
+spec fn NearSortedMap.is_following(self) -> Bool {
+  @is_marked()
+    and @others.list.size < @options.trends
+    and @streaks.patience == @options.patience
+    and @streaks.trends == @options.trends
+    and @streaks.is_valid_at(@tally().arrivals)
+}
+
+// Each bookmark is in a different leaf, and none is in the current one.
+spec fn NearSortedMap.is_marked(self) -> Bool {
+  @others.fits(@tree) and every point: K? {
+    if @remembered_span().reaches(point) { @others.get(point) is none }
+  }
+}
+
+spec fn NearSortedMap.is_unmarked(self, span: Span<K>) -> Bool {
+  every point: K? {
+    if span.reaches(point) { not @is_remembered(point) }
+  }
+}
+
+// Returns the last hit of the leaf that has gone longest without one.
+spec fn NearSortedMap.oldest_hit(self) -> Int { @others.oldest_hit(@trail().last_hit) }
+
+internal spec fn NearSortedMap.has_trails_outside(
+  self,
+  was: NearSortedMap<K, V>,
+  span: Span<K>,
+) -> Bool {
+  every point: K? {
+    span.reaches(point) or @trail_for(point) == was.trail_for(point)
+  }
+}
+
+spec fn NearSortedMap.has_hits_of(self, was: NearSortedMap<K, V>) -> Bool {
+  @others.list.size == was.others.list.size
+    and every point: K? { @last_hit_for(point) == was.last_hit_for(point) }
+}
+
+// The current leaf had this span before it split. The rest of it isn't remembered, unless it has
+// topped up a leaf that is.
+spec fn NearSortedMap.has_shed(self, span: Span<K>) -> Bool {
+  every point: K? {
+    if span.reaches(point) and not @remembered_span().reaches(point) {
+      not @is_remembered(point)
+        or (@remembered_span().ceiling == span.ceiling
+          and @trail_for(point) == @trail_for(span.floor))
+    }
+  }
+}
+
+// It has the same leaves as another map, and this one is current.
+spec fn NearSortedMap.has_turned(self, was: NearSortedMap<K, V>, place: Place) -> Bool {
+  @is_consistent()
+    and @is_marked()
+    and @has_values_of(was)
+    and @tree.has_places_of(was.tree)
+    and @tree.remembered == place
+    and @run.limit == 0
+}
+
+// A leaf is either remembered or not, for all of its keys.
+internal proof fn NearSortedMap.remembers_whole(self, place: Place) {
+  require @tree.is_valid() and @is_marked() and @tree.has(place)
+
+  spec span = @tree.leaf_at(place).span
+
+  claim every point: K? {
+    if span.reaches(point) { @trail_for(point) == @trail_for(span.ceiling) }
+  }
+
+  @tree.is_only_leaf(place)
+  @tree.is_only_leaf(@tree.remembered)
+  @others.finds_place(@tree, place)
+}
+
+// The current leaf has split, and the bookmarks are yet to be refreshed. The leaf before it may
+// have grown.
+spec fn NearSortedMap.is_parted(self, was: NearSortedMap<K, V>) -> Bool {
+  opaque
+
+  span = was.remembered_span()
+  grown = @span_for(span.floor)
+  @tree.is_valid() and was.others.outlasts(@tree, span.floor) and every point: K? {
+    (span.reaches(point) or not @remembered_span().reaches(point))
+      and if grown.reaches(point) {
+        if span.reaches(point) {
+          was.others.get(span.floor) is none
+            or (not @remembered_span().reaches(point)
+              and @remembered_span().ceiling == span.ceiling
+              and not span.reaches(span.floor))
+        } else {
+          was.others.trail_for(point) == was.others.trail_for(span.floor)
+        }
+      }
+  }
+}
+
+proof fn NearSortedMap.parts(self, was: NearSortedMap<K, V>, count: Int) {
+  spec leaf = was.remembered()
+
+  require was.tree.is_sound() and was.is_marked() and 1 <= count < leaf.entries.size
+  require @tree.has_new_leaves(was.tree, leaf.lower(count), leaf.upper(count))
+  require @remembered_span() == leaf.lower(count).span
+    or @remembered_span() == leaf.upper(count).span
+
+  claim @is_parted(was)
+
+  was.tree.is_only_leaf(was.tree.remembered)
+  leaf.cuts(count)
+  was.tree.finds_leaf(leaf.span.floor)
+  was.tree.is_only_leaf(was.tree.place_for(leaf.span.floor))
+  was.others.finds_place(was.tree, was.tree.place_for(leaf.span.floor))
+}
+
+proof fn NearSortedMap.tops_up(self, was: NearSortedMap<K, V>, count: Int) {
+  spec leaf = was.remembered()
+  spec previous = was.tree.before(was.tree.remembered)
+
+  require was.tree.is_sound() and was.is_marked() and 1 <= count < leaf.entries.size
+  require was.tree.are_neighbors(previous, was.tree.remembered)
+  require @tree.has_new_leaves(
+    was.tree,
+    was.tree.leaf_at(previous).joined(leaf.lower(count)),
+    leaf.upper(count),
+  )
+  require @remembered_span() == leaf.upper(count).span
+
+  claim @is_parted(was)
+
+  was.tree.is_only_leaf(was.tree.remembered)
+  was.tree.is_only_leaf(previous)
+  leaf.cuts(count)
+  was.others.finds_place(was.tree, previous)
+}
+
+proof fn NearSortedMap.sheds(self, was: NearSortedMap<K, V>, stale: NearSortedMap<K, V>) {
+  require was.tree.is_valid() and was.is_marked() and stale.is_parted(was)
+  require identical(@tree, stale.tree) and @others.list.size == was.others.list.size
+  require @others.is_refreshed(was.others, @tree)
+
+  claim @is_marked()
+    and @has_trails_outside(was, was.remembered_span())
+    and @has_shed(was.remembered_span())
+
+  @others.refreshes(was.others, @tree, was.remembered_span().floor)
+  prove every point: K? {
+    (@others.get(point) is none) == (@others.trail_for(point) is none)
+  }
+}
+
+// If at most one of two leaves is remembered, then its trail covers them both once they've merged.
+proof fn NearSortedMap.merges_trails(self, was: NearSortedMap<K, V>, lower: Place, upper: Place) {
+  spec low = was.tree.leaf_at(lower).span
+  spec high = was.tree.leaf_at(upper).span
+  spec hit = max(was.last_hit_for(low.ceiling), was.last_hit_for(high.ceiling))
+
+  require was.tree.is_valid() and was.is_marked() and was.tree.are_neighbors(lower, upper)
+  require not (was.is_remembered(low.ceiling) and was.is_remembered(high.ceiling))
+  require @tree.has_merged(was.tree, lower, upper) and @trail().last_hit == was.trail().last_hit
+  require @others.is_refreshed(was.others, @tree) and @others.list.size == was.others.list.size
+
+  claim @is_marked()
+  claim every point: K? {
+    @last_hit_for(point)
+      == if low.reaches(point) or high.reaches(point) { hit } else { was.last_hit_for(point) }
+  }
+
+  was.tree.is_only_leaf(lower)
+  was.tree.is_only_leaf(upper)
+  was.tree.is_only_leaf(was.tree.remembered)
+  was.others.finds_place(was.tree, lower)
+  was.others.finds_place(was.tree, upper)
+  if was.is_remembered(low.ceiling) {
+    @others.refreshes(was.others, @tree, low.ceiling)
+  } else {
+    @others.refreshes(was.others, @tree, high.ceiling)
+  }
+
+  prove every point: K? {
+    (@others.get(point) is none) == (@others.trail_for(point) is none)
+  }
+}
+
+// Returns the leaf that covers a key, with its marks if it's remembered.
+internal spec fn NearSortedMap.focus_for(self, key: K) -> Focus<K, V> {
+  Focus { leaf: @tree.leaf_for(key), marks: @trail_for(key)?.marks else Marks.at(0) }
+}
+
+// Returns what stays remembered of the leaf that a new key hit in another map.
+internal spec fn NearSortedMap.focus_after(self, was: NearSortedMap<K, V>, key: K) -> Focus<K, V> {
+  opaque
+
+  if was.tree.leaf_for(key).entries.size < @options.capacity { @focus_for(key) } else { @focus() }
+}
+
+// The last new key hit the leaf that covers this one.
+internal spec fn NearSortedMap.has_just_hit(self, key: K) -> Bool {
+  @is_remembered(key)
+    and @last_hit_for(key) == @tally().arrivals
+    and (@options.trends > 1 or @streak() == 0)
+}
+
+// It's what `put` claims to make of another map.
+internal spec fn NearSortedMap.has_put(self, was: NearSortedMap<K, V>, entry: Entry<K, V>) -> Bool {
+  was.is_valid()
+    and @is_valid()
+    and @options == was.options
+    and @has_counted(was, entry.key)
+    and @has_followed(was, entry)
+    and (@options.trends > 1 or @has_predicted(was, entry))
+}
+
+// A leaf has just those of a map's keys that it covers, and they all find the same focus.
+internal proof fn NearSortedMap.shows_focus(self, key: K) {
+  require @is_valid()
+
+  spec leaf = @focus_for(key).leaf
+
+  claim every entry in leaf.entries { @value_of(entry.key) is not none }
+  claim leaf.span.covers(key) and every other: K {
+    if leaf.span.covers(other) {
+      identical(@focus_for(other), @focus_for(key)) and @trail_for(other) == @trail_for(key)
+    }
+  }
+
+  @tree.finds_leaf(key)
+  @tree.is_only_leaf(@tree.place_for(key))
+  @remembers_whole(@tree.place_for(key))
+}
+
+internal proof fn NearSortedMap.shows_hit(
+  self,
+  was: NearSortedMap<K, V>,
+  entry: Entry<K, V>,
+  other: K,
+) {
+  require @has_put(was, entry) and was.value_of(entry.key) is none and was.is_remembered(entry.key)
+
+  spec before = was.focus_for(entry.key)
+  spec kept = @focus_after(was, entry.key)
+
+  claim before.takes(entry.key) and kept.is_left_of(before.after_hit(entry), @options.capacity)
+  claim if kept.leaf.span.covers(other) {
+    before.leaf.span.covers(other) and @has_just_hit(other) and identical(@focus_for(other), kept)
+  }
+
+  // The part that isn't kept is only remembered if it has topped up another leaf.
+  claim if before.leaf.span.covers(other)
+      and @is_remembered(other)
+      and (entry.key < other or (entry.key == other and was.is_within_leaf(other))) {
+    kept.leaf.span.covers(other)
+  }
+
+  place = was.tree.place_for(entry.key)
+  was.tree.finds_leaf(entry.key)
+  was.tree.is_only_leaf(place)
+  was.tree.is_only_leaf(was.tree.remembered)
+  @tree.is_only_leaf(@tree.remembered)
+  prove before.leaf.is_sound() and before.takes(entry.key)
+  before.leaf.inserts(before.leaf.rank(entry.key), entry)
+  grown = before.after_hit(entry)
+  prove @has_landed(grown)
+  if before.leaf.entries.size < @options.capacity {
+    @tree.finds_leaf(before.leaf.span.ceiling)
+    @tree.is_only_leaf(@tree.place_for(before.leaf.span.ceiling))
+    prove identical(kept, grown)
+  } else {
+    prove identical(kept, @focus())
+    kept.is_cut_from(grown, @options.capacity)
+  }
+}
+
+// A miss never makes a map forget the leaf that the key before it hit.
+internal proof fn NearSortedMap.keeps_busy_leaf(
+  self,
+  was: NearSortedMap<K, V>,
+  stray: Entry<K, V>,
+  busy: K,
+) {
+  require @has_put(was, stray) and was.has_just_hit(busy) and not was.is_remembered(stray.key)
+
+  claim @is_remembered(busy)
+
+  was.shows_focus(stray.key)
+  prove not was.span_for(stray.key).covers(busy)
+  earlier =
+    was.streaks.times_before(@tally().arrivals, was.tree.around(was.tree.place_for(stray.key)))
+  prove every time in earlier { time <= was.tally().arrivals }
+  was.tree.is_only_leaf(was.tree.remembered)
+  @tree.is_only_leaf(@tree.remembered)
+}
+
+// Nor does any key cut off the one after a trend's last, if no older key comes between them.
+internal proof fn NearSortedMap.survives_stray(
+  self,
+  was: NearSortedMap<K, V>,
+  last: K,
+  stray: Entry<K, V>,
+  next: K,
+) {
+  require @has_put(was, stray) and was.has_just_hit(next)
+  require last < next and was.has_none_between(last, next)
+  require was.focus_for(next).is_at(last) or was.focus_for(next).is_just_after(last)
+
+  claim @is_remembered(next)
+
+  was.shows_focus(stray.key)
+  was.shows_focus(next)
+  if not was.is_remembered(stray.key) {
+    @keeps_busy_leaf(was, stray, next)
+  } else if was.value_of(stray.key) is none and was.span_for(stray.key).covers(next) {
+    @shows_hit(was, stray, next)
+    @focus_after(was, stray.key)
+      .survives_stray(was.focus_for(next), last, stray, next, @options.capacity)
+  }
+}
