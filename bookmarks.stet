@@ -59,7 +59,6 @@ pub fn Bookmarks.add(edit self, take bookmark: Bookmark<K>) {
   claim @list.size == was.list.size + 1
   claim if is_ready { @is_changed(was, span, bookmark) }
 
-  proof if is_ready { @has_room(span) }
   at = @list.partition_point(it => it.span.is_before(bookmark.span))
   @list.insert(at, bookmark)
 }

@@ -628,10 +628,7 @@ fn NearSortedMap.record_miss_in_streak(edit self, place: Place, slot: Size, size
       and @has_weighed_miss(was, earlier, Focus { leaf: grown, marks: Marks.at(slot + 1) })
   }
 
-  proof if is_ready {
-    @tree.is_only_leaf(place)
-    @tree.is_only_leaf(@tree.remembered)
-  }
+  proof if is_ready { @tree.is_only_leaf(place) }
 
   key = @gauge.latest else panic("the miss has arrived")
   start = @streaks.record(key, @gauge.now(), @tree.span_around(place), (from, to) => {
@@ -700,7 +697,6 @@ fn NearSortedMap.turn_to_other(edit self, at: Size) {
   claim if is_ready { @has_turned(was, was.others.list[at].place) }
   claim if is_ready { @has_counts_of(was) and @has_trails_of(was) }
 
-  proof if is_ready and at < @others.list.size { @others.holds_at(at) }
   @turn_to(@others.remove(at))
 }
 

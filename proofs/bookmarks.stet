@@ -24,14 +24,6 @@ pub proof fn Bookmarks.holds_at(self, at: Int) {
   claim @holds(@list[at])
 }
 
-pub proof fn Bookmarks.holds_for(self, point: K?) {
-  require @is_valid()
-
-  claim if @get(point) is some(it) { @holds(it) }
-
-  if @get(point) is not none { @holds_at(@position_for(point)) }
-}
-
 pub proof fn Bookmarks.finds_oldest(self, other: Int) {
   require @is_valid()
 
@@ -40,21 +32,6 @@ pub proof fn Bookmarks.finds_oldest(self, other: Int) {
   }
 
   claim @oldest_hit(other) == other or any point: K? { @get(point)?.last_hit == @oldest_hit(other) }
-
-  if @list.find_min_by(it => it.last_hit) is some(at) { @holds_at(at) }
-}
-
-proof fn Bookmarks.has_room(self, span: Span<K>) {
-  require @is_valid() and span.is_proper()
-  require every point: K? {
-    if span.reaches(point) { @get(point) is none }
-  }
-
-  claim every i, it in @list { it.span.is_before(span) or span.is_before(it.span) } by {
-    @holds_at(i)
-    prove not span.reaches(it.span.ceiling)
-    prove @get(span.ceiling) is none
-  }
 }
 
 // A leaf's bookmark can be found by its place, just as by any of its keys.
@@ -113,7 +90,6 @@ proof fn Bookmarks.refreshes_at<K: Key + Ordered + Copy + Owned, V: Owned>(
   }
 
   was.holds_at(at)
-  tree.finds_leaf(before.span.ceiling)
   tree.is_only_leaf(now.place)
 }
 
@@ -135,7 +111,6 @@ pub proof fn Bookmarks.refreshes<K: Key + Ordered + Copy + Owned, V: Owned>(
       == if whole.reaches(point) { was.trail_for(grown) } else { was.trail_for(point) }
   }
 
-  tree.finds_leaf(grown)
   tree.is_only_leaf(tree.place_for(grown))
   prove every i in 0..@list.size {
     @list[i] == was.list[i].found_in(tree)
@@ -152,7 +127,6 @@ pub proof fn Bookmarks.refreshes<K: Key + Ordered + Copy + Owned, V: Owned>(
     tree.leaves_are_apart(@list[j].place, @list[i].place)
   }
 
-  prove @is_valid()
   prove every i in 0..@list.size {
     every point: K? {
       @list[i].span.reaches(point) == (tree.place_for(point) == @list[i].place)

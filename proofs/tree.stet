@@ -271,9 +271,7 @@ proof fn Tree.finds_neighbors(self, place: Place, key: K) {
 
   @is_linked(place.twig)
   prove @before(place) == place or @are_neighbors(@before(place), place)
-  prove @after(place) == place or @are_neighbors(place, @after(place))
   @is_only_leaf(place)
-  @is_only_leaf(@place_for(key))
   @is_only_leaf(@before(place))
   @is_only_leaf(@after(place))
   @leaves_are_apart(place, @place_for(key))

@@ -75,7 +75,6 @@ internal proof fn NearSortedMap.remembers_whole(self, place: Place) {
 
   @tree.is_only_leaf(place)
   @tree.is_only_leaf(@tree.remembered)
-  @others.finds_place(@tree, place)
 }
 
 // The current leaf has split, and the bookmarks are yet to be refreshed. The leaf before it may
@@ -148,9 +147,6 @@ proof fn NearSortedMap.sheds(self, was: NearSortedMap<K, V>, stale: NearSortedMa
     and @has_shed(was.remembered_span())
 
   @others.refreshes(was.others, @tree, was.remembered_span().floor)
-  prove every point: K? {
-    (@others.get(point) is none) == (@others.trail_for(point) is none)
-  }
 }
 
 // If at most one of two leaves is remembered, then its trail covers them both once they've merged.
@@ -228,7 +224,6 @@ internal proof fn NearSortedMap.shows_focus(self, key: K) {
     }
   }
 
-  @tree.finds_leaf(key)
   @tree.is_only_leaf(@tree.place_for(key))
   @remembers_whole(@tree.place_for(key))
 }
@@ -287,12 +282,6 @@ internal proof fn NearSortedMap.keeps_busy_leaf(
   claim @is_remembered(busy)
 
   was.shows_focus(stray.key)
-  prove not was.span_for(stray.key).covers(busy)
-  earlier =
-    was.streaks.times_before(@tally().arrivals, was.tree.around(was.tree.place_for(stray.key)))
-  prove every time in earlier { time <= was.tally().arrivals }
-  was.tree.is_only_leaf(was.tree.remembered)
-  @tree.is_only_leaf(@tree.remembered)
 }
 
 // Nor does any key cut off the one after a trend's last, if no older key comes between them.
@@ -310,7 +299,6 @@ internal proof fn NearSortedMap.survives_stray(
   claim @is_remembered(next)
 
   was.shows_focus(stray.key)
-  was.shows_focus(next)
   if not was.is_remembered(stray.key) {
     @keeps_busy_leaf(was, stray, next)
   } else if was.value_of(stray.key) is none and was.span_for(stray.key).covers(next) {
