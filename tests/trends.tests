@@ -162,3 +162,37 @@ test "sources that are hit between every two strays keep their leaves" (seed: u3
     }
   }
 }
+
+test "the set number of misses together in a row takes a place, however busy the leaves were" {
+  (trends, patience) = (each(2, 3), each(2, 4, 9, 40))
+  var map = Keys.new(Options { capacity: 16, patience, trends })
+  for i in 0..400 {
+    for source in 0..trends { map.put(1_000_000 * source + 1000 * i, ()) }
+  }
+
+  (misses, moves) = misses_and_moves(map)
+  for key in 100_001..=100_000 + patience {
+    expect map.remembered_count() == trends and map.predictions().moves == moves
+    map.put(key, ())
+  }
+
+  // The first source had gone longest without a hit.
+  expect misses_and_moves(map) == (misses + patience, moves + 1)
+  expect map.expects(100_001 + patience) and not map.expects(400_000) and map.expects(1_400_000)
+}
+
+test "a merged leaf has the later of the two last hits" {
+  var map = start(3)
+  put_all(edit map, [421, 422, 423, 661, 662, 663])
+
+  // A run starts at 11. Only one of the two leaves is hit after that, and then they merge.
+  (earlier, later) = each((664, 820), (820, 664))
+  put_all(edit map, [earlier, 11, later])
+  for key in 730..=810 by 10 { map.remove(key) }
+  map.remove(820)
+  expect map.remembered_count() == 2
+
+  // Another run takes the free place, and then no leaf is idle enough for the first.
+  put_all(edit map, [251, 252, 253, 424, 12, 13])
+  expect map.remembered_count() == 3 and map.expects(665) and not map.expects(14)
+}
