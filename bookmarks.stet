@@ -36,6 +36,9 @@ pub fn Bookmarks.position_of(self, place: Place) -> Size? {
   @list.find_where(it => it.place == place)
 }
 
+// Whether the first leaf has a bookmark.
+pub fn Bookmarks.has_first(self) -> Bool { @list.size > 0 and @list[0].span.floor is none }
+
 // Returns the position of the bookmark that has gone longest without a hit.
 pub fn Bookmarks.stalest(self) -> Size? {
   claim if result is some(at) {
@@ -91,13 +94,6 @@ pub fn Bookmarks.forget(edit self, place: Place, slot: Size) {
   claim if (old self).is_valid() { @has_leaves_of(old self) }
 
   if @position_of(place) is some(at) { @list[at].landings.forget(slot) }
-}
-
-// Does the same for the first entry of the first leaf.
-pub inline fn Bookmarks.forget_first(edit self) {
-  claim if (old self).is_valid() { @has_leaves_of(old self) }
-
-  if @list.size > 0 and @list[0].span.floor is none { @list[0].landings.forget(0) }
 }
 
 // Records that a leaf, which may have no bookmark, gained entries at its start.

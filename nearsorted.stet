@@ -83,7 +83,8 @@ pub type NearSortedMap<K: Key + Ordered + Copy + Owned, V: Owned> {
   streaks: Streaks<K>,
 
   // While the tree's front has more entries than this, a pop can't call for a merge. It's unknown
-  // again whenever a leaf shrinks, since that may be the second one.
+  // again whenever a leaf shrinks, since that may be the second one. It stays unknown while the
+  // first leaf has a bookmark.
   front_reserve: Size = unknown_reserve,
 
   // The keys that `size` counts. Only the proofs have this.
@@ -874,7 +875,6 @@ inline fn NearSortedMap.pop_front(edit self) -> Entry<K, V>? {
   }
 
   @size -= 1
-  @others.forget_first()
   popped = @tree.pop_front()
   @keys = proof_only(if popped is some(entry) { @keys.without(entry.key) } else { @keys })
   proof if is_ready {
@@ -900,7 +900,14 @@ fn NearSortedMap.pop_first_and_merge(edit self) -> Entry<K, V>? {
     if @tree.size_of(first) > @front_reserve {
       @tree.open_front()
       proof if was.is_valid() { @tree.restowing_keeps_values(was.tree) }
-      prove if was.is_valid() { @is_valid() }
+
+      // A bookmark has to hear of each pop, so the next one comes back here.
+      if @others.has_first() {
+        @others.forget(first, 0)
+        @front_reserve = unknown_reserve
+      }
+
+      prove if was.is_valid() { @is_valid() and @has_hits_of(was) }
       return @pop_front()
     }
   }
