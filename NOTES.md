@@ -16,6 +16,7 @@ These hold with any number of trends.
 2. A scan gives me every entry in its range once, and nothing outside it.
 3. If my keys only increase, every leaf but the last is filled to the level that I chose.
 4. A single stray never moves a remembered leaf, so my next key in order still needs no search.
+   A miss that continues a run isn't a single stray.
 5. When the number of misses that I chose land together in a row, a remembered leaf moves to them.
    With several trends, it may do so sooner, if they continue an earlier run.
 6. The measure of disorder depends only on the order of my keys, and is zero exactly when no new

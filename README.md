@@ -5,6 +5,7 @@ It's a B+ tree that remembers the leaf where keys are landing. A key that belong
 and takes no search from the top. One that doesn't is a *miss*. A single miss is taken for a stray,
 and several in a row that land together for a new trend, which the map then follows. When the
 remembered leaf is full, it splits behind the trend, so leaves end up packed and not half empty.
+If your keys rise in several places at once, it can remember a leaf for each.
 
 ## Using it
 In your project, run `stet add PATH/TO/THIS/FOLDER local/nearsorted`, and then:
@@ -39,7 +40,8 @@ keep events that share a timestamp, use `(time, id)`.
 | `size`, `is_empty()`, `first()`, `last()` | Give the count of entries, and those at the ends. |
 | `iter()` | Scans in order. Narrow it with `at_least`, `greater_than`, `less_than` and `at_most`, and start from the greatest key with `descending()`. |
 | `disorder()` | Counts the new keys, and those that were less than the one just before. Its `ratio()` is 0 for sorted input, about 0.5 for shuffled and 1 for reversed. |
-| `predictions()`, `expects(key)` | Count the hits, misses and moves so far, and say whether a key belongs in the remembered leaf. |
+| `predictions()`, `expects(key)` | Count the hits, misses and moves so far, and say whether a key belongs in a remembered leaf. |
+| `remembered_count()` | Gives the number of leaves that are remembered now. |
 | `leaf_sizes()`, `occupancy()` | Show how full the leaves are. |
 
 `new` can take options, as in `NearSortedMap<Int, Text>.new(Options { fill_percent: 100 })`.
@@ -48,7 +50,51 @@ keep events that share a timestamp, use `(time, id)`.
 |-|-|-|
 | `capacity` | 128 | The most entries in a leaf. At least 4. |
 | `fill_percent` | 90 | How full the trend packs a leaf, from 1 to 100, rounded up to whole entries. The rest is room for stragglers, so choose 100 only if you expect none. |
-| `patience` | 4 | How many misses in a row must land together to move the remembered leaf. At least 2. |
+| `patience` | 4 | How many misses must land together to move a remembered leaf. With one trend, they must be in a row. At least 2. |
+| `trends` | 1 | The most leaves to remember at once, from 1 to 64. |
+
+## Several sources
+With keys such as `(device, serial number)`, or one feed lagging behind another, keys rise in
+several places at once. `Options { trends: 8 }` follows up to eight of them, and packs each one's
+leaves.
+
+Above 1, a run of misses isn't broken by other keys, as long as each of its misses comes within 16
+times `trends` new keys of the one before. Once it's as long as the patience, its leaf takes a free
+place, or that of a leaf which had no hit during those misses. So if there are more busy sources
+than trends, those being followed keep their leaves. NOTES.md has the exact rules.
+
+**Choose the number of sources that are busy at the same time.** If you don't know it, try a high
+number on real keys, and lower it for as long as `predictions()` shows about as many hits.
+`remembered_count()` can overstate it, since an idle leaf keeps its place until another needs that.
+A source with less than one new key in every 16 times `trends` isn't followed, so a rare one needs a
+higher number.
+
+**Too high a number makes misses slower,** since each looks through the recent runs of misses, of
+which there can be 16 for each trend. Hits cost about the same. The memory that it takes depends on
+the number, and not on how many keys there are.
+
+These are from bench/main.stet, with five million Int keys. Times are in nanoseconds.
+
+| Keys | `trends` | Hits | Leaves filled | Put |
+|-|-:|-:|-:|-:|
+| eight sources | 1 | 12.5% | 53% | 85 |
+| | 4 | 50% | 64% | 66 |
+| | 8 | 100% | 91% | 30 |
+| | 64 | 100% | 91% | 30 |
+| two sources, one lagging | 1 | 0.1% | 100% | 77 |
+| | 2 | 97% | 91% | 30 |
+| | 64 | 97% | 91% | 31 |
+| sorted | 1 | 100% | 91% | 8 |
+| | 64 | 100% | 91% | 8 |
+| 5% late | 1 | 95% | 94% | 13 |
+| | 8 | 95% | 94% | 16 |
+| | 64 | 97% | 94% | 25 |
+| shuffled | 1 | 0% | 70% | 360 |
+| | 8 | 0.2% | 69% | 630 |
+| | 64 | 1% | 69% | 1,800 |
+
+They're from a slower run than those below, so only compare them with each other. The lagging feed
+lands among the other's keys, so it still misses a few times at each leaf that it enters.
 
 ## Speed
 bench/load.stet (`stet build bench/load.stet -o tmp/load`) keeps an event log of up to 10 million
@@ -63,7 +109,7 @@ These times are from a machine where they vary by a third between runs.
 | all up to 20 late, with held-back runs | 0.8 s |
 
 This is from bench/main.stet (`stet build bench/main.stet -o tmp/bench`), with five million Int
-keys. Times are in nanoseconds, for this map and then the standard `SortedMap`.
+keys and one trend. Times are in nanoseconds, for this map and then the standard `SortedMap`.
 
 | Keys | Hits | Leaves filled | Put | Get, at random |
 |-|-:|-:|-:|-:|
@@ -81,7 +127,8 @@ search would. Leaves that the trend has left far behind are stored together, wit
 first `put` or `remove` among them separates about 64 of those leaves again, so to change an old
 value, edit it through `get`.
 
-If more than a tenth of your keys are late, lower `fill_percent`, or they'll split the packed leaves.
+If more than a tenth of your keys are late, lower `fill_percent`, or they'll split the packed
+leaves.
 
 ## What's proved
 These hold for a whole map with Int keys and values, with any options, after any calls. They're
@@ -89,26 +136,39 @@ about calls that return: that none panics or runs forever is only tested.
 - **Contents.** `put`, `remove` and `pop_first` change just the one key, return what it had, and
   keep `size` right. `get` and `has` find exactly what's there. `first` and `pop_first` give the
   least key, and `last` the greatest. An edit through `get` changes no other key and no count, and
-  leaves the same leaf remembered.
+  leaves the same leaves remembered.
 - **Scans.** A scan gives every entry in its range once, in order, and nothing else. That still
   holds if it's narrowed or made descending when it's partly read.
 - **Leaves.** Every key belongs in exactly one leaf, and each leaf's keys are in order between its
   floor and ceiling. No leaf is over capacity, or is empty unless the map is. `leaf_sizes` lists
   them.
 - **Packing.** If a new map is only given increasing keys, none of them misses, and every leaf but
-  the last is exactly at the level. For keys in any order, a split leaves the remembered leaf at
+  the last is exactly at the level. For keys in any order, a split leaves a remembered leaf at
   least half full if the leaf after it isn't.
-- **Strays.** A miss that follows a hit leaves the remembered leaf as it was. A hit may split that
-  leaf, and then one of its parts is remembered. If the trend's next key is expected, it still is
-  after any one stray, on two conditions. No older key lies between it and the trend's last key. And
-  that last key hit, and either is still in the leaf or followed another hit in order.
-- **New trends.** The map moves to another leaf on exactly the set number of misses in a row that
-  land together, and on no other put. That leaf has the last of them, or starts just after it.
-  Increasing keys with no older key between them always land together. A split isn't a move, though
-  one after two strays in a row can leave the trend outside the remembered leaf (see NOTES.md).
+- **Remembered leaves.** There are from 1 to `trends` of them, all different. A key is expected
+  exactly if it belongs in one, and then it's a hit if it's new. A hit may split its leaf, and then
+  one of the parts is remembered. It's never a move, and every other remembered leaf stays so.
+- **Strays.** A miss never makes the map forget the leaf that the key before it hit. If the trend's
+  next key is expected in that leaf, it still is after any one stray, on two conditions. No older
+  key lies between it and the trend's last key. And that last key hit, and either is still in the
+  leaf or followed another hit there in order. With several trends, being still in the leaf is only
+  proved to be enough for a key that wasn't the leaf's least. With one, a miss that follows a hit
+  leaves the remembered leaf exactly as it was.
+- **New trends, following one.** The map moves to another leaf on exactly the set number of misses
+  in a row that land together, and on no other put. That leaf has the last of them, or starts just
+  after it. Increasing keys with no older key between them always land together. A split isn't a
+  move, though one after two strays in a row can leave the trend outside the remembered leaf (see
+  NOTES.md).
+- **New trends, following several.** A miss changes which leaves are remembered only if it leaves
+  its run with at least the set number of misses, and then it always takes a place that's free. A
+  leaf is only forgotten if no place is free, it has gone longest without a hit, and it has had none
+  since the first of the run's latest misses. Of the runs that the map has kept, a miss continues
+  the latest that's near enough and recent enough. Keeping them is only tested, and so is taking an
+  idle place.
 - **Replacing and removing.** These count as no hit, miss or move, and don't break a run of misses.
-  They leave the same leaf remembered, except that a removal from it or from a neighbor may merge
-  the two, and then the merged leaf is remembered.
+  They leave the same leaves remembered, except that a removal may merge one with a neighbor, and
+  then the merged leaf is remembered. If both were, it counts once, with the later of their last
+  hits.
 - **Disorder.** `disorder()` counts exactly the new keys, and those that were less than the new key
   before them, whatever the options.
 
@@ -125,15 +185,20 @@ your types, which takes a few minutes the first time. Otherwise they cost you no
   to the leaves' sizes and the counts of hits, matches that of a plain version of the map
   (tests/plain.tests), on the benchmarks' streams and on generated bursts of calls. Rising and
   falling batches of keys never leave two sparse leaves side by side (tests/packing.tests).
+- **Which of several trends are followed.** That a run is kept for as long as it may continue, that
+  a move ends that run alone, and that a leaf which is idle enough does lose its place are compared
+  with the plain version, on generated sources that pause, jump and overtake one another. The hits
+  and the fill for eight sources and for a lagging one are in tests/trends.tests, and the bound on
+  the runs' memory is in streaks.tests.
 - **Longer trends among strays.** After a single stray of any kind, at any point in a leaf's
   filling, the trend's next three keys hit. So does a whole trend with a randomly late or wild key
   after each of its own, if the capacity is at least 8, and one whose oldest keys are being popped.
 - **What only affects speed:** that the index stays balanced, that twigs split, join and are sealed,
   and that runs and the reversed leaf are used.
 - **`ratio()` and `occupancy()`,** and that an edit through `get` stores the new value.
-- **Real sizes.** A million keys of each of the benchmark's streams go in and come out again
-  (test/streams.stet). The full event log gives the answers that it did before the map was tuned
-  (test/event_log.stet).
+- **Real sizes.** A million keys of each of the benchmark's streams go in and come out again, with
+  1, 8 and 64 trends (test/streams.stet). The full event log gives the answers that it did before
+  the map was tuned (test/event_log.stet).
 
 The options' ranges, the helpers' `require` lines, and the indexes and sums that aren't proved to
 fit are checked at run time.

@@ -37,7 +37,7 @@ pub data Options {
   // The most entries in a leaf.
   capacity: Capacity = 128,
 
-  // How many misses in a row have to land together before the remembered leaf moves to them. A miss
+  // How many misses in a row have to land together before a remembered leaf moves to them. A miss
   // is together with the one before it if it lands in the same leaf, or in the next on either side.
   patience: Patience = 4,
 
@@ -58,7 +58,7 @@ pub fn Options.level(self) -> Size {
   (@capacity * @fill_percent).ceil_div(100)
 }
 
-// While keys are arriving in order, a put only adds its entry at the remembered leaf's gap. The
+// While keys are arriving in order, a put only adds its entry at the current leaf's gap. The
 // trend and the gauge are told about all of those at once, before anything else changes.
 data Run {
   start: Size = 0,  // The slot of the first entry that they haven't been told about.
@@ -361,7 +361,7 @@ fn NearSortedMap.start_run(edit self, slot: Size) {
   @run = Run { start: slot, limit: slot + @options.capacity - @tree.size_of(@tree.remembered) }
 }
 
-// This has to come before any other change to the remembered leaf.
+// This has to come before any other change to the current leaf.
 fn NearSortedMap.end_run(edit self) {
   @tell_run()
   @run.limit = 0

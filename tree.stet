@@ -1,6 +1,6 @@
 // A B+ tree: a chain of twigs that hold the leaves in order of key, and an index over the twigs. It
 // keeps them in step, and leaves it to its caller to say when and where a leaf splits, and which
-// leaf is remembered.
+// leaf is remembered. It knows of only one, and a map keeps any others as bookmarks.
 part proofs/tree
 
 import ./index { Fanout, Index }
