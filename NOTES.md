@@ -1,12 +1,17 @@
 # Notes
 
 ## Open questions
-These are decisions about several trends that the owner may want to change.
+These are decisions about removing a range that the owner may want to change.
 
-- **May a split top up the leaf before it, if that's remembered too?** Yes, as it would any other.
-  That leaf stays remembered and covers more keys, and it doesn't count as hit.
-- **If two remembered leaves merge, whose trend says where the result splits?** That of the one that
-  was hit later.
+- **What if a range empties every remembered leaf?** Forgetting them all would break rule 8, so the
+  leaf that takes over their keys is remembered instead. That isn't a move, and it has the last hit
+  of the one with the greatest keys. With one trend, this happens whenever the remembered leaf is
+  emptied.
+- **Which leaf takes over the keys of one that's thrown away?** The next that's left, or the one
+  before if there's none, as when `remove` empties a leaf. If it's remembered, it expects those keys
+  too, and keeps its own trend and last hit.
+- **If the leaves at both ends of a range lose some entries, which merges first?** The lower. The
+  upper then has its turn, even if the two have just become one.
 
 ## Rules that must always hold
 These hold with any number of trends.
@@ -22,8 +27,12 @@ These hold with any number of trends.
 6. The measure of disorder depends only on the order of my keys, and is zero exactly when no new
    key was less than the one before it.
 7. A busy leaf is never taken from me: a leaf is forgotten only if it had no hit during the misses
-   that replaced it. A miss that continues no run never changes which leaves are remembered.
+   that replaced it, or if I removed a range that had all of its entries. A miss that continues no
+   run never changes which leaves are remembered.
 8. The map never remembers more leaves than I chose, or none.
+9. When I remove a range, exactly the entries in it go, and the count that I'm given is how many.
+10. A remembered leaf that keeps an entry when I remove a range stays remembered, so every key that
+    it expected still is.
 
 ## Other rules
 - Misses land "together" when each lands in the same leaf as the one before it, or in a leaf next to
@@ -39,8 +48,8 @@ These hold with any number of trends.
   the trend jumping ahead, whatever the patience. The trend may then miss the set number of times.
 - Only a new key is an arrival. Replacing a value isn't a hit or a miss, doesn't break a run of
   misses, and doesn't count toward disorder. A key that's removed and put again is new.
-- Lookups and scans never move a remembered leaf. A removal only does by merging it with a
-  neighbor, and then the merged leaf is remembered.
+- Lookups and scans never move a remembered leaf. A removal that merges it with a neighbor leaves
+  the merged leaf remembered.
 - The last leaf fills to its capacity before it splits, so it may hold more than the level.
 - A full leaf that isn't remembered splits in half. So does a remembered one when it's
   mostly keys ahead of the trend, which is why decreasing keys leave their leaves half full.
@@ -53,6 +62,11 @@ These hold with any number of trends.
 - When the trend runs past the end of its leaf into the next, those keys are misses like any others.
   With one trend, another isn't followed, however long it is, while hits keep breaking its runs.
 - After a removal, a leaf merges with a neighbor if it's empty, or if the two fit in half a leaf.
+- A leaf that loses all its entries to a range is thrown away, and is forgotten if it was
+  remembered, which isn't a move. Once those are gone, a leaf that lost only some merges as it would
+  after any removal.
+- Removing a range counts as no hit or miss, breaks no run of misses, and leaves the disorder alone.
+  If the range holds no entry, or its limits are equal or cross, nothing changes.
 - Narrowing a scan never widens it. Limits that cross give an empty scan.
 
 ### With more than one trend
@@ -68,5 +82,8 @@ These hold with any number of trends.
 - For that rule only, a leaf counts as hit at the moment that it becomes remembered.
 - Each remembered leaf splits behind its own trend, and just one part stays remembered. Sources that
   share a leaf are one trend until a split parts them.
-- If two remembered leaves merge, the result counts once, with the later of their last hits.
+- A split may top up the leaf before it even if that's remembered too. That leaf stays remembered
+  and covers more keys, and it doesn't count as hit.
+- If two remembered leaves merge, the result counts once, with the later of their last hits. The
+  trend of the one that was hit later says where it splits.
 - The memory that follows trends doesn't grow with the number of keys, whatever the patience.
