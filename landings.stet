@@ -51,8 +51,10 @@ pub fn Landings.shed(edit self, count: Size) { @adjust(slot => max(slot - count,
 // Records that the leaf lost all but its first few entries.
 pub fn Landings.keep(edit self, count: Size) { @adjust(slot => min(slot, count)) }
 
-// Records that the entry at a slot was removed.
-pub fn Landings.forget(edit self, removed: Size) { @adjust(slot => slot - Int(slot > removed)) }
+// Records that one entry or more were removed, starting at a slot.
+pub fn Landings.forget(edit self, start: Size, count: Size = 1) {
+  @adjust(slot => if slot > start { max(slot - count, start) } else { slot })
+}
 
 // Records that the leaf gained entries at its start.
 pub fn Landings.gain(edit self, count: Size) { @adjust(slot => slot + count) }

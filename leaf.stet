@@ -138,6 +138,15 @@ pub fn Leaf.remove(edit self, slot: Size) -> Entry<K, V> {
   @entries.remove(slot)
 }
 
+// Drops the entries from one slot up to another.
+pub fn Leaf.remove_range(edit self, start: Size, end: Size) {
+  require start <= end <= @entries.size
+
+  claim identical(@entries, (old @entries)[..start] + (old @entries)[end..])
+
+  @entries.remove_range(start, end)
+}
+
 // Moves the first few entries to a new leaf, which has no spare room. This one keeps its memory, so
 // the trend always writes to the same few cache lines.
 pub fn Leaf.split_lower(edit self, count: Size) -> Leaf<K, V> {

@@ -65,6 +65,9 @@ data Run {
   limit: Size = 0,  // The slot where the leaf would overflow, or 0 if there's no run.
 }
 
+// A leaf's entries from one slot up to another.
+data Stretch { place: Place, start: Size, end: Size }
+
 const unknown_reserve = 1 << 56
 
 // A map that keeps its keys in the order of their type's `<`.
@@ -185,6 +188,32 @@ pub inline fn NearSortedMap.pop_first(edit self) -> ignorable Entry<K, V>? {
 
   if @tree.front_size() <= @front_reserve { return @pop_first_and_merge() }
   @pop_front()
+}
+
+// Removes every entry from one key up to another, which isn't included, and returns how many there
+// were. Either limit may be left out. A remembered leaf that loses all its entries is forgotten.
+pub fn NearSortedMap.remove_range(
+  edit self,
+  at_least: K? = none,
+  less_than: K? = none,
+) -> ignorable Size {
+  size_before = @size
+
+  // The leaves at the ends may keep some entries, and only merge once those between them are gone.
+  // Their places may change by then, so each is listed by a key that it covers.
+  var trimmed = List<K>()
+  while @first_stretch(at_least, less_than) is some(stretch) {
+    if stretch.end - stretch.start == @tree.size_of(stretch.place) {
+      @throw_away(stretch)
+    } else {
+      entry = @tree.entry(stretch.place, stretch.start) else panic("a stretch has an entry")
+      trimmed.push(entry.key)
+      @cut_out(stretch)
+    }
+  }
+
+  for key in trimmed { @merge_if_sparse(@tree.find(key)) }
+  size_before - @size
 }
 
 // Returns a scan of all the entries, in ascending order of key. Narrow it with `at_least`,
@@ -1008,6 +1037,43 @@ inline fn NearSortedMap.take_out(edit self, place: Place, slot: Size) -> Entry<K
   }
 
   entry
+}
+
+// Returns a range's entries in the first leaf that has any, or none if the range is empty.
+fn NearSortedMap.first_stretch(self, low: K?, high: K?) -> Stretch? {
+  var place = if low is some(key) { @tree.find(key) } else { @tree.first() }
+  var start: Size = if low is some(key) { @tree.slot_for(place, key) } else { 0 }
+  if start == @tree.size_of(place) { (place, start) = (try @tree.next(place), 0) }
+  end = if high is some(key) { @tree.slot_for(place, key) } else { @tree.size_of(place) }
+  if start < end { Stretch { place, start, end } } else { none }
+}
+
+// This may leave the leaf empty.
+fn NearSortedMap.cut_out(edit self, stretch: Stretch) {
+  Stretch { place, start, end } = stretch
+  if place == @tree.remembered { @end_run() }
+  @tree.open(place).remove_range(start, end)
+  @front_reserve = unknown_reserve
+  @size -= end - start
+  if place == @tree.remembered {
+    @trend.landings.forget(start, end - start)
+  } else {
+    @others.forget(place, start, end - start)
+  }
+}
+
+// Removes a stretch that's a whole leaf, and leaves its keys to a neighbor.
+fn NearSortedMap.throw_away(edit self, whole: Stretch) {
+  @cut_out(whole)
+  @forget(whole.place)
+  @merge_if_sparse(whole.place)
+}
+
+// Stops remembering a leaf, unless it's the only one that's remembered.
+fn NearSortedMap.forget(edit self, place: Place) {
+  // Only a bookmark can be dropped, so the current leaf has to give way first.
+  if place == @tree.remembered and not @others.list.is_empty() { @turn_to_other(0) }
+  if @others.position_of(place) is some(at) { @others.remove(at) }
 }
 
 fn NearSortedMap.merge_if_sparse(edit self, place: Place) {
