@@ -23,6 +23,17 @@ fn Pair.get(self, key: Int) { expect @fast.get(key) == @slow.get(key) }
 
 fn Pair.remove(edit self, key: Int) { expect @fast.remove(key) == @slow.remove(key) }
 
+fn Pair.remove_range(edit self, low: Int?, high: Int?) {
+  ceilings = @slow.leaves.filter_map(leaf => leaf.ceiling)
+  expect @fast.remove_range(low, high) == @slow.remove_range(low, high)
+  expect @fast.predictions() == @slow.predictions and @fast.disorder() == @slow.disorder
+  expect @fast.leaf_sizes() == @slow.leaves.map(leaf => leaf.entries.size)
+  expect @fast.remembered_count() == @slow.remembered_count()
+  for key in ceilings.flat_map(it => [it, it + 1]) {
+    expect @fast.expects(key) == @slow.expects(key)
+  }
+}
+
 fn Pair.pop_first(edit self) {
   expect @fast.pop_first().map(entry => (entry.key, entry.value)) == @slow.pop_first()
 }
@@ -153,6 +164,44 @@ fn check_sources(seed: Int) {
 test "it matches the plain version with generated sources" (seed: u32) { check_sources(seed) }
 
 test "it matches the plain version with a fixed set of sources" { check_sources(each(0..100)) }
+
+// Sources rise, with strays and pops, and lose ranges of every length. Some are behind a source,
+// some have its latest keys, and some have no limit or limits that cross.
+fn check_ranges(seed: Int) {
+  var rng = random.new(seed)
+  var pair = Pair.new(Options {
+    capacity: if rng.chance(0.7) { rng.between(4, 10) } else { rng.between(11, 40) },
+    patience: rng.between(2, if rng.chance(0.8) { 4 } else { 12 }),
+    fill_percent: rng.between(1, 100),
+    trends: rng.between(1, 5),
+  })
+
+  var fronts = List.filled_by(rng.between(1, 5), _ => rng.below(3000))
+  for _ in 0..30 {
+    for _ in 0..rng.below(12) {
+      at = rng.below(fronts.size)
+      for _ in 0..rng.below(1 << rng.below(6)) {
+        fronts[at] += rng.between(1, 4)
+        pair.put(if rng.chance(0.95) { fronts[at] } else { fronts[at] + rng.between(-200, 50) })
+      }
+
+      if rng.chance(0.2) { pair.pop_first() }
+    }
+
+    high = fronts[rng.below(fronts.size)] + 8 - rng.below(1 << rng.below(9))
+    low = high + 2 - rng.below(1 << rng.below(11))
+    pair.remove_range(
+      if rng.chance(0.95) { low } else { none },
+      if rng.chance(0.95) { high } else { none },
+    )
+
+    pair.check(low - 20, high + 20)
+  }
+}
+
+test "it matches the plain version with generated ranges" (seed: u32) { check_ranges(seed) }
+
+test "it matches the plain version with a fixed set of ranges" { check_ranges(each(0..100)) }
 
 test "it matches the plain version when a neighbor merges with a leaf that's in a run" {
   var pair = Pair.new(Options { capacity: 20, fill_percent: 20, patience: 2 })

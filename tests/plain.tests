@@ -84,13 +84,34 @@ pub fn PlainMap.remove(edit self, key: Int) -> Int? {
   slot = try @leaves[at].entries.find_where(entry => entry.0 == key)
   (_, value) = @leaves[at].entries.remove(slot)
   @leaves[at].move_slots(it => if it > slot { it - 1 } else { it })
-  if at + 1 < @leaves.size and @should_merge(at) {
-    @merge(at)
-  } else if at > 0 and @should_merge(at - 1) {
-    @merge(at - 1)
+  @merge_if_sparse(at)
+  value
+}
+
+pub fn PlainMap.remove_range(edit self, low: Int?, high: Int?) -> Int {
+  doomed =
+    @entries().map(entry => entry.0).filter(key => (low else key) <= key < (high else key + 1))
+  if doomed.is_empty() { return 0 }
+  (first, last) = (@leaf_for(doomed[0]), @leaf_for(doomed[doomed.size - 1]))
+  for key in doomed {
+    edit leaf = @leaves[@leaf_for(key)]
+    slot = leaf.entries.count(entry => entry.0 < key)
+    leaf.entries.remove(slot)
+    leaf.move_slots(it => if it > slot { it - 1 } else { it })
   }
 
-  value
+  // The emptied leaves are forgotten, but for the last if no other leaf is remembered.
+  for at in first..=last {
+    if @size_of(at) == 0 and @remembered_count() > 1 { @leaves[at].last_hit = none }
+  }
+
+  kept_keys = @leaves[first..last + 1].filter_map(leaf => leaf.entries.first()?.0)
+  while @leaves.size > 1 and @leaves.find_where(leaf => leaf.entries.is_empty()) is some(at) {
+    @merge(min(at, @leaves.size - 2))
+  }
+
+  for key in kept_keys { @merge_if_sparse(@leaf_for(key)) }
+  doomed.size
 }
 
 pub fn PlainMap.pop_first(edit self) -> (Int, Int)? {
@@ -189,6 +210,14 @@ fn PlainMap.split(edit self, at: Int, count: Int) {
   @leaves[at].entries.remove_range(0, count)
   @leaves.insert(at, Leaf { ceiling: entries[count - 1].0, entries })
   if @last_miss >= at { @last_miss += 1 }
+}
+
+fn PlainMap.merge_if_sparse(edit self, at: Int) {
+  if at + 1 < @leaves.size and @should_merge(at) {
+    @merge(at)
+  } else if at > 0 and @should_merge(at - 1) {
+    @merge(at - 1)
+  }
 }
 
 fn PlainMap.should_merge(self, lower: Int) -> Bool {

@@ -65,6 +65,12 @@ fn Pair.edit_in_place(edit self, key: K) {
 
 fn Pair.remove(edit self, key: K) { expect @map.remove(key)?.label == @model.swap_remove(key) }
 
+fn Pair.remove_range(edit self, low: K, high: K) {
+  size = @model.size
+  @model.retain((key, _) => not low <= key < high)
+  expect @map.remove_range(low, high) == size - @model.size
+}
+
 fn Pair.pop_first(edit self) {
   popped = @map.pop_first()
   expect popped?.key == @model.keys().min()
@@ -115,6 +121,12 @@ fn check_against_model<K: Key + Ordered + Copy + Owned>(
     }
 
     pair.check(key_for(start), key_for(rng.between(start, now)))
+  }
+
+  for _ in 0..4 {
+    start = rng.between(0, now)
+    pair.remove_range(key_for(start), key_for(start + rng.below(1 << rng.below(10))))
+    pair.check(key_for(start - 50), key_for(start + 50))
   }
 
   for key in pair.arrivals.reversed() { pair.remove(key) }
