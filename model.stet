@@ -34,6 +34,28 @@ pub spec fn View.with_entry(self, slot: Int, entry: Entry<K, V>) -> View<K, V> {
   @with_entries(@entries[..slot] + [entry] + @entries[slot..])
 }
 
+// Returns the leaf without its entries from one slot up to another.
+pub spec fn View.without(self, start: Int, end: Int) -> View<K, V> {
+  if not 0 <= start <= end <= @entries.size { return self }
+  @with_entries(@entries[..start] + @entries[end..])
+}
+
+// Whether a key lies among the entries from one slot up to another.
+pub spec fn View.is_among(self, key: K, start: Int, end: Int) -> Bool {
+  0 <= start < end <= @entries.size and @entries[start].key <= key <= @entries[end - 1].key
+}
+
+// Returns a set without the keys of the entries from one slot up to another.
+pub spec fn View.keys_without<K: Key + Ordered, V>(
+  self,
+  keys: SpecSet<K>,
+  start: Int,
+  end: Int,
+) -> SpecSet<K> {
+  if not 0 <= start < end <= @entries.size { return keys }
+  @keys_without(keys, start, end - 1).without(@entries[end - 1].key)
+}
+
 // Returns the slot where a key is or would go.
 pub spec fn View.rank(self, key: K) -> Int {
   opaque
@@ -64,6 +86,11 @@ pub spec fn is_rising<K: Ordered, V>(entries: [Entry<K, V>]) -> Bool {
   every i in 0..entries.size {
     every j in 0..i { entries[j].key < entries[i].key }
   }
+}
+
+// A range has its lower limit and not its upper, and none means that there's no limit.
+pub spec fn is_in_range<K: Ordered>(key: K, low: K?, high: K?) -> Bool {
+  not (low is some(least) and key < least) and not (high is some(limit) and limit <= key)
 }
 
 // A key is new, and belongs at this slot.
@@ -152,6 +179,34 @@ pub proof fn View.removes(self, slot: Int) {
 
   claim identical(value_in(@entries, entry.key), some(entry.value))
     and rest.has_stored(self, entry.key, none)
+}
+
+pub proof fn View.removes_between(self, start: Int, end: Int) {
+  require @is_sound() and 0 <= start < end <= @entries.size
+
+  spec rest = @without(start, end)
+
+  claim rest.is_sound()
+  claim every key: K {
+    identical(
+      value_in(rest.entries, key),
+      if @is_among(key, start, end) { none } else { value_in(@entries, key) },
+    )
+  }
+}
+
+pub proof fn View.drops_keys<K: Key + Ordered, V>(self, keys: SpecSet<K>, start: Int, end: Int) {
+  require is_rising(@entries) and 0 <= start <= end <= @entries.size
+  require every entry in @entries { keys.has(entry.key) }
+
+  spec rest = @keys_without(keys, start, end)
+
+  claim rest.size() == keys.size() - (end - start)
+  claim every key: K {
+    rest.has(key) == (keys.has(key) and not start <= slot_of(@entries, key) < end)
+  }
+
+  if start < end { @drops_keys(keys, start, end - 1) }
 }
 
 pub proof fn View.replaces(self, slot: Int, value: V) {

@@ -2,14 +2,14 @@
 
 pub module
 
-part proofs/nearsorted, proofs/trends
+part proofs/nearsorted, proofs/ranges, proofs/trends
 
 import ./bookmarks { Bookmark, Bookmarks }
 import ./disorder { Gauge, Tally }
 import ./focus { Focus, Marks, Trail }
 import ./landings { Landings }
 import ./leaf
-import ./model { View, fits, value_in }
+import ./model { View, fits, is_in_range, value_in }
 import ./scan
 import ./span { Span }
 import ./streaks { Streaks }
@@ -197,12 +197,32 @@ pub fn NearSortedMap.remove_range(
   at_least: K? = none,
   less_than: K? = none,
 ) -> ignorable Size {
+  spec was = old self
+
+  claim if was.is_valid() { @has_lost_range(was, at_least, less_than) }
+  claim if was.is_valid() {
+    result == was.count_in_range(at_least, less_than) and @size == was.size - result
+  }
+
+  claim if was.is_valid() and result == 0 { identical(self, was) }
+  claim if was.is_valid() {
+    @has_counts_of(was) and @remembered_count() <= was.remembered_count()
+  }
+
+  claim if was.is_valid() { @remembers_survivors(was) }
+
   size_before = @size
 
   // The leaves at the ends may keep some entries, and only merge once those between them are gone.
   // Their places may change by then, so each is listed by a key that it covers.
   var trimmed = List<K>()
   while @first_stretch(at_least, less_than) is some(stretch) {
+    invariant if was.is_valid() { @is_part_way(was, at_least, less_than) }
+    invariant if was.is_valid() { @has_kept_leaves(was) }
+    invariant if was.is_valid() {
+      @size < was.size or (identical(self, was) and trimmed.size == 0)
+    }
+
     if stretch.end - stretch.start == @tree.size_of(stretch.place) {
       @throw_away(stretch)
     } else {
@@ -212,7 +232,22 @@ pub fn NearSortedMap.remove_range(
     }
   }
 
-  for key in trimmed { @merge_if_sparse(@tree.find(key)) }
+  spec cut = self
+  for key in trimmed {
+    invariant if was.is_valid() {
+      @is_valid() and @has_values_of(cut) and @has_counts_of(cut) and @has_kept_leaves(cut)
+    }
+
+    invariant trimmed.size > 0 or identical(self, cut)
+
+    @merge_if_sparse(@tree.find(key))
+  }
+
+  proof if was.is_valid() {
+    @counts_range(was, at_least, less_than)
+    @keeps_survivors(was)
+  }
+
   size_before - @size
 }
 
@@ -1041,38 +1076,134 @@ inline fn NearSortedMap.take_out(edit self, place: Place, slot: Size) -> Entry<K
 
 // Returns a range's entries in the first leaf that has any, or none if the range is empty.
 fn NearSortedMap.first_stretch(self, low: K?, high: K?) -> Stretch? {
+  claim if @is_valid() {
+    if result is some(stretch) {
+      @has_stretch(stretch) and every key: K {
+        if @is_in_stretch(key, stretch) { is_in_range(key, low, high) }
+      }
+    } else {
+      every key: K {
+        if is_in_range(key, low, high) { @value_of(key) is none }
+      }
+    }
+  }
+
   var place = if low is some(key) { @tree.find(key) } else { @tree.first() }
   var start: Size = if low is some(key) { @tree.slot_for(place, key) } else { 0 }
+  proof if @is_valid() { @tree.is_only_leaf(place) }
   if start == @tree.size_of(place) { (place, start) = (try @tree.next(place), 0) }
+  proof if @is_valid() { @tree.is_only_leaf(place) }
   end = if high is some(key) { @tree.slot_for(place, key) } else { @tree.size_of(place) }
   if start < end { Stretch { place, start, end } } else { none }
 }
 
 // This may leave the leaf empty.
 fn NearSortedMap.cut_out(edit self, stretch: Stretch) {
+  spec was = old self
+  spec leaf = was.tree.leaf_at(stretch.place)
+  spec is_ready = was.is_valid() and was.has_stretch(stretch)
+
+  claim if is_ready { @has_lost_stretch(was, stretch) }
+  claim if is_ready {
+    @is_settled_outside(leaf.span)
+      and @tree.has_entries(
+        was.tree,
+        stretch.place,
+        leaf.without(stretch.start, stretch.end).entries,
+      )
+      and (stretch.end - stretch.start == leaf.entries.size or @is_settled())
+  }
+
+  claim if is_ready { @has_counts_of(was) }
+  claim if is_ready { @is_following() and @has_hits_of(was) }
+
   Stretch { place, start, end } = stretch
   if place == @tree.remembered { @end_run() }
-  @tree.open(place).remove_range(start, end)
+  prove if is_ready {
+    @has_counts_of(was) and @trail() == was.trail() and identical(@tree, was.tree)
+  }
+
+  spec told = self
+  edit found = @tree.open(place)
+  spec opened = @tree
+  prove if is_ready {
+    opened.is_restowed(was.tree) and identical(found.entries, leaf.entries)
+  }
+
+  found.remove_range(start, end)
   @front_reserve = unknown_reserve
   @size -= end - start
+  @keys = proof_only(leaf.keys_without(@keys, start, end))
   if place == @tree.remembered {
     @trend.landings.forget(start, end - start)
   } else {
     @others.forget(place, start, end - start)
   }
+
+  proof if is_ready {
+    @tree.edits_leaf(opened, place)
+    prove identical(@untold_entries(), told.untold_entries())
+    prove @tally() == told.tally()
+    @removes_stretch(was, stretch)
+  }
 }
 
 // Removes a stretch that's a whole leaf, and leaves its keys to a neighbor.
 fn NearSortedMap.throw_away(edit self, whole: Stretch) {
+  spec was = old self
+  spec leaf = was.tree.leaf_at(whole.place)
+  spec is_ready =
+    was.is_valid() and was.has_stretch(whole) and whole.end - whole.start == leaf.entries.size
+
+  claim if is_ready { @is_valid() and @has_lost_stretch(was, whole) }
+  claim if is_ready { @has_counts_of(was) }
+  claim if is_ready { @has_kept_leaves(was) }
+
+  proof if is_ready { @tree.is_only_leaf(whole.place) }
   @cut_out(whole)
+  prove if is_ready {
+    every key: K {
+      if leaf.span.covers(key) { @value_of(key) is none }
+    }
+  }
+
   @forget(whole.place)
+  prove if is_ready { @has_kept_leaves(was) }
   @merge_if_sparse(whole.place)
 }
 
 // Stops remembering a leaf, unless it's the only one that's remembered.
 fn NearSortedMap.forget(edit self, place: Place) {
+  spec was = old self
+  spec span = was.tree.leaf_at(place).span
+  spec is_dropped = was.is_remembered(span.ceiling) and was.others.list.size > 0
+  spec is_ready = was.is_consistent() and was.is_marked() and was.tree.has(place)
+
+  claim if is_ready {
+    @is_consistent() and @is_marked() and @has_values_of(was) and @tree.has_places_of(was.tree)
+  }
+
+  claim if is_ready { @has_counts_of(was) }
+  claim if is_ready {
+    @others.list.size == was.others.list.size - Int(is_dropped) and every point: K? {
+      @last_hit_for(point)
+        == if is_dropped and span.reaches(point) { -1 } else { was.last_hit_for(point) }
+    }
+  }
+
+  proof if is_ready {
+    @tree.is_only_leaf(place)
+    @tree.is_only_leaf(@tree.remembered)
+    if @others.list.size > 0 { @others.holds_at(0) }
+  }
+
   // Only a bookmark can be dropped, so the current leaf has to give way first.
   if place == @tree.remembered and not @others.list.is_empty() { @turn_to_other(0) }
+  proof if is_ready {
+    @others.finds_place(@tree, place)
+    @tree.is_only_leaf(@tree.remembered)
+  }
+
   if @others.position_of(place) is some(at) { @others.remove(at) }
 }
 
@@ -1087,6 +1218,7 @@ fn NearSortedMap.merge_if_sparse(edit self, place: Place) {
   claim if is_ready { @is_settled() and @has_values_of(was) }
   claim if is_ready { @has_counts_of(was) }
   claim if is_ready { @has_passed_on_at(was, leaf.span) }
+  claim if is_ready { @has_wider_leaves(was) }
   claim if is_ready { @is_marked() and @has_kept_hits(was) }
 
   proof if is_ready {
@@ -1124,6 +1256,7 @@ fn NearSortedMap.merge(edit self, lower: Place, upper: Place) {
   claim if is_ready { @is_settled() and @has_values_of(was) }
   claim if is_ready { @has_counts_of(was) }
   claim if is_ready { @is_marked() and @has_kept_hits(was) }
+  claim if is_ready { @has_wider_leaves(was) }
 
   // If both were remembered, the result counts once, with the later of their last hits.
   claim if is_ready {
@@ -1287,6 +1420,36 @@ pub spec fn NearSortedMap.is_greatest(self, entry: Entry<K, V>?) -> Bool {
 pub spec fn NearSortedMap.has_popped(self, was: NearSortedMap<K, V>, entry: Entry<K, V>?) -> Bool {
   was.is_least(entry)
     and if entry is some(it) { @is_changed(was, it.key, none) } else { identical(self, was) }
+}
+
+// It's valid, and is another map without the entries in a range.
+pub spec fn NearSortedMap.has_lost_range(
+  self,
+  was: NearSortedMap<K, V>,
+  low: K?,
+  high: K?,
+) -> Bool {
+  @is_valid() and @options == was.options and every key: K {
+    identical(@value_of(key), if is_in_range(key, low, high) { none } else { was.value_of(key) })
+  }
+}
+
+// Returns the number of its keys that are in a range.
+pub spec fn NearSortedMap.count_in_range(self, low: K?, high: K?) -> Int {
+  @keys.filter(key => is_in_range(key, low, high)).size()
+}
+
+// If a leaf that another map remembered has an entry left here, all of its keys are still expected.
+pub spec fn NearSortedMap.remembers_survivors(self, was: NearSortedMap<K, V>) -> Bool {
+  every kept: K {
+    every key: K {
+      if @value_of(kept) is not none
+          and was.is_remembered(kept)
+          and was.span_for(kept).covers(key) {
+        @is_remembered(key)
+      }
+    }
+  }
 }
 
 // Returns what the gauge would hold if it had been told about the run.

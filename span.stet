@@ -22,6 +22,13 @@ pub fn Span.is_before(self, later: Span<K>) -> Bool {
   @ceiling is some(high) and later.floor is some(low) and high <= low
 }
 
+// It has every key that another span has.
+pub spec fn Span.contains(self, inner: Span<K>) -> Bool {
+  (@floor is none or (@floor is some(low) and inner.floor is some(other) and low <= other))
+    and (@ceiling is none
+      or (@ceiling is some(high) and inner.ceiling is some(other) and other <= high))
+}
+
 pub spec fn Span.meets(self, next: Span<K>) -> Bool {
   @ceiling is not none and @ceiling == next.floor
 }

@@ -1,12 +1,14 @@
 // Times the ways to expire old readings, in a map with five million from eight devices.
 import nearsorted { NearSortedMap, Options }
 
-// The key is a device and a serial number.
-type Readings = NearSortedMap<(Int, Int), Int>
+type Readings = NearSortedMap<Int, Int>
 
 const devices = 8
 const readings_each = 625_000
 const expired_each = 500_000
+
+// With a pair as the key, `stet prove` would have to prove the whole map again for that type.
+fn key_for(device: Int, serial: Int) -> Int { device * 1_000_000_000_000 + serial }
 
 fn report(title: Str, count: Size, work: fn()) {
   start = Clock.monotonic()
@@ -18,7 +20,7 @@ fn report(title: Str, count: Size, work: fn()) {
 fn filled() -> Readings {
   var readings = Readings.new(Options { trends: devices })
   for serial in 0..readings_each {
-    for device in 0..devices { readings.put((device, serial), serial) }
+    for device in 0..devices { readings.put(key_for(device, serial), serial) }
   }
 
   readings
@@ -43,13 +45,13 @@ fn main() {
   })
 
   time_expiry("scan and remove", 10_000, (edit readings, device, cutoff) => {
-    keys = readings.iter().at_least((device, 0)).less_than((device, cutoff)).map(it => it.key)
-    for key in keys { readings.remove(key) }
+    expired = readings.iter().at_least(key_for(device, 0)).less_than(key_for(device, cutoff))
+    for key in expired.map(entry => entry.key) { readings.remove(key) }
   })
 
   for batch in [10_000, 100, 10, 1] {
     time_expiry("remove_range", batch, (edit readings, device, cutoff) => {
-      readings.remove_range((device, 0), (device, cutoff))
+      readings.remove_range(key_for(device, 0), key_for(device, cutoff))
     })
   }
 }
