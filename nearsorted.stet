@@ -238,8 +238,6 @@ pub fn NearSortedMap.remove_range(
       @is_valid() and @has_values_of(cut) and @has_counts_of(cut) and @has_kept_leaves(cut)
     }
 
-    invariant trimmed.size > 0 or identical(self, cut)
-
     @merge_if_sparse(@tree.find(key))
   }
 

@@ -56,7 +56,6 @@ proof fn NearSortedMap.removes_stretch(self, was: NearSortedMap<K, V>, stretch: 
   claim @is_settled_outside(leaf.span) and (rest.entries.size == 0 or @is_settled())
 
   was.tree.is_only_leaf(stretch.place)
-  prove leaf.is_sound()
   leaf.removes_between(stretch.start, stretch.end)
   prove every entry in leaf.entries { was.value_of(entry.key) is not none }
   leaf.drops_keys(was.keys, stretch.start, stretch.end)

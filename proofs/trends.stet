@@ -300,6 +300,7 @@ internal proof fn NearSortedMap.survives_stray(
 
   was.shows_focus(stray.key)
   if not was.is_remembered(stray.key) {
+    // The stray missed, and the trend's leaf has just been hit.
     @keeps_busy_leaf(was, stray, next)
   } else if was.value_of(stray.key) is none and was.span_for(stray.key).covers(next) {
     @shows_hit(was, stray, next)
