@@ -220,3 +220,29 @@ test "it matches the plain version when a neighbor merges with a leaf that's in 
     pair.check(0, 2000)
   }
 }
+
+test "it matches the plain version when a range shrinks the leaf after one that's being popped" {
+  var pair = Pair.new(Options { capacity: 20, fill_percent: 50 })
+  for key in 0..100 { pair.put(key) }
+  pair.pop_first()
+  pair.remove_range(12, 19)
+  for _ in 0..12 {
+    pair.pop_first()
+    pair.check(0, 100)
+  }
+}
+
+test "it matches the plain version when a straggler follows a range in each source's leaf" {
+  var pair = Pair.new(Options { capacity: 64, trends: 3 })
+  count = each(200, 220, 240)
+  for serial in 0..count {
+    for source in 0..3 { pair.put(10_000 * source + 10 * serial) }
+  }
+
+  for source in 0..3 {
+    newest = 10_000 * source + 10 * (count - 1)
+    pair.remove_range(newest - 100, newest - 20)
+    pair.put(newest - 355)
+    pair.check(newest - 400, newest)
+  }
+}
