@@ -37,6 +37,7 @@ keep events that share a timestamp, use `(time, id)`.
 | `put(key, value)` | Sets a value, and returns the one that it replaces. |
 | `get(key)`, `has(key)` | Finds a value, which you can change in place. |
 | `remove(key)`, `pop_first()` | Takes out a key's value, or the entry with the least key. |
+| `remove_range(at_least, less_than)` | Removes every entry from one key up to another, which isn't included, and returns how many. Either limit may be left out, as in `remove_range(less_than: 40)`. With neither, it empties the map. |
 | `size`, `is_empty()`, `first()`, `last()` | Give the count of entries, and those at the ends. |
 | `iter()` | Scans in order. Narrow it with `at_least`, `greater_than`, `less_than` and `at_most`, and start from the greatest key with `descending()`. |
 | `disorder()` | Counts the new keys, and those that were less than the one just before. Its `ratio()` is 0 for sorted input, about 0.5 for shuffled and 1 for reversed. |
@@ -96,6 +97,44 @@ These are from bench/main.stet, with five million Int keys. Times are in nanosec
 They're from a slower run than those below, so only compare them with each other. The lagging feed
 lands among the other's keys, so it still misses a few times at each leaf that it enters.
 
+## Expiring old entries
+`pop_first` only reaches the first source. To expire each device's readings, remove a range for each:
+
+```stet
+import local/nearsorted { NearSortedMap, Options }
+
+fn main() {
+  var readings = NearSortedMap<(Int, Int), F64>.new(Options { trends: 8 })
+  for serial in 0..1000 {
+    for device in 0..8 { readings.put((device, serial), 20.5) }
+  }
+
+  for device in 0..8 {
+    expired = readings.remove_range(at_least: (device, 0), less_than: (device, 900))
+    Console.print("device {device}: {expired}")  // 900 for each
+  }
+}
+```
+
+Neither limit has to be in the map. A remembered leaf that keeps an entry stays remembered, so its
+device's next readings still hit. One that loses them all is forgotten, which frees its place. If
+that would leave none, the leaf that takes over its keys is remembered.
+
+These are from bench/expiry.stet (`stet build bench/expiry.stet -o tmp/expiry`), where eight devices
+take turns to expire four million of their five million readings. It packs each key into an Int.
+
+| Way | Entries at a time | Nanoseconds an entry |
+|-|-:|-:|
+| `remove_range` | 10,000 | 3 |
+| | 100 | 5 |
+| | 10 | 24 |
+| | 1 | 200 |
+| a scan, and then `remove` for each key | 10,000 | 78 |
+| `pop_first`, from the first device on | 10,000 | 7 |
+
+A call searches from the top for each leaf that it touches, and visits only those and the leaves
+around them. With a capacity of 16 or less, a long range can take up to twice as long as popping.
+
 ## Speed
 bench/load.stet (`stet build bench/load.stet -o tmp/load`) keeps an event log of up to 10 million
 Int keys and values, with the default options. Each feed has 20 million puts, 10 million pops, 2
@@ -124,7 +163,7 @@ keys and one trend. Times are in nanoseconds, for this map and then the standard
 
 Searches are tuned for keys that are quick to compare, and make more comparisons than a binary
 search would. Leaves that the trend has left far behind are stored together, with no spare room. The
-first `put` or `remove` among them separates about 64 of those leaves again, so to change an old
+first `put` or removal among them separates about 64 of those leaves again, so to change an old
 value, edit it through `get`.
 
 If more than a tenth of your keys are late, lower `fill_percent`, or they'll split the packed
@@ -137,6 +176,10 @@ about calls that return: that none panics or runs forever is only tested.
   keep `size` right. `get` and `has` find exactly what's there. `first` and `pop_first` give the
   least key, and `last` the greatest. An edit through `get` changes no other key and no count, and
   leaves the same leaves remembered.
+- **Ranges.** `remove_range` removes exactly the entries in its range, and returns how many there
+  were. If there were none, it changes nothing. It counts as no hit, miss or move, keeps the runs of
+  misses, and leaves the disorder alone. If a remembered leaf keeps an entry, every key that it
+  expected still is.
 - **Scans.** A scan gives every entry in its range once, in order, and nothing else. That still
   holds if it's narrowed or made descending when it's partly read.
 - **Leaves.** Every key belongs in exactly one leaf, and each leaf's keys are in order between its
@@ -165,10 +208,10 @@ about calls that return: that none panics or runs forever is only tested.
   since the first of the run's latest misses. Of the runs that the map has kept, a miss continues
   the latest that's near enough and recent enough. Keeping them is only tested, and so is taking an
   idle place.
-- **Replacing and removing.** These count as no hit, miss or move, and don't break a run of misses.
-  They leave the same leaves remembered, except that a removal may merge one with a neighbor, and
-  then the merged leaf is remembered. If both were, it counts once, with the later of their last
-  hits.
+- **Replacing, removing one key and popping.** These count as no hit, miss or move, and don't break
+  a run of misses. They leave the same leaves remembered, except that a removal may merge one with a
+  neighbor, and then the merged leaf is remembered. If both were, it counts once, with the later of
+  their last hits.
 - **Disorder.** `disorder()` counts exactly the new keys, and those that were less than the new key
   before them, whatever the options.
 
@@ -190,6 +233,9 @@ your types, which takes a few minutes the first time. Otherwise they cost you no
   with the plain version, on generated sources that pause, jump and overtake one another. The hits
   and the fill for eight sources and for a lagging one are in tests/trends.tests, and the bound on
   the runs' memory is in streaks.tests.
+- **What a range does to the leaves.** That an emptied leaf is forgotten, which leaf takes over its
+  keys, and which of those at the ends merge are in tests/ranges.tests, and are compared with the
+  plain version on generated ranges.
 - **Longer trends among strays.** After a single stray of any kind, at any point in a leaf's
   filling, the trend's next three keys hit. So does a whole trend with a randomly late or wild key
   after each of its own, if the capacity is at least 8, and one whose oldest keys are being popped.
@@ -197,8 +243,8 @@ your types, which takes a few minutes the first time. Otherwise they cost you no
   and that runs and the reversed leaf are used.
 - **`ratio()` and `occupancy()`,** and that an edit through `get` stores the new value.
 - **Real sizes.** A million keys of each of the benchmark's streams go in and come out again, with
-  1, 8 and 64 trends (test/streams.stet). The full event log gives the answers that it did before
-  the map was tuned (test/event_log.stet).
+  1, 8 and 64 trends (test/streams.stet), and by short and long ranges (test/ranges.stet). The full
+  event log gives the answers that it did before the map was tuned (test/event_log.stet).
 
 The options' ranges, the helpers' `require` lines, and the indexes and sums that aren't proved to
 fit are checked at run time.

@@ -191,7 +191,8 @@ pub inline fn NearSortedMap.pop_first(edit self) -> ignorable Entry<K, V>? {
 }
 
 // Removes every entry from one key up to another, which isn't included, and returns how many there
-// were. Either limit may be left out. A remembered leaf that loses all its entries is forgotten.
+// were. Either limit may be left out. A remembered leaf that loses all its entries is forgotten,
+// but if that would leave none, the leaf that takes over its keys is remembered.
 pub fn NearSortedMap.remove_range(
   edit self,
   at_least: K? = none,
