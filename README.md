@@ -186,40 +186,46 @@ about calls that return: that none panics or runs forever is only tested.
   floor and ceiling. No leaf is over capacity, or is empty unless the map is. `leaf_sizes` lists
   them.
 - **Packing.** If a new map is only given increasing keys, none of them misses, and every leaf but
-  the last is exactly at the level. For keys in any order, a split leaves a remembered leaf at
-  least half full if the leaf after it isn't.
+  the last is exactly at the level. For keys in any order, a remembered leaf that splits stays at
+  least half full if the leaf after it is less than half full.
 - **Remembered leaves.** There are from 1 to `trends` of them, all different. A key is expected
   exactly if it belongs in one, and then it's a hit if it's new. A hit may split its leaf, and then
   one of the parts is remembered. It's never a move, and every other remembered leaf stays so.
-- **Strays.** A miss never makes the map forget the leaf that the key before it hit. If the trend's
-  next key is expected in that leaf, it still is after any one stray, on two conditions. No older
-  key lies between it and the trend's last key. And that last key hit, and either is still in the
-  leaf or followed another hit there in order. With several trends, being still in the leaf is only
-  proved to be enough for a key that wasn't the leaf's least. With one, a miss that follows a hit
-  leaves the remembered leaf exactly as it was.
+- **Strays.** A miss just after a hit never makes the map forget the leaf that was hit. With one
+  trend, that leaf stays exactly as it was.
+- **The key after a stray.** Say that two rising keys in a row hit one leaf, and the trend's next
+  key is expected there, with no older key to pass on the way. Then it's still expected after any
+  one stray, even one that splits the leaf. One hit is enough in place of two, if its key is still
+  in the leaf and, with several trends, wasn't the least there.
 - **New trends, following one.** The map moves to another leaf on exactly the set number of misses
   in a row that land together, and on no other put. That leaf has the last of them, or starts just
   after it. Increasing keys with no older key between them always land together. A split isn't a
   move, though one after two strays in a row can leave the trend outside the remembered leaf (see
   NOTES.md).
-- **New trends, following several.** A miss changes which leaves are remembered only if it leaves
-  its run with at least the set number of misses, and then it always takes a place that's free. A
-  leaf is only forgotten if no place is free, it has gone longest without a hit, and it has had none
-  since the first of the run's latest misses. Of the runs that the map has kept, a miss continues
-  the latest that's near enough and recent enough. Keeping them is only tested, and so is taking an
-  idle place.
+- **New trends, following several.** A miss continues the latest run on record that's near enough
+  and recent enough. It changes which leaves are remembered only if that run then has at least the
+  set number of misses. Its leaf then takes a free place. If there's none, it can only replace the
+  leaf that has gone longest without a hit, and only if that had none during the run's latest
+  misses. Two things are only tested: that the record neither loses nor invents a run, and that an
+  idle leaf does give way. So with several trends, it isn't fully proved that a lone stray is never
+  followed, or that a new trend always is.
 - **Replacing, removing one key and popping.** These count as no hit, miss or move, and don't break
   a run of misses. They leave the same leaves remembered, except that a removal may merge one with a
-  neighbor, and then the merged leaf is remembered. If both were, it counts once, with the later of
-  their last hits.
+  neighbor, and then the merged leaf is remembered. If both were, it counts once, and its last hit
+  is no earlier than either's.
 - **Disorder.** `disorder()` counts exactly the new keys, and those that were less than the new key
   before them, whatever the options.
 
 The proofs cover the tuned code: runs of keys at a gap, the reversed first leaf, sealed twigs and
 the index. The claims are on the methods in nearsorted.stet and scan.stet, and those about several
 calls are in proved.stet. The lemmas are mostly in proofs/, and `stet doc tree.stet --code` prints a
-file without its proofs. If a claim of your own relies on these, `stet prove` proves them again for
-your types, which takes a few minutes the first time. Otherwise they cost you nothing.
+file without its proofs.
+
+**You may not be able to build on these proofs yet.** If a function of yours has a claim and calls
+the map, `stet prove` may try them all again for your types, which takes a few minutes the first
+time. The prover often gives up, even for Int keys and values. A claim of yours that needs them is
+then left unproved, and stops your release. REVIEWS.md lists the types that were tried. A program
+with no claims or `must` lines of its own isn't affected.
 
 ## What's only tested
 - **Other types.** Text, tuples and records as keys, with values that can't be copied, are compared
