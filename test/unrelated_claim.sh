@@ -1,0 +1,38 @@
+#!/usr/bin/env bash
+# A user's claim that has nothing to do with the map mustn't wait for the map's proofs.
+source test/user/project.sh
+
+# Prints the processor time of a program's first proof, in milliseconds.
+time_to_prove() {
+  new_project
+  local TIMEFORMAT=%3U
+  { time stet prove > ../log 2>&1; } 2> ../time || fail "$(cat ../log)"
+  echo $((10#$(tr -dc 0-9 < ../time)))
+}
+
+# Compares a program with the same one without its claim, so the machine's speed doesn't matter. The
+# map's proofs would take many times as long.
+check() {
+  local program with without
+  program="$(cat)
+
+fn larger(a: Int, b: Int) -> Int {
+  claim result >= a and result >= b
+
+  if a < b { b } else { a }
+}"
+
+  with=$(time_to_prove <<< "$program")
+  without=$(grep -v '^  claim' <<< "$program" | time_to_prove)
+  ((with <= 2 * without)) || fail "$1: $with ms with the claim, and $without ms without it"
+}
+
+check "one put" <<'END'
+import local/nearsorted { NearSortedMap, Options }
+
+fn main() {
+  var map = NearSortedMap<Int, Int>.new(Options { trends: 8 })
+  map.put(1, 2)
+  Console.print("{larger(map.size, 2)}")
+}
+END
