@@ -36,3 +36,25 @@ fn main() {
   Console.print("{larger(map.size, 2)}")
 }
 END
+
+# Any call could bring the proofs in, as it does if it can reach a type's claim or a proved require.
+check "every call" <<'END'
+import local/nearsorted { NearSortedMap, Options }
+
+fn main() {
+  var map = NearSortedMap<(Int, Text), F64>.new(Options { trends: 8 })
+  key: (Int, Text) = (1, "a")
+  limit: (Int, Text) = (2, "b")
+  map.put(key, 0.5)
+  if edit map.get(key) is some(value) { value = 1.5 }
+  for entry in map.iter().at_least(key).less_than(limit) { Console.print("{entry.value}") }
+  Console.print("{map.iter().greater_than(key).at_most(limit).descending().count()}")
+  Console.print("{map.has(key)} {map.is_empty()} {map.first() is none} {map.last() is none}")
+  Console.print("{map.disorder().ratio()} {map.predictions().hits} {map.expects(key)}")
+  Console.print("{map.leaf_sizes()} {map.occupancy()} {map.options.level()}")
+  map.remove(key)
+  map.pop_first()
+  map.remove_range(key, limit)
+  Console.print("{larger(map.size, map.remembered_count())}")
+}
+END
