@@ -33,6 +33,7 @@ These hold with any number of trends.
 9. When I remove a range, exactly the entries in it go, and the count that I'm given is how many.
 10. A remembered leaf that keeps an entry when I remove a range stays remembered, so every key that
     it expected still is.
+11. A claim of mine that has nothing to do with the map doesn't wait for the map's proofs.
 
 ## Other rules
 - Misses land "together" when each lands in the same leaf as the one before it, or in a leaf next to

@@ -224,8 +224,8 @@ file without its proofs.
 **You may not be able to build on these proofs yet.** If a function of yours has a claim and calls
 the map, `stet prove` may try them all again for your types, which takes a few minutes the first
 time. The prover often gives up, even for Int keys and values. A claim of yours that needs them is
-then left unproved, and stops your release. REVIEWS.md lists the types that were tried. A program
-with no claims or `must` lines of its own isn't affected.
+then left unproved, and stops your release. REVIEWS.md lists the types that were tried. A claim on a
+function that never calls the map isn't affected.
 
 ## What's only tested
 - **Other types.** Text, tuples and records as keys, with values that can't be copied, are compared

@@ -15,8 +15,7 @@ pub type Index<K: Key + Ordered + Copy + Owned, Id: Plain> { fanout: Fanout, roo
 type Branch<K: Key + Ordered + Copy + Owned, Id: Plain> {
   ceilings: List<K> = [],
   children: List<Child<K, Id>> = [],
-}
-  claim @ceilings.size == @children.size
+} where ceilings.size == children.size
 
 type Child<K: Key + Ordered + Copy + Owned, Id: Plain> = twig(Id) | branch(Box<Branch<K, Id>>)
 

@@ -2,7 +2,7 @@
 
 part reversed
 
-import ./model { is_rising, value_in }
+import ./model { fits, is_rising, value_in }
 import ./search { count_leading }
 
 // A key and its value.
@@ -32,18 +32,27 @@ const short_walk = 20
 pub type Leaf<K: Key + Ordered + Copy + Owned, V: Owned> {
   pub readonly entries: List<Entry<K, V>> = [],
 }
-  claim every i in 0..@entries.size {
-    every j in 0..i { @entries[j].key < @entries[i].key }
+  // No type in this package may claim something of its every value. An importer with any claim of
+  // its own would have to prove that, and the whole map with it. So `new` and the methods keep the
+  // keys in order instead. `append` has its own claim, and a lookup only lends a value.
+  claim every method except [get, get_between, append] {
+    if (old self).is_in_order() { @is_in_order() }
   }
 
-pub fn Leaf.new() -> Leaf<K, V> { Leaf {} }
+pub fn Leaf.new() -> Leaf<K, V> {
+  claim result.is_in_order()
+
+  Leaf {}
+}
 
 pub fn Leaf.size(self) -> Size { @entries.size }
 
 // Returns the slot where a key is or would go, which is the number of keys that are less than it.
 pub inline fn Leaf.slot_for(self, key: K) -> Size {
   claim result <= @entries.size
-  claim every i, entry in @entries { (i < result) == (entry.key < key) }
+  claim if is_rising(@entries) {
+    every i, entry in @entries { (i < result) == (entry.key < key) }
+  }
 
   count_less(@entries, key)
 }
@@ -52,7 +61,9 @@ pub inline fn Leaf.slot_for(self, key: K) -> Size {
 // end, or that's new and belongs at the expected slot.
 pub inline fn Leaf.slot_after(self, key: K, expected: Int) -> Size {
   claim result <= @entries.size
-  claim every i, entry in @entries { (i < result) == (entry.key <= key) }
+  claim if is_rising(@entries) {
+    every i, entry in @entries { (i < result) == (entry.key <= key) }
+  }
 
   var slot = @entries.size
   if slot > short_walk and key < @entries[slot - short_walk].key {
@@ -81,9 +92,7 @@ pub inline fn Leaf.get_between(self, start: Size, end: Size, key: K) -> edit V? 
 pub fn Leaf.fits_at(self, slot: Size, key: K) -> Bool {
   require slot <= @entries.size
 
-  claim result == every i, entry in @entries {
-    if i < slot { entry.key < key } else { key < entry.key }
-  }
+  claim if is_rising(@entries) { result == fits(@entries, slot, key) }
 
   (slot == 0 or @entries[slot - 1].key < key)
     and (slot == @entries.size or key < @entries[slot].key)
@@ -111,6 +120,7 @@ pub fn Leaf.split_upper(edit self, slot: Size) -> Leaf<K, V> {
   require slot <= @entries.size
 
   claim @entries.size == slot and identical(@entries + result.entries, old @entries)
+  claim if (old self).is_in_order() { result.is_in_order() }
 
   Leaf { entries: @entries.split_off(slot) }
 }
@@ -153,6 +163,7 @@ pub fn Leaf.split_lower(edit self, count: Size) -> Leaf<K, V> {
   require 1 <= count <= @entries.size
 
   claim result.entries.size == count and identical(result.entries + @entries, old @entries)
+  claim if (old self).is_in_order() { result.is_in_order() }
 
   upper = @entries.split_off(count)
   lower = @entries.split_off(0)
@@ -165,6 +176,7 @@ pub fn Leaf.append(edit self, take next: Leaf<K, V>) {
   require @size() == 0 or next.size() == 0 or @entries[@size() - 1].key < next.entries[0].key
 
   claim identical(@entries, old @entries + (old next).entries)
+  claim if (old self).is_in_order() and (old next).is_in_order() { @is_in_order() }
 
   if @entries.is_empty() {
     @entries = take next.entries
@@ -174,8 +186,14 @@ pub fn Leaf.append(edit self, take next: Leaf<K, V>) {
   }
 }
 
+spec fn Leaf.is_in_order(self) -> Bool {
+  opaque
+
+  is_rising(@entries)
+}
+
 pub proof fn Leaf.get_finds(self, start: Size, end: Size, key: K) {
-  require start <= end <= @entries.size
+  require start <= end <= @entries.size and is_rising(@entries[start..end])
 
   claim identical(@get_between(start, end, key), value_in(@entries[start..end], key))
 }

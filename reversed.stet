@@ -8,14 +8,19 @@ part of leaf
 pub type Reversed<K: Key + Ordered + Copy + Owned, V: Owned> {
   pub readonly entries: List<Entry<K, V>> = [],
 }
-  claim every i in 0..@entries.size {
-    every j in 0..i { @entries[i].key < @entries[j].key }
+  claim every method except [get] {
+    if (old self).is_in_order() { @is_in_order() }
   }
 
-pub fn Reversed.new() -> Reversed<K, V> { Reversed {} }
+pub fn Reversed.new() -> Reversed<K, V> {
+  claim result.is_in_order()
+
+  Reversed {}
+}
 
 pub fn Reversed.of(take leaf: Leaf<K, V>) -> Reversed<K, V> {
   claim identical(result.rising(), leaf.entries)
+  claim if leaf.is_in_order() { result.is_in_order() }
 
   var entries = take leaf.entries
   entries.reverse()
@@ -24,6 +29,7 @@ pub fn Reversed.of(take leaf: Leaf<K, V>) -> Reversed<K, V> {
 
 pub fn Reversed.into_leaf(take self) -> Leaf<K, V> {
   claim identical(result.entries, @rising())
+  claim if @is_in_order() { result.is_in_order() }
 
   var entries = take @entries
   entries.reverse()
@@ -55,6 +61,14 @@ pub inline fn Reversed.pop(edit self) -> Entry<K, V>? {
 // Returns the entries from the least key to the greatest.
 pub spec fn Reversed.rising(self) -> [Entry<K, V>] { @entries.reversed() }
 
+spec fn Reversed.is_in_order(self) -> Bool {
+  opaque
+
+  is_rising(@rising())
+}
+
 pub proof fn Reversed.get_finds(self, key: K) {
+  require is_rising(@rising())
+
   claim identical(@get(key), value_in(@rising(), key))
 }

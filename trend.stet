@@ -22,8 +22,7 @@ pub type Trend {
   pub readonly streak: Size = 0,  // How many misses in a row have landed together.
   pub readonly misses: Size = 0,
   pub readonly moves: Size = 0,
-}
-  claim @streak < @patience
+} where streak < patience
 
 pub fn Trend.new(patience: Patience) -> Trend {
   claim result.patience == patience and result.streak == 0

@@ -1,7 +1,7 @@
 // A twig is a branch at the lowest level of the tree. It holds its leaves' lists directly, so that
 // a lookup waits for memory only twice, once for the twig and once for the entries.
 import ./leaf { Entry, Leaf, prefetch_all }
-import ./model { View, is_revalued, value_in }
+import ./model { View, is_revalued, is_rising, value_in }
 import ./search { count_leading }
 import ./span { Span }
 
@@ -402,7 +402,7 @@ pub proof fn Twig.spans_within(self, at: Int) {
 }
 
 pub proof fn Twig.get_finds(self, at: Size, key: K) {
-  require @is_valid() and at < @count() and @span_at(at).covers(key)
+  require @is_valid() and at < @count() and @span_at(at).covers(key) and is_rising(@held(at))
 
   claim identical(@get_old(key), value_in(@held(at), key))
   claim if not @is_sealed() { identical(@get_recent(key), value_in(@held(at), key)) }
