@@ -109,7 +109,14 @@ pub fn Bookmarks.refresh<K: Key + Ordered + Copy + Owned, V: Owned>(edit self, t
   claim @list.size == (old @list).size
   claim if tree.is_valid() { @is_refreshed(old self, tree) }
 
-  for edit bookmark in @list {
+  for at, edit bookmark in @list {
+    invariant @list.size == (old @list).size
+      and every i in at..@list.size { @list[i] == (old @list)[i] }
+    invariant if tree.is_valid() {
+      every i in 0..at { @list[i] == (old @list)[i].found_in(tree) }
+    }
+
+    proof if tree.is_valid() { tree.finds_by_ceiling() }
     if tree.has_leaf(bookmark.place, bookmark.span) { continue }
     bookmark.place = if bookmark.span.ceiling is some(high) { tree.find(high) } else { tree.last() }
     bookmark.span = tree.span_at(bookmark.place)

@@ -104,6 +104,9 @@ fn Branch.add(edit self, ceiling: K, twig: Id, fanout: Fanout) {
   } else {
     @ceilings.insert(slot, ceiling)
     @children.insert(slot, :twig(twig))
+    proof if (old self).is_valid() and (old self).listed(ceiling) is none {
+      @lists_twig(old self, slot, ceiling, twig)
+    }
   }
 }
 
@@ -118,6 +121,10 @@ fn Branch.raise(edit self, ceiling: K, higher: K) {
 
   slot = @slot_for(ceiling)
   if @ceilings[slot] == ceiling { @ceilings[slot] = higher }
+  proof if (old self).can_raise(ceiling, higher) and @children[slot] is :twig(_) {
+    @raises_twig(old self, slot, higher)
+  }
+
   if edit @children[slot] is :branch(below) {
     below.raise(ceiling, higher)
     proof if (old self).can_raise(ceiling, higher) {
@@ -147,6 +154,9 @@ fn Branch.remove(edit self, ceiling: K, fanout: Fanout) {
   } else {
     @ceilings.remove(slot)
     @children.remove(slot)
+    proof if (old self).is_valid() and (old self).listed(ceiling) is not none {
+      @drops_twig(old self, slot)
+    }
   }
 }
 
@@ -163,10 +173,12 @@ fn Branch.rebalance_pair(edit self, slot: Size, fanout: Fanout) {
 
 fn Branch.adopt(edit self, slot: Size, take child: Branch<K, Id>) {
   claim if (old self).has_room(slot, child) { @is_union(old self, child) }
+  claim child.ceilings.size > 0
   claim @ceilings == (old @ceilings)[..slot] + [child.highest()] + (old @ceilings)[slot..]
 
   @ceilings.insert(slot, child.highest())
   @children.insert(slot, :branch(Box.of(child)))
+  proof if (old self).has_room(slot, old child) { @adopts(old self, slot, old child) }
 }
 
 fn Branch.adopt_halves(edit self, slot: Size, take child: Branch<K, Id>) {
@@ -174,8 +186,14 @@ fn Branch.adopt_halves(edit self, slot: Size, take child: Branch<K, Id>) {
 
   var lower = child
   upper = lower.split_off(lower.size() / 2)
+  spec first = lower
+  spec second = upper
   @adopt(slot, lower)
+  spec between = self
   @adopt(slot + 1, upper)
+  proof if (old self).has_room(slot, old child) {
+    (old self).has_room_for_halves(slot, old child, first, second, between)
+  }
 }
 
 fn Branch.split_off(edit self, slot: Size) -> Branch<K, Id> {

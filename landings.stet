@@ -71,6 +71,20 @@ pub fn Landings.plan(self, size: Size, level: Size, previous: Size?, next: Size?
     :keep_lower(count) => 1 <= count < size
   }
 
+  // The places after the last two keys stay, and so does half the leaf if the next one is sparse.
+  claim match result {
+    :top_up(count) | :pack(count) => count <= @passed
+      and (@second <= 0 or count <= @second)
+      and (count == 1 or count < @newest)
+      and (2 * count <= size or (next else size) >= size / 2)
+    :keep_lower(count) => size <= 2 * count and (@passed == 0 or max(@newest + 1, @second) < count)
+  }
+
+  // Keys that only increase pack a leaf exactly to the level.
+  claim if min(@passed, @second) >= size - 1 and @newest == size and next is none {
+    result == :pack(level) or result is :top_up(_)
+  }
+
   // This rounds up so that even the smallest leaf keeps three entries. After a straggler, the trend
   // can be two entries in while `passed` is still 0.
   half = size.ceil_div(2)

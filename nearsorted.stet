@@ -459,6 +459,7 @@ inline fn NearSortedMap.put_in_run(edit self, take key: K, take value: V) {
 inline fn NearSortedMap.put_expected(edit self, take key: K, take value: V) -> V? {
   spec was = old self
   spec entry = Entry { key: old key, value: old value }
+  spec landed = was.remembered()
   spec is_ready = was.is_settled() and was.remembered_span().covers(old key)
 
   claim if is_ready {
@@ -472,14 +473,19 @@ inline fn NearSortedMap.put_expected(edit self, take key: K, take value: V) -> V
 
   proof if is_ready { @tree.is_only_leaf(@tree.remembered) }
   if @run.limit > 0 { @end_run() }
+  prove if is_ready { @has_counts_of(was) and @trail() == was.trail() }
   edit found = @tree.open_remembered()
   spec opened = @tree
+  prove if is_ready {
+    identical(found.entries, landed.entries) and landed.is_sound()
+  }
+
   slot = found.slot_after(key, @trend.landings.newest)
   if slot > 0 and found.holds_at(slot - 1, key) {
     replaced = found.replace_value(slot - 1, value)
     proof if is_ready {
-      @tree.edits_leaf(opened, @tree.remembered)
-      @replaces(was, @tree.remembered, slot - 1, entry.value)
+      @tree.edits_leaf(was.tree, opened, @tree.remembered)
+      @replaces(was, @tree.remembered, slot - 1, entry)
     }
 
     return replaced
@@ -493,12 +499,27 @@ inline fn NearSortedMap.put_expected(edit self, take key: K, take value: V) -> V
   found.insert(slot, Entry { key, value })
   size = found.size()
   proof if is_ready {
-    @tree.edits_leaf(opened, @tree.remembered)
+    @tree.edits_leaf(was.tree, opened, @tree.remembered)
     @inserts(was, @tree.remembered, slot, entry)
+    prove identical(@focus(), was.focus().after_hit(entry))
+    prove @has_counted(was, entry.key) and @trail().last_hit == @tally().arrivals
+    if was.is_following() { @hits(was, @tree.remembered, entry) }
   }
 
-  if size > @options.capacity { @split_remembered() }
-  if is_in_order and @trend.landings.newest > 0 { @start_run(@trend.landings.newest) }
+  if size > @options.capacity {
+    spec hit = self
+    @split_remembered()
+    proof if is_ready and was.is_following() { @splits_hit(was, hit, entry) }
+  }
+
+  prove if is_ready { @is_settled() and @has_stored(was, entry.key, entry.value) }
+  prove if is_ready { @has_counted(was, entry.key) and @has_predicted(was, entry) }
+  if is_in_order and @trend.landings.newest > 0 {
+    spec followed = self
+    @start_run(@trend.landings.newest)
+    proof if is_ready and was.is_following() { @keeps_following(was, followed, entry) }
+  }
+
   none
 }
 
@@ -530,14 +551,13 @@ fn NearSortedMap.put_in_other(edit self, at: Size, take key: K, take value: V) -
 
   edit found = @tree.open(place)
   spec opened = @tree
+  proof if is_ready { opened.opens(was.tree, place) }
   slot = found.slot_after(key, @others.list[at].landings.newest)
   if slot > 0 and found.holds_at(slot - 1, key) {
     replaced = found.replace_value(slot - 1, value)
     proof if is_ready {
-      @tree.edits_leaf(opened, place)
-      @replaces(was, place, slot - 1, entry.value)
-      prove was.tree.leaf_at(place).entries[slot - 1].key == entry.key
-      prove identical(replaced, was.tree.leaf_at(place).entries[slot - 1].value)
+      @tree.edits_leaf(was.tree, opened, place)
+      @replaces(was, place, slot - 1, entry)
     }
 
     return replaced
@@ -549,16 +569,19 @@ fn NearSortedMap.put_in_other(edit self, at: Size, take key: K, take value: V) -
   found.insert(slot, Entry { key, value })
   size = found.size()
   proof if is_ready {
-    @tree.edits_leaf(opened, place)
+    @tree.edits_leaf(was.tree, opened, place)
     @inserts(was, place, slot, entry)
-    prove slot == was.tree.leaf_at(place).rank(entry.key)
-    prove @trail() == was.trail() and @is_marked()
-    prove @has_trails_outside(was, was.span_for(entry.key))
+    prove @has_counted(was, entry.key)
+    @hits(was, place, entry)
   }
 
   if size > @options.capacity {
+    spec hit = self
     @turn_to_other(at)
+    proof if is_ready { @turns_to_hit(was, hit, entry) }
+    spec turned = self
     @split_remembered()
+    proof if is_ready { @splits_hit(was, turned, entry) }
   }
 
   none
@@ -595,15 +618,14 @@ fn NearSortedMap.put_missed(edit self, take key: K, take value: V) -> V? {
 
   edit found = @tree.open(place)
   spec opened = @tree
+  proof if is_ready { opened.opens(was.tree, place) }
   leaf.prefetch_all(found.entries)
   slot = found.slot_for(key)
   if found.holds_at(slot, key) {
     replaced = found.replace_value(slot, value)
     proof if is_ready {
-      @tree.edits_leaf(opened, place)
-      @replaces(was, place, slot, entry.value)
-      prove was.tree.leaf_at(place).entries[slot].key == entry.key
-      prove identical(replaced, was.tree.leaf_at(place).entries[slot].value)
+      @tree.edits_leaf(was.tree, opened, place)
+      @replaces(was, place, slot, entry)
     }
 
     return replaced
@@ -615,19 +637,19 @@ fn NearSortedMap.put_missed(edit self, take key: K, take value: V) -> V? {
   size = found.size()
   @size += 1
   proof if is_ready {
-    @tree.edits_leaf(opened, place)
+    @tree.edits_leaf(was.tree, opened, place)
     @inserts(was, place, slot, entry)
-    prove slot == was.tree.leaf_at(place).rank(entry.key)
-    prove identical(@focus(), was.focus()) and @untold_entries().size == 0
-    @tree.keeps_neighbors(was.tree, place, @tree.leaf_at(place).entries)
-    was.remembers_whole(place)
-    prove @trail() == was.trail() and @is_following() and @has_trails_of(was)
+    prove @untold_entries().size == 0
+    @misses_leaf(was, place, entry)
   }
 
+  spec missed = self
   if @options.trends == 1 {
     @record_miss(place, slot, size, is_near_last_miss)
+    proof if is_ready { @counts_miss(was, missed, entry, is_near_last_miss) }
   } else {
     @record_miss_in_streak(place, slot, size)
+    proof if is_ready { @weighs_miss(was, missed, entry) }
   }
 
   none
@@ -749,7 +771,14 @@ fn NearSortedMap.follow(edit self, place: Place, slot: Size) {
     prove @others.get(was.remembered_span().ceiling)?.last_hit == was.last_hit
   }
 
-  if @remembered_count() > @options.trends and @others.stalest() is some(at) { @others.remove(at) }
+  if @remembered_count() > @options.trends and @others.stalest() is some(at) {
+    spec full = self
+    @others.remove(at)
+    proof if is_ready {
+      @drops_bookmark(full, full.others.list[at])
+      prove full.others.list[at].last_hit == was.oldest_hit()
+    }
+  }
 }
 
 // Makes a bookmark's leaf the current one.
@@ -841,8 +870,7 @@ fn NearSortedMap.split_in_half(edit self, place: Place, size: Size) {
     )
 
     if was.is_marked() and was.is_unmarked(was.tree.leaf_at(place).span) {
-      was.tree.leaf_at(place).cuts(size / 2)
-      @others.refreshes(was.others, @tree, was.tree.leaf_at(place).span.ceiling)
+      @keeps_trails(was, place, size / 2)
     }
   }
 }
@@ -890,35 +918,30 @@ fn NearSortedMap.split_remembered(edit self) {
   match @trend.landings.plan(@tree.size_of(place), @options.level(), previous_size, next_size) {
     :top_up(count) => {
       @tree.pass_back(place, count)
-      proof if is_ready {
-        @tree.passing_keeps_values(was.tree, was.tree.before(place), place, count)
-        @tree.is_only_leaf(@tree.remembered)
-      }
-
       @trend.landings.shed(count)
-      proof if is_ready and was.is_marked() { @tops_up(was, count) }
+      proof if is_ready {
+        @passes_back(was, count)
+        if was.is_marked() { @tops_up(was, count) }
+      }
     }
     :pack(count) => {
       @tree.split(place, count)
-      proof if is_ready {
-        leaf.cuts(count)
-        @tree.is_only_leaf(@tree.remembered)
-      }
-
       @trend.landings.shed(count)
-      proof if is_ready and was.is_marked() { @parts(was, count) }
+      proof if is_ready {
+        @cuts(was, count, leaf.upper(count))
+        if was.is_marked() { @parts(was, count) }
+      }
     }
     :keep_lower(count) => {
       @tree.split(place, count)
+      spec parted = @tree
       @tree.remember(@tree.previous(@tree.remembered) else panic("a split makes a lower part"))
-      proof if is_ready {
-        leaf.cuts(count)
-        @tree.is_only_leaf(@tree.remembered)
-        prove identical(@remembered(), leaf.lower(count))
-      }
-
       @trend.landings.keep(count)
-      proof if is_ready and was.is_marked() { @parts(was, count) }
+      proof if is_ready {
+        @tree.steps_back(parted, was.tree, count)
+        @cuts(was, count, leaf.lower(count))
+        if was.is_marked() { @parts(was, count) }
+      }
     }
   }
 
@@ -1062,7 +1085,7 @@ inline fn NearSortedMap.take_out(edit self, place: Place, slot: Size) -> Entry<K
   @keys = proof_only(@keys.without(entry.key))
   if place == @tree.remembered { @trend.landings.forget(slot) } else { @others.forget(place, slot) }
   proof if is_ready {
-    @tree.edits_leaf(opened, place)
+    @tree.edits_leaf(was.tree, opened, place)
     prove identical(@untold_entries(), told.untold_entries())
     prove @tally() == told.tally()
     @removes(was, place, slot)
@@ -1090,9 +1113,19 @@ fn NearSortedMap.first_stretch(self, low: K?, high: K?) -> Stretch? {
   var place = if low is some(key) { @tree.find(key) } else { @tree.first() }
   var start: Size = if low is some(key) { @tree.slot_for(place, key) } else { 0 }
   proof if @is_valid() { @tree.is_only_leaf(place) }
-  if start == @tree.size_of(place) { (place, start) = (try @tree.next(place), 0) }
-  proof if @is_valid() { @tree.is_only_leaf(place) }
+  prove if @is_valid() { @has_cut_at(place, start, low) }
+  if start == @tree.size_of(place) {
+    proof if @is_valid() { @steps_over(place, low) }
+    (place, start) = (try @tree.next(place), 0)
+  }
+
+  proof if @is_valid() {
+    @tree.is_only_leaf(place)
+    prove @tree.leaf_at(place).is_sound()
+  }
+
   end = if high is some(key) { @tree.slot_for(place, key) } else { @tree.size_of(place) }
+  proof if @is_valid() { @finds_stretch(Stretch { place, start, end }, low, high) }
   if start < end { Stretch { place, start, end } } else { none }
 }
 
@@ -1140,7 +1173,7 @@ fn NearSortedMap.cut_out(edit self, stretch: Stretch) {
   }
 
   proof if is_ready {
-    @tree.edits_leaf(opened, place)
+    @tree.edits_leaf(was.tree, opened, place)
     prove identical(@untold_entries(), told.untold_entries())
     prove @tally() == told.tally()
     @removes_stretch(was, stretch)
@@ -1203,7 +1236,12 @@ fn NearSortedMap.forget(edit self, place: Place) {
     @tree.is_only_leaf(@tree.remembered)
   }
 
-  if @others.position_of(place) is some(at) { @others.remove(at) }
+  prove if is_ready { @has_hits_of(was) and @tree.leaf_at(place).span == span }
+  if @others.position_of(place) is some(at) {
+    spec turned = self
+    @others.remove(at)
+    proof if is_ready { @drops_bookmark(turned, turned.others.list[at]) }
+  }
 }
 
 fn NearSortedMap.merge_if_sparse(edit self, place: Place) {
@@ -1300,8 +1338,6 @@ fn NearSortedMap.merge(edit self, lower: Place, upper: Place) {
     @merges_trails(stale, lower, upper)
     was.tree.is_only_leaf(lower)
     was.tree.is_only_leaf(upper)
-    was.remembers_whole(lower)
-    was.remembers_whole(upper)
     prove max(stale.last_hit_for(low.ceiling), stale.last_hit_for(joined.span.ceiling))
       == max(lower_hit, upper_hit)
     prove every point: K? {
@@ -1312,6 +1348,8 @@ fn NearSortedMap.merge(edit self, lower: Place, upper: Place) {
           was.last_hit_for(point)
         }
     }
+
+    @widens(was, lower, upper)
   }
 }
 
@@ -1360,8 +1398,21 @@ fn NearSortedMap.keep_later_of(edit self, lower: Place, upper: Place) {
   // Only a bookmark can be dropped, so the current leaf has to give way first.
   if earlier == @tree.remembered and @others.position_of(later) is some(at) { @turn_to_other(at) }
 
-  proof if is_ready { @others.finds_place(@tree, earlier) }
-  if @others.position_of(earlier) is some(at) { @others.remove(at) }
+  spec turned = self
+  proof if is_ready {
+    prove @is_consistent() and @is_marked() and @has_values_of(was) and @has_counts_of(was)
+    prove @tree.has_places_of(was.tree) and @has_hits_of(was)
+    prove are_both and earlier != @tree.remembered and @tree.leaf_at(earlier).span == dropped
+    @others.finds_place(@tree, earlier)
+    @tree.is_only_leaf(earlier)
+    @tree.is_only_leaf(@tree.remembered)
+    prove @others.position_of(earlier) is not none
+  }
+
+  if @others.position_of(earlier) is some(at) {
+    @others.remove(at)
+    proof if is_ready { @drops_bookmark(turned, turned.others.list[at]) }
+  }
 }
 
 // Returns when a leaf was last hit, or none if it isn't remembered. The run has to have been told.

@@ -322,13 +322,8 @@ pub fn Tree.is_near(self, place: Place, key: K) -> Bool {
   }
 
   proof if @is_valid() and @has(place) {
-    @is_only_leaf(place)
-    @is_only_leaf(@place_for(key))
-    if @previous(place) is some(previous) { @is_only_leaf(previous) }
-    if @next(place) is some(next) { @is_only_leaf(next) }
-    @leaves_are_apart(place, @place_for(key))
-    if @previous(place) is some(previous) { @leaves_are_apart(previous, @place_for(key)) }
-    if @next(place) is some(next) { @leaves_are_apart(next, @place_for(key)) }
+    @finds_neighbors(place, key)
+    prove @span_around(place) == @around(place)
   }
 
   not (@floor_of(@previous(place) else place) is some(low) and key <= low)
@@ -372,6 +367,13 @@ pub fn Tree.remember(edit self, place: Place) {
     id = straight.remembered.twig
     between.links[id].twig.edits_leaf(straight.links[id].twig, straight.remembered.at)
     @links[place.twig].twig.edits_leaf(between.links[place.twig].twig, place.at)
+    prove @has_spans_of(straight) and @has_valid_twigs()
+    prove every it: Place {
+      if straight.has(it) { identical(@entries_at(it), straight.entries_at(it)) }
+    } by {
+      cases it == place, it == straight.remembered
+    }
+
     @restows(straight)
   }
 }
@@ -428,6 +430,17 @@ pub fn Tree.pass_back(edit self, place: Place, count: Size) {
     leaf.cuts(count)
     was.is_only_leaf(place)
     was.is_only_leaf(previous)
+  }
+
+  prove if is_ready {
+    identical(@leaf_at(previous).entries, was.leaf_at(previous).entries + leaf.lower(count).entries)
+      and identical(@leaf_at(place).entries, leaf.upper(count).entries)
+      and @leaf_at(previous).span == was.leaf_at(previous).span
+      and @leaf_at(place).span == leaf.span
+  }
+
+  prove if is_ready {
+    @are_neighbors(previous, place) and previous == @before(place)
   }
 
   @move_boundary(previous, place, ceiling)
@@ -554,7 +567,11 @@ fn Tree.take_lower(edit self, place: Place, count: Size) -> Leaf<K, V> {
   @straighten(place)
   spec straight = self
   lower = @leaf(place).split_lower(count)
-  proof if was.is_valid() and was.has(place) { @edits_leaf(straight, place) }
+  proof if was.is_valid() and was.has(place) {
+    straight.opens(was, place)
+    @edits_leaf(was, straight, place)
+  }
+
   lower
 }
 
@@ -569,7 +586,10 @@ fn Tree.extend(edit self, place: Place, take more: Leaf<K, V>) {
   @straighten(place)
   spec straight = self
   @leaf(place).append(more)
-  proof if was.is_valid() and was.has(place) { @edits_leaf(straight, place) }
+  proof if was.is_valid() and was.has(place) {
+    straight.opens(was, place)
+    @edits_leaf(was, straight, place)
+  }
 }
 
 // Gives a leaf the keys of the next one up to a ceiling.
@@ -614,24 +634,7 @@ fn Tree.move_boundary(edit self, lower: Place, upper: Place, ceiling: K) {
       @raises_chain(was, lower.twig, upper.twig, ceiling)
     }
 
-    prove @is_valid()
-    prove identical(@leaf_at(lower), first) and identical(@leaf_at(upper), second)
-    prove every it: Place {
-      if was.has(it) and it != lower and it != upper {
-        @has(it) and identical(@leaf_at(it), was.leaf_at(it))
-      }
-    }
-
-    @is_only_leaf(lower)
-    @is_only_leaf(upper)
-    was.is_only_leaf(lower)
-    prove every point: K? {
-      first.span.reaches(point)
-        or second.span.reaches(point)
-        or identical(@leaf_for(point), was.leaf_for(point))
-    } by {
-      @is_only_leaf(was.place_for(point))
-    }
+    @moves_boundary(was, lower, upper, ceiling)
   }
 }
 
@@ -667,6 +670,9 @@ fn Tree.insert_leaf(edit self, place: Place, take lower: Leaf<K, V>, take ceilin
       if was.has(it) and it != place {
         @has(shifted(it, place, 1)) and identical(@leaf_at(shifted(it, place, 1)), was.leaf_at(it))
       }
+    } by {
+      cases it.twig == place.twig
+      @moves_leaf(was, it, shifted(it, place, 1))
     }
 
     @is_only_leaf(place)
@@ -725,7 +731,6 @@ fn Tree.merge_in_twig(edit self, lower: Place) {
 fn Tree.absorb_leaf(edit self, lower: Place) {
   spec was = old self
   spec upper = was.after(lower)
-  spec joined = was.leaf_at(lower).joined(was.leaf_at(upper))
   spec is_ready = was.is_valid()
     and was.is_straight(lower)
     and was.is_straight(upper)
@@ -743,26 +748,7 @@ fn Tree.absorb_leaf(edit self, lower: Place) {
   @refresh_span()
   proof if is_ready {
     @links[lower.twig].twig.edits_leaf(shorter, lower.at)
-    @keeps_chain(was)
-    prove @is_valid()
-    prove identical(@leaf_at(lower), joined)
-    prove every it: Place {
-      if was.has(it) and it != lower and it != upper {
-        @has(shifted(it, lower, -1))
-          and identical(@leaf_at(shifted(it, lower, -1)), was.leaf_at(it))
-      }
-    }
-
-    @is_only_leaf(lower)
-    was.is_only_leaf(lower)
-    was.is_only_leaf(upper)
-    prove every point: K? {
-      joined.span.reaches(point) or identical(@leaf_for(point), was.leaf_for(point))
-    } by {
-      @is_only_leaf(shifted(was.place_for(point), lower, -1))
-    }
-
-    prove @remembered == shifted(was.remembered, lower, -1)
+    @absorbs_leaf(was, lower)
   }
 }
 
@@ -792,6 +778,11 @@ fn Tree.split_grown_twig(edit self, id: TwigId) {
     _ = @split_twig(id, @remembered.at + 1)
   } else {
     older = @split_twig(id, size / 2)
+    proof if (old self).is_valid() and (old self).is_open(id) {
+      @is_linked(older)
+      @is_linked(id)
+    }
+
     @seal_before(older)
   }
 }
@@ -812,6 +803,7 @@ fn Tree.split_twig(edit self, id: TwigId, count: Size) -> TwigId {
   spec was = old self
   spec is_ready = was.is_valid() and was.is_open(id) and count >= 1
 
+  claim count >= 1
   claim if is_ready {
     @is_regrouped(was)
       and @is_live(result)
@@ -840,18 +832,7 @@ fn Tree.split_twig(edit self, id: TwigId, count: Size) -> TwigId {
     @links[lower].twig.spans_within(0)
     @links[id].twig.spans_within(0)
     @splits_chain(was, id, lower)
-    prove @is_laid_out()
-    prove every it: Place {
-      if was.has(it) {
-        @has(after_split(it, id, lower, count))
-          and identical(@leaf_at(after_split(it, id, lower, count)), was.leaf_at(it))
-      }
-    }
-
-    prove @remembered == after_split(was.remembered, id, lower, count)
-    prove every point: K? { identical(@leaf_for(point), was.leaf_for(point)) } by {
-      @is_only_leaf(after_split(was.place_for(point), id, lower, count))
-    }
+    @splits_twig(was, id, lower, count)
   }
 
   lower
@@ -898,6 +879,9 @@ fn Tree.join_next_twig(edit self, id: TwigId) -> TwigId {
         @has(was.after_join(it, id))
           and identical(@leaf_at(was.after_join(it, id)), was.leaf_at(it))
       }
+    } by {
+      cases it.twig == id, it.twig == next
+      @moves_leaf(was, it, was.after_join(it, id))
     }
 
     prove @remembered == was.after_join(was.remembered, id)
@@ -934,6 +918,17 @@ fn Tree.store(edit self, take twig: Twig<K, V>) -> TwigId {
 }
 
 fn Tree.connect(edit self, before: TwigId?, after: TwigId) {
+  spec was = old self
+
+  claim identical(self, Tree { ..was, links: @links, first_twig: @first_twig })
+  claim @first_twig == if before is none { after } else { was.first_twig }
+  claim @links.size == was.links.size and every i, link in @links {
+    other = was.links[i]
+    identical(link.twig, other.twig)
+      and link.previous == (if i == Int(after) { before } else { other.previous })
+      and link.next == if before is some(id) and i == Int(id) { some(after) } else { other.next }
+  }
+
   @links[after].previous = before
   if before is some(id) { @links[id].next = after } else { @first_twig = after }
 }

@@ -243,6 +243,7 @@ pub fn Twig.remove(edit self, at: Size) -> Leaf<K, V> {
 pub fn Twig.split_lower(edit self, count: Size) -> Twig<K, V> {
   spec was = old self
 
+  claim count >= 1 or result.span.ceiling is none
   claim if was.is_open() and count >= 1 {
     @is_open()
       and result.is_open()

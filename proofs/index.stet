@@ -163,6 +163,180 @@ proof fn Branch.swaps_child(self, was: Branch<K, Id>, slot: Int) {
   }
 }
 
+// It has the children of another branch, and one more at a slot.
+spec fn Branch.has_one_more(self, was: Branch<K, Id>, slot: Int) -> Bool {
+  0 <= slot <= was.ceilings.size
+    and @ceilings.size == was.ceilings.size + 1
+    and every i in 0..@ceilings.size {
+      from = if i < slot { i } else { i - 1 }
+      i == slot
+        or (@ceilings[i] == was.ceilings[from] and identical(@children[i], was.children[from]))
+    }
+}
+
+// The new child takes the keys from the ceiling before it up to its own, and the rest stay put.
+proof fn Branch.ranks_around(self, was: Branch<K, Id>, slot: Int, key: K) {
+  require @has_one_more(was, slot) and is_sorted(@ceilings) and is_sorted(was.ceilings)
+
+  spec before = rank(was.ceilings, key)
+
+  claim rank(@ceilings, key) == before + Int(@ceilings[slot] < key)
+  claim if @ceilings[slot] < key { slot <= before } else { before <= slot }
+  claim rank(@ceilings, key) == slot or identical(@listed(key), was.listed(key))
+
+  after = rank(@ceilings, key)
+  if @ceilings[slot] < key {
+    prove slot < after
+    prove before >= slot by {
+      if before < slot { prove @ceilings[before] == was.ceilings[before] }
+    }
+
+    if before < was.ceilings.size { prove @ceilings[before + 1] == was.ceilings[before] }
+    if after < @ceilings.size { prove @ceilings[after] == was.ceilings[after - 1] }
+    prove after == before + 1
+  } else {
+    prove after <= slot
+    if before < slot { prove @ceilings[before] == was.ceilings[before] }
+    if after < slot { prove @ceilings[after] == was.ceilings[after] }
+    if slot < before { prove @ceilings[slot + 1] == was.ceilings[slot] }
+    prove after == before
+  }
+}
+
+// A child can be added if nothing that's listed from its slot on is as low as its ceiling.
+proof fn Branch.gains_child(self, was: Branch<K, Id>, slot: Int) {
+  spec ceiling = @ceilings[slot]
+
+  require was.is_valid() and @has_one_more(was, slot)
+  require slot == 0 or was.ceilings[slot - 1] < ceiling
+  require every key: K {
+    if key <= ceiling and (slot == 0 or was.ceilings[slot - 1] < key) { was.listed(key) is none }
+  }
+
+  require if @children[slot] is :branch(below) {
+    below.is_valid()
+      and below.ceilings.last() == ceiling
+      and (slot == 0 or below.is_above(was.ceilings[slot - 1]))
+  }
+
+  claim @is_valid()
+  claim every key: K {
+    if rank(@ceilings, key) == slot {
+      was.listed(key) is none
+    } else {
+      identical(@listed(key), was.listed(key))
+    }
+  } by {
+    @ranks_around(was, slot, key)
+  }
+
+  if slot < was.ceilings.size {
+    was.lists_its_ceiling(slot)
+    prove ceiling < was.ceilings[slot]
+    if was.children[slot] is :branch(next) {
+      was.defers_to_child(slot)
+      prove next.is_above(ceiling)
+    }
+  }
+
+  prove is_sorted(@ceilings)
+}
+
+proof fn Branch.adopts(self, was: Branch<K, Id>, slot: Int, child: Branch<K, Id>) {
+  require was.has_room(slot, child) and @has_one_more(was, slot)
+  require @children[slot] is :branch(_) and identical(@below(slot), child)
+  require child.ceilings.last() == @ceilings[slot]
+
+  claim @is_union(was, child)
+
+  child.lists_its_ceiling(child.ceilings.size - 1)
+  @gains_child(was, slot)
+  @defers_to_child(slot)
+}
+
+// Where a child has room, so does its lower half, and then its upper half just after that.
+proof fn Branch.has_room_for_halves(
+  self,
+  slot: Int,
+  child: Branch<K, Id>,
+  lower: Branch<K, Id>,
+  upper: Branch<K, Id>,
+  between: Branch<K, Id>,
+) {
+  require @has_room(slot, child) and child.is_union(lower, upper) and lower.is_before(upper)
+  require lower.ceilings.size > 0 and upper.ceilings.size > 0
+  require between.ceilings.get(slot) == lower.ceilings.last()
+
+  claim @has_room(slot, lower)
+  claim if between.is_union(self, lower) { between.has_room(slot + 1, upper) }
+
+  low = lower.ceilings[lower.ceilings.size - 1]
+  high = upper.ceilings[upper.ceilings.size - 1]
+  lower.lists_its_ceiling(lower.ceilings.size - 1)
+  upper.lists_its_ceiling(upper.ceilings.size - 1)
+  prove child.listed(low) is not none and child.listed(high) is not none
+  prove low < high <= child.ceilings[child.ceilings.size - 1]
+  prove slot == 0 or (@ceilings[slot - 1] < low and lower.is_above(@ceilings[slot - 1]))
+  prove every key: K {
+    if low < key { lower.listed(key) is none }
+  }
+}
+
+proof fn Branch.lists_twig(self, was: Branch<K, Id>, slot: Int, ceiling: K, twig: Id) {
+  require was.is_valid() and was.listed(ceiling) is none and slot == rank(was.ceilings, ceiling)
+  require slot == was.ceilings.size or was.children[slot] is :twig(_)
+  require @has_one_more(was, slot) and @ceilings[slot] == ceiling
+  require @children[slot] is :twig(id) and identical(id, twig)
+
+  claim @is_changed(was, ceiling, twig)
+
+  @gains_child(was, slot)
+  prove rank(@ceilings, ceiling) == slot
+}
+
+proof fn Branch.drops_twig(self, was: Branch<K, Id>, slot: Int) {
+  require was.is_valid() and was.has_one_more(self, slot) and was.children[slot] is :twig(_)
+
+  claim @is_changed(was, was.ceilings[slot], none)
+
+  prove is_sorted(@ceilings)
+  prove @is_valid()
+
+  if slot < @ceilings.size and @children[slot] is :branch(next) {
+    prove next.is_above(was.ceilings[slot])
+  }
+
+  prove every key: K {
+    identical(@listed(key), if key == was.ceilings[slot] { none } else { was.listed(key) })
+  } by {
+    was.ranks_around(self, slot, key)
+  }
+}
+
+proof fn Branch.raises_twig(self, was: Branch<K, Id>, slot: Int, higher: K) {
+  require 0 <= slot < was.ceilings.size and was.can_raise(was.ceilings[slot], higher)
+  require was.children[slot] is :twig(_) and identical(@children, was.children)
+  require @ceilings == was.ceilings.with_item_at(slot, higher)
+
+  claim @is_raised(was, was.ceilings[slot], higher)
+
+  if slot + 1 < @ceilings.size {
+    was.lists_its_ceiling(slot + 1)
+    prove higher < was.ceilings[slot + 1]
+    if was.children[slot + 1] is :branch(next) {
+      was.defers_to_child(slot + 1)
+      prove next.is_above(higher)
+    }
+  }
+
+  prove is_sorted(@ceilings)
+  prove @is_valid()
+  prove every key: K {
+    rank(@ceilings, key)
+      == if was.ceilings[slot] < key <= higher { slot } else { rank(was.ceilings, key) }
+  }
+}
+
 // The child that's searched for a ceiling lists what the branch does, in that child's range.
 proof fn Branch.defers_to_child(self, slot: Int) {
   require @is_valid() and 0 <= slot < @ceilings.size and @children[slot] is :branch(_)

@@ -118,27 +118,40 @@ proof fn NearSortedMap.inserts(
 
   claim was.value_of(entry.key) is none and @has_stored(was, entry.key, entry.value)
   claim if leaf.entries.size < @options.capacity { @is_settled() } else { @is_overfull_at(place) }
+  claim slot == leaf.rank(entry.key) and was.tree.place_for(entry.key) == place
+  claim identical(@tree.leaf_at(place), leaf.with_entry(slot, entry))
 
   was.tree.is_only_leaf(place)
   leaf.inserts(slot, entry)
   @tree.stores(was.tree, place, entry.key, entry.value)
 }
 
-proof fn NearSortedMap.replaces(self, was: NearSortedMap<K, V>, place: Place, slot: Int, value: V) {
+proof fn NearSortedMap.replaces(
+  self,
+  was: NearSortedMap<K, V>,
+  place: Place,
+  slot: Int,
+  entry: Entry<K, V>,
+) {
   spec leaf = was.tree.leaf_at(place)
 
-  require 0 <= slot < leaf.entries.size and @size == was.size and identical(@keys, was.keys)
+  require 0 <= slot < leaf.entries.size and leaf.entries[slot].key == entry.key
   require @has_entries(was, place, leaf.entries.with_item_at(slot, Entry {
     ..leaf.entries[slot],
-    value,
+    value: entry.value,
   }))
 
-  claim identical(was.value_of(leaf.entries[slot].key), some(leaf.entries[slot].value))
-  claim @is_settled() and @has_stored(was, leaf.entries[slot].key, value)
+  require @size == was.size and identical(@keys, was.keys) and identical(@others, was.others)
+  require @has_counts_of(was) and @trail() == was.trail()
+
+  claim identical(was.value_of(entry.key), some(leaf.entries[slot].value))
+  claim @is_settled() and @has_stored(was, entry.key, entry.value)
+  claim @has_counted(was, entry.key) and @has_predicted(was, entry)
+  claim if was.is_following() { @is_following() and @has_followed(was, entry) }
 
   was.tree.is_only_leaf(place)
-  leaf.replaces(slot, value)
-  @tree.stores(was.tree, place, leaf.entries[slot].key, value)
+  leaf.replaces(slot, entry.value)
+  @tree.stores(was.tree, place, entry.key, entry.value)
 }
 
 // New leaves that don't overlap the remembered one leave it as it was.
@@ -159,6 +172,63 @@ proof fn NearSortedMap.keeps_remembered(
     or identical(@remembered(), was.remembered())
 
   was.tree.is_only_leaf(was.tree.remembered)
+  @tree.is_only_leaf(@tree.remembered)
+}
+
+// It differs from a map whose current leaf was overfull only in its leaves and its landings.
+spec fn NearSortedMap.is_relieving(self, was: NearSortedMap<K, V>) -> Bool {
+  was.is_overfull_at(was.tree.remembered)
+    and was.run.limit == 0
+    and identical(self, NearSortedMap {
+      ..was,
+      tree: @tree,
+      trend: @trend,
+      front_reserve: unknown_reserve,
+    })
+    and @trend.patience == was.trend.patience
+}
+
+// The current leaf has split in two, and one of the parts is kept as current.
+proof fn NearSortedMap.cuts(self, was: NearSortedMap<K, V>, count: Int, kept: View<K, V>) {
+  spec leaf = was.remembered()
+
+  require @is_relieving(was) and 1 <= count < leaf.entries.size
+  require @tree.has_new_leaves(was.tree, leaf.lower(count), leaf.upper(count))
+  require identical(kept, leaf.lower(count)) or identical(kept, leaf.upper(count))
+  require @remembered_span() == kept.span
+
+  claim @is_settled() and @has_values_of(was) and identical(@remembered(), kept)
+  claim if was.is_packed()
+      and count == @options.level()
+      and identical(kept, leaf.upper(count))
+      and @marks().newest == kept.entries.size {
+    @is_packed()
+  }
+
+  was.tree.is_only_leaf(was.tree.remembered)
+  leaf.cuts(count)
+  @tree.splitting_keeps_values(was.tree, was.tree.remembered, count)
+  @tree.is_only_leaf(@tree.remembered)
+}
+
+// Or else it has topped up the leaf before it.
+proof fn NearSortedMap.passes_back(self, was: NearSortedMap<K, V>, count: Int) {
+  spec leaf = was.remembered()
+  spec previous = was.tree.before(was.tree.remembered)
+  spec grown = was.tree.leaf_at(previous).joined(leaf.lower(count))
+
+  require @is_relieving(was) and 1 <= count < leaf.entries.size
+  require was.tree.are_neighbors(previous, was.tree.remembered)
+  require @tree.has_new_leaves(was.tree, grown, leaf.upper(count))
+  require grown.entries.size <= @options.level() and @remembered_span() == leaf.upper(count).span
+
+  claim @is_settled() and @has_values_of(was) and identical(@remembered(), leaf.upper(count))
+  claim not was.is_packed()
+
+  was.tree.is_only_leaf(was.tree.remembered)
+  was.tree.is_only_leaf(previous)
+  leaf.cuts(count)
+  @tree.passing_keeps_values(was.tree, previous, was.tree.remembered, count)
   @tree.is_only_leaf(@tree.remembered)
 }
 

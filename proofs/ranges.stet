@@ -43,6 +43,69 @@ spec fn NearSortedMap.has_kept_leaves(self, was: NearSortedMap<K, V>) -> Bool {
   }
 }
 
+// A leaf's entries from this slot on are at least a limit, and no lesser key in the map is.
+spec fn NearSortedMap.has_cut_at(self, place: Place, start: Int, low: K?) -> Bool {
+  leaf = @tree.leaf_at(place)
+  @tree.has(place)
+    and start <= leaf.entries.size
+    and (every i, entry in leaf.entries { (start <= i) == is_in_range(entry.key, low, none) })
+    and (leaf.span.ceiling is none
+      or (leaf.span.ceiling is some(high) and is_in_range(high, low, none)))
+    and every key: K {
+      if leaf.span.floor is some(floor) and key <= floor and is_in_range(key, low, none) {
+        @value_of(key) is none
+      }
+    }
+}
+
+// If that's at the leaf's end, it's at the start of the next one too, or else no key is left.
+proof fn NearSortedMap.steps_over(self, place: Place, low: K?) {
+  spec leaf = @tree.leaf_at(place)
+
+  require @is_settled() and @has_cut_at(place, leaf.entries.size, low)
+
+  claim if @tree.next(place) is some(next) {
+    @has_cut_at(next, 0, low) and @tree.leaf_at(next).entries.size > 0
+  } else {
+    every key: K {
+      if is_in_range(key, low, none) { @value_of(key) is none }
+    }
+  }
+
+  @tree.is_only_leaf(place)
+  prove every key: K {
+    if leaf.span.covers(key) and is_in_range(key, low, none) { @value_of(key) is none }
+  }
+
+  if @tree.next(place) is some(next) {
+    @tree.is_only_leaf(next)
+    prove @tree.leaf_at(next).is_sound()
+  }
+}
+
+// A range's first stretch starts there, so the range is empty if that is.
+proof fn NearSortedMap.finds_stretch(self, stretch: Stretch, low: K?, high: K?) {
+  spec leaf = @tree.leaf_at(stretch.place)
+
+  require @is_settled() and @has_cut_at(stretch.place, stretch.start, low)
+  require stretch.start < leaf.entries.size and stretch.end <= leaf.entries.size
+  require every i, entry in leaf.entries { (i < stretch.end) == is_in_range(entry.key, none, high) }
+
+  claim every key: K {
+    if @is_in_stretch(key, stretch) { is_in_range(key, low, high) }
+  }
+
+  claim stretch.start < stretch.end or every key: K {
+    if is_in_range(key, low, high) { @value_of(key) is none }
+  }
+
+  @tree.is_only_leaf(stretch.place)
+  prove leaf.is_sound() and leaf.span.covers(leaf.entries[stretch.start].key)
+  prove stretch.start < stretch.end or every key: K {
+    if leaf.span.covers(key) and is_in_range(key, low, high) { @value_of(key) is none }
+  }
+}
+
 proof fn NearSortedMap.removes_stretch(self, was: NearSortedMap<K, V>, stretch: Stretch) {
   spec leaf = was.tree.leaf_at(stretch.place)
   spec rest = leaf.without(stretch.start, stretch.end)

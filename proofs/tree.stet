@@ -186,17 +186,28 @@ proof fn Tree.changes_entries(self, was: Tree<K, V>, changed: Place) {
   @keeps_spans(was)
 }
 
-pub proof fn Tree.edits_leaf(self, was: Tree<K, V>, place: Place) {
-  require was.is_valid() and was.is_straight(place) and @is_edit_of(was, place)
+// The list that `open` lends has all of the leaf's entries.
+pub proof fn Tree.opens(self, was: Tree<K, V>, place: Place) {
+  require @is_restowed(was) and @is_straight(place)
 
-  claim @has_entries(was, place, @leaf_at(place).entries) and @is_straight(place)
-  claim place == @remembered or @has_gap_of(was)
+  claim identical(@leaf(place).entries, was.leaf_at(place).entries)
+}
+
+// An edit of that list changes just that leaf.
+pub proof fn Tree.edits_leaf(self, was: Tree<K, V>, opened: Tree<K, V>, place: Place) {
+  require was.is_valid() and opened.is_restowed(was)
+  require opened.is_straight(place) and @is_edit_of(opened, place)
+
+  claim @is_straight(place) and @has_entries(was, place, @leaf(place).entries)
+  claim identical(@leaf_at(place).entries, @leaf(place).entries)
+  claim place == @remembered or @has_gap_of(opened)
 
   if place != @remembered {
-    @links[place.twig].twig.edits_leaf(was.links[place.twig].twig, place.at)
+    @links[place.twig].twig.edits_leaf(opened.links[place.twig].twig, place.at)
   }
 
-  @changes_entries(was, place)
+  @changes_entries(opened, place)
+  prove identical(@entries_at(place), @leaf(place).entries)
 }
 
 proof fn Tree.is_linked(self, id: TwigId) {
@@ -261,6 +272,16 @@ pub proof fn Tree.is_only_leaf(self, place: Place) {
 
   @links[place.twig].twig.spans_within(place.at)
   @is_linked(place.twig)
+}
+
+pub proof fn Tree.finds_by_ceiling(self) {
+  require @is_valid()
+
+  claim every place: Place {
+    if @has(place) { @place_for(@leaf_at(place).span.ceiling) == place }
+  } by {
+    @is_only_leaf(place)
+  }
 }
 
 // A key's leaf is near another exactly when the key is within that one's neighbors' limits.
@@ -353,12 +374,150 @@ spec fn Tree.is_regrouped(self, was: Tree<K, V>) -> Bool {
     and every point: K? { identical(@leaf_for(point), was.leaf_for(point)) }
 }
 
+// What another tree stored for the leaf at one place, this one stores at another.
+spec fn Tree.has_moved(self, was: Tree<K, V>, from: Place, to: Place) -> Bool {
+  was.has(from)
+    and @has(to)
+    and identical(@links[to.twig].twig.view(to.at), was.links[from.twig].twig.view(from.at))
+    and (to == @remembered) == (from == was.remembered)
+    and if to == @remembered {
+      @has_gap_of(was)
+    } else {
+      identical(@front, was.front)
+        and (@front.entries.size == 0 or (to == @first_place()) == (from == was.first_place()))
+    }
+}
+
+proof fn Tree.moves_leaf(self, was: Tree<K, V>, from: Place, to: Place) {
+  require @has_moved(was, from, to)
+
+  claim identical(@leaf_at(to), was.leaf_at(from))
+}
+
 // Returns where a leaf is, once those after another in its twig have moved along.
 spec fn shifted(place: Place, after: Place, by: Int) -> Place {
   if place.twig == after.twig and place.at > after.at and Size.of(place.at + by) is some(at) {
     Place { ..place, at }
   } else {
     place
+  }
+}
+
+// It differs from another tree in no twig but these two, which may be the same one.
+spec fn Tree.has_twigs_outside(self, was: Tree<K, V>, a: TwigId, b: TwigId) -> Bool {
+  was.links.size <= @links.size and every i, link in @links {
+    i == Int(a) or i == Int(b) or (i < was.links.size and identical(link.twig, was.links[i].twig))
+  }
+}
+
+proof fn Tree.moves_boundary(self, was: Tree<K, V>, lower: Place, upper: Place, ceiling: K) {
+  spec first = View<K, V> {
+    ..was.leaf_at(lower),
+    span: Span { ..was.leaf_at(lower).span, ceiling },
+  }
+
+  spec second = View<K, V> {
+    ..was.leaf_at(upper),
+    span: Span { ..was.leaf_at(upper).span, floor: ceiling },
+  }
+
+  require was.is_valid() and was.are_neighbors(lower, upper) and upper == was.remembered
+  require @is_chained() and @has_twigs_outside(was, lower.twig, upper.twig)
+  require @has_gap_of(was) and identical(@front, was.front) and @first_twig == was.first_twig
+  require @has_respanned(was, lower.twig, lower, upper, ceiling)
+  require @has_respanned(was, upper.twig, lower, upper, ceiling)
+  require @remembered == upper and @remembered_span == @links[upper.twig].twig.span_at(upper.at)
+
+  claim @has_new_leaves(was, first, second) and @remembered_span == second.span
+
+  was.is_only_leaf(lower)
+  was.is_only_leaf(upper)
+  prove lower != upper
+  prove identical(@leaf_at(lower), first) by {
+    unfold @leaf_at(lower)
+    unfold was.leaf_at(lower)
+  }
+
+  prove identical(@leaf_at(upper), second) by {
+    unfold @leaf_at(upper)
+    unfold was.leaf_at(upper)
+  }
+
+  prove @is_valid()
+  @is_only_leaf(lower)
+  @is_only_leaf(upper)
+  prove every point: K? {
+    if not first.span.reaches(point) and not second.span.reaches(point) {
+      identical(@leaf_for(point), was.leaf_for(point))
+    }
+  } by {
+    @moves_leaf(was, was.place_for(point), was.place_for(point))
+    @is_only_leaf(was.place_for(point))
+  }
+}
+
+// One of its twigs differs from another tree's only in that two leaves now meet at a ceiling.
+spec fn Tree.has_respanned(
+  self,
+  was: Tree<K, V>,
+  id: TwigId,
+  lower: Place,
+  upper: Place,
+  ceiling: K,
+) -> Bool {
+  if not (@is_live(id) and was.is_live(id)) { return false }
+  (now, before) = (@links[id].twig, was.links[id].twig)
+  now.is_valid()
+    and now.count() == before.count()
+    and now.is_sealed() == before.is_sealed()
+    and every i in 0..now.count() {
+      span = before.span_at(i)
+      identical(now.held(i), before.held(i))
+        and now.span_at(i)
+          == if id == lower.twig and i == lower.at {
+            Span { ..span, ceiling }
+          } else if id == upper.twig and i == upper.at {
+            Span { ..span, floor: ceiling }
+          } else {
+            span
+          }
+    }
+}
+
+proof fn Tree.absorbs_leaf(self, was: Tree<K, V>, lower: Place) {
+  spec upper = was.after(lower)
+  spec joined = was.leaf_at(lower).joined(was.leaf_at(upper))
+  spec now = @links[lower.twig].twig
+  spec before = was.links[lower.twig].twig
+
+  require was.is_valid() and was.is_straight(lower) and was.is_straight(upper)
+  require upper.twig == lower.twig and upper.at == lower.at + 1 and was.remembered != lower
+  require @has_chain_of(was) and @has_twigs_outside(was, lower.twig, lower.twig)
+  require identical(@front, was.front) and identical(@ahead, was.ahead)
+  require upper == was.remembered or identical(@behind, was.behind)
+  require now.is_open() and now.count() == before.count() - 1
+  require @remembered == shifted(was.remembered, lower, -1)
+    and @remembered_span == @links[@remembered.twig].twig.span_at(@remembered.at)
+  require now.span_at(lower.at)
+    == Span { ..before.span_at(upper.at), floor: before.span_at(lower.at).floor }
+
+  require identical(@rising_at(lower), before.held(lower.at) + was.rising_at(upper))
+  require every i in 0..lower.at { identical(now.view(i), before.view(i)) }
+  require every i in upper.at..now.count() { identical(now.view(i), before.view(i + 1)) }
+
+  claim @has_merged(was, lower, upper)
+
+  @keeps_chain(was)
+  prove @is_valid()
+  prove identical(@leaf_at(lower), joined)
+  @is_only_leaf(lower)
+  was.is_only_leaf(lower)
+  was.is_only_leaf(upper)
+  prove every point: K? {
+    if not joined.span.reaches(point) { identical(@leaf_for(point), was.leaf_for(point)) }
+  } by {
+    @moves_leaf(was, was.place_for(point), shifted(was.place_for(point), lower, -1))
+    @is_only_leaf(shifted(was.place_for(point), lower, -1))
   }
 }
 
@@ -369,6 +528,32 @@ spec fn after_split(place: Place, id: TwigId, lower: TwigId, count: Size) -> Pla
     Place { ..place, twig: lower }
   } else {
     Place { ..place, at: place.at - count }
+  }
+}
+
+proof fn Tree.splits_twig(self, was: Tree<K, V>, id: TwigId, lower: TwigId, count: Size) {
+  spec first = @links[lower].twig
+  spec second = @links[id].twig
+  spec whole = was.links[id].twig
+
+  require was.is_valid() and was.is_open(id) and not was.is_live(lower) and @is_chained()
+  require @is_live(lower) and @is_live(id) and @has_twigs_outside(was, lower, id)
+  require @has_gap_of(was) and identical(@front, was.front)
+  require @first_twig == if id == was.first_twig { lower } else { was.first_twig }
+  require @remembered == after_split(was.remembered, id, lower, count)
+    and @remembered_span == was.remembered_span
+  require first.is_open() and first.count() == count
+  require second.is_open() and second.count() == whole.count() - count
+  require every i in 0..count { identical(first.view(i), whole.view(i)) }
+  require every i in 0..second.count() { identical(second.view(i), whole.view(count + i)) }
+
+  claim @is_regrouped(was)
+
+  @moves_leaf(was, was.remembered, @remembered)
+  prove @is_valid()
+  prove every point: K? { identical(@leaf_for(point), was.leaf_for(point)) } by {
+    @moves_leaf(was, was.place_for(point), after_split(was.place_for(point), id, lower, count))
+    @is_only_leaf(after_split(was.place_for(point), id, lower, count))
   }
 }
 
@@ -584,6 +769,22 @@ pub proof fn Tree.splitting_keeps_values(self, was: Tree<K, V>, place: Place, co
 
   was.is_only_leaf(place)
   was.leaf_at(place).cuts(count)
+}
+
+// Once the remembered leaf has split, the leaf before it is its lower part.
+pub proof fn Tree.steps_back(self, parted: Tree<K, V>, was: Tree<K, V>, count: Int) {
+  spec leaf = was.leaf_at(was.remembered)
+
+  require was.is_valid() and leaf.is_sound() and 1 <= count < leaf.entries.size
+  require parted.has_new_leaves(was, leaf.lower(count), leaf.upper(count))
+  require parted.remembered_span == leaf.upper(count).span
+  require @has_places_of(parted) and parted.are_neighbors(@remembered, parted.remembered)
+
+  claim @has_new_leaves(was, leaf.lower(count), leaf.upper(count))
+  claim @remembered_span == leaf.lower(count).span
+
+  leaf.cuts(count)
+  parted.is_only_leaf(@remembered)
 }
 
 pub proof fn Tree.passing_keeps_values(

@@ -77,6 +77,122 @@ internal proof fn NearSortedMap.remembers_whole(self, place: Place) {
   @tree.is_only_leaf(@tree.remembered)
 }
 
+// A new key has just hit a leaf of another map, and that leaf is yet to be split if it's overfull.
+spec fn NearSortedMap.has_hit(self, was: NearSortedMap<K, V>, entry: Entry<K, V>) -> Bool {
+  opaque
+
+  grown = was.focus_for(entry.key).after_hit(entry)
+  span = grown.leaf.span
+  was.is_remembered(entry.key)
+    and was.value_of(entry.key) is none
+    and @is_following()
+    and @misses() == was.misses()
+    and @moves() == was.moves()
+    and identical(@streaks, was.streaks)
+    and @others.list.size == was.others.list.size
+    and @has_trails_outside(was, span)
+    and span.is_proper()
+    and identical(@tree.leaf_for(span.ceiling), grown.leaf)
+    and every point: K? {
+      if span.reaches(point) {
+        @trail_for(point) == Trail { marks: grown.marks, last_hit: @tally().arrivals }
+      }
+    }
+}
+
+proof fn NearSortedMap.hits(self, was: NearSortedMap<K, V>, place: Place, entry: Entry<K, V>) {
+  spec grown = was.focus_for(entry.key).after_hit(entry)
+  spec trail = Trail { marks: grown.marks, last_hit: @tally().arrivals }
+
+  require was.tree.is_valid() and was.is_following() and was.tree.place_for(entry.key) == place
+  require was.is_remembered(entry.key) and was.value_of(entry.key) is none
+  require @tree.has_entries(was.tree, place, grown.leaf.entries)
+  require @options == was.options and identical(@streaks, was.streaks)
+  require @misses() == was.misses() and @moves() == was.moves()
+  require @tally().arrivals == was.tally().arrivals + 1
+  require if place == was.tree.remembered {
+    @trail() == trail and identical(@others, was.others)
+  } else {
+    @trail() == was.trail()
+      and @others.list.size == was.others.list.size
+      and @others.trail_for(entry.key) == trail
+      and @others.get(entry.key) is some(it)
+      and it.place == place
+      and it.span == grown.leaf.span
+      and @others.is_changed(was.others, grown.leaf.span, it)
+  }
+
+  claim @has_hit(was, entry) and @is_following()
+  claim if grown.leaf.entries.size <= @options.capacity { @has_followed(was, entry) }
+
+  was.tree.is_only_leaf(place)
+  was.tree.is_only_leaf(was.tree.remembered)
+  prove @is_marked()
+  prove @has_trails_outside(was, grown.leaf.span)
+}
+
+// That's still so once the leaf has become the current one.
+proof fn NearSortedMap.turns_to_hit(
+  self,
+  was: NearSortedMap<K, V>,
+  hit: NearSortedMap<K, V>,
+  entry: Entry<K, V>,
+) {
+  spec place = hit.tree.place_for(entry.key)
+
+  require hit.has_hit(was, entry) and hit.is_overfull_at(place)
+  require @has_turned(hit, place) and @has_counts_of(hit) and @has_trails_of(hit)
+
+  claim @has_hit(was, entry) and @is_overfull_at(place) and @remembered_span().covers(entry.key)
+
+  unfold hit.has_hit(was, entry)
+  @tree.restowing_keeps_values(hit.tree)
+}
+
+// The map has followed the key once that leaf has split.
+proof fn NearSortedMap.splits_hit(
+  self,
+  was: NearSortedMap<K, V>,
+  hit: NearSortedMap<K, V>,
+  entry: Entry<K, V>,
+) {
+  spec span = hit.remembered().span
+
+  require hit.has_hit(was, entry) and hit.is_overfull_at(hit.tree.remembered)
+  require hit.remembered_span().covers(entry.key) and was.tree.is_valid()
+  require @options == hit.options and @has_counts_of(hit) and @is_marked()
+  require @trail().last_hit == hit.trail().last_hit and @others.list.size == hit.others.list.size
+  require @focus().is_left_of(hit.focus(), @options.capacity)
+  require @has_trails_outside(hit, span) and @has_shed(span)
+
+  claim @is_following() and @has_followed(was, entry)
+
+  unfold hit.has_hit(was, entry)
+  hit.tree.is_only_leaf(hit.tree.remembered)
+  grown = was.focus_for(entry.key).after_hit(entry)
+  prove grown.leaf.span.covers(entry.key)
+  prove identical(hit.focus(), grown) and @has_landed(grown)
+}
+
+// Starting a run doesn't change that.
+proof fn NearSortedMap.keeps_following(
+  self,
+  was: NearSortedMap<K, V>,
+  followed: NearSortedMap<K, V>,
+  entry: Entry<K, V>,
+) {
+  require was.is_remembered(entry.key) and was.value_of(entry.key) is none
+  require followed.is_settled() and followed.is_following() and followed.has_followed(was, entry)
+  require @options == followed.options and identical(@others, followed.others)
+  require @has_counts_of(followed) and @trail() == followed.trail()
+  require @tree.is_restowed(followed.tree) and identical(@focus(), followed.focus())
+
+  claim @is_following() and @has_followed(was, entry)
+
+  @tree.restowing_keeps_values(followed.tree)
+  prove @has_trails_of(followed)
+}
+
 // The current leaf has split, and the bookmarks are yet to be refreshed. The leaf before it may
 // have grown.
 spec fn NearSortedMap.is_parted(self, was: NearSortedMap<K, V>) -> Bool {
@@ -149,6 +265,147 @@ proof fn NearSortedMap.sheds(self, was: NearSortedMap<K, V>, stale: NearSortedMa
   @others.refreshes(was.others, @tree, was.remembered_span().floor)
 }
 
+// Splitting a leaf that isn't remembered changes no trail.
+proof fn NearSortedMap.keeps_trails(self, was: NearSortedMap<K, V>, place: Place, count: Int) {
+  spec leaf = was.tree.leaf_at(place)
+
+  require was.tree.is_sound() and was.tree.has(place) and 1 <= count < leaf.entries.size
+  require was.is_marked() and was.is_unmarked(leaf.span)
+  require @tree.has_new_leaves(was.tree, leaf.lower(count), leaf.upper(count))
+  require @remembered_span() == was.remembered_span() and @trail() == was.trail()
+  require @others.is_refreshed(was.others, @tree) and @others.list.size == was.others.list.size
+
+  claim @is_marked() and @has_trails_of(was)
+
+  was.tree.is_only_leaf(place)
+  leaf.cuts(count)
+  @others.refreshes(was.others, @tree, leaf.span.ceiling)
+}
+
+// A new key has just gone in a leaf that another map didn't remember, and is yet to count as a
+// miss.
+spec fn NearSortedMap.has_new_miss(self, was: NearSortedMap<K, V>, entry: Entry<K, V>) -> Bool {
+  was.value_of(entry.key) is none
+    and not was.is_remembered(entry.key)
+    and @has_stored(was, entry.key, entry.value)
+    and @tally() == was.tally().after(entry.key)
+    and @streak() == was.streak()
+    and @misses() == was.misses()
+    and @moves() == was.moves()
+    and @trail() == was.trail()
+    and identical(@streaks, was.streaks)
+    and identical(@others, was.others)
+}
+
+proof fn NearSortedMap.misses_leaf(
+  self,
+  was: NearSortedMap<K, V>,
+  place: Place,
+  entry: Entry<K, V>,
+) {
+  require was.tree.is_valid() and was.is_following() and was.tree.place_for(entry.key) == place
+  require @has_new_miss(was, entry)
+  require @tree.has_entries(was.tree, place, @tree.leaf_at(place).entries)
+
+  claim @is_following() and @has_trails_of(was) and @is_unmarked(@tree.leaf_at(place).span)
+  claim identical(@focus(), was.focus()) and @tree.around(place) == was.tree.around(place)
+
+  was.tree.is_only_leaf(place)
+  was.remembers_whole(place)
+  @tree.keeps_neighbors(was.tree, place, @tree.leaf_at(place).entries)
+}
+
+// With one trend, the map has followed the key once it has counted that miss.
+proof fn NearSortedMap.counts_miss(
+  self,
+  was: NearSortedMap<K, V>,
+  missed: NearSortedMap<K, V>,
+  entry: Entry<K, V>,
+  is_near: Bool,
+) {
+  spec leaf = was.tree.leaf_for(entry.key)
+  spec slot = leaf.rank(entry.key)
+  spec landed = Focus { leaf: leaf.with_entry(slot, entry), marks: Marks.at(slot + 1) }
+
+  require missed.has_new_miss(was, entry) and missed.is_following() and was.options.trends == 1
+  require identical(missed.focus(), was.focus())
+  require is_near
+    == (was.streak() > 0
+      and was.tally().latest is some(latest)
+      and leaf.span.is_near(was.span_for(latest)))
+  require @has_values_of(missed) and @tally() == missed.tally()
+  require @is_marked() and @others.list.size == 0 and identical(@streaks, missed.streaks)
+  require @has_missed(missed, if is_near { missed.streak() + 1 } else { 1 }, landed)
+
+  claim @has_stored(was, entry.key, entry.value) and @has_counted(was, entry.key)
+  claim @has_predicted(was, entry) and @is_following() and @has_followed(was, entry)
+}
+
+// With several, it has once it has weighed that miss.
+proof fn NearSortedMap.weighs_miss(
+  self,
+  was: NearSortedMap<K, V>,
+  missed: NearSortedMap<K, V>,
+  entry: Entry<K, V>,
+) {
+  spec place = was.tree.place_for(entry.key)
+  spec slot = was.tree.leaf_at(place).rank(entry.key)
+  spec grown = was.tree.leaf_at(place).with_entry(slot, entry)
+  spec earlier = was.streaks.times_before(@tally().arrivals, was.tree.around(place))
+
+  require missed.has_new_miss(was, entry) and missed.has_trails_of(was)
+  require @has_values_of(missed) and @tally() == missed.tally()
+  require @has_weighed_miss(missed, earlier, Focus { leaf: grown, marks: Marks.at(slot + 1) })
+
+  claim @has_stored(was, entry.key, entry.value) and @has_counted(was, entry.key)
+  claim @has_followed(was, entry)
+}
+
+// Dropping a bookmark forgets just its leaf.
+proof fn NearSortedMap.drops_bookmark(self, was: NearSortedMap<K, V>, dropped: Bookmark<K>) {
+  require was.is_marked() and identical(self, NearSortedMap { ..was, others: @others })
+  require was.others.holds(dropped) and @others.is_changed(was.others, dropped.span, none)
+
+  claim @is_marked() and every point: K? {
+    if dropped.span.reaches(point) {
+      @trail_for(point) is none and was.last_hit_for(point) == dropped.last_hit
+    } else {
+      @trail_for(point) == was.trail_for(point)
+    }
+  }
+
+  claim every point: K? {
+    @last_hit_for(point) == if dropped.span.reaches(point) { -1 } else { was.last_hit_for(point) }
+  }
+}
+
+// A merge that keeps the later of two leaves' last hits makes no leaf narrower, and no hit earlier.
+proof fn NearSortedMap.widens(self, was: NearSortedMap<K, V>, lower: Place, upper: Place) {
+  spec low = was.tree.leaf_at(lower).span
+  spec joined = was.tree.leaf_at(lower).joined(was.tree.leaf_at(upper))
+  spec hit = max(was.last_hit_for(low.ceiling), was.last_hit_for(joined.span.ceiling))
+
+  require was.tree.is_valid() and was.is_marked() and was.tree.are_neighbors(lower, upper)
+  require @tree.has_new_leaves(was.tree, joined, joined)
+  require @others.list.size <= was.others.list.size and every point: K? {
+    @last_hit_for(point) == if joined.span.reaches(point) { hit } else { was.last_hit_for(point) }
+  }
+
+  claim @has_kept_hits(was) and @has_wider_leaves(was)
+
+  was.tree.is_only_leaf(lower)
+  was.tree.is_only_leaf(upper)
+  was.remembers_whole(lower)
+  was.remembers_whole(upper)
+  prove every point: K? {
+    if joined.span.reaches(point) {
+      was.last_hit_for(point) <= hit and was.span_for(point) != joined.span
+    }
+  } by {
+    cases low.reaches(point)
+  }
+}
+
 // If at most one of two leaves is remembered, then its trail covers them both once they've merged.
 proof fn NearSortedMap.merges_trails(self, was: NearSortedMap<K, V>, lower: Place, upper: Place) {
   spec low = was.tree.leaf_at(lower).span
@@ -171,10 +428,16 @@ proof fn NearSortedMap.merges_trails(self, was: NearSortedMap<K, V>, lower: Plac
   was.tree.is_only_leaf(was.tree.remembered)
   was.others.finds_place(was.tree, lower)
   was.others.finds_place(was.tree, upper)
-  if was.is_remembered(low.ceiling) {
-    @others.refreshes(was.others, @tree, low.ceiling)
-  } else {
-    @others.refreshes(was.others, @tree, high.ceiling)
+  kept = if was.is_remembered(low.ceiling) { low.ceiling } else { high.ceiling }
+  prove was.last_hit_for(kept) == hit
+  prove every point: K? {
+    @tree.leaf_for(kept).span.reaches(point) == (low.reaches(point) or high.reaches(point))
+  }
+
+  @others.refreshes(was.others, @tree, kept)
+  prove every point: K? {
+    @remembered_span().reaches(point) == was.remembered_span()
+      .reaches(if low.reaches(point) or high.reaches(point) { kept } else { point })
   }
 
   prove every point: K? {

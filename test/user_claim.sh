@@ -9,5 +9,5 @@ stet release > ../log 2>&1 || fail "$(cat ../log)"
 
 sed -i.true 's/is not none/is none/' src/main.stet
 status=0
-stet prove > ../log 2>&1 || status=$?
+stet prove --thorough > ../log 2>&1 || status=$?
 ((status == 3)) && grep -q "the claim at src/main.stet:4" ../log || fail "$(cat ../log)"
