@@ -110,6 +110,7 @@ pub fn Bookmarks.refresh<K: Key + Ordered + Copy + Owned, V: Owned>(edit self, t
   claim if tree.is_valid() { @is_refreshed(old self, tree) }
 
   for at, edit bookmark in @list {
+    // The bookmarks that are still to come are as they were.
     invariant @list.size == (old @list).size
       and every i in at..@list.size { @list[i] == (old @list)[i] }
     invariant if tree.is_valid() {

@@ -104,6 +104,8 @@ fn Branch.add(edit self, ceiling: K, twig: Id, fanout: Fanout) {
   } else {
     @ceilings.insert(slot, ceiling)
     @children.insert(slot, :twig(twig))
+
+    // This is only just proved without the lemma.
     proof if (old self).is_valid() and (old self).listed(ceiling) is none {
       @lists_twig(old self, slot, ceiling, twig)
     }
@@ -167,7 +169,14 @@ fn Branch.rebalance_pair(edit self, slot: Size, fanout: Fanout) {
   }
 
   var joined = @detach(slot)
-  joined.append(@detach(slot))
+  spec first = joined
+  spec between = self
+  next = @detach(slot)
+  spec second = next
+  joined.append(next)
+
+  // Keys that have a Text need this lemma.
+  proof if (old self).is_valid() { @has_room_for_both(between, slot, first, second, joined) }
   if joined.size() > fanout { @adopt_halves(slot, joined) } else { @adopt(slot, joined) }
 }
 
@@ -186,14 +195,8 @@ fn Branch.adopt_halves(edit self, slot: Size, take child: Branch<K, Id>) {
 
   var lower = child
   upper = lower.split_off(lower.size() / 2)
-  spec first = lower
-  spec second = upper
   @adopt(slot, lower)
-  spec between = self
   @adopt(slot + 1, upper)
-  proof if (old self).has_room(slot, old child) {
-    (old self).has_room_for_halves(slot, old child, first, second, between)
-  }
 }
 
 fn Branch.split_off(edit self, slot: Size) -> Branch<K, Id> {

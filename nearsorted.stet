@@ -912,7 +912,6 @@ fn NearSortedMap.split_remembered(edit self) {
   @front_reserve = unknown_reserve
   place = @tree.remembered
   proof if is_ready { @tree.is_only_leaf(place) }
-  proof if is_ready and @tree.previous(place) is some(previous) { @tree.is_only_leaf(previous) }
   previous_size = @tree.previous(place).map(previous => @tree.size_of(previous))
   next_size = @tree.next(place).map(next => @tree.size_of(next))
   match @trend.landings.plan(@tree.size_of(place), @options.level(), previous_size, next_size) {
@@ -1112,7 +1111,6 @@ fn NearSortedMap.first_stretch(self, low: K?, high: K?) -> Stretch? {
 
   var place = if low is some(key) { @tree.find(key) } else { @tree.first() }
   var start: Size = if low is some(key) { @tree.slot_for(place, key) } else { 0 }
-  proof if @is_valid() { @tree.is_only_leaf(place) }
   prove if @is_valid() { @has_cut_at(place, start, low) }
   if start == @tree.size_of(place) {
     proof if @is_valid() { @steps_over(place, low) }

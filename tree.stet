@@ -367,11 +367,13 @@ pub fn Tree.remember(edit self, place: Place) {
     id = straight.remembered.twig
     between.links[id].twig.edits_leaf(straight.links[id].twig, straight.remembered.at)
     @links[place.twig].twig.edits_leaf(between.links[place.twig].twig, place.at)
+
+    // The two swaps change no span.
     prove @has_spans_of(straight) and @has_valid_twigs()
+
+    // They move those two leaves' entries, and no others.
     prove every it: Place {
       if straight.has(it) { identical(@entries_at(it), straight.entries_at(it)) }
-    } by {
-      cases it == place, it == straight.remembered
     }
 
     @restows(straight)
@@ -778,10 +780,7 @@ fn Tree.split_grown_twig(edit self, id: TwigId) {
     _ = @split_twig(id, @remembered.at + 1)
   } else {
     older = @split_twig(id, size / 2)
-    proof if (old self).is_valid() and (old self).is_open(id) {
-      @is_linked(older)
-      @is_linked(id)
-    }
+    proof if (old self).is_valid() and (old self).is_open(id) { @is_linked(older) }
 
     @seal_before(older)
   }
@@ -814,11 +813,7 @@ fn Tree.split_twig(edit self, id: TwigId, count: Size) -> TwigId {
   lower = @store(@twig(id).split_lower(count))
   @connect(@links[id].previous, lower)
   @connect(lower, id)
-  proof if is_ready and @span_of(lower).ceiling is some(ceiling) {
-    was.is_linked(id)
-    prove not was.is_live(lower)
-    was.is_unlisted(id, ceiling)
-  }
+  proof if is_ready and @span_of(lower).ceiling is some(ceiling) { was.is_unlisted(id, ceiling) }
 
   @index.add(@twig_ceiling(lower), lower)
   if @remembered.twig == id {
@@ -828,7 +823,6 @@ fn Tree.split_twig(edit self, id: TwigId, count: Size) -> TwigId {
   proof if is_ready {
     was.is_linked(id)
     prove not was.is_live(lower) and @has_sound_vacancies()
-    prove @links[lower].twig.is_open() and @links[id].twig.is_open()
     @links[lower].twig.spans_within(0)
     @links[id].twig.spans_within(0)
     @splits_chain(was, id, lower)
@@ -871,7 +865,6 @@ fn Tree.join_next_twig(edit self, id: TwigId) -> TwigId {
   proof if is_ready {
     prove @links[next].twig.is_open() and @links[id].twig.is_spent()
     @links[next].twig.spans_within(0)
-    prove @has_sound_vacancies()
     @joins_chain(was, id, next)
     prove @is_laid_out()
     prove every it: Place {
@@ -880,7 +873,6 @@ fn Tree.join_next_twig(edit self, id: TwigId) -> TwigId {
           and identical(@leaf_at(was.after_join(it, id)), was.leaf_at(it))
       }
     } by {
-      cases it.twig == id, it.twig == next
       @moves_leaf(was, it, was.after_join(it, id))
     }
 

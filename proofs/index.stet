@@ -185,6 +185,8 @@ proof fn Branch.ranks_around(self, was: Branch<K, Id>, slot: Int, key: K) {
   claim rank(@ceilings, key) == slot or identical(@listed(key), was.listed(key))
 
   after = rank(@ceilings, key)
+
+  // Each rank is compared with the other list's ceiling there. Text keys need these steps.
   if @ceilings[slot] < key {
     prove slot < after
     prove before >= slot by {
@@ -230,6 +232,7 @@ proof fn Branch.gains_child(self, was: Branch<K, Id>, slot: Int) {
     @ranks_around(was, slot, key)
   }
 
+  // The child after the new one lists nothing as low as its ceiling.
   if slot < was.ceilings.size {
     was.lists_its_ceiling(slot)
     prove ceiling < was.ceilings[slot]
@@ -238,8 +241,6 @@ proof fn Branch.gains_child(self, was: Branch<K, Id>, slot: Int) {
       prove next.is_above(ceiling)
     }
   }
-
-  prove is_sorted(@ceilings)
 }
 
 proof fn Branch.adopts(self, was: Branch<K, Id>, slot: Int, child: Branch<K, Id>) {
@@ -249,36 +250,32 @@ proof fn Branch.adopts(self, was: Branch<K, Id>, slot: Int, child: Branch<K, Id>
 
   claim @is_union(was, child)
 
-  child.lists_its_ceiling(child.ceilings.size - 1)
   @gains_child(was, slot)
-  @defers_to_child(slot)
 }
 
-// Where a child has room, so does its lower half, and then its upper half just after that.
-proof fn Branch.has_room_for_halves(
+// Two children that were taken from one slot in turn are in order, and have room there together.
+proof fn Branch.has_room_for_both(
   self,
-  slot: Int,
-  child: Branch<K, Id>,
-  lower: Branch<K, Id>,
-  upper: Branch<K, Id>,
   between: Branch<K, Id>,
+  slot: Int,
+  first: Branch<K, Id>,
+  second: Branch<K, Id>,
+  joined: Branch<K, Id>,
 ) {
-  require @has_room(slot, child) and child.is_union(lower, upper) and lower.is_before(upper)
-  require lower.ceilings.size > 0 and upper.ceilings.size > 0
-  require between.ceilings.get(slot) == lower.ceilings.last()
+  require between.has_room(slot, first) and @has_room(slot, second)
+  require between.is_union(self, second)
+  require slot == 0 or @ceilings[slot - 1] == between.ceilings[slot - 1]
 
-  claim @has_room(slot, lower)
-  claim if between.is_union(self, lower) { between.has_room(slot + 1, upper) }
+  claim first.is_before(second)
+  claim if joined.is_union(first, second) { @has_room(slot, joined) }
 
-  low = lower.ceilings[lower.ceilings.size - 1]
-  high = upper.ceilings[upper.ceilings.size - 1]
-  lower.lists_its_ceiling(lower.ceilings.size - 1)
-  upper.lists_its_ceiling(upper.ceilings.size - 1)
-  prove child.listed(low) is not none and child.listed(high) is not none
-  prove low < high <= child.ceilings[child.ceilings.size - 1]
-  prove slot == 0 or (@ceilings[slot - 1] < low and lower.is_above(@ceilings[slot - 1]))
-  prove every key: K {
-    if low < key { lower.listed(key) is none }
+  // The highest ceiling that the two list together is the second's.
+  if joined.is_union(first, second) {
+    high = second.ceilings[second.ceilings.size - 1]
+    second.lists_its_ceiling(second.ceilings.size - 1)
+    prove joined.listed(high) is not none
+    joined.lists_its_ceiling(joined.ceilings.size - 1)
+    prove joined.ceilings[joined.ceilings.size - 1] <= high
   }
 }
 
@@ -291,7 +288,6 @@ proof fn Branch.lists_twig(self, was: Branch<K, Id>, slot: Int, ceiling: K, twig
   claim @is_changed(was, ceiling, twig)
 
   @gains_child(was, slot)
-  prove rank(@ceilings, ceiling) == slot
 }
 
 proof fn Branch.drops_twig(self, was: Branch<K, Id>, slot: Int) {
@@ -300,11 +296,6 @@ proof fn Branch.drops_twig(self, was: Branch<K, Id>, slot: Int) {
   claim @is_changed(was, was.ceilings[slot], none)
 
   prove is_sorted(@ceilings)
-  prove @is_valid()
-
-  if slot < @ceilings.size and @children[slot] is :branch(next) {
-    prove next.is_above(was.ceilings[slot])
-  }
 
   prove every key: K {
     identical(@listed(key), if key == was.ceilings[slot] { none } else { was.listed(key) })
@@ -320,6 +311,7 @@ proof fn Branch.raises_twig(self, was: Branch<K, Id>, slot: Int, higher: K) {
 
   claim @is_raised(was, was.ceilings[slot], higher)
 
+  // The next child lists nothing as low as the new ceiling. Text keys need these steps.
   if slot + 1 < @ceilings.size {
     was.lists_its_ceiling(slot + 1)
     prove higher < was.ceilings[slot + 1]
@@ -329,8 +321,7 @@ proof fn Branch.raises_twig(self, was: Branch<K, Id>, slot: Int, higher: K) {
     }
   }
 
-  prove is_sorted(@ceilings)
-  prove @is_valid()
+  // Only the keys between the two ceilings change their child.
   prove every key: K {
     rank(@ceilings, key)
       == if was.ceilings[slot] < key <= higher { slot } else { rank(was.ceilings, key) }

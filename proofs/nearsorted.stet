@@ -225,9 +225,7 @@ proof fn NearSortedMap.passes_back(self, was: NearSortedMap<K, V>, count: Int) {
   claim @is_settled() and @has_values_of(was) and identical(@remembered(), leaf.upper(count))
   claim not was.is_packed()
 
-  was.tree.is_only_leaf(was.tree.remembered)
   was.tree.is_only_leaf(previous)
-  leaf.cuts(count)
   @tree.passing_keeps_values(was.tree, previous, was.tree.remembered, count)
   @tree.is_only_leaf(@tree.remembered)
 }

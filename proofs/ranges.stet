@@ -73,14 +73,8 @@ proof fn NearSortedMap.steps_over(self, place: Place, low: K?) {
   }
 
   @tree.is_only_leaf(place)
-  prove every key: K {
-    if leaf.span.covers(key) and is_in_range(key, low, none) { @value_of(key) is none }
-  }
 
-  if @tree.next(place) is some(next) {
-    @tree.is_only_leaf(next)
-    prove @tree.leaf_at(next).is_sound()
-  }
+  if @tree.next(place) is some(next) { @tree.is_only_leaf(next) }
 }
 
 // A range's first stretch starts there, so the range is empty if that is.
@@ -100,10 +94,6 @@ proof fn NearSortedMap.finds_stretch(self, stretch: Stretch, low: K?, high: K?) 
   }
 
   @tree.is_only_leaf(stretch.place)
-  prove leaf.is_sound() and leaf.span.covers(leaf.entries[stretch.start].key)
-  prove stretch.start < stretch.end or every key: K {
-    if leaf.span.covers(key) and is_in_range(key, low, high) { @value_of(key) is none }
-  }
 }
 
 proof fn NearSortedMap.removes_stretch(self, was: NearSortedMap<K, V>, stretch: Stretch) {

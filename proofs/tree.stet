@@ -549,7 +549,6 @@ proof fn Tree.splits_twig(self, was: Tree<K, V>, id: TwigId, lower: TwigId, coun
 
   claim @is_regrouped(was)
 
-  @moves_leaf(was, was.remembered, @remembered)
   prove @is_valid()
   prove every point: K? { identical(@leaf_for(point), was.leaf_for(point)) } by {
     @moves_leaf(was, was.place_for(point), after_split(was.place_for(point), id, lower, count))
@@ -657,16 +656,10 @@ proof fn Tree.raises_chain(self, was: Tree<K, V>, lower: TwigId, upper: TwigId, 
     if was.is_live(id) and id != lower and id != upper {
       was.span_of(id).is_before(was.span_of(lower)) or was.span_of(upper).is_before(was.span_of(id))
     }
-  } by {
-    was.is_linked(id)
-    was.twigs_are_apart(id, lower)
-    was.twigs_are_apart(id, upper)
   }
 
   prove every id: TwigId {
     if @is_live(id) { @leads_on(id) and @leads_back(id) }
-  } by {
-    was.is_linked(id)
   }
 }
 
@@ -783,7 +776,6 @@ pub proof fn Tree.steps_back(self, parted: Tree<K, V>, was: Tree<K, V>, count: I
   claim @has_new_leaves(was, leaf.lower(count), leaf.upper(count))
   claim @remembered_span == leaf.lower(count).span
 
-  leaf.cuts(count)
   parted.is_only_leaf(@remembered)
 }
 

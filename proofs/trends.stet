@@ -145,7 +145,6 @@ proof fn NearSortedMap.turns_to_hit(
 
   claim @has_hit(was, entry) and @is_overfull_at(place) and @remembered_span().covers(entry.key)
 
-  unfold hit.has_hit(was, entry)
   @tree.restowing_keeps_values(hit.tree)
 }
 
@@ -167,9 +166,12 @@ proof fn NearSortedMap.splits_hit(
 
   claim @is_following() and @has_followed(was, entry)
 
+  // Opening this first shortens the search.
   unfold hit.has_hit(was, entry)
   hit.tree.is_only_leaf(hit.tree.remembered)
   grown = was.focus_for(entry.key).after_hit(entry)
+
+  // The leaf that split is the one that the key went in.
   prove grown.leaf.span.covers(entry.key)
   prove identical(hit.focus(), grown) and @has_landed(grown)
 }
@@ -397,13 +399,6 @@ proof fn NearSortedMap.widens(self, was: NearSortedMap<K, V>, lower: Place, uppe
   was.tree.is_only_leaf(upper)
   was.remembers_whole(lower)
   was.remembers_whole(upper)
-  prove every point: K? {
-    if joined.span.reaches(point) {
-      was.last_hit_for(point) <= hit and was.span_for(point) != joined.span
-    }
-  } by {
-    cases low.reaches(point)
-  }
 }
 
 // If at most one of two leaves is remembered, then its trail covers them both once they've merged.
