@@ -1,17 +1,7 @@
 # Notes
 
 ## Open questions
-These are decisions about removing a range that the owner may want to change.
-
-- **What if a range empties every remembered leaf?** Forgetting them all would break rule 8, so the
-  leaf that takes over their keys is remembered instead. That isn't a move, and it has the last hit
-  of the one with the greatest keys. With one trend, this happens whenever the remembered leaf is
-  emptied.
-- **Which leaf takes over the keys of one that's thrown away?** The next that's left, or the one
-  before if there's none, as when `remove` empties a leaf. If it's remembered, it expects those keys
-  too, and keeps its own trend and last hit.
-- **If the leaves at both ends of a range lose some entries, which merges first?** The lower. The
-  upper then has its turn, even if the two have just become one.
+There are none.
 
 ## Rules that must always hold
 These hold with any number of trends.
@@ -34,6 +24,8 @@ These hold with any number of trends.
 10. A remembered leaf that keeps an entry when I remove a range stays remembered, so every key that
     it expected still is.
 11. A claim of mine that has nothing to do with the map doesn't wait for the map's proofs.
+12. A claim of mine that repeats what the map promises of a put or a removal is proved in my own
+    project, for the types that README.md lists.
 
 ## Other rules
 - Misses land "together" when each lands in the same leaf as the one before it, or in a leaf next to
@@ -65,7 +57,12 @@ These hold with any number of trends.
 - After a removal, a leaf merges with a neighbor if it's empty, or if the two fit in half a leaf.
 - A leaf that loses all its entries to a range is thrown away, and is forgotten if it was
   remembered, which isn't a move. Once those are gone, a leaf that lost only some merges as it would
-  after any removal.
+  after any removal. If the leaves at both ends lost some, the lower merges first. The upper then
+  has its turn, even if the two have just become one.
+- The keys of a leaf that's thrown away go to the next that's left, or to the one before if there's
+  none. If that's remembered, it expects those keys too, and keeps its own trend and last hit.
+- If a range empties every remembered leaf, the leaf that takes over their keys is remembered
+  instead. That isn't a move, and it has the last hit of the one with the greatest keys.
 - Removing a range counts as no hit or miss, breaks no run of misses, and leaves the disorder alone.
   If the range holds no entry, or its limits are equal or cross, nothing changes.
 - Narrowing a scan never widens it. Limits that cross give an empty scan.

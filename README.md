@@ -221,11 +221,49 @@ the index. The claims are on the methods in nearsorted.stet and scan.stet, and t
 calls are in proved.stet. The lemmas are mostly in proofs/, and `stet doc tree.stet --code` prints a
 file without its proofs.
 
-**You may not be able to build on these proofs yet.** If a function of yours has a claim and calls
-the map, `stet prove` may try them all again for your types, which takes a few minutes the first
-time. The prover often gives up, even for Int keys and values. A claim of yours that needs them is
-then left unproved, and stops your release. REVIEWS.md lists the types that were tried. A claim on a
-function that never calls the map isn't affected.
+## Relying on it in your own proofs
+A claim of yours can repeat what the map promises, with no extra steps:
+
+```stet
+import local/nearsorted { NearSortedMap, Options }
+
+fn store(edit readings: NearSortedMap<Int, Int>, key: Int, value: Int) {
+  claim if (old readings).is_valid() { readings.value_of(key) is not none }
+
+  readings.put(key, value)
+}
+
+fn main() {
+  var readings = NearSortedMap<Int, Int>.new(Options { trends: 8 })
+  store(edit readings, 1, 2)
+  Console.print("{readings.size}")
+}
+```
+
+A new map is valid, and every call keeps it so. `stet prove` proves the map's claims again for your
+types. That's known to work for `put`, `remove`, `remove_range` and `pop_first` with these:
+
+| Key | Value |
+|-|-|
+| `Int` | `Int` or `Text` |
+| `Text` | `Int` |
+| `Moment` | `Int` |
+| `(Int, Int)` | `Int` or `F64` |
+
+Other types may work too. If the prover gives up inside the package, try `stet prove --thorough`.
+
+**When you wait.** A claim on a function that never calls the map doesn't wait for the map's proofs.
+On four cores, such a program takes about 3 seconds the first time, as one with no claim does.
+
+You do wait if a function has something to prove, such as a claim or a call's `proved require`, and
+also puts or removes, itself or through a helper. That's so even if the claim isn't about the map,
+so give such a claim a function of its own. It takes 15 to 25 seconds for each pair of types. The
+results are cached, so editing your own code doesn't repeat it. You pay again for new types, for a
+call of the map that you hadn't used, for a new version of this package or of Stet, and on a machine
+with an empty cache.
+
+**If you change this package,** run slow/user_types.sh from its top. It proves and releases a user's
+program for each pair above, which takes about five minutes. The gate only tries `Int` and `Int`.
 
 ## What's only tested
 - **Other types.** Text, tuples and records as keys, with values that can't be copied, are compared
@@ -248,6 +286,8 @@ function that never calls the map isn't affected.
 - **What only affects speed:** that the index stays balanced, that twigs split, join and are sealed,
   and that runs and the reversed leaf are used.
 - **`ratio()` and `occupancy()`,** and that an edit through `get` stores the new value.
+- **Use from another project.** A true claim about a put is proved there and a false one isn't
+  (test/user_claim.sh), and an unrelated one doesn't wait (test/unrelated_claim.sh).
 - **Real sizes.** A million keys of each of the benchmark's streams go in and come out again, with
   1, 8 and 64 trends (test/streams.stet), and by short and long ranges (test/ranges.stet). The full
   event log gives the answers that it did before the map was tuned (test/event_log.stet).
