@@ -10,8 +10,9 @@ These hold with any number of trends.
    arrived in.
 2. A scan gives me every entry in its range once, and nothing outside it.
 3. If my keys only increase, every leaf but the last is filled to the level that I chose.
-4. A single stray never moves a remembered leaf, so my next key in order still needs no search.
-   A miss that continues a run isn't a single stray.
+4. A single stray never moves a remembered leaf. Once two rising keys in a row have hit one leaf,
+   and my next key is expected there with no older key on the way, it's still expected after any one
+   stray. A miss that continues a run isn't a single stray.
 5. When the number of misses that I chose land together in a row, a remembered leaf moves to them.
    With several trends, it may do so sooner, if they continue an earlier run.
 6. The measure of disorder depends only on the order of my keys, and is zero exactly when no new
@@ -35,8 +36,8 @@ These hold with any number of trends.
 - A trend is safe from a stray only as far as the next older key. One that's passing among older
   keys may reach the end of its leaf, and miss, sooner than it would have.
 - If two rising streams take strict turns in one leaf, a split follows the one that last had two
-  keys in a row there, or else the lower. With a capacity of about 8 or less, a few rising
-  stragglers can look like such a stream, and cost the trend its leaf.
+  keys in a row there, or else the lower. A few lone stragglers that happen to rise can look like
+  such a stream, and cost the trend its leaf. The smaller the capacity, the likelier that is.
 - If two wild values in a row land in a remembered leaf and the second splits it, they're taken for
   the trend jumping ahead, whatever the patience. The trend may then miss the set number of times.
 - Only a new key is an arrival. Replacing a value isn't a hit or a miss, doesn't break a run of

@@ -54,6 +54,24 @@ keep events that share a timestamp, use `(time, id)`.
 | `patience` | 4 | How many misses must land together to move a remembered leaf. With one trend, they must be in a row. At least 2. |
 | `trends` | 1 | The most leaves to remember at once, from 1 to 64. |
 
+## Strays
+A single stray never moves a remembered leaf, but it can split one. **Once two rising keys in a row
+have hit one leaf, and your next key is expected there with no older key on the way, it's still
+expected after any one stray.** That holds for every capacity.
+
+It doesn't cover a trend that has had only one hit, or whose keys take turns with strays, since the
+map can't tell which of them is the trend. A split may then leave the trend outside the remembered
+leaf, and its keys miss until the map follows them again. No entry is lost.
+
+Small leaves make that likelier. In 100,000 random trends of 300 keys, among lone strays that were
+wild or up to five places late, this many were cut off at least once:
+
+| Capacity | 4 | 5 | 6 | 8 | 11 | 12 or 16 |
+|-|-:|-:|-:|-:|-:|-:|
+| Trends cut off | 40% | 22% | 2% | 0.1% | 0.005% | none |
+
+That was with fills from 50 to 100. It isn't ruled out for any capacity.
+
 ## Several sources
 With keys such as `(device, serial number)`, or one feed lagging behind another, keys rise in
 several places at once. `Options { trends: 8 }` follows up to eight of them, and packs each one's
@@ -280,9 +298,10 @@ program for each pair above, which takes about five minutes. The gate only tries
 - **What a range does to the leaves.** That an emptied leaf is forgotten, which leaf takes over its
   keys, and which of those at the ends merge are in tests/ranges.tests, and are compared with the
   plain version on generated ranges.
-- **Longer trends among strays.** After a single stray of any kind, at any point in a leaf's
-  filling, the trend's next three keys hit. So does a whole trend with a randomly late or wild key
-  after each of its own, if the capacity is at least 8, and one whose oldest keys are being popped.
+- **Longer trends among strays.** After a steady trend's first stray, at any point in a leaf's
+  filling, its next three keys hit. So does a whole trend whose oldest keys are being popped. Random
+  trends among many lone strays hit too in the tests, with capacities from 8 to 40, but that isn't
+  promised (see Strays).
 - **What only affects speed:** that the index stays balanced, that twigs split, join and are sealed,
   and that runs and the reversed leaf are used.
 - **`ratio()` and `occupancy()`,** and that an edit through `get` stores the new value.

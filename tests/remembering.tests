@@ -1,5 +1,5 @@
 // The rules about the remembered leaf, as a user of the package sees them.
-import nearsorted { NearSortedMap, Options, Predictions }
+import nearsorted { NearSortedMap, Options, Predictions, Trends }
 import random
 
 // Returns a map whose keys arrived in order, and were the multiples of 100 below 20,000.
@@ -124,6 +124,35 @@ test "a trend that has resumed after two wild values isn't cut off" {
   for key in [2_000_000, 3_000_000, resumed, 4_000_000] { map.put(key, ()) }
   for key in resumed + 1..500 { map.put(key, ()) }
   expect map.predictions().misses == 0 and map.predictions().moves == 0
+}
+
+// Returns a map whose one leaf was full, and has just split at the key 1.
+fn after_one_hit(trends: Trends) -> NearSortedMap<Int, ()> {
+  var map = NearSortedMap<Int, ()>.new(Options { trends })
+  for key in 10_000..=11_270 by 10 { map.put(key, ()) }
+  map.put(1, ())
+  map
+}
+
+test "a stray can cut off a trend that has had only one hit, though that's no move" {
+  var map = after_one_hit(1)
+  expect map.expects(2)
+  map.put(11_005, ())
+  expect map.predictions() == Predictions { hits: 130 }
+  expect map.leaf_sizes() == [102, 28] and not map.expects(2)
+}
+
+test "after two rising hits, the same stray doesn't" {
+  var map = after_one_hit(each(1, 2, 8))
+  for key in [2, 11_005] { map.put(key, ()) }
+  expect map.predictions().moves == 0 and map.expects(3)
+}
+
+test "in a small leaf, lone strays can cut off a trend that they take turns with" {
+  var map = NearSortedMap<Int, ()>.new(Options { capacity: 4 })
+  for key in [10, 20, 2, 30, 12, 40, 13, 50, 17, 60, 52] { map.put(key, ()) }
+  expect map.predictions() == Predictions { hits: 10, misses: 1, moves: 0 }
+  expect map.leaf_sizes() == [4, 1, 3, 3] and not map.expects(70)
 }
 
 fn check_trend_among_strays(seed: u32) {
