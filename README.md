@@ -50,9 +50,25 @@ keep events that share a timestamp, use `(time, id)`.
 | Option | Default | Meaning |
 |-|-|-|
 | `capacity` | 128 | The most entries in a leaf. At least 4. |
-| `fill_percent` | 90 | How full the trend packs a leaf, from 1 to 100, rounded up to whole entries. The rest is room for stragglers, so choose 100 only if you expect none. |
+| `fill_percent` | 90 | How full the trend packs a leaf, from 1 to 100, rounded up to whole entries. The rest is room for stragglers, so choose 100 only if you expect none. See Choosing the fill. |
 | `patience` | 4 | How many misses must land together to move a remembered leaf. With one trend, they must be in a row. At least 2. |
 | `trends` | 1 | The most leaves to remember at once, from 1 to 64. |
+
+## Choosing the fill
+**Set `fill_percent` to 92 minus the percentage of your keys that are late.** With 10% late, that's
+82. Late keys go in the room that the fill leaves, and split the packed leaves if there's too little.
+
+This is how full the leaves ended up after 300,000 keys, of which some were from 1 to 5,000 places
+late. The other options were at their defaults.
+
+| Keys that are late | 2% | 5% | 8% | 10% | 15% | 20% | 30% |
+|-|-:|-:|-:|-:|-:|-:|-:|
+| The rule's fill | 90 | 87 | 84 | 82 | 77 | 72 | 62 |
+| Leaves filled, by the rule | 93% | 92% | 92% | 91% | 90% | 90% | 87% |
+| Leaves filled, by default | 93% | 95% | 81% | 68% | 55% | 57% | 64% |
+
+Don't count keys that are late by fewer places than the capacity. Most of those arrive before their
+leaf is packed, so they need no room.
 
 ## Strays
 A single stray never moves a remembered leaf, but it can split one. **Once two rising keys in a row
@@ -184,9 +200,6 @@ search would. Leaves that the trend has left far behind are stored together, wit
 first `put` or removal among them separates about 64 of those leaves again, so to change an old
 value, edit it through `get`.
 
-If more than a tenth of your keys are late, lower `fill_percent`, or they'll split the packed
-leaves.
-
 ## What's proved
 These hold for a whole map with Int keys and values, with any options, after any calls. They're
 about calls that return: that none panics or runs forever is only tested.
@@ -305,6 +318,7 @@ program for each pair above, which takes about five minutes. The gate only tries
 - **What only affects speed:** that the index stays balanced, that twigs split, join and are sealed,
   and that runs and the reversed leaf are used.
 - **`ratio()` and `occupancy()`,** and that an edit through `get` stores the new value.
+- **The rule for choosing the fill** (tests/packing.tests).
 - **Use from another project.** A true claim about a put is proved there and a false one isn't
   (test/user_claim.sh), and an unrelated one doesn't wait (test/unrelated_claim.sh).
 - **Real sizes.** A million keys of each of the benchmark's streams go in and come out again, with

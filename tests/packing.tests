@@ -42,6 +42,23 @@ test "the room above the level takes stragglers without a split" {
   expect map.leaf_sizes() == [10, 9, 4]
 }
 
+// Returns rising keys, each of which has a set chance of arriving from 1 to 5,000 places late.
+fn keys_with_late_share(percent: Int) -> List<Int> {
+  var rng = random.new(1)
+  times = List.filled_by(300_000, key => {
+    if rng.below(100) < percent { key + rng.between(1, 5000) } else { key }
+  })
+
+  List.filled_by(times.size, key => key).sorted_by(key => (times[key], -key))
+}
+
+test "README.md's rule for the fill leaves the leaves at least 85% full" {
+  late_percent = each(2, 5, 8, 10, 15, 20, 30)
+  var map = NearSortedMap<Int, ()>.new(Options { fill_percent: 92 - late_percent })
+  for key in keys_with_late_share(late_percent) { map.put(key, ()) }
+  expect map.occupancy() >= 0.85
+}
+
 test "a new trend among old keys is packed too" {
   var map = NearSortedMap<Int, ()>.new(Options { capacity: 10, fill_percent: 80 })
   for i in 0..100 { map.put(10_000 * i, ()) }
