@@ -55,8 +55,8 @@ keep events that share a timestamp, use `(time, id)`.
 | `trends` | 1 | The most leaves to remember at once, from 1 to 64. |
 
 ## Choosing the fill
-**Set `fill_percent` to 92 minus the percentage of your keys that are late.** With 10% late, that's
-82. Late keys go in the room that the fill leaves, and split the packed leaves if there's too little.
+**Set `fill_percent` to 92 minus the percentage of your keys that are late.** So 10% late calls for
+a fill of 82. Late keys go in the room above the fill, and split packed leaves if it's too small.
 
 This is how full the leaves ended up after 300,000 keys, of which some were from 1 to 5,000 places
 late. The other options were at their defaults.
@@ -288,7 +288,7 @@ On four cores, such a program takes about 3 seconds the first time, as one with 
 
 You do wait if a function has something to prove, such as a claim or a call's `proved require`, and
 also puts or removes, itself or through a helper. That's so even if the claim isn't about the map,
-so give such a claim a function of its own. It takes 15 to 25 seconds for each pair of types. The
+so give such a claim a function of its own. It takes 12 to 25 seconds for each pair of types. The
 results are cached, so editing your own code doesn't repeat it. You pay again for new types, for a
 call of the map that you hadn't used, for a new version of this package or of Stet, and on a machine
 with an empty cache.

@@ -31,7 +31,8 @@ fn store(edit map: Readings, key: $1, value: $2) -> $2? {
   spec entry = Entry<$1, $2> { key, value }
 
   claim if was.is_valid() { map.is_valid() and identical(map.value_of(key), some(value)) }
-  claim if was.is_valid() { identical(result, was.value_of(key)) and map.is_changed(was, key, value) }
+  claim if was.is_valid() { identical(result, was.value_of(key)) }
+  claim if was.is_valid() { map.is_changed(was, key, value) }
   claim if was.is_valid() { map.has_counted(was, key) and map.has_followed(was, entry) }
   claim if was.is_valid() and map.options.trends == 1 { map.has_predicted(was, entry) }
   claim if was.is_valid() and was.is_packed() and was.is_below(key) { map.is_packed() }
@@ -43,7 +44,8 @@ fn discard(edit map: Readings, key: $1) -> $2? {
   spec was = old map
 
   claim if was.is_valid() { map.value_of(key) is none }
-  claim if was.is_valid() { identical(result, was.value_of(key)) and map.is_changed(was, key, none) }
+  claim if was.is_valid() { identical(result, was.value_of(key)) }
+  claim if was.is_valid() { map.is_changed(was, key, none) }
   claim if was.is_valid() {
     map.has_counts_of(was) and map.has_passed_on(was, key) and map.has_kept_hits(was)
   }
