@@ -1,21 +1,6 @@
 // Removing a range of keys, as a user of the package sees it.
-import nearsorted { Disorder, NearSortedMap, Options, Predictions, Trends }
-
-type Keys = NearSortedMap<Int, ()>
-
-fn put_all(edit map: Keys, keys: [Int]) {
-  for key in keys { map.put(key, ()) }
-}
-
-fn misses_and_moves(map: Keys) -> (Int, Int) { (map.predictions().misses, map.predictions().moves) }
-
-// Returns a map that was given 10, 20, 30 and so on up to 810, and then some more keys.
-fn start(more: [Int] = [], trends: Trends = 2) -> Keys {
-  var map = Keys.new(Options { capacity: 16, fill_percent: 50, patience: 3, trends })
-  for key in 10..=810 by 10 { map.put(key, ()) }
-  put_all(edit map, more)
-  map
-}
+import nearsorted { Disorder, NearSortedMap, Options, Predictions }
+import ./keys { Keys, misses_and_moves, put_all, start }
 
 test "the leaves inside a range go, and then those at its ends merge" {
   var map = start()

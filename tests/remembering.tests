@@ -155,6 +155,8 @@ test "in a small leaf, lone strays can cut off a trend that they take turns with
   expect map.leaf_sizes() == [4, 1, 3, 3] and not map.expects(70)
 }
 
+// A late or wild key may follow each of the trend's own. That a trend survives this is only likely,
+// and isn't promised: see Strays in README.md.
 fn check_trend_among_strays(seed: u32) {
   var rng = random.new(seed)
   options = Options {
@@ -176,7 +178,7 @@ fn check_trend_among_strays(seed: u32) {
   expect map.predictions().moves == 0
 }
 
-test "a trend never misses, even if a late or wild key follows each of its own" (seed: u32) {
+test "lone strays don't cut off these random trends, in leaves of 8 to 40 entries" (seed: u32) {
   check_trend_among_strays(seed)
 }
 

@@ -1,21 +1,7 @@
 // Following several trends at once, as a user of the package sees it.
-import nearsorted { Disorder, NearSortedMap, Options, Predictions, Trends }
+import nearsorted { Disorder, Options, Predictions, Trends }
 import random
-
-type Keys = NearSortedMap<Int, ()>
-
-fn put_all(edit map: Keys, keys: [Int]) {
-  for key in keys { map.put(key, ()) }
-}
-
-fn misses_and_moves(map: Keys) -> (Int, Int) { (map.predictions().misses, map.predictions().moves) }
-
-// Returns a map that was given 10, 20, 30 and so on up to 810.
-fn start(trends: Trends = 2) -> Keys {
-  var map = Keys.new(Options { capacity: 16, fill_percent: 50, patience: 3, trends })
-  for key in 10..=810 by 10 { map.put(key, ()) }
-  map
-}
+import ./keys { Keys, misses_and_moves, put_all, start }
 
 // It follows trends at 103 and 830.
 fn with_two_trends() -> Keys {
@@ -40,7 +26,7 @@ test "hits don't break a run of misses, and its leaf is remembered too" {
 }
 
 test "with one trend, they still do" {
-  var map = start(1)
+  var map = start(trends: 1)
   put_all(edit map, [101, 820, 102, 830, 103])
   expect misses_and_moves(map) == (3, 0) and not map.expects(104)
 }
@@ -182,7 +168,7 @@ test "the set number of misses together in a row takes a place, however busy the
 }
 
 test "a merged leaf has the later of the two last hits" {
-  var map = start(3)
+  var map = start(trends: 3)
   put_all(edit map, [421, 422, 423, 661, 662, 663])
 
   // A run starts at 11. Only one of the two leaves is hit after that, and then they merge.
