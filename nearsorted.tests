@@ -1,6 +1,7 @@
 import random
 import ./landings { Landings }
 import ./span { Span }
+import ./tests/checked { CheckedMap }
 
 test "put returns the value that it replaces, and get lends the value itself" {
   var map = NearSortedMap<Text, Int>.new()
@@ -52,60 +53,26 @@ fn is_within(landings: Landings, size: Size) -> Bool {
   max(landings.newest, max(landings.second, landings.passed)) <= size
 }
 
-// The model is a plain Map, which knows nothing of order or of leaves.
-type Pair {
-  map: NearSortedMap<Int, Int>,
-  model: Map<Int, Int> = Map(),
-  puts: Int = 0,
-  arrivals: List<Int> = [],
-}
+type Checked = CheckedMap<Int, Int>
 
-fn Pair.put(edit self, key: Int) {
-  @puts += 1
-  expect @map.put(key, @puts) == @model.get(key)
-  if not @model.has(key) { @arrivals.push(key) }
-  @model[key] = @puts
-}
+fn negated(number: Int) -> Int { -number }
 
-fn Pair.remove(edit self, key: Int) { expect @map.remove(key) == @model.swap_remove(key) }
-
-fn Pair.pop_first(edit self) {
-  popped = @map.pop_first()
-  expect popped?.key == @model.keys().min()
-  if popped is some(entry) { expect entry.value == @model.swap_remove(entry.key) }
-}
-
-fn Pair.check(self) {
-  check_structure(@map)
-  expect @map.size == @model.size
-  for key, value in @model {
-    expect @map.get(key) == value and @map.get(key + 1) == @model.get(key + 1)
-  }
-
-  entries = @model.map((key, value) => (key, value)).sorted()
-  expect @map.iter().map(entry => (entry.key, entry.value)) == entries
-  expect @map.iter().descending().map(entry => (entry.key, entry.value)) == entries.reversed()
-  expect @map.first()?.key == entries.first()?.0 and @map.last()?.key == entries.last()?.0
-
-  var descents = 0
-  for i in 1..@arrivals.size {
-    if @arrivals[i - 1] > @arrivals[i] { descents += 1 }
-  }
-
-  expect @map.disorder() == Disorder { arrivals: @arrivals.size, descents }
-  expect @map.predictions().hits + @map.predictions().misses == @arrivals.size
+fn check_all(checked: Checked) {
+  checked.check()
+  check_structure(checked.map)
+  for entry in checked.map.iter() { checked.get(entry.key + 1) }
 }
 
 type Count = Int where 1 <= it <= 30
 type Stride = Int where -3 <= it <= 3
 type Step = put(u8) | put_run(u8, Stride, Count) | remove_run(u8, Stride, Count) | pop_first(Count)
 
-fn Pair.take_step(edit self, step: Step) {
+fn take_step(edit checked: Checked, step: Step) {
   match step {
-    :put(key) => @put(key)
-    :put_run(start, stride, count) => for i in 0..count { @put(start + i * stride) }
-    :remove_run(start, stride, count) => for i in 0..count { @remove(start + i * stride) }
-    :pop_first(count) => for _ in 0..count { @pop_first() }
+    :put(key) => checked.put(key)
+    :put_run(start, stride, count) => for i in 0..count { checked.put(start + i * stride) }
+    :remove_run(start, stride, count) => for i in 0..count { checked.remove(start + i * stride) }
+    :pop_first(count) => for _ in 0..count { checked.pop_first() }
   }
 }
 
@@ -118,18 +85,18 @@ fn SmallOptions.options(self, trends: Trends) -> Options {
   Options { capacity: @capacity, patience: @patience, fill_percent: @fill_percent, trends }
 }
 
-test "it agrees with a plain Map" (small: SmallOptions, steps: List<Step>) {
-  var pair = Pair { map: NearSortedMap.new(small.options(each(1, 3))) }
+test "it agrees with a standard Map" (small: SmallOptions, steps: List<Step>) {
+  var checked = Checked.new(small.options(each(1, 3)), negated)
   for step in steps {
-    pair.take_step(step)
-    pair.check()
+    take_step(edit checked, step)
+    check_all(checked)
   }
 }
 
 // Generated lists of steps are short, and don't reach a deep tree or fill a default leaf.
-test "it agrees with a plain Map over a long run" {
+test "it agrees with a standard Map over a long run" {
   (seed, trends) = each((0, 1), (1, 1), (2, 1), (3, 2), (4, 64))
-  var pair = Pair { map: NearSortedMap.new(Options { capacity: each(4, 7, 128), trends }) }
+  var checked = Checked.new(Options { capacity: each(4, 7, 128), trends }, negated)
   var rng = random.new(seed)
   for round in 1..=4000 {
     start = rng.below(8000)
@@ -137,12 +104,12 @@ test "it agrees with a plain Map over a long run" {
 
     // The map grows for the first half of the run, and then shrinks.
     if rng.chance(if round <= 2000 { 0.9 } else { 0.2 }) {
-      for i in 0..rng.below(12) { pair.put(start + i * stride) }
+      for i in 0..rng.below(12) { checked.put(start + i * stride) }
     } else {
-      for i in 0..rng.below(40) { pair.remove(start + i * stride) }
+      for i in 0..rng.below(40) { checked.remove(start + i * stride) }
     }
 
-    if round % 250 == 0 { pair.check() }
+    if round % 250 == 0 { check_all(checked) }
   }
 }
 
@@ -200,25 +167,25 @@ test "a stray makes one descent, and a repeated key makes none" {
 }
 
 test "a leaf that's being popped can be read and changed like any other" {
-  var pair = Pair { map: NearSortedMap.new(Options { capacity: 10, fill_percent: 100 }) }
-  for key in 0..70 by 2 { pair.put(key) }
-  for _ in 0..each(1..=10) { pair.pop_first() }
-  pair.check()
+  var checked = Checked.new(Options { capacity: 10, fill_percent: 100 }, negated)
+  for key in 0..70 by 2 { checked.put(key) }
+  for _ in 0..each(1..=10) { checked.pop_first() }
+  check_all(checked)
 
   key = each(-1..=22)
-  rest = keys_of(pair.map.iter())
-  expect keys_of(pair.map.iter().greater_than(key)) == rest.filter(it => it > key)
-  expect keys_of(pair.map.iter().less_than(key).descending())
+  rest = keys_of(checked.map.iter())
+  expect keys_of(checked.map.iter().greater_than(key)) == rest.filter(it => it > key)
+  expect keys_of(checked.map.iter().less_than(key).descending())
     == rest.filter(it => it < key).reversed()
   match each(0, 1, 2) {
-    0 => pair.put(key)
-    1 => pair.remove(key)
-    else => if edit pair.map.get(key) is some(value) { (value, pair.model[key]) = (-1, -1) }
+    0 => checked.put(key)
+    1 => checked.remove(key)
+    else => checked.edit_in_place(key)
   }
 
-  pair.check()
-  pair.pop_first()
-  pair.check()
+  check_all(checked)
+  checked.pop_first()
+  check_all(checked)
 }
 
 test "a scan that's partly read can be narrowed or reversed" {

@@ -5,13 +5,14 @@ import ../bench/event_log { Feed }
 import ../bench/streams { Stream }
 import ./plain { PlainMap }
 
-type Pair { fast: NearSortedMap<Int, Int>, slow: PlainMap, puts: Int = 0 }
+// The map and the plain version, which are given the same calls.
+type Twins { fast: NearSortedMap<Int, Int>, slow: PlainMap, puts: Int = 0 }
 
-fn Pair.new(options: Options) -> Pair {
-  Pair { fast: NearSortedMap.new(options), slow: PlainMap.new(options) }
+fn Twins.new(options: Options) -> Twins {
+  Twins { fast: NearSortedMap.new(options), slow: PlainMap.new(options) }
 }
 
-fn Pair.put(edit self, key: Int) {
+fn Twins.put(edit self, key: Int) {
   @puts += 1
   expect @fast.expects(key) == @slow.expects(key)
   expect @fast.put(key, @puts) == @slow.put(key, @puts)
@@ -19,11 +20,11 @@ fn Pair.put(edit self, key: Int) {
   expect @fast.remembered_count() == @slow.remembered_count()
 }
 
-fn Pair.get(self, key: Int) { expect @fast.get(key) == @slow.get(key) }
+fn Twins.get(self, key: Int) { expect @fast.get(key) == @slow.get(key) }
 
-fn Pair.remove(edit self, key: Int) { expect @fast.remove(key) == @slow.remove(key) }
+fn Twins.remove(edit self, key: Int) { expect @fast.remove(key) == @slow.remove(key) }
 
-fn Pair.remove_range(edit self, low: Int?, high: Int?) {
+fn Twins.remove_range(edit self, low: Int?, high: Int?) {
   ceilings = @slow.leaves.filter_map(leaf => leaf.ceiling)
   expect @fast.remove_range(low, high) == @slow.remove_range(low, high)
   expect @fast.predictions() == @slow.predictions and @fast.disorder() == @slow.disorder
@@ -34,7 +35,7 @@ fn Pair.remove_range(edit self, low: Int?, high: Int?) {
   }
 }
 
-fn Pair.pop_first(edit self) {
+fn Twins.pop_first(edit self) {
   expect @fast.pop_first().map(entry => (entry.key, entry.value)) == @slow.pop_first()
 }
 
@@ -42,7 +43,7 @@ fn pairs_of(entries: Scan<Int, Int>) -> List<(Int, Int)> {
   entries.map(entry => (entry.key, entry.value))
 }
 
-fn Pair.check(self, low: Int, high: Int) {
+fn Twins.check(self, low: Int, high: Int) {
   expect @fast.leaf_sizes() == @slow.leaves.map(leaf => leaf.entries.size)
   expect @fast.remembered_count() == @slow.remembered_count()
   entries = @slow.entries()
@@ -56,19 +57,19 @@ fn Pair.check(self, low: Int, high: Int) {
 
 // Puts the keys, with lookups, edits and expiry among them.
 fn check_log(options: Options, keys: [Int], limit: Size) {
-  var pair = Pair.new(options), rng = random.new(1)
+  var twins = Twins.new(options), rng = random.new(1)
   for at, key in keys {
-    pair.put(key)
-    if pair.fast.size > limit { pair.pop_first() }
+    twins.put(key)
+    if twins.fast.size > limit { twins.pop_first() }
     earlier = keys[at - rng.below(min(at + 1, if at % 3 == 0 { limit } else { 200 }))]
     match rng.below(40) {
-      0 => pair.put(earlier)
-      1 => pair.remove(earlier)
-      2..=9 => pair.get(earlier + rng.below(2))
+      0 => twins.put(earlier)
+      1 => twins.remove(earlier)
+      2..=9 => twins.get(earlier + rng.below(2))
       else => {}
     }
 
-    if at % 500 == 499 { pair.check(earlier, key) }
+    if at % 500 == 499 { twins.check(earlier, key) }
   }
 }
 
@@ -90,9 +91,9 @@ fn check_bursts(seed: Int, trends: Int = 1) {
   var rng = random.new(seed), now = 0
   capacity = if rng.chance(0.8) { rng.between(4, 10) } else { rng.between(11, 80) }
   (patience, fill_percent) = (rng.between(2, 5), rng.between(1, 100))
-  var pair = Pair.new(Options { capacity, patience, fill_percent, trends })
+  var twins = Twins.new(Options { capacity, patience, fill_percent, trends })
   for _ in 0..60 {
-    least = pair.fast.first()?.key else now
+    least = twins.fast.first()?.key else now
     var key = match rng.below(4) {
       0 => least + rng.between(-20, 40)
       1 => rng.between(min(least, now), now + 100)
@@ -103,14 +104,14 @@ fn check_bursts(seed: Int, trends: Int = 1) {
     for _ in 0..rng.below(4 * capacity) {
       key += stride
       near = key - rng.below(spread)
-      if kind < 7 { pair.put(near) }
-      if kind == 7 or kind == 8 { pair.remove(near) }
-      if kind == 9 or rng.below(8) < kind - 3 { pair.pop_first() }
-      pair.get(least + rng.below(30))
+      if kind < 7 { twins.put(near) }
+      if kind == 7 or kind == 8 { twins.remove(near) }
+      if kind == 9 or rng.below(8) < kind - 3 { twins.pop_first() }
+      twins.get(least + rng.below(30))
     }
 
     now = max(now, key)
-    pair.check(least + rng.between(-5, 30), rng.between(min(least, now), now))
+    twins.check(least + rng.between(-5, 30), rng.between(min(least, now), now))
   }
 }
 
@@ -135,7 +136,7 @@ fn check_sources(seed: Int) {
     trends: if rng.chance(0.9) { rng.between(2, 5) } else { 64 },
   }
 
-  var pair = Pair.new(options), fronts = List.filled_by(rng.between(2, 7), _ => rng.below(3000))
+  var twins = Twins.new(options), fronts = List.filled_by(rng.between(2, 7), _ => rng.below(3000))
   for _ in 0..20 {
     rates = fronts.map(_ => rng.below(4) * rng.below(3))
     pops = rng.below(3) * rng.below(3)
@@ -143,21 +144,21 @@ fn check_sources(seed: Int) {
       for at, rate in rates {
         for _ in 0..rng.below(rate + 1) {
           fronts[at] += rng.between(0, 6)
-          pair.put(if rng.chance(0.9) { fronts[at] } else { fronts[at] + rng.between(-200, 50) })
+          twins.put(if rng.chance(0.9) { fronts[at] } else { fronts[at] + rng.between(-200, 50) })
         }
       }
 
-      for _ in 0..pops { pair.pop_first() }
+      for _ in 0..pops { twins.pop_first() }
     }
 
     at = rng.below(fronts.size)
     if rng.chance(0.4) {
-      doomed = pair.fast.iter().at_most(fronts[at] + 20).descending().map(entry => entry.key)
-      for key in doomed.first_items(rng.below(40)) { pair.remove(key) }
+      doomed = twins.fast.iter().at_most(fronts[at] + 20).descending().map(entry => entry.key)
+      for key in doomed.first_items(rng.below(40)) { twins.remove(key) }
     }
 
     if rng.chance(0.2) { fronts[at] = rng.below(3000) }
-    pair.check(fronts[at] - 50, fronts[at] + 50)
+    twins.check(fronts[at] - 50, fronts[at] + 50)
   }
 }
 
@@ -169,7 +170,7 @@ test "it matches the plain version with a fixed set of sources" { check_sources(
 // some have its latest keys, and some have no limit or limits that cross.
 fn check_ranges(seed: Int) {
   var rng = random.new(seed)
-  var pair = Pair.new(Options {
+  var twins = Twins.new(Options {
     capacity: if rng.chance(0.7) { rng.between(4, 10) } else { rng.between(11, 40) },
     patience: rng.between(2, if rng.chance(0.8) { 4 } else { 12 }),
     fill_percent: rng.between(1, 100),
@@ -182,20 +183,20 @@ fn check_ranges(seed: Int) {
       at = rng.below(fronts.size)
       for _ in 0..rng.below(1 << rng.below(6)) {
         fronts[at] += rng.between(1, 4)
-        pair.put(if rng.chance(0.95) { fronts[at] } else { fronts[at] + rng.between(-200, 50) })
+        twins.put(if rng.chance(0.95) { fronts[at] } else { fronts[at] + rng.between(-200, 50) })
       }
 
-      if rng.chance(0.2) { pair.pop_first() }
+      if rng.chance(0.2) { twins.pop_first() }
     }
 
     high = fronts[rng.below(fronts.size)] + 8 - rng.below(1 << rng.below(9))
     low = high + 2 - rng.below(1 << rng.below(11))
-    pair.remove_range(
+    twins.remove_range(
       if rng.chance(0.95) { low } else { none },
       if rng.chance(0.95) { high } else { none },
     )
 
-    pair.check(low - 20, high + 20)
+    twins.check(low - 20, high + 20)
   }
 }
 
@@ -204,45 +205,45 @@ test "it matches the plain version with generated ranges" (seed: u32) { check_ra
 test "it matches the plain version with a fixed set of ranges" { check_ranges(each(0..100)) }
 
 test "it matches the plain version when a neighbor merges with a leaf that's in a run" {
-  var pair = Pair.new(Options { capacity: 20, fill_percent: 20, patience: 2 })
-  for key in 0..6000 by 100 { pair.put(key) }
-  for key in 1201..=1208 { pair.put(key) }
+  var twins = Twins.new(Options { capacity: 20, fill_percent: 20, patience: 2 })
+  for key in 0..6000 by 100 { twins.put(key) }
+  for key in 1201..=1208 { twins.put(key) }
 
   // The last leaf merges with the one before it, and any other with the one after it.
   if each(false, true) {
-    for hundreds in reverse 16..60 { pair.remove(100 * hundreds) }
+    for hundreds in reverse 16..60 { twins.remove(100 * hundreds) }
   } else {
-    for hundreds in 0..12 { pair.remove(100 * hundreds) }
+    for hundreds in 0..12 { twins.remove(100 * hundreds) }
   }
 
   for key in 1209..1240 {
-    pair.put(key)
-    pair.check(0, 2000)
+    twins.put(key)
+    twins.check(0, 2000)
   }
 }
 
 test "it matches the plain version when a range shrinks the leaf after one that's being popped" {
-  var pair = Pair.new(Options { capacity: 20, fill_percent: 50 })
-  for key in 0..100 { pair.put(key) }
-  pair.pop_first()
-  pair.remove_range(12, 19)
+  var twins = Twins.new(Options { capacity: 20, fill_percent: 50 })
+  for key in 0..100 { twins.put(key) }
+  twins.pop_first()
+  twins.remove_range(12, 19)
   for _ in 0..12 {
-    pair.pop_first()
-    pair.check(0, 100)
+    twins.pop_first()
+    twins.check(0, 100)
   }
 }
 
 test "it matches the plain version when a straggler follows a range in each source's leaf" {
-  var pair = Pair.new(Options { capacity: 64, trends: 3 })
+  var twins = Twins.new(Options { capacity: 64, trends: 3 })
   count = each(200, 220, 240)
   for serial in 0..count {
-    for source in 0..3 { pair.put(10_000 * source + 10 * serial) }
+    for source in 0..3 { twins.put(10_000 * source + 10 * serial) }
   }
 
   for source in 0..3 {
     newest = 10_000 * source + 10 * (count - 1)
-    pair.remove_range(newest - 100, newest - 20)
-    pair.put(newest - 355)
-    pair.check(newest - 400, newest)
+    twins.remove_range(newest - 100, newest - 20)
+    twins.put(newest - 355)
+    twins.check(newest - 400, newest)
   }
 }

@@ -1,6 +1,7 @@
 // The map works with any type of key that has an order, and any type of value.
-import nearsorted { Disorder, NearSortedMap, Options }
+import nearsorted { NearSortedMap, Options }
 import random
+import ./checked { CheckedMap }
 
 test "keys can be text" {
   var map = NearSortedMap<Text, Int>.new(Options { capacity: 4 })
@@ -37,59 +38,12 @@ test "the largest options allocate nothing in advance" {
 // This can't be copied, and owns memory, so a slip in moving one shows up as a wrong label.
 unique type Parcel { label: Text }
 
-// The model is a plain Map, which is sorted whenever the order matters.
-type Pair<K: Key + Ordered + Copy + Owned> {
-  map: NearSortedMap<K, Parcel>,
-  model: Map<K, Text> = Map(),
-  arrivals: List<K> = [],
-  labels: Int = 0,
+Parcel is Shown {
+  fn text(self) -> Text { @label }
 }
 
-fn Pair.new_label(edit self) -> Text {
-  @labels += 1
-  "a label that's too long to be stored in place, number {@labels}"
-}
-
-fn Pair.put(edit self, key: K) {
-  label = @new_label()
-  if not @model.has(key) { @arrivals.push(key) }
-  expect @map.put(key, Parcel { label })?.label == @model.get(key)
-  @model[key] = label
-}
-
-fn Pair.edit_in_place(edit self, key: K) {
-  label = @new_label()
-  expect @map.get(key)?.label == @model.get(key)
-  if edit @map.get(key) is some(parcel) { (parcel.label, @model[key]) = (label, label) }
-}
-
-fn Pair.remove(edit self, key: K) { expect @map.remove(key)?.label == @model.swap_remove(key) }
-
-fn Pair.remove_range(edit self, low: K, high: K) {
-  size = @model.size
-  @model.retain((key, _) => not low <= key < high)
-  expect @map.remove_range(low, high) == size - @model.size
-}
-
-fn Pair.pop_first(edit self) {
-  popped = @map.pop_first()
-  expect popped?.key == @model.keys().min()
-  if popped is some(entry) { expect entry.value.label == @model.swap_remove(entry.key) }
-}
-
-fn Pair.check(self, low: K, high: K) {
-  keys = @model.keys().sorted()
-  expect @map.size == keys.size and @map.iter().map(entry => entry.key) == keys
-  expect @map.iter().all(entry => entry.value.label == @model[entry.key])
-  expect @map.first()?.key == keys.first() and @map.last()?.key == keys.last()
-  expect @map.iter().at_least(low).less_than(high).map(entry => entry.key)
-    == keys.filter(key => low <= key < high)
-  expect @map.iter().descending().greater_than(low).at_most(high).map(entry => entry.key)
-    == keys.filter(key => low < key <= high).reversed()
-
-  descents = List.filled_by(@arrivals.size, i => i > 0 and @arrivals[i] < @arrivals[i - 1])
-  expect @map.disorder()
-    == Disorder { arrivals: @arrivals.size, descents: descents.count(it => it) }
+fn parcel(number: Int) -> Parcel {
+  Parcel { label: "a label that's too long to be stored in place, number {number}" }
 }
 
 // A trend with strays, among bursts of calls on old keys, and then the map is emptied. With small
@@ -99,38 +53,42 @@ fn check_against_model<K: Key + Ordered + Copy + Owned>(
   seed: Int,
   key_for: fn(Int) -> K,
 ) {
-  var pair = Pair<K> { map: NearSortedMap.new(Options { capacity, trends: each(1, 3) }) }
+  var checked = CheckedMap<K, Parcel>.new(Options { capacity, trends: each(1, 3) }, parcel)
   var rng = random.new(seed), now = 0
   for _ in 0..20 {
     for _ in 0..rng.below(150) {
       now += 4
-      pair.put(key_for(now))
-      if rng.chance(0.1) { pair.put(key_for(now + rng.between(-200, 100))) }
+      checked.put(key_for(now))
+      if rng.chance(0.1) { checked.put(key_for(now + rng.between(-200, 100))) }
     }
 
     (start, kind) = (rng.between(0, now), rng.below(4))
     for number in start..start + rng.below(100) {
       match kind {
-        0 => pair.put(key_for(number))
-        1 => pair.remove(key_for(number))
-        2 => pair.pop_first()
+        0 => checked.put(key_for(number))
+        1 => checked.remove(key_for(number))
+        2 => checked.pop_first()
         else => {}
       }
 
-      pair.edit_in_place(key_for(if rng.chance(0.5) { number } else { rng.between(0, now + 100) }))
+      checked.edit_in_place(
+        key_for(if rng.chance(0.5) { number } else { rng.between(0, now + 100) })
+      )
     }
 
-    pair.check(key_for(start), key_for(rng.between(start, now)))
+    checked.check()
+    checked.check_scans_between(key_for(start), key_for(rng.between(start, now)))
   }
 
   for _ in 0..4 {
     start = rng.between(0, now)
-    pair.remove_range(key_for(start), key_for(start + rng.below(1 << rng.below(10))))
-    pair.check(key_for(start - 50), key_for(start + 50))
+    checked.remove_range(key_for(start), key_for(start + rng.below(1 << rng.below(10))))
+    checked.check()
+    checked.check_scans_between(key_for(start - 50), key_for(start + 50))
   }
 
-  for key in pair.arrivals.reversed() { pair.remove(key) }
-  expect pair.map.leaf_sizes() == [0]
+  for key in checked.arrivals.reversed() { checked.remove(key) }
+  expect checked.map.leaf_sizes() == [0]
 }
 
 // Text doesn't sort as its numbers do, so this trend jumps back each time that it gains a digit.
@@ -146,7 +104,7 @@ Version is Ordered
 
 fn version(number: Int) -> Version { Version { major: number / 10, minor: number % 10 } }
 
-test "it agrees with a plain Map for other keys, and values that can't be copied" {
+test "it agrees with a standard Map for other keys, and values that can't be copied" {
   capacity = each(4, 24, 128)
   match each(0..3) {
     0 => check_against_model(capacity, 1, invoice)
@@ -155,6 +113,6 @@ test "it agrees with a plain Map for other keys, and values that can't be copied
   }
 }
 
-test "it agrees with a plain Map for text keys, over generated calls" (seed: u32) {
+test "it agrees with a standard Map for text keys, over generated calls" (seed: u32) {
   check_against_model(4 + seed % 6, seed, invoice)
 }
