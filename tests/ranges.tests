@@ -111,3 +111,21 @@ test "a remembered leaf beside an emptied one keeps its own last hit" {
   put_all(edit map, [251, 252, 253, 491, 492, 493, 12, 13])
   expect map.remembered_count() == 3 and map.expects(14) and not map.expects(820)
 }
+
+test "the upper end has its turn to merge, even if it has just merged with the lower" {
+  var map = start()
+  expect map.remove_range(330, 370) == 4 and map.leaf_sizes() == [8, 8, 8, 8, 4, 8, 8, 8, 8, 9]
+  expect map.remove_range(110, 310) == 20 and map.leaf_sizes() == [8, 8, 8, 8, 8, 8, 9]
+}
+
+test "a leaf that takes over from every remembered one has the last hit of the greatest" {
+  // A streak starts at 11. Then either the last leaf is hit, or the one before it.
+  is_last_hit = each(true, false)
+  var map = start([661, 662, 663, 11, if is_last_hit { 820 } else { 664 }])
+  map.remove_range(at_least: 650)
+  expect map.remembered_count() == 1 and map.expects(640) and map.expects(820)
+
+  put_all(edit map, [251, 252, 253, 12, 13])
+  expect map.predictions() == Predictions { hits: 82, misses: 9, moves: 3 - Int(is_last_hit) }
+  expect map.expects(254) and map.expects(820) == is_last_hit and map.expects(14) != is_last_hit
+}

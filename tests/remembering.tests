@@ -1,10 +1,11 @@
 // The rules about the remembered leaf, as a user of the package sees them.
-import nearsorted { NearSortedMap, Options, Predictions, Trends }
+import nearsorted { Options, Percent, Predictions, Trends }
 import random
+import ./keys { Keys, put_all }
 
 // Returns a map whose keys arrived in order, and were the multiples of 100 below 20,000.
-fn hundreds(options: Options) -> NearSortedMap<Int, ()> {
-  var map = NearSortedMap<Int, ()>.new(options)
+fn hundreds(options: Options) -> Keys {
+  var map = Keys.new(options)
   for i in 0..200 { map.put(100 * i, ()) }
   map
 }
@@ -78,7 +79,7 @@ test "after any one stray, at any moment, the trend's next key is still expected
     trends: each(1, 2),
   }
 
-  var before = NearSortedMap<Int, ()>.new(options)
+  var before = Keys.new(options)
   for i in 0..each(0, 1, 3, 20) { before.put(1_000_000 + 10 * i, ()) }
   for key in -100..=0 by 10 { before.put(key, ()) }
   moves = before.predictions().moves
@@ -103,7 +104,7 @@ test "after any one stray, at any moment, the trend's next key is still expected
 test "a stray that's only just early doesn't cut the trend off" {
   capacity = each(4, 5, 8, 11, 128)
   for far_count in 0..capacity {
-    var map = NearSortedMap<Int, ()>.new(Options { capacity, patience: 2 })
+    var map = Keys.new(Options { capacity, patience: 2 })
     for i in 0..far_count { map.put(1_000_000 + i, ()) }
     last_before_split = 10 * (capacity - far_count)
     map.put(last_before_split + 5, ())
@@ -114,7 +115,7 @@ test "a stray that's only just early doesn't cut the trend off" {
 
 // The leaf splits at the trend's own key, or at the stray after it.
 test "a trend that has resumed after two wild values isn't cut off" {
-  var map = NearSortedMap<Int, ()>.new()
+  var map = Keys.new()
   resumed = each(105, 106)
   for key in 0..resumed {
     map.put(key, ())
@@ -126,9 +127,27 @@ test "a trend that has resumed after two wild values isn't cut off" {
   expect map.predictions().misses == 0 and map.predictions().moves == 0
 }
 
+// Returns a map whose one leaf was split by the second of two wild values.
+fn after_two_wild_values(fill_percent: Percent) -> Keys {
+  var map = Keys.new(Options { fill_percent })
+  for key in 1..=127 { map.put(key, ()) }
+  put_all(edit map, [1_000_000, 2_000_000])
+  map
+}
+
+test "two wild values that split a leaf cut the trend off if the fill leaves it no room" {
+  roomy = after_two_wild_values(Options {}.fill_percent)
+  expect roomy.leaf_sizes() == [116, 13] and roomy.expects(128)
+
+  var full = after_two_wild_values(100)
+  expect full.leaf_sizes() == [128, 1] and not full.expects(128)
+  for key in 128..=140 { full.put(key, ()) }
+  expect full.predictions() == Predictions { hits: 138, misses: 4, moves: 1 }
+}
+
 // Returns a map whose one leaf was full, and has just split at the key 1.
-fn after_one_hit(trends: Trends) -> NearSortedMap<Int, ()> {
-  var map = NearSortedMap<Int, ()>.new(Options { trends })
+fn after_one_hit(trends: Trends) -> Keys {
+  var map = Keys.new(Options { trends })
   for key in 10_000..=11_270 by 10 { map.put(key, ()) }
   map.put(1, ())
   map
@@ -149,7 +168,7 @@ test "after two rising hits, the same stray doesn't" {
 }
 
 test "in a small leaf, lone strays can cut off a trend that they take turns with" {
-  var map = NearSortedMap<Int, ()>.new(Options { capacity: 4 })
+  var map = Keys.new(Options { capacity: 4 })
   for key in [10, 20, 2, 30, 12, 40, 13, 50, 17, 60, 52] { map.put(key, ()) }
   expect map.predictions() == Predictions { hits: 10, misses: 1, moves: 0 }
   expect map.leaf_sizes() == [4, 1, 3, 3] and not map.expects(70)
@@ -165,7 +184,7 @@ fn check_trend_among_strays(seed: u32) {
     patience: 2,
   }
 
-  var map = NearSortedMap<Int, ()>.new(options)
+  var map = Keys.new(options)
   share = rng.float()
   for key in 0..3000 by 10 {
     expect map.expects(key)
@@ -188,7 +207,7 @@ test "stragglers that alternate with the trend aren't taken for it" {
 }
 
 test "expiring the oldest keys doesn't disturb the trend" {
-  var map = NearSortedMap<Int, ()>.new(Options { capacity: 8 })
+  var map = Keys.new(Options { capacity: 8 })
   window = each(0, 1, 7, 30)
   for key in 0..200 {
     map.put(key, ())
@@ -199,7 +218,7 @@ test "expiring the oldest keys doesn't disturb the trend" {
 }
 
 test "the counts are right at every moment of a run, and after whatever ends it" {
-  var map = NearSortedMap<Int, ()>.new()
+  var map = Keys.new()
   for key in [1000, 2000] { map.put(key, ()) }
   count = each(1..=8)
   for key in 1..=count {

@@ -182,3 +182,39 @@ test "a merged leaf has the later of the two last hits" {
   put_all(edit map, [251, 252, 253, 424, 12, 13])
   expect map.remembered_count() == 3 and map.expects(665) and not map.expects(14)
 }
+
+test "a streak may drift from leaf to leaf, but may not skip one" {
+  trends = each(1, 2)
+  map = start([15, 95, 175], trends)
+  expect misses_and_moves(map) == (3, 1)
+  expect map.expects(176) and not map.expects(16) and not map.expects(96)
+  expect map.expects(820) == (trends == 2)
+  expect misses_and_moves(start([15, 175, 335], trends)) == (3, 0)
+}
+
+test "replacing, removing and popping break no streak, and a removed key is new again" {
+  var map = start([101, 102], each(1, 2))
+  map.put(810, ())
+  map.remove(400)
+  map.pop_first()
+  map.put(103, ())
+  expect map.predictions() == Predictions { hits: 81, misses: 3, moves: 1 } and map.expects(104)
+  expect map.put(400, ()) is none and map.predictions().misses == 4
+  expect map.disorder() == Disorder { arrivals: 85, descents: 1 }
+}
+
+test "with one trend, another that takes turns with it isn't followed, and splits in half" {
+  var map = start(trends: 1)
+  for i in 0..9 { put_all(edit map, [11 + i, 820 + 10 * i]) }
+  expect map.predictions() == Predictions { hits: 90, misses: 9, moves: 0 }
+  expect map.leaf_sizes() == [8, 9, 8, 8, 8, 8, 8, 8, 8, 8, 8, 10]
+}
+
+test "a remembered leaf that's topped up stays remembered" {
+  var map = start([661, 662, 663])
+  expect map.remove_range(650, 700) == 8 and map.leaf_sizes()[8] == 3
+  for key in 820..=890 by 10 { map.put(key, ()) }
+  expect map.leaf_sizes() == [8, 8, 8, 8, 8, 8, 8, 8, 8, 12] and map.remembered_count() == 2
+  expect map.expects(701) and map.expects(765) and map.expects(900)
+  expect map.predictions() == Predictions { hits: 89, misses: 3, moves: 1 }
+}
