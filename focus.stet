@@ -1,4 +1,4 @@
-// The words that the claims use for the remembered leaf. None of this is compiled.
+// The words that the claims use for a remembered leaf. None of this is compiled.
 import ./leaf { Entry }
 import ./model { View, fits }
 

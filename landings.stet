@@ -1,4 +1,4 @@
-// Where keys have been landing in the remembered leaf, and where that says it should split.
+// Where keys have been landing in a remembered leaf, and where that says it should split.
 import ./focus { Marks }
 
 // Each field is a slot in that leaf, and follows its place as entries come and go. A place that has
@@ -12,7 +12,7 @@ pub type Landings {
   pub readonly passed: Int,
 }
 
-// How to make room in the remembered leaf.
+// How to make room in a remembered leaf.
 pub type Split =
   | top_up(Size)      // Move this many entries to the leaf before it.
   | pack(Size)        // Move this many entries to a new leaf before it.

@@ -150,7 +150,7 @@ pub inline fn NearSortedMap.put(edit self, take key: K, take value: V) -> ignora
   claim if was.is_valid() and @options.trends == 1 { @has_predicted(was, Entry { key, value }) }
   claim if was.is_valid() and was.is_packed() and was.is_below(key) { @is_packed() }
 
-  proof if was.is_valid() { @tree.is_only_leaf(@tree.remembered) }
+  proof if was.is_valid() { @tree.is_only_leaf(@tree.current) }
   proof if was.is_valid() and was.is_packed() and was.is_below(key) { @appends(key) }
   @keys = proof_only(@keys.with_key(key))
   if @tree.before_gap().size < @run.limit and @tree.fits_gap(key) {
@@ -158,7 +158,7 @@ pub inline fn NearSortedMap.put(edit self, take key: K, take value: V) -> ignora
     return none
   }
 
-  if @tree.remembered_span.covers(key) { return @put_expected(key, value) }
+  if @tree.current_span.covers(key) { return @put_in_current(key, value) }
   if @others.find(key) is some(at) { return @put_in_other(at, key, value) }
   @put_missed(key, value)
 }
@@ -284,15 +284,15 @@ pub fn NearSortedMap.expects(self, key: K) -> Bool {
 
   // Leaves are remembered whole, and with one trend there's only the current one.
   claim if @is_valid() { result == @is_remembered(@span_for(key).ceiling) }
-  claim if @is_valid() and @options.trends == 1 { result == (@span_for(key) == @remembered_span()) }
-  claim if @others.list.size == 0 { result == @remembered_span().covers(key) }
+  claim if @is_valid() and @options.trends == 1 { result == (@span_for(key) == @current_span()) }
+  claim if @others.list.size == 0 { result == @current_span().covers(key) }
 
   proof if @is_valid() {
-    @tree.is_only_leaf(@tree.remembered)
+    @tree.is_only_leaf(@tree.current)
     @remembers_whole(@tree.place_for(key))
   }
 
-  @tree.remembered_span.covers(key) or @others.find(key) is not none
+  @tree.current_span.covers(key) or @others.find(key) is not none
 }
 
 // Returns the number of leaves that are remembered now.
@@ -365,7 +365,7 @@ pub fn NearSortedMap.leaf_sizes(self) -> List<Size> {
 
     proof if @is_valid() {
       @tree.is_only_leaf(place)
-      @tree.is_only_leaf(@tree.remembered)
+      @tree.is_only_leaf(@tree.current)
       if @size > 0 { prove @keys.has(@keys.keys()[0]) }
     }
 
@@ -412,7 +412,8 @@ inline fn NearSortedMap.tell_run(edit self) {
 
 fn NearSortedMap.start_run(edit self, slot: Size) {
   spec was = old self
-  spec is_ready = was.is_settled() and was.run.limit == 0 and slot <= was.remembered().entries.size
+  spec is_ready =
+    was.is_settled() and was.run.limit == 0 and slot <= was.current_leaf().entries.size
 
   claim if is_ready { @is_settled() and @has_values_of(was) }
   claim if is_ready { @has_counts_of(was) }
@@ -421,7 +422,7 @@ fn NearSortedMap.start_run(edit self, slot: Size) {
   claim if is_ready { @trail() == was.trail() and @tree.is_restowed(was.tree) }
 
   @tree.open_gap(slot)
-  @run = Run { start: slot, limit: slot + @options.capacity - @tree.size_of(@tree.remembered) }
+  @run = Run { start: slot, limit: slot + @options.capacity - @tree.size_of(@tree.current) }
 }
 
 // This has to come before any other change to the current leaf.
@@ -436,8 +437,8 @@ inline fn NearSortedMap.put_in_run(edit self, take key: K, take value: V) {
   spec entry = Entry { key: old key, value: old value }
   spec is_ready = was.is_settled()
     and slot < was.run.limit
-    and was.remembered_span().covers(old key)
-    and fits(was.remembered().entries, slot, old key)
+    and was.current_span().covers(old key)
+    and fits(was.current_leaf().entries, slot, old key)
 
   claim if is_ready {
     was.value_of(key) is none and @is_settled() and @has_stored(was, key, value)
@@ -451,16 +452,16 @@ inline fn NearSortedMap.put_in_run(edit self, take key: K, take value: V) {
   @tree.push_at_gap(Entry { key, value })
   @size += 1
   proof if is_ready {
-    @inserts(was, @tree.remembered, slot, entry)
-    was.tree.is_only_leaf(@tree.remembered)
+    @inserts(was, @tree.current, slot, entry)
+    was.tree.is_only_leaf(@tree.current)
   }
 }
 
-inline fn NearSortedMap.put_expected(edit self, take key: K, take value: V) -> V? {
+inline fn NearSortedMap.put_in_current(edit self, take key: K, take value: V) -> V? {
   spec was = old self
   spec entry = Entry { key: old key, value: old value }
-  spec landed = was.remembered()
-  spec is_ready = was.is_settled() and was.remembered_span().covers(old key)
+  spec landed = was.current_leaf()
+  spec is_ready = was.is_settled() and was.current_span().covers(old key)
 
   claim if is_ready {
     identical(result, was.value_of(key)) and @is_settled() and @has_stored(was, key, value)
@@ -471,10 +472,10 @@ inline fn NearSortedMap.put_expected(edit self, take key: K, take value: V) -> V
   claim if is_ready and was.is_packed_below(key) { @is_packed() }
   claim if is_ready and was.is_following() { @is_following() and @has_followed(was, entry) }
 
-  proof if is_ready { @tree.is_only_leaf(@tree.remembered) }
+  proof if is_ready { @tree.is_only_leaf(@tree.current) }
   if @run.limit > 0 { @end_run() }
   prove if is_ready { @has_counts_of(was) and @trail() == was.trail() }
-  edit found = @tree.open_remembered()
+  edit found = @tree.open_current()
   spec opened = @tree
   prove if is_ready {
     identical(found.entries, landed.entries) and landed.is_sound()
@@ -484,8 +485,8 @@ inline fn NearSortedMap.put_expected(edit self, take key: K, take value: V) -> V
   if slot > 0 and found.holds_at(slot - 1, key) {
     replaced = found.replace_value(slot - 1, value)
     proof if is_ready {
-      @tree.edits_leaf(was.tree, opened, @tree.remembered)
-      @replaces(was, @tree.remembered, slot - 1, entry)
+      @tree.edits_leaf(was.tree, opened, @tree.current)
+      @replaces(was, @tree.current, slot - 1, entry)
     }
 
     return replaced
@@ -499,16 +500,16 @@ inline fn NearSortedMap.put_expected(edit self, take key: K, take value: V) -> V
   found.insert(slot, Entry { key, value })
   size = found.size()
   proof if is_ready {
-    @tree.edits_leaf(was.tree, opened, @tree.remembered)
-    @inserts(was, @tree.remembered, slot, entry)
+    @tree.edits_leaf(was.tree, opened, @tree.current)
+    @inserts(was, @tree.current, slot, entry)
     prove identical(@focus(), was.focus().after_hit(entry))
     prove @has_counted(was, entry.key) and @trail().last_hit == @tally().arrivals
-    if was.is_following() { @hits(was, @tree.remembered, entry) }
+    if was.is_following() { @hits(was, @tree.current, entry) }
   }
 
   if size > @options.capacity {
     spec hit = self
-    @split_remembered()
+    @split_current()
     proof if is_ready and was.is_following() { @splits_hit(was, hit, entry) }
   }
 
@@ -544,8 +545,8 @@ fn NearSortedMap.put_in_other(edit self, at: Size, take key: K, take value: V) -
   proof if is_ready {
     @others.holds_at(at)
     @tree.is_only_leaf(place)
-    @tree.is_only_leaf(@tree.remembered)
-    prove place != @tree.remembered and @tree.leaf_at(place).is_sound()
+    @tree.is_only_leaf(@tree.current)
+    prove place != @tree.current and @tree.leaf_at(place).is_sound()
     prove @untold_entries().size == 0 and @gauge.tally() == was.tally()
   }
 
@@ -580,7 +581,7 @@ fn NearSortedMap.put_in_other(edit self, at: Size, take key: K, take value: V) -
     @turn_to_other(at)
     proof if is_ready { @turns_to_hit(was, hit, entry) }
     spec turned = self
-    @split_remembered()
+    @split_current()
     proof if is_ready { @splits_hit(was, turned, entry) }
   }
 
@@ -609,8 +610,8 @@ fn NearSortedMap.put_missed(edit self, take key: K, take value: V) -> V? {
 
   proof if is_ready {
     @tree.is_only_leaf(place)
-    @tree.is_only_leaf(@tree.remembered)
-    prove place != @tree.remembered and @tree.leaf_at(place).is_sound()
+    @tree.is_only_leaf(@tree.current)
+    prove place != @tree.current and @tree.leaf_at(place).is_sound()
     prove @untold_entries().size == 0
       and @gauge.tally() == was.tally()
       and @trend.streak == was.streak()
@@ -668,7 +669,7 @@ inline fn NearSortedMap.record_miss(
   spec grown = was.tree.leaf_at(place)
   spec together = if is_near_last_miss { was.streak() + 1 } else { 1 }
   spec is_ready = was.tree.has(place)
-    and place != was.tree.remembered
+    and place != was.tree.current
     and size == grown.entries.size
     and was.untold_entries().size == 0
     and if size <= was.options.capacity { was.is_settled() } else { was.is_overfull_at(place) }
@@ -687,7 +688,7 @@ inline fn NearSortedMap.record_miss(
 
   if @trend.miss(slot, is_near_last_miss) {
     @move_to(place)
-    if size > @options.capacity { @split_remembered() }
+    if size > @options.capacity { @split_current() }
   } else if size > @options.capacity {
     @split_in_half(place, size)
   }
@@ -726,7 +727,7 @@ fn NearSortedMap.record_miss_in_streak(edit self, place: Place, slot: Size, size
   if is_move {
     @streaks.end_latest()
     @follow(place, slot)
-    if size > @options.capacity { @split_remembered() }
+    if size > @options.capacity { @split_current() }
   } else if size > @options.capacity {
     @split_in_half(place, size)
   }
@@ -768,7 +769,7 @@ fn NearSortedMap.follow(edit self, place: Place, slot: Size) {
   })
 
   proof if is_ready {
-    prove @others.get(was.remembered_span().ceiling)?.last_hit == was.last_hit
+    prove @others.get(was.current_span().ceiling)?.last_hit == was.last_hit
   }
 
   if @remembered_count() > @options.trends and @others.stalest() is some(at) {
@@ -810,11 +811,11 @@ fn NearSortedMap.turn_to(edit self, bookmark: Bookmark<K>) {
       and @has_trails_outside(was, bookmark.span)
   }
 
-  proof if is_ready { @tree.is_only_leaf(@tree.remembered) }
+  proof if is_ready { @tree.is_only_leaf(@tree.current) }
   @end_run()
   @others.add(Bookmark {
-    span: @tree.remembered_span,
-    place: @tree.remembered,
+    span: @tree.current_span,
+    place: @tree.current,
     landings: @trend.landings,
     last_hit: @last_hit,
   })
@@ -831,7 +832,7 @@ fn NearSortedMap.move_to(edit self, place: Place) {
     @is_consistent()
       and @has_values_of(was)
       and @tree.has_places_of(was.tree)
-      and @tree.remembered == place
+      and @tree.current == place
       and @run.limit == 0
   }
 
@@ -839,7 +840,7 @@ fn NearSortedMap.move_to(edit self, place: Place) {
   claim if is_ready { @trail() == was.trail() }
 
   @end_run()
-  @tree.remember(place)
+  @tree.make_current(place)
   proof if is_ready { @tree.restowing_keeps_values(was.tree) }
 }
 
@@ -847,7 +848,7 @@ fn NearSortedMap.move_to(edit self, place: Place) {
 fn NearSortedMap.split_in_half(edit self, place: Place, size: Size) {
   spec was = old self
   spec is_ready =
-    was.is_overfull_at(place) and place != was.tree.remembered and size == was.options.capacity + 1
+    was.is_overfull_at(place) and place != was.tree.current and size == was.options.capacity + 1
 
   claim if is_ready { @is_settled() and @has_values_of(was) }
   claim if is_ready { @has_counts_of(was) }
@@ -862,8 +863,8 @@ fn NearSortedMap.split_in_half(edit self, place: Place, size: Size) {
   @front_reserve = unknown_reserve
   proof if is_ready {
     @tree.splitting_keeps_values(was.tree, place, size / 2)
-    was.tree.is_only_leaf(was.tree.remembered)
-    @keeps_remembered(
+    was.tree.is_only_leaf(was.tree.current)
+    @keeps_current(
       was,
       was.tree.leaf_at(place).lower(size / 2),
       was.tree.leaf_at(place).upper(size / 2),
@@ -875,18 +876,18 @@ fn NearSortedMap.split_in_half(edit self, place: Place, size: Size) {
   }
 }
 
-fn NearSortedMap.split_remembered(edit self) {
+fn NearSortedMap.split_current(edit self) {
   spec was = old self
-  spec leaf = was.remembered()
-  spec next_leaf = was.tree.leaf_at(was.tree.after(was.tree.remembered))
-  spec is_ready = was.is_overfull_at(was.tree.remembered) and was.run.limit == 0
+  spec leaf = was.current_leaf()
+  spec next_leaf = was.tree.leaf_at(was.tree.after(was.tree.current))
+  spec is_ready = was.is_overfull_at(was.tree.current) and was.run.limit == 0
 
   claim if is_ready {
     @is_settled()
       and @has_values_of(was)
       and @run.limit == 0
       and (was.trend.landings.newest > leaf.entries.size
-        or @trend.landings.newest <= @remembered().entries.size)
+        or @trend.landings.newest <= @current_leaf().entries.size)
   }
 
   claim if is_ready { @has_counts_of(was) }
@@ -906,11 +907,11 @@ fn NearSortedMap.split_remembered(edit self) {
 
   // Sparse leaves don't pile up. If the next one is less than half full, then this one won't be.
   claim if is_ready and leaf.span.ceiling is not none {
-    2 * max(@remembered().entries.size, next_leaf.entries.size) >= @options.capacity
+    2 * max(@current_leaf().entries.size, next_leaf.entries.size) >= @options.capacity
   }
 
   @front_reserve = unknown_reserve
-  place = @tree.remembered
+  place = @tree.current
   proof if is_ready { @tree.is_only_leaf(place) }
   previous_size = @tree.previous(place).map(previous => @tree.size_of(previous))
   next_size = @tree.next(place).map(next => @tree.size_of(next))
@@ -934,7 +935,7 @@ fn NearSortedMap.split_remembered(edit self) {
     :keep_lower(count) => {
       @tree.split(place, count)
       spec parted = @tree
-      @tree.remember(@tree.previous(@tree.remembered) else panic("a split makes a lower part"))
+      @tree.make_current(@tree.previous(@tree.current) else panic("a split makes a lower part"))
       @trend.landings.keep(count)
       proof if is_ready {
         @tree.steps_back(parted, was.tree, count)
@@ -955,9 +956,7 @@ inline fn NearSortedMap.pop_front(edit self) -> Entry<K, V>? {
 
   claim if is_ready { @has_popped(was, result) }
   claim if is_ready { @has_counts_of(was) }
-  claim if is_ready {
-    @remembered_span() == was.remembered_span() and @has_hits_of(was)
-  }
+  claim if is_ready { @current_span() == was.current_span() and @has_hits_of(was) }
 
   @size -= 1
   popped = @tree.pop_front()
@@ -980,7 +979,7 @@ fn NearSortedMap.pop_first_and_merge(edit self) -> Entry<K, V>? {
   if @is_empty() { return none }
   first = @tree.first()
   proof if was.is_valid() { was.starts_with_least(first) }
-  if first != @tree.remembered and @tree.next(first) is some(second) {
+  if first != @tree.current and @tree.next(first) is some(second) {
     @front_reserve = max(@options.capacity / 2 - @tree.size_of(second), 0) + 1
     if @tree.size_of(first) > @front_reserve {
       @tree.open_front()
@@ -1062,7 +1061,7 @@ inline fn NearSortedMap.take_out(edit self, place: Place, slot: Size) -> Entry<K
 
   claim if was.others.is_valid() { @others.has_leaves_of(was.others) }
 
-  if place == @tree.remembered { @end_run() }
+  if place == @tree.current { @end_run() }
   prove if is_ready {
     @has_counts_of(was) and @trail() == was.trail() and identical(@tree, was.tree)
   }
@@ -1082,7 +1081,7 @@ inline fn NearSortedMap.take_out(edit self, place: Place, slot: Size) -> Entry<K
   @front_reserve = unknown_reserve
   @size -= 1
   @keys = proof_only(@keys.without(entry.key))
-  if place == @tree.remembered { @trend.landings.forget(slot) } else { @others.forget(place, slot) }
+  if place == @tree.current { @trend.landings.forget(slot) } else { @others.forget(place, slot) }
   proof if is_ready {
     @tree.edits_leaf(was.tree, opened, place)
     prove identical(@untold_entries(), told.untold_entries())
@@ -1148,7 +1147,7 @@ fn NearSortedMap.cut_out(edit self, stretch: Stretch) {
   claim if is_ready { @is_following() and @has_hits_of(was) }
 
   Stretch { place, start, end } = stretch
-  if place == @tree.remembered { @end_run() }
+  if place == @tree.current { @end_run() }
   prove if is_ready {
     @has_counts_of(was) and @trail() == was.trail() and identical(@tree, was.tree)
   }
@@ -1164,7 +1163,7 @@ fn NearSortedMap.cut_out(edit self, stretch: Stretch) {
   @front_reserve = unknown_reserve
   @size -= end - start
   @keys = proof_only(leaf.keys_without(@keys, start, end))
-  if place == @tree.remembered {
+  if place == @tree.current {
     @trend.landings.forget(start, end - start)
   } else {
     @others.forget(place, start, end - start)
@@ -1223,15 +1222,15 @@ fn NearSortedMap.forget(edit self, place: Place) {
 
   proof if is_ready {
     @tree.is_only_leaf(place)
-    @tree.is_only_leaf(@tree.remembered)
+    @tree.is_only_leaf(@tree.current)
     if @others.list.size > 0 { @others.holds_at(0) }
   }
 
   // Only a bookmark can be dropped, so the current leaf has to give way first.
-  if place == @tree.remembered and not @others.list.is_empty() { @turn_to_other(0) }
+  if place == @tree.current and not @others.list.is_empty() { @turn_to_other(0) }
   proof if is_ready {
     @others.finds_place(@tree, place)
-    @tree.is_only_leaf(@tree.remembered)
+    @tree.is_only_leaf(@tree.current)
   }
 
   prove if is_ready { @has_hits_of(was) and @tree.leaf_at(place).span == span }
@@ -1307,18 +1306,18 @@ fn NearSortedMap.merge(edit self, lower: Place, upper: Place) {
   }
 
   claim if is_ready and was.others.list.size == 0 {
-    @remembered_span()
-      == if lower == was.tree.remembered or upper == was.tree.remembered {
+    @current_span()
+      == if lower == was.tree.current or upper == was.tree.current {
         joined.span
       } else {
-        was.remembered_span()
+        was.current_span()
       }
   }
 
   @keep_later_of(lower, upper)
   spec kept = self
-  if lower == @tree.remembered or upper == @tree.remembered { @end_run() }
-  if upper == @tree.remembered { @trend.landings.gain(@tree.size_of(lower)) }
+  if lower == @tree.current or upper == @tree.current { @end_run() }
+  if upper == @tree.current { @trend.landings.gain(@tree.size_of(lower)) }
   @others.gain(upper, @tree.size_of(lower))
   spec stale = self
   @tree.merge_into_next(lower)
@@ -1327,9 +1326,9 @@ fn NearSortedMap.merge(edit self, lower: Place, upper: Place) {
     @tree.merging_keeps_values(kept.tree, lower, upper)
     kept.tree.is_only_leaf(lower)
     kept.tree.is_only_leaf(upper)
-    kept.tree.is_only_leaf(kept.tree.remembered)
-    if lower != kept.tree.remembered and upper != kept.tree.remembered {
-      @keeps_remembered(kept, joined, joined)
+    kept.tree.is_only_leaf(kept.tree.current)
+    if lower != kept.tree.current and upper != kept.tree.current {
+      @keeps_current(kept, joined, joined)
     }
 
     prove stale.is_marked() and stale.has_hits_of(kept)
@@ -1382,7 +1381,7 @@ fn NearSortedMap.keep_later_of(edit self, lower: Place, upper: Place) {
   proof if is_ready {
     @tree.is_only_leaf(lower)
     @tree.is_only_leaf(upper)
-    @tree.is_only_leaf(@tree.remembered)
+    @tree.is_only_leaf(@tree.current)
     @others.finds_place(@tree, lower)
     @others.finds_place(@tree, upper)
   }
@@ -1394,16 +1393,16 @@ fn NearSortedMap.keep_later_of(edit self, lower: Place, upper: Place) {
   (earlier, later) = if lower_hit < upper_hit { (lower, upper) } else { (upper, lower) }
 
   // Only a bookmark can be dropped, so the current leaf has to give way first.
-  if earlier == @tree.remembered and @others.position_of(later) is some(at) { @turn_to_other(at) }
+  if earlier == @tree.current and @others.position_of(later) is some(at) { @turn_to_other(at) }
 
   spec turned = self
   proof if is_ready {
     prove @is_consistent() and @is_marked() and @has_values_of(was) and @has_counts_of(was)
     prove @tree.has_places_of(was.tree) and @has_hits_of(was)
-    prove are_both and earlier != @tree.remembered and @tree.leaf_at(earlier).span == dropped
+    prove are_both and earlier != @tree.current and @tree.leaf_at(earlier).span == dropped
     @others.finds_place(@tree, earlier)
     @tree.is_only_leaf(earlier)
-    @tree.is_only_leaf(@tree.remembered)
+    @tree.is_only_leaf(@tree.current)
     prove @others.position_of(earlier) is not none
   }
 
@@ -1421,11 +1420,11 @@ fn NearSortedMap.last_hit_of(self, place: Place) -> Size? {
 
   proof if @tree.is_valid() and @is_marked() and @tree.has(place) {
     @tree.is_only_leaf(place)
-    @tree.is_only_leaf(@tree.remembered)
+    @tree.is_only_leaf(@tree.current)
     @others.finds_place(@tree, place)
   }
 
-  if place == @tree.remembered { return @last_hit }
+  if place == @tree.current { return @last_hit }
   @others.list[try @others.position_of(place)].last_hit
 }
 
@@ -1517,7 +1516,7 @@ internal spec fn NearSortedMap.misses(self) -> Int { @trend.misses }
 
 internal spec fn NearSortedMap.moves(self) -> Int { @trend.moves }
 
-internal spec fn NearSortedMap.remembered_span(self) -> Span<K> { @tree.remembered_span }
+internal spec fn NearSortedMap.current_span(self) -> Span<K> { @tree.current_span }
 
 internal spec fn NearSortedMap.span_for(self, point: K?) -> Span<K> { @tree.leaf_for(point).span }
 
@@ -1533,7 +1532,7 @@ pub spec fn NearSortedMap.has_counts_of(self, was: NearSortedMap<K, V>) -> Bool 
 
 // Returns what it keeps about the leaf that reaches a point, or none if that isn't remembered.
 internal spec fn NearSortedMap.trail_for(self, point: K?) -> Trail? {
-  if @remembered_span().reaches(point) { @trail() } else { @others.trail_for(point) }
+  if @current_span().reaches(point) { @trail() } else { @others.trail_for(point) }
 }
 
 pub spec fn NearSortedMap.is_remembered(self, point: K?) -> Bool { @trail_for(point) is not none }
@@ -1632,7 +1631,7 @@ pub spec fn NearSortedMap.has_predicted(
   entry: Entry<K, V>,
 ) -> Bool {
   if was.value_of(entry.key) is not none {
-    return @has_counts_of(was) and @remembered_span() == was.remembered_span()
+    return @has_counts_of(was) and @current_span() == was.current_span()
   }
 
   landed = was.tree.leaf_for(entry.key)
@@ -1640,7 +1639,7 @@ pub spec fn NearSortedMap.has_predicted(
   grown = landed.with_entry(slot, entry)
 
   // A hit ends any run of misses.
-  if was.remembered_span().covers(entry.key) {
+  if was.current_span().covers(entry.key) {
     return @streak() == 0
       and @misses() == was.misses()
       and @moves() == was.moves()
@@ -1688,10 +1687,10 @@ pub spec fn NearSortedMap.has_passed_on(self, was: NearSortedMap<K, V>, key: K) 
 
 // The trend is at the end of the last leaf, and every other leaf is filled to the level.
 pub spec fn NearSortedMap.is_packed(self) -> Bool {
-  @remembered_span().ceiling is none
-    and @marks().newest == @remembered().entries.size
+  @current_span().ceiling is none
+    and @marks().newest == @current_leaf().entries.size
     and every point: K? {
-      @remembered_span().reaches(point) or @tree.leaf_for(point).entries.size == @options.level()
+      @current_span().reaches(point) or @tree.leaf_for(point).entries.size == @options.level()
     }
 }
 

@@ -22,7 +22,7 @@ test "the least and greatest keys are ordinary keys" {
 fn check_structure(map: NearSortedMap<Int, Int>) {
   tree = map.tree
   var previous: Place? = none, floor: Int? = none, next: Place? = tree.first()
-  var has_remembered = false, bookmarks = 0
+  var has_current = false, bookmarks = 0
   while next is some(place) {
     here = List.filled_by(tree.size_of(place), slot => tree.entry(place, slot)?.key)
     span = Span<Int> { floor, ceiling: tree.ceiling_of(place) }
@@ -33,9 +33,9 @@ fn check_structure(map: NearSortedMap<Int, Int>) {
     expect (span.ceiling is none) == (place == tree.last())
     if span.floor is some(low) { expect tree.find(low + 1) == place }
     if span.ceiling is some(high) { expect tree.find(high) == place }
-    if place == tree.remembered {
-      expect tree.remembered_span == span
-      has_remembered = true
+    if place == tree.current {
+      expect tree.current_span == span
+      has_current = true
     } else if map.others.list.get(bookmarks) is some(it) and it.place == place {
       expect it.span == span and is_within(it.landings, here.size)
       bookmarks += 1
@@ -44,8 +44,8 @@ fn check_structure(map: NearSortedMap<Int, Int>) {
     (previous, floor, next) = (place, span.ceiling, tree.next(place))
   }
 
-  expect previous == tree.last() and has_remembered and map.leaf_sizes().sum() == map.size
-  expect is_within(map.trend.landings, tree.size_of(tree.remembered))
+  expect previous == tree.last() and has_current and map.leaf_sizes().sum() == map.size
+  expect is_within(map.trend.landings, tree.size_of(tree.current))
   expect map.remembered_count() == bookmarks + 1 and bookmarks < map.options.trends
 }
 

@@ -323,12 +323,12 @@ pub fn follow_new_trend(edit map: NearSortedMap<Int, Int>, keys: [Int]) -> Size?
     and was.streak() == 0
     and was.has_none_between(keys[0], last)
     and every key in keys {
-      was.value_of(key) is none and not was.remembered_span().covers(key)
+      was.value_of(key) is none and not was.current_span().covers(key)
     }
 
   claim if is_new_trend { result == was.options.patience }
   claim if is_new_trend {
-    map.remembered_span().covers(last) or map.remembered_span().floor == last
+    map.current_span().covers(last) or map.current_span().floor == last
   }
 
   moves = map.predictions().moves
@@ -339,7 +339,7 @@ pub fn follow_new_trend(edit map: NearSortedMap<Int, Int>, keys: [Int]) -> Size?
         and at < was.options.patience
         and map.streak() == at
         and map.moves() == moves
-        and map.remembered_span() == was.remembered_span()
+        and map.current_span() == was.current_span()
         and (at == 0 or map.tally().latest == keys[at - 1])
         and every other: Int {
           (at > 0 and other <= keys[at - 1]) or identical(map.value_of(other), was.value_of(other))
@@ -421,9 +421,7 @@ pub fn edit_in_place(edit map: NearSortedMap<Int, Int>, key: Int, value: Int) {
   }
 
   claim if was.is_valid() {
-    map.has_counts_of(was)
-      and map.remembered_span() == was.remembered_span()
-      and map.has_trails_of(was)
+    map.has_counts_of(was) and map.current_span() == was.current_span() and map.has_trails_of(was)
   }
 
   if edit map.get(key) is some(found) { found = value }

@@ -1,6 +1,6 @@
 // A B+ tree: a chain of twigs that hold the leaves in order of key, and an index over the twigs. It
 // keeps them in step, and leaves it to its caller to say when and where a leaf splits, and which
-// leaf is remembered. It knows of only one, and a map keeps any others as bookmarks.
+// leaf is the current one, which a put can reach without a search.
 part proofs/tree
 
 import ./index { Fanout, Index }
@@ -21,14 +21,14 @@ pub data Place { twig: TwigId, at: Size }
 pub data Part<K, V> { entries: [Entry<K, V>], start: Size, is_reversed: Bool }
 
 pub type Tree<K: Key + Ordered + Copy + Owned, V: Owned> {
-  // The remembered leaf is kept here, where a put reaches it directly. Its twig holds an empty one.
+  // The current leaf is kept here, where a put reaches it directly. Its twig holds an empty one.
   // During a run it's parted at a gap, and the entries after the gap are in `ahead`.
   behind: Leaf<K, V> = Leaf.new(),
   ahead: Reversed<K, V> = Reversed.new(),
-  pub readonly remembered_span: Span<K> = Span {},
-  pub readonly remembered: Place,
+  pub readonly current_span: Span<K> = Span {},
+  pub readonly current: Place,
 
-  // If this isn't empty, it has all of the first leaf's entries. That's never the remembered leaf.
+  // If this isn't empty, it has all of the first leaf's entries. That's never the current leaf.
   front: Reversed<K, V> = Reversed.new(),
 
   capacity: Size,  // The most entries in a leaf.
@@ -47,9 +47,9 @@ type Link<K: Key + Ordered + Copy + Owned, V: Owned> {
   next: TwigId? = none,
 }
 
-// Returns a tree with one empty leaf, which is remembered.
+// Returns a tree with one empty leaf, which is current.
 pub fn Tree.new(capacity: Fanout) -> Tree<K, V> {
-  claim result.is_valid() and result.remembered_span == Span {}
+  claim result.is_valid() and result.current_span == Span {}
   claim result.before_gap().size == 0 and result.front_size() == 0
   claim every point: K? {
     identical(result.leaf_for(point), View<K, V> { span: Span {}, entries: [] })
@@ -58,7 +58,7 @@ pub fn Tree.new(capacity: Fanout) -> Tree<K, V> {
   fanout = min(capacity, max_fanout)
   only = TwigId(0)
   Tree {
-    remembered: Place { twig: only, at: 0 },
+    current: Place { twig: only, at: 0 },
     capacity,
     fanout,
     links: [Link { twig: Twig.new() }],
@@ -74,17 +74,17 @@ pub inline fn Tree.open(edit self, place: Place) -> edit Leaf<K, V> {
   @leaf(place)
 }
 
-pub inline fn Tree.open_remembered(edit self) -> edit Leaf<K, V> {
+pub inline fn Tree.open_current(edit self) -> edit Leaf<K, V> {
   @close_gap()
   @behind
 }
 
-// Parts the remembered leaf at a slot, so that keys can be added there without moving others. Any
+// Parts the current leaf at a slot, so that keys can be added there without moving others. Any
 // other change to the leaf closes the gap.
 pub fn Tree.open_gap(edit self, slot: Size) {
   claim if (old self).is_valid() {
     @is_restowed(old self)
-      and @before_gap().size == min(slot, @leaf_at(@remembered).entries.size)
+      and @before_gap().size == min(slot, @leaf_at(@current).entries.size)
       and @front_size() == (old self).front_size()
   }
 
@@ -93,35 +93,35 @@ pub fn Tree.open_gap(edit self, slot: Size) {
   proof if (old self).is_valid() { @restows(old self) }
 }
 
-// Returns the remembered leaf's entries up to the gap.
+// Returns the current leaf's entries up to the gap.
 pub inline fn Tree.before_gap(self) -> [Entry<K, V>] { @behind.entries }
 
 // Whether a key is new and belongs in the gap, which has to have an entry before it.
 pub inline fn Tree.fits_gap(self, key: K) -> Bool {
-  spec entries = @leaf_at(@remembered).entries
+  spec entries = @leaf_at(@current).entries
   spec slot = @before_gap().size
 
-  claim if result and @is_valid() and @leaf_at(@remembered).is_sound() {
-    slot >= 1 and @remembered_span.covers(key) and fits(entries, slot, key)
+  claim if result and @is_valid() and @leaf_at(@current).is_sound() {
+    slot >= 1 and @current_span.covers(key) and fits(entries, slot, key)
   }
 
   @behind.entries[@behind.size() - 1].key < key
     and if @ahead.entries.last() is some(next) {
       key < next.key
     } else {
-      not (@remembered_span.ceiling is some(high) and high < key)
+      not (@current_span.ceiling is some(high) and high < key)
     }
 }
 
 pub inline fn Tree.push_at_gap(edit self, take entry: Entry<K, V>) {
   spec was = old self
-  spec leaf = was.leaf_at(was.remembered)
+  spec leaf = was.leaf_at(was.current)
   spec slot = was.before_gap().size
 
   claim identical(@before_gap(), was.before_gap() + [entry])
   claim if was.is_valid() {
     slot <= leaf.entries.size
-      and @has_entries(was, was.remembered, leaf.entries[..slot] + [entry] + leaf.entries[slot..])
+      and @has_entries(was, was.current, leaf.entries[..slot] + [entry] + leaf.entries[slot..])
   }
 
   @behind.push(entry)
@@ -133,10 +133,10 @@ pub inline fn Tree.get(self, key: K) -> edit V? {
     @front.get(key)
   } else if @ahead.spans(key) {
     @ahead.get(key)
-  } else if @remembered_span.covers(key) {
+  } else if @current_span.covers(key) {
     @behind.get(key)
-  } else if @twig(@remembered.twig).span.covers(key) {
-    @twig(@remembered.twig).get_recent(key)
+  } else if @twig(@current.twig).span.covers(key) {
+    @twig(@current.twig).get_recent(key)
   } else {
     @twig(@index.find(key) else @last_twig).get_old(key)
   }
@@ -195,7 +195,7 @@ pub inline fn Tree.prefetch(self, place: Place) { prefetch_all(@rising_part(plac
 
 // Turns the first leaf around for popping, if it isn't already. Any other change turns it back.
 pub fn Tree.open_front(edit self) {
-  require @first() != @remembered
+  require @first() != @current
 
   claim if (old self).is_valid() {
     @is_restowed(old self)
@@ -222,7 +222,7 @@ pub inline fn Tree.pop_front(edit self) -> Entry<K, V>? {
   spec entries = was.leaf_at(was.first()).entries
 
   claim if was.is_valid() and was.front_size() > 0 {
-    was.first() != was.remembered
+    was.first() != was.current
       and entries.size == was.front_size()
       and identical(result, entries.first())
       and @has_entries(was, was.first(), entries[1..])
@@ -330,12 +330,12 @@ pub fn Tree.is_near(self, place: Place, key: K) -> Bool {
     and not (@ceiling_of(@next(place) else place) is some(high) and high < key)
 }
 
-// Returns the leaf that covers a key. Recent keys are in the remembered leaf's twig, so they skip
+// Returns the leaf that covers a key. Recent keys are in the current leaf's twig, so they skip
 // the index.
 pub inline fn Tree.find(self, key: K) -> Place {
   claim if @is_valid() { result == @place_for(key) }
 
-  var id = @remembered.twig
+  var id = @current.twig
   if not @twig(id).span.covers(key) {
     id = @index.find(key) else @last_twig
     @twig(id).prefetch()
@@ -347,9 +347,9 @@ pub inline fn Tree.find(self, key: K) -> Place {
   place
 }
 
-pub fn Tree.remember(edit self, place: Place) {
+pub fn Tree.make_current(edit self, place: Place) {
   claim if (old self).is_valid() and (old self).has(place) {
-    @has_places_of(old self) and @remembered == place and @is_straight(place)
+    @has_places_of(old self) and @current == place and @is_straight(place)
   }
 
   claim @front.entries.size == 0 or identical(@front, old @front)
@@ -357,15 +357,15 @@ pub fn Tree.remember(edit self, place: Place) {
   @close_gap()
   @straighten(place)
   spec straight = self
-  swap(edit @behind, edit @links[@remembered.twig].twig.leaf(@remembered.at))
+  swap(edit @behind, edit @links[@current.twig].twig.leaf(@current.at))
   spec between = self
   swap(edit @behind, edit @links[place.twig].twig.leaf(place.at))
-  @remembered = place
+  @current = place
   @behind.make_room(@capacity + 1)
   @refresh_span()
   proof if (old self).is_valid() and (old self).has(place) {
-    id = straight.remembered.twig
-    between.links[id].twig.edits_leaf(straight.links[id].twig, straight.remembered.at)
+    id = straight.current.twig
+    between.links[id].twig.edits_leaf(straight.links[id].twig, straight.current.at)
     @links[place.twig].twig.edits_leaf(between.links[place.twig].twig, place.at)
 
     // The two swaps change no span.
@@ -388,10 +388,10 @@ pub fn Tree.split(edit self, place: Place, count: Size) {
   claim if was.is_valid() and was.has(place) and leaf.is_sound() and count < leaf.entries.size {
     count >= 1
       and @has_new_leaves(was, leaf.lower(count), leaf.upper(count))
-      and if place == was.remembered {
-        @remembered_span == leaf.upper(count).span
+      and if place == was.current {
+        @current_span == leaf.upper(count).span
       } else {
-        @remembered_span == was.remembered_span and @has_gap_of(was)
+        @current_span == was.current_span and @has_gap_of(was)
       }
   }
 
@@ -411,12 +411,12 @@ pub fn Tree.pass_back(edit self, place: Place, count: Size) {
   spec was = old self
   spec leaf = was.leaf_at(place)
   spec is_ready =
-    was.is_valid() and place == was.remembered and leaf.is_sound() and count < leaf.entries.size
+    was.is_valid() and place == was.current and leaf.is_sound() and count < leaf.entries.size
 
   claim if is_ready {
     count >= 1
       and was.are_neighbors(was.before(place), place)
-      and @remembered_span == leaf.upper(count).span
+      and @current_span == leaf.upper(count).span
       and @has_new_leaves(
         was,
         was.leaf_at(was.before(place)).joined(leaf.lower(count)),
@@ -448,7 +448,7 @@ pub fn Tree.pass_back(edit self, place: Place, count: Size) {
   @move_boundary(previous, place, ceiling)
 }
 
-// Merges a leaf with the one after it. If either was remembered, the result is.
+// Merges a leaf with the one after it. If either was current, the result is.
 pub fn Tree.merge_into_next(edit self, place: Place) {
   spec was = old self
   spec next = was.after(place)
@@ -462,12 +462,12 @@ pub fn Tree.merge_into_next(edit self, place: Place) {
   proof if is_ready {
     was.is_only_leaf(place)
     was.is_only_leaf(next)
-    was.is_only_leaf(was.remembered)
+    was.is_only_leaf(was.current)
     @is_only_leaf(lower)
     @is_only_leaf(@after(lower))
-    @is_only_leaf(@remembered)
-    prove (@remembered == lower) == (was.remembered == place)
-    prove (@remembered == @after(lower)) == (was.remembered == next)
+    @is_only_leaf(@current)
+    prove (@current == lower) == (was.current == place)
+    prove (@current == @after(lower)) == (was.current == next)
   }
 
   @merge_in_twig(lower)
@@ -478,29 +478,27 @@ pub fn Tree.merge_into_next(edit self, place: Place) {
 inline fn Tree.rising_part(self, place: Place) -> [Entry<K, V>] {
   claim if @is_laid_out() and @has(place) { identical(result, @rising_at(place)) }
 
-  if place == @remembered { @behind.entries } else { @twig(place.twig).entries(place.at) }
+  if place == @current { @behind.entries } else { @twig(place.twig).entries(place.at) }
 }
 
 inline fn Tree.reversed_part(self, place: Place) -> [Entry<K, V>] {
-  if place == @remembered { return @ahead.entries }
+  if place == @current { return @ahead.entries }
   if place == @first() { @front.entries } else { [] }
 }
 
 inline fn Tree.leaf(self, place: Place) -> edit Leaf<K, V> {
-  if place == @remembered { @behind } else { @twig(place.twig).leaf(place.at) }
+  if place == @current { @behind } else { @twig(place.twig).leaf(place.at) }
 }
 
 // Puts all of a leaf's entries back in one list, in rising order.
 inline fn Tree.straighten(edit self, place: Place) {
   claim if (old self).is_valid() and (old self).has(place) {
-    @is_restowed(old self)
-      and @is_straight(place)
-      and (place == @remembered or @has_gap_of(old self))
+    @is_restowed(old self) and @is_straight(place) and (place == @current or @has_gap_of(old self))
   }
 
   claim @front.entries.size == 0 or identical(@front, old @front)
 
-  if place == @remembered { @close_gap() }
+  if place == @current { @close_gap() }
   spec closed = self
   @twig(place.twig).unseal()
   proof if (old self).is_valid() and (old self).has(place) { @restows(closed) }
@@ -545,12 +543,12 @@ fn Tree.twig_ceiling(self, id: TwigId) -> K {
 }
 
 fn Tree.refresh_span(edit self) {
-  claim identical(self, Tree { ..old self, remembered_span: @remembered_span })
-  claim if @has(@remembered) {
-    @remembered_span == @links[@remembered.twig].twig.span_at(@remembered.at)
+  claim identical(self, Tree { ..old self, current_span: @current_span })
+  claim if @has(@current) {
+    @current_span == @links[@current.twig].twig.span_at(@current.at)
   }
 
-  @remembered_span = @span_at(@remembered)
+  @current_span = @span_at(@current)
 }
 
 // Takes out a leaf's first few entries, and leaves its span as it is.
@@ -563,7 +561,7 @@ fn Tree.take_lower(edit self, place: Place, count: Size) -> Leaf<K, V> {
       and identical(result.entries, entries[..count])
       and @has_entries(was, place, entries[count..])
       and @is_straight(place)
-      and (place == @remembered or @has_gap_of(was))
+      and (place == @current or @has_gap_of(was))
   }
 
   @straighten(place)
@@ -609,12 +607,12 @@ fn Tree.move_boundary(edit self, lower: Place, upper: Place, ceiling: K) {
 
   spec is_ready = was.is_valid()
     and was.are_neighbors(lower, upper)
-    and upper == was.remembered
+    and upper == was.current
     and lower == was.before(upper)
     and was.leaf_at(upper).span.parts_at(ceiling)
 
   claim if is_ready {
-    @has_new_leaves(was, first, second) and @remembered_span == second.span
+    @has_new_leaves(was, first, second) and @current_span == second.span
   }
 
   if lower.twig != upper.twig {
@@ -655,12 +653,11 @@ fn Tree.insert_leaf(edit self, place: Place, take lower: Leaf<K, V>, take ceilin
     @has_new_leaves(was, first, second)
       and @has_gap_of(was)
       and @is_open(place.twig)
-      and @remembered_span
-        == if place == was.remembered { second.span } else { was.remembered_span }
+      and @current_span == if place == was.current { second.span } else { was.current_span }
   }
 
   @twig(place.twig).insert(place.at, lower, ceiling)
-  if @remembered.twig == place.twig and @remembered.at >= place.at { @remembered.at += 1 }
+  if @current.twig == place.twig and @current.at >= place.at { @current.at += 1 }
   @refresh_span()
   proof if was.is_valid() and was.is_straight(place) and leaf.span.parts_at(old ceiling) {
     @links[place.twig].twig.spans_within(0)
@@ -685,7 +682,7 @@ fn Tree.insert_leaf(edit self, place: Place, take lower: Leaf<K, V>, take ceilin
       @is_only_leaf(shifted(was.place_for(point), place, 1))
     }
 
-    prove place == was.remembered or @remembered == shifted(was.remembered, place, 1)
+    prove place == was.current or @current == shifted(was.current, place, 1)
   }
 }
 
@@ -708,7 +705,7 @@ fn Tree.gather_with_next(edit self, place: Place) -> Place {
   proof if is_ready {
     was.is_linked(place.twig)
     was.is_only_leaf(place)
-    was.is_only_leaf(was.remembered)
+    was.is_only_leaf(was.current)
     @is_only_leaf(joined)
   }
 
@@ -725,7 +722,7 @@ fn Tree.merge_in_twig(edit self, lower: Place) {
   claim if is_ready { @has_merged(was, lower, next) and @is_open(lower.twig) }
 
   upper = Place { ..lower, at: lower.at + 1 }
-  if @remembered == lower { @remember(upper) }
+  if @current == lower { @make_current(upper) }
   @straighten(upper)
   @absorb_leaf(lower)
 }
@@ -738,13 +735,13 @@ fn Tree.absorb_leaf(edit self, lower: Place) {
     and was.is_straight(upper)
     and upper.twig == lower.twig
     and upper.at == lower.at + 1
-    and was.remembered != lower
+    and was.current != lower
 
   claim if is_ready { @has_merged(was, lower, upper) and @is_open(lower.twig) }
 
   var merged = @twig(lower.twig).remove(lower.at)
   spec shorter = @links[lower.twig].twig
-  if @remembered.twig == lower.twig and @remembered.at > lower.at { @remembered.at -= 1 }
+  if @current.twig == lower.twig and @current.at > lower.at { @current.at -= 1 }
   merged.append(replace(edit @leaf(lower), Leaf.new()))
   @leaf(lower) = merged
   @refresh_span()
@@ -774,10 +771,10 @@ fn Tree.split_grown_twig(edit self, id: TwigId) {
   claim if (old self).is_valid() and (old self).is_open(id) { @is_regrouped(old self) }
 
   size = @twig(id).size()
-  if id != @remembered.twig {
+  if id != @current.twig {
     _ = @split_twig(id, size / 2)
-  } else if size - 1 - @remembered.at > @fanout / 8 {
-    _ = @split_twig(id, @remembered.at + 1)
+  } else if size - 1 - @current.at > @fanout / 8 {
+    _ = @split_twig(id, @current.at + 1)
   } else {
     older = @split_twig(id, size / 2)
     proof if (old self).is_valid() and (old self).is_open(id) { @is_linked(older) }
@@ -788,8 +785,7 @@ fn Tree.split_grown_twig(edit self, id: TwigId) {
 
 fn Tree.seal_before(edit self, id: TwigId) {
   spec was = old self
-  spec is_behind =
-    was.is_valid() and was.is_live(id) and was.links[id].previous != was.remembered.twig
+  spec is_behind = was.is_valid() and was.is_live(id) and was.links[id].previous != was.current.twig
 
   claim if is_behind { @is_regrouped(was) }
 
@@ -807,7 +803,7 @@ fn Tree.split_twig(edit self, id: TwigId, count: Size) -> TwigId {
     @is_regrouped(was)
       and @is_live(result)
       and @links[result].next == id
-      and (was.remembered.twig != id or @remembered.twig == id or @remembered.twig == result)
+      and (was.current.twig != id or @current.twig == id or @current.twig == result)
   }
 
   lower = @store(@twig(id).split_lower(count))
@@ -816,8 +812,8 @@ fn Tree.split_twig(edit self, id: TwigId, count: Size) -> TwigId {
   proof if is_ready and @span_of(lower).ceiling is some(ceiling) { was.is_unlisted(id, ceiling) }
 
   @index.add(@twig_ceiling(lower), lower)
-  if @remembered.twig == id {
-    if @remembered.at < count { @remembered.twig = lower } else { @remembered.at -= count }
+  if @current.twig == id {
+    if @current.at < count { @current.twig = lower } else { @current.at -= count }
   }
 
   proof if is_ready {
@@ -856,8 +852,8 @@ fn Tree.join_next_twig(edit self, id: TwigId) -> TwigId {
     was.is_linked(next)
   }
 
-  if @remembered.twig == next { @remembered.at += @twig(id).size() }
-  if @remembered.twig == id { @remembered.twig = next }
+  if @current.twig == next { @current.at += @twig(id).size() }
+  if @current.twig == id { @current.twig = next }
   @index.remove(@twig_ceiling(id))
   @links.edit_two(Int(id), Int(next), (lower, upper) => upper.twig.absorb(edit lower.twig))
   @connect(@links[id].previous, next)
@@ -876,7 +872,7 @@ fn Tree.join_next_twig(edit self, id: TwigId) -> TwigId {
       @moves_leaf(was, it, was.after_join(it, id))
     }
 
-    prove @remembered == was.after_join(was.remembered, id)
+    prove @current == was.after_join(was.current, id)
     prove every point: K? { identical(@leaf_for(point), was.leaf_for(point)) } by {
       @is_only_leaf(was.after_join(was.place_for(point), id))
     }
@@ -930,7 +926,7 @@ fn Tree.connect(edit self, before: TwigId?, after: TwigId) {
 
 // The leaves' spans cover every key once, and the links and the index agree with them.
 pub spec fn Tree.is_valid(self) -> Bool {
-  @is_laid_out() and @remembered_span == @leaf_at(@remembered).span
+  @is_laid_out() and @current_span == @leaf_at(@current).span
 }
 
 // Each leaf's keys are in order, and lie within its floor and ceiling.
@@ -1012,9 +1008,9 @@ pub spec fn Tree.has_places_of(self, was: Tree<K, V>) -> Bool {
     }
 }
 
-// It remembers the same one too, so the two differ only in how their entries are stored.
+// The same one is current too, so the two differ only in how their entries are stored.
 pub spec fn Tree.is_restowed(self, was: Tree<K, V>) -> Bool {
-  @has_places_of(was) and @remembered == was.remembered
+  @has_places_of(was) and @current == was.current
 }
 
 // It differs from another tree only in that the leaf at a place has these entries.
@@ -1025,8 +1021,8 @@ pub spec fn Tree.has_entries(
   entries: [Entry<K, V>],
 ) -> Bool {
   @is_valid()
-    and @remembered == was.remembered
-    and @remembered_span == was.remembered_span
+    and @current == was.current
+    and @current_span == was.current_span
     and (every point: K? { @place_for(point) == was.place_for(point) })
     and every place: Place {
       @has(place) == was.has(place)
@@ -1074,21 +1070,21 @@ pub spec fn Tree.has_new_leaves(
   }
 }
 
-// It differs from another tree only in that two neighbors are one leaf, which is remembered if
+// It differs from another tree only in that two neighbors are one leaf, which is current if
 // either was.
 pub spec fn Tree.has_merged(self, was: Tree<K, V>, lower: Place, upper: Place) -> Bool {
   joined = was.leaf_at(lower).joined(was.leaf_at(upper))
   @has_new_leaves(was, joined, joined)
-    and if was.remembered == lower or was.remembered == upper {
-      @remembered_span == joined.span
+    and if was.current == lower or was.current == upper {
+      @current_span == joined.span
     } else {
-      @remembered_span == was.remembered_span and @has_gap_of(was)
+      @current_span == was.current_span and @has_gap_of(was)
     }
 }
 
 // It differs from another tree only in the leaf that `open` lends.
 pub spec fn Tree.is_edit_of(self, was: Tree<K, V>, place: Place) -> Bool {
-  if place == was.remembered { return identical(self, Tree { ..was, behind: @behind }) }
+  if place == was.current { return identical(self, Tree { ..was, behind: @behind }) }
   identical(self, Tree { ..was, links: @links })
     and @links.size == was.links.size
     and every i, link in @links {

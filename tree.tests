@@ -10,7 +10,7 @@ test "a split gives the keys between its two parts to the upper one" {
   for key in [10, 20, 30] { push(edit tree, key) }
   tree.split(tree.last(), 2)
   expect tree.find(20) == tree.first() and tree.find(21) == tree.last()
-  expect tree.remembered_span.covers(21) and not tree.remembered_span.covers(20)
+  expect tree.current_span.covers(21) and not tree.current_span.covers(20)
 }
 
 test "a steady turnover of leaves needs no more links" {

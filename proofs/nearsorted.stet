@@ -12,7 +12,7 @@ spec fn NearSortedMap.is_consistent(self) -> Bool {
 spec fn NearSortedMap.has_sound_run(self) -> Bool {
   gap = @tree.before_gap().size
   @run.limit == 0
-    or (@run.start <= gap and @run.limit - gap <= @options.capacity - @remembered().entries.size)
+    or (@run.start <= gap and @run.limit - gap <= @options.capacity - @current_leaf().entries.size)
 }
 
 spec fn NearSortedMap.is_settled(self) -> Bool {
@@ -26,7 +26,7 @@ spec fn NearSortedMap.is_settled_outside(self, span: Span<K>) -> Bool {
   }
 }
 
-spec fn NearSortedMap.remembered(self) -> View<K, V> { @tree.leaf_at(@tree.remembered) }
+spec fn NearSortedMap.current_leaf(self) -> View<K, V> { @tree.leaf_at(@tree.current) }
 
 spec fn NearSortedMap.untold_entries(self) -> [Entry<K, V>] {
   gap = @tree.before_gap()
@@ -51,7 +51,7 @@ spec fn NearSortedMap.trail(self) -> Trail {
 }
 
 internal spec fn NearSortedMap.focus(self) -> Focus<K, V> {
-  Focus { leaf: @remembered(), marks: @marks() }
+  Focus { leaf: @current_leaf(), marks: @marks() }
 }
 
 spec fn NearSortedMap.has_values_of(self, was: NearSortedMap<K, V>) -> Bool {
@@ -72,7 +72,7 @@ spec fn NearSortedMap.has_stored(self, was: NearSortedMap<K, V>, key: K, value: 
 }
 
 spec fn NearSortedMap.has_passed_on_at(self, was: NearSortedMap<K, V>, shrunk: Span<K>) -> Bool {
-  (before, after) = (was.remembered_span(), @remembered_span())
+  (before, after) = (was.current_span(), @current_span())
   neighbor =
     was.span_for(if after.ceiling == before.ceiling { before.floor } else { after.ceiling })
   was.others.list.size > 0
@@ -154,30 +154,30 @@ proof fn NearSortedMap.replaces(
   @tree.stores(was.tree, place, entry.key, entry.value)
 }
 
-// New leaves that don't overlap the remembered one leave it as it was.
-proof fn NearSortedMap.keeps_remembered(
+// New leaves that don't overlap the current one leave it as it was.
+proof fn NearSortedMap.keeps_current(
   self,
   was: NearSortedMap<K, V>,
   lower: View<K, V>,
   upper: View<K, V>,
 ) {
-  spec span = was.tree.remembered_span
+  spec span = was.tree.current_span
 
   require was.tree.is_valid()
     and @tree.has_new_leaves(was.tree, lower, upper)
-    and @tree.remembered_span == span
+    and @tree.current_span == span
 
   claim lower.span.reaches(span.ceiling)
     or upper.span.reaches(span.ceiling)
-    or identical(@remembered(), was.remembered())
+    or identical(@current_leaf(), was.current_leaf())
 
-  was.tree.is_only_leaf(was.tree.remembered)
-  @tree.is_only_leaf(@tree.remembered)
+  was.tree.is_only_leaf(was.tree.current)
+  @tree.is_only_leaf(@tree.current)
 }
 
 // It differs from a map whose current leaf was overfull only in its leaves and its landings.
 spec fn NearSortedMap.is_relieving(self, was: NearSortedMap<K, V>) -> Bool {
-  was.is_overfull_at(was.tree.remembered)
+  was.is_overfull_at(was.tree.current)
     and was.run.limit == 0
     and identical(self, NearSortedMap {
       ..was,
@@ -190,14 +190,14 @@ spec fn NearSortedMap.is_relieving(self, was: NearSortedMap<K, V>) -> Bool {
 
 // The current leaf has split in two, and one of the parts is kept as current.
 proof fn NearSortedMap.cuts(self, was: NearSortedMap<K, V>, count: Int, kept: View<K, V>) {
-  spec leaf = was.remembered()
+  spec leaf = was.current_leaf()
 
   require @is_relieving(was) and 1 <= count < leaf.entries.size
   require @tree.has_new_leaves(was.tree, leaf.lower(count), leaf.upper(count))
   require identical(kept, leaf.lower(count)) or identical(kept, leaf.upper(count))
-  require @remembered_span() == kept.span
+  require @current_span() == kept.span
 
-  claim @is_settled() and @has_values_of(was) and identical(@remembered(), kept)
+  claim @is_settled() and @has_values_of(was) and identical(@current_leaf(), kept)
   claim if was.is_packed()
       and count == @options.level()
       and identical(kept, leaf.upper(count))
@@ -205,29 +205,29 @@ proof fn NearSortedMap.cuts(self, was: NearSortedMap<K, V>, count: Int, kept: Vi
     @is_packed()
   }
 
-  was.tree.is_only_leaf(was.tree.remembered)
+  was.tree.is_only_leaf(was.tree.current)
   leaf.cuts(count)
-  @tree.splitting_keeps_values(was.tree, was.tree.remembered, count)
-  @tree.is_only_leaf(@tree.remembered)
+  @tree.splitting_keeps_values(was.tree, was.tree.current, count)
+  @tree.is_only_leaf(@tree.current)
 }
 
 // Or else it has topped up the leaf before it.
 proof fn NearSortedMap.passes_back(self, was: NearSortedMap<K, V>, count: Int) {
-  spec leaf = was.remembered()
-  spec previous = was.tree.before(was.tree.remembered)
+  spec leaf = was.current_leaf()
+  spec previous = was.tree.before(was.tree.current)
   spec grown = was.tree.leaf_at(previous).joined(leaf.lower(count))
 
   require @is_relieving(was) and 1 <= count < leaf.entries.size
-  require was.tree.are_neighbors(previous, was.tree.remembered)
+  require was.tree.are_neighbors(previous, was.tree.current)
   require @tree.has_new_leaves(was.tree, grown, leaf.upper(count))
-  require grown.entries.size <= @options.level() and @remembered_span() == leaf.upper(count).span
+  require grown.entries.size <= @options.level() and @current_span() == leaf.upper(count).span
 
-  claim @is_settled() and @has_values_of(was) and identical(@remembered(), leaf.upper(count))
+  claim @is_settled() and @has_values_of(was) and identical(@current_leaf(), leaf.upper(count))
   claim not was.is_packed()
 
   was.tree.is_only_leaf(previous)
-  @tree.passing_keeps_values(was.tree, previous, was.tree.remembered, count)
-  @tree.is_only_leaf(@tree.remembered)
+  @tree.passing_keeps_values(was.tree, previous, was.tree.current, count)
+  @tree.is_only_leaf(@tree.current)
 }
 
 proof fn NearSortedMap.removes(self, was: NearSortedMap<K, V>, place: Place, slot: Int) {
@@ -279,8 +279,8 @@ proof fn NearSortedMap.ends_with_greatest(self, last: Place) {
 // The key would go at the very end of a packed map.
 spec fn NearSortedMap.is_packed_below(self, key: K) -> Bool {
   @is_packed()
-    and @remembered_span().covers(key)
-    and every entry in @remembered().entries { entry.key < key }
+    and @current_span().covers(key)
+    and every entry in @current_leaf().entries { entry.key < key }
 }
 
 internal proof fn NearSortedMap.appends(self, key: K) {
@@ -288,14 +288,14 @@ internal proof fn NearSortedMap.appends(self, key: K) {
 
   claim @is_packed_below(key)
 
-  @tree.is_only_leaf(@tree.remembered)
-  @ends_with_greatest(@tree.remembered)
+  @tree.is_only_leaf(@tree.current)
+  @ends_with_greatest(@tree.current)
 }
 
 internal proof fn NearSortedMap.shows_move(self, was: NearSortedMap<K, V>, entry: Entry<K, V>) {
   require was.is_valid() and @is_valid() and @has_predicted(was, entry) and @moves() != was.moves()
 
-  claim @remembered_span().covers(entry.key) or @remembered_span().floor == entry.key
+  claim @current_span().covers(entry.key) or @current_span().floor == entry.key
 
   landed = was.tree.leaf_for(entry.key)
   slot = landed.rank(entry.key)
@@ -331,7 +331,7 @@ internal proof fn NearSortedMap.revalues(self, was: NearSortedMap<K, V>, key: K)
     other == key or identical(@value_of(other), was.value_of(other))
   }
 
-  claim @has_counts_of(was) and @remembered_span() == was.remembered_span() and @has_trails_of(was)
+  claim @has_counts_of(was) and @current_span() == was.current_span() and @has_trails_of(was)
 
   @tree.revalues(was.tree, key)
 }

@@ -1,14 +1,14 @@
 // What holds a tree together, and the lemmas about that.
 part of tree
 
-// A tree is valid if it's laid out properly and knows its remembered leaf's span.
+// A tree is valid if it's laid out properly and knows its current leaf's span.
 spec fn Tree.is_laid_out(self) -> Bool {
   @is_chained()
     and @has_valid_twigs()
-    and @has(@remembered)
-    and not @links[@remembered.twig].twig.is_sealed()
+    and @has(@current)
+    and not @links[@current.twig].twig.is_sealed()
     and (@front.entries.size == 0
-      or (@first_place() != @remembered and @links[@first_twig].twig.held(0).size == 0))
+      or (@first_place() != @current and @links[@first_twig].twig.held(0).size == 0))
 }
 
 spec fn Tree.has_valid_twigs(self) -> Bool {
@@ -88,11 +88,11 @@ spec fn Tree.first_place(self) -> Place { Place { twig: @first_twig, at: 0 } }
 spec fn Tree.rising_at(self, place: Place) -> [Entry<K, V>] {
   require Int(place.twig) < @links.size
 
-  if place == @remembered { @behind.entries } else { @links[place.twig].twig.held(place.at) }
+  if place == @current { @behind.entries } else { @links[place.twig].twig.held(place.at) }
 }
 
 spec fn Tree.reversed_at(self, place: Place) -> [Entry<K, V>] {
-  if place == @remembered { return @ahead.entries }
+  if place == @current { return @ahead.entries }
   if place == @first_place() { @front.entries } else { [] }
 }
 
@@ -100,7 +100,7 @@ spec fn Tree.twig_for(self, point: K?) -> TwigId {
   if point is some(key) { @index.twig_for(key) else @last_twig } else { @last_twig }
 }
 
-// It differs from another tree only inside its twigs, and in what it remembers or has reversed.
+// It differs from another tree only inside its twigs, and in which leaves are current or reversed.
 spec fn Tree.has_chain_of(self, was: Tree<K, V>) -> Bool {
   @links.size == was.links.size
     and identical(@index, was.index)
@@ -143,17 +143,17 @@ proof fn Tree.keeps_spans(self, was: Tree<K, V>) {
   @keeps_chain(was)
 }
 
-// Its twigs are valid and have the same spans as another tree's, and it stores its remembered leaf
+// Its twigs are valid and have the same spans as another tree's, and it stores its current leaf
 // and its front properly.
 spec fn Tree.has_layout_of(self, was: Tree<K, V>) -> Bool {
   was.is_valid()
     and @has_spans_of(was)
     and @has_valid_twigs()
-    and was.has(@remembered)
-    and not @links[@remembered.twig].twig.is_sealed()
-    and @remembered_span == @links[@remembered.twig].twig.span_at(@remembered.at)
+    and was.has(@current)
+    and not @links[@current.twig].twig.is_sealed()
+    and @current_span == @links[@current.twig].twig.span_at(@current.at)
     and (@front.entries.size == 0
-      or (@first_place() != @remembered and @links[@first_twig].twig.held(0).size == 0))
+      or (@first_place() != @current and @links[@first_twig].twig.held(0).size == 0))
 }
 
 spec fn Tree.entries_at(self, place: Place) -> [Entry<K, V>] {
@@ -176,7 +176,7 @@ proof fn Tree.restows(self, was: Tree<K, V>) {
 }
 
 proof fn Tree.changes_entries(self, was: Tree<K, V>, changed: Place) {
-  require @has_layout_of(was) and @remembered == was.remembered
+  require @has_layout_of(was) and @current == was.current
   require every place: Place {
     if was.has(place) and place != changed { identical(@entries_at(place), was.entries_at(place)) }
   }
@@ -200,9 +200,9 @@ pub proof fn Tree.edits_leaf(self, was: Tree<K, V>, opened: Tree<K, V>, place: P
 
   claim @is_straight(place) and @has_entries(was, place, @leaf(place).entries)
   claim identical(@leaf_at(place).entries, @leaf(place).entries)
-  claim place == @remembered or @has_gap_of(opened)
+  claim place == @current or @has_gap_of(opened)
 
-  if place != @remembered {
+  if place != @current {
     @links[place.twig].twig.edits_leaf(opened.links[place.twig].twig, place.at)
   }
 
@@ -327,10 +327,10 @@ pub proof fn Tree.get_finds(self, key: K) {
   claim identical(@get(key), @value_of(key))
 
   place = @place_for(key)
-  @is_only_leaf(@remembered)
+  @is_only_leaf(@current)
   @is_only_leaf(@first_place())
   @is_only_leaf(place)
-  prove @leaf_at(@remembered).is_sound()
+  prove @leaf_at(@current).is_sound()
     and @leaf_at(@first_place()).is_sound()
     and @leaf_at(place).is_sound()
   value_in_both(@rising_at(place), @reversed_at(place).reversed(), key)
@@ -341,22 +341,22 @@ pub proof fn Tree.get_finds(self, key: K) {
     prove place == @first_place()
     @front.get_finds(key)
   } else if @ahead.spans(key) {
-    prove @leaf_at(@remembered).entries[@behind.entries.size].key
+    prove @leaf_at(@current).entries[@behind.entries.size].key
       <= key
-      <= @leaf_at(@remembered).entries[@behind.entries.size + @ahead.entries.size - 1].key
-    prove place == @remembered
+      <= @leaf_at(@current).entries[@behind.entries.size + @ahead.entries.size - 1].key
+    prove place == @current
     prove value_in(@behind.entries, key) is none
     @ahead.get_finds(key)
-  } else if place == @remembered {
+  } else if place == @current {
     prove value_in(@ahead.rising(), key) is none
     @behind.get_finds(0, @behind.entries.size, key)
   } else {
     prove value_in(@reversed_at(place).reversed(), key) is none
     @finds_twig(key)
-    @twigs_are_apart(place.twig, @remembered.twig)
+    @twigs_are_apart(place.twig, @current.twig)
     prove identical(@value_of(key), value_in(@links[place.twig].twig.held(place.at), key))
-    prove not @remembered_span.covers(key)
-    prove @span_of(@remembered.twig).covers(key) == (place.twig == @remembered.twig)
+    prove not @current_span.covers(key)
+    prove @span_of(@current.twig).covers(key) == (place.twig == @current.twig)
     prove place.twig == (@index.twig_for(key) else @last_twig)
     @links[place.twig].twig.get_finds(place.at, key)
     prove @links[place.twig].twig.find(key) == place.at
@@ -368,7 +368,7 @@ spec fn Tree.is_open(self, id: TwigId) -> Bool { @is_live(id) and not @links[id]
 // It differs from another tree only in which twigs hold its leaves.
 spec fn Tree.is_regrouped(self, was: Tree<K, V>) -> Bool {
   @is_valid()
-    and @remembered_span == was.remembered_span
+    and @current_span == was.current_span
     and @has_gap_of(was)
     and identical(@front, was.front)
     and every point: K? { identical(@leaf_for(point), was.leaf_for(point)) }
@@ -379,8 +379,8 @@ spec fn Tree.has_moved(self, was: Tree<K, V>, from: Place, to: Place) -> Bool {
   was.has(from)
     and @has(to)
     and identical(@links[to.twig].twig.view(to.at), was.links[from.twig].twig.view(from.at))
-    and (to == @remembered) == (from == was.remembered)
-    and if to == @remembered {
+    and (to == @current) == (from == was.current)
+    and if to == @current {
       @has_gap_of(was)
     } else {
       identical(@front, was.front)
@@ -421,14 +421,14 @@ proof fn Tree.moves_boundary(self, was: Tree<K, V>, lower: Place, upper: Place, 
     span: Span { ..was.leaf_at(upper).span, floor: ceiling },
   }
 
-  require was.is_valid() and was.are_neighbors(lower, upper) and upper == was.remembered
+  require was.is_valid() and was.are_neighbors(lower, upper) and upper == was.current
   require @is_chained() and @has_twigs_outside(was, lower.twig, upper.twig)
   require @has_gap_of(was) and identical(@front, was.front) and @first_twig == was.first_twig
   require @has_respanned(was, lower.twig, lower, upper, ceiling)
   require @has_respanned(was, upper.twig, lower, upper, ceiling)
-  require @remembered == upper and @remembered_span == @links[upper.twig].twig.span_at(upper.at)
+  require @current == upper and @current_span == @links[upper.twig].twig.span_at(upper.at)
 
-  claim @has_new_leaves(was, first, second) and @remembered_span == second.span
+  claim @has_new_leaves(was, first, second) and @current_span == second.span
 
   was.is_only_leaf(lower)
   was.is_only_leaf(upper)
@@ -491,13 +491,13 @@ proof fn Tree.absorbs_leaf(self, was: Tree<K, V>, lower: Place) {
   spec before = was.links[lower.twig].twig
 
   require was.is_valid() and was.is_straight(lower) and was.is_straight(upper)
-  require upper.twig == lower.twig and upper.at == lower.at + 1 and was.remembered != lower
+  require upper.twig == lower.twig and upper.at == lower.at + 1 and was.current != lower
   require @has_chain_of(was) and @has_twigs_outside(was, lower.twig, lower.twig)
   require identical(@front, was.front) and identical(@ahead, was.ahead)
-  require upper == was.remembered or identical(@behind, was.behind)
+  require upper == was.current or identical(@behind, was.behind)
   require now.is_open() and now.count() == before.count() - 1
-  require @remembered == shifted(was.remembered, lower, -1)
-    and @remembered_span == @links[@remembered.twig].twig.span_at(@remembered.at)
+  require @current == shifted(was.current, lower, -1)
+    and @current_span == @links[@current.twig].twig.span_at(@current.at)
   require now.span_at(lower.at)
     == Span { ..before.span_at(upper.at), floor: before.span_at(lower.at).floor }
 
@@ -540,8 +540,8 @@ proof fn Tree.splits_twig(self, was: Tree<K, V>, id: TwigId, lower: TwigId, coun
   require @is_live(lower) and @is_live(id) and @has_twigs_outside(was, lower, id)
   require @has_gap_of(was) and identical(@front, was.front)
   require @first_twig == if id == was.first_twig { lower } else { was.first_twig }
-  require @remembered == after_split(was.remembered, id, lower, count)
-    and @remembered_span == was.remembered_span
+  require @current == after_split(was.current, id, lower, count)
+    and @current_span == was.current_span
   require first.is_open() and first.count() == count
   require second.is_open() and second.count() == whole.count() - count
   require every i in 0..count { identical(first.view(i), whole.view(i)) }
@@ -764,19 +764,19 @@ pub proof fn Tree.splitting_keeps_values(self, was: Tree<K, V>, place: Place, co
   was.leaf_at(place).cuts(count)
 }
 
-// Once the remembered leaf has split, the leaf before it is its lower part.
+// Once the current leaf has split, the leaf before it is its lower part.
 pub proof fn Tree.steps_back(self, parted: Tree<K, V>, was: Tree<K, V>, count: Int) {
-  spec leaf = was.leaf_at(was.remembered)
+  spec leaf = was.leaf_at(was.current)
 
   require was.is_valid() and leaf.is_sound() and 1 <= count < leaf.entries.size
   require parted.has_new_leaves(was, leaf.lower(count), leaf.upper(count))
-  require parted.remembered_span == leaf.upper(count).span
-  require @has_places_of(parted) and parted.are_neighbors(@remembered, parted.remembered)
+  require parted.current_span == leaf.upper(count).span
+  require @has_places_of(parted) and parted.are_neighbors(@current, parted.current)
 
   claim @has_new_leaves(was, leaf.lower(count), leaf.upper(count))
-  claim @remembered_span == leaf.lower(count).span
+  claim @current_span == leaf.lower(count).span
 
-  parted.is_only_leaf(@remembered)
+  parted.is_only_leaf(@current)
 }
 
 pub proof fn Tree.passing_keeps_values(
@@ -836,7 +836,7 @@ pub proof fn Tree.revalues(self, was: Tree<K, V>, key: K) {
 
   claim @is_sound()
     and @before_gap().size == was.before_gap().size
-    and @leaf_at(@remembered).entries.size == was.leaf_at(@remembered).entries.size
+    and @leaf_at(@current).entries.size == was.leaf_at(@current).entries.size
   claim every point: K? {
     @place_for(point) == was.place_for(point)
       and @leaf_for(point).span == was.leaf_for(point).span

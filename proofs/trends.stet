@@ -13,7 +13,7 @@ spec fn NearSortedMap.is_following(self) -> Bool {
 // Each bookmark is in a different leaf, and none is in the current one.
 spec fn NearSortedMap.is_marked(self) -> Bool {
   @others.fits(@tree) and every point: K? {
-    if @remembered_span().reaches(point) { @others.get(point) is none }
+    if @current_span().reaches(point) { @others.get(point) is none }
   }
 }
 
@@ -45,10 +45,9 @@ spec fn NearSortedMap.has_hits_of(self, was: NearSortedMap<K, V>) -> Bool {
 // topped up a leaf that is.
 spec fn NearSortedMap.has_shed(self, span: Span<K>) -> Bool {
   every point: K? {
-    if span.reaches(point) and not @remembered_span().reaches(point) {
+    if span.reaches(point) and not @current_span().reaches(point) {
       not @is_remembered(point)
-        or (@remembered_span().ceiling == span.ceiling
-          and @trail_for(point) == @trail_for(span.floor))
+        or (@current_span().ceiling == span.ceiling and @trail_for(point) == @trail_for(span.floor))
     }
   }
 }
@@ -59,7 +58,7 @@ spec fn NearSortedMap.has_turned(self, was: NearSortedMap<K, V>, place: Place) -
     and @is_marked()
     and @has_values_of(was)
     and @tree.has_places_of(was.tree)
-    and @tree.remembered == place
+    and @tree.current == place
     and @run.limit == 0
 }
 
@@ -74,7 +73,7 @@ internal proof fn NearSortedMap.remembers_whole(self, place: Place) {
   }
 
   @tree.is_only_leaf(place)
-  @tree.is_only_leaf(@tree.remembered)
+  @tree.is_only_leaf(@tree.current)
 }
 
 // A new key has just hit a leaf of another map, and that leaf is yet to be split if it's overfull.
@@ -110,7 +109,7 @@ proof fn NearSortedMap.hits(self, was: NearSortedMap<K, V>, place: Place, entry:
   require @options == was.options and identical(@streaks, was.streaks)
   require @misses() == was.misses() and @moves() == was.moves()
   require @tally().arrivals == was.tally().arrivals + 1
-  require if place == was.tree.remembered {
+  require if place == was.tree.current {
     @trail() == trail and identical(@others, was.others)
   } else {
     @trail() == was.trail()
@@ -126,7 +125,7 @@ proof fn NearSortedMap.hits(self, was: NearSortedMap<K, V>, place: Place, entry:
   claim if grown.leaf.entries.size <= @options.capacity { @has_followed(was, entry) }
 
   was.tree.is_only_leaf(place)
-  was.tree.is_only_leaf(was.tree.remembered)
+  was.tree.is_only_leaf(was.tree.current)
   prove @is_marked()
   prove @has_trails_outside(was, grown.leaf.span)
 }
@@ -143,7 +142,7 @@ proof fn NearSortedMap.turns_to_hit(
   require hit.has_hit(was, entry) and hit.is_overfull_at(place)
   require @has_turned(hit, place) and @has_counts_of(hit) and @has_trails_of(hit)
 
-  claim @has_hit(was, entry) and @is_overfull_at(place) and @remembered_span().covers(entry.key)
+  claim @has_hit(was, entry) and @is_overfull_at(place) and @current_span().covers(entry.key)
 
   @tree.restowing_keeps_values(hit.tree)
 }
@@ -155,10 +154,10 @@ proof fn NearSortedMap.splits_hit(
   hit: NearSortedMap<K, V>,
   entry: Entry<K, V>,
 ) {
-  spec span = hit.remembered().span
+  spec span = hit.current_leaf().span
 
-  require hit.has_hit(was, entry) and hit.is_overfull_at(hit.tree.remembered)
-  require hit.remembered_span().covers(entry.key) and was.tree.is_valid()
+  require hit.has_hit(was, entry) and hit.is_overfull_at(hit.tree.current)
+  require hit.current_span().covers(entry.key) and was.tree.is_valid()
   require @options == hit.options and @has_counts_of(hit) and @is_marked()
   require @trail().last_hit == hit.trail().last_hit and @others.list.size == hit.others.list.size
   require @focus().is_left_of(hit.focus(), @options.capacity)
@@ -168,7 +167,7 @@ proof fn NearSortedMap.splits_hit(
 
   // Opening this first shortens the search.
   unfold hit.has_hit(was, entry)
-  hit.tree.is_only_leaf(hit.tree.remembered)
+  hit.tree.is_only_leaf(hit.tree.current)
   grown = was.focus_for(entry.key).after_hit(entry)
 
   // The leaf that split is the one that the key went in.
@@ -200,15 +199,15 @@ proof fn NearSortedMap.keeps_following(
 spec fn NearSortedMap.is_parted(self, was: NearSortedMap<K, V>) -> Bool {
   opaque
 
-  span = was.remembered_span()
+  span = was.current_span()
   grown = @span_for(span.floor)
   @tree.is_valid() and was.others.outlasts(@tree, span.floor) and every point: K? {
-    (span.reaches(point) or not @remembered_span().reaches(point))
+    (span.reaches(point) or not @current_span().reaches(point))
       and if grown.reaches(point) {
         if span.reaches(point) {
           was.others.get(span.floor) is none
-            or (not @remembered_span().reaches(point)
-              and @remembered_span().ceiling == span.ceiling
+            or (not @current_span().reaches(point)
+              and @current_span().ceiling == span.ceiling
               and not span.reaches(span.floor))
         } else {
           was.others.trail_for(point) == was.others.trail_for(span.floor)
@@ -218,16 +217,15 @@ spec fn NearSortedMap.is_parted(self, was: NearSortedMap<K, V>) -> Bool {
 }
 
 proof fn NearSortedMap.parts(self, was: NearSortedMap<K, V>, count: Int) {
-  spec leaf = was.remembered()
+  spec leaf = was.current_leaf()
 
   require was.tree.is_sound() and was.is_marked() and 1 <= count < leaf.entries.size
   require @tree.has_new_leaves(was.tree, leaf.lower(count), leaf.upper(count))
-  require @remembered_span() == leaf.lower(count).span
-    or @remembered_span() == leaf.upper(count).span
+  require @current_span() == leaf.lower(count).span or @current_span() == leaf.upper(count).span
 
   claim @is_parted(was)
 
-  was.tree.is_only_leaf(was.tree.remembered)
+  was.tree.is_only_leaf(was.tree.current)
   leaf.cuts(count)
   was.tree.finds_leaf(leaf.span.floor)
   was.tree.is_only_leaf(was.tree.place_for(leaf.span.floor))
@@ -235,21 +233,21 @@ proof fn NearSortedMap.parts(self, was: NearSortedMap<K, V>, count: Int) {
 }
 
 proof fn NearSortedMap.tops_up(self, was: NearSortedMap<K, V>, count: Int) {
-  spec leaf = was.remembered()
-  spec previous = was.tree.before(was.tree.remembered)
+  spec leaf = was.current_leaf()
+  spec previous = was.tree.before(was.tree.current)
 
   require was.tree.is_sound() and was.is_marked() and 1 <= count < leaf.entries.size
-  require was.tree.are_neighbors(previous, was.tree.remembered)
+  require was.tree.are_neighbors(previous, was.tree.current)
   require @tree.has_new_leaves(
     was.tree,
     was.tree.leaf_at(previous).joined(leaf.lower(count)),
     leaf.upper(count),
   )
-  require @remembered_span() == leaf.upper(count).span
+  require @current_span() == leaf.upper(count).span
 
   claim @is_parted(was)
 
-  was.tree.is_only_leaf(was.tree.remembered)
+  was.tree.is_only_leaf(was.tree.current)
   was.tree.is_only_leaf(previous)
   leaf.cuts(count)
   was.others.finds_place(was.tree, previous)
@@ -261,10 +259,10 @@ proof fn NearSortedMap.sheds(self, was: NearSortedMap<K, V>, stale: NearSortedMa
   require @others.is_refreshed(was.others, @tree)
 
   claim @is_marked()
-    and @has_trails_outside(was, was.remembered_span())
-    and @has_shed(was.remembered_span())
+    and @has_trails_outside(was, was.current_span())
+    and @has_shed(was.current_span())
 
-  @others.refreshes(was.others, @tree, was.remembered_span().floor)
+  @others.refreshes(was.others, @tree, was.current_span().floor)
 }
 
 // Splitting a leaf that isn't remembered changes no trail.
@@ -274,7 +272,7 @@ proof fn NearSortedMap.keeps_trails(self, was: NearSortedMap<K, V>, place: Place
   require was.tree.is_sound() and was.tree.has(place) and 1 <= count < leaf.entries.size
   require was.is_marked() and was.is_unmarked(leaf.span)
   require @tree.has_new_leaves(was.tree, leaf.lower(count), leaf.upper(count))
-  require @remembered_span() == was.remembered_span() and @trail() == was.trail()
+  require @current_span() == was.current_span() and @trail() == was.trail()
   require @others.is_refreshed(was.others, @tree) and @others.list.size == was.others.list.size
 
   claim @is_marked() and @has_trails_of(was)
@@ -420,7 +418,7 @@ proof fn NearSortedMap.merges_trails(self, was: NearSortedMap<K, V>, lower: Plac
 
   was.tree.is_only_leaf(lower)
   was.tree.is_only_leaf(upper)
-  was.tree.is_only_leaf(was.tree.remembered)
+  was.tree.is_only_leaf(was.tree.current)
   was.others.finds_place(was.tree, lower)
   was.others.finds_place(was.tree, upper)
   kept = if was.is_remembered(low.ceiling) { low.ceiling } else { high.ceiling }
@@ -431,7 +429,7 @@ proof fn NearSortedMap.merges_trails(self, was: NearSortedMap<K, V>, lower: Plac
 
   @others.refreshes(was.others, @tree, kept)
   prove every point: K? {
-    @remembered_span().reaches(point) == was.remembered_span()
+    @current_span().reaches(point) == was.current_span()
       .reaches(if low.reaches(point) or high.reaches(point) { kept } else { point })
   }
 
@@ -512,8 +510,8 @@ internal proof fn NearSortedMap.shows_hit(
   place = was.tree.place_for(entry.key)
   was.tree.finds_leaf(entry.key)
   was.tree.is_only_leaf(place)
-  was.tree.is_only_leaf(was.tree.remembered)
-  @tree.is_only_leaf(@tree.remembered)
+  was.tree.is_only_leaf(was.tree.current)
+  @tree.is_only_leaf(@tree.current)
   prove before.leaf.is_sound() and before.takes(entry.key)
   before.leaf.inserts(before.leaf.rank(entry.key), entry)
   grown = before.after_hit(entry)
