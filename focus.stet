@@ -15,7 +15,7 @@ pub spec fn Marks.after(self, slot: Int) -> Marks {
 }
 
 // Returns the marks once several keys have been inserted in order, starting at a slot.
-pub spec fn Marks.after_run(self, start: Int, count: Int) -> Marks {
+pub spec fn Marks.after_batch(self, start: Int, count: Int) -> Marks {
   if count <= 0 { return self }
   if count == 1 { return @after(start) }
   if count == 2 { return @after(start).after(start + 1) }

@@ -31,7 +31,7 @@ pub fn Landings.record(edit self, slot: Size) {
 }
 
 // Records that several keys were inserted one after another, starting at a slot.
-pub inline fn Landings.record_run(edit self, start: Size, count: Size) {
+pub inline fn Landings.record_batch(edit self, start: Size, count: Size) {
   // Three keys in order leave no trace of what came before them.
   if count >= 3 {
     end = start + count

@@ -1,4 +1,4 @@
-// A leaf of the tree: a short run of entries in order of key.
+// A leaf of the tree: a short list of entries in order of key.
 
 part reversed
 

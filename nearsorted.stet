@@ -60,9 +60,9 @@ pub fn Options.level(self) -> Size {
 
 // While keys are arriving in order, a put only adds its entry at the current leaf's gap. The
 // trend and the gauge are told about all of those at once, before anything else changes.
-data Run {
+data Batch {
   start: Size = 0,  // The slot of the first entry that they haven't been told about.
-  limit: Size = 0,  // The slot where the leaf would overflow, or 0 if there's no run.
+  limit: Size = 0,  // The slot where the leaf would overflow, or 0 if there's no batch.
 }
 
 // A leaf's entries from one slot up to another.
@@ -77,9 +77,9 @@ pub type NearSortedMap<K: Key + Ordered + Copy + Owned, V: Owned> {
   tree: Tree<K, V>,
   trend: Trend,
   gauge: Gauge<K> = Gauge.new(),
-  run: Run = Run {},
+  batch: Batch = Batch {},
 
-  // The tree, the trend and the run know of one remembered leaf, the current one. With several
+  // The tree, the trend and the batch know of one remembered leaf, the current one. With several
   // trends, that's whichever was last split or moved to, and the others have bookmarks.
   last_hit: Size = 0,  // How many new keys had arrived when the current leaf was last hit.
   others: Bookmarks<K> = Bookmarks.new(),
@@ -153,8 +153,8 @@ pub inline fn NearSortedMap.put(edit self, take key: K, take value: V) -> ignora
   proof if was.is_valid() { @tree.is_only_leaf(@tree.current) }
   proof if was.is_valid() and was.is_packed() and was.is_below(key) { @appends(key) }
   @keys = proof_only(@keys.with_key(key))
-  if @tree.before_gap().size < @run.limit and @tree.fits_gap(key) {
-    @put_in_run(key, value)
+  if @tree.before_gap().size < @batch.limit and @tree.fits_gap(key) {
+    @put_in_batch(key, value)
     return none
   }
 
@@ -381,12 +381,12 @@ pub fn NearSortedMap.occupancy(self) -> F64 {
   F64(@size) / (F64(@leaf_sizes().size) * F64(@options.capacity))
 }
 
-// Returns the entries of the run that the trend and the gauge haven't been told about.
+// Returns the entries of the batch that the trend and the gauge haven't been told about.
 inline fn NearSortedMap.untold(self) -> [Entry<K, V>] {
-  if @run.limit == 0 { [] } else { @tree.before_gap()[@run.start..] }
+  if @batch.limit == 0 { [] } else { @tree.before_gap()[@batch.start..] }
 }
 
-inline fn NearSortedMap.tell_run(edit self) {
+inline fn NearSortedMap.tell_batch(edit self) {
   spec was = old self
 
   claim identical(self, NearSortedMap {
@@ -394,26 +394,26 @@ inline fn NearSortedMap.tell_run(edit self) {
     gauge: @gauge,
     trend: @trend,
     last_hit: @last_hit,
-    run: Run { ..was.run, start: @run.start },
+    batch: Batch { ..was.batch, start: @batch.start },
   })
 
   claim @trend.patience == was.trend.patience
-  claim @has_counts_of(was) and (@run.limit == 0 or @run.start == @tree.before_gap().size)
+  claim @has_counts_of(was) and (@batch.limit == 0 or @batch.start == @tree.before_gap().size)
   claim @trail() == was.trail()
 
-  if @run.limit == 0 { return }
-  untold = @tree.before_gap()[@run.start..]
+  if @batch.limit == 0 { return }
+  untold = @tree.before_gap()[@batch.start..]
   if untold.is_empty() { return }
   @gauge.record_rising(untold[0].key, untold[untold.size - 1].key, untold.size)
-  @trend.hit_run(@run.start, untold.size)
-  @run.start += untold.size
+  @trend.hit_batch(@batch.start, untold.size)
+  @batch.start += untold.size
   @last_hit = @gauge.now()
 }
 
-fn NearSortedMap.start_run(edit self, slot: Size) {
+fn NearSortedMap.start_batch(edit self, slot: Size) {
   spec was = old self
   spec is_ready =
-    was.is_settled() and was.run.limit == 0 and slot <= was.current_leaf().entries.size
+    was.is_settled() and was.batch.limit == 0 and slot <= was.current_leaf().entries.size
 
   claim if is_ready { @is_settled() and @has_values_of(was) }
   claim if is_ready { @has_counts_of(was) }
@@ -422,21 +422,21 @@ fn NearSortedMap.start_run(edit self, slot: Size) {
   claim if is_ready { @trail() == was.trail() and @tree.is_restowed(was.tree) }
 
   @tree.open_gap(slot)
-  @run = Run { start: slot, limit: slot + @options.capacity - @tree.size_of(@tree.current) }
+  @batch = Batch { start: slot, limit: slot + @options.capacity - @tree.size_of(@tree.current) }
 }
 
 // This has to come before any other change to the current leaf.
-fn NearSortedMap.end_run(edit self) {
-  @tell_run()
-  @run.limit = 0
+fn NearSortedMap.end_batch(edit self) {
+  @tell_batch()
+  @batch.limit = 0
 }
 
-inline fn NearSortedMap.put_in_run(edit self, take key: K, take value: V) {
+inline fn NearSortedMap.put_in_batch(edit self, take key: K, take value: V) {
   spec was = old self
   spec slot = was.tree.before_gap().size
   spec entry = Entry { key: old key, value: old value }
   spec is_ready = was.is_settled()
-    and slot < was.run.limit
+    and slot < was.batch.limit
     and was.current_span().covers(old key)
     and fits(was.current_leaf().entries, slot, old key)
 
@@ -473,7 +473,7 @@ inline fn NearSortedMap.put_in_current(edit self, take key: K, take value: V) ->
   claim if is_ready and was.is_following() { @is_following() and @has_followed(was, entry) }
 
   proof if is_ready { @tree.is_only_leaf(@tree.current) }
-  if @run.limit > 0 { @end_run() }
+  if @batch.limit > 0 { @end_batch() }
   prove if is_ready { @has_counts_of(was) and @trail() == was.trail() }
   edit found = @tree.open_current()
   spec opened = @tree
@@ -517,7 +517,7 @@ inline fn NearSortedMap.put_in_current(edit self, take key: K, take value: V) ->
   prove if is_ready { @has_counted(was, entry.key) and @has_predicted(was, entry) }
   if is_in_order and @trend.landings.newest > 0 {
     spec followed = self
-    @start_run(@trend.landings.newest)
+    @start_batch(@trend.landings.newest)
     proof if is_ready and was.is_following() { @keeps_following(was, followed, entry) }
   }
 
@@ -540,7 +540,7 @@ fn NearSortedMap.put_in_other(edit self, at: Size, take key: K, take value: V) -
   claim if is_ready { @has_counted(was, key) }
   claim if is_ready { @is_following() and @has_followed(was, entry) }
 
-  @tell_run()
+  @tell_batch()
   place = @others.list[at].place
   proof if is_ready {
     @others.holds_at(at)
@@ -601,10 +601,10 @@ fn NearSortedMap.put_missed(edit self, take key: K, take value: V) -> V? {
   claim if is_ready and @options.trends == 1 { @has_predicted(was, entry) }
   claim if is_ready { @is_following() and @has_followed(was, entry) }
 
-  @tell_run()
+  @tell_batch()
   place = @tree.find(key)
 
-  // During a run of misses, the latest arrival is the last of them.
+  // During a streak, the latest arrival is the last of them.
   is_near_last_miss =
     @trend.streak > 0 and @gauge.latest is some(latest) and @tree.is_near(place, latest)
 
@@ -812,7 +812,7 @@ fn NearSortedMap.turn_to(edit self, bookmark: Bookmark<K>) {
   }
 
   proof if is_ready { @tree.is_only_leaf(@tree.current) }
-  @end_run()
+  @end_batch()
   @others.add(Bookmark {
     span: @tree.current_span,
     place: @tree.current,
@@ -833,13 +833,13 @@ fn NearSortedMap.move_to(edit self, place: Place) {
       and @has_values_of(was)
       and @tree.has_places_of(was.tree)
       and @tree.current == place
-      and @run.limit == 0
+      and @batch.limit == 0
   }
 
   claim if is_ready { @has_counts_of(was) }
   claim if is_ready { @trail() == was.trail() }
 
-  @end_run()
+  @end_batch()
   @tree.make_current(place)
   proof if is_ready { @tree.restowing_keeps_values(was.tree) }
 }
@@ -880,12 +880,12 @@ fn NearSortedMap.split_current(edit self) {
   spec was = old self
   spec leaf = was.current_leaf()
   spec next_leaf = was.tree.leaf_at(was.tree.after(was.tree.current))
-  spec is_ready = was.is_overfull_at(was.tree.current) and was.run.limit == 0
+  spec is_ready = was.is_overfull_at(was.tree.current) and was.batch.limit == 0
 
   claim if is_ready {
     @is_settled()
       and @has_values_of(was)
-      and @run.limit == 0
+      and @batch.limit == 0
       and (was.trend.landings.newest > leaf.entries.size
         or @trend.landings.newest <= @current_leaf().entries.size)
   }
@@ -1061,7 +1061,7 @@ inline fn NearSortedMap.take_out(edit self, place: Place, slot: Size) -> Entry<K
 
   claim if was.others.is_valid() { @others.has_leaves_of(was.others) }
 
-  if place == @tree.current { @end_run() }
+  if place == @tree.current { @end_batch() }
   prove if is_ready {
     @has_counts_of(was) and @trail() == was.trail() and identical(@tree, was.tree)
   }
@@ -1147,7 +1147,7 @@ fn NearSortedMap.cut_out(edit self, stretch: Stretch) {
   claim if is_ready { @is_following() and @has_hits_of(was) }
 
   Stretch { place, start, end } = stretch
-  if place == @tree.current { @end_run() }
+  if place == @tree.current { @end_batch() }
   prove if is_ready {
     @has_counts_of(was) and @trail() == was.trail() and identical(@tree, was.tree)
   }
@@ -1316,7 +1316,7 @@ fn NearSortedMap.merge(edit self, lower: Place, upper: Place) {
 
   @keep_later_of(lower, upper)
   spec kept = self
-  if lower == @tree.current or upper == @tree.current { @end_run() }
+  if lower == @tree.current or upper == @tree.current { @end_batch() }
   if upper == @tree.current { @trend.landings.gain(@tree.size_of(lower)) }
   @others.gain(upper, @tree.size_of(lower))
   spec stale = self
@@ -1387,7 +1387,7 @@ fn NearSortedMap.keep_later_of(edit self, lower: Place, upper: Place) {
   }
 
   if @others.list.is_empty() { return }
-  @tell_run()
+  @tell_batch()
   lower_hit = @last_hit_of(lower) else return
   upper_hit = @last_hit_of(upper) else return
   (earlier, later) = if lower_hit < upper_hit { (lower, upper) } else { (upper, lower) }
@@ -1412,7 +1412,8 @@ fn NearSortedMap.keep_later_of(edit self, lower: Place, upper: Place) {
   }
 }
 
-// Returns when a leaf was last hit, or none if it isn't remembered. The run has to have been told.
+// Returns when a leaf was last hit, or none if it isn't remembered. The batch has to have been
+// told.
 fn NearSortedMap.last_hit_of(self, place: Place) -> Size? {
   claim if @tree.is_valid() and @is_marked() and @tree.has(place) and @untold_entries().size == 0 {
     (result else -1) == @last_hit_for(@tree.leaf_at(place).span.ceiling)
@@ -1499,7 +1500,7 @@ pub spec fn NearSortedMap.remembers_survivors(self, was: NearSortedMap<K, V>) ->
   }
 }
 
-// Returns what the gauge would hold if it had been told about the run.
+// Returns what the gauge would hold if it had been told about the batch.
 internal spec fn NearSortedMap.tally(self) -> Tally<K> {
   untold = @untold_entries()
   if untold.size == 0 { return @gauge.tally() }
@@ -1520,8 +1521,7 @@ internal spec fn NearSortedMap.current_span(self) -> Span<K> { @tree.current_spa
 
 internal spec fn NearSortedMap.span_for(self, point: K?) -> Span<K> { @tree.leaf_for(point).span }
 
-// It has counted the same arrivals, misses and moves as another map, and has the same runs of
-// misses.
+// It has counted the same arrivals, misses and moves as another map, and has the same streaks.
 pub spec fn NearSortedMap.has_counts_of(self, was: NearSortedMap<K, V>) -> Bool {
   @tally() == was.tally()
     and @streak() == was.streak()
@@ -1557,7 +1557,7 @@ pub spec fn NearSortedMap.has_followed(self, was: NearSortedMap<K, V>, entry: En
   slot = landed.rank(entry.key)
   grown = landed.with_entry(slot, entry)
 
-  // A hit changes no other leaf's trail, and no run of misses.
+  // A hit changes no other leaf's trail, and no streak.
   if was.trail_for(entry.key) is some(trail) {
     return @misses() == was.misses()
       and @moves() == was.moves()
@@ -1572,8 +1572,8 @@ pub spec fn NearSortedMap.has_followed(self, was: NearSortedMap<K, V>, entry: En
     or @has_weighed_miss(was, earlier, Focus { leaf: grown, marks: Marks.at(slot + 1) })
 }
 
-// With several trends, a miss only moves a leaf if its run is long enough, given the times of the
-// run's earlier misses. Then it takes a free place, or one that had no hit during the latest
+// With several trends, a miss only moves a leaf if its streak is long enough, given the times of
+// the streak's earlier misses. Then it takes a free place, or one that had no hit during the latest
 // misses.
 spec fn NearSortedMap.has_weighed_miss(
   self,
@@ -1638,7 +1638,7 @@ pub spec fn NearSortedMap.has_predicted(
   slot = landed.rank(entry.key)
   grown = landed.with_entry(slot, entry)
 
-  // A hit ends any run of misses.
+  // A hit ends any streak.
   if was.current_span().covers(entry.key) {
     return @streak() == 0
       and @misses() == was.misses()

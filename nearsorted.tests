@@ -65,13 +65,18 @@ fn check_all(checked: Checked) {
 
 type Count = Int where 1 <= it <= 30
 type Stride = Int where -3 <= it <= 3
-type Step = put(u8) | put_run(u8, Stride, Count) | remove_run(u8, Stride, Count) | pop_first(Count)
+
+type Step =
+  | put(u8)
+  | put_many(u8, Stride, Count)
+  | remove_many(u8, Stride, Count)
+  | pop_first(Count)
 
 fn take_step(edit checked: Checked, step: Step) {
   match step {
     :put(key) => checked.put(key)
-    :put_run(start, stride, count) => for i in 0..count { checked.put(start + i * stride) }
-    :remove_run(start, stride, count) => for i in 0..count { checked.remove(start + i * stride) }
+    :put_many(start, stride, count) => for i in 0..count { checked.put(start + i * stride) }
+    :remove_many(start, stride, count) => for i in 0..count { checked.remove(start + i * stride) }
     :pop_first(count) => for _ in 0..count { checked.pop_first() }
   }
 }
@@ -94,7 +99,7 @@ test "it agrees with a standard Map" (small: SmallOptions, steps: List<Step>) {
 }
 
 // Generated lists of steps are short, and don't reach a deep tree or fill a default leaf.
-test "it agrees with a standard Map over a long run" {
+test "it agrees with a standard Map over thousands of calls" {
   (seed, trends) = each((0, 1), (1, 1), (2, 1), (3, 2), (4, 64))
   var checked = Checked.new(Options { capacity: each(4, 7, 128), trends }, negated)
   var rng = random.new(seed)
@@ -102,7 +107,7 @@ test "it agrees with a standard Map over a long run" {
     start = rng.below(8000)
     stride = rng.between(-3, 3)
 
-    // The map grows for the first half of the run, and then shrinks.
+    // The map grows for the first half of the rounds, and then shrinks.
     if rng.chance(if round <= 2000 { 0.9 } else { 0.2 }) {
       for i in 0..rng.below(12) { checked.put(start + i * stride) }
     } else {
@@ -207,7 +212,7 @@ test "a scan that's partly read can be narrowed or reversed" {
 }
 
 // No answer would change without these, so only the times would show that they'd been lost.
-test "keys in order are added as a run, and the first leaf is turned around to be popped" {
+test "keys in order are added as a batch, and the first leaf is turned around to be popped" {
   var map = NearSortedMap<Int, Int>.new(Options { capacity: 20 })
   for i in 0..each(0, 3) { map.put(1000 + i, 0) }
   for key in 0..50 { map.put(key, 0) }

@@ -114,7 +114,7 @@ pub fn disorder_of(keys: [Int]) -> Disorder {
   gauge.disorder()
 }
 
-// Telling the gauge about a rising run at once leaves it as recording each key would, and asking it
+// Telling the gauge about rising keys at once leaves it as recording each key would, and asking it
 // in advance gives the same disorder. Returns whether they all agree.
 pub fn gauge_both_ways(before: Gauge<Int>, keys: [Int]) -> Bool {
   require keys.size >= 1
@@ -132,15 +132,15 @@ pub fn gauge_both_ways(before: Gauge<Int>, keys: [Int]) -> Bool {
     and singly.latest == at_once.latest
 }
 
-// Telling the predictor about a run of hits at once leaves it as telling it of each would, however
-// long the run is. Returns whether the two agree.
+// Telling the predictor about a batch of hits at once leaves it as telling it of each would,
+// however long the batch is. Returns whether the two agree.
 pub fn hit_both_ways(before: Trend, start: Size, count: Size) -> Bool {
   require count >= 1
 
   claim result
 
   var at_once = before, singly = before
-  at_once.hit_run(start, count)
+  at_once.hit_batch(start, count)
   singly.hit(start)
   if count >= 2 { singly.hit(start + 1) }
   for slot in start + 2..start + count {

@@ -16,10 +16,10 @@ pub type Scan<K: Key + Ordered + Copy + Owned, V: Owned> {
 
   // A leaf's worth of entries is taken off the range at a time. Those that haven't been read yet
   // are at the indexes from `at` up to `stop`, by steps of 1 or -1.
-  run: [Entry<K, V>] = [],
+  slice: [Entry<K, V>] = [],
   at: Int = 0,
   stop: Int = 0,
-  step: Int = 0,  // This is 0 until the first run is taken.
+  step: Int = 0,  // This is 0 until the first slice is taken.
 }
 
 // Reading a leaf takes less time than fetching one, so a scan asks for this many in advance.
@@ -52,7 +52,7 @@ pub Scan<K, V> is Iterator {
     claim if was.is_valid() { was.starts_with(result) and @is_rest_of(was, result) }
 
     if @at == @stop {
-      self = @with_next_run()
+      self = @with_next_slice()
       if @at == @stop { return none }
     }
 
@@ -66,7 +66,7 @@ pub Scan<K, V> is Iterator {
 
     current = @at
     @at += @step
-    @run[current]
+    @slice[current]
   }
 }
 
@@ -157,7 +157,7 @@ fn Scan.ending_at(self, at: Position) -> Scan<K, V> {
   Scan { ..self, end: @clamped(at) }
 }
 
-// Returns the same scan, with the rest of its run given back to its range.
+// Returns the same scan, with the rest of its slice given back to its range.
 fn Scan.unread(self) -> Scan<K, V> {
   claim identical(result.tree, @tree)
   claim if @is_valid() {
@@ -178,8 +178,8 @@ fn Scan.unread(self) -> Scan<K, V> {
   }
 }
 
-// Returns the same scan with a new run, which is empty if nothing is left.
-fn Scan.with_next_run(self) -> Scan<K, V> {
+// Returns the same scan with a new slice, which is empty if nothing is left.
+fn Scan.with_next_slice(self) -> Scan<K, V> {
   claim if @is_valid() {
     result.is_like(self)
       and result.has_entries_of(self)
@@ -187,11 +187,11 @@ fn Scan.with_next_run(self) -> Scan<K, V> {
   }
 
   next = @unread()
-  if next.start == next.end { next } else { next.with_run(is_first: @step == 0) }
+  if next.start == next.end { next } else { next.with_slice(is_first: @step == 0) }
 }
 
-// Takes a run off the range of a scan that has none, and has something left.
-inline fn Scan.with_run(self, is_first: Bool) -> Scan<K, V> {
+// Takes a slice off the range of a scan that has none, and has something left.
+inline fn Scan.with_slice(self, is_first: Bool) -> Scan<K, V> {
   spec is_ready = @is_plain() and @start != @end
 
   claim if is_ready {
@@ -211,12 +211,12 @@ inline fn Scan.with_run(self, is_first: Bool) -> Scan<K, V> {
   }
 
   part = @tree.part_at(leaf, next_entry.slot)
-  run = part.entries
+  slice = part.entries
   low = if leaf == @start.leaf { max(@start.slot - part.start, 0) } else { 0 }
-  high = if leaf == @end.leaf { min(@end.slot - part.start, run.size) } else { run.size }
+  high = if leaf == @end.leaf { min(@end.slot - part.start, slice.size) } else { slice.size }
   @prefetch_beyond(leaf, is_first)
   prove if is_ready {
-    0 <= low < high <= run.size
+    0 <= low < high <= slice.size
       and next_entry.slot == part.start + if @is_descending { high - 1 } else { low }
   }
 
@@ -229,15 +229,15 @@ inline fn Scan.with_run(self, is_first: Bool) -> Scan<K, V> {
   }
 
   proof if is_ready { orders_cuts(@tree, next.start.cut(), next.end.cut()) }
-  (from, to) = if part.is_reversed { (run.size - high, run.size - low) } else { (low, high) }
+  (from, to) = if part.is_reversed { (slice.size - high, slice.size - low) } else { (low, high) }
   if part.is_reversed == @is_descending {
-    Scan { ..next, run, at: from, stop: to, step: 1 }
+    Scan { ..next, slice, at: from, stop: to, step: 1 }
   } else {
-    Scan { ..next, run, at: to - 1, stop: from - 1, step: -1 }
+    Scan { ..next, slice, at: to - 1, stop: from - 1, step: -1 }
   }
 }
 
-// After the first run, the nearer leaves have been asked for already.
+// After the first slice, the nearer leaves have been asked for already.
 fn Scan.prefetch_beyond(self, leaf: Place, is_first: Bool) {
   var ahead = leaf
   for distance in 1..=lookahead {
@@ -340,7 +340,7 @@ pub spec fn Scan.is_valid(self) -> Bool {
     and is_inside(@tree, @low())
     and is_inside(@tree, @high())
     and is_up_to(@tree, @start.cut(), @end.cut())
-    and @has_sound_run()
+    and @has_sound_slice()
 }
 
 // Returns the value of a key, if that's one that the scan has yet to give.

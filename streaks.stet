@@ -1,5 +1,5 @@
-// The runs of misses that are under way in a map that follows several trends. The code calls one a
-// streak, since a run there is of hits. A time is the count of new keys that had arrived.
+// The streaks of misses that are under way in a map that follows several trends. A time is the
+// count of new keys that had arrived.
 import ./span { Span }
 import ./trend { Patience, Trends }
 

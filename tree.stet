@@ -22,7 +22,7 @@ pub data Part<K, V> { entries: [Entry<K, V>], start: Size, is_reversed: Bool }
 
 pub type Tree<K: Key + Ordered + Copy + Owned, V: Owned> {
   // The current leaf is kept here, where a put reaches it directly. Its twig holds an empty one.
-  // During a run it's parted at a gap, and the entries after the gap are in `ahead`.
+  // During a batch it's parted at a gap, and the entries after the gap are in `ahead`.
   behind: Leaf<K, V> = Leaf.new(),
   ahead: Reversed<K, V> = Reversed.new(),
   pub readonly current_span: Span<K> = Span {},

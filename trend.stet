@@ -13,7 +13,7 @@ pub type Trends = Int where 1 <= it <= 64
 pub data Predictions {
   hits: Size = 0,    // New keys that landed in a remembered leaf.
   misses: Size = 0,  // New keys that took a search from the top of the tree.
-  moves: Size = 0,   // Times that a run of misses was taken for a new trend.
+  moves: Size = 0,   // Times that a streak was taken for a new trend.
 }
 
 pub type Trend {
@@ -39,13 +39,13 @@ pub inline fn Trend.hit(edit self, slot: Size) {
 }
 
 // Records that some new keys landed in the remembered leaf one after another, starting at a slot.
-pub inline fn Trend.hit_run(edit self, start: Size, count: Size) {
+pub inline fn Trend.hit_batch(edit self, start: Size, count: Size) {
   require count >= 1
 
   claim @streak == 0 and @patience == old @patience
 
   @streak = 0
-  @landings.record_run(start, count)
+  @landings.record_batch(start, count)
 }
 
 // Records that a new key landed in another leaf, which may be near to that of the last miss.
@@ -65,7 +65,7 @@ pub fn Trend.miss(edit self, slot: Size, is_near_last_miss: Bool) -> Bool {
   true
 }
 
-// Counts a miss in a map that follows several trends, which keeps its runs of misses elsewhere.
+// Counts a miss in a map that follows several trends, which keeps its streaks elsewhere.
 pub fn Trend.count_miss(edit self, is_move: Bool) {
   @misses += 1
   @moves += Int(is_move)

@@ -6,13 +6,14 @@ spec fn NearSortedMap.is_consistent(self) -> Bool {
   @tree.is_sound()
     and @trend.patience == @options.patience
     and @front_reserve >= 1
-    and @has_sound_run()
+    and @has_sound_batch()
 }
 
-spec fn NearSortedMap.has_sound_run(self) -> Bool {
+spec fn NearSortedMap.has_sound_batch(self) -> Bool {
   gap = @tree.before_gap().size
-  @run.limit == 0
-    or (@run.start <= gap and @run.limit - gap <= @options.capacity - @current_leaf().entries.size)
+  @batch.limit == 0
+    or (@batch.start <= gap
+      and @batch.limit - gap <= @options.capacity - @current_leaf().entries.size)
 }
 
 spec fn NearSortedMap.is_settled(self) -> Bool {
@@ -30,16 +31,16 @@ spec fn NearSortedMap.current_leaf(self) -> View<K, V> { @tree.leaf_at(@tree.cur
 
 spec fn NearSortedMap.untold_entries(self) -> [Entry<K, V>] {
   gap = @tree.before_gap()
-  if @run.limit == 0 or @run.start > gap.size { [] } else { gap[@run.start..] }
+  if @batch.limit == 0 or @batch.start > gap.size { [] } else { gap[@batch.start..] }
 }
 
-// These are what the predictor would hold if it had been told about the run.
+// These are what the predictor would hold if it had been told about the batch.
 internal spec fn NearSortedMap.streak(self) -> Int {
   if @untold_entries().size > 0 { 0 } else { @trend.streak }
 }
 
 spec fn NearSortedMap.marks(self) -> Marks {
-  @trend.landings.marks().after_run(@run.start, @untold_entries().size)
+  @trend.landings.marks().after_batch(@batch.start, @untold_entries().size)
 }
 
 // Returns what it keeps about the current leaf.
@@ -87,7 +88,7 @@ spec fn NearSortedMap.is_overfull_at(self, place: Place) -> Bool {
     and @tree.leaf_at(place).entries.size == @options.capacity + 1
 }
 
-// It differs from a settled map in that one leaf has these entries. Its run is still sound.
+// It differs from a settled map in that one leaf has these entries. Its batch is still sound.
 spec fn NearSortedMap.has_entries(
   self,
   was: NearSortedMap<K, V>,
@@ -100,7 +101,7 @@ spec fn NearSortedMap.has_entries(
     and @options == was.options
     and @trend.patience == @options.patience
     and @front_reserve >= 1
-    and @has_sound_run()
+    and @has_sound_batch()
 }
 
 proof fn NearSortedMap.inserts(
@@ -178,7 +179,7 @@ proof fn NearSortedMap.keeps_current(
 // It differs from a map whose current leaf was overfull only in its leaves and its landings.
 spec fn NearSortedMap.is_relieving(self, was: NearSortedMap<K, V>) -> Bool {
   was.is_overfull_at(was.tree.current)
-    and was.run.limit == 0
+    and was.batch.limit == 0
     and identical(self, NearSortedMap {
       ..was,
       tree: @tree,

@@ -1,12 +1,12 @@
 // What holds a scan together, and the lemmas about that.
 part of scan
 
-// Returns the number of the run's entries that haven't been read.
+// Returns the number of the slice's entries that haven't been read.
 spec fn Scan.left(self) -> Int {
   if @at <= @stop { @stop - @at } else { @at - @stop }
 }
 
-// These are the limits of what's left to read, with the rest of the run given back.
+// These are the limits of what's left to read, with the rest of the slice given back.
 spec fn Scan.low(self) -> Cut {
   Cut { leaf: @start.leaf, slot: @start.slot - if @is_descending { 0 } else { @left() } }
 }
@@ -15,18 +15,18 @@ spec fn Scan.high(self) -> Cut {
   Cut { leaf: @end.leaf, slot: @end.slot + if @is_descending { @left() } else { 0 } }
 }
 
-// The rest of the run is the entries next to the range, in the order that they're to be read.
-spec fn Scan.has_sound_run(self) -> Bool {
+// The rest of the slice is the entries next to the range, in the order that they're to be read.
+spec fn Scan.has_sound_slice(self) -> Bool {
   entries = @tree.leaf_at(if @is_descending { @end.leaf } else { @start.leaf }).entries
   (@at == @stop or @step == if @at < @stop { 1 } else { -1 }) and every back in 1..=@left() {
     identical(
-      @run.get(if @step == 1 { @stop - back } else { @stop + back }),
+      @slice.get(if @step == 1 { @stop - back } else { @stop + back }),
       entries.get(if @is_descending { @end.slot + back - 1 } else { @start.slot - back }),
     )
   }
 }
 
-// It has no run, and its limits are written in the usual way.
+// It has no slice, and its limits are written in the usual way.
 spec fn Scan.is_plain(self) -> Bool {
   @is_valid() and @at == @stop and is_usual(@tree, @start.cut()) and is_usual(@tree, @end.cut())
 }

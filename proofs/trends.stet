@@ -1,7 +1,7 @@
 // What keeps several remembered leaves in step with the tree, and the lemmas about that.
 part of nearsorted
 
-// It remembers no more leaves than it may, and its runs of misses are sound.
+// It remembers no more leaves than it may, and its streaks are sound.
 spec fn NearSortedMap.is_following(self) -> Bool {
   @is_marked()
     and @others.list.size < @options.trends
@@ -59,7 +59,7 @@ spec fn NearSortedMap.has_turned(self, was: NearSortedMap<K, V>, place: Place) -
     and @has_values_of(was)
     and @tree.has_places_of(was.tree)
     and @tree.current == place
-    and @run.limit == 0
+    and @batch.limit == 0
 }
 
 // A leaf is either remembered or not, for all of its keys.
@@ -175,7 +175,7 @@ proof fn NearSortedMap.splits_hit(
   prove identical(hit.focus(), grown) and @has_landed(grown)
 }
 
-// Starting a run doesn't change that.
+// Starting a batch doesn't change that.
 proof fn NearSortedMap.keeps_following(
   self,
   was: NearSortedMap<K, V>,

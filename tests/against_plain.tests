@@ -126,7 +126,7 @@ test "it matches the plain version over bursts of calls, with several trends" (s
 }
 
 // Sources take turns at different rates, pause, jump, overtake one another and have their latest
-// keys removed. A patience of more than twice the trends makes a run of misses drop some times.
+// keys removed. A patience of more than twice the trends makes a streak drop some times.
 fn check_sources(seed: Int) {
   var rng = random.new(seed)
   options = Options {
@@ -204,7 +204,7 @@ test "it matches the plain version with generated ranges" (seed: u32) { check_ra
 
 test "it matches the plain version with a fixed set of ranges" { check_ranges(each(0..100)) }
 
-test "it matches the plain version when a neighbor merges with a leaf that's in a run" {
+test "it matches the plain version when a neighbor merges with a leaf that has a batch" {
   var twins = Twins.new(Options { capacity: 20, fill_percent: 20, patience: 2 })
   for key in 0..6000 by 100 { twins.put(key) }
   for key in 1201..=1208 { twins.put(key) }

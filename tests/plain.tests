@@ -18,9 +18,9 @@ fn Leaf.move_slots(edit self, moved: fn(Int) -> Int) {
 }
 
 // A time is the number of new keys so far.
-data Run { last_key: Int, times: List<Int> }
+data Streak { last_key: Int, times: List<Int> }
 
-fn Run.last_time(self) -> Int { @times[@times.size - 1] }
+fn Streak.last_time(self) -> Int { @times[@times.size - 1] }
 
 pub type PlainMap {
   options: Options,
@@ -29,11 +29,11 @@ pub type PlainMap {
   pub readonly disorder: Disorder = Disorder {},
   latest: Int? = none,
 
-  // With one trend, there's one run of misses.
+  // With one trend, there's one streak.
   last_miss: Int = 0,  // A position in the list of leaves.
-  streak: Int = 0,
+  in_a_row: Int = 0,
 
-  runs: List<Run> = [],  // These are for several trends.
+  streaks: List<Streak> = [],  // These are for several trends.
 }
 
 pub fn PlainMap.new(options: Options) -> PlainMap { PlainMap { options } }
@@ -129,7 +129,7 @@ fn PlainMap.is_remembered(self, at: Int) -> Bool { @leaves[at].last_hit is not n
 
 fn PlainMap.hit(edit self, at: Int, slot: Int) {
   @predictions.hits += 1
-  @streak = 0
+  @in_a_row = 0
   edit leaf = @leaves[at]
   leaf.last_hit = @disorder.arrivals
   leaf.move_slots(it => if it > slot { it + 1 } else { it })
@@ -138,10 +138,10 @@ fn PlainMap.hit(edit self, at: Int, slot: Int) {
 }
 
 fn PlainMap.miss(edit self, at: Int, slot: Int) {
-  @streak = if (at - @last_miss).abs() <= 1 { @streak + 1 } else { 1 }
+  @in_a_row = if (at - @last_miss).abs() <= 1 { @in_a_row + 1 } else { 1 }
   @last_miss = at
-  if @streak == @options.patience {
-    @streak = 0
+  if @in_a_row == @options.patience {
+    @in_a_row = 0
     for edit leaf in @leaves { leaf.last_hit = none }
     @move_to(at, slot)
   }
@@ -149,17 +149,18 @@ fn PlainMap.miss(edit self, at: Int, slot: Int) {
 
 fn PlainMap.miss_among_trends(edit self, at: Int, slot: Int, key: Int) {
   (now, trends, patience) = (@disorder.arrivals, @options.trends, @options.patience)
-  @runs.retain(run => now - run.last_time() <= 16 * trends)
-  together =
-    List.filled_by(@runs.size, i => i).filter(i => (@leaf_for(@runs[i].last_key) - at).abs() <= 1)
-  continued = together.max_by(i => @runs[i].last_time()) else {
-    @runs.push(Run { last_key: key, times: [now] })
+  @streaks.retain(streak => now - streak.last_time() <= 16 * trends)
+  together = List
+    .filled_by(@streaks.size, i => i)
+    .filter(i => (@leaf_for(@streaks[i].last_key) - at).abs() <= 1)
+  continued = together.max_by(i => @streaks[i].last_time()) else {
+    @streaks.push(Streak { last_key: key, times: [now] })
     return
   }
 
-  @runs[continued].last_key = key
-  @runs[continued].times.push(now)
-  latest = @runs[continued].times.last_items(patience)
+  @streaks[continued].last_key = key
+  @streaks[continued].times.push(now)
+  latest = @streaks[continued].times.last_items(patience)
   if latest.size < patience { return }
   if @remembered_count() == trends {
     oldest = @leaves.filter_map(leaf => leaf.last_hit).min() else panic("a leaf is remembered")
@@ -169,7 +170,7 @@ fn PlainMap.miss_among_trends(edit self, at: Int, slot: Int, key: Int) {
     }
   }
 
-  @runs.remove(continued)
+  @streaks.remove(continued)
   @move_to(at, slot)
 }
 

@@ -42,7 +42,7 @@ test "a remembered leaf that keeps an entry stays remembered" {
   expect map.remembered_count() == 2 and map.expects(104) and map.expects(820)
 }
 
-test "removing a range breaks no run of misses, and leaves the disorder alone" {
+test "removing a range breaks no streak, and leaves the disorder alone" {
   var map = start([101, 102], each(1, 2))
   expect map.remove_range(400, 600) == 20
   map.put(103, ())
@@ -103,11 +103,11 @@ test "the least and greatest keys can be limits" {
 test "a remembered leaf beside an emptied one keeps its own last hit" {
   var map = start([661, 662, 663], 3)
 
-  // A run starts at 11. Only the leaf that's then emptied is hit after that.
+  // A streak starts at 11. Only the leaf that's then emptied is hit after that.
   put_all(edit map, [11, 664])
   expect map.remove_range(650, 730) == 12 and map.remembered_count() == 1
 
-  // Two more runs take the free places, and the last leaf is idle enough for the first.
+  // Two more streaks take the free places, and the last leaf is idle enough for the first.
   put_all(edit map, [251, 252, 253, 491, 492, 493, 12, 13])
   expect map.remembered_count() == 3 and map.expects(14) and not map.expects(820)
 }

@@ -20,7 +20,7 @@ test "the set number of misses together moves the remembered leaf, and no fewer"
   stride = each(1, -1)
   before = hundreds(Options { capacity: each(4, 8), patience })
 
-  // Some of these runs cross from one leaf to the next, and some make their leaf split.
+  // Some of these streaks cross from one leaf to the next, and some make their leaf split.
   for old_key in 0..3000 by 100 {
     var map = copy before
     keys = List.filled_by(patience, i => old_key + stride * (2 * i - 3))
@@ -55,7 +55,7 @@ test "misses that land together never move it if hits come between them" {
   expect map.predictions() == Predictions { hits: 230, misses: 60, moves: 0 }
 }
 
-test "a miss that lands apart starts a run of its own" {
+test "a miss that lands apart starts a streak of its own" {
   var map = hundreds(Options { capacity: 8, patience: 3 })
   for key in [1, 2, 9001, 9002] { map.put(key, ()) }
   expect map.predictions().moves == 0
@@ -201,7 +201,7 @@ test "lone strays don't cut off these random trends, in leaves of 8 to 40 entrie
   check_trend_among_strays(seed)
 }
 
-// In these runs, several stragglers in turn land at the very start of a full leaf.
+// With these seeds, several stragglers in turn land at the very start of a full leaf.
 test "stragglers that alternate with the trend aren't taken for it" {
   check_trend_among_strays(each(443, 499, 3012, 11_416, 12_726, 15_036))
 }
@@ -217,7 +217,7 @@ test "expiring the oldest keys doesn't disturb the trend" {
   expect map.predictions() == Predictions { hits: 200 }
 }
 
-test "the counts are right at every moment of a run, and after whatever ends it" {
+test "the counts are right at every moment of a batch, and after whatever ends it" {
   var map = Keys.new()
   for key in [1000, 2000] { map.put(key, ()) }
   count = each(1..=8)

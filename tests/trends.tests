@@ -16,7 +16,7 @@ test "a map starts with one remembered leaf" {
   expect misses_and_moves(start()) == (0, 0) and start().remembered_count() == 1
 }
 
-test "hits don't break a run of misses, and its leaf is remembered too" {
+test "hits don't break a streak, and its leaf is remembered too" {
   var map = start()
   put_all(edit map, [101, 820, 102, 830])
   expect map.remembered_count() == 1 and not map.expects(103)
@@ -51,7 +51,7 @@ test "popping every entry leaves one remembered leaf, and the same counts" {
   expect map.expects(each(Int.min_value(), 106, 426, 880, Int.max_value()))
 }
 
-test "a run waits 16 new keys for each trend" {
+test "a streak waits 16 new keys for each trend" {
   var map = start(), next = 820
   gaps = each([31, 31], [32, 31], [31, 32])
   for at, gap in gaps {
@@ -65,7 +65,7 @@ test "a run waits 16 new keys for each trend" {
   expect misses_and_moves(map) == (3, Int(is_followed)) and map.expects(104) == is_followed
 }
 
-test "replacing a value doesn't count as a hit, or as time that a run has waited" {
+test "replacing a value doesn't count as a hit, or as time that a streak has waited" {
   var map = with_two_trends()
   for key in [421, 422, 423] {
     for _ in 0..40 { put_all(edit map, [103, 430]) }
@@ -81,7 +81,7 @@ test "two remembered leaves that merge count once" {
   for key in 170..=810 by 10 { map.remove(key) }
   expect map.remembered_count() == 1 and map.expects(104) and map.expects(820)
 
-  // That freed a place, which a new run takes.
+  // That freed a place, which a new streak takes.
   put_all(edit map, [11, 104, 12, 105, 13])
   expect map.remembered_count() == 2 and map.expects(14) and map.expects(106)
 }
@@ -126,7 +126,7 @@ test "the number of trends is from 1 to 64" {
   expect [0, 1, 64, 65].map(count => Trends.of(count)) == [none, 1, 64, none]
 }
 
-// The strays are anywhere, so they start runs, take free places and land in the sources' leaves.
+// The strays are anywhere, so they start streaks, take free places and land in the sources' leaves.
 test "sources that are hit between every two strays keep their leaves" (seed: u32) {
   var rng = random.new(seed)
   sources = rng.between(1, 4)
@@ -171,14 +171,14 @@ test "a merged leaf has the later of the two last hits" {
   var map = start(trends: 3)
   put_all(edit map, [421, 422, 423, 661, 662, 663])
 
-  // A run starts at 11. Only one of the two leaves is hit after that, and then they merge.
+  // A streak starts at 11. Only one of the two leaves is hit after that, and then they merge.
   (earlier, later) = each((664, 820), (820, 664))
   put_all(edit map, [earlier, 11, later])
   for key in 730..=810 by 10 { map.remove(key) }
   map.remove(820)
   expect map.remembered_count() == 2
 
-  // Another run takes the free place, and then no leaf is idle enough for the first.
+  // Another streak takes the free place, and then no leaf is idle enough for the first.
   put_all(edit map, [251, 252, 253, 424, 12, 13])
   expect map.remembered_count() == 3 and map.expects(665) and not map.expects(14)
 }
