@@ -90,10 +90,10 @@ pub inline fn Bookmarks.hit(edit self, at: Size, slot: Size, now: Size) {
 }
 
 // Records that a leaf, which may have no bookmark, lost one entry or more, starting at a slot.
-pub fn Bookmarks.forget(edit self, place: Place, start: Size, count: Size = 1) {
+pub fn Bookmarks.lose(edit self, place: Place, start: Size, count: Size = 1) {
   claim if (old self).is_valid() { @has_leaves_of(old self) }
 
-  if @position_of(place) is some(at) { @list[at].landings.forget(start, count) }
+  if @position_of(place) is some(at) { @list[at].landings.lose(start, count) }
 }
 
 // Records that a leaf, which may have no bookmark, gained entries at its start.

@@ -37,8 +37,9 @@ pub data Options {
   // The most entries in a leaf.
   capacity: Capacity = 128,
 
-  // How many misses in a row have to land together before a remembered leaf moves to them. A miss
-  // is together with the one before it if it lands in the same leaf, or in the next on either side.
+  // How many misses have to land together before a remembered leaf moves to them. A miss is
+  // together with the one before it if it lands in the same leaf, or in the next on either side.
+  // With one trend they have to be in a row, and with several, other keys may come between them.
   patience: Patience = 4,
 
   // How full the trend packs the leaves that it passes. The rest is room for stragglers, and at 100
@@ -46,7 +47,7 @@ pub data Options {
   fill_percent: Percent = 90,
 
   // The most leaves to remember at once, which should be the number of places where keys are
-  // rising. Above 1, the misses that the patience counts don't have to be in a row.
+  // rising.
   trends: Trends = 1,
 }
 
@@ -682,8 +683,8 @@ inline fn NearSortedMap.record_miss(
     @has_missed(was, together, Focus { leaf: grown, marks: Marks.at(slot + 1) })
   }
 
-  claim if is_ready and was.others.list.size == 0 and was.is_marked() {
-    @is_marked() and @others.list.size == 0 and identical(@streaks, was.streaks)
+  claim if is_ready and was.others.list.size == 0 and was.has_sound_bookmarks() {
+    @has_sound_bookmarks() and @others.list.size == 0 and identical(@streaks, was.streaks)
   }
 
   if @trend.miss(slot, is_near_last_miss) {
@@ -701,7 +702,7 @@ fn NearSortedMap.record_miss_in_streak(edit self, place: Place, slot: Size, size
   spec earlier = was.streaks.times_before(was.tally().arrivals, was.tree.around(place))
   spec is_ready = was.tree.has(place)
     and was.is_following()
-    and was.is_unmarked(grown.span)
+    and was.remembers_none_of(grown.span)
     and size == grown.entries.size
     and was.untold_entries().size == 0
     and if size <= was.options.capacity { was.is_settled() } else { was.is_overfull_at(place) }
@@ -747,9 +748,9 @@ fn NearSortedMap.follow(edit self, place: Place, slot: Size) {
   spec was = old self
   spec span = was.tree.leaf_at(place).span
   spec is_ready = was.is_consistent()
-    and was.is_marked()
+    and was.has_sound_bookmarks()
     and was.tree.has(place)
-    and was.is_unmarked(span)
+    and was.remembers_none_of(span)
     and was.untold_entries().size == 0
     and was.others.list.size < was.options.trends
 
@@ -785,7 +786,7 @@ fn NearSortedMap.follow(edit self, place: Place, slot: Size) {
 // Makes a bookmark's leaf the current one.
 fn NearSortedMap.turn_to_other(edit self, at: Size) {
   spec was = old self
-  spec is_ready = was.is_consistent() and was.is_marked()
+  spec is_ready = was.is_consistent() and was.has_sound_bookmarks()
 
   claim at < was.others.list.size
   claim if is_ready { @has_turned(was, was.others.list[at].place) }
@@ -798,10 +799,10 @@ fn NearSortedMap.turn_to_other(edit self, at: Size) {
 fn NearSortedMap.turn_to(edit self, bookmark: Bookmark<K>) {
   spec was = old self
   spec is_ready = was.is_consistent()
-    and was.is_marked()
+    and was.has_sound_bookmarks()
     and was.tree.has(bookmark.place)
     and was.tree.leaf_at(bookmark.place).span == bookmark.span
-    and was.is_unmarked(bookmark.span)
+    and was.remembers_none_of(bookmark.span)
 
   claim if is_ready { @has_turned(was, bookmark.place) }
   claim if is_ready { @has_counts_of(was) }
@@ -853,8 +854,10 @@ fn NearSortedMap.split_in_half(edit self, place: Place, size: Size) {
   claim if is_ready { @is_settled() and @has_values_of(was) }
   claim if is_ready { @has_counts_of(was) }
   claim if is_ready { identical(@focus(), was.focus()) }
-  claim if is_ready and was.is_marked() and was.is_unmarked(was.tree.leaf_at(place).span) {
-    @is_marked() and @has_trails_of(was)
+  claim if is_ready
+      and was.has_sound_bookmarks()
+      and was.remembers_none_of(was.tree.leaf_at(place).span) {
+    @has_sound_bookmarks() and @has_trails_of(was)
   }
 
   proof if is_ready { @tree.is_only_leaf(place) }
@@ -870,7 +873,7 @@ fn NearSortedMap.split_in_half(edit self, place: Place, size: Size) {
       was.tree.leaf_at(place).upper(size / 2),
     )
 
-    if was.is_marked() and was.is_unmarked(was.tree.leaf_at(place).span) {
+    if was.has_sound_bookmarks() and was.remembers_none_of(was.tree.leaf_at(place).span) {
       @keeps_trails(was, place, size / 2)
     }
   }
@@ -898,8 +901,8 @@ fn NearSortedMap.split_current(edit self) {
     @is_packed()
   }
 
-  claim if is_ready and was.is_marked() {
-    @is_marked()
+  claim if is_ready and was.has_sound_bookmarks() {
+    @has_sound_bookmarks()
       and @others.list.size == was.others.list.size
       and @has_trails_outside(was, leaf.span)
       and @has_shed(leaf.span)
@@ -921,7 +924,7 @@ fn NearSortedMap.split_current(edit self) {
       @trend.landings.shed(count)
       proof if is_ready {
         @passes_back(was, count)
-        if was.is_marked() { @tops_up(was, count) }
+        if was.has_sound_bookmarks() { @tops_up(was, count) }
       }
     }
     :pack(count) => {
@@ -929,7 +932,7 @@ fn NearSortedMap.split_current(edit self) {
       @trend.landings.shed(count)
       proof if is_ready {
         @cuts(was, count, leaf.upper(count))
-        if was.is_marked() { @parts(was, count) }
+        if was.has_sound_bookmarks() { @parts(was, count) }
       }
     }
     :keep_lower(count) => {
@@ -940,14 +943,14 @@ fn NearSortedMap.split_current(edit self) {
       proof if is_ready {
         @tree.steps_back(parted, was.tree, count)
         @cuts(was, count, leaf.lower(count))
-        if was.is_marked() { @parts(was, count) }
+        if was.has_sound_bookmarks() { @parts(was, count) }
       }
     }
   }
 
   spec stale = self
   @others.refresh(@tree)
-  proof if is_ready and was.is_marked() { @sheds(was, stale) }
+  proof if is_ready and was.has_sound_bookmarks() { @sheds(was, stale) }
 }
 
 inline fn NearSortedMap.pop_front(edit self) -> Entry<K, V>? {
@@ -987,7 +990,7 @@ fn NearSortedMap.pop_first_and_merge(edit self) -> Entry<K, V>? {
 
       // A bookmark has to hear of each pop, so the next one comes back here.
       if @others.has_first() {
-        @others.forget(first, 0)
+        @others.lose(first, 0)
         @front_reserve = unknown_reserve
       }
 
@@ -1081,7 +1084,7 @@ inline fn NearSortedMap.take_out(edit self, place: Place, slot: Size) -> Entry<K
   @front_reserve = unknown_reserve
   @size -= 1
   @keys = proof_only(@keys.without(entry.key))
-  if place == @tree.current { @trend.landings.forget(slot) } else { @others.forget(place, slot) }
+  if place == @tree.current { @trend.landings.lose(slot) } else { @others.lose(place, slot) }
   proof if is_ready {
     @tree.edits_leaf(was.tree, opened, place)
     prove identical(@untold_entries(), told.untold_entries())
@@ -1164,9 +1167,9 @@ fn NearSortedMap.cut_out(edit self, stretch: Stretch) {
   @size -= end - start
   @keys = proof_only(leaf.keys_without(@keys, start, end))
   if place == @tree.current {
-    @trend.landings.forget(start, end - start)
+    @trend.landings.lose(start, end - start)
   } else {
-    @others.forget(place, start, end - start)
+    @others.lose(place, start, end - start)
   }
 
   proof if is_ready {
@@ -1206,10 +1209,13 @@ fn NearSortedMap.forget(edit self, place: Place) {
   spec was = old self
   spec span = was.tree.leaf_at(place).span
   spec is_dropped = was.is_remembered(span.ceiling) and was.others.list.size > 0
-  spec is_ready = was.is_consistent() and was.is_marked() and was.tree.has(place)
+  spec is_ready = was.is_consistent() and was.has_sound_bookmarks() and was.tree.has(place)
 
   claim if is_ready {
-    @is_consistent() and @is_marked() and @has_values_of(was) and @tree.has_places_of(was.tree)
+    @is_consistent()
+      and @has_sound_bookmarks()
+      and @has_values_of(was)
+      and @tree.has_places_of(was.tree)
   }
 
   claim if is_ready { @has_counts_of(was) }
@@ -1246,14 +1252,14 @@ fn NearSortedMap.merge_if_sparse(edit self, place: Place) {
   spec leaf = was.tree.leaf_at(place)
   spec is_ready = was.tree.has(place)
     and was.is_settled_outside(leaf.span)
-    and was.is_marked()
+    and was.has_sound_bookmarks()
     and leaf.entries.size <= was.options.capacity
 
   claim if is_ready { @is_settled() and @has_values_of(was) }
   claim if is_ready { @has_counts_of(was) }
   claim if is_ready { @has_passed_on_at(was, leaf.span) }
   claim if is_ready { @has_wider_leaves(was) }
-  claim if is_ready { @is_marked() and @has_kept_hits(was) }
+  claim if is_ready { @has_sound_bookmarks() and @has_kept_hits(was) }
 
   proof if is_ready {
     @tree.is_only_leaf(place)
@@ -1282,14 +1288,14 @@ fn NearSortedMap.merge(edit self, lower: Place, upper: Place) {
     and upper == was.tree.after(lower)
     and was.is_settled_outside(joined.span)
     and joined.is_tidy(was.options.capacity)
-    and was.is_marked()
+    and was.has_sound_bookmarks()
   spec low = was.tree.leaf_at(lower).span
   spec lower_hit = was.last_hit_for(low.ceiling)
   spec upper_hit = was.last_hit_for(joined.span.ceiling)
 
   claim if is_ready { @is_settled() and @has_values_of(was) }
   claim if is_ready { @has_counts_of(was) }
-  claim if is_ready { @is_marked() and @has_kept_hits(was) }
+  claim if is_ready { @has_sound_bookmarks() and @has_kept_hits(was) }
   claim if is_ready { @has_wider_leaves(was) }
 
   // If both were remembered, the result counts once, with the later of their last hits.
@@ -1331,7 +1337,7 @@ fn NearSortedMap.merge(edit self, lower: Place, upper: Place) {
       @keeps_current(kept, joined, joined)
     }
 
-    prove stale.is_marked() and stale.has_hits_of(kept)
+    prove stale.has_sound_bookmarks() and stale.has_hits_of(kept)
     @merges_trails(stale, lower, upper)
     was.tree.is_only_leaf(lower)
     was.tree.is_only_leaf(upper)
@@ -1362,10 +1368,14 @@ fn NearSortedMap.keep_later_of(edit self, lower: Place, upper: Place) {
     high
   }
 
-  spec is_ready = was.is_consistent() and was.is_marked() and was.tree.are_neighbors(lower, upper)
+  spec is_ready =
+    was.is_consistent() and was.has_sound_bookmarks() and was.tree.are_neighbors(lower, upper)
 
   claim if is_ready {
-    @is_consistent() and @is_marked() and @has_values_of(was) and @tree.has_places_of(was.tree)
+    @is_consistent()
+      and @has_sound_bookmarks()
+      and @has_values_of(was)
+      and @tree.has_places_of(was.tree)
   }
 
   claim if is_ready { @has_counts_of(was) }
@@ -1397,7 +1407,10 @@ fn NearSortedMap.keep_later_of(edit self, lower: Place, upper: Place) {
 
   spec turned = self
   proof if is_ready {
-    prove @is_consistent() and @is_marked() and @has_values_of(was) and @has_counts_of(was)
+    prove @is_consistent()
+      and @has_sound_bookmarks()
+      and @has_values_of(was)
+      and @has_counts_of(was)
     prove @tree.has_places_of(was.tree) and @has_hits_of(was)
     prove are_both and earlier != @tree.current and @tree.leaf_at(earlier).span == dropped
     @others.finds_place(@tree, earlier)
@@ -1415,11 +1428,14 @@ fn NearSortedMap.keep_later_of(edit self, lower: Place, upper: Place) {
 // Returns when a leaf was last hit, or none if it isn't remembered. The batch has to have been
 // told.
 fn NearSortedMap.last_hit_of(self, place: Place) -> Size? {
-  claim if @tree.is_valid() and @is_marked() and @tree.has(place) and @untold_entries().size == 0 {
+  claim if @tree.is_valid()
+      and @has_sound_bookmarks()
+      and @tree.has(place)
+      and @untold_entries().size == 0 {
     (result else -1) == @last_hit_for(@tree.leaf_at(place).span.ceiling)
   }
 
-  proof if @tree.is_valid() and @is_marked() and @tree.has(place) {
+  proof if @tree.is_valid() and @has_sound_bookmarks() and @tree.has(place) {
     @tree.is_only_leaf(place)
     @tree.is_only_leaf(@tree.current)
     @others.finds_place(@tree, place)

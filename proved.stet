@@ -132,7 +132,7 @@ pub fn gauge_both_ways(before: Gauge<Int>, keys: [Int]) -> Bool {
     and singly.latest == at_once.latest
 }
 
-// Telling the predictor about a batch of hits at once leaves it as telling it of each would,
+// Telling a trend about a batch of hits at once leaves it as telling it of each would,
 // however long the batch is. Returns whether the two agree.
 pub fn hit_both_ways(before: Trend, start: Size, count: Size) -> Bool {
   require count >= 1

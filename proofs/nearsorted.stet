@@ -34,7 +34,7 @@ spec fn NearSortedMap.untold_entries(self) -> [Entry<K, V>] {
   if @batch.limit == 0 or @batch.start > gap.size { [] } else { gap[@batch.start..] }
 }
 
-// These are what the predictor would hold if it had been told about the batch.
+// These are what the trend would hold if it had been told about the batch.
 internal spec fn NearSortedMap.streak(self) -> Int {
   if @untold_entries().size > 0 { 0 } else { @trend.streak }
 }

@@ -3,7 +3,7 @@ part of nearsorted
 
 // It remembers no more leaves than it may, and its streaks are sound.
 spec fn NearSortedMap.is_following(self) -> Bool {
-  @is_marked()
+  @has_sound_bookmarks()
     and @others.list.size < @options.trends
     and @streaks.patience == @options.patience
     and @streaks.trends == @options.trends
@@ -11,13 +11,13 @@ spec fn NearSortedMap.is_following(self) -> Bool {
 }
 
 // Each bookmark is in a different leaf, and none is in the current one.
-spec fn NearSortedMap.is_marked(self) -> Bool {
+spec fn NearSortedMap.has_sound_bookmarks(self) -> Bool {
   @others.fits(@tree) and every point: K? {
     if @current_span().reaches(point) { @others.get(point) is none }
   }
 }
 
-spec fn NearSortedMap.is_unmarked(self, span: Span<K>) -> Bool {
+spec fn NearSortedMap.remembers_none_of(self, span: Span<K>) -> Bool {
   every point: K? {
     if span.reaches(point) { not @is_remembered(point) }
   }
@@ -55,7 +55,7 @@ spec fn NearSortedMap.has_shed(self, span: Span<K>) -> Bool {
 // It has the same leaves as another map, and this one is current.
 spec fn NearSortedMap.has_turned(self, was: NearSortedMap<K, V>, place: Place) -> Bool {
   @is_consistent()
-    and @is_marked()
+    and @has_sound_bookmarks()
     and @has_values_of(was)
     and @tree.has_places_of(was.tree)
     and @tree.current == place
@@ -64,7 +64,7 @@ spec fn NearSortedMap.has_turned(self, was: NearSortedMap<K, V>, place: Place) -
 
 // A leaf is either remembered or not, for all of its keys.
 internal proof fn NearSortedMap.remembers_whole(self, place: Place) {
-  require @tree.is_valid() and @is_marked() and @tree.has(place)
+  require @tree.is_valid() and @has_sound_bookmarks() and @tree.has(place)
 
   spec span = @tree.leaf_at(place).span
 
@@ -126,7 +126,7 @@ proof fn NearSortedMap.hits(self, was: NearSortedMap<K, V>, place: Place, entry:
 
   was.tree.is_only_leaf(place)
   was.tree.is_only_leaf(was.tree.current)
-  prove @is_marked()
+  prove @has_sound_bookmarks()
   prove @has_trails_outside(was, grown.leaf.span)
 }
 
@@ -158,7 +158,7 @@ proof fn NearSortedMap.splits_hit(
 
   require hit.has_hit(was, entry) and hit.is_overfull_at(hit.tree.current)
   require hit.current_span().covers(entry.key) and was.tree.is_valid()
-  require @options == hit.options and @has_counts_of(hit) and @is_marked()
+  require @options == hit.options and @has_counts_of(hit) and @has_sound_bookmarks()
   require @trail().last_hit == hit.trail().last_hit and @others.list.size == hit.others.list.size
   require @focus().is_left_of(hit.focus(), @options.capacity)
   require @has_trails_outside(hit, span) and @has_shed(span)
@@ -219,7 +219,7 @@ spec fn NearSortedMap.is_parted(self, was: NearSortedMap<K, V>) -> Bool {
 proof fn NearSortedMap.parts(self, was: NearSortedMap<K, V>, count: Int) {
   spec leaf = was.current_leaf()
 
-  require was.tree.is_sound() and was.is_marked() and 1 <= count < leaf.entries.size
+  require was.tree.is_sound() and was.has_sound_bookmarks() and 1 <= count < leaf.entries.size
   require @tree.has_new_leaves(was.tree, leaf.lower(count), leaf.upper(count))
   require @current_span() == leaf.lower(count).span or @current_span() == leaf.upper(count).span
 
@@ -236,7 +236,7 @@ proof fn NearSortedMap.tops_up(self, was: NearSortedMap<K, V>, count: Int) {
   spec leaf = was.current_leaf()
   spec previous = was.tree.before(was.tree.current)
 
-  require was.tree.is_sound() and was.is_marked() and 1 <= count < leaf.entries.size
+  require was.tree.is_sound() and was.has_sound_bookmarks() and 1 <= count < leaf.entries.size
   require was.tree.are_neighbors(previous, was.tree.current)
   require @tree.has_new_leaves(
     was.tree,
@@ -254,11 +254,11 @@ proof fn NearSortedMap.tops_up(self, was: NearSortedMap<K, V>, count: Int) {
 }
 
 proof fn NearSortedMap.sheds(self, was: NearSortedMap<K, V>, stale: NearSortedMap<K, V>) {
-  require was.tree.is_valid() and was.is_marked() and stale.is_parted(was)
+  require was.tree.is_valid() and was.has_sound_bookmarks() and stale.is_parted(was)
   require identical(@tree, stale.tree) and @others.list.size == was.others.list.size
   require @others.is_refreshed(was.others, @tree)
 
-  claim @is_marked()
+  claim @has_sound_bookmarks()
     and @has_trails_outside(was, was.current_span())
     and @has_shed(was.current_span())
 
@@ -270,12 +270,12 @@ proof fn NearSortedMap.keeps_trails(self, was: NearSortedMap<K, V>, place: Place
   spec leaf = was.tree.leaf_at(place)
 
   require was.tree.is_sound() and was.tree.has(place) and 1 <= count < leaf.entries.size
-  require was.is_marked() and was.is_unmarked(leaf.span)
+  require was.has_sound_bookmarks() and was.remembers_none_of(leaf.span)
   require @tree.has_new_leaves(was.tree, leaf.lower(count), leaf.upper(count))
   require @current_span() == was.current_span() and @trail() == was.trail()
   require @others.is_refreshed(was.others, @tree) and @others.list.size == was.others.list.size
 
-  claim @is_marked() and @has_trails_of(was)
+  claim @has_sound_bookmarks() and @has_trails_of(was)
 
   was.tree.is_only_leaf(place)
   leaf.cuts(count)
@@ -307,7 +307,7 @@ proof fn NearSortedMap.misses_leaf(
   require @has_new_miss(was, entry)
   require @tree.has_entries(was.tree, place, @tree.leaf_at(place).entries)
 
-  claim @is_following() and @has_trails_of(was) and @is_unmarked(@tree.leaf_at(place).span)
+  claim @is_following() and @has_trails_of(was) and @remembers_none_of(@tree.leaf_at(place).span)
   claim identical(@focus(), was.focus()) and @tree.around(place) == was.tree.around(place)
 
   was.tree.is_only_leaf(place)
@@ -334,7 +334,7 @@ proof fn NearSortedMap.counts_miss(
       and was.tally().latest is some(latest)
       and leaf.span.is_near(was.span_for(latest)))
   require @has_values_of(missed) and @tally() == missed.tally()
-  require @is_marked() and @others.list.size == 0 and identical(@streaks, missed.streaks)
+  require @has_sound_bookmarks() and @others.list.size == 0 and identical(@streaks, missed.streaks)
   require @has_missed(missed, if is_near { missed.streak() + 1 } else { 1 }, landed)
 
   claim @has_stored(was, entry.key, entry.value) and @has_counted(was, entry.key)
@@ -363,10 +363,10 @@ proof fn NearSortedMap.weighs_miss(
 
 // Dropping a bookmark forgets just its leaf.
 proof fn NearSortedMap.drops_bookmark(self, was: NearSortedMap<K, V>, dropped: Bookmark<K>) {
-  require was.is_marked() and identical(self, NearSortedMap { ..was, others: @others })
+  require was.has_sound_bookmarks() and identical(self, NearSortedMap { ..was, others: @others })
   require was.others.holds(dropped) and @others.is_changed(was.others, dropped.span, none)
 
-  claim @is_marked() and every point: K? {
+  claim @has_sound_bookmarks() and every point: K? {
     if dropped.span.reaches(point) {
       @trail_for(point) is none and was.last_hit_for(point) == dropped.last_hit
     } else {
@@ -385,7 +385,7 @@ proof fn NearSortedMap.widens(self, was: NearSortedMap<K, V>, lower: Place, uppe
   spec joined = was.tree.leaf_at(lower).joined(was.tree.leaf_at(upper))
   spec hit = max(was.last_hit_for(low.ceiling), was.last_hit_for(joined.span.ceiling))
 
-  require was.tree.is_valid() and was.is_marked() and was.tree.are_neighbors(lower, upper)
+  require was.tree.is_valid() and was.has_sound_bookmarks() and was.tree.are_neighbors(lower, upper)
   require @tree.has_new_leaves(was.tree, joined, joined)
   require @others.list.size <= was.others.list.size and every point: K? {
     @last_hit_for(point) == if joined.span.reaches(point) { hit } else { was.last_hit_for(point) }
@@ -405,12 +405,12 @@ proof fn NearSortedMap.merges_trails(self, was: NearSortedMap<K, V>, lower: Plac
   spec high = was.tree.leaf_at(upper).span
   spec hit = max(was.last_hit_for(low.ceiling), was.last_hit_for(high.ceiling))
 
-  require was.tree.is_valid() and was.is_marked() and was.tree.are_neighbors(lower, upper)
+  require was.tree.is_valid() and was.has_sound_bookmarks() and was.tree.are_neighbors(lower, upper)
   require not (was.is_remembered(low.ceiling) and was.is_remembered(high.ceiling))
   require @tree.has_merged(was.tree, lower, upper) and @trail().last_hit == was.trail().last_hit
   require @others.is_refreshed(was.others, @tree) and @others.list.size == was.others.list.size
 
-  claim @is_marked()
+  claim @has_sound_bookmarks()
   claim every point: K? {
     @last_hit_for(point)
       == if low.reaches(point) or high.reaches(point) { hit } else { was.last_hit_for(point) }
