@@ -1,109 +1,6 @@
 // What holds a map together, and the lemmas about that.
 part of nearsorted
 
-// This holds between the steps of a change too, when a leaf may be empty or have an entry too many.
-spec fn NearSortedMap.is_consistent(self) -> Bool {
-  @tree.is_sound()
-    and @trend.patience == @options.patience
-    and @front_reserve >= 1
-    and @has_sound_batch()
-}
-
-spec fn NearSortedMap.has_sound_batch(self) -> Bool {
-  gap = @tree.before_gap().size
-  @batch.limit == 0
-    or (@batch.start <= gap
-      and @batch.limit - gap <= @options.capacity - @current_leaf().entries.size)
-}
-
-spec fn NearSortedMap.is_settled(self) -> Bool {
-  @is_consistent() and every point: K? { @tree.leaf_for(point).is_tidy(@options.capacity) }
-}
-
-// Only the leaf with this span may be empty or have an entry too many.
-spec fn NearSortedMap.is_settled_outside(self, span: Span<K>) -> Bool {
-  @is_consistent() and every point: K? {
-    span.reaches(point) or @tree.leaf_for(point).is_tidy(@options.capacity)
-  }
-}
-
-spec fn NearSortedMap.current_leaf(self) -> View<K, V> { @tree.leaf_at(@tree.current) }
-
-spec fn NearSortedMap.untold_entries(self) -> [Entry<K, V>] {
-  gap = @tree.before_gap()
-  if @batch.limit == 0 or @batch.start > gap.size { [] } else { gap[@batch.start..] }
-}
-
-// These are what the trend would hold if it had been told about the batch.
-internal spec fn NearSortedMap.streak(self) -> Int {
-  if @untold_entries().size > 0 { 0 } else { @trend.streak }
-}
-
-spec fn NearSortedMap.marks(self) -> Marks {
-  @trend.landings.marks().after_batch(@batch.start, @untold_entries().size)
-}
-
-// Returns what it keeps about the current leaf.
-spec fn NearSortedMap.trail(self) -> Trail {
-  Trail {
-    marks: @marks(),
-    last_hit: if @untold_entries().size > 0 { @tally().arrivals } else { @last_hit },
-  }
-}
-
-internal spec fn NearSortedMap.focus(self) -> Focus<K, V> {
-  Focus { leaf: @current_leaf(), marks: @marks() }
-}
-
-spec fn NearSortedMap.has_values_of(self, was: NearSortedMap<K, V>) -> Bool {
-  @size == was.size
-    and @options == was.options
-    and identical(@keys, was.keys)
-    and every key: K { identical(@value_of(key), was.value_of(key)) }
-}
-
-// It differs from another map in the value of just this key.
-spec fn NearSortedMap.has_stored(self, was: NearSortedMap<K, V>, key: K, value: V?) -> Bool {
-  @options == was.options
-    and identical(@keys, was.keys)
-    and @size == was.size + Int(value is not none) - Int(was.value_of(key) is not none)
-    and every other: K {
-      identical(@value_of(other), if other == key { value } else { was.value_of(other) })
-    }
-}
-
-spec fn NearSortedMap.has_passed_on_at(self, was: NearSortedMap<K, V>, shrunk: Span<K>) -> Bool {
-  (before, after) = (was.current_span(), @current_span())
-  neighbor =
-    was.span_for(if after.ceiling == before.ceiling { before.floor } else { after.ceiling })
-  was.others.list.size > 0
-    or after == before
-    or ((shrunk == before or shrunk == neighbor)
-      and (after.joins(before, neighbor) or after.joins(neighbor, before)))
-}
-
-spec fn NearSortedMap.is_overfull_at(self, place: Place) -> Bool {
-  @tree.has(place)
-    and @is_settled_outside(@tree.leaf_at(place).span)
-    and @tree.leaf_at(place).entries.size == @options.capacity + 1
-}
-
-// It differs from a settled map in that one leaf has these entries. Its batch is still sound.
-spec fn NearSortedMap.has_entries(
-  self,
-  was: NearSortedMap<K, V>,
-  place: Place,
-  entries: [Entry<K, V>],
-) -> Bool {
-  was.is_settled()
-    and was.tree.has(place)
-    and @tree.has_entries(was.tree, place, entries)
-    and @options == was.options
-    and @trend.patience == @options.patience
-    and @front_reserve >= 1
-    and @has_sound_batch()
-}
-
 proof fn NearSortedMap.inserts(
   self,
   was: NearSortedMap<K, V>,
@@ -251,10 +148,6 @@ proof fn NearSortedMap.removes(self, was: NearSortedMap<K, V>, place: Place, slo
   was.tree.is_only_leaf(place)
   leaf.removes(slot)
   @tree.stores(was.tree, place, leaf.entries[slot].key, none)
-}
-
-spec fn NearSortedMap.counts_its_keys(self) -> Bool {
-  @size == @keys.size() and every key: K { @keys.has(key) == (@value_of(key) is not none) }
 }
 
 proof fn NearSortedMap.starts_with_least(self, first: Place) {

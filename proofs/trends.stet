@@ -1,46 +1,6 @@
 // What keeps several remembered leaves in step with the tree, and the lemmas about that.
 part of nearsorted
 
-// It remembers no more leaves than it may, and its streaks are sound.
-spec fn NearSortedMap.is_following(self) -> Bool {
-  @has_sound_bookmarks()
-    and @others.list.size < @options.trends
-    and @streaks.patience == @options.patience
-    and @streaks.trends == @options.trends
-    and @streaks.is_valid_at(@tally().arrivals)
-}
-
-// Each bookmark is in a different leaf, and none is in the current one.
-spec fn NearSortedMap.has_sound_bookmarks(self) -> Bool {
-  @others.fits(@tree) and every point: K? {
-    if @current_span().reaches(point) { @others.get(point) is none }
-  }
-}
-
-spec fn NearSortedMap.remembers_none_of(self, span: Span<K>) -> Bool {
-  every point: K? {
-    if span.reaches(point) { not @is_remembered(point) }
-  }
-}
-
-// Returns the last hit of the leaf that has gone longest without one.
-spec fn NearSortedMap.oldest_hit(self) -> Int { @others.oldest_hit(@trail().last_hit) }
-
-internal spec fn NearSortedMap.has_trails_outside(
-  self,
-  was: NearSortedMap<K, V>,
-  span: Span<K>,
-) -> Bool {
-  every point: K? {
-    span.reaches(point) or @trail_for(point) == was.trail_for(point)
-  }
-}
-
-spec fn NearSortedMap.has_hits_of(self, was: NearSortedMap<K, V>) -> Bool {
-  @others.list.size == was.others.list.size
-    and every point: K? { @last_hit_for(point) == was.last_hit_for(point) }
-}
-
 // The current leaf had this span before it split. The rest of it isn't remembered, unless it has
 // topped up a leaf that is.
 spec fn NearSortedMap.has_shed(self, span: Span<K>) -> Bool {
@@ -563,4 +523,14 @@ internal proof fn NearSortedMap.survives_stray(
     @focus_after(was, stray.key)
       .survives_stray(was.focus_for(next), last, stray, next, @options.capacity)
   }
+}
+
+// With several trends, two keys can both be expected and yet belong in different leaves.
+internal spec fn NearSortedMap.is_one_trend(self, low: K, high: K) -> Bool {
+  @options.trends == 1 or @span_for(low).covers(high)
+}
+
+// With several trends, a leaf's least key can still be expected after a split has passed it back.
+internal spec fn NearSortedMap.is_within_leaf(self, key: K) -> Bool {
+  @options.trends == 1 or @tree.leaf_for(key).rank(key) > 0
 }
