@@ -1,57 +1,6 @@
 // What holds a map together, and the lemmas about that.
 part of nearsorted
 
-proof fn NearSortedMap.inserts(
-  self,
-  was: NearSortedMap<K, V>,
-  place: Place,
-  slot: Int,
-  entry: Entry<K, V>,
-) {
-  spec leaf = was.tree.leaf_at(place)
-
-  require leaf.span.covers(entry.key) and fits(leaf.entries, slot, entry.key)
-  require @has_entries(was, place, leaf.with_entry(slot, entry).entries) and @size == was.size + 1
-  require identical(@keys, was.keys)
-
-  claim was.value_of(entry.key) is none and @has_stored(was, entry.key, entry.value)
-  claim if leaf.entries.size < @options.capacity { @is_settled() } else { @is_overfull_at(place) }
-  claim slot == leaf.rank(entry.key) and was.tree.place_for(entry.key) == place
-  claim identical(@tree.leaf_at(place), leaf.with_entry(slot, entry))
-
-  was.tree.is_only_leaf(place)
-  leaf.inserts(slot, entry)
-  @tree.stores(was.tree, place, entry.key, entry.value)
-}
-
-proof fn NearSortedMap.replaces(
-  self,
-  was: NearSortedMap<K, V>,
-  place: Place,
-  slot: Int,
-  entry: Entry<K, V>,
-) {
-  spec leaf = was.tree.leaf_at(place)
-
-  require 0 <= slot < leaf.entries.size and leaf.entries[slot].key == entry.key
-  require @has_entries(was, place, leaf.entries.with_item_at(slot, Entry {
-    ..leaf.entries[slot],
-    value: entry.value,
-  }))
-
-  require @size == was.size and identical(@keys, was.keys) and identical(@others, was.others)
-  require @has_counts_of(was) and @trail() == was.trail()
-
-  claim identical(was.value_of(entry.key), some(leaf.entries[slot].value))
-  claim @is_settled() and @has_stored(was, entry.key, entry.value)
-  claim @has_counted(was, entry.key) and @has_predicted(was, entry)
-  claim if was.is_following() { @is_following() and @has_followed(was, entry) }
-
-  was.tree.is_only_leaf(place)
-  leaf.replaces(slot, entry.value)
-  @tree.stores(was.tree, place, entry.key, entry.value)
-}
-
 // New leaves that don't overlap the current one leave it as it was.
 proof fn NearSortedMap.keeps_current(
   self,
@@ -168,22 +117,6 @@ proof fn NearSortedMap.ends_with_greatest(self, last: Place) {
   claim @is_greatest(leaf.entries.last())
 
   @tree.is_only_leaf(last)
-}
-
-// The key would go at the very end of a packed map.
-spec fn NearSortedMap.is_packed_below(self, key: K) -> Bool {
-  @is_packed()
-    and @current_span().covers(key)
-    and every entry in @current_leaf().entries { entry.key < key }
-}
-
-internal proof fn NearSortedMap.appends(self, key: K) {
-  require @is_valid() and @is_packed() and @is_below(key)
-
-  claim @is_packed_below(key)
-
-  @tree.is_only_leaf(@tree.current)
-  @ends_with_greatest(@tree.current)
 }
 
 internal proof fn NearSortedMap.shows_move(self, was: NearSortedMap<K, V>, entry: Entry<K, V>) {
