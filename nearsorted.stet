@@ -2,9 +2,10 @@
 
 pub module
 
-part map/batch, map/puts
+part map/batch, map/puts, map/misses, map/remembered
 part terms
 part proofs/terms, proofs/nearsorted, proofs/ranges, proofs/trends, proofs/puts
+part proofs/misses, proofs/remembered
 
 import ./bookmarks { Bookmark, Bookmarks }
 import ./disorder { Gauge, Tally }
@@ -377,194 +378,6 @@ pub fn NearSortedMap.occupancy(self) -> F64 {
   F64(@size) / (F64(@leaf_sizes().size) * F64(@options.capacity))
 }
 
-// Moves the remembered leaf if the miss calls for that, and splits the leaf that it landed in if
-// that's overfull.
-inline fn NearSortedMap.record_miss(
-  edit self,
-  place: Place,
-  slot: Size,
-  size: Size,
-  is_near_last_miss: Bool,
-) {
-  spec was = old self
-  spec grown = was.tree.leaf_at(place)
-  spec together = if is_near_last_miss { was.streak() + 1 } else { 1 }
-  spec is_ready = was.tree.has(place)
-    and place != was.tree.current
-    and size == grown.entries.size
-    and was.untold_entries().size == 0
-    and if size <= was.options.capacity { was.is_settled() } else { was.is_overfull_at(place) }
-
-  claim if is_ready {
-    @is_settled() and @has_values_of(was) and @tally() == was.tally()
-  }
-
-  claim if is_ready {
-    @has_missed(was, together, Focus { leaf: grown, marks: Marks.at(slot + 1) })
-  }
-
-  claim if is_ready and was.others.list.size == 0 and was.has_sound_bookmarks() {
-    @has_sound_bookmarks() and @others.list.size == 0 and identical(@streaks, was.streaks)
-  }
-
-  if @trend.miss(slot, is_near_last_miss) {
-    @move_to(place)
-    if size > @options.capacity { @split_current() }
-  } else if size > @options.capacity {
-    @split_in_half(place, size)
-  }
-}
-
-// Does the same as `record_miss`, in a map that follows several trends.
-fn NearSortedMap.record_miss_in_streak(edit self, place: Place, slot: Size, size: Size) {
-  spec was = old self
-  spec grown = was.tree.leaf_at(place)
-  spec earlier = was.streaks.times_before(was.tally().arrivals, was.tree.around(place))
-  spec is_ready = was.tree.has(place)
-    and was.is_following()
-    and was.remembers_none_of(grown.span)
-    and size == grown.entries.size
-    and was.untold_entries().size == 0
-    and if size <= was.options.capacity { was.is_settled() } else { was.is_overfull_at(place) }
-
-  claim if is_ready {
-    @is_settled() and @has_values_of(was) and @tally() == was.tally()
-  }
-
-  claim if is_ready {
-    @is_following()
-      and @has_weighed_miss(was, earlier, Focus { leaf: grown, marks: Marks.at(slot + 1) })
-  }
-
-  proof if is_ready { @tree.is_only_leaf(place) }
-
-  key = @gauge.latest else panic("the miss has arrived")
-  start = @streaks.record(key, @gauge.now(), @tree.span_around(place), (from, to) => {
-    from < @last_hit < to or @others.list.any(it => from < it.last_hit < to)
-  })
-
-  is_move = start is some(time) and @has_place_since(time)
-  @trend.count_miss(is_move)
-  if is_move {
-    @streaks.end_latest()
-    @follow(place, slot)
-    if size > @options.capacity { @split_current() }
-  } else if size > @options.capacity {
-    @split_in_half(place, size)
-  }
-}
-
-// Whether a place is free, or is held by a leaf that has had no hit since a time.
-fn NearSortedMap.has_place_since(self, time: Size) -> Bool {
-  claim result == (@remembered_count() < @options.trends or @others.oldest_hit(@last_hit) < time)
-
-  @remembered_count() < @options.trends
-    or @last_hit < time
-    or @others.list.any(it => it.last_hit < time)
-}
-
-// Remembers the leaf of the last miss, in place of the stalest if there would be too many.
-fn NearSortedMap.follow(edit self, place: Place, slot: Size) {
-  spec was = old self
-  spec span = was.tree.leaf_at(place).span
-  spec is_ready = was.is_consistent()
-    and was.has_sound_bookmarks()
-    and was.tree.has(place)
-    and was.remembers_none_of(span)
-    and was.untold_entries().size == 0
-    and was.others.list.size < was.options.trends
-
-  claim if is_ready { @has_turned(was, place) }
-  claim if is_ready { @has_counts_of(was) }
-  claim if is_ready {
-    @trail() == Trail { marks: Marks.at(slot + 1), last_hit: was.tally().arrivals }
-      and @has_made_way(was, span)
-  }
-
-  proof if is_ready { @others.finds_oldest(@last_hit) }
-  @turn_to(Bookmark {
-    span: @tree.span_at(place),
-    place,
-    landings: Landings.new(slot + 1),
-    last_hit: @gauge.now(),
-  })
-
-  proof if is_ready {
-    prove @others.get(was.current_span().ceiling)?.last_hit == was.last_hit
-  }
-
-  if @remembered_count() > @options.trends and @others.stalest() is some(at) {
-    spec full = self
-    @others.remove(at)
-    proof if is_ready {
-      @drops_bookmark(full, full.others.list[at])
-      prove full.others.list[at].last_hit == was.oldest_hit()
-    }
-  }
-}
-
-// Makes a bookmark's leaf the current one.
-fn NearSortedMap.turn_to_other(edit self, at: Size) {
-  spec was = old self
-  spec is_ready = was.is_consistent() and was.has_sound_bookmarks()
-
-  claim at < was.others.list.size
-  claim if is_ready { @has_turned(was, was.others.list[at].place) }
-  claim if is_ready { @has_counts_of(was) and @has_trails_of(was) }
-
-  @turn_to(@others.remove(at))
-}
-
-// Makes a leaf the current one, and leaves a bookmark in the one that was.
-fn NearSortedMap.turn_to(edit self, bookmark: Bookmark<K>) {
-  spec was = old self
-  spec is_ready = was.is_consistent()
-    and was.has_sound_bookmarks()
-    and was.tree.has(bookmark.place)
-    and was.tree.leaf_at(bookmark.place).span == bookmark.span
-    and was.remembers_none_of(bookmark.span)
-
-  claim if is_ready { @has_turned(was, bookmark.place) }
-  claim if is_ready { @has_counts_of(was) }
-  claim if is_ready {
-    @trail() == Trail { marks: bookmark.landings.marks(), last_hit: bookmark.last_hit }
-      and @others.list.size == was.others.list.size + 1
-      and @has_trails_outside(was, bookmark.span)
-  }
-
-  proof if is_ready { @tree.is_only_leaf(@tree.current) }
-  @end_batch()
-  @others.add(Bookmark {
-    span: @tree.current_span,
-    place: @tree.current,
-    landings: @trend.landings,
-    last_hit: @last_hit,
-  })
-
-  @move_to(bookmark.place)
-  (@trend.landings, @last_hit) = (bookmark.landings, bookmark.last_hit)
-}
-
-fn NearSortedMap.move_to(edit self, place: Place) {
-  spec was = old self
-  spec is_ready = was.is_consistent() and was.tree.has(place)
-
-  claim if is_ready {
-    @is_consistent()
-      and @has_values_of(was)
-      and @tree.has_places_of(was.tree)
-      and @tree.current == place
-      and @batch.limit == 0
-  }
-
-  claim if is_ready { @has_counts_of(was) }
-  claim if is_ready { @trail() == was.trail() }
-
-  @end_batch()
-  @tree.make_current(place)
-  proof if is_ready { @tree.restowing_keeps_values(was.tree) }
-}
-
 // There's no trend here to say where to split, so both halves get the same room.
 fn NearSortedMap.split_in_half(edit self, place: Place, size: Size) {
   spec was = old self
@@ -924,49 +737,6 @@ fn NearSortedMap.throw_away(edit self, whole: Stretch) {
   @merge_if_sparse(whole.place)
 }
 
-// Stops remembering a leaf, unless it's the only one that's remembered.
-fn NearSortedMap.forget(edit self, place: Place) {
-  spec was = old self
-  spec span = was.tree.leaf_at(place).span
-  spec is_dropped = was.is_remembered(span.ceiling) and was.others.list.size > 0
-  spec is_ready = was.is_consistent() and was.has_sound_bookmarks() and was.tree.has(place)
-
-  claim if is_ready {
-    @is_consistent()
-      and @has_sound_bookmarks()
-      and @has_values_of(was)
-      and @tree.has_places_of(was.tree)
-  }
-
-  claim if is_ready { @has_counts_of(was) }
-  claim if is_ready {
-    @others.list.size == was.others.list.size - Int(is_dropped) and every point: K? {
-      @last_hit_for(point)
-        == if is_dropped and span.reaches(point) { -1 } else { was.last_hit_for(point) }
-    }
-  }
-
-  proof if is_ready {
-    @tree.is_only_leaf(place)
-    @tree.is_only_leaf(@tree.current)
-    if @others.list.size > 0 { @others.holds_at(0) }
-  }
-
-  // Only a bookmark can be dropped, so the current leaf has to give way first.
-  if place == @tree.current and not @others.list.is_empty() { @turn_to_other(0) }
-  proof if is_ready {
-    @others.finds_place(@tree, place)
-    @tree.is_only_leaf(@tree.current)
-  }
-
-  prove if is_ready { @has_hits_of(was) and @tree.leaf_at(place).span == span }
-  if @others.position_of(place) is some(at) {
-    spec turned = self
-    @others.remove(at)
-    proof if is_ready { @drops_bookmark(turned, turned.others.list[at]) }
-  }
-}
-
 fn NearSortedMap.merge_if_sparse(edit self, place: Place) {
   spec was = old self
   spec leaf = was.tree.leaf_at(place)
@@ -1143,24 +913,4 @@ fn NearSortedMap.keep_later_of(edit self, lower: Place, upper: Place) {
     @others.remove(at)
     proof if is_ready { @drops_bookmark(turned, turned.others.list[at]) }
   }
-}
-
-// Returns when a leaf was last hit, or none if it isn't remembered. The batch has to have been
-// told.
-fn NearSortedMap.last_hit_of(self, place: Place) -> Size? {
-  claim if @tree.is_valid()
-      and @has_sound_bookmarks()
-      and @tree.has(place)
-      and @untold_entries().size == 0 {
-    (result else -1) == @last_hit_for(@tree.leaf_at(place).span.ceiling)
-  }
-
-  proof if @tree.is_valid() and @has_sound_bookmarks() and @tree.has(place) {
-    @tree.is_only_leaf(place)
-    @tree.is_only_leaf(@tree.current)
-    @others.finds_place(@tree, place)
-  }
-
-  if place == @tree.current { return @last_hit }
-  @others.list[try @others.position_of(place)].last_hit
 }

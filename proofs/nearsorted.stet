@@ -1,27 +1,6 @@
 // What holds a map together, and the lemmas about that.
 part of nearsorted
 
-// New leaves that don't overlap the current one leave it as it was.
-proof fn NearSortedMap.keeps_current(
-  self,
-  was: NearSortedMap<K, V>,
-  lower: View<K, V>,
-  upper: View<K, V>,
-) {
-  spec span = was.tree.current_span
-
-  require was.tree.is_valid()
-    and @tree.has_new_leaves(was.tree, lower, upper)
-    and @tree.current_span == span
-
-  claim lower.span.reaches(span.ceiling)
-    or upper.span.reaches(span.ceiling)
-    or identical(@current_leaf(), was.current_leaf())
-
-  was.tree.is_only_leaf(was.tree.current)
-  @tree.is_only_leaf(@tree.current)
-}
-
 // It differs from a map whose current leaf was overfull only in its leaves and its landings.
 spec fn NearSortedMap.is_relieving(self, was: NearSortedMap<K, V>) -> Bool {
   was.is_overfull_at(was.tree.current)

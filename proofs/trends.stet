@@ -12,30 +12,6 @@ spec fn NearSortedMap.has_shed(self, span: Span<K>) -> Bool {
   }
 }
 
-// It has the same leaves as another map, and this one is current.
-spec fn NearSortedMap.has_turned(self, was: NearSortedMap<K, V>, place: Place) -> Bool {
-  @is_consistent()
-    and @has_sound_bookmarks()
-    and @has_values_of(was)
-    and @tree.has_places_of(was.tree)
-    and @tree.current == place
-    and @batch.limit == 0
-}
-
-// A leaf is either remembered or not, for all of its keys.
-internal proof fn NearSortedMap.remembers_whole(self, place: Place) {
-  require @tree.is_valid() and @has_sound_bookmarks() and @tree.has(place)
-
-  spec span = @tree.leaf_at(place).span
-
-  claim every point: K? {
-    if span.reaches(point) { @trail_for(point) == @trail_for(span.ceiling) }
-  }
-
-  @tree.is_only_leaf(place)
-  @tree.is_only_leaf(@tree.current)
-}
-
 // The current leaf has split, and the bookmarks are yet to be refreshed. The leaf before it may
 // have grown.
 spec fn NearSortedMap.is_parted(self, was: NearSortedMap<K, V>) -> Bool {
@@ -122,103 +98,6 @@ proof fn NearSortedMap.keeps_trails(self, was: NearSortedMap<K, V>, place: Place
   was.tree.is_only_leaf(place)
   leaf.cuts(count)
   @others.refreshes(was.others, @tree, leaf.span.ceiling)
-}
-
-// A new key has just gone in a leaf that another map didn't remember, and is yet to count as a
-// miss.
-spec fn NearSortedMap.has_new_miss(self, was: NearSortedMap<K, V>, entry: Entry<K, V>) -> Bool {
-  was.value_of(entry.key) is none
-    and not was.is_remembered(entry.key)
-    and @has_stored(was, entry.key, entry.value)
-    and @tally() == was.tally().after(entry.key)
-    and @streak() == was.streak()
-    and @misses() == was.misses()
-    and @moves() == was.moves()
-    and @trail() == was.trail()
-    and identical(@streaks, was.streaks)
-    and identical(@others, was.others)
-}
-
-proof fn NearSortedMap.misses_leaf(
-  self,
-  was: NearSortedMap<K, V>,
-  place: Place,
-  entry: Entry<K, V>,
-) {
-  require was.tree.is_valid() and was.is_following() and was.tree.place_for(entry.key) == place
-  require @has_new_miss(was, entry)
-  require @tree.has_entries(was.tree, place, @tree.leaf_at(place).entries)
-
-  claim @is_following() and @has_trails_of(was) and @remembers_none_of(@tree.leaf_at(place).span)
-  claim identical(@focus(), was.focus()) and @tree.around(place) == was.tree.around(place)
-
-  was.tree.is_only_leaf(place)
-  was.remembers_whole(place)
-  @tree.keeps_neighbors(was.tree, place, @tree.leaf_at(place).entries)
-}
-
-// With one trend, the map has followed the key once it has counted that miss.
-proof fn NearSortedMap.counts_miss(
-  self,
-  was: NearSortedMap<K, V>,
-  missed: NearSortedMap<K, V>,
-  entry: Entry<K, V>,
-  is_near: Bool,
-) {
-  spec leaf = was.tree.leaf_for(entry.key)
-  spec slot = leaf.rank(entry.key)
-  spec landed = Focus { leaf: leaf.with_entry(slot, entry), marks: Marks.at(slot + 1) }
-
-  require missed.has_new_miss(was, entry) and missed.is_following() and was.options.trends == 1
-  require identical(missed.focus(), was.focus())
-  require is_near
-    == (was.streak() > 0
-      and was.tally().latest is some(latest)
-      and leaf.span.is_near(was.span_for(latest)))
-  require @has_values_of(missed) and @tally() == missed.tally()
-  require @has_sound_bookmarks() and @others.list.size == 0 and identical(@streaks, missed.streaks)
-  require @has_missed(missed, if is_near { missed.streak() + 1 } else { 1 }, landed)
-
-  claim @has_stored(was, entry.key, entry.value) and @has_counted(was, entry.key)
-  claim @has_predicted(was, entry) and @is_following() and @has_followed(was, entry)
-}
-
-// With several, it has once it has weighed that miss.
-proof fn NearSortedMap.weighs_miss(
-  self,
-  was: NearSortedMap<K, V>,
-  missed: NearSortedMap<K, V>,
-  entry: Entry<K, V>,
-) {
-  spec place = was.tree.place_for(entry.key)
-  spec slot = was.tree.leaf_at(place).rank(entry.key)
-  spec grown = was.tree.leaf_at(place).with_entry(slot, entry)
-  spec earlier = was.streaks.times_before(@tally().arrivals, was.tree.around(place))
-
-  require missed.has_new_miss(was, entry) and missed.has_trails_of(was)
-  require @has_values_of(missed) and @tally() == missed.tally()
-  require @has_weighed_miss(missed, earlier, Focus { leaf: grown, marks: Marks.at(slot + 1) })
-
-  claim @has_stored(was, entry.key, entry.value) and @has_counted(was, entry.key)
-  claim @has_followed(was, entry)
-}
-
-// Dropping a bookmark forgets just its leaf.
-proof fn NearSortedMap.drops_bookmark(self, was: NearSortedMap<K, V>, dropped: Bookmark<K>) {
-  require was.has_sound_bookmarks() and identical(self, NearSortedMap { ..was, others: @others })
-  require was.others.holds(dropped) and @others.is_changed(was.others, dropped.span, none)
-
-  claim @has_sound_bookmarks() and every point: K? {
-    if dropped.span.reaches(point) {
-      @trail_for(point) is none and was.last_hit_for(point) == dropped.last_hit
-    } else {
-      @trail_for(point) == was.trail_for(point)
-    }
-  }
-
-  claim every point: K? {
-    @last_hit_for(point) == if dropped.span.reaches(point) { -1 } else { was.last_hit_for(point) }
-  }
 }
 
 // A merge that keeps the later of two leaves' last hits makes no leaf narrower, and no hit earlier.
