@@ -1,61 +1,6 @@
 // What holds a map together, and the lemmas about that.
 part of nearsorted
 
-// It differs from a map whose current leaf was overfull only in its leaves and its landings.
-spec fn NearSortedMap.is_relieving(self, was: NearSortedMap<K, V>) -> Bool {
-  was.is_overfull_at(was.tree.current)
-    and was.batch.limit == 0
-    and identical(self, NearSortedMap {
-      ..was,
-      tree: @tree,
-      trend: @trend,
-      front_reserve: unknown_reserve,
-    })
-    and @trend.patience == was.trend.patience
-}
-
-// The current leaf has split in two, and one of the parts is kept as current.
-proof fn NearSortedMap.cuts(self, was: NearSortedMap<K, V>, count: Int, kept: View<K, V>) {
-  spec leaf = was.current_leaf()
-
-  require @is_relieving(was) and 1 <= count < leaf.entries.size
-  require @tree.has_new_leaves(was.tree, leaf.lower(count), leaf.upper(count))
-  require identical(kept, leaf.lower(count)) or identical(kept, leaf.upper(count))
-  require @current_span() == kept.span
-
-  claim @is_settled() and @has_values_of(was) and identical(@current_leaf(), kept)
-  claim if was.is_packed()
-      and count == @options.level()
-      and identical(kept, leaf.upper(count))
-      and @marks().newest == kept.entries.size {
-    @is_packed()
-  }
-
-  was.tree.is_only_leaf(was.tree.current)
-  leaf.cuts(count)
-  @tree.splitting_keeps_values(was.tree, was.tree.current, count)
-  @tree.is_only_leaf(@tree.current)
-}
-
-// Or else it has topped up the leaf before it.
-proof fn NearSortedMap.passes_back(self, was: NearSortedMap<K, V>, count: Int) {
-  spec leaf = was.current_leaf()
-  spec previous = was.tree.before(was.tree.current)
-  spec grown = was.tree.leaf_at(previous).joined(leaf.lower(count))
-
-  require @is_relieving(was) and 1 <= count < leaf.entries.size
-  require was.tree.are_neighbors(previous, was.tree.current)
-  require @tree.has_new_leaves(was.tree, grown, leaf.upper(count))
-  require grown.entries.size <= @options.level() and @current_span() == leaf.upper(count).span
-
-  claim @is_settled() and @has_values_of(was) and identical(@current_leaf(), leaf.upper(count))
-  claim not was.is_packed()
-
-  was.tree.is_only_leaf(previous)
-  @tree.passing_keeps_values(was.tree, previous, was.tree.current, count)
-  @tree.is_only_leaf(@tree.current)
-}
-
 proof fn NearSortedMap.removes(self, was: NearSortedMap<K, V>, place: Place, slot: Int) {
   spec leaf = was.tree.leaf_at(place)
 
