@@ -1,28 +1,6 @@
 // What holds a map together, and the lemmas about that.
 part of nearsorted
 
-proof fn NearSortedMap.removes(self, was: NearSortedMap<K, V>, place: Place, slot: Int) {
-  spec leaf = was.tree.leaf_at(place)
-
-  require was.counts_its_keys() and 0 <= slot < leaf.entries.size and @size == was.size - 1
-  require @has_entries(was, place, leaf.entries[..slot] + leaf.entries[slot + 1..])
-  require identical(@keys, was.keys.without(leaf.entries[slot].key))
-
-  claim identical(was.value_of(leaf.entries[slot].key), some(leaf.entries[slot].value))
-  claim every key: K {
-    identical(@value_of(key), if key == leaf.entries[slot].key { none } else { was.value_of(key) })
-  }
-
-  claim @counts_its_keys()
-    and @is_settled_outside(leaf.span)
-    and @tree.leaf_at(place).entries.size < @options.capacity
-  claim leaf.entries.size == 1 or @is_settled()
-
-  was.tree.is_only_leaf(place)
-  leaf.removes(slot)
-  @tree.stores(was.tree, place, leaf.entries[slot].key, none)
-}
-
 proof fn NearSortedMap.starts_with_least(self, first: Place) {
   spec leaf = @tree.leaf_at(first)
 

@@ -1,0 +1,180 @@
+// Merges a leaf that has lost entries with a neighbor.
+part of nearsorted
+
+fn NearSortedMap.merge_if_sparse(edit self, place: Place) {
+  spec was = old self
+  spec leaf = was.tree.leaf_at(place)
+  spec is_ready = was.tree.has(place)
+    and was.is_settled_outside(leaf.span)
+    and was.has_sound_bookmarks()
+    and leaf.entries.size <= was.options.capacity
+
+  claim if is_ready { @is_settled() and @has_values_of(was) }
+  claim if is_ready { @has_counts_of(was) }
+  claim if is_ready { @has_passed_on_at(was, leaf.span) }
+  claim if is_ready { @has_wider_leaves(was) }
+  claim if is_ready { @has_sound_bookmarks() and @has_kept_hits(was) }
+
+  proof if is_ready {
+    @tree.is_only_leaf(place)
+    if @tree.has(@tree.after(place)) { @tree.is_only_leaf(@tree.after(place)) }
+    if @tree.has(@tree.before(place)) { @tree.is_only_leaf(@tree.before(place)) }
+  }
+
+  if @tree.next(place) is some(next) and @should_merge(place, next) {
+    @merge(place, next)
+  } else if @tree.previous(place) is some(previous) and @should_merge(previous, place) {
+    @merge(previous, place)
+  }
+}
+
+// Scans rely on there being no empty leaves. Other leaves merge only if the result has plenty of
+// room, so that a few more puts don't split it again.
+fn NearSortedMap.should_merge(self, lower: Place, upper: Place) -> Bool {
+  (a, b) = (@tree.size_of(lower), @tree.size_of(upper))
+  a == 0 or b == 0 or a + b <= @options.capacity / 2
+}
+
+fn NearSortedMap.merge(edit self, lower: Place, upper: Place) {
+  spec was = old self
+  spec joined = was.tree.leaf_at(lower).joined(was.tree.leaf_at(upper))
+  spec is_ready = was.tree.are_neighbors(lower, upper)
+    and upper == was.tree.after(lower)
+    and was.is_settled_outside(joined.span)
+    and joined.is_tidy(was.options.capacity)
+    and was.has_sound_bookmarks()
+  spec low = was.tree.leaf_at(lower).span
+  spec lower_hit = was.last_hit_for(low.ceiling)
+  spec upper_hit = was.last_hit_for(joined.span.ceiling)
+
+  claim if is_ready { @is_settled() and @has_values_of(was) }
+  claim if is_ready { @has_counts_of(was) }
+  claim if is_ready { @has_sound_bookmarks() and @has_kept_hits(was) }
+  claim if is_ready { @has_wider_leaves(was) }
+
+  // If both were remembered, the result counts once, with the later of their last hits.
+  claim if is_ready {
+    @remembered_count() == was.remembered_count() - Int(min(lower_hit, upper_hit) >= 0)
+      and every point: K? {
+        @last_hit_for(point)
+          == if joined.span.reaches(point) {
+            max(lower_hit, upper_hit)
+          } else {
+            was.last_hit_for(point)
+          }
+      }
+  }
+
+  claim if is_ready and was.others.list.size == 0 {
+    @current_span()
+      == if lower == was.tree.current or upper == was.tree.current {
+        joined.span
+      } else {
+        was.current_span()
+      }
+  }
+
+  @keep_later_of(lower, upper)
+  spec kept = self
+  if lower == @tree.current or upper == @tree.current { @end_batch() }
+  if upper == @tree.current { @trend.landings.gain(@tree.size_of(lower)) }
+  @others.gain(upper, @tree.size_of(lower))
+  spec stale = self
+  @tree.merge_into_next(lower)
+  @others.refresh(@tree)
+  proof if is_ready {
+    @tree.merging_keeps_values(kept.tree, lower, upper)
+    kept.tree.is_only_leaf(lower)
+    kept.tree.is_only_leaf(upper)
+    kept.tree.is_only_leaf(kept.tree.current)
+    if lower != kept.tree.current and upper != kept.tree.current {
+      @keeps_current(kept, joined, joined)
+    }
+
+    prove stale.has_sound_bookmarks() and stale.has_hits_of(kept)
+    @merges_trails(stale, lower, upper)
+    was.tree.is_only_leaf(lower)
+    was.tree.is_only_leaf(upper)
+    prove max(stale.last_hit_for(low.ceiling), stale.last_hit_for(joined.span.ceiling))
+      == max(lower_hit, upper_hit)
+    prove every point: K? {
+      @last_hit_for(point)
+        == if joined.span.reaches(point) {
+          max(lower_hit, upper_hit)
+        } else {
+          was.last_hit_for(point)
+        }
+    }
+
+    @widens(was, lower, upper)
+  }
+}
+
+// If both of two leaves are remembered, forgets the one whose last hit was earlier.
+fn NearSortedMap.keep_later_of(edit self, lower: Place, upper: Place) {
+  spec was = old self
+  spec low = was.tree.leaf_at(lower).span
+  spec high = was.tree.leaf_at(upper).span
+  spec are_both = was.is_remembered(low.ceiling) and was.is_remembered(high.ceiling)
+  spec dropped = if was.last_hit_for(low.ceiling) < was.last_hit_for(high.ceiling) {
+    low
+  } else {
+    high
+  }
+
+  spec is_ready =
+    was.is_consistent() and was.has_sound_bookmarks() and was.tree.are_neighbors(lower, upper)
+
+  claim if is_ready {
+    @is_consistent()
+      and @has_sound_bookmarks()
+      and @has_values_of(was)
+      and @tree.has_places_of(was.tree)
+  }
+
+  claim if is_ready { @has_counts_of(was) }
+  claim if is_ready {
+    @others.list.size == was.others.list.size - Int(are_both) and every point: K? {
+      @last_hit_for(point)
+        == if are_both and dropped.reaches(point) { -1 } else { was.last_hit_for(point) }
+    }
+  }
+
+  claim if was.others.list.size == 0 { identical(self, was) }
+
+  proof if is_ready {
+    @tree.is_only_leaf(lower)
+    @tree.is_only_leaf(upper)
+    @tree.is_only_leaf(@tree.current)
+    @others.finds_place(@tree, lower)
+    @others.finds_place(@tree, upper)
+  }
+
+  if @others.list.is_empty() { return }
+  @tell_batch()
+  lower_hit = @last_hit_of(lower) else return
+  upper_hit = @last_hit_of(upper) else return
+  (earlier, later) = if lower_hit < upper_hit { (lower, upper) } else { (upper, lower) }
+
+  // Only a bookmark can be dropped, so the current leaf has to give way first.
+  if earlier == @tree.current and @others.position_of(later) is some(at) { @turn_to_other(at) }
+
+  spec turned = self
+  proof if is_ready {
+    prove @is_consistent()
+      and @has_sound_bookmarks()
+      and @has_values_of(was)
+      and @has_counts_of(was)
+    prove @tree.has_places_of(was.tree) and @has_hits_of(was)
+    prove are_both and earlier != @tree.current and @tree.leaf_at(earlier).span == dropped
+    @others.finds_place(@tree, earlier)
+    @tree.is_only_leaf(earlier)
+    @tree.is_only_leaf(@tree.current)
+    prove @others.position_of(earlier) is not none
+  }
+
+  if @others.position_of(earlier) is some(at) {
+    @others.remove(at)
+    proof if is_ready { @drops_bookmark(turned, turned.others.list[at]) }
+  }
+}
