@@ -4,8 +4,8 @@ pub module
 
 part map/batch, map/puts, map/misses, map/remembered, map/splits, map/removals, map/merges
 part terms
-part proofs/terms, proofs/nearsorted, proofs/trends, proofs/puts, proofs/misses
-part proofs/remembered, proofs/splits, proofs/removals, proofs/merges
+part proofs/terms, proofs/nearsorted, proofs/puts, proofs/misses, proofs/remembered
+part proofs/splits, proofs/removals, proofs/merges, proofs/strays
 
 import ./bookmarks { Bookmark, Bookmarks }
 import ./disorder { Gauge, Tally }

@@ -1,4 +1,4 @@
-// What holds a map together, and the lemmas about that.
+// The lemmas about a map's first and last entries, and about an edit through `get`.
 part of nearsorted
 
 proof fn NearSortedMap.starts_with_least(self, first: Place) {
@@ -19,34 +19,6 @@ proof fn NearSortedMap.ends_with_greatest(self, last: Place) {
   claim @is_greatest(leaf.entries.last())
 
   @tree.is_only_leaf(last)
-}
-
-internal proof fn NearSortedMap.shows_move(self, was: NearSortedMap<K, V>, entry: Entry<K, V>) {
-  require was.is_valid() and @is_valid() and @has_predicted(was, entry) and @moves() != was.moves()
-
-  claim @current_span().covers(entry.key) or @current_span().floor == entry.key
-
-  landed = was.tree.leaf_for(entry.key)
-  slot = landed.rank(entry.key)
-  landed.inserts(slot, entry)
-
-  // Any split that follows the move is at or before that entry, or well after it.
-  @focus().follows_move(landed.with_entry(slot, entry), slot, @options.capacity)
-}
-
-// A key is in the same leaf as the greatest one below it, or in the next, since no leaf is empty.
-internal proof fn NearSortedMap.lands_near(self, lower: K, upper: K) {
-  require @is_valid() and lower < upper and @has_none_between(lower, upper)
-
-  claim @span_for(upper).is_near(@span_for(lower))
-
-  @tree.leaves_are_apart(@tree.place_for(lower), @tree.place_for(upper))
-  if @span_for(upper).floor is some(low) and @span_for(lower).ceiling is some(high) and high < low {
-    between = @tree.leaf_for(low)
-    @tree.is_only_leaf(@tree.place_for(low))
-    prove between.is_sound() and between.entries.size > 0
-    prove @value_of(between.entries[0].key) is not none
-  }
 }
 
 internal spec fn NearSortedMap.is_revalued(self, was: NearSortedMap<K, V>, key: K) -> Bool {

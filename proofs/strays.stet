@@ -1,5 +1,15 @@
-// What keeps several remembered leaves in step with the tree, and the lemmas about that.
+// The terms and lemmas for proved.stet's laws about strays and new trends.
 part of nearsorted
+
+// With several trends, two keys can both be expected and yet belong in different leaves.
+internal spec fn NearSortedMap.is_one_trend(self, low: K, high: K) -> Bool {
+  @options.trends == 1 or @span_for(low).covers(high)
+}
+
+// With several trends, a leaf's least key can still be expected after a split has passed it back.
+internal spec fn NearSortedMap.is_within_leaf(self, key: K) -> Bool {
+  @options.trends == 1 or @tree.leaf_for(key).rank(key) > 0
+}
 
 // Returns the leaf that covers a key, with its marks if it's remembered.
 internal spec fn NearSortedMap.focus_for(self, key: K) -> Focus<K, V> {
@@ -128,12 +138,30 @@ internal proof fn NearSortedMap.survives_stray(
   }
 }
 
-// With several trends, two keys can both be expected and yet belong in different leaves.
-internal spec fn NearSortedMap.is_one_trend(self, low: K, high: K) -> Bool {
-  @options.trends == 1 or @span_for(low).covers(high)
+internal proof fn NearSortedMap.shows_move(self, was: NearSortedMap<K, V>, entry: Entry<K, V>) {
+  require was.is_valid() and @is_valid() and @has_predicted(was, entry) and @moves() != was.moves()
+
+  claim @current_span().covers(entry.key) or @current_span().floor == entry.key
+
+  landed = was.tree.leaf_for(entry.key)
+  slot = landed.rank(entry.key)
+  landed.inserts(slot, entry)
+
+  // Any split that follows the move is at or before that entry, or well after it.
+  @focus().follows_move(landed.with_entry(slot, entry), slot, @options.capacity)
 }
 
-// With several trends, a leaf's least key can still be expected after a split has passed it back.
-internal spec fn NearSortedMap.is_within_leaf(self, key: K) -> Bool {
-  @options.trends == 1 or @tree.leaf_for(key).rank(key) > 0
+// A key is in the same leaf as the greatest one below it, or in the next, since no leaf is empty.
+internal proof fn NearSortedMap.lands_near(self, lower: K, upper: K) {
+  require @is_valid() and lower < upper and @has_none_between(lower, upper)
+
+  claim @span_for(upper).is_near(@span_for(lower))
+
+  @tree.leaves_are_apart(@tree.place_for(lower), @tree.place_for(upper))
+  if @span_for(upper).floor is some(low) and @span_for(lower).ceiling is some(high) and high < low {
+    between = @tree.leaf_for(low)
+    @tree.is_only_leaf(@tree.place_for(low))
+    prove between.is_sound() and between.entries.size > 0
+    prove @value_of(between.entries[0].key) is not none
+  }
 }
