@@ -1,181 +1,96 @@
 // Laws about several calls. This file is only here for its proofs, and users can't import it.
+//
+// They're grouped by the rules in NOTES.md. In each group, the laws about a whole map come first,
+// and then any about a part of it, each of which says what it adds.
 import ./disorder { Disorder, Gauge }
 import ./landings { Landings, Split }
 import ./nearsorted { Entry, NearSortedMap, Options }
 import ./trend { Trend }
 
-pub data Miss { slot: Size, is_near_last: Bool }
+// Rules 1 and 2: contents and scans.
 
-// However many strays there are, and wherever they land, they never move the remembered leaf if
-// each one follows a hit. Returns whether any did.
-pub fn alternate_hits_and_strays(edit trend: Trend, arrivals: [(Size, Miss)]) -> Bool {
-  claim not result
+// Putting back what was removed or popped restores the contents.
+pub fn take_out_and_put_back(edit map: NearSortedMap<Int, Int>, key: Int) {
+  spec was = old map
 
-  for (slot, stray) in arrivals {
-    trend.hit(slot)
-    if trend.miss(stray.slot, stray.is_near_last) { return true }
+  claim if was.is_valid() {
+    map.size == was.size and every other: Int { map.value_of(other) == was.value_of(other) }
   }
 
-  false
+  if map.remove(key) is some(value) { map.put(key, value) }
+  if map.pop_first() is some(entry) { map.put(entry.key, entry.value) }
 }
 
-// After a hit, misses that land together move the remembered leaf as soon as there are as many as
-// the patience, and no sooner. Returns how many it took.
-pub fn miss_together(edit trend: Trend, slot: Size, misses: [Miss]) -> Size? {
-  require every at in 1..misses.size { misses[at].is_near_last }
+// Changing a value in place leaves the map valid, and the other keys, the counts and the remembered
+// leaves as they were.
+pub fn edit_in_place(edit map: NearSortedMap<Int, Int>, key: Int, value: Int) {
+  spec was = old map
 
-  claim if misses.size < (old trend).patience {
-    result is none
-  } else {
-    result == (old trend).patience
+  claim if was.is_valid() {
+    map.is_valid()
+      and map.size == was.size
+      and every other: Int { other == key or map.value_of(other) == was.value_of(other) }
   }
 
-  trend.hit(slot)
-  for at, miss in misses {
-    if trend.miss(miss.slot, miss.is_near_last) { return at + 1 }
+  claim if was.is_valid() {
+    map.has_counts_of(was) and map.current_span() == was.current_span() and map.has_trails_of(was)
   }
 
-  none
+  if edit map.get(key) is some(found) { found = value }
+  proof if was.is_valid() { map.revalues(was, key) }
 }
 
-// Two keys land in order in the remembered leaf, and then a stray lands anywhere in it and makes it
-// split. The place just after the second key, where the trend continues, stays remembered.
-pub fn plan_after_a_stray(
-  edit landings: Landings,
-  slots: [Size; 3],
-  size: Size,
-  level: Size,
-  previous: Size?,
-  next: Size?,
-) -> Split {
-  require slots[0] < slots[1] and 1 <= level < size and size >= 4
-
-  spec front = slots[1] + if slots[2] <= slots[1] { 2 } else { 1 }
-
-  claim match result {
-    :top_up(count) | :pack(count) => count <= front
-    :keep_lower(count) => front < count
+// Reading a range to its end gives every entry in it once, in order, and nothing else.
+pub fn read_range(
+  map: NearSortedMap<Int, Int>,
+  low: Int,
+  high: Int,
+  is_descending: Bool,
+) -> List<Entry<Int, Int>> {
+  claim if map.is_valid() {
+    every i, entry in result {
+      low <= entry.key < high and map.value_of(entry.key) == entry.value and every j in 0..i {
+        if is_descending { entry.key < result[j].key } else { result[j].key < entry.key }
+      }
+    }
   }
 
-  // If the stray took that place, the next key may be on either side of it.
-  claim if result is :keep_lower(count) and slots[2] == front { front + 1 < count }
-
-  landings.record(slots[0])
-  landings.record(slots[1])
-  landings.record(slots[2])
-  landings.plan(size, level, previous, next)
-}
-
-// Two keys land in order, and the second makes the leaf split. The entry just ahead of them, which
-// may be a stray, doesn't become the ceiling of the remembered leaf.
-pub fn plan_before_a_stray(
-  edit landings: Landings,
-  slots: [Size; 2],
-  size: Size,
-  level: Size,
-  previous: Size?,
-  next: Size?,
-) -> Split {
-  require slots[0] < slots[1] and 1 <= level < size and size >= 4
-
-  claim if result is :keep_lower(count) { slots[1] + 2 < count }
-
-  landings.record(slots[0])
-  landings.record(slots[1])
-  landings.plan(size, level, previous, next)
-}
-
-// If the last two keys each landed at the end of the last leaf, and the leaf before it needs no
-// more, then the split makes a leaf that's exactly at the level.
-pub fn plan_for_increasing_keys(
-  edit landings: Landings,
-  size: Size,
-  level: Size,
-  previous: Size?,
-) -> Split {
-  require 1 <= level < size and size >= 4
-  require (previous else level) >= level
-
-  claim result == :pack(level)
-
-  landings.record(size - 2)
-  landings.record(size - 1)
-  landings.plan(size, level, previous, none)
-}
-
-// The gauge counts every key, and finds no descent exactly when the keys are sorted.
-pub fn disorder_of(keys: [Int]) -> Disorder {
-  claim result.arrivals == keys.size and result.descents <= max(keys.size - 1, 0)
-  claim (result.descents == 0) == every i in 1..keys.size { keys[i - 1] <= keys[i] }
-
-  var gauge = Gauge<Int>.new()
-  for key in keys { gauge.record(key) }
-
-  gauge.disorder()
-}
-
-// Telling the gauge about rising keys at once leaves it as recording each key would, and asking it
-// in advance gives the same disorder. Returns whether they all agree.
-pub fn gauge_both_ways(before: Gauge<Int>, keys: [Int]) -> Bool {
-  require keys.size >= 1
-  require every i in 1..keys.size { keys[i - 1] < keys[i] }
-
-  claim result
-
-  foreseen = before.disorder_after_rising(keys[0], keys.size)
-  var at_once = before, singly = before
-  at_once.record_rising(keys[0], keys[keys.size - 1], keys.size)
-  for key in keys { singly.record(key) }
-
-  singly.disorder() == foreseen
-    and at_once.disorder() == foreseen
-    and singly.latest == at_once.latest
-}
-
-// Telling a trend about a batch of hits at once leaves it as telling it of each would,
-// however long the batch is. Returns whether the two agree.
-pub fn hit_both_ways(before: Trend, start: Size, count: Size) -> Bool {
-  require count >= 1
-
-  claim result
-
-  var at_once = before, singly = before
-  at_once.hit_batch(start, count)
-  singly.hit(start)
-  if count >= 2 { singly.hit(start + 1) }
-  for slot in start + 2..start + count {
-    invariant count == 1
-      or (singly.landings.second == slot - 1 and slot - 1 <= singly.landings.passed <= slot)
-
-    singly.hit(slot)
+  claim if map.is_valid() {
+    every key in low..high {
+      map.value_of(key) is none or result.any(entry => entry.key == key)
+    }
   }
 
-  singly == at_once
-}
+  var rest = map.iter().at_least(low).less_than(high)
+  if is_descending { rest = rest.descending() }
+  var entries = List<Entry<Int, Int>>()
+  while rest.next() is some(entry) {
+    invariant if map.is_valid() {
+      rest.is_valid()
+        and rest.descends() == is_descending
+        and (every i, it in entries {
+          low <= it.key < high and map.value_of(it.key) == it.value and every j in 0..i {
+            if is_descending { it.key < entries[j].key } else { entries[j].key < it.key }
+          }
+        })
+        and every key: Int {
+          is_read = entries.last() is some(it)
+            and if is_descending { it.key <= key } else { key <= it.key }
+          rest.value_of(key)
+              == (if low <= key < high and not is_read { map.value_of(key) } else { none })
+            and (not (is_read and low <= key < high)
+              or map.value_of(key) is none
+              or entries.any(it => it.key == key))
+        }
+    }
 
-// Whatever the options, a map counts each new key, and each that's less than the one before it. So
-// it finds no descent exactly when the keys are sorted.
-pub fn disorder_of_map(options: Options, keys: [Int]) -> Disorder {
-  require every i in 0..keys.size {
-    every j in 0..i { keys[j] != keys[i] }
+    entries.push(entry)
   }
 
-  claim result.arrivals == keys.size
-  claim result.descents == range_list(1, keys.size).count(i => keys[i] < keys[i - 1])
-  claim (result.descents == 0) == every i in 1..keys.size { keys[i - 1] < keys[i] }
-
-  var map = NearSortedMap<Int, Int>.new(options)
-  for at, key in keys {
-    invariant map.is_valid() and every i in at..keys.size { map.value_of(keys[i]) is none }
-    invariant map.tally().arrivals == at and map.tally().latest == keys.get(at - 1)
-    invariant map.tally().descents == range_list(1, at).count(i => keys[i] < keys[i - 1])
-    invariant (map.tally().descents == 0) == every i in 1..at { keys[i - 1] < keys[i] }
-
-    map.put(key, at)
-  }
-
-  map.disorder()
+  entries
 }
+
+// Rule 3: packing.
 
 // Increasing keys never miss, and leave every leaf but the last at the level. Returns the map's
 // misses and its leaves' sizes.
@@ -194,6 +109,27 @@ pub fn put_increasing(options: Options, keys: [Int]) -> (Size, List<Size>) {
 
   (map.predictions().misses, map.leaf_sizes())
 }
+
+// That's about a new map, and this holds whatever came before. If the last two keys each landed at
+// the end of the last leaf, and the leaf before it needs no more, then the split makes a leaf
+// that's exactly at the level.
+pub fn plan_for_increasing_keys(
+  edit landings: Landings,
+  size: Size,
+  level: Size,
+  previous: Size?,
+) -> Split {
+  require 1 <= level < size and size >= 4
+  require (previous else level) >= level
+
+  claim result == :pack(level)
+
+  landings.record(size - 2)
+  landings.record(size - 1)
+  landings.plan(size, level, previous, none)
+}
+
+// Rule 4: a single stray.
 
 // With one trend, whatever key is put after a hit, it doesn't count as a move, and if it misses
 // then the map expects just the keys that it did. Returns whether that held, for one such key.
@@ -307,6 +243,28 @@ pub fn next_after_one_hit_and_a_stray(
   map.expects(next)
 }
 
+// Those are about a stray that comes after the trend's keys, and this is about one that came early.
+// Two keys land in order, and the second makes the leaf split. The entry just ahead of them, which
+// may be a stray, doesn't become the ceiling of the remembered leaf.
+pub fn plan_before_a_stray(
+  edit landings: Landings,
+  slots: [Size; 2],
+  size: Size,
+  level: Size,
+  previous: Size?,
+  next: Size?,
+) -> Split {
+  require slots[0] < slots[1] and 1 <= level < size and size >= 4
+
+  claim if result is :keep_lower(count) { slots[1] + 2 < count }
+
+  landings.record(slots[0])
+  landings.record(slots[1])
+  landings.plan(size, level, previous, next)
+}
+
+// Rule 5: a new trend.
+
 // A map follows one trend, and a new one starts in a gap between its keys, outside the remembered
 // leaf, after a hit. That leaf moves at exactly the set number of misses, to the leaf that has the
 // last of them or starts just after it. Returns how many keys it took.
@@ -359,83 +317,103 @@ pub fn follow_new_trend(edit map: NearSortedMap<Int, Int>, keys: [Int]) -> Size?
   none
 }
 
-// Reading a range to its end gives every entry in it once, in order, and nothing else.
-pub fn read_range(
-  map: NearSortedMap<Int, Int>,
-  low: Int,
-  high: Int,
-  is_descending: Bool,
-) -> List<Entry<Int, Int>> {
-  claim if map.is_valid() {
-    every i, entry in result {
-      low <= entry.key < high and map.value_of(entry.key) == entry.value and every j in 0..i {
-        if is_descending { entry.key < result[j].key } else { result[j].key < entry.key }
-      }
-    }
+pub data Miss { slot: Size, is_near_last: Bool }
+
+// That's about rising keys with no older key between them, and this is about any misses that land
+// together. After a hit, they move the remembered leaf as soon as there are as many as the
+// patience, and no sooner. Returns how many it took.
+pub fn miss_together(edit trend: Trend, slot: Size, misses: [Miss]) -> Size? {
+  require every at in 1..misses.size { misses[at].is_near_last }
+
+  claim if misses.size < (old trend).patience {
+    result is none
+  } else {
+    result == (old trend).patience
   }
 
-  claim if map.is_valid() {
-    every key in low..high {
-      map.value_of(key) is none or result.any(entry => entry.key == key)
-    }
+  trend.hit(slot)
+  for at, miss in misses {
+    if trend.miss(miss.slot, miss.is_near_last) { return at + 1 }
   }
 
-  var rest = map.iter().at_least(low).less_than(high)
-  if is_descending { rest = rest.descending() }
-  var entries = List<Entry<Int, Int>>()
-  while rest.next() is some(entry) {
-    invariant if map.is_valid() {
-      rest.is_valid()
-        and rest.descends() == is_descending
-        and (every i, it in entries {
-          low <= it.key < high and map.value_of(it.key) == it.value and every j in 0..i {
-            if is_descending { it.key < entries[j].key } else { entries[j].key < it.key }
-          }
-        })
-        and every key: Int {
-          is_read = entries.last() is some(it)
-            and if is_descending { it.key <= key } else { key <= it.key }
-          rest.value_of(key)
-              == (if low <= key < high and not is_read { map.value_of(key) } else { none })
-            and (not (is_read and low <= key < high)
-              or map.value_of(key) is none
-              or entries.any(it => it.key == key))
-        }
-    }
-
-    entries.push(entry)
-  }
-
-  entries
+  none
 }
 
-// Changing a value in place leaves the map valid, and the other keys, the counts and the remembered
-// leaves as they were.
-pub fn edit_in_place(edit map: NearSortedMap<Int, Int>, key: Int, value: Int) {
-  spec was = old map
+// Rule 6: disorder.
 
-  claim if was.is_valid() {
-    map.is_valid()
-      and map.size == was.size
-      and every other: Int { other == key or map.value_of(other) == was.value_of(other) }
+// Whatever the options, a map counts each new key, and each that's less than the one before it. So
+// it finds no descent exactly when the keys are sorted.
+pub fn disorder_of_map(options: Options, keys: [Int]) -> Disorder {
+  require every i in 0..keys.size {
+    every j in 0..i { keys[j] != keys[i] }
   }
 
-  claim if was.is_valid() {
-    map.has_counts_of(was) and map.current_span() == was.current_span() and map.has_trails_of(was)
+  claim result.arrivals == keys.size
+  claim result.descents == range_list(1, keys.size).count(i => keys[i] < keys[i - 1])
+  claim (result.descents == 0) == every i in 1..keys.size { keys[i - 1] < keys[i] }
+
+  var map = NearSortedMap<Int, Int>.new(options)
+  for at, key in keys {
+    invariant map.is_valid() and every i in at..keys.size { map.value_of(keys[i]) is none }
+    invariant map.tally().arrivals == at and map.tally().latest == keys.get(at - 1)
+    invariant map.tally().descents == range_list(1, at).count(i => keys[i] < keys[i - 1])
+    invariant (map.tally().descents == 0) == every i in 1..at { keys[i - 1] < keys[i] }
+
+    map.put(key, at)
   }
 
-  if edit map.get(key) is some(found) { found = value }
-  proof if was.is_valid() { map.revalues(was, key) }
+  map.disorder()
 }
 
-// Putting back what was removed or popped restores the contents.
-pub fn take_out_and_put_back(edit map: NearSortedMap<Int, Int>, key: Int) {
-  spec was = old map
+// Those keys are all different, and these may repeat, as one does if it's removed and put again.
+// The gauge counts every key, and finds no descent exactly when the keys are sorted.
+pub fn disorder_of(keys: [Int]) -> Disorder {
+  claim result.arrivals == keys.size and result.descents <= max(keys.size - 1, 0)
+  claim (result.descents == 0) == every i in 1..keys.size { keys[i - 1] <= keys[i] }
 
-  claim if was.is_valid() {
-    map.size == was.size and every other: Int { map.value_of(other) == was.value_of(other) }
+  var gauge = Gauge<Int>.new()
+  for key in keys { gauge.record(key) }
+
+  gauge.disorder()
+}
+
+// No rule depends on whether hits are counted one at a time or as a batch.
+
+// Telling the gauge about rising keys at once leaves it as recording each key would, and asking it
+// in advance gives the same disorder. Returns whether they all agree.
+pub fn gauge_both_ways(before: Gauge<Int>, keys: [Int]) -> Bool {
+  require keys.size >= 1
+  require every i in 1..keys.size { keys[i - 1] < keys[i] }
+
+  claim result
+
+  foreseen = before.disorder_after_rising(keys[0], keys.size)
+  var at_once = before, singly = before
+  at_once.record_rising(keys[0], keys[keys.size - 1], keys.size)
+  for key in keys { singly.record(key) }
+
+  singly.disorder() == foreseen
+    and at_once.disorder() == foreseen
+    and singly.latest == at_once.latest
+}
+
+// Telling a trend about a batch of hits at once leaves it as telling it of each would,
+// however long the batch is. Returns whether the two agree.
+pub fn hit_both_ways(before: Trend, start: Size, count: Size) -> Bool {
+  require count >= 1
+
+  claim result
+
+  var at_once = before, singly = before
+  at_once.hit_batch(start, count)
+  singly.hit(start)
+  if count >= 2 { singly.hit(start + 1) }
+  for slot in start + 2..start + count {
+    invariant count == 1
+      or (singly.landings.second == slot - 1 and slot - 1 <= singly.landings.passed <= slot)
+
+    singly.hit(slot)
   }
 
-  if map.remove(key) is some(value) { map.put(key, value) }
-  if map.pop_first() is some(entry) { map.put(entry.key, entry.value) }
+  singly == at_once
 }
