@@ -26,15 +26,19 @@ pub type Entry<K, V> = leaf.Entry<K, V>
 pub type Scan<K, V> = scan.Scan<K, V>
 
 // How well a map has predicted where its new keys would land.
-pub type Predictions = trend.Predictions
+pub data Predictions {
+  hits: Size = 0,    // New keys that landed in a remembered leaf.
+  misses: Size = 0,  // New keys that took a search from the top of the tree.
+  moves: Size = 0,   // Times that a streak was taken for a new trend.
+}
 
 // How far from sorted the order was in which a map's keys arrived.
 pub type Disorder = disorder.Disorder
 
 pub type Capacity = Size where it >= 4
 pub type Percent = Int where 1 <= it <= 100
-pub type Patience = trend.Patience
-pub type Trends = trend.Trends
+pub type Patience = streaks.Patience
+pub type Trends = streaks.Trends
 
 pub data Options {
   // The most entries in a leaf.
@@ -67,7 +71,7 @@ pub type NearSortedMap<K: Key + Ordered + Copy + Owned, V: Owned> {
   pub readonly options: Options,
   pub readonly size: Size = 0,  // The number of entries.
   tree: Tree<K, V>,
-  trend: Trend,
+  trend: Trend = Trend {},
   gauge: Gauge<K> = Gauge.new(),
   batch: Batch = Batch {},
 
@@ -76,6 +80,8 @@ pub type NearSortedMap<K: Key + Ordered + Copy + Owned, V: Owned> {
   last_hit: Size = 0,  // How many new keys had arrived when the current leaf was last hit.
   others: Bookmarks<K> = Bookmarks.new(),
   streaks: Streaks<K>,
+  internal readonly misses: Size = 0,
+  internal readonly moves: Size = 0,
 
   // While the tree's front has more entries than this, a pop can't call for a merge. It's unknown
   // again whenever a leaf shrinks, since that may be the second one. It stays unknown while the
@@ -98,13 +104,12 @@ pub fn NearSortedMap.new(options: Options = Options {}) -> NearSortedMap<K, V> {
   claim result.remembered_count() == 1 and every point: K? { result.is_remembered(point) }
   claim result.tally() == Tally {}
     and result.streak() == 0
-    and result.misses() == 0
-    and result.moves() == 0
+    and result.misses == 0
+    and result.moves == 0
 
   NearSortedMap {
     options,
     tree: Tree.new(options.capacity),
-    trend: Trend.new(options.patience),
     streaks: Streaks.new(options.patience, options.trends),
   }
 }
@@ -296,15 +301,11 @@ pub fn NearSortedMap.remembered_count(self) -> Size {
 
 // Returns the counts of hits and misses since the map was made.
 pub fn NearSortedMap.predictions(self) -> Predictions {
-  claim result.misses == @misses()
-    and result.moves == @moves()
+  claim result.misses == @misses
+    and result.moves == @moves
     and result.hits + result.misses == @tally().arrivals
 
-  Predictions {
-    hits: @disorder().arrivals - @trend.misses,
-    misses: @trend.misses,
-    moves: @trend.moves,
-  }
+  Predictions { hits: @disorder().arrivals - @misses, misses: @misses, moves: @moves }
 }
 
 // Returns how disordered the new keys have been since the map was made. The options don't affect

@@ -5,6 +5,7 @@
 import ./disorder { Disorder, Gauge }
 import ./landings { Landings, Split }
 import ./nearsorted { Entry, NearSortedMap, Options }
+import ./streaks { Streaks }
 import ./trend { Trend }
 
 // Rules 1 and 2: contents and scans.
@@ -101,7 +102,7 @@ pub fn put_increasing(options: Options, keys: [Int]) -> (Size, List<Size>) {
 
   var map = NearSortedMap<Int, Int>.new(options)
   for at, key in keys {
-    invariant map.is_valid() and map.is_packed() and map.options == options and map.misses() == 0
+    invariant map.is_valid() and map.is_packed() and map.options == options and map.misses == 0
 
     proof map.appends(key)
     map.put(key, at)
@@ -296,7 +297,7 @@ pub fn follow_new_trend(edit map: NearSortedMap<Int, Int>, keys: [Int]) -> Size?
         and map.options == was.options
         and at < was.options.patience
         and map.streak() == at
-        and map.moves() == moves
+        and map.moves == moves
         and map.current_span() == was.current_span()
         and (at == 0 or map.tally().latest == keys[at - 1])
         and every other: Int {
@@ -307,7 +308,7 @@ pub fn follow_new_trend(edit map: NearSortedMap<Int, Int>, keys: [Int]) -> Size?
     spec before = map
     proof if is_new_trend and at > 0 { map.lands_near(keys[at - 1], key) }
     map.put(key, at)
-    proof if is_new_trend and map.moves() != moves {
+    proof if is_new_trend and map.moves != moves {
       map.shows_move(before, Entry { key, value: at })
     }
 
@@ -317,23 +318,24 @@ pub fn follow_new_trend(edit map: NearSortedMap<Int, Int>, keys: [Int]) -> Size?
   none
 }
 
-pub data Miss { slot: Size, is_near_last: Bool }
-
 // That's about rising keys with no older key between them, and this is about any misses that land
 // together. After a hit, they move the remembered leaf as soon as there are as many as the
 // patience, and no sooner. Returns how many it took.
-pub fn miss_together(edit trend: Trend, slot: Size, misses: [Miss]) -> Size? {
-  require every at in 1..misses.size { misses[at].is_near_last }
+pub fn miss_together(edit streaks: Streaks<Int>, hit_time: Size, is_near_last: [Bool]) -> Size? {
+  require every at in 1..is_near_last.size { is_near_last[at] }
 
-  claim if misses.size < (old trend).patience {
-    result is none
-  } else {
-    result == (old trend).patience
+  spec was = old streaks
+
+  // A hit doesn't touch the streaks, so all of their misses came before it.
+  claim if was.is_valid_at(hit_time - 1) {
+    if is_near_last.size < was.patience { result is none } else { result == was.patience }
   }
 
-  trend.hit(slot)
-  for at, miss in misses {
-    if trend.miss(miss.slot, miss.is_near_last) { return at + 1 }
+  for at, is_near in is_near_last {
+    invariant streaks.patience == was.patience
+    invariant if was.is_valid_at(hit_time - 1) { streaks.in_a_row_at(hit_time + at) == at }
+
+    if streaks.record_in_a_row(hit_time + at + 1, is_near) { return at + 1 }
   }
 
   none

@@ -1,16 +1,27 @@
-// The streaks of misses that are under way in a map that follows several trends. A time is the
-// count of new keys that had arrived.
+// The streaks of misses that are under way. A time is the count of new keys that had arrived.
 import ./span { Span }
-import ./trend { Patience, Trends }
 
-// A streak waits for this many new keys, for each trend, before it's over.
+// A patience of 1 would follow every stray.
+pub type Patience = Size where it >= 2
+
+// The most leaves that a map remembers at once.
+pub type Trends = Int where 1 <= it <= 64
+
+// With several trends, a streak waits for this many new keys for each, before it's over.
 const wait_per_trend = 16
 
 pub type Streaks<K: Ordered + Copy + Owned> {
   pub readonly patience: Patience,
   pub readonly trends: Trends,
-  list: List<Streak<K>> = [],  // In the order of their last misses. The first may be over.
-}
+
+  // With one trend, any other new key breaks a streak, so there's only one, and a count will do.
+  // With that streak in the list, putting shuffled Int keys took 20% more instructions.
+  in_a_row: Size = 0,
+  last_time: Size = 0,
+
+  // With several, they're in the order of their last misses. The first may be over.
+  list: List<Streak<K>> = [],
+} where in_a_row < patience
 
 type Streak<K: Ordered + Copy + Owned> {
   last_key: K,
@@ -28,13 +39,36 @@ data Miss { number: Size, time: Size }  // A streak's first miss is number 1.
 
 pub fn Streaks.new(patience: Patience, trends: Trends) -> Streaks<K> {
   claim result.patience == patience and result.trends == trends and result.is_valid_at(0)
+  claim result.in_a_row_at(0) == 0
 
   Streaks { patience, trends }
 }
 
-// Records a miss, which lands together with the keys that are `nearby`. If its streak now has as
-// many misses as the patience, returns when the latest so many began. That time is only good for
-// comparing with the remembered leaves' last hits, which `was_hit_between` tells about.
+// Returns the length of the one trend's streak, which is 0 if the last new key didn't add to it.
+pub inline fn Streaks.in_a_row_at(self, now: Int) -> Size {
+  if @last_time == now { @in_a_row } else { 0 }
+}
+
+// With one trend, records a miss, which may have landed together with one just before it. Returns
+// whether that makes as many as the patience, which ends the streak.
+pub inline fn Streaks.record_in_a_row(edit self, now: Size, is_near_last_miss: Bool) -> Bool {
+  spec was = old self
+  spec together = if is_near_last_miss { was.in_a_row_at(now - 1) + 1 } else { 1 }
+
+  claim @patience == was.patience and @trends == was.trends
+  claim if was.is_valid_at(now) { @is_valid_at(now) }
+  claim result == (together == @patience)
+  claim @in_a_row_at(now) == if result { 0 } else { together }
+
+  length = if is_near_last_miss { @in_a_row_at(now - 1) + 1 } else { 1 }
+  @in_a_row = if length == @patience { 0 } else { length }
+  @last_time = now
+  length == @patience
+}
+
+// With several, records a miss, which lands together with the keys that are `nearby`. If its streak
+// now has as many misses as the patience, returns when the latest so many began. That time is only
+// good for comparing with the remembered leaves' last hits, which `was_hit_between` tells about.
 pub fn Streaks.record(
   edit self,
   key: K,
@@ -84,7 +118,7 @@ pub fn Streaks.record(
 // Ends the streak that has the last miss.
 pub fn Streaks.end_latest(edit self) {
   claim @patience == old @patience and @trends == old @trends
-  claim if (old self).is_valid() { @is_valid() }
+  claim @last_time == old @last_time and if (old self).is_valid() { @is_valid() }
   claim identical(@list, (old @list)[..max((old @list).size - 1, 0)])
 
   @list.pop()
@@ -152,7 +186,7 @@ pub spec fn Streaks.latest_times(self) -> [Size] {
 }
 
 pub spec fn Streaks.is_valid_at(self, now: Int) -> Bool {
-  @is_valid() and every streak in @list { streak.last_time <= now }
+  @is_valid() and @last_time <= now and every streak in @list { streak.last_time <= now }
 }
 
 spec fn Streaks.is_valid(self) -> Bool {

@@ -84,10 +84,9 @@ pub spec fn NearSortedMap.has_counted(self, was: NearSortedMap<K, V>, key: K) ->
 // It has counted the same arrivals, misses and moves as another map, and has the same streaks.
 pub spec fn NearSortedMap.has_counts_of(self, was: NearSortedMap<K, V>) -> Bool {
   @tally() == was.tally()
-    and @streak() == was.streak()
     and identical(@streaks, was.streaks)
-    and @misses() == was.misses()
-    and @moves() == was.moves()
+    and @misses == was.misses
+    and @moves == was.moves
 }
 
 pub spec fn NearSortedMap.is_remembered(self, point: K?) -> Bool { @trail_for(point) is not none }
@@ -109,8 +108,8 @@ pub spec fn NearSortedMap.has_followed(self, was: NearSortedMap<K, V>, entry: En
 
   // A hit changes no other leaf's trail, and no streak.
   if was.trail_for(entry.key) is some(trail) {
-    return @misses() == was.misses()
-      and @moves() == was.moves()
+    return @misses == was.misses
+      and @moves == was.moves
       and identical(@streaks, was.streaks)
       and @others.list.size == was.others.list.size
       and @has_trails_outside(was, landed.span)
@@ -140,8 +139,8 @@ pub spec fn NearSortedMap.has_predicted(
   // A hit ends any streak.
   if was.current_span().covers(entry.key) {
     return @streak() == 0
-      and @misses() == was.misses()
-      and @moves() == was.moves()
+      and @misses == was.misses
+      and @moves == was.moves
       and @focus()
         .is_left_of(Focus { leaf: grown, marks: was.marks().after(slot) }, @options.capacity)
   }

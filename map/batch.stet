@@ -13,6 +13,7 @@ inline fn NearSortedMap.put_in_batch(edit self, take key: K, take value: V) {
   spec slot = was.tree.before_gap().size
   spec entry = Entry { key: old key, value: old value }
   spec is_ready = was.is_settled()
+    and was.is_following()
     and slot < was.batch.limit
     and was.current_span().covers(old key)
     and fits(was.current_leaf().entries, slot, old key)
@@ -24,7 +25,7 @@ inline fn NearSortedMap.put_in_batch(edit self, take key: K, take value: V) {
   claim if is_ready { @has_counted(was, key) }
   claim if is_ready { @has_predicted(was, entry) }
   claim if is_ready and was.is_packed_below(key) { @is_packed() }
-  claim if is_ready and was.is_following() { @is_following() and @has_followed(was, entry) }
+  claim if is_ready { @is_following() and @has_followed(was, entry) }
 
   @tree.push_at_gap(Entry { key, value })
   @size += 1
@@ -50,7 +51,6 @@ inline fn NearSortedMap.tell_batch(edit self) {
     batch: Batch { ..was.batch, start: @batch.start },
   })
 
-  claim @trend.patience == was.trend.patience
   claim @has_counts_of(was) and (@batch.limit == 0 or @batch.start == @tree.before_gap().size)
   claim @trail() == was.trail()
 

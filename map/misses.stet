@@ -1,8 +1,16 @@
 // Decides whether a miss makes its leaf a remembered one, and which leaf gives way.
 part of nearsorted
 
-// Moves the remembered leaf if the miss calls for that, and splits the leaf that it landed in if
-// that's overfull.
+// Whether the last new key is in a streak of misses in a row, and landed in this leaf or the next
+// on either side. This has to be asked before the gauge hears of another key.
+inline fn NearSortedMap.is_near_last_miss(self, place: Place) -> Bool {
+  @streaks.in_a_row_at(@gauge.now()) > 0
+    and @gauge.latest is some(latest)
+    and @tree.is_near(place, latest)
+}
+
+// Remembers the leaf that a miss landed in if its streak calls for that, and splits the leaf if
+// it's overfull.
 inline fn NearSortedMap.record_miss(
   edit self,
   place: Place,
@@ -11,11 +19,14 @@ inline fn NearSortedMap.record_miss(
   is_near_last_miss: Bool,
 ) {
   spec was = old self
-  spec grown = was.tree.leaf_at(place)
-  spec together = if is_near_last_miss { was.streak() + 1 } else { 1 }
+  spec now = was.tally().arrivals
+  spec landed = Focus { leaf: was.tree.leaf_at(place), marks: Marks.at(slot + 1) }
+  spec together = if is_near_last_miss { was.streaks.in_a_row_at(now - 1) + 1 } else { 1 }
+  spec earlier = was.streaks.times_before(now, was.tree.around(place))
   spec is_ready = was.tree.has(place)
-    and place != was.tree.current
-    and size == grown.entries.size
+    and was.is_following()
+    and was.remembers_none_of(landed.leaf.span)
+    and size == landed.leaf.entries.size
     and was.untold_entries().size == 0
     and if size <= was.options.capacity { was.is_settled() } else { was.is_overfull_at(place) }
 
@@ -23,44 +34,50 @@ inline fn NearSortedMap.record_miss(
     @is_settled() and @has_values_of(was) and @tally() == was.tally()
   }
 
-  claim if is_ready {
-    @has_missed(was, together, Focus { leaf: grown, marks: Marks.at(slot + 1) })
+  claim if is_ready { @is_following() }
+  claim if is_ready and @options.trends == 1 { @has_missed(was, together, landed) }
+  claim if is_ready and @options.trends > 1 { @has_weighed_miss(was, earlier, landed) }
+
+  proof if is_ready { @tree.is_only_leaf(place) }
+  @misses += 1
+
+  // This is the only choice between the two shapes that `Streaks` has.
+  is_move = if @options.trends == 1 {
+    @streaks.record_in_a_row(@gauge.now(), is_near_last_miss)
+  } else {
+    @weigh_miss(place)
   }
 
-  claim if is_ready and was.others.list.size == 0 and was.has_sound_bookmarks() {
-    @has_sound_bookmarks() and @others.list.size == 0 and identical(@streaks, was.streaks)
-  }
-
-  if @trend.miss(slot, is_near_last_miss) {
-    @move_to(place)
+  if is_move {
+    @moves += 1
+    @follow(place, slot)
     if size > @options.capacity { @split_current() }
   } else if size > @options.capacity {
     @split_in_half(place, size)
   }
 }
 
-// Does the same as `record_miss`, in a map that follows several trends.
-fn NearSortedMap.record_miss_in_streak(edit self, place: Place, slot: Size, size: Size) {
+// With several trends, adds the latest key to its streak. Returns whether that has earned its leaf
+// a place, which ends the streak.
+fn NearSortedMap.weigh_miss(edit self, place: Place) -> Bool {
   spec was = old self
-  spec grown = was.tree.leaf_at(place)
-  spec earlier = was.streaks.times_before(was.tally().arrivals, was.tree.around(place))
-  spec is_ready = was.tree.has(place)
+  spec earlier = was.streaks.times_before(was.gauge.now(), was.tree.around(place))
+  spec first = earlier.size + 1 - was.options.patience
+  spec is_full = was.others.list.size + 1 == was.options.trends
+  spec is_ready = was.tree.is_valid()
+    and was.tree.has(place)
     and was.is_following()
-    and was.remembers_none_of(grown.span)
-    and size == grown.entries.size
     and was.untold_entries().size == 0
-    and if size <= was.options.capacity { was.is_settled() } else { was.is_overfull_at(place) }
 
+  claim identical(self, NearSortedMap { ..was, streaks: @streaks })
+  claim if is_ready { @is_following() }
   claim if is_ready {
-    @is_settled() and @has_values_of(was) and @tally() == was.tally()
+    if result {
+      0 <= first < earlier.size and (not is_full or was.oldest_hit() < earlier[first])
+    } else {
+      (first < 0 or is_full) and @streaks.latest_times() == earlier + [@gauge.now()]
+    }
   }
-
-  claim if is_ready {
-    @is_following()
-      and @has_weighed_miss(was, earlier, Focus { leaf: grown, marks: Marks.at(slot + 1) })
-  }
-
-  proof if is_ready { @tree.is_only_leaf(place) }
 
   key = @gauge.latest else panic("the miss has arrived")
   start = @streaks.record(key, @gauge.now(), @tree.span_around(place), (from, to) => {
@@ -68,14 +85,8 @@ fn NearSortedMap.record_miss_in_streak(edit self, place: Place, slot: Size, size
   })
 
   is_move = start is some(time) and @has_place_since(time)
-  @trend.count_miss(is_move)
-  if is_move {
-    @streaks.end_latest()
-    @follow(place, slot)
-    if size > @options.capacity { @split_current() }
-  } else if size > @options.capacity {
-    @split_in_half(place, size)
-  }
+  if is_move { @streaks.end_latest() }
+  is_move
 }
 
 // Whether a place is free, or is held by a leaf that has had no hit since a time.
@@ -106,23 +117,25 @@ fn NearSortedMap.follow(edit self, place: Place, slot: Size) {
   }
 
   proof if is_ready { @others.finds_oldest(@last_hit) }
+  if @remembered_count() == @options.trends {
+    if @others.stalest() is some(at) and @others.list[at].last_hit < @last_hit {
+      @others.remove(at)
+      proof if is_ready {
+        @drops_bookmark(was, was.others.list[at])
+        prove was.others.list[at].last_hit == was.oldest_hit()
+      }
+    } else {
+      // The current leaf is the stalest, so it gets no bookmark.
+      @move_to(place)
+      (@trend.landings, @last_hit) = (Landings.new(slot + 1), @gauge.now())
+      return
+    }
+  }
+
   @turn_to(Bookmark {
     span: @tree.span_at(place),
     place,
     landings: Landings.new(slot + 1),
     last_hit: @gauge.now(),
   })
-
-  proof if is_ready {
-    prove @others.get(was.current_span().ceiling)?.last_hit == was.last_hit
-  }
-
-  if @remembered_count() > @options.trends and @others.stalest() is some(at) {
-    spec full = self
-    @others.remove(at)
-    proof if is_ready {
-      @drops_bookmark(full, full.others.list[at])
-      prove full.others.list[at].last_hit == was.oldest_hit()
-    }
-  }
 }

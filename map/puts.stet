@@ -5,7 +5,7 @@ inline fn NearSortedMap.put_in_current(edit self, take key: K, take value: V) ->
   spec was = old self
   spec entry = Entry { key: old key, value: old value }
   spec landed = was.current_leaf()
-  spec is_ready = was.is_settled() and was.current_span().covers(old key)
+  spec is_ready = was.is_settled() and was.is_following() and was.current_span().covers(old key)
 
   claim if is_ready {
     identical(result, was.value_of(key)) and @is_settled() and @has_stored(was, key, value)
@@ -14,7 +14,7 @@ inline fn NearSortedMap.put_in_current(edit self, take key: K, take value: V) ->
   claim if is_ready { @has_counted(was, key) }
   claim if is_ready { @has_predicted(was, entry) }
   claim if is_ready and was.is_packed_below(key) { @is_packed() }
-  claim if is_ready and was.is_following() { @is_following() and @has_followed(was, entry) }
+  claim if is_ready { @is_following() and @has_followed(was, entry) }
 
   proof if is_ready { @tree.is_only_leaf(@tree.current) }
   if @batch.limit > 0 { @end_batch() }
@@ -48,13 +48,13 @@ inline fn NearSortedMap.put_in_current(edit self, take key: K, take value: V) ->
     @inserts(was, @tree.current, slot, entry)
     prove identical(@focus(), was.focus().after_hit(entry))
     prove @has_counted(was, entry.key) and @trail().last_hit == @tally().arrivals
-    if was.is_following() { @hits(was, @tree.current, entry) }
+    @hits(was, @tree.current, entry)
   }
 
   if size > @options.capacity {
     spec hit = self
     @split_current()
-    proof if is_ready and was.is_following() { @splits_hit(was, hit, entry) }
+    proof if is_ready { @splits_hit(was, hit, entry) }
   }
 
   prove if is_ready { @is_settled() and @has_stored(was, entry.key, entry.value) }
@@ -62,7 +62,7 @@ inline fn NearSortedMap.put_in_current(edit self, take key: K, take value: V) ->
   if is_in_order and @trend.landings.newest > 0 {
     spec followed = self
     @start_batch(@trend.landings.newest)
-    proof if is_ready and was.is_following() { @keeps_following(was, followed, entry) }
+    proof if is_ready { @keeps_following(was, followed, entry) }
   }
 
   none
@@ -147,18 +147,12 @@ fn NearSortedMap.put_missed(edit self, take key: K, take value: V) -> V? {
 
   @tell_batch()
   place = @tree.find(key)
-
-  // During a streak, the latest arrival is the last of them.
-  is_near_last_miss =
-    @trend.streak > 0 and @gauge.latest is some(latest) and @tree.is_near(place, latest)
-
+  is_near_last_miss = @is_near_last_miss(place)
   proof if is_ready {
     @tree.is_only_leaf(place)
     @tree.is_only_leaf(@tree.current)
     prove place != @tree.current and @tree.leaf_at(place).is_sound()
-    prove @untold_entries().size == 0
-      and @gauge.tally() == was.tally()
-      and @trend.streak == was.streak()
+    prove @untold_entries().size == 0 and @gauge.tally() == was.tally()
   }
 
   edit found = @tree.open(place)
@@ -189,12 +183,13 @@ fn NearSortedMap.put_missed(edit self, take key: K, take value: V) -> V? {
   }
 
   spec missed = self
-  if @options.trends == 1 {
-    @record_miss(place, slot, size, is_near_last_miss)
-    proof if is_ready { @counts_miss(was, missed, entry, is_near_last_miss) }
-  } else {
-    @record_miss_in_streak(place, slot, size)
-    proof if is_ready { @weighs_miss(was, missed, entry) }
+  @record_miss(place, slot, size, is_near_last_miss)
+  proof if is_ready {
+    if @options.trends == 1 {
+      @counts_miss(was, missed, entry, is_near_last_miss)
+    } else {
+      @weighs_miss(was, missed, entry)
+    }
   }
 
   none

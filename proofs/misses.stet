@@ -8,9 +8,8 @@ spec fn NearSortedMap.has_new_miss(self, was: NearSortedMap<K, V>, entry: Entry<
     and not was.is_remembered(entry.key)
     and @has_stored(was, entry.key, entry.value)
     and @tally() == was.tally().after(entry.key)
-    and @streak() == was.streak()
-    and @misses() == was.misses()
-    and @moves() == was.moves()
+    and @misses == was.misses
+    and @moves == was.moves
     and @trail() == was.trail()
     and identical(@streaks, was.streaks)
     and identical(@others, was.others)
@@ -46,18 +45,17 @@ proof fn NearSortedMap.counts_miss(
   spec slot = leaf.rank(entry.key)
   spec landed = Focus { leaf: leaf.with_entry(slot, entry), marks: Marks.at(slot + 1) }
 
-  require missed.has_new_miss(was, entry) and missed.is_following() and was.options.trends == 1
+  require missed.has_new_miss(was, entry) and was.options.trends == 1
   require identical(missed.focus(), was.focus())
   require is_near
     == (was.streak() > 0
       and was.tally().latest is some(latest)
       and leaf.span.is_near(was.span_for(latest)))
   require @has_values_of(missed) and @tally() == missed.tally()
-  require @has_sound_bookmarks() and @others.list.size == 0 and identical(@streaks, missed.streaks)
-  require @has_missed(missed, if is_near { missed.streak() + 1 } else { 1 }, landed)
+  require @has_missed(missed, if is_near { was.streak() + 1 } else { 1 }, landed)
 
   claim @has_stored(was, entry.key, entry.value) and @has_counted(was, entry.key)
-  claim @has_predicted(was, entry) and @is_following() and @has_followed(was, entry)
+  claim @has_predicted(was, entry) and @has_followed(was, entry)
 }
 
 // With several, it has once it has weighed that miss.

@@ -77,8 +77,8 @@ spec fn NearSortedMap.has_hit(self, was: NearSortedMap<K, V>, entry: Entry<K, V>
   was.is_remembered(entry.key)
     and was.value_of(entry.key) is none
     and @is_following()
-    and @misses() == was.misses()
-    and @moves() == was.moves()
+    and @misses == was.misses
+    and @moves == was.moves
     and identical(@streaks, was.streaks)
     and @others.list.size == was.others.list.size
     and @has_trails_outside(was, span)
@@ -99,7 +99,7 @@ proof fn NearSortedMap.hits(self, was: NearSortedMap<K, V>, place: Place, entry:
   require was.is_remembered(entry.key) and was.value_of(entry.key) is none
   require @tree.has_entries(was.tree, place, grown.leaf.entries)
   require @options == was.options and identical(@streaks, was.streaks)
-  require @misses() == was.misses() and @moves() == was.moves()
+  require @misses == was.misses and @moves == was.moves
   require @tally().arrivals == was.tally().arrivals + 1
   require if place == was.tree.current {
     @trail() == trail and identical(@others, was.others)

@@ -3,15 +3,12 @@ part of nearsorted
 
 // It differs from a map whose current leaf was overfull only in its leaves and its landings.
 spec fn NearSortedMap.is_relieving(self, was: NearSortedMap<K, V>) -> Bool {
-  was.is_overfull_at(was.tree.current)
-    and was.batch.limit == 0
-    and identical(self, NearSortedMap {
-      ..was,
-      tree: @tree,
-      trend: @trend,
-      front_reserve: unknown_reserve,
-    })
-    and @trend.patience == was.trend.patience
+  was.is_overfull_at(was.tree.current) and was.batch.limit == 0 and identical(self, NearSortedMap {
+    ..was,
+    tree: @tree,
+    trend: @trend,
+    front_reserve: unknown_reserve,
+  })
 }
 
 // The current leaf has split in two, and one of the parts is kept as current.

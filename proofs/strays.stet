@@ -139,7 +139,7 @@ internal proof fn NearSortedMap.survives_stray(
 }
 
 internal proof fn NearSortedMap.shows_move(self, was: NearSortedMap<K, V>, entry: Entry<K, V>) {
-  require was.is_valid() and @is_valid() and @has_predicted(was, entry) and @moves() != was.moves()
+  require was.is_valid() and @is_valid() and @has_predicted(was, entry) and @moves != was.moves
 
   claim @current_span().covers(entry.key) or @current_span().floor == entry.key
 

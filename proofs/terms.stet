@@ -4,10 +4,7 @@ part of nearsorted
 
 // This holds between the steps of a change too, when a leaf may be empty or have an entry too many.
 spec fn NearSortedMap.is_consistent(self) -> Bool {
-  @tree.is_sound()
-    and @trend.patience == @options.patience
-    and @front_reserve >= 1
-    and @has_sound_batch()
+  @tree.is_sound() and @front_reserve >= 1 and @has_sound_batch()
 }
 
 spec fn NearSortedMap.has_sound_batch(self) -> Bool {
@@ -73,15 +70,10 @@ internal spec fn NearSortedMap.tally(self) -> Tally<K> {
   Tally { ..first, latest: untold[untold.size - 1].key, arrivals: first.arrivals + untold.size - 1 }
 }
 
-internal spec fn NearSortedMap.misses(self) -> Int { @trend.misses }
+// Returns the length of the streak, in a map that follows one trend.
+internal spec fn NearSortedMap.streak(self) -> Int { @streaks.in_a_row_at(@tally().arrivals) }
 
-internal spec fn NearSortedMap.moves(self) -> Int { @trend.moves }
-
-// These are what the trend would hold if it had been told about the batch.
-internal spec fn NearSortedMap.streak(self) -> Int {
-  if @untold_entries().size > 0 { 0 } else { @trend.streak }
-}
-
+// Returns where the current leaf's trend would be if it had been told about the batch.
 spec fn NearSortedMap.marks(self) -> Marks {
   @trend.landings.marks().after_batch(@batch.start, @untold_entries().size)
 }
@@ -145,7 +137,6 @@ spec fn NearSortedMap.has_entries(
     and was.tree.has(place)
     and @tree.has_entries(was.tree, place, entries)
     and @options == was.options
-    and @trend.patience == @options.patience
     and @front_reserve >= 1
     and @has_sound_batch()
 }
@@ -188,13 +179,11 @@ spec fn NearSortedMap.has_missed(
   together: Int,
   landed: Focus<K, V>,
 ) -> Bool {
-  @misses() == was.misses() + 1
+  @misses == was.misses + 1
     and if together < @options.patience {
-      @streak() == together and @moves() == was.moves() and identical(@focus(), was.focus())
+      @streak() == together and @moves == was.moves and identical(@focus(), was.focus())
     } else {
-      @streak() == 0
-        and @moves() == was.moves() + 1
-        and @focus().is_left_of(landed, @options.capacity)
+      @streak() == 0 and @moves == was.moves + 1 and @focus().is_left_of(landed, @options.capacity)
     }
 }
 
@@ -209,13 +198,13 @@ spec fn NearSortedMap.has_weighed_miss(
 ) -> Bool {
   first = earlier.size + 1 - @options.patience
   is_full = was.others.list.size + 1 == @options.trends
-  @misses() == was.misses() + 1
-    and if @moves() == was.moves() {
+  @misses == was.misses + 1
+    and if @moves == was.moves {
       (first < 0 or is_full)
         and @has_trails_of(was)
         and @streaks.latest_times() == earlier + [@gauge.now()]
     } else {
-      @moves() == was.moves() + 1
+      @moves == was.moves + 1
         and 0 <= first < earlier.size
         and (not is_full or was.oldest_hit() < earlier[first])
         and @has_made_way(was, landed.leaf.span)
