@@ -2,11 +2,11 @@
 part proofs/bookmarks
 
 import ./focus { Trail }
-import ./landings { Landings }
 import ./span { Span }
 import ./tree { Place, Tree }
+import ./trend { Trend }
 
-pub data Bookmark<K: Ordered> { span: Span<K>, place: Place, landings: Landings, last_hit: Size }
+pub data Bookmark<K: Ordered> { span: Span<K>, place: Place, trend: Trend }
 
 pub type Bookmarks<K: Key + Ordered + Copy + Owned> {
   pub readonly list: List<Bookmark<K>> = [],  // In order of key.
@@ -36,20 +36,22 @@ pub fn Bookmarks.position_of(self, place: Place) -> Size? {
   @list.find_where(it => it.place == place)
 }
 
-// Whether the first leaf has a bookmark.
-pub fn Bookmarks.has_first(self) -> Bool { @list.size > 0 and @list[0].span.floor is none }
+// Returns a leaf's trend, to read or to edit, or none if the leaf has no bookmark.
+pub fn Bookmarks.trend_of(self, place: Place) -> edit Trend? {
+  if @position_of(place) is some(at) { @list[at].trend } else { none }
+}
 
 // Returns the position of the bookmark that has gone longest without a hit.
 pub fn Bookmarks.stalest(self) -> Size? {
   claim if result is some(at) {
     at < @list.size and every point: K? {
-      if @get(point) is some(it) { @list[at].last_hit <= it.last_hit }
+      if @get(point) is some(it) { @list[at].trend.last_hit <= it.trend.last_hit }
     }
   } else {
     @list.size == 0
   }
 
-  @list.find_min_by(it => it.last_hit)
+  @list.find_min_by(it => it.trend.last_hit)
 }
 
 pub fn Bookmarks.add(edit self, take bookmark: Bookmark<K>) {
@@ -80,27 +82,12 @@ pub inline fn Bookmarks.hit(edit self, at: Size, slot: Size, now: Size) {
   spec was = old self
 
   claim @list.size == was.list.size
-    and @list[at] == Bookmark { ..was.list[at], landings: @list[at].landings, last_hit: now }
-    and @list[at].landings.marks() == was.list[at].landings.marks().after(slot)
+    and @list[at] == Bookmark { ..was.list[at], trend: @list[at].trend }
+    and @list[at].trend.trail()
+      == Trail { marks: was.list[at].trend.landings.marks().after(slot), last_hit: now }
   claim if was.is_valid() { @is_changed(was, @list[at].span, @list[at]) }
 
-  edit bookmark = @list[at]
-  bookmark.landings.record(slot)
-  bookmark.last_hit = now
-}
-
-// Records that a leaf, which may have no bookmark, lost one entry or more, starting at a slot.
-pub fn Bookmarks.lose(edit self, place: Place, start: Size, count: Size = 1) {
-  claim if (old self).is_valid() { @has_leaves_of(old self) }
-
-  if @position_of(place) is some(at) { @list[at].landings.lose(start, count) }
-}
-
-// Records that a leaf, which may have no bookmark, gained entries at its start.
-pub fn Bookmarks.gain(edit self, place: Place, count: Size) {
-  claim if (old self).is_valid() { @has_leaves_of(old self) }
-
-  if @position_of(place) is some(at) { @list[at].landings.gain(count) }
+  @list[at].trend.hit(slot, now)
 }
 
 // Finds the leaves again after a split or a merge, which may have shifted or widened them. Doing
@@ -144,20 +131,17 @@ pub spec fn Bookmarks.get(self, point: K?) -> Bookmark<K>? {
   @list.get(@position_for(point))
 }
 
-pub spec fn Bookmarks.trail_for(self, point: K?) -> Trail? {
-  it = try @get(point)
-  Trail { marks: it.landings.marks(), last_hit: it.last_hit }
-}
+pub spec fn Bookmarks.trail_for(self, point: K?) -> Trail? { (try @get(point)).trend.trail() }
 
 // Returns the earliest of the bookmarks' last hits and one other time.
 pub spec fn Bookmarks.oldest_hit(self, other: Int) -> Int {
   opaque
 
-  claim result <= other and every it in @list { result <= it.last_hit }
-  claim result == other or any it in @list { result == it.last_hit }
+  claim result <= other and every it in @list { result <= it.trend.last_hit }
+  claim result == other or any it in @list { result == it.trend.last_hit }
 
-  if @list.find_min_by(it => it.last_hit) is some(at) {
-    min(@list[at].last_hit, other)
+  if @list.find_min_by(it => it.trend.last_hit) is some(at) {
+    min(@list[at].trend.last_hit, other)
   } else {
     other
   }
@@ -197,7 +181,9 @@ pub spec fn Bookmarks.is_changed(
 pub spec fn Bookmarks.has_leaves_of(self, was: Bookmarks<K>) -> Bool {
   @is_valid() and @list.size == was.list.size and every point: K? {
     (now, before) = (@get(point), was.get(point))
-    now?.span == before?.span and now?.place == before?.place and now?.last_hit == before?.last_hit
+    now?.span == before?.span
+      and now?.place == before?.place
+      and now?.trend.last_hit == before?.trend.last_hit
   }
 }
 

@@ -22,7 +22,7 @@ pub spec fn Marks.after_batch(self, start: Int, count: Int) -> Marks {
   Marks { ..Marks.at(start + count - 1), newest: start + count }
 }
 
-// What a map keeps about a remembered leaf. A time is the count of new keys that had arrived.
+// What the claims see of a `Trend`.
 pub spec data Trail { marks: Marks, last_hit: Int }
 
 // A remembered leaf, and where keys have been landing in it.

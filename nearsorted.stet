@@ -10,7 +10,6 @@ part proofs/splits, proofs/removals, proofs/merges, proofs/strays
 import ./bookmarks { Bookmark, Bookmarks }
 import ./disorder { Gauge, Tally }
 import ./focus { Focus, Marks, Trail }
-import ./landings { Landings }
 import ./leaf
 import ./model { View, fits, is_in_range, value_in }
 import ./scan
@@ -71,14 +70,13 @@ pub type NearSortedMap<K: Key + Ordered + Copy + Owned, V: Owned> {
   pub readonly options: Options,
   pub readonly size: Size = 0,  // The number of entries.
   tree: Tree<K, V>,
-  trend: Trend = Trend {},
   gauge: Gauge<K> = Gauge.new(),
   batch: Batch = Batch {},
 
-  // The tree, the trend and the batch know of one remembered leaf, the current one. With several
-  // trends, that's whichever was last split or moved to, and the others have bookmarks.
-  last_hit: Size = 0,  // How many new keys had arrived when the current leaf was last hit.
+  // The current leaf's trend, and the other remembered leaves. See map/remembered.stet.
+  trend: Trend = Trend.new(0, 0),
   others: Bookmarks<K> = Bookmarks.new(),
+
   streaks: Streaks<K>,
   internal readonly misses: Size = 0,
   internal readonly moves: Size = 0,

@@ -37,7 +37,7 @@ fn check_structure(map: NearSortedMap<Int, Int>) {
       expect tree.current_span == span
       has_current = true
     } else if map.others.list.get(bookmarks) is some(it) and it.place == place {
-      expect it.span == span and is_within(it.landings, here.size)
+      expect it.span == span and is_within(it.trend.landings, here.size)
       bookmarks += 1
     }
 

@@ -401,20 +401,21 @@ pub fn gauge_both_ways(before: Gauge<Int>, keys: [Int]) -> Bool {
 
 // Telling a trend about a batch of hits at once leaves it as telling it of each would,
 // however long the batch is. Returns whether the two agree.
-pub fn hit_both_ways(before: Trend, start: Size, count: Size) -> Bool {
+pub fn hit_both_ways(before: Trend, start: Size, count: Size, now: Size) -> Bool {
   require count >= 1
 
   claim result
 
   var at_once = before, singly = before
-  at_once.hit_batch(start, count)
-  singly.hit(start)
-  if count >= 2 { singly.hit(start + 1) }
+  at_once.hit_batch(start, count, now + count)
+  singly.hit(start, now + 1)
+  if count >= 2 { singly.hit(start + 1, now + 2) }
   for slot in start + 2..start + count {
     invariant count == 1
       or (singly.landings.second == slot - 1 and slot - 1 <= singly.landings.passed <= slot)
+    invariant count == 1 or singly.last_hit == now + slot - start
 
-    singly.hit(slot)
+    singly.hit(slot, now + slot - start + 1)
   }
 
   singly == at_once

@@ -47,7 +47,6 @@ inline fn NearSortedMap.tell_batch(edit self) {
     ..was,
     gauge: @gauge,
     trend: @trend,
-    last_hit: @last_hit,
     batch: Batch { ..was.batch, start: @batch.start },
   })
 
@@ -58,9 +57,8 @@ inline fn NearSortedMap.tell_batch(edit self) {
   untold = @tree.before_gap()[@batch.start..]
   if untold.is_empty() { return }
   @gauge.record_rising(untold[0].key, untold[untold.size - 1].key, untold.size)
-  @trend.hit_batch(@batch.start, untold.size)
+  @trend.hit_batch(@batch.start, untold.size, @gauge.now())
   @batch.start += untold.size
-  @last_hit = @gauge.now()
 }
 
 fn NearSortedMap.start_batch(edit self, slot: Size) {
@@ -78,8 +76,12 @@ fn NearSortedMap.start_batch(edit self, slot: Size) {
   @batch = Batch { start: slot, limit: slot + @options.capacity - @tree.size_of(@tree.current) }
 }
 
-// This has to come before any other change to the current leaf.
 fn NearSortedMap.end_batch(edit self) {
   @tell_batch()
   @batch.limit = 0
+}
+
+// This has to come before any other change to a leaf.
+inline fn NearSortedMap.end_batch_in(edit self, place: Place) {
+  if place == @tree.current { @end_batch() }
 }

@@ -76,9 +76,10 @@ fn NearSortedMap.merge(edit self, lower: Place, upper: Place) {
 
   @keep_later_of(lower, upper)
   spec kept = self
-  if lower == @tree.current or upper == @tree.current { @end_batch() }
-  if upper == @tree.current { @trend.landings.gain(@tree.size_of(lower)) }
-  @others.gain(upper, @tree.size_of(lower))
+  @end_batch_in(lower)
+  @end_batch_in(upper)
+  gained = @tree.size_of(lower)
+  if edit @trend_of(upper) is some(trend) { trend.landings.gain(gained) }
   spec stale = self
   @tree.merge_into_next(lower)
   @others.refresh(@tree)
@@ -150,10 +151,10 @@ fn NearSortedMap.keep_later_of(edit self, lower: Place, upper: Place) {
     @others.finds_place(@tree, upper)
   }
 
-  if @others.list.is_empty() { return }
+  if @remembered_count() == 1 { return }
   @tell_batch()
-  lower_hit = @last_hit_of(lower) else return
-  upper_hit = @last_hit_of(upper) else return
+  lower_hit = @trend_of(lower)?.last_hit else return
+  upper_hit = @trend_of(upper)?.last_hit else return
   (earlier, later) = if lower_hit < upper_hit { (lower, upper) } else { (upper, lower) }
 
   // Only a bookmark can be dropped, so the current leaf has to give way first.

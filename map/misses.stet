@@ -1,4 +1,4 @@
-// Decides whether a miss makes its leaf a remembered one, and which leaf gives way.
+// Decides whether a miss makes its leaf a remembered one.
 part of nearsorted
 
 // Whether the last new key is in a streak of misses in a row, and landed in this leaf or the next
@@ -81,61 +81,10 @@ fn NearSortedMap.weigh_miss(edit self, place: Place) -> Bool {
 
   key = @gauge.latest else panic("the miss has arrived")
   start = @streaks.record(key, @gauge.now(), @tree.span_around(place), (from, to) => {
-    from < @last_hit < to or @others.list.any(it => from < it.last_hit < to)
+    any_last_hit(@trend, @others, time => from < time < to)
   })
 
   is_move = start is some(time) and @has_place_since(time)
   if is_move { @streaks.end_latest() }
   is_move
-}
-
-// Whether a place is free, or is held by a leaf that has had no hit since a time.
-fn NearSortedMap.has_place_since(self, time: Size) -> Bool {
-  claim result == (@remembered_count() < @options.trends or @others.oldest_hit(@last_hit) < time)
-
-  @remembered_count() < @options.trends
-    or @last_hit < time
-    or @others.list.any(it => it.last_hit < time)
-}
-
-// Remembers the leaf of the last miss, in place of the stalest if there would be too many.
-fn NearSortedMap.follow(edit self, place: Place, slot: Size) {
-  spec was = old self
-  spec span = was.tree.leaf_at(place).span
-  spec is_ready = was.is_consistent()
-    and was.has_sound_bookmarks()
-    and was.tree.has(place)
-    and was.remembers_none_of(span)
-    and was.untold_entries().size == 0
-    and was.others.list.size < was.options.trends
-
-  claim if is_ready { @has_turned(was, place) }
-  claim if is_ready { @has_counts_of(was) }
-  claim if is_ready {
-    @trail() == Trail { marks: Marks.at(slot + 1), last_hit: was.tally().arrivals }
-      and @has_made_way(was, span)
-  }
-
-  proof if is_ready { @others.finds_oldest(@last_hit) }
-  if @remembered_count() == @options.trends {
-    if @others.stalest() is some(at) and @others.list[at].last_hit < @last_hit {
-      @others.remove(at)
-      proof if is_ready {
-        @drops_bookmark(was, was.others.list[at])
-        prove was.others.list[at].last_hit == was.oldest_hit()
-      }
-    } else {
-      // The current leaf is the stalest, so it gets no bookmark.
-      @move_to(place)
-      (@trend.landings, @last_hit) = (Landings.new(slot + 1), @gauge.now())
-      return
-    }
-  }
-
-  @turn_to(Bookmark {
-    span: @tree.span_at(place),
-    place,
-    landings: Landings.new(slot + 1),
-    last_hit: @gauge.now(),
-  })
 }

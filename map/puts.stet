@@ -39,8 +39,7 @@ inline fn NearSortedMap.put_in_current(edit self, take key: K, take value: V) ->
   is_in_order = @trend.landings.continues_at(slot)
   @gauge.record(key)
   @size += 1
-  @trend.hit(slot)
-  @last_hit = @gauge.now()
+  @trend.hit(slot, @gauge.now())
   found.insert(slot, Entry { key, value })
   size = found.size()
   proof if is_ready {
@@ -97,7 +96,7 @@ fn NearSortedMap.put_in_other(edit self, at: Size, take key: K, take value: V) -
   edit found = @tree.open(place)
   spec opened = @tree
   proof if is_ready { opened.opens(was.tree, place) }
-  slot = found.slot_after(key, @others.list[at].landings.newest)
+  slot = found.slot_after(key, @others.list[at].trend.landings.newest)
   if slot > 0 and found.holds_at(slot - 1, key) {
     replaced = found.replace_value(slot - 1, value)
     proof if is_ready {

@@ -1,86 +1,70 @@
-// Keeps the remembered leaves: the current one, and those that have bookmarks.
+// Keeps the remembered leaves, each of which has a span, a place and a trend.
+//
+// They have two shapes, for speed. One of them is the current leaf: the tree holds its entries and
+// keeps its span and place, and the map has its trend. So a hit there needs no search, and can join
+// a batch. Each of the others has a bookmark. In bench/main.stet, a key in order takes about 5 ns
+// in the current leaf, and 30 in another. A put has a way for each shape, and all other code leaves
+// the choice to this file.
 part of nearsorted
 
-// Returns when a leaf was last hit, or none if it isn't remembered. The batch has to have been
-// told.
-fn NearSortedMap.last_hit_of(self, place: Place) -> Size? {
-  claim if @tree.is_valid()
-      and @has_sound_bookmarks()
-      and @tree.has(place)
-      and @untold_entries().size == 0 {
-    (result else -1) == @last_hit_for(@tree.leaf_at(place).span.ceiling)
-  }
-
-  proof if @tree.is_valid() and @has_sound_bookmarks() and @tree.has(place) {
-    @tree.is_only_leaf(place)
-    @tree.is_only_leaf(@tree.current)
-    @others.finds_place(@tree, place)
-  }
-
-  if place == @tree.current { return @last_hit }
-  @others.list[try @others.position_of(place)].last_hit
+// Returns a leaf's trend, to read or to edit, or none if the leaf isn't remembered. It may not have
+// been told about the batch yet.
+inline fn NearSortedMap.trend_of(self, place: Place) -> edit Trend? {
+  if place == @tree.current { @trend } else { @others.trend_of(place) }
 }
 
-// Makes a bookmark's leaf the current one.
-fn NearSortedMap.turn_to_other(edit self, at: Size) {
-  spec was = old self
-  spec is_ready = was.is_consistent() and was.has_sound_bookmarks()
-
-  claim at < was.others.list.size
-  claim if is_ready { @has_turned(was, was.others.list[at].place) }
-  claim if is_ready { @has_counts_of(was) and @has_trails_of(was) }
-
-  @turn_to(@others.remove(at))
+// Whether any remembered leaf's last hit passes a test. It takes just the fields that it reads, so
+// that it can be called while the streaks are changing.
+inline fn any_last_hit<K: Key + Ordered + Copy + Owned>(
+  current: Trend,
+  others: Bookmarks<K>,
+  passes: fn(Size) -> Bool,
+) -> Bool {
+  passes(current.last_hit) or others.list.any(it => passes(it.trend.last_hit))
 }
 
-// Makes a leaf the current one, and leaves a bookmark in the one that was.
-fn NearSortedMap.turn_to(edit self, bookmark: Bookmark<K>) {
+// Whether a place is free, or is held by a leaf that has had no hit since a time.
+fn NearSortedMap.has_place_since(self, time: Size) -> Bool {
+  claim result
+    == (@remembered_count() < @options.trends or @others.oldest_hit(@trend.last_hit) < time)
+
+  @remembered_count() < @options.trends or any_last_hit(@trend, @others, hit => hit < time)
+}
+
+// Remembers the leaf of the last miss, in place of the stalest if there would be too many.
+fn NearSortedMap.follow(edit self, place: Place, slot: Size) {
   spec was = old self
+  spec span = was.tree.leaf_at(place).span
   spec is_ready = was.is_consistent()
     and was.has_sound_bookmarks()
-    and was.tree.has(bookmark.place)
-    and was.tree.leaf_at(bookmark.place).span == bookmark.span
-    and was.remembers_none_of(bookmark.span)
+    and was.tree.has(place)
+    and was.remembers_none_of(span)
+    and was.untold_entries().size == 0
+    and was.others.list.size < was.options.trends
 
-  claim if is_ready { @has_turned(was, bookmark.place) }
+  claim if is_ready { @has_turned(was, place) }
   claim if is_ready { @has_counts_of(was) }
   claim if is_ready {
-    @trail() == Trail { marks: bookmark.landings.marks(), last_hit: bookmark.last_hit }
-      and @others.list.size == was.others.list.size + 1
-      and @has_trails_outside(was, bookmark.span)
+    @trail() == Trail { marks: Marks.at(slot + 1), last_hit: was.tally().arrivals }
+      and @has_made_way(was, span)
   }
 
-  proof if is_ready { @tree.is_only_leaf(@tree.current) }
-  @end_batch()
-  @others.add(Bookmark {
-    span: @tree.current_span,
-    place: @tree.current,
-    landings: @trend.landings,
-    last_hit: @last_hit,
-  })
+  proof if is_ready { @others.finds_oldest(@trend.last_hit) }
+  trend = Trend.new(slot + 1, @gauge.now())
+  if @remembered_count() < @options.trends {
+    @turn_to(place, trend)
+  } else if @others.stalest() is some(at) and @others.list[at].trend.last_hit < @trend.last_hit {
+    @others.remove(at)
+    proof if is_ready {
+      @drops_bookmark(was, was.others.list[at])
+      prove was.others.list[at].trend.last_hit == was.oldest_hit()
+    }
 
-  @move_to(bookmark.place)
-  (@trend.landings, @last_hit) = (bookmark.landings, bookmark.last_hit)
-}
-
-fn NearSortedMap.move_to(edit self, place: Place) {
-  spec was = old self
-  spec is_ready = was.is_consistent() and was.tree.has(place)
-
-  claim if is_ready {
-    @is_consistent()
-      and @has_values_of(was)
-      and @tree.has_places_of(was.tree)
-      and @tree.current == place
-      and @batch.limit == 0
+    @turn_to(place, trend)
+  } else {
+    // The current leaf is the stalest.
+    @move_to(place, trend)
   }
-
-  claim if is_ready { @has_counts_of(was) }
-  claim if is_ready { @trail() == was.trail() }
-
-  @end_batch()
-  @tree.make_current(place)
-  proof if is_ready { @tree.restowing_keeps_values(was.tree) }
 }
 
 // Stops remembering a leaf, unless it's the only one that's remembered.
@@ -124,4 +108,62 @@ fn NearSortedMap.forget(edit self, place: Place) {
     @others.remove(at)
     proof if is_ready { @drops_bookmark(turned, turned.others.list[at]) }
   }
+}
+
+// Makes a bookmark's leaf the current one.
+fn NearSortedMap.turn_to_other(edit self, at: Size) {
+  spec was = old self
+  spec is_ready = was.is_consistent() and was.has_sound_bookmarks()
+
+  claim at < was.others.list.size
+  claim if is_ready { @has_turned(was, was.others.list[at].place) }
+  claim if is_ready { @has_counts_of(was) and @has_trails_of(was) }
+
+  bookmark = @others.remove(at)
+  @turn_to(bookmark.place, bookmark.trend)
+}
+
+// Makes a leaf the current one, and leaves a bookmark in the one that was.
+fn NearSortedMap.turn_to(edit self, place: Place, trend: Trend) {
+  spec was = old self
+  spec span = was.tree.leaf_at(place).span
+  spec is_ready = was.is_consistent()
+    and was.has_sound_bookmarks()
+    and was.tree.has(place)
+    and was.remembers_none_of(span)
+
+  claim if is_ready { @has_turned(was, place) }
+  claim if is_ready { @has_counts_of(was) }
+  claim if is_ready {
+    @trail() == trend.trail()
+      and @others.list.size == was.others.list.size + 1
+      and @has_trails_outside(was, span)
+  }
+
+  proof if is_ready { @tree.is_only_leaf(@tree.current) }
+  @end_batch()
+  @others.add(Bookmark { span: @tree.current_span, place: @tree.current, trend: @trend })
+  @move_to(place, trend)
+}
+
+// Makes a leaf the current one, and leaves nothing in the one that was.
+fn NearSortedMap.move_to(edit self, place: Place, trend: Trend) {
+  spec was = old self
+  spec is_ready = was.is_consistent() and was.tree.has(place)
+
+  claim if is_ready {
+    @is_consistent()
+      and @has_values_of(was)
+      and @tree.has_places_of(was.tree)
+      and @tree.current == place
+      and @batch.limit == 0
+  }
+
+  claim if is_ready { @has_counts_of(was) }
+  claim @trend == trend
+
+  @end_batch()
+  @tree.make_current(place)
+  @trend = trend
+  proof if is_ready { @tree.restowing_keeps_values(was.tree) }
 }

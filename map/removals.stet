@@ -41,9 +41,9 @@ fn NearSortedMap.pop_first_and_merge(edit self) -> Entry<K, V>? {
       @tree.open_front()
       proof if was.is_valid() { @tree.restowing_keeps_values(was.tree) }
 
-      // A bookmark has to hear of each pop, so the next one comes back here.
-      if @others.has_first() {
-        @others.lose(first, 0)
+      // A remembered leaf's trend has to hear of each pop, so the next one comes back here.
+      if edit @trend_of(first) is some(trend) {
+        trend.landings.lose(0)
         @front_reserve = unknown_reserve
       }
 
@@ -117,7 +117,7 @@ inline fn NearSortedMap.take_out(edit self, place: Place, slot: Size) -> Entry<K
 
   claim if was.others.is_valid() { @others.has_leaves_of(was.others) }
 
-  if place == @tree.current { @end_batch() }
+  @end_batch_in(place)
   prove if is_ready {
     @has_counts_of(was) and @trail() == was.trail() and identical(@tree, was.tree)
   }
@@ -137,7 +137,7 @@ inline fn NearSortedMap.take_out(edit self, place: Place, slot: Size) -> Entry<K
   @front_reserve = unknown_reserve
   @size -= 1
   @keys = proof_only(@keys.without(entry.key))
-  if place == @tree.current { @trend.landings.lose(slot) } else { @others.lose(place, slot) }
+  if edit @trend_of(place) is some(trend) { trend.landings.lose(slot) }
   proof if is_ready {
     @tree.edits_leaf(was.tree, opened, place)
     prove identical(@untold_entries(), told.untold_entries())
@@ -203,7 +203,7 @@ fn NearSortedMap.cut_out(edit self, stretch: Stretch) {
   claim if is_ready { @is_following() and @has_hits_of(was) }
 
   Stretch { place, start, end } = stretch
-  if place == @tree.current { @end_batch() }
+  @end_batch_in(place)
   prove if is_ready {
     @has_counts_of(was) and @trail() == was.trail() and identical(@tree, was.tree)
   }
@@ -219,12 +219,7 @@ fn NearSortedMap.cut_out(edit self, stretch: Stretch) {
   @front_reserve = unknown_reserve
   @size -= end - start
   @keys = proof_only(leaf.keys_without(@keys, start, end))
-  if place == @tree.current {
-    @trend.landings.lose(start, end - start)
-  } else {
-    @others.lose(place, start, end - start)
-  }
-
+  if edit @trend_of(place) is some(trend) { trend.landings.lose(start, end - start) }
   proof if is_ready {
     @tree.edits_leaf(was.tree, opened, place)
     prove identical(@untold_entries(), told.untold_entries())

@@ -28,10 +28,11 @@ pub proof fn Bookmarks.finds_oldest(self, other: Int) {
   require @is_valid()
 
   claim every point: K? {
-    if @get(point) is some(it) { @oldest_hit(other) <= it.last_hit }
+    if @get(point) is some(it) { @oldest_hit(other) <= it.trend.last_hit }
   }
 
-  claim @oldest_hit(other) == other or any point: K? { @get(point)?.last_hit == @oldest_hit(other) }
+  claim @oldest_hit(other) == other
+    or any point: K? { @get(point)?.trend.last_hit == @oldest_hit(other) }
 }
 
 // A leaf's bookmark can be found by its place, just as by any of its keys.

@@ -32,7 +32,7 @@ proof fn NearSortedMap.drops_bookmark(self, was: NearSortedMap<K, V>, dropped: B
 
   claim @has_sound_bookmarks() and every point: K? {
     if dropped.span.reaches(point) {
-      @trail_for(point) is none and was.last_hit_for(point) == dropped.last_hit
+      @trail_for(point) is none and was.last_hit_for(point) == dropped.trend.last_hit
     } else {
       @trail_for(point) == was.trail_for(point)
     }

@@ -82,7 +82,7 @@ spec fn NearSortedMap.marks(self) -> Marks {
 spec fn NearSortedMap.trail(self) -> Trail {
   Trail {
     marks: @marks(),
-    last_hit: if @untold_entries().size > 0 { @tally().arrivals } else { @last_hit },
+    last_hit: if @untold_entries().size > 0 { @tally().arrivals } else { @trend.last_hit },
   }
 }
 
