@@ -52,7 +52,7 @@ pub fn Landings.shed(edit self, count: Size) { @adjust(slot => max(slot - count,
 pub fn Landings.keep(edit self, count: Size) { @adjust(slot => min(slot, count)) }
 
 // Records that one entry or more were removed, starting at a slot.
-pub fn Landings.lose(edit self, start: Size, count: Size = 1) {
+pub fn Landings.lose(edit self, start: Size, count: Size) {
   @adjust(slot => if slot > start { max(slot - count, start) } else { slot })
 }
 

@@ -315,7 +315,8 @@ pub fn Tree.span_around(self, place: Place) -> Span<K> {
   }
 }
 
-// Whether a key belongs in this leaf, or in the next on either side.
+// Whether `span_around` would cover a key. This looks for no neighbor that it doesn't need, and
+// builds no span. With one trend, using that instead took 3% more instructions for shuffled keys.
 pub fn Tree.is_near(self, place: Place, key: K) -> Bool {
   claim if @is_valid() and @has(place) {
     result == @leaf_at(place).span.is_near(@leaf_for(key).span)

@@ -156,26 +156,5 @@ fn NearSortedMap.keep_later_of(edit self, lower: Place, upper: Place) {
   lower_hit = @trend_of(lower)?.last_hit else return
   upper_hit = @trend_of(upper)?.last_hit else return
   (earlier, later) = if lower_hit < upper_hit { (lower, upper) } else { (upper, lower) }
-
-  // Only a bookmark can be dropped, so the current leaf has to give way first.
-  if earlier == @tree.current and @others.position_of(later) is some(at) { @turn_to_other(at) }
-
-  spec turned = self
-  proof if is_ready {
-    prove @is_consistent()
-      and @has_sound_bookmarks()
-      and @has_values_of(was)
-      and @has_counts_of(was)
-    prove @tree.has_places_of(was.tree) and @has_hits_of(was)
-    prove are_both and earlier != @tree.current and @tree.leaf_at(earlier).span == dropped
-    @others.finds_place(@tree, earlier)
-    @tree.is_only_leaf(earlier)
-    @tree.is_only_leaf(@tree.current)
-    prove @others.position_of(earlier) is not none
-  }
-
-  if @others.position_of(earlier) is some(at) {
-    @others.remove(at)
-    proof if is_ready { @drops_bookmark(turned, turned.others.list[at]) }
-  }
+  @forget(earlier, heir: later)
 }

@@ -67,8 +67,9 @@ fn NearSortedMap.follow(edit self, place: Place, slot: Size) {
   }
 }
 
-// Stops remembering a leaf, unless it's the only one that's remembered.
-fn NearSortedMap.forget(edit self, place: Place) {
+// Stops remembering a leaf, unless it's the only one that's remembered. If it was the current
+// one, then an heir that's remembered takes over, or else the lowest leaf that is.
+fn NearSortedMap.forget(edit self, place: Place, heir: Place? = none) {
   spec was = old self
   spec span = was.tree.leaf_at(place).span
   spec is_dropped = was.is_remembered(span.ceiling) and was.others.list.size > 0
@@ -92,11 +93,15 @@ fn NearSortedMap.forget(edit self, place: Place) {
   proof if is_ready {
     @tree.is_only_leaf(place)
     @tree.is_only_leaf(@tree.current)
-    if @others.list.size > 0 { @others.holds_at(0) }
   }
 
   // Only a bookmark can be dropped, so the current leaf has to give way first.
-  if place == @tree.current and not @others.list.is_empty() { @turn_to_other(0) }
+  if place == @tree.current and not @others.list.is_empty() {
+    at = @others.list.find_where(it => it.place == heir) else 0
+    proof if is_ready { @others.holds_at(at) }
+    @turn_to_other(at)
+  }
+
   proof if is_ready {
     @others.finds_place(@tree, place)
     @tree.is_only_leaf(@tree.current)

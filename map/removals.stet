@@ -43,7 +43,7 @@ fn NearSortedMap.pop_first_and_merge(edit self) -> Entry<K, V>? {
 
       // A remembered leaf's trend has to hear of each pop, so the next one comes back here.
       if edit @trend_of(first) is some(trend) {
-        trend.landings.lose(0)
+        trend.landings.lose(0, 1)
         @front_reserve = unknown_reserve
       }
 
@@ -117,11 +117,7 @@ inline fn NearSortedMap.take_out(edit self, place: Place, slot: Size) -> Entry<K
 
   claim if was.others.is_valid() { @others.has_leaves_of(was.others) }
 
-  @end_batch_in(place)
-  prove if is_ready {
-    @has_counts_of(was) and @trail() == was.trail() and identical(@tree, was.tree)
-  }
-
+  @write_off(Stretch { place, start: slot, end: slot + 1 })
   spec told = self
   edit found = @tree.open(place)
   spec opened = @tree
@@ -134,10 +130,6 @@ inline fn NearSortedMap.take_out(edit self, place: Place, slot: Size) -> Entry<K
     slot < leaf.entries.size and identical(entry, leaf.entries[slot])
   }
 
-  @front_reserve = unknown_reserve
-  @size -= 1
-  @keys = proof_only(@keys.without(entry.key))
-  if edit @trend_of(place) is some(trend) { trend.landings.lose(slot) }
   proof if is_ready {
     @tree.edits_leaf(was.tree, opened, place)
     prove identical(@untold_entries(), told.untold_entries())
@@ -203,11 +195,7 @@ fn NearSortedMap.cut_out(edit self, stretch: Stretch) {
   claim if is_ready { @is_following() and @has_hits_of(was) }
 
   Stretch { place, start, end } = stretch
-  @end_batch_in(place)
-  prove if is_ready {
-    @has_counts_of(was) and @trail() == was.trail() and identical(@tree, was.tree)
-  }
-
+  @write_off(stretch)
   spec told = self
   edit found = @tree.open(place)
   spec opened = @tree
@@ -216,10 +204,6 @@ fn NearSortedMap.cut_out(edit self, stretch: Stretch) {
   }
 
   found.remove_range(start, end)
-  @front_reserve = unknown_reserve
-  @size -= end - start
-  @keys = proof_only(leaf.keys_without(@keys, start, end))
-  if edit @trend_of(place) is some(trend) { trend.landings.lose(start, end - start) }
   proof if is_ready {
     @tree.edits_leaf(was.tree, opened, place)
     prove identical(@untold_entries(), told.untold_entries())
@@ -250,4 +234,24 @@ fn NearSortedMap.throw_away(edit self, whole: Stretch) {
   @forget(whole.place)
   prove if is_ready { @has_kept_leaves(was) }
   @merge_if_sparse(whole.place)
+}
+
+// Keeps the books for entries that are about to be taken out of their leaf.
+inline fn NearSortedMap.write_off(edit self, stretch: Stretch) {
+  spec was = old self
+  spec leaf = was.tree.leaf_at(stretch.place)
+
+  claim identical(@tree, was.tree) and @options == was.options and @front_reserve >= 1
+  claim @size == was.size - (stretch.end - stretch.start)
+  claim identical(@keys, leaf.keys_without(was.keys, stretch.start, stretch.end))
+  claim @has_counts_of(was) and @trail().last_hit == was.trail().last_hit
+  claim if stretch.place == @tree.current { @batch.limit == 0 } else { @batch == was.batch }
+  claim if was.others.is_valid() { @others.has_leaves_of(was.others) }
+
+  Stretch { place, start, end } = stretch
+  @end_batch_in(place)
+  if edit @trend_of(place) is some(trend) { trend.landings.lose(start, end - start) }
+  @front_reserve = unknown_reserve
+  @size -= end - start
+  @keys = proof_only(leaf.keys_without(@keys, start, end))
 }
