@@ -57,21 +57,21 @@ pub inline fn Leaf.slot_for(self, key: K) -> Size {
   count_less(@entries, key)
 }
 
-// Returns the number of keys that are at most this one. It's quickest for a key that's near the
-// end, or that's new and belongs at the expected slot.
-pub inline fn Leaf.slot_after(self, key: K, expected: Int) -> Size {
+// Does the same as `slot_for`. It's quickest for a key that's near the end, or that's new and
+// belongs at the expected slot.
+pub inline fn Leaf.slot_near(self, key: K, expected: Int) -> Size {
   claim result <= @entries.size
   claim if is_rising(@entries) {
-    every i, entry in @entries { (i < result) == (entry.key <= key) }
+    every i, entry in @entries { (i < result) == (entry.key < key) }
   }
 
   var slot = @entries.size
-  if slot > short_walk and key < @entries[slot - short_walk].key {
+  if slot > short_walk and key <= @entries[slot - short_walk].key {
     if @fits_at(expected, key) { return expected }
-    return @entries.partition_point(entry => entry.key <= key)
+    return @entries.partition_point(entry => entry.key < key)
   }
 
-  while slot > 0 and key < @entries[slot - 1].key { slot -= 1 }
+  while slot > 0 and key <= @entries[slot - 1].key { slot -= 1 }
   slot
 }
 

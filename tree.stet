@@ -70,13 +70,14 @@ pub fn Tree.new(capacity: Fanout) -> Tree<K, V> {
 
 // The caller may change the leaf's entries, but only the tree may change the keys that it covers.
 pub inline fn Tree.open(edit self, place: Place) -> edit Leaf<K, V> {
-  @straighten(place)
-  @leaf(place)
-}
+  // The current leaf is never in a sealed twig, or turned around.
+  if place == @current {
+    @close_gap()
+    return @behind
+  }
 
-pub inline fn Tree.open_current(edit self) -> edit Leaf<K, V> {
-  @close_gap()
-  @behind
+  @straighten(place)
+  @twig(place.twig).leaf(place.at)
 }
 
 // Parts the current leaf at a slot, so that keys can be added there without moving others. Any

@@ -1,10 +1,13 @@
-// Puts a key in the current leaf, in another that's remembered, or in one that isn't.
+// Puts a key in the current leaf, in another that's remembered, or in one that isn't. Each stores
+// it in the same way, and they differ in who hears of it.
 part of nearsorted
+
+// What became of a key: it gave up an old value, or it's new and has left its leaf this size.
+type Stored<V> = replaced(V) | inserted(slot: Size, size: Size)
 
 inline fn NearSortedMap.put_in_current(edit self, take key: K, take value: V) -> V? {
   spec was = old self
   spec entry = Entry { key: old key, value: old value }
-  spec landed = was.current_leaf()
   spec is_ready = was.is_settled() and was.is_following() and was.current_span().covers(old key)
 
   claim if is_ready {
@@ -19,32 +22,14 @@ inline fn NearSortedMap.put_in_current(edit self, take key: K, take value: V) ->
   proof if is_ready { @tree.is_only_leaf(@tree.current) }
   if @batch.limit > 0 { @end_batch() }
   prove if is_ready { @has_counts_of(was) and @trail() == was.trail() }
-  edit found = @tree.open_current()
-  spec opened = @tree
-  prove if is_ready {
-    identical(found.entries, landed.entries) and landed.is_sound()
-  }
-
-  slot = found.slot_after(key, @trend.landings.newest)
-  if slot > 0 and found.holds_at(slot - 1, key) {
-    replaced = found.replace_value(slot - 1, value)
-    proof if is_ready {
-      @tree.edits_leaf(was.tree, opened, @tree.current)
-      @replaces(was, @tree.current, slot - 1, entry)
-    }
-
-    return replaced
+  (slot, size) = match @store(@tree.current, @trend.landings.newest, key, value) {
+    :replaced(old_value) => return old_value
+    :inserted(slot, size) => (slot, size)
   }
 
   is_in_order = @trend.landings.continues_at(slot)
-  @gauge.record(key)
-  @size += 1
   @trend.hit(slot, @gauge.now())
-  found.insert(slot, Entry { key, value })
-  size = found.size()
   proof if is_ready {
-    @tree.edits_leaf(was.tree, opened, @tree.current)
-    @inserts(was, @tree.current, slot, entry)
     prove identical(@focus(), was.focus().after_hit(entry))
     prove @has_counted(was, entry.key) and @trail().last_hit == @tally().arrivals
     @hits(was, @tree.current, entry)
@@ -89,32 +74,16 @@ fn NearSortedMap.put_in_other(edit self, at: Size, take key: K, take value: V) -
     @others.holds_at(at)
     @tree.is_only_leaf(place)
     @tree.is_only_leaf(@tree.current)
-    prove place != @tree.current and @tree.leaf_at(place).is_sound()
-    prove @untold_entries().size == 0 and @gauge.tally() == was.tally()
+    prove place != @tree.current
   }
 
-  edit found = @tree.open(place)
-  spec opened = @tree
-  proof if is_ready { opened.opens(was.tree, place) }
-  slot = found.slot_after(key, @others.list[at].trend.landings.newest)
-  if slot > 0 and found.holds_at(slot - 1, key) {
-    replaced = found.replace_value(slot - 1, value)
-    proof if is_ready {
-      @tree.edits_leaf(was.tree, opened, place)
-      @replaces(was, place, slot - 1, entry)
-    }
-
-    return replaced
+  (slot, size) = match @store(place, @others.list[at].trend.landings.newest, key, value) {
+    :replaced(old_value) => return old_value
+    :inserted(slot, size) => (slot, size)
   }
 
-  @gauge.record(key)
-  @size += 1
   @others.hit(at, slot, @gauge.now())
-  found.insert(slot, Entry { key, value })
-  size = found.size()
   proof if is_ready {
-    @tree.edits_leaf(was.tree, opened, place)
-    @inserts(was, place, slot, entry)
     prove @has_counted(was, entry.key)
     @hits(was, place, entry)
   }
@@ -150,37 +119,15 @@ fn NearSortedMap.put_missed(edit self, take key: K, take value: V) -> V? {
   proof if is_ready {
     @tree.is_only_leaf(place)
     @tree.is_only_leaf(@tree.current)
-    prove place != @tree.current and @tree.leaf_at(place).is_sound()
-    prove @untold_entries().size == 0 and @gauge.tally() == was.tally()
+    prove place != @tree.current
   }
 
-  edit found = @tree.open(place)
-  spec opened = @tree
-  proof if is_ready { opened.opens(was.tree, place) }
-  leaf.prefetch_all(found.entries)
-  slot = found.slot_for(key)
-  if found.holds_at(slot, key) {
-    replaced = found.replace_value(slot, value)
-    proof if is_ready {
-      @tree.edits_leaf(was.tree, opened, place)
-      @replaces(was, place, slot, entry)
-    }
-
-    return replaced
+  (slot, size) = match @store(place, none, key, value) {
+    :replaced(old_value) => return old_value
+    :inserted(slot, size) => (slot, size)
   }
 
-  @gauge.record(key)
-  found.make_room(max(@options.capacity, found.size() + 1))
-  found.insert(slot, Entry { key, value })
-  size = found.size()
-  @size += 1
-  proof if is_ready {
-    @tree.edits_leaf(was.tree, opened, place)
-    @inserts(was, place, slot, entry)
-    prove @untold_entries().size == 0
-    @misses_leaf(was, place, entry)
-  }
-
+  proof if is_ready { @misses_leaf(was, place, entry) }
   spec missed = self
   @record_miss(place, slot, size, is_near_last_miss)
   proof if is_ready {
@@ -192,4 +139,87 @@ fn NearSortedMap.put_missed(edit self, take key: K, take value: V) -> V? {
   }
 
   none
+}
+
+// Sets a key's value in the leaf that covers it, and counts the key if it's new. That may leave the
+// leaf overfull. Only a remembered leaf has a slot where it expects the key.
+inline fn NearSortedMap.store(
+  edit self,
+  place: Place,
+  expected_slot: Int?,
+  take key: K,
+  take value: V,
+) -> Stored<V> {
+  spec was = old self
+  spec entry = Entry { key: old key, value: old value }
+  spec landed = was.tree.leaf_at(place)
+  spec grown = landed.with_entry(landed.rank(old key), entry)
+  spec is_ready = was.is_settled()
+    and was.is_following()
+    and was.tree.has(place)
+    and landed.span.covers(old key)
+    and if place == was.tree.current {
+      was.batch.limit == 0
+    } else {
+      was.untold_entries().size == 0
+    }
+
+  claim identical(self, NearSortedMap { ..was, tree: @tree, size: @size, gauge: @gauge })
+  claim if is_ready { @has_stored(was, key, value) and @has_counted(was, key) }
+  claim if is_ready { @untold_entries().size == 0 and @trail() == was.trail() }
+  claim if is_ready and result is :replaced(old_value) {
+    identical(was.value_of(key), some(old_value))
+      and @is_settled()
+      and @is_following()
+      and @has_trails_of(was)
+      and @current_span() == was.current_span()
+  }
+
+  claim if is_ready and result is :inserted(slot, size) {
+    was.value_of(key) is none
+      and was.tree.place_for(key) == place
+      and slot == landed.rank(key)
+      and size == grown.entries.size
+      and @tree.has_entries(was.tree, place, grown.entries)
+      and identical(@tree.leaf_at(place), grown)
+      and if size <= @options.capacity { @is_settled() } else { @is_overfull_at(place) }
+  }
+
+  proof if is_ready { @tree.is_only_leaf(place) }
+  edit found = @tree.open(place)
+  spec opened = @tree
+  proof if is_ready {
+    opened.opens(was.tree, place)
+    prove identical(found.entries, landed.entries) and landed.is_sound()
+  }
+
+  // A leaf that isn't remembered is unlikely to be in the cache, or to have any spare room.
+  slot = if expected_slot is some(guess) {
+    found.slot_near(key, guess)
+  } else {
+    leaf.prefetch_all(found.entries)
+    found.slot_for(key)
+  }
+
+  if found.holds_at(slot, key) {
+    old_value = found.replace_value(slot, value)
+    proof if is_ready {
+      @tree.edits_leaf(was.tree, opened, place)
+      @replaces(was, place, slot, entry)
+    }
+
+    return :replaced(old_value)
+  }
+
+  @gauge.record(key)
+  @size += 1
+  if expected_slot is none { found.make_room(max(@options.capacity, found.size() + 1)) }
+  found.insert(slot, Entry { key, value })
+  size = found.size()
+  proof if is_ready {
+    @tree.edits_leaf(was.tree, opened, place)
+    @inserts(was, place, slot, entry)
+  }
+
+  :inserted(slot, size)
 }

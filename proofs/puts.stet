@@ -44,8 +44,7 @@ proof fn NearSortedMap.replaces(
 
   claim identical(was.value_of(entry.key), some(leaf.entries[slot].value))
   claim @is_settled() and @has_stored(was, entry.key, entry.value)
-  claim @has_counted(was, entry.key) and @has_predicted(was, entry)
-  claim if was.is_following() { @is_following() and @has_followed(was, entry) }
+  claim if was.is_following() { @is_following() and @has_trails_of(was) }
 
   was.tree.is_only_leaf(place)
   leaf.replaces(slot, entry.value)
