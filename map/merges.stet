@@ -81,6 +81,16 @@ fn NearSortedMap.merge(edit self, lower: Place, upper: Place) {
   gained = @tree.size_of(lower)
   if edit @trend_of(upper) is some(trend) { trend.landings.gain(gained) }
   spec stale = self
+  proof if is_ready {
+    @others.keeps_leaves(kept.others)
+    prove @has_counts_of(kept) and @trail().last_hit == kept.trail().last_hit
+    prove if lower == @tree.current or upper == @tree.current {
+      @batch.limit == 0
+    } else {
+      @batch == kept.batch
+    }
+  }
+
   @tree.merge_into_next(lower)
   @others.refresh(@tree)
   proof if is_ready {
@@ -89,6 +99,7 @@ fn NearSortedMap.merge(edit self, lower: Place, upper: Place) {
     kept.tree.is_only_leaf(upper)
     kept.tree.is_only_leaf(kept.tree.current)
     if lower != kept.tree.current and upper != kept.tree.current {
+      prove not joined.span.reaches(kept.current_span().ceiling)
       @keeps_current(kept, joined, joined)
     }
 

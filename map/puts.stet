@@ -211,11 +211,11 @@ inline fn NearSortedMap.store(
     return :replaced(old_value)
   }
 
+  size = found.size() + 1
   @gauge.record(key)
   @size += 1
-  if expected_slot is none { found.make_room(max(@options.capacity, found.size() + 1)) }
+  if expected_slot is none { found.make_room(max(@options.capacity, size)) }
   found.insert(slot, Entry { key, value })
-  size = found.size()
   proof if is_ready {
     @tree.edits_leaf(was.tree, opened, place)
     @inserts(was, place, slot, entry)

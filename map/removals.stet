@@ -47,6 +47,7 @@ fn NearSortedMap.pop_first_and_merge(edit self) -> Entry<K, V>? {
         @front_reserve = unknown_reserve
       }
 
+      proof if was.is_valid() { @others.keeps_leaves(was.others) }
       prove if was.is_valid() { @is_valid() and @has_hits_of(was) }
       return @pop_front()
     }
@@ -251,6 +252,7 @@ inline fn NearSortedMap.write_off(edit self, stretch: Stretch) {
   Stretch { place, start, end } = stretch
   @end_batch_in(place)
   if edit @trend_of(place) is some(trend) { trend.landings.lose(start, end - start) }
+  proof if was.others.is_valid() { @others.keeps_leaves(was.others) }
   @front_reserve = unknown_reserve
   @size -= end - start
   @keys = proof_only(leaf.keys_without(@keys, start, end))

@@ -141,3 +141,16 @@ pub proof fn Bookmarks.refreshes<K: Key + Ordered + Copy + Owned, V: Owned>(
       == if whole.reaches(point) { was.position_for(grown) } else { was.position_for(point) }
   }
 }
+
+// A change to the bookmarks' landings leaves the same leaves remembered.
+pub proof fn Bookmarks.keeps_leaves(self, was: Bookmarks<K>) {
+  require was.is_valid() and @list.size == was.list.size
+  require every i, it in @list {
+    before = was.list[i]
+    it.span == before.span
+      and it.place == before.place
+      and it.trend.last_hit == before.trend.last_hit
+  }
+
+  claim @has_leaves_of(was)
+}
