@@ -76,6 +76,17 @@ fn NearSortedMap.merge(edit self, lower: Place, upper: Place) {
 
   @keep_later_of(lower, upper)
   spec kept = self
+  proof if is_ready {
+    was.tree.is_only_leaf(lower)
+    was.tree.is_only_leaf(upper)
+    prove min(@last_hit_for(low.ceiling), @last_hit_for(joined.span.ceiling)) < 0
+    prove max(@last_hit_for(low.ceiling), @last_hit_for(joined.span.ceiling))
+      == max(lower_hit, upper_hit)
+    prove every point: K? {
+      joined.span.reaches(point) or @last_hit_for(point) == was.last_hit_for(point)
+    }
+  }
+
   @end_batch_in(lower)
   @end_batch_in(upper)
   gained = @tree.size_of(lower)
@@ -84,31 +95,16 @@ fn NearSortedMap.merge(edit self, lower: Place, upper: Place) {
   proof if is_ready {
     @others.keeps_leaves(kept.others)
     prove @has_counts_of(kept) and @trail().last_hit == kept.trail().last_hit
-    prove if lower == @tree.current or upper == @tree.current {
-      @batch.limit == 0
-    } else {
-      @batch == kept.batch
-    }
+    prove @has_sound_bookmarks() and @has_hits_of(kept)
+    prove @is_settled_outside(joined.span)
+    prove not (@is_remembered(low.ceiling) and @is_remembered(joined.span.ceiling))
   }
 
   @tree.merge_into_next(lower)
   @others.refresh(@tree)
   proof if is_ready {
-    @tree.merging_keeps_values(kept.tree, lower, upper)
-    kept.tree.is_only_leaf(lower)
-    kept.tree.is_only_leaf(upper)
-    kept.tree.is_only_leaf(kept.tree.current)
-    if lower != kept.tree.current and upper != kept.tree.current {
-      prove not joined.span.reaches(kept.current_span().ceiling)
-      @keeps_current(kept, joined, joined)
-    }
-
-    prove stale.has_sound_bookmarks() and stale.has_hits_of(kept)
+    @merges_entries(stale, lower, upper)
     @merges_trails(stale, lower, upper)
-    was.tree.is_only_leaf(lower)
-    was.tree.is_only_leaf(upper)
-    prove max(stale.last_hit_for(low.ceiling), stale.last_hit_for(joined.span.ceiling))
-      == max(lower_hit, upper_hit)
     prove every point: K? {
       @last_hit_for(point)
         == if joined.span.reaches(point) {

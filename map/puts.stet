@@ -31,6 +31,12 @@ inline fn NearSortedMap.put_in_current(edit self, take key: K, take value: V) ->
   @trend.hit(slot, @gauge.now())
   proof if is_ready {
     prove identical(@focus(), was.focus().after_hit(entry))
+    prove @has_stored(was, entry.key, entry.value)
+    prove if size <= @options.capacity { @is_settled() } else { @is_overfull_at(@tree.current) }
+    prove if was.is_packed_below(entry.key) {
+      @is_packed() and min(@marks().passed, @marks().second) >= size - 1
+    }
+
     prove @has_counted(was, entry.key) and @trail().last_hit == @tally().arrivals
     @hits(was, @tree.current, entry)
   }
@@ -43,6 +49,7 @@ inline fn NearSortedMap.put_in_current(edit self, take key: K, take value: V) ->
 
   prove if is_ready { @is_settled() and @has_stored(was, entry.key, entry.value) }
   prove if is_ready { @has_counted(was, entry.key) and @has_predicted(was, entry) }
+  prove if is_ready and was.is_packed_below(entry.key) { @is_packed() }
   if is_in_order and @trend.landings.newest > 0 {
     spec followed = self
     @start_batch(@trend.landings.newest)
@@ -120,6 +127,11 @@ fn NearSortedMap.put_missed(edit self, take key: K, take value: V) -> V? {
     @tree.is_only_leaf(place)
     @tree.is_only_leaf(@tree.current)
     prove place != @tree.current
+    prove @is_settled() and @is_following() and @untold_entries().size == 0
+    prove is_near_last_miss
+      == (was.streak() > 0
+        and was.tally().latest is some(latest)
+        and was.span_for(key).is_near(was.span_for(latest)))
   }
 
   (slot, size) = match @store(place, none, key, value) {
@@ -127,7 +139,12 @@ fn NearSortedMap.put_missed(edit self, take key: K, take value: V) -> V? {
     :inserted(slot, size) => (slot, size)
   }
 
-  proof if is_ready { @misses_leaf(was, place, entry) }
+  proof if is_ready {
+    prove @has_stored(was, entry.key, entry.value) and @has_counted(was, entry.key)
+    prove @tree.has_entries(was.tree, place, @tree.leaf_at(place).entries)
+    @misses_leaf(was, place, entry)
+  }
+
   spec missed = self
   @record_miss(place, slot, size, is_near_last_miss)
   proof if is_ready {

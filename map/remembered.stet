@@ -148,7 +148,12 @@ fn NearSortedMap.turn_to(edit self, place: Place, trend: Trend) {
   proof if is_ready { @tree.is_only_leaf(@tree.current) }
   @end_batch()
   @others.add(Bookmark { span: @tree.current_span, place: @tree.current, trend: @trend })
+  prove if is_ready { @others.fits(@tree) }
   @move_to(place, trend)
+  proof if is_ready {
+    was.tree.is_only_leaf(place)
+    prove @current_span() == span
+  }
 }
 
 // Makes a leaf the current one, and leaves nothing in the one that was.

@@ -59,3 +59,21 @@ proof fn NearSortedMap.merges_trails(self, was: NearSortedMap<K, V>, lower: Plac
     (@others.get(point) is none) == (@others.trail_for(point) is none)
   }
 }
+
+// Merging two leaves, neither of which has a batch, settles the map and keeps its entries.
+proof fn NearSortedMap.merges_entries(self, was: NearSortedMap<K, V>, lower: Place, upper: Place) {
+  spec joined = was.tree.leaf_at(lower).joined(was.tree.leaf_at(upper))
+
+  require was.tree.are_neighbors(lower, upper) and was.is_settled_outside(joined.span)
+  require joined.is_tidy(was.options.capacity) and @tree.has_merged(was.tree, lower, upper)
+  require was.batch.limit == 0 or (lower != was.tree.current and upper != was.tree.current)
+  require identical(self, NearSortedMap { ..was, tree: @tree, others: @others })
+
+  claim @is_settled() and @has_values_of(was) and @has_counts_of(was) and @trail() == was.trail()
+
+  @tree.merging_keeps_values(was.tree, lower, upper)
+  was.tree.is_only_leaf(lower)
+  was.tree.is_only_leaf(upper)
+  was.tree.is_only_leaf(was.tree.current)
+  if lower != was.tree.current and upper != was.tree.current { @keeps_current(was, joined, joined) }
+}
