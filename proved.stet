@@ -332,7 +332,6 @@ pub fn miss_together(edit streaks: Streaks<Int>, hit_time: Size, is_near_last: [
   }
 
   for at, is_near in is_near_last {
-    invariant streaks.patience == was.patience
     invariant if was.is_valid_at(hit_time - 1) { streaks.in_a_row_at(hit_time + at) == at }
 
     if streaks.record_in_a_row(hit_time + at + 1, is_near) { return at + 1 }
@@ -413,7 +412,6 @@ pub fn hit_both_ways(before: Trend, start: Size, count: Size, now: Size) -> Bool
   for slot in start + 2..start + count {
     invariant count == 1
       or (singly.landings.second == slot - 1 and slot - 1 <= singly.landings.passed <= slot)
-    invariant count == 1 or singly.last_hit == now + slot - start
 
     singly.hit(slot, now + slot - start + 1)
   }

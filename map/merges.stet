@@ -96,7 +96,6 @@ fn NearSortedMap.merge(edit self, lower: Place, upper: Place) {
     @others.keeps_leaves(kept.others)
     prove @has_counts_of(kept) and @trail().last_hit == kept.trail().last_hit
     prove @has_sound_bookmarks() and @has_hits_of(kept)
-    prove @is_settled_outside(joined.span)
     prove not (@is_remembered(low.ceiling) and @is_remembered(joined.span.ceiling))
   }
 

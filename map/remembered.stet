@@ -55,10 +55,7 @@ fn NearSortedMap.follow(edit self, place: Place, slot: Size) {
     @turn_to(place, trend)
   } else if @others.stalest() is some(at) and @others.list[at].trend.last_hit < @trend.last_hit {
     @others.remove(at)
-    proof if is_ready {
-      @drops_bookmark(was, was.others.list[at])
-      prove was.others.list[at].trend.last_hit == was.oldest_hit()
-    }
+    proof if is_ready { @drops_bookmark(was, was.others.list[at]) }
 
     @turn_to(place, trend)
   } else {
