@@ -373,9 +373,12 @@ pub fn Tree.make_current(edit self, place: Place) {
     // The two swaps change no span.
     prove @has_spans_of(straight) and @has_valid_twigs()
 
-    // They move those two leaves' entries, and no others.
+    // They move those two leaves' entries, and no others. The cases shorten the search.
     prove every it: Place {
       if straight.has(it) { identical(@entries_at(it), straight.entries_at(it)) }
+    } by {
+      cases it == place
+      cases it == straight.current
     }
 
     @restows(straight)

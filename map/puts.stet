@@ -222,6 +222,7 @@ inline fn NearSortedMap.store(
     old_value = found.replace_value(slot, value)
     proof if is_ready {
       @tree.edits_leaf(was.tree, opened, place)
+      prove @untold_entries().size == 0
       @replaces(was, place, slot, entry)
     }
 
@@ -236,6 +237,7 @@ inline fn NearSortedMap.store(
   proof if is_ready {
     @tree.edits_leaf(was.tree, opened, place)
     @inserts(was, place, slot, entry)
+    prove @untold_entries().size == 0
   }
 
   :inserted(slot, size)

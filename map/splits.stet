@@ -105,6 +105,7 @@ fn NearSortedMap.split_current(edit self) {
   }
 
   spec stale = self
+  prove if is_ready { @is_settled() and @has_values_of(was) }
   @others.refresh(@tree)
   proof if is_ready and was.has_sound_bookmarks() { @sheds(was, stale) }
 }
