@@ -32,9 +32,8 @@ const short_walk = 20
 pub type Leaf<K: Key + Ordered + Copy + Owned, V: Owned> {
   pub readonly entries: List<Entry<K, V>> = [],
 }
-  // No type in this package may claim something of its every value. An importer with any claim of
-  // its own would have to prove that, and the whole map with it. So `new` and the methods keep the
-  // keys in order instead. `append` has its own claim, and a lookup only lends a value.
+  // No type here may claim something of its every value (see README.md), so `new` and the methods
+  // keep the keys in order instead. `append` has its own claim, and a lookup only lends a value.
   claim every method except [get, get_between, append] {
     if (old self).is_in_order() { @is_in_order() }
   }

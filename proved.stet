@@ -332,7 +332,7 @@ pub fn miss_together(edit streaks: Streaks<Int>, hit_time: Size, is_near_last: [
   }
 
   for at, is_near in is_near_last {
-    invariant if was.is_valid_at(hit_time - 1) { streaks.in_a_row_at(hit_time + at) == at }
+    invariant if was.is_valid_at(hit_time - 1) { streaks.length_at(hit_time + at) == at }
 
     if streaks.record_in_a_row(hit_time + at + 1, is_near) { return at + 1 }
   }

@@ -1,8 +1,8 @@
 // Entries that are kept from the greatest key to the least, so that the least can come and go
 // without moving the others.
 //
-// This is a part of the leaf's module so that it can build a Leaf itself. A constructor with a
-// `proved require` would have every importer prove the whole map again, which takes minutes.
+// This is a part of the leaf's module so that it can build a Leaf itself, since a constructor
+// may not have a `proved require` (see README.md).
 part of leaf
 
 pub type Reversed<K: Key + Ordered + Copy + Owned, V: Owned> {

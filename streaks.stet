@@ -39,13 +39,15 @@ data Miss { number: Size, time: Size }  // A streak's first miss is number 1.
 
 pub fn Streaks.new(patience: Patience, trends: Trends) -> Streaks<K> {
   claim result.patience == patience and result.trends == trends and result.is_valid_at(0)
-  claim result.in_a_row_at(0) == 0
+  claim result.length_at(0) == 0
 
   Streaks { patience, trends }
 }
 
 // Returns the length of the one trend's streak, which is 0 if the last new key didn't add to it.
 pub inline fn Streaks.in_a_row_at(self, now: Int) -> Size {
+  claim result == @length_at(now)
+
   if @last_time == now { @in_a_row } else { 0 }
 }
 
@@ -53,12 +55,12 @@ pub inline fn Streaks.in_a_row_at(self, now: Int) -> Size {
 // whether that makes as many as the patience, which ends the streak.
 pub inline fn Streaks.record_in_a_row(edit self, now: Size, is_near_last_miss: Bool) -> Bool {
   spec was = old self
-  spec together = if is_near_last_miss { was.in_a_row_at(now - 1) + 1 } else { 1 }
+  spec together = if is_near_last_miss { was.length_at(now - 1) + 1 } else { 1 }
 
   claim @patience == was.patience and @trends == was.trends
   claim if was.is_valid_at(now) { @is_valid_at(now) }
   claim result == (together == @patience)
-  claim @in_a_row_at(now) == if result { 0 } else { together }
+  claim @length_at(now) == if result { 0 } else { together }
 
   length = if is_near_last_miss { @in_a_row_at(now - 1) + 1 } else { 1 }
   @in_a_row = if length == @patience { 0 } else { length }
@@ -165,6 +167,11 @@ fn Streak.thin(edit self, was_hit_between: fn(Size, Size) -> Bool) {
 }
 
 // The claims are written in these terms, which are never compiled.
+
+// Returns how many misses in a row have landed together, up to a time, if there's one trend.
+pub spec fn Streaks.length_at(self, now: Int) -> Int {
+  if now == @last_time { @in_a_row } else { 0 }
+}
 
 // Returns the times of the misses in the streak that a miss would continue, if there's one.
 pub spec fn Streaks.times_before(self, now: Int, nearby: Span<K>) -> [Size] {

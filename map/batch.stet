@@ -80,14 +80,3 @@ fn NearSortedMap.end_batch(edit self) {
   @tell_batch()
   @batch.limit = 0
 }
-
-// This has to come before any other change to a leaf.
-inline fn NearSortedMap.end_batch_in(edit self, place: Place) {
-  spec was = old self
-
-  claim identical(self, NearSortedMap { ..was, gauge: @gauge, trend: @trend, batch: @batch })
-  claim @has_counts_of(was) and @trail() == was.trail()
-  claim if place == @tree.current { @batch.limit == 0 } else { identical(self, was) }
-
-  if place == @tree.current { @end_batch() }
-}

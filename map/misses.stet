@@ -21,7 +21,7 @@ inline fn NearSortedMap.record_miss(
   spec was = old self
   spec now = was.tally().arrivals
   spec landed = Focus { leaf: was.tree.leaf_at(place), marks: Marks.at(slot + 1) }
-  spec together = if is_near_last_miss { was.streaks.in_a_row_at(now - 1) + 1 } else { 1 }
+  spec together = if is_near_last_miss { was.streaks.length_at(now - 1) + 1 } else { 1 }
   spec earlier = was.streaks.times_before(now, was.tree.around(place))
   spec is_ready = was.tree.has(place)
     and was.is_following()

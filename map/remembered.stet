@@ -3,14 +3,25 @@
 // They have two shapes, for speed. One of them is the current leaf: the tree holds its entries and
 // keeps its span and place, and the map has its trend. So a hit there needs no search, and can join
 // a batch. Each of the others has a bookmark. In bench/main.stet, a key in order takes about 5 ns
-// in the current leaf, and 30 in another. A put has a way for each shape, and all other code leaves
-// the choice to this file.
+// in the current leaf, and 30 in another. A put has a way for each shape, and misses, removals and
+// merges leave the choice to this file.
 part of nearsorted
 
 // Returns a leaf's trend, to read or to edit, or none if the leaf isn't remembered. It may not have
 // been told about the batch yet.
 inline fn NearSortedMap.trend_of(self, place: Place) -> edit Trend? {
   if place == @tree.current { @trend } else { @others.trend_of(place) }
+}
+
+// This has to come before any other change to a leaf, in case it's the current one.
+inline fn NearSortedMap.end_batch_in(edit self, place: Place) {
+  spec was = old self
+
+  claim identical(self, NearSortedMap { ..was, gauge: @gauge, trend: @trend, batch: @batch })
+  claim @has_counts_of(was) and @trail() == was.trail()
+  claim if place == @tree.current { @batch.limit == 0 } else { identical(self, was) }
+
+  if place == @tree.current { @end_batch() }
 }
 
 // Whether any remembered leaf's last hit passes a test. It takes just the fields that it reads, so

@@ -4,8 +4,10 @@ part of nearsorted
 // A leaf's entries from one slot up to another.
 data Stretch { place: Place, start: Size, end: Size }
 
+// No leaf has more entries than this, so it sends the next pop the slow way.
 const unknown_reserve = 1 << 56
 
+// The quick way to pop, when the first leaf has been turned around and won't need to merge.
 inline fn NearSortedMap.pop_front(edit self) -> Entry<K, V>? {
   spec was = old self
   spec is_ready = was.is_valid() and was.tree.front_size() > 1
@@ -89,7 +91,7 @@ fn NearSortedMap.remove_at(edit self, place: Place, slot: Size) -> Entry<K, V> {
   entry
 }
 
-// This may leave the leaf empty.
+// Takes out one entry, and returns it. This may leave the leaf empty.
 inline fn NearSortedMap.take_out(edit self, place: Place, slot: Size) -> Entry<K, V> {
   spec was = old self
   spec leaf = was.tree.leaf_at(place)
@@ -175,7 +177,7 @@ fn NearSortedMap.first_stretch(self, low: K?, high: K?) -> Stretch? {
   if start < end { Stretch { place, start, end } } else { none }
 }
 
-// This may leave the leaf empty.
+// Drops a stretch's entries all at once. This may leave the leaf empty.
 fn NearSortedMap.cut_out(edit self, stretch: Stretch) {
   spec was = old self
   spec leaf = was.tree.leaf_at(stretch.place)

@@ -71,7 +71,7 @@ internal spec fn NearSortedMap.tally(self) -> Tally<K> {
 }
 
 // Returns the length of the streak, in a map that follows one trend.
-internal spec fn NearSortedMap.streak(self) -> Int { @streaks.in_a_row_at(@tally().arrivals) }
+internal spec fn NearSortedMap.streak(self) -> Int { @streaks.length_at(@tally().arrivals) }
 
 // Returns where the current leaf's trend would be if it had been told about the batch.
 spec fn NearSortedMap.marks(self) -> Marks {
