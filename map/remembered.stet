@@ -132,6 +132,8 @@ fn NearSortedMap.turn_to_other(edit self, at: Size) {
   claim if is_ready { @has_turned(was, was.others.list[at].place) }
   claim if is_ready { @has_counts_of(was) and @has_trails_of(was) }
 
+  // Inlined, this had every hit copy its bookmark's trend, which made such puts 6% slower.
+  hint.no_inline()
   bookmark = @others.remove(at)
   @turn_to(bookmark.place, bookmark.trend)
 }
