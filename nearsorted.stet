@@ -7,7 +7,6 @@ part terms
 part proofs/terms, proofs/nearsorted, proofs/puts, proofs/misses, proofs/remembered
 part proofs/splits, proofs/removals, proofs/merges, proofs/strays
 
-import hint
 import ./bookmarks { Bookmark, Bookmarks }
 import ./disorder { Gauge, Tally }
 import ./focus { Focus, Marks, Trail }

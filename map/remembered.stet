@@ -62,17 +62,18 @@ fn NearSortedMap.follow(edit self, place: Place, slot: Size) {
 
   proof if is_ready { @others.finds_oldest(@trend.last_hit) }
   trend = Trend.new(slot + 1, @gauge.now())
-  if @remembered_count() < @options.trends {
-    @turn_to(place, trend)
-  } else if @others.stalest() is some(at) and @others.list[at].trend.last_hit < @trend.last_hit {
-    @others.remove(at)
-    proof if is_ready { @drops_bookmark(was, was.others.list[at]) }
-
-    @turn_to(place, trend)
-  } else {
-    // The current leaf is the stalest.
-    @move_to(place, trend)
+  if @remembered_count() == @options.trends {
+    if @others.stalest() is some(at) and @others.list[at].trend.last_hit < @trend.last_hit {
+      @others.remove(at)
+      proof if is_ready { @drops_bookmark(was, was.others.list[at]) }
+    } else {
+      // The current leaf is the stalest.
+      @move_to(place, trend)
+      return
+    }
   }
+
+  @turn_to(Bookmark { span: @tree.span_at(place), place, trend })
 }
 
 // Stops remembering a leaf, unless it's the only one that's remembered. If it was the current
@@ -132,37 +133,35 @@ fn NearSortedMap.turn_to_other(edit self, at: Size) {
   claim if is_ready { @has_turned(was, was.others.list[at].place) }
   claim if is_ready { @has_counts_of(was) and @has_trails_of(was) }
 
-  // Inlined, this had every hit copy its bookmark's trend, which made such puts 6% slower.
-  hint.no_inline()
-  bookmark = @others.remove(at)
-  @turn_to(bookmark.place, bookmark.trend)
+  @turn_to(@others.remove(at))
 }
 
-// Makes a leaf the current one, and leaves a bookmark in the one that was.
-fn NearSortedMap.turn_to(edit self, place: Place, trend: Trend) {
+// Makes a leaf the current one, and leaves a bookmark in the one that was. Taking a place and a
+// trend instead had every hit copy its bookmark's trend, which made such puts 6% slower.
+fn NearSortedMap.turn_to(edit self, bookmark: Bookmark<K>) {
   spec was = old self
-  spec span = was.tree.leaf_at(place).span
   spec is_ready = was.is_consistent()
     and was.has_sound_bookmarks()
-    and was.tree.has(place)
-    and was.remembers_none_of(span)
+    and was.tree.has(bookmark.place)
+    and was.tree.leaf_at(bookmark.place).span == bookmark.span
+    and was.remembers_none_of(bookmark.span)
 
-  claim if is_ready { @has_turned(was, place) }
+  claim if is_ready { @has_turned(was, bookmark.place) }
   claim if is_ready { @has_counts_of(was) }
   claim if is_ready {
-    @trail() == trend.trail()
+    @trail() == bookmark.trend.trail()
       and @others.list.size == was.others.list.size + 1
-      and @has_trails_outside(was, span)
+      and @has_trails_outside(was, bookmark.span)
   }
 
   proof if is_ready { @tree.is_only_leaf(@tree.current) }
   @end_batch()
   @others.add(Bookmark { span: @tree.current_span, place: @tree.current, trend: @trend })
   prove if is_ready { @others.fits(@tree) }
-  @move_to(place, trend)
+  @move_to(bookmark.place, bookmark.trend)
   proof if is_ready {
-    was.tree.is_only_leaf(place)
-    prove @current_span() == span
+    was.tree.is_only_leaf(bookmark.place)
+    prove @current_span() == bookmark.span
   }
 }
 
